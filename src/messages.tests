@@ -1,0 +1,50 @@
+const start = "From: Ann <ann@co>\nMessage-ID: <1@co>\n"
+
+test "a message is passed on as it was written, without its Bcc fields" {
+  bcc = each("Bcc: cy@co", "BCC :cy@co", "bcc: Cy\n\t<cy@co>", "Bcc:\nBcc: cy@co")
+  raw = "{start}To: all@co,\n bo@co\n{bcc}\nCc: di@co\n\nBcc: is only text here\n"
+  message = parse(raw.replace("\n", each("\n", "\r\n")))
+  expect message.envelope.named == ["all@co", "bo@co", "di@co"]
+  expect message.envelope.hidden == ["cy@co"] and message.envelope.sender == "ann@co"
+  expect message.content.bytes() == raw.replace("{bcc}\n", "").replace("\n", "\r\n").bytes
+}
+
+test "bytes that aren't UTF-8 are kept" {
+  raw = concat([start.replace("\n", "\r\n"), "To: Zo", [0xeb], " <zoe@co>\r\n\r\n", [0xff]])
+  expect parse(raw).content.bytes() == raw
+}
+
+fn ancestor_of(fields: Str) -> Text? { parse("{start}To: bo@co\n{fields}").envelope.ancestor }
+
+test "a reply names the earliest message that it follows" {
+  expect ancestor_of("Subject: Re: lunch") is none
+  expect ancestor_of("In-Reply-To: <b@co> (Bo's message)") == "b@co"
+  expect ancestor_of("In-Reply-To: <b@co>\nReferences:\n <a@co>\n <b@co>") == "a@co"
+  expect ancestor_of("References: <1@co>") is none
+}
+
+test "a message that can't be routed safely is refused" {
+  expect parse("") fails :no_message_id
+  expect parse("Message-ID: <1@co>\nTo: bo@co") fails :no_sender
+  expect parse("{start}To: nobody:;") fails :no_recipients
+  expect parse("{start}To: bo") fails :bad_address
+  expect parse("{start}To: bo@co\nResent-Bcc: cy@co") fails :resent
+  expect parse("{start}To: bo@co\nSubject: hi\rBcc: cy@co") fails :bad_header
+  expect parse("{start}To: bo@co\nBcc cy@co") fails :bad_header
+  expect parse(" {start}To: bo@co") fails :bad_header
+}
+
+test "hidden recipients make no difference to what's delivered" (count: u8, body: List<u8>) {
+  bcc = List.filled_by(count, i => " secret{i}@co,\n").join("")
+  with_hidden = parse(concat([start, "Bcc:\n", bcc, "To: bo@co\n\n", body]))
+  expect with_hidden.content.bytes()
+    == parse(concat([start, "To: bo@co\n\n", body])).content.bytes()
+}
+
+test "a damaged message is read or refused" (position: u16, new_byte: u8?) {
+  var raw = copy "{start}To: T: \"a\\\"\" <bo@co> (c);\nReferences:\n <0@co>\n\nhi".bytes
+  at = Int(position) % raw.size
+  if new_byte is some(byte) { raw[at] = byte } else { raw.truncate(at) }
+  message = parse(raw) catch _ { return }
+  expect not message.envelope.recipients().is_empty()
+}
