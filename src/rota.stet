@@ -1,0 +1,43 @@
+// A queue that shares its workers fairly. Tasks wait in lines, and the lines take turns, so a line
+// of a thousand tasks delays a newcomer no more than a line of one.
+
+pub data Turn<T> { line: Text, task: T, failures: Size = 0 }
+
+data Resting<T> { until: MonotonicTime, turn: Turn<T> }
+
+pub type Rota<T> {
+  // A line stays here while one of its tasks is running, even if no other is waiting.
+  lines: Map<Text, Deque<Turn<T>>> = Map(),
+  // The lines that have a task waiting and none running, in the order of their turns.
+  ready: Deque<Text> = Deque(),
+  resting: Heap<Resting<T>> = Heap(),
+}
+
+pub fn Rota.add(edit self, take turn: Turn<T>) {
+  if not @lines.has(turn.line) { @ready.push_back(turn.line) }
+  line = copy turn.line
+  @lines.get_or_insert(line, Deque()).push_back(turn)
+}
+
+// Takes the next task. Its line gets no other turn until `finish` is called.
+pub fn Rota.start(edit self) -> Turn<T>? {
+  line = try @ready.pop_front()
+  @lines[line].pop_front() else panic("a ready line has a task")
+}
+
+pub fn Rota.finish(edit self, line: Str) {
+  if @lines[line].is_empty() { _ = @lines.swap_remove(line) } else { @ready.push_back(line) }
+}
+
+// Keeps a task out of its line for a while, so that one that can't be done yet holds nothing up.
+pub fn Rota.rest(edit self, take turn: Turn<T>, until: MonotonicTime) {
+  @resting.push(Resting { until, turn }, (a, b) => a.until < b.until)
+}
+
+// Puts the tasks that have rested long enough at the back of their lines.
+pub fn Rota.wake(edit self, now: MonotonicTime) {
+  while @resting.peek() is some(first) and first.until <= now {
+    rested = @resting.pop((a, b) => a.until < b.until) else panic("it was just seen")
+    @add(take rested.turn)
+  }
+}
