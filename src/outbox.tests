@@ -1,0 +1,45 @@
+import clock { FakeRandom }
+import system { FakeDisk }
+import ./messages
+
+with Fs, Disk, FileInfo, FileControl = FakeDisk.new()
+
+const raw = "From: ann@co\r\nTo: all@co\r\nMessage-ID: <1@co>\r\n\r\nHello"
+
+fn spool_with_job() -> Spool {
+  mail = Spool.new("mail")
+  _lock = mail.take_over()
+  for name in ["hello", ".partial", "partial~"] { io.save("mail/inbox/{name}", raw) }
+  expect mail.arrivals() == ["hello"]
+  expect mail.accept("hello", "a1") and not mail.accept("hello", "a2")
+  mail
+}
+
+fn draft(mail: Spool) -> Draft {
+  var started = Draft.new(mail, "a1")
+  batches = [
+    Batch { server: "east", recipients: ["bo@co"] },
+    Batch { server: "west", recipients: ["cy@co"] },
+  ]
+  started.add(messages.parse(mail.read_job("a1")).content, batches, true)
+  started
+}
+
+test "a draft is thrown away after a crash, and its job is kept" {
+  mail = spool_with_job()
+  _ = draft(mail)
+  expect recover(mail).is_empty() and mail.jobs() == ["a1"]
+}
+
+test "a committed parcel outlasts a power failure, and goes with its last batch" (lost: u8) {
+  mail = spool_with_job()
+  deliveries = draft(mail).commit()
+  Disk.restart(Int(lost))
+  expect recover(mail) == deliveries and mail.jobs().is_empty()
+
+  remove(mail, deliveries[0])
+  expect recover(mail) == deliveries[1..]
+  expect load(mail, deliveries[1]) == Shipment { recipients: ["cy@co"], message: raw.bytes }
+  remove(mail, deliveries[1])
+  expect io.list_names("mail/outbox").is_empty()
+}

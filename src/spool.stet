@@ -1,0 +1,65 @@
+// The folder that holds all of the worker's state, so that it can be killed at any moment.
+//
+//   inbox/      messages that have arrived
+//   queue/      jobs, which are the messages that the worker has taken
+//   outbox/     a parcel for each job, which has the batches that are still to be delivered
+//   rejected/   messages that couldn't be read, or were for nobody
+//   refused/    batches that a mailbox server refused
+//
+// A parcel is a draft until its job has left the queue, and nothing is sent from a draft. So after
+// a crash a job can start again, even if its lists have changed, and nobody gets a second copy.
+import codec
+import io
+
+// Ids sort by when they were made.
+pub type JobId = Text where not it.is_empty() and it.bytes.all(byte => byte is '0'..='9' | 'a'..='f')
+
+pub fn new_job_id(now: Moment) -> JobId { "{now.micros().hex(13)}{codec.hex(Random.bytes(4))}" }
+
+pub type Place = inbox | queue | outbox | rejected | refused
+
+pub type Spool { top: Path }
+
+pub fn Spool.new(top: Path) -> Spool { Spool { top } }
+pub fn Spool.folder(self, place: Place) -> Path { "{@top}/{place.name}" }
+
+// Makes the folders, and keeps other workers out. It fails with `busy` if one is running.
+pub fn Spool.take_over(self) -> io.Lock {
+  for place in Place.all { io.make_folders(@folder(place)) }
+  lock = io.lock("{@folder(:queue)}/", 0s)
+
+  // A worker that was killed may have left changes that a power failure could still undo.
+  for place in Place.all { io.sync(@folder(place)) }
+  lock
+}
+
+// Returns the names of the files in the inbox, oldest first. A file that's still being written
+// should have a name that begins with a dot or ends in ~.
+pub fn Spool.arrivals(self) -> List<Text> {
+  files = io.list(@folder(:inbox)).filter(entry => {
+    entry.stat.kind is :file and not entry.name.starts_with(".") and not entry.name.ends_with("~")
+  })
+  files.sorted_by(entry => entry.stat.modified).map(entry => entry.name)
+}
+
+// Moves a message to the queue. Returns false if its sender has taken it back.
+pub fn Spool.accept(self, name: Str, id: JobId) -> Bool {
+  io.rename("{@folder(:inbox)}/{name}", @job_file(id)) catch io.Error { reason: :missing, .. } {
+    return false
+  }
+
+  true
+}
+
+pub fn Spool.jobs(self) -> List<JobId> { ids_in(@folder(:queue)) }
+pub fn Spool.has_job(self, id: JobId) -> Bool { io.exists(@job_file(id)) }
+pub fn Spool.read_job(self, id: JobId) -> List<u8> { io.read(@job_file(id)) }
+pub fn Spool.finish_job(self, id: JobId) { io.remove(@job_file(id)) }
+pub fn Spool.reject_job(self, id: JobId) { io.rename(@job_file(id), "{@folder(:rejected)}/{id}") }
+
+fn Spool.job_file(self, id: JobId) -> Path { "{@folder(:queue)}/{id}" }
+
+// This leaves out the temporary file of a save that was interrupted.
+pub fn ids_in(folder: Path) -> List<JobId> {
+  io.list_names(folder).filter_map(name => JobId.of(name))
+}
