@@ -13,6 +13,8 @@ pub type Rota<T> {
   resting: Heap<Resting<T>> = Heap(),
 }
 
+pub fn Rota.new<T>() -> Rota<T> { Rota<T> {} }
+
 pub fn Rota.add(edit self, take turn: Turn<T>) {
   if not @lines.has(turn.line) { @ready.push_back(turn.line) }
   line = copy turn.line
@@ -34,10 +36,13 @@ pub fn Rota.rest(edit self, take turn: Turn<T>, until: MonotonicTime) {
   @resting.push(Resting { until, turn }, (a, b) => a.until < b.until)
 }
 
-// Puts the tasks that have rested long enough at the back of their lines.
-pub fn Rota.wake(edit self, now: MonotonicTime) {
+// Puts the tasks that have rested long enough at the back of their lines. Returns true if a
+// task is ready to start.
+pub fn Rota.wake(edit self, now: MonotonicTime) -> Bool {
   while @resting.peek() is some(first) and first.until <= now {
     rested = @resting.pop((a, b) => a.until < b.until) else panic("it was just seen")
     @add(take rested.turn)
   }
+
+  not @ready.is_empty()
 }

@@ -21,9 +21,9 @@ test "a resting task holds nothing up, and comes back on time" {
   rota.rest(Turn { line: "a", task: 1 }, now + 2s)
   rota.rest(Turn { line: "a", task: 2 }, now + 1s)
   rota.add(Turn { line: "a", task: 3 })
-  rota.wake(now + 1s)
+  expect rota.wake(now + 1s)
   expect run_all(edit rota) == [3, 2]
-  rota.wake(now + 2s)
+  expect rota.wake(now + 2s)
   expect run_all(edit rota) == [1]
 }
 
