@@ -2,6 +2,7 @@
 // with its letters and a file for each batch. A batch's file is removed once it's delivered.
 import bytes { Bytes }
 import io
+import json { Json }
 import ./addresses { Address }
 import ./batches { Batch }
 import ./messages { Content }
@@ -75,7 +76,7 @@ pub fn recover(from: Spool) -> List<Delivery> {
   deliveries
 }
 
-pub data Shipment { recipients: List<Address>, message: List<u8> }
+pub data Shipment is Json { recipients: List<Address>, message: List<u8> }
 
 pub fn load(from: Spool, delivery: Delivery) -> Shipment {
   batch = read_batch(batch_file(from, delivery))

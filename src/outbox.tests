@@ -1,4 +1,3 @@
-import clock { FakeRandom }
 import system { FakeDisk }
 import ./messages
 

@@ -12,7 +12,8 @@ import codec
 import io
 
 // Ids sort by when they were made.
-pub type JobId = Text where not it.is_empty() and it.bytes.all(byte => byte is '0'..='9' | 'a'..='f')
+pub type JobId = Text
+  where not it.is_empty() and it.bytes.all(byte => byte is '0'..='9' | 'a'..='f')
 
 pub fn new_job_id(now: Moment) -> JobId { "{now.micros().hex(13)}{codec.hex(Random.bytes(4))}" }
 
@@ -39,6 +40,7 @@ pub fn Spool.arrivals(self) -> List<Text> {
   files = io.list(@folder(:inbox)).filter(entry => {
     entry.stat.kind is :file and not entry.name.starts_with(".") and not entry.name.ends_with("~")
   })
+
   files.sorted_by(entry => entry.stat.modified).map(entry => entry.name)
 }
 

@@ -1,0 +1,87 @@
+// A small company for the tests of the whole program: its directory and its two mailbox servers.
+import json { Json }
+import server/scenarios { FakeResponse, PeerRequest, Peers, peer_address, write_file }
+
+pub data Letter { to: Text, text: Text }
+data Posted is Json { recipients: List<Text>, message: List<u8> }
+
+pub shared type Company {
+  pub lists: Map<Text, List<Text>> = Map.of_pairs([
+    ("all@co", ["sales@co", "eng@co", "ann@co"]),
+    ("sales@co", ["ann@co", "bo@co", "cy@co", "all@co"]),
+    ("eng@co", ["cy@co", "di@co", "ed@co", "flo@co", "eng@co"]),
+    ("legal@co", ["flo@co", "gus@co", "hal@co", "ivy@co"]),
+  ]),
+  pub slow_address: Text = "",
+  pub lookups: List<Text> = [],
+  pub letters: List<Letter> = [],
+  pub batches: Map<Text, Text> = Map(),
+}
+
+const people: List<Text> = ["ann", "bo", "cy", "di", "ed", "flo", "gus", "hal", "ivy"]
+
+fn server_of(address: Str) -> Text {
+  if address < "d" { "east" } else { "west" }
+}
+
+fn person(address: Str) -> Text {
+  `"address":"` + address + `","server":"` + server_of(address) + `"`
+}
+
+fn Company.listing(self, address: Str) -> Text {
+  if address == "boss@co" { return "\{\"type\":\"person\",{person("ann@co")}\}" }
+  if people.has(address.trim_suffix("@co")) { return "\{\"type\":\"person\",{person(address)}\}" }
+  members = @lists.get(address) else return `{"type":"unknown"}`
+  nested = json.encode(members.filter(member => @lists.has(member)))
+  listed = members.filter(member => not @lists.has(member)).map(member => "\{{person(member)}\}")
+  "\{\"type\":\"list\",\"lists\":{nested},\"people\":[{listed.join(",")}]\}"
+}
+
+pub Company is Peers {
+  fn respond(edit self, request: PeerRequest) -> FakeResponse {
+    if request.peer == "directory" {
+      expect request.route == ["POST", "lookup"]
+      address = request.text_at("address")
+      @lookups.push(address)
+      delay_ms = if address == @slow_address { 30_000 } else { 100 }
+      return FakeResponse { body: @listing(address), delay_ms }
+    }
+
+    expect request.route == ["POST", "deliveries"]
+    key = request.header("idempotency-key") else panic("a batch has no key")
+    if @batches.put(key, request.body) is some(earlier) {
+      expect earlier == request.body  // A key is never used for something else.
+      return FakeResponse {}
+    }
+
+    posted = json.try_decode<Posted>(request.body) else panic("a batch is malformed")
+    text = posted.message.utf8_lossy()
+    expect 1 <= posted.recipients.size <= 2 and not text.contains("Bcc")
+    for to in posted.recipients {
+      expect server_of(to) == request.peer
+      expect not @letters.has(Letter { to, text })  // Nobody gets a second copy.
+      @letters.push(Letter { to, text })
+    }
+
+    FakeResponse {}
+  }
+}
+
+// Returns the names of the people who got this text, once for each letter that has it.
+pub fn readers(letters: [Letter], text: Str) -> Text {
+  found = letters.filter(letter => letter.text.contains(text))
+  found.map(letter => copy letter.to.trim_suffix("@co")).sorted().join(" ")
+}
+
+pub fn config_text() -> Text {
+  """
+    \{"directory": "{peer_address("directory")}", "batch_size": 2, "small_audience": 3,
+    "servers": \{"east": "{peer_address("east")}", "west": "{peer_address("west")}"\}\}
+    """
+}
+
+// Puts a message in the inbox. Its text is its id in square brackets.
+pub fn post(id: Str, from: Str, fields: Str) {
+  message = "From: {from}@co\nMessage-ID: <{id}@co>\nSubject: Lunch\n{fields}\n\n[{id}]\n"
+  write_file("mail/inbox/{id}", message)
+}

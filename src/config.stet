@@ -1,0 +1,19 @@
+// The operator's settings for the worker.
+import error
+import json { Json }
+import settings
+import system
+import web
+import ./batches { BatchSize }
+
+pub data Config is Json {
+  directory: system.Setting,
+  servers: Map<Text, system.Setting>,  // Each mailbox server's URL, by its name in the directory.
+  batch_size: BatchSize = 500,
+  small_audience: Size = 25,  // A message is broad if it reaches more people than this.
+}
+
+// `name` says which setting is wrong, since a URL may hold a secret.
+pub fn site(name: Str, url: system.Setting) -> web.Site {
+  web.site(settings.parse_url(url) else fail error.other("the URL for {name} isn't valid"))
+}

@@ -1,0 +1,34 @@
+// Takes batches from the outbox to their mailbox servers.
+import io
+import json
+import web
+import ./lanes { Outcome }
+import ./outbox { Delivery }
+import ./spool { Spool }
+
+const delivery_timeout = 1m
+
+// A batch leaves the outbox only once its server has answered for it. If that answer is lost, the
+// batch is sent again, and the server knows it by its key.
+pub fn deliver(from: Spool, delivery: Delivery, server: web.Site) -> Outcome {
+  key = delivery.key()
+  body = json.encode(outbox.load(from, delivery))
+  call = web.Request { method: "POST", headers: [("idempotency-key", key)], body: :json(body) }
+  sent = web.Client { site: server, timeout: delivery_timeout }.send("/deliveries", call)
+  match sent.status() {
+    some(200..=299) => {}
+    // Only these blame the batch. Any other, such as 404, may be the server's fault or the
+    // config's.
+    some(400 | 413 | 422) => {
+      io.save("{from.folder(:refused)}/{key}", body)
+      Log.line("{key}: {delivery.server} refused it, so it's in refused/")
+    }
+    else => {
+      Log.line("{key}: will try {delivery.server} again: {sent}")
+      return :failed
+    }
+  }
+
+  outbox.remove(from, delivery)
+  :done
+}

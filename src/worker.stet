@@ -1,0 +1,90 @@
+// The running worker: one task that watches the inbox, and a few for each lane.
+//
+// Trouble with another server is retried. Trouble with the spool stops the worker, which is always
+// safe, and the next one carries on from what's there.
+import error
+import io
+import tasks
+import web
+import ./config { Config }
+import ./courier
+import ./directory { Answers, Cache, Directory }
+import ./lanes { Arrival, Board, Lane, Lanes, Outcome, Task }
+import ./messages
+import ./outbox
+import ./sorter { Sorter }
+import ./spool { JobId, Spool }
+
+const poll_interval = 200ms
+
+type Worker { sorter: Sorter, servers: Map<Text, web.Site> }
+
+pub fn run(mail: Spool, settings: Config) {
+  var servers = Map<Text, web.Site>(), all_lanes: List<Lane> = [:triage, :expansion]
+  for name, url in settings.servers {
+    servers[name] = config.site(name, url)
+    all_lanes.append([:small_mail(name), :broad_mail(name)])
+  }
+
+  company = Directory.new(config.site("directory", settings.directory))
+  worker = Worker { sorter: Sorter { spool: mail, config: settings, directory: company }, servers }
+  seats = all_lanes.flat_map(lane => List.filled(lanes.workers_for(lane), lane))
+  _lock = mail.take_over() catch io.Error { reason: :busy, .. } {
+    fail error.other("another worker is using this spool")
+  }
+
+  with Board = Lanes.new(), Answers = Cache.new() {
+    for delivery in outbox.recover(mail) { worker.sorter.send(delivery) }
+    for job in mail.jobs() { start_job(mail, job) }
+    _ = tasks.all(
+      () => watch(mail),
+      () => tasks.each_index(
+        seats.size,
+        at => lanes.serve(seats[at], task => worker.perform(task)),
+      ),
+    )
+  }
+}
+
+fn watch(mail: Spool) {
+  loop {
+    for name in mail.arrivals() {
+      job = spool.new_job_id(Clock.now())
+      if not mail.accept(name, job) { continue }
+      Log.line("{job}: arrived as {name}")
+      start_job(mail, job)
+      Board.wake(Clock.monotonic())
+      if not tasks.yield_now() { return }
+    }
+
+    Board.wake(Clock.monotonic())
+    if tasks.sleep(poll_interval) is not :woke { return }
+  }
+}
+
+fn start_job(mail: Spool, job: JobId) {
+  raw = mail.read_job(job) catch io.Error { reason: :denied, .. } {
+    return reject(mail, job, "the worker may not read it")
+  }
+
+  message = messages.parse(raw) catch problem { return reject(mail, job, problem.message) }
+  Board.add(:triage(Arrival { job, envelope: message.envelope }))
+}
+
+fn reject(mail: Spool, job: JobId, reason: LogLine) {
+  mail.reject_job(job)
+  Log.line("{job}: rejected, because {reason}")
+}
+
+fn Worker.perform(self, task: Task) -> Outcome {
+  match task {
+    :triage(arrival) => @sorter.triage(arrival) catch error.Error(e) { postpone(arrival.job, e) }
+    :expand(arrival) => @sorter.expand(arrival) catch error.Error(e) { postpone(arrival.job, e) }
+    :deliver(delivery) => courier.deliver(@sorter.spool, delivery, @servers[delivery.server])
+  }
+}
+
+fn postpone(job: JobId, cause: error.Error) -> Outcome {
+  Log.line("{job}: will try the directory again: {cause}")
+  :failed
+}
