@@ -1,0 +1,128 @@
+// The brake. A thread records its messages, and decides which of them wait for a moderator.
+import bytes { Bytes }
+import ./addresses { Address }
+import ./spool { JobId }
+
+pub data Policy {
+  small_audience: Size,  // A message is broad if it reaches more people than this.
+  // A thread has run away once its replies have caused this many deliveries within the window.
+  max_deliveries: Int,
+  window: Duration,
+}
+
+// A message that has been expanded.
+pub data Post {
+  job: JobId,
+  fingerprint: Text,  // It's the same only for a second copy of the same file.
+  sender: Address,
+  subject: Text,
+  is_reply: Bool,
+  reach: Size,  // How many deliveries it causes.
+  at: Moment,
+}
+
+pub type Status = passed | held
+
+pub data Record { post: Post, status: Status }
+
+pub type Thread {
+  pub readonly records: List<Record> = [],
+  pub readonly is_held: Bool = false,
+  // The senders who have been told of the hold, each with the reply that the explanation answers.
+  pub readonly explained: Map<Address, JobId> = Map(),
+}
+
+pub Thread is Bytes { is_saved = true }
+
+pub fn Thread.new() -> Thread { Thread {} }
+
+pub type Verdict = deliver | hold | hold_and_explain | repeat
+
+// Returns how many deliveries the thread's replies have caused within the window. That includes any
+// that seem to be in the future, so setting the clock back doesn't release the brake.
+fn Thread.growth(self, now: Moment, window: Duration) -> Int {
+  claim result == recent_deliveries(@records, now, window)
+
+  var total = 0
+  for record in @records {
+    if record.status is not :passed or not record.post.is_reply { continue }
+    if now - record.post.at < window { total += record.post.reach }
+  }
+
+  total
+}
+
+spec fn recent_deliveries(records: [Record], now: Moment, window: Duration) -> Int {
+  records.sum(record => {
+    is_recent_reply = record.post.is_reply and now - record.post.at < window
+    if is_recent_reply and record.status is :passed { record.post.reach } else { 0 }
+  })
+}
+
+spec fn has_seen(thread: Thread, post: Post) -> Bool {
+  thread.records.any(record => record.post.fingerprint == post.fingerprint)
+}
+
+// Decides what happens to a message. A job that starts again after a crash gets the same verdict.
+pub fn Thread.admit(edit self, post: Post, policy: Policy) -> Verdict {
+  spec is_new = not has_seen(old self, post)
+  spec is_broad_reply = post.is_reply and post.reach > policy.small_audience
+
+  // A new message is held just when it's a broad reply, and its thread is held or has run away.
+  claim if is_new {
+    has_run_away = recent_deliveries(old @records, post.at, policy.window) >= policy.max_deliveries
+    if is_broad_reply and (old @is_held or has_run_away) {
+      result is :hold | :hold_and_explain and @is_held
+    } else {
+      result is :deliver and @is_held == old @is_held
+    }
+  }
+
+  // A small message always goes, and no broad reply gets past a hold, whatever the numbers are.
+  claim if is_new and post.reach <= policy.small_audience { result is :deliver }
+  claim if is_new and is_broad_reply and old @is_held { result is not :deliver }
+
+  // A new message is recorded as it's treated, and one that has been seen changes nothing.
+  claim if is_new {
+    @records
+      == old @records + [Record { post, status: if result is :deliver { :passed } else { :held } }]
+  } else {
+    identical(self, old self)
+  }
+
+  // Only the job that first brought a message can deliver it.
+  claim if result is :deliver {
+    @records.any(record => record.post.job == post.job and record.status is :passed)
+  }
+
+  // A sender whose reply is held is owed an explanation, and only one job ever sends it.
+  claim if is_new and result is not :deliver { @explained.has(post.sender) }
+  claim if is_new and result is :hold { (old @explained).has(post.sender) }
+  claim if result is :hold_and_explain { @explained.get(post.sender) == post.job }
+  claim every sender, job in old @explained { @explained.get(sender) == job }
+
+  if @records.first_where(record => record.post.fingerprint == post.fingerprint) is some(earlier) {
+    if earlier.post.job != post.job { return :repeat }
+    return if earlier.status is :passed { :deliver } else { @held_verdict(post) }
+  }
+
+  if not @must_hold(post, policy) {
+    @records.push(Record { post, status: :passed })
+    return :deliver
+  }
+
+  @is_held = true
+  @records.push(Record { post, status: :held })
+  if not @explained.has(post.sender) { @explained[post.sender] = post.job }
+  @held_verdict(post)
+}
+
+fn Thread.must_hold(self, post: Post, policy: Policy) -> Bool {
+  post.is_reply
+    and post.reach > policy.small_audience
+    and (@is_held or @growth(post.at, policy.window) >= policy.max_deliveries)
+}
+
+fn Thread.held_verdict(self, post: Post) -> Verdict {
+  if @explained.get(post.sender) == post.job { :hold_and_explain } else { :hold }
+}

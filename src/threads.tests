@@ -1,0 +1,58 @@
+const policy = Policy { small_audience: 5, max_deliveries: 100, window: 1h }
+
+fn reply(number: Size, reach: Size, minute: Int = 0, sender: Address = "ann@co") -> Post {
+  at = Moment.epoch() + 1m * minute
+  Post { job: "{number}", fingerprint: "{number}", sender, subject: "", is_reply: true, reach, at }
+}
+
+test "the reply that reaches the limit goes out, and further broad ones are held" {
+  var thread = Thread.new()
+  expect thread.admit(Post { ..reply(1, 50_000), is_reply: false }, policy) is :deliver
+  expect thread.admit(reply(2, 99), policy) is :deliver
+  expect thread.admit(reply(3, 50_000), policy) is :deliver
+  expect thread.admit(reply(4, 6), policy) is :hold_and_explain
+  expect thread.admit(reply(5, 5), policy) is :deliver
+  expect thread.admit(reply(6, 6, minute: 600), policy) is :hold
+  expect thread.admit(reply(7, 6, minute: 600, sender: "bo@co"), policy) is :hold_and_explain
+}
+
+test "only deliveries within the window count, even if the clock goes back" {
+  (minute, is_held) = each((59, true), (60, false), (-600, true))
+  var thread = Thread.new()
+  expect thread.admit(reply(1, 100), policy) is :deliver
+  expect (thread.admit(reply(2, 100, minute), policy) is not :deliver) == is_held
+}
+
+test "a job that starts again gets the same verdict, and a second copy gets nothing" {
+  var thread = Thread.new()
+  posts = [reply(1, 100), reply(2, 100), reply(3, 100)]
+  for _ in 0..2 {
+    expect posts.map(post => thread.admit(post, policy)) == [:deliver, :hold_and_explain, :hold]
+  }
+
+  for post in posts {
+    expect thread.admit(Post { ..post, job: "f" }, policy) is :repeat
+  }
+}
+
+data Drawn { reach: u8, pause: u8, is_from_bo: Bool }
+
+test "no hour has more than the limit and one more broad reply, and nobody is told twice" (
+  replies: List<Drawn>,
+) {
+  var thread = Thread.new(), minute = 0, sent = List<(Int, Int)>(), told = Set<Text>()
+  for number, drawn in replies {
+    minute += drawn.pause
+    post = reply(number, drawn.reach, minute, if drawn.is_from_bo { "bo@co" } else { "ann@co" })
+    match thread.admit(post, policy) {
+      :deliver => {
+        expect drawn.reach <= 5
+          or sent.filter(each => minute - each.0 < 60).sum(each => each.1) < 100
+        sent.push((minute, drawn.reach))
+      }
+      :hold_and_explain => expect told.add(post.sender)
+      :hold => expect told.has(post.sender)
+      :repeat => panic("each reply is new")
+    }
+  }
+}
