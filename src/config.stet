@@ -5,12 +5,25 @@ import settings
 import system
 import web
 import ./batches { BatchSize }
+import ./threads { Policy }
 
 pub data Config is Json {
   directory: system.Setting,
   servers: Map<Text, system.Setting>,  // Each mailbox server's URL, by its name in the directory.
   batch_size: BatchSize = 500,
   small_audience: Size = 25,  // A message is broad if it reaches more people than this.
+  max_deliveries: Size = 5000,
+  window_minutes: WindowMinutes = 60,
+}
+
+type WindowMinutes = Int where 1 <= it <= 24 * 60
+
+pub fn Config.policy(self) -> Policy {
+  Policy {
+    small_audience: @small_audience,
+    max_deliveries: @max_deliveries,
+    window: 1m * @window_minutes,
+  }
 }
 
 // `name` says which setting is wrong, since a URL may hold a secret.

@@ -5,7 +5,7 @@ import tasks
 import ./messages { Envelope }
 import ./outbox { Delivery }
 import ./rota { Rota, Turn }
-import ./spool { JobId }
+import ./spool { JobId, ThreadId }
 
 pub type Lane =
   | triage                    // sorts small messages, and passes the rest on
@@ -19,7 +19,7 @@ pub table workers_for(lane: Lane) -> Int {
   :small_mail(_) or :broad_mail(_) => 4
 }
 
-pub data Arrival { job: JobId, envelope: Envelope }
+pub data Arrival { job: JobId, thread: ThreadId, envelope: Envelope }
 
 pub type Task = triage(Arrival) | expand(Arrival) | deliver(Delivery)
 
@@ -35,7 +35,7 @@ const longest_retry_delay = 5m
 fn Task.place(self) -> (Lane, Text) {
   match self {
     :triage(arrival) => (:triage, arrival.job)
-    :expand(arrival) => (:expansion, arrival.job)
+    :expand(arrival) => (:expansion, arrival.thread)  // A storm gets one worker at most.
     :deliver(delivery) if delivery.is_small => (:small_mail(delivery.server), delivery.job)
     :deliver(delivery) => (:broad_mail(delivery.server), delivery.job)
   }

@@ -91,3 +91,80 @@ test "a second worker, or one with a bad config, doesn't start" {
     expect run_command("--spool other run bad.json").exit_code == 2
   })
 }
+
+test "whatever fails, each person gets one copy, even if a list changes meanwhile" {
+  with_worker(() => {
+    post("news", "ann", "To: eng@co, legal@co")
+    simulate(() => wait(1s))
+    Peers.lists["eng@co"].reverse()
+    main_host().power_loss()
+    main_host().start()
+    expect becomes_true(6m, () => readers("news") == "cy di ed flo gus hal ivy")
+  })
+}
+
+test "a message that arrives twice is delivered once" {
+  with_worker(() => {
+    for _ in 0..2 {
+      post("news", "ann", "To: all@co")
+      wait(2s)
+    }
+
+    expect readers("news") == everyone and files_in("inbox") + files_in("queue") == 0
+  })
+}
+
+fn reply_all(id: Str, from: Str) { post(id, from, "To: all@co\nReferences: <oops@co>") }
+
+// After this, the thread's replies have caused 12 deliveries, and its limit is 10.
+fn start_storm() {
+  post("oops", "ann", "To: all@co")
+  for id in ["first", "second"] { reply_all(id, "bo") }
+  expect becomes_true(5s, () => Peers.letters.size == 18)
+}
+
+test "a runaway thread holds broad replies, and lets all other mail through" {
+  with_worker(() => {
+    start_storm()
+    reply_all("broad", "cy")
+    post("hidden", "cy", "To: ann@co\nBcc: all@co\nReferences: <oops@co>")
+    post("named", "cy", "To: ann@co, bo@co\nCc: di@co, ed@co\nReferences: <oops@co>")
+    wait(2s)
+    post("small", "cy", "To: ann@co, bo@co\nCc: di@co\nReferences: <oops@co>")
+    post("other", "cy", "To: all@co\nReferences: <news@co>")
+    expect arrives("small", "ann bo di") and arrives("other", everyone)
+    expect ["broad", "hidden", "named"].all(id => readers(id) == "") and files_in("queue") == 0
+  })
+}
+
+test "a hold outlasts a restart and the window, and covers replies that name only their parent" {
+  with_worker(() => {
+    start_storm()
+    post("child", "cy", "To: all@co\nIn-Reply-To: <second@co>")
+    wait(2s)
+    main_host().power_loss()
+    main_host().move_clock(2h)
+    main_host().start()
+    post("grandchild", "cy", "To: all@co\nIn-Reply-To: <child@co>")
+    wait(2s)
+    expect readers("child") == "" and readers("grandchild") == "" and files_in("queue") == 0
+  })
+}
+
+test "a storm that's waiting for a slow list delays no other mail" {
+  with_worker(() => {
+    Peers.slow_address = each("all@co", "sales@co")
+    for id in 0..20 { reply_all("storm{id}", "bo") }
+    wait(1s)
+    post("small", "cy", "To: ann@co\nReferences: <oops@co>")
+    post("contract", "cy", "To: legal@co")
+    expect becomes_true(
+      2s,
+      () => readers("small") == "ann" and readers("contract") == "flo gus hal ivy",
+    )
+
+    expect becomes_true(1m, () => files_in("queue") + files_in("outbox") == 0)
+    expect Peers.letters.count(letter => letter.text.contains("[storm")) == 12
+    expect Peers.lookups.count(address => address == "all@co") == 1
+  })
+}

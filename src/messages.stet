@@ -55,6 +55,12 @@ fn Content.new(fields: [Field], take body: List<u8>) -> Content {
   Content { fields: fields.filter(field => not field.is_named("bcc")), body }
 }
 
+// Returns the subject as it was written, which may be encoded, on one line.
+pub fn Content.subject(self) -> Text {
+  field = @fields.first_where(each => each.is_named("subject")) else return ""
+  field.unfolded().trim()
+}
+
 // Returns the message as it's delivered, with CR LF at the end of each line.
 pub fn Content.bytes(self) -> List<u8> {
   header = @fields.flat_map(field => concat([field.name, ":", field.value, "\n"]))

@@ -4,9 +4,11 @@ import ./config { Config }
 import ./directory { Directory }
 import ./expansion { Audience, Expansion }
 import ./lanes { Arrival, Board, Outcome }
+import ./ledger
 import ./messages { Content, Envelope }
 import ./outbox { Delivery, Draft }
 import ./spool { JobId, Spool }
+import ./threads { Post }
 
 pub data Sorter { spool: Spool, config: Config, directory: Directory }
 
@@ -35,9 +37,27 @@ fn Sorter.sort(self, arrival: Arrival, found: Expansion) {
     return @spool.reject_job(arrival.job)
   }
 
-  message = messages.parse(@spool.read_job(arrival.job))
-  @add_letter(edit draft, message.content, found.audience)
-  Log.line("{arrival.job}: sending to {found.audience.size}")
+  raw = @spool.read_job(arrival.job)
+  content = messages.parse(raw).content
+  post = Post {
+    job: arrival.job,
+    fingerprint: ledger.fingerprint(raw),
+    sender: arrival.envelope.sender,
+    subject: content.subject(),
+    is_reply: arrival.envelope.ancestor is not none,
+    reach: found.audience.size,
+    at: Clock.now(),
+  }
+
+  match ledger.admit(@spool, arrival.thread, post, raw, @config.policy()) {
+    :deliver => {
+      @add_letter(edit draft, content, found.audience)
+      Log.line("{post.job}: sending to {post.reach}")
+    }
+    :hold | :hold_and_explain => Log.line("{post.job}: held in thread {arrival.thread}")
+    :repeat => Log.line("{post.job}: dropped, because the same message has already arrived")
+  }
+
   @dispatch(draft)
 }
 

@@ -2,6 +2,9 @@
 //
 //   inbox/      messages that have arrived
 //   queue/      jobs, which are the messages that the worker has taken
+//   threads/    the record of each thread
+//   links/      the thread that each reply belongs to
+//   held/       the replies that were held, in a folder for each thread
 //   outbox/     a parcel for each job, which has the batches that are still to be delivered
 //   rejected/   messages that couldn't be read, or were for nobody
 //   refused/    batches that a mailbox server refused
@@ -11,13 +14,14 @@
 import codec
 import io
 
-// Ids sort by when they were made.
-pub type JobId = Text
-  where not it.is_empty() and it.bytes.all(byte => byte is '0'..='9' | 'a'..='f')
+pub type Id = Text where not it.is_empty() and it.bytes.all(byte => byte is '0'..='9' | 'a'..='f')
+pub type JobId = Id
+pub type ThreadId = Id
 
+// These ids sort by when they were made.
 pub fn new_job_id(now: Moment) -> JobId { "{now.micros().hex(13)}{codec.hex(Random.bytes(4))}" }
 
-pub type Place = inbox | queue | outbox | rejected | refused
+pub type Place = inbox | queue | threads | links | held | outbox | rejected | refused
 
 pub type Spool { top: Path }
 
@@ -62,6 +66,4 @@ pub fn Spool.reject_job(self, id: JobId) { io.rename(@job_file(id), "{@folder(:r
 fn Spool.job_file(self, id: JobId) -> Path { "{@folder(:queue)}/{id}" }
 
 // This leaves out the temporary file of a save that was interrupted.
-pub fn ids_in(folder: Path) -> List<JobId> {
-  io.list_names(folder).filter_map(name => JobId.of(name))
-}
+pub fn ids_in(folder: Path) -> List<Id> { io.list_names(folder).filter_map(name => Id.of(name)) }

@@ -10,6 +10,7 @@ import ./config { Config }
 import ./courier
 import ./directory { Answers, Cache, Directory }
 import ./lanes { Arrival, Board, Lane, Lanes, Outcome, Task }
+import ./ledger
 import ./messages
 import ./outbox
 import ./sorter { Sorter }
@@ -68,7 +69,8 @@ fn start_job(mail: Spool, job: JobId) {
   }
 
   message = messages.parse(raw) catch problem { return reject(mail, job, problem.message) }
-  Board.add(:triage(Arrival { job, envelope: message.envelope }))
+  thread = ledger.thread_of(mail, message.envelope)
+  Board.add(:triage(Arrival { job, thread, envelope: message.envelope }))
 }
 
 fn reject(mail: Spool, job: JobId, reason: LogLine) {

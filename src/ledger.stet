@@ -1,0 +1,63 @@
+// Keeps each thread in a file of its own, and its held replies in a folder.
+import bytes
+import codec
+import io
+import sha256
+import ./messages { Envelope }
+import ./spool { JobId, Spool, ThreadId }
+import ./threads { Post, Policy, Thread, Verdict }
+
+pub fn fingerprint(contents: [u8]) -> Text { codec.hex(sha256.sha256(contents)[..12]) }
+
+// Returns the thread that a message belongs to, which is named after its first message. Some mail
+// programs name only the message that's being answered, so each reply leaves a link to its thread.
+pub fn thread_of(mail: Spool, envelope: Envelope) -> ThreadId {
+  ancestor = envelope.ancestor else return fingerprint(envelope.message_id)
+
+  // A job that starts again has to stay in its thread, even if more is known by now.
+  if read_link(mail, envelope.message_id) is some(known) { return known }
+  thread: ThreadId = read_link(mail, ancestor) else fingerprint(ancestor)
+  io.save(link_file(mail, envelope.message_id), thread)
+  thread
+}
+
+fn read_link(mail: Spool, message_id: Str) -> ThreadId? {
+  file = link_file(mail, message_id)
+  text = io.read_text(file) catch io.Error { reason: :missing, .. } { return none }
+  ThreadId.of(text) else fail io.error(file, :invalid)
+}
+
+// Records a message in its thread, and keeps a copy of it if it's held.
+pub fn admit(mail: Spool, id: ThreadId, post: Post, raw: [u8], policy: Policy) -> Verdict {
+  _lock = lock(mail)
+  var thread = load(mail, id)
+  verdict = thread.admit(post, policy)
+  if verdict is :hold | :hold_and_explain {
+    io.make_folders(held_folder(mail, id))
+    io.save(held_file(mail, id, post.job), raw)
+  }
+
+  save(mail, id, thread)
+  verdict
+}
+
+pub fn load(mail: Spool, id: ThreadId) -> Thread {
+  file = thread_file(mail, id)
+  saved = io.read(file) catch io.Error { reason: :missing, .. } { return Thread.new() }
+  bytes.try_decode<Thread>(saved) else fail io.error(file, :invalid)
+}
+
+fn save(mail: Spool, id: ThreadId, thread: Thread) {
+  io.save(thread_file(mail, id), bytes.encode(thread))
+}
+
+// Whoever changes a thread holds this from before reading it until it's saved.
+fn lock(mail: Spool) -> io.Lock { io.lock("{mail.folder(:threads)}/") }
+
+fn thread_file(mail: Spool, id: ThreadId) -> Path { "{mail.folder(:threads)}/{id}" }
+fn held_folder(mail: Spool, id: ThreadId) -> Path { "{mail.folder(:held)}/{id}" }
+fn held_file(mail: Spool, id: ThreadId, job: JobId) -> Path { "{held_folder(mail, id)}/{job}" }
+
+fn link_file(mail: Spool, message_id: Str) -> Path {
+  "{mail.folder(:links)}/{fingerprint(message_id)}"
+}
