@@ -4,12 +4,14 @@ import json { Json }
 import settings
 import system
 import web
+import ./addresses { Address }
 import ./batches { BatchSize }
 import ./threads { Policy }
 
 pub data Config is Json {
   directory: system.Setting,
   servers: Map<Text, system.Setting>,  // Each mailbox server's URL, by its name in the directory.
+  moderator: Address,                  // The worker's own letters come from here.
   batch_size: BatchSize = 500,
   small_audience: Size = 25,  // A message is broad if it reaches more people than this.
   max_deliveries: Size = 5000,

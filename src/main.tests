@@ -168,3 +168,31 @@ test "a storm that's waiting for a slow list delays no other mail" {
     expect Peers.lookups.count(address => address == "all@co") == 1
   })
 }
+
+fn told() -> Text {
+  company.readers(Peers.letters, "Subject: Held for a moderator: Lunch")
+}
+
+test "each sender is told once, by whichever address they write from" {
+  with_worker(() => {
+    start_storm()
+    for id, sender in ["ann", "boss", "cy", "cy", "gus", "all", "stranger"] {
+      reply_all("r{id}", sender)
+    }
+
+    wait(5s)
+    expect told() == "ann cy gus" and Peers.letters.size == 18 + 3 and files_in("queue") == 0
+  })
+}
+
+test "whatever fails, a held reply isn't delivered and its sender is told once" {
+  with_worker(() => {
+    start_storm()
+    for id in ["third", "fourth"] { reply_all(id, "cy") }
+    simulate(() => wait(1s))
+    main_host().power_loss()
+    main_host().start()
+    expect becomes_true(6m, () => files_in("inbox") + files_in("queue") + files_in("outbox") == 0)
+    expect told() == "cy" and Peers.letters.size == 18 + 1
+  })
+}

@@ -13,12 +13,12 @@ pub data Envelope {
   ancestor: Text?,
 }
 
-// What recipients see. Only this module can make one, and nothing else is ever delivered.
+// What recipients see. Nothing else is ever delivered.
 pub type Content { fields: List<Field>, body: List<u8> }
   claim every field in @fields { field.name.lower_ascii() != "bcc" }
 
 // A long value keeps its line breaks, so that it's passed on as it was written.
-data Field { name: Text, value: List<u8> }
+pub data Field { name: Text, value: List<u8> }
 
 pub table Problem | message: LogLine {
   bad_header      | "its header is malformed"
@@ -51,15 +51,17 @@ pub fn parse(raw: [u8]) -> Message {
 
 pub fn Envelope.recipients(self) -> List<Address> { @named + @hidden }
 
-fn Content.new(fields: [Field], take body: List<u8>) -> Content {
+pub fn Content.new(fields: [Field], take body: List<u8>) -> Content {
   Content { fields: fields.filter(field => not field.is_named("bcc")), body }
 }
 
-// Returns the subject as it was written, which may be encoded, on one line.
-pub fn Content.subject(self) -> Text {
-  field = @fields.first_where(each => each.is_named("subject")) else return ""
-  field.unfolded().trim()
+// Returns the subject as it was written, which may be encoded and take several lines.
+pub fn Content.folded_subject(self) -> List<u8> {
+  field = @fields.first_where(each => each.is_named("subject")) else return []
+  field.value.trim()
 }
+
+pub fn Content.subject(self) -> Text { @folded_subject().replace("\n", "").utf8_lossy() }
 
 // Returns the message as it's delivered, with CR LF at the end of each line.
 pub fn Content.bytes(self) -> List<u8> {

@@ -1,10 +1,12 @@
 // Turns jobs into parcels, by deciding who gets what.
+import ./addresses { Address }
 import ./batches
 import ./config { Config }
 import ./directory { Directory }
-import ./expansion { Audience, Expansion }
+import ./expansion { Audience, Expansion, Person }
 import ./lanes { Arrival, Board, Outcome }
 import ./ledger
+import ./letters { Letterhead }
 import ./messages { Content, Envelope }
 import ./outbox { Delivery, Draft }
 import ./spool { JobId, Spool }
@@ -39,12 +41,21 @@ fn Sorter.sort(self, arrival: Arrival, found: Expansion) {
 
   raw = @spool.read_job(arrival.job)
   content = messages.parse(raw).content
+  is_reply = arrival.envelope.ancestor is not none
+
+  // A sender with several addresses is still one person. A small reply doesn't wait to find out.
+  var sender = copy arrival.envelope.sender
+  if @config.policy().may_hold(is_reply, found.audience.size)
+      and @find_person(sender, found.audience) is some(person) {
+    sender = person.address
+  }
+
   post = Post {
     job: arrival.job,
     fingerprint: ledger.fingerprint(raw),
-    sender: arrival.envelope.sender,
+    sender,
     subject: content.subject(),
-    is_reply: arrival.envelope.ancestor is not none,
+    is_reply,
     reach: found.audience.size,
     at: Clock.now(),
   }
@@ -54,11 +65,30 @@ fn Sorter.sort(self, arrival: Arrival, found: Expansion) {
       @add_letter(edit draft, content, found.audience)
       Log.line("{post.job}: sending to {post.reach}")
     }
-    :hold | :hold_and_explain => Log.line("{post.job}: held in thread {arrival.thread}")
+    :hold => Log.line("{post.job}: held in thread {arrival.thread}")
+    :hold_and_explain => {
+      Log.line("{post.job}: held in thread {arrival.thread}")
+      @explain(edit draft, arrival, content, found.audience)
+    }
     :repeat => Log.line("{post.job}: dropped, because the same message has already arrived")
   }
 
   @dispatch(draft)
+}
+
+fn Sorter.explain(self, edit draft: Draft, arrival: Arrival, reply: Content, audience: Audience) {
+  sender = @find_person(arrival.envelope.sender, audience)
+    else return Log.line("{arrival.job}: its sender has no mailbox here, so can't be told")
+
+  head = Letterhead { moderator: @config.moderator, id: arrival.job, date: Clock.now() }
+  letter = letters.explanation(head, sender.address, arrival.envelope.message_id, reply)
+  @add_letter(edit draft, letter, Map.of_pairs([(sender.address, sender.server)]))
+}
+
+// A list isn't a person, so a reply that claims to be from one can't have everyone written to.
+fn Sorter.find_person(self, address: Address, audience: Audience) -> Person? {
+  if audience.get(address) is some(server) { return Person { address, server } }
+  if @directory.look_up(address) is :person(person) { person } else { none }
 }
 
 fn Sorter.add_letter(self, edit draft: Draft, content: Content, audience: Audience) {

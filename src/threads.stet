@@ -10,6 +10,10 @@ pub data Policy {
   window: Duration,
 }
 
+pub fn Policy.may_hold(self, is_reply: Bool, reach: Size) -> Bool {
+  is_reply and reach > @small_audience
+}
+
 // A message that has been expanded.
 pub data Post {
   job: JobId,
@@ -118,8 +122,7 @@ pub fn Thread.admit(edit self, post: Post, policy: Policy) -> Verdict {
 }
 
 fn Thread.must_hold(self, post: Post, policy: Policy) -> Bool {
-  post.is_reply
-    and post.reach > policy.small_audience
+  policy.may_hold(post.is_reply, post.reach)
     and (@is_held or @growth(post.at, policy.window) >= policy.max_deliveries)
 }
 
