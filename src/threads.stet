@@ -25,9 +25,16 @@ pub data Post {
   at: Moment,
 }
 
-pub type Status = passed | held
+pub type Status = passed | held | decided(Decision)
 
-pub data Record { post: Post, status: Status }
+// A release names the job that sends the reply.
+pub type Decision = release(JobId) | discard
+
+pub data Record {
+  post: Post,
+  status: Status,
+  growth: Size = 0,  // How many of its deliveries count toward the thread's limit.
+}
 
 pub type Thread {
   pub readonly records: List<Record> = [],
@@ -49,18 +56,14 @@ fn Thread.growth(self, now: Moment, window: Duration) -> Int {
 
   var total = 0
   for record in @records {
-    if record.status is not :passed or not record.post.is_reply { continue }
-    if now - record.post.at < window { total += record.post.reach }
+    if now - record.post.at < window { total += record.growth }
   }
 
   total
 }
 
 spec fn recent_deliveries(records: [Record], now: Moment, window: Duration) -> Int {
-  records.sum(record => {
-    is_recent_reply = record.post.is_reply and now - record.post.at < window
-    if is_recent_reply and record.status is :passed { record.post.reach } else { 0 }
-  })
+  records.sum(record => if now - record.post.at < window { record.growth } else { 0 })
 }
 
 spec fn has_seen(thread: Thread, post: Post) -> Bool {
@@ -88,8 +91,9 @@ pub fn Thread.admit(edit self, post: Post, policy: Policy) -> Verdict {
 
   // A new message is recorded as it's treated, and one that has been seen changes nothing.
   claim if is_new {
-    @records
-      == old @records + [Record { post, status: if result is :deliver { :passed } else { :held } }]
+    status: Status = if result is :deliver { :passed } else { :held }
+    growth = if result is :deliver and post.is_reply { post.reach } else { 0 }
+    @records == old @records + [Record { post, status, growth }]
   } else {
     identical(self, old self)
   }
@@ -111,7 +115,12 @@ pub fn Thread.admit(edit self, post: Post, policy: Policy) -> Verdict {
   }
 
   if not @must_hold(post, policy) {
-    @records.push(Record { post, status: :passed })
+    @records.push(Record {
+      post,
+      status: :passed,
+      growth: if post.is_reply { post.reach } else { 0 },
+    })
+
     return :deliver
   }
 
@@ -128,4 +137,55 @@ fn Thread.must_hold(self, post: Post, policy: Policy) -> Bool {
 
 fn Thread.held_verdict(self, post: Post) -> Verdict {
   if @explained.get(post.sender) == post.job { :hold_and_explain } else { :hold }
+}
+
+pub fn Thread.waiting(self) -> List<Post> {
+  @records.filter(record => record.status is :held).map(record => record.post)
+}
+
+pub fn Thread.released_by(self, job: JobId) -> List<JobId> {
+  released = @records.filter(record => record.status == :decided(:release(job)))
+  released.map(record => record.post.job).sorted()
+}
+
+pub data NotWaiting { reply: JobId }
+
+// Releases or discards all of these replies, or none if any of them isn't waiting.
+pub fn Thread.decide(edit self, replies: [JobId], decision: Decision) {
+  claim succeeds == every reply in replies {
+    (old @records).any(record => record.post.job == reply and record.status is :held)
+  }
+
+  claim if fails { identical(self, old self) }
+  claim identical(self, Thread { ..old self, records: @records })
+
+  // Only a waiting reply is decided, so none is released twice, or after it was discarded.
+  claim @records.size == (old @records).size
+  claim if succeeds {
+    every at, before in old @records {
+      is_chosen = before.status is :held and replies.has(before.post.job)
+      @records[at]
+        == if is_chosen { Record { ..before, status: :decided(decision) } } else { before }
+    }
+  }
+
+  for reply in replies {
+    is_waiting = @records.any(record => record.post.job == reply and record.status is :held)
+    if not is_waiting { fail NotWaiting { reply } }
+  }
+
+  for edit record in @records {
+    if record.status is :held and replies.has(record.post.job) {
+      record.status = :decided(decision)
+    }
+  }
+}
+
+// Lifts the hold, and starts measuring growth afresh. The replies that are waiting still wait.
+pub fn Thread.reopen(edit self) {
+  claim not @is_held and identical(@explained, old @explained)
+  claim @records == (old @records).map(record => Record { ..record, growth: 0 })
+
+  @is_held = false
+  for edit record in @records { record.growth = 0 }
 }

@@ -56,3 +56,29 @@ test "no hour has more than the limit and one more broad reply, and nobody is to
     }
   }
 }
+
+fn runaway() -> Thread {
+  var thread = Thread.new()
+  for number in 1..=4 { _ = thread.admit(reply(number, 100), policy) }
+  thread
+}
+
+test "a reply is decided once, and a decision that names another changes nothing" {
+  var thread = runaway()
+  thread.decide(["3", "2", "3"], :release("a"))
+  wrong: JobId = each("1", "2", "9")
+  expect thread.decide(["4", wrong], :release("b")) fails NotWaiting { .. }
+  expect thread.released_by("a") == ["2", "3"] and thread.released_by("b").is_empty()
+
+  thread.decide(["4"], :discard)
+  expect thread.waiting().is_empty() and thread.is_held
+  expect thread.admit(reply(2, 100), policy) is not :deliver
+}
+
+test "a reopened thread can run away again" {
+  var thread = runaway()
+  thread.reopen()
+  expect thread.admit(reply(5, 100), policy) is :deliver
+  expect thread.admit(reply(6, 100), policy) is :hold
+  expect thread.waiting().size == 4
+}
