@@ -2,6 +2,7 @@
 // up no other. None of this is saved, since it's rebuilt from the spool at each start.
 import backoff
 import tasks
+import ./ledger { Release }
 import ./messages { Envelope }
 import ./outbox { Delivery }
 import ./rota { Rota, Turn }
@@ -21,7 +22,7 @@ pub table workers_for(lane: Lane) -> Int {
 
 pub data Arrival { job: JobId, thread: ThreadId, envelope: Envelope }
 
-pub type Task = triage(Arrival) | expand(Arrival) | deliver(Delivery)
+pub type Task = triage(Arrival) | expand(Arrival) | release(JobId, Release) | deliver(Delivery)
 
 pub type Outcome =
   | done
@@ -36,6 +37,7 @@ fn Task.place(self) -> (Lane, Text) {
   match self {
     :triage(arrival) => (:triage, arrival.job)
     :expand(arrival) => (:expansion, arrival.thread)  // A storm gets one worker at most.
+    :release(_, release) => (:expansion, release.thread)
     :deliver(delivery) if delivery.is_small => (:small_mail(delivery.server), delivery.job)
     :deliver(delivery) => (:broad_mail(delivery.server), delivery.job)
   }

@@ -1,6 +1,7 @@
 // Keeps each thread in a file of its own, and its held replies in a folder.
-import bytes
+import bytes { Bytes }
 import codec
+import error
 import io
 import sha256
 import ./messages { Envelope }
@@ -39,6 +40,42 @@ pub fn admit(mail: Spool, id: ThreadId, post: Post, raw: [u8], policy: Policy) -
 
   save(mail, id, thread)
   verdict
+}
+
+// Makes a moderator's change to a thread. Nothing is saved if it fails.
+pub fn moderate<E>(mail: Spool, id: ThreadId, change: fn(edit Thread) -> Text fails E) -> Text {
+  _lock = lock(mail)
+  var thread = load(mail, id)
+  if thread.records.is_empty() { fail error.other("there's no thread {id}") }
+  report = change(edit thread)
+  save(mail, id, thread)
+  report
+}
+
+// A job for the worker, to send the replies that its thread says were released by it.
+pub data Release { thread: ThreadId }
+Release is Bytes { is_saved = true }
+
+// Call this inside `moderate`. If the thread isn't saved afterward, the job finds nothing to send.
+pub fn queue_release(mail: Spool, job: JobId, release: Release) {
+  io.save(mail.job_file(:releases, job), bytes.encode(release))
+}
+
+pub fn read_release(mail: Spool, job: JobId) -> Release {
+  file = mail.job_file(:releases, job)
+  bytes.try_decode<Release>(io.read(file)) else fail io.error(file, :invalid)
+}
+
+// Waits for the moderator's command to end. If that was killed as it saved, the sync keeps a power
+// failure from putting back replies that have been sent.
+pub fn released_replies(mail: Spool, id: ThreadId, job: JobId) -> List<JobId> {
+  _lock = lock(mail)
+  io.sync(mail.folder(:threads))
+  load(mail, id).released_by(job)
+}
+
+pub fn read_held(mail: Spool, id: ThreadId, reply: JobId) -> List<u8> {
+  io.read(held_file(mail, id, reply))
 }
 
 pub fn load(mail: Spool, id: ThreadId) -> Thread {

@@ -5,7 +5,9 @@ import settings
 import sockets
 import tasks
 import ./config { Config }
-import ./spool { Spool }
+import ./ledger { Release }
+import ./moderator { Choice }
+import ./spool { JobId, Spool, ThreadId }
 import ./worker
 
 // Delivers mail to nested lists, and holds runaway reply-all threads for a moderator.
@@ -15,9 +17,24 @@ data Options {
 }
 
 type Command =
-  | run(config: cli.File)  // deliver what arrives in FOLDER/inbox, until stopped
+  | run(config: cli.File)                 // deliver what arrives in FOLDER/inbox, until stopped
+  | held                                  // list the held threads and their waiting replies
+  | show(thread: ThreadId, reply: JobId)  // print a held reply
+  | release(thread: ThreadId, Replies)    // send waiting replies
+  | discard(thread: ThreadId, Replies)    // drop waiting replies
+  | reopen(thread: ThreadId)              // let a thread's new replies through again
+
+data Replies {
+  replies: List<JobId>,
+  all: Bool,  // every reply that's waiting
+} where all == replies.is_empty(), "name some replies or give --all, but not both"
 
 Options is cli.Cli { spool as "--spool FOLDER", command as "COMMAND" }
+Replies is cli.Cli { replies as "REPLY" }
+
+fn Replies.choice(self) -> Choice {
+  if @all { :all } else { :only(@replies) }
+}
 
 fn load_config() -> Config {
   settings.load(() => {
@@ -40,10 +57,22 @@ fn run_worker(mail: Spool) -> u8 {
   exit_code
 }
 
+fn run_command_line(options: Options) -> u8 {
+  mail = Spool.new(options.spool.path())
+  report = match options.command {
+    :run(_) => return run_worker(mail)
+    :held => moderator.list_held(mail)
+    :show(thread, reply) => moderator.show(mail, thread, reply)
+    :release(thread, chosen) => moderator.release(mail, Release { thread }, chosen.choice())
+    :discard(thread, chosen) => moderator.discard(mail, thread, chosen.choice())
+    :reopen(thread) => moderator.reopen(mail, thread)
+  }
+
+  io.write_stdout(report)
+  0
+}
+
 fn main() -> u8 {
   options = cli.read<Options>("brake") catch e { return cli.report(e) }
-  mail = Spool.new(options.spool.path())
-  match options.command {
-    :run(_) => run_worker(mail)
-  }
+  run_command_line(options) catch e { io.report(1, "brake: {e}") }
 }

@@ -1,7 +1,9 @@
 // These tests run the real main on a simulated machine, against the company in company.tests.
 import io
+import tasks
 import server/scenarios {
-  Peers, becomes_true, checkpoint, kill, main_host, run_command, set_peer, start, wait, write_file,
+  CommandResult, Peers, becomes_true, checkpoint, kill, main_host, run_command, set_peer, start,
+  wait, write_file,
 }
 import ./company { Company, post }
 
@@ -20,8 +22,10 @@ fn with_worker(scene: fn()) {
 fn readers(id: Str) -> Text { company.readers(Peers.letters, "[{id}]") }
 fn arrives(id: Str, names: Str) -> Bool { becomes_true(5s, () => readers(id) == names) }
 
+// A save that's killed may leave a hidden temporary file, which doesn't count.
 fn files_in(folder: Str) -> Int {
-  main_host().run_function(() => io.list_names("mail/{folder}").size catch e { panic("{e}") })
+  names = main_host().run_function(() => io.list_names("mail/{folder}") catch e { panic("{e}") })
+  names.count(name => not name.ends_with(".saving~"))
 }
 
 test "each person gets one copy, however many lists lead to them" {
@@ -194,5 +198,85 @@ test "whatever fails, a held reply isn't delivered and its sender is told once" 
     main_host().start()
     expect becomes_true(6m, () => files_in("inbox") + files_in("queue") + files_in("outbox") == 0)
     expect told() == "cy" and Peers.letters.size == 18 + 1
+  })
+}
+
+fn brake(arguments: Str) -> CommandResult { run_command("--spool mail {arguments}") }
+
+// Holds a reply from cy and then one from di. Returns the ids of the thread and of the replies.
+fn hold_two() -> (Text, Text, Text) {
+  start_storm()
+  post("third", "cy", "To: all@co\nBcc: gus@co\nReferences: <oops@co>")
+  wait(1s)
+  post("fourth", "di", "To: eng@co\nCc: hal@co\nReferences: <oops@co>")
+  wait(1s)
+  listing = brake("held").stdout
+  [heading, third, fourth] =
+    listing.lines().map(line => line.words().list()) else panic("two are held")
+  expect heading[2..] == ["held,", "2", "waiting"] and third[2..] == ["cy@co", "to", "7", "Lunch"]
+  (heading[1].trim_suffix(":"), third[0], fourth[0])
+}
+
+test "a moderator reads, releases and discards replies, and then reopens the thread" {
+  with_worker(() => {
+    (thread, third, fourth) = hold_two()
+    shown = brake("show {thread} {third}").stdout
+    expect shown.contains("[third]") and not shown.contains("gus")
+
+    expect brake("release {thread} {third}") == CommandResult { stdout: "released 1 reply\n" }
+    expect arrives("third", "{everyone} gus")
+    expect brake("discard {thread} --all") == CommandResult { stdout: "discarded 1 reply\n" }
+    for reply in [third, fourth] { expect brake("release {thread} {reply}").exit_code == 1 }
+    expect brake("held").stdout == "thread {thread}: held, 0 waiting\n"
+
+    expect brake("reopen {thread}").exit_code == 0 and brake("held").stdout == ""
+    reply_all("fifth", "cy")
+    expect arrives("fifth", everyone) and readers("fourth") == ""
+  })
+}
+
+test "a moderator's mistakes change nothing" {
+  with_worker(() => {
+    (thread, third, _) = hold_two()
+    expect brake("release {thread}").exit_code == 2
+    expect brake("discard {thread} {third} --all").exit_code == 2
+    expect brake("show ../queue {third}").exit_code == 2
+    expect brake("reopen abc").stderr == "brake: there's no thread abc\n"
+    expect brake("show {thread} abc").exit_code == 1
+    expect brake("discard {thread} {third} abc").stderr
+      == "brake: reply abc isn't waiting in that thread\n"
+    expect brake("held").stdout.contains("2 waiting")
+    expect run_command("--spool typo held").exit_code == 1
+  })
+}
+
+test "of several moderators at once, one decides a reply, and a new reply isn't lost" {
+  with_worker(() => {
+    (thread, third, _) = hold_two()
+    reply_all("fifth", "ed")
+    commands = ["release", "discard", "release"]
+    codes = simulate(
+      only: [],
+      () => tasks.map(commands, command => brake("{command} {thread} {third}").exit_code),
+    )
+    wait(2s)
+    expect codes.sorted() == [0, 1, 1] and brake("held").stdout.contains("2 waiting")
+    expect readers("third") == if codes[1] == 0 { "" } else { "{everyone} gus" }
+  })
+}
+
+test "whatever fails, a released reply goes out once" {
+  with_worker(() => {
+    (thread, _, _) = hold_two()
+    simulate(() => {
+      _ = brake("release {thread} --all")
+      wait(1s)
+    })
+
+    main_host().power_loss()
+    main_host().start()
+    expect brake("release {thread} --all").exit_code == 0
+    expect becomes_true(6m, () => files_in("releases") + files_in("outbox") == 0)
+    expect readers("third") == "{everyone} gus" and readers("fourth") == "cy di ed flo hal"
   })
 }

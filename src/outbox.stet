@@ -62,7 +62,7 @@ pub fn Draft.commit(take self) -> List<Delivery> {
 // Returns the batches that an earlier run left. Call it before any job starts.
 pub fn recover(from: Spool) -> List<Delivery> {
   var deliveries = List<Delivery>()
-  for job in spool.ids_in(from.folder(:outbox)) {
+  for job in from.ids(:outbox) {
     folder = batch_folder(from, job)
     names = io.list_names(folder) catch io.Error { reason: :missing, .. } { [] }
     if from.has_job(job) or names.is_empty() {

@@ -20,21 +20,21 @@ fn draft(mail: Spool) -> Draft {
     Batch { server: "east", recipients: ["bo@co"] },
     Batch { server: "west", recipients: ["cy@co"] },
   ]
-  started.add(messages.parse(mail.read_job("a1")).content, batches, true)
+  started.add(messages.parse(mail.read_message("a1")).content, batches, true)
   started
 }
 
 test "a draft is thrown away after a crash, and its job is kept" {
   mail = spool_with_job()
   _ = draft(mail)
-  expect recover(mail).is_empty() and mail.jobs() == ["a1"]
+  expect recover(mail).is_empty() and mail.ids(:queue) == ["a1"]
 }
 
 test "a committed parcel outlasts a power failure, and goes with its last batch" (lost: u8) {
   mail = spool_with_job()
   deliveries = draft(mail).commit()
   Disk.restart(Int(lost))
-  expect recover(mail) == deliveries and mail.jobs().is_empty()
+  expect recover(mail) == deliveries and mail.ids(:queue).is_empty()
 
   remove(mail, deliveries[0])
   expect recover(mail) == deliveries[1..]

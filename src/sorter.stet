@@ -5,7 +5,7 @@ import ./config { Config }
 import ./directory { Directory }
 import ./expansion { Audience, Expansion, Person }
 import ./lanes { Arrival, Board, Outcome }
-import ./ledger
+import ./ledger { Release }
 import ./letters { Letterhead }
 import ./messages { Content, Envelope }
 import ./outbox { Delivery, Draft }
@@ -36,10 +36,10 @@ fn Sorter.sort(self, arrival: Arrival, found: Expansion) {
   var draft = Draft.new(@spool, arrival.job)
   if found.audience.is_empty() {
     Log.line("{arrival.job}: rejected, because it reaches nobody")
-    return @spool.reject_job(arrival.job)
+    return @spool.reject_message(arrival.job)
   }
 
-  raw = @spool.read_job(arrival.job)
+  raw = @spool.read_message(arrival.job)
   content = messages.parse(raw).content
   is_reply = arrival.envelope.ancestor is not none
 
@@ -91,7 +91,24 @@ fn Sorter.find_person(self, address: Address, audience: Audience) -> Person? {
   if @directory.look_up(address) is :person(person) { person } else { none }
 }
 
+// Sends released replies to the people who are on their lists now.
+pub fn Sorter.release(self, job: JobId, release: Release) -> Outcome {
+  var draft = Draft.new(@spool, job)
+  replies = ledger.released_replies(@spool, release.thread, job)
+  for reply in replies {
+    message = messages.parse(ledger.read_held(@spool, release.thread, reply))
+    found = @directory.expand(message.envelope.recipients())
+    log_unknown(reply, message.envelope, found)
+    @add_letter(edit draft, message.content, found.audience)
+  }
+
+  Log.line("{job}: releasing {replies.size} from thread {release.thread}")
+  @dispatch(draft)
+  :done
+}
+
 fn Sorter.add_letter(self, edit draft: Draft, content: Content, audience: Audience) {
+  if audience.is_empty() { return }
   is_small = audience.size <= @config.small_audience
   draft.add(content, batches.divide(audience, @config.batch_size), is_small)
 }

@@ -1,7 +1,8 @@
 // The folder that holds all of the worker's state, so that it can be killed at any moment.
 //
 //   inbox/      messages that have arrived
-//   queue/      jobs, which are the messages that the worker has taken
+//   queue/      a job for each message that the worker has taken
+//   releases/   a job for each release by a moderator
 //   threads/    the record of each thread
 //   links/      the thread that each reply belongs to
 //   held/       the replies that were held, in a folder for each thread
@@ -9,7 +10,7 @@
 //   rejected/   messages that couldn't be read, or were for nobody
 //   refused/    batches that a mailbox server refused
 //
-// A parcel is a draft until its job has left the queue, and nothing is sent from a draft. So after
+// A parcel is a draft until its job's file is removed, and nothing is sent from a draft. So after
 // a crash a job can start again, even if its lists have changed, and nobody gets a second copy.
 import codec
 import io
@@ -21,7 +22,7 @@ pub type ThreadId = Id
 // These ids sort by when they were made.
 pub fn new_job_id(now: Moment) -> JobId { "{now.micros().hex(13)}{codec.hex(Random.bytes(4))}" }
 
-pub type Place = inbox | queue | threads | links | held | outbox | rejected | refused
+pub type Place = inbox | queue | releases | threads | links | held | outbox | rejected | refused
 
 pub type Spool { top: Path }
 
@@ -50,20 +51,35 @@ pub fn Spool.arrivals(self) -> List<Text> {
 
 // Moves a message to the queue. Returns false if its sender has taken it back.
 pub fn Spool.accept(self, name: Str, id: JobId) -> Bool {
-  io.rename("{@folder(:inbox)}/{name}", @job_file(id)) catch io.Error { reason: :missing, .. } {
+  io.rename(
+    "{@folder(:inbox)}/{name}",
+    @job_file(:queue, id),
+  ) catch io.Error { reason: :missing, .. } {
     return false
   }
 
   true
 }
 
-pub fn Spool.jobs(self) -> List<JobId> { ids_in(@folder(:queue)) }
-pub fn Spool.has_job(self, id: JobId) -> Bool { io.exists(@job_file(id)) }
-pub fn Spool.read_job(self, id: JobId) -> List<u8> { io.read(@job_file(id)) }
-pub fn Spool.finish_job(self, id: JobId) { io.remove(@job_file(id)) }
-pub fn Spool.reject_job(self, id: JobId) { io.rename(@job_file(id), "{@folder(:rejected)}/{id}") }
+pub fn Spool.read_message(self, id: JobId) -> List<u8> { io.read(@job_file(:queue, id)) }
 
-fn Spool.job_file(self, id: JobId) -> Path { "{@folder(:queue)}/{id}" }
+pub fn Spool.reject_message(self, id: JobId) {
+  io.rename(@job_file(:queue, id), @job_file(:rejected, id))
+}
+
+pub fn Spool.has_job(self, id: JobId) -> Bool {
+  io.exists(@job_file(:queue, id)) or io.exists(@job_file(:releases, id))
+}
+
+pub fn Spool.finish_job(self, id: JobId) {
+  is_release = io.exists(@job_file(:releases, id))
+  io.remove(@job_file(if is_release { :releases } else { :queue }, id))
+}
+
+pub fn Spool.job_file(self, place: Place, id: JobId) -> Path { "{@folder(place)}/{id}" }
+
+// Returns the jobs or the threads that are in a folder.
+pub fn Spool.ids(self, place: Place) -> List<Id> { ids_in(@folder(place)) }
 
 // This leaves out the temporary file of a save that was interrupted.
 pub fn ids_in(folder: Path) -> List<Id> { io.list_names(folder).filter_map(name => Id.of(name)) }

@@ -150,6 +150,10 @@ pub fn Thread.released_by(self, job: JobId) -> List<JobId> {
 
 pub data NotWaiting { reply: JobId }
 
+pub NotWaiting is Shown {
+  fn text(self) -> LogLine { "reply {@reply} isn't waiting in that thread" }
+}
+
 // Releases or discards all of these replies, or none if any of them isn't waiting.
 pub fn Thread.decide(edit self, replies: [JobId], decision: Decision) {
   claim succeeds == every reply in replies {

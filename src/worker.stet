@@ -1,4 +1,4 @@
-// The running worker: one task that watches the inbox, and a few for each lane.
+// The running worker: one task that watches for new jobs, and a few for each lane.
 //
 // Trouble with another server is retried. Trouble with the spool stops the worker, which is always
 // safe, and the next one carries on from what's there.
@@ -36,7 +36,7 @@ pub fn run(mail: Spool, settings: Config) {
 
   with Board = Lanes.new(), Answers = Cache.new() {
     for delivery in outbox.recover(mail) { worker.sorter.send(delivery) }
-    for job in mail.jobs() { start_job(mail, job) }
+    for job in mail.ids(:queue) { start_job(mail, job) }
     _ = tasks.all(
       () => watch(mail),
       () => tasks.each_index(
@@ -48,7 +48,14 @@ pub fn run(mail: Spool, settings: Config) {
 }
 
 fn watch(mail: Spool) {
+  var started_releases = Set<JobId>()
   loop {
+    releases = mail.ids(:releases)
+    for job in releases.filter(each => not started_releases.has(each)) {
+      Board.add(:release(job, ledger.read_release(mail, job)))
+    }
+
+    started_releases = Set.of(releases)
     for name in mail.arrivals() {
       job = spool.new_job_id(Clock.now())
       if not mail.accept(name, job) { continue }
@@ -64,7 +71,7 @@ fn watch(mail: Spool) {
 }
 
 fn start_job(mail: Spool, job: JobId) {
-  raw = mail.read_job(job) catch io.Error { reason: :denied, .. } {
+  raw = mail.read_message(job) catch io.Error { reason: :denied, .. } {
     return reject(mail, job, "the worker may not read it")
   }
 
@@ -74,7 +81,7 @@ fn start_job(mail: Spool, job: JobId) {
 }
 
 fn reject(mail: Spool, job: JobId, reason: LogLine) {
-  mail.reject_job(job)
+  mail.reject_message(job)
   Log.line("{job}: rejected, because {reason}")
 }
 
@@ -82,6 +89,9 @@ fn Worker.perform(self, task: Task) -> Outcome {
   match task {
     :triage(arrival) => @sorter.triage(arrival) catch error.Error(e) { postpone(arrival.job, e) }
     :expand(arrival) => @sorter.expand(arrival) catch error.Error(e) { postpone(arrival.job, e) }
+    :release(job, release) => @sorter.release(job, release) catch error.Error(e) {
+      postpone(job, e)
+    }
     :deliver(delivery) => courier.deliver(@sorter.spool, delivery, @servers[delivery.server])
   }
 }
