@@ -1,0 +1,107 @@
+// Works out who gets which of the replies that go out together. They may have had different
+// audiences, and a combined message mustn't show anyone a reply that wasn't sent to them.
+import ./addresses { Address }
+import ./expansion { Audience }
+
+// Most people get the same replies, so they share one selection, and don't each have a list.
+pub type Readers { selections: List<List<Int>> = [[]], people: Map<Address, Reader> = Map() }
+  claim @selections.size > 0 and @selections[0].is_empty()
+  claim every _, reader in @people { reader.selection < @selections.size }
+
+data Reader { server: Text, selection: Size }
+
+// The numbers of the replies that were sent to this person, in order.
+spec fn Readers.replies_for(self, address: Address) -> [Int] {
+  if @people.get(address) is some(reader) { @selections[reader.selection] } else { [] }
+}
+
+pub fn Readers.new() -> Readers {
+  claim every address: Address { result.replies_for(address).is_empty() }
+
+  Readers {}
+}
+
+pub fn Readers.add(edit self, reply: Int, audience: Audience) {
+  claim every address: Address {
+    before = (old self).replies_for(address)
+    @replies_for(address) == if audience.has(address) { before + [reply] } else { before }
+  }
+
+  // For each selection that has been met, the one that has this reply as well.
+  var extended = Map<Size, Size>()
+  for address, server in audience {
+    invariant @selections.size >= (old @selections).size
+    invariant every at, replies in old @selections { @selections[at] == replies }
+    invariant every from, to in extended {
+      from < (old @selections).size
+        and to < @selections.size
+        and @selections[to] == (old @selections)[from] + [reply]
+    }
+
+    invariant every other: Address {
+      if audience.has(other) and not _rest.has(other) {
+        @people.get(other) is some(reader)
+          and extended.get((old @people).get(other)?.selection else 0) == reader.selection
+      } else {
+        @people.get(other) == (old @people).get(other)
+      }
+    }
+
+    earlier: Size = @people.get(address)?.selection else 0
+    if not extended.has(earlier) {
+      extended[earlier] = @selections.size
+      @selections.push(@selections[earlier] + [reply])
+    }
+
+    @people[address] = Reader { server, selection: extended[earlier] }
+  }
+}
+
+// Some replies, and the people who get just those.
+pub data Bundle { replies: List<Int>, audience: Audience }
+
+// Some of the bundles may have nobody in them.
+pub fn Readers.bundles(self) -> List<Bundle> {
+  // A person's bundle has all of the replies that were sent to them, and no others.
+  claim every bundle in result {
+    every address, _ in bundle.audience { bundle.replies == @replies_for(address) }
+  }
+
+  // Everyone who was sent a reply is in exactly one bundle.
+  claim every address: Address {
+    if not @replies_for(address).is_empty() {
+      result.count(bundle => bundle.audience.has(address)) == 1
+    }
+  }
+
+  var bundles = @selections.map(replies => Bundle { replies, audience: Map() })
+  for address, reader in @people {
+    invariant bundles.size == @selections.size
+    invariant every at, bundle in bundles { bundle.replies == @selections[at] }
+    invariant every at, bundle in bundles {
+      every other, _ in bundle.audience {
+        not _rest.has(other) and @people.get(other)?.selection == at
+      }
+    }
+
+    invariant every other: Address {
+      is_placed = @people.has(other) and not _rest.has(other)
+      bundles.count(bundle => bundle.audience.has(other)) == if is_placed { 1 } else { 0 }
+    }
+
+    bundles[reader.selection].audience[address] = reader.server
+  }
+
+  bundles
+}
+
+test "people who were sent the same replies share a bundle" {
+  var readers = Readers.new()
+  readers.add(0, Map.of_pairs([("a@co", "east"), ("b@co", "west"), ("c@co", "east")]))
+  readers.add(1, Map.of_pairs([("c@co", "east"), ("d@co", "west"), ("a@co", "east")]))
+  expect readers.bundles().filter(bundle => not bundle.audience.is_empty()) == [
+    Bundle { replies: [0], audience: Map.of_pairs([("b@co", "west")]) },
+    Bundle { replies: [0, 1], audience: Map.of_pairs([("a@co", "east"), ("c@co", "east")]) },
+    Bundle { replies: [1], audience: Map.of_pairs([("d@co", "west")]) },
+  ]
+}
