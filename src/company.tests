@@ -76,7 +76,7 @@ pub fn readers(letters: [Letter], text: Str) -> Text {
 pub fn config_text() -> Text {
   """
     \{"directory": "{peer_address("directory")}", "batch_size": 2, "small_audience": 3,
-    "max_deliveries": 10, "moderator": "postmaster@co",
+    "max_deliveries": 10, "moderator": "postmaster@co", "max_combined_bytes": 500,
     "servers": \{"east": "{peer_address("east")}", "west": "{peer_address("west")}"\}\}
     """
 }

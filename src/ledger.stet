@@ -53,7 +53,7 @@ pub fn moderate<E>(mail: Spool, id: ThreadId, change: fn(edit Thread) -> Text fa
 }
 
 // A job for the worker, to send the replies that its thread says were released by it.
-pub data Release { thread: ThreadId }
+pub data Release { thread: ThreadId, is_combined: Bool }
 Release is Bytes { is_saved = true }
 
 // Call this inside `moderate`. If the thread isn't saved afterward, the job finds nothing to send.

@@ -1,10 +1,12 @@
 // The messages that the worker writes itself. They're made only from what recipients may already
-// see, and give no counts, since a count could show that there are hidden recipients.
+// see, and don't say how many people a message reaches, which could give away a hidden recipient.
+import codec
+import sha256
 import time
 import ./addresses { Address }
-import ./messages { Content, Field }
+import ./messages { Content, Field, Message }
 
-// Who a letter is from, and when. `id` has to be different for each letter.
+// Who a letter is from, and when. `id` is that of the job that sends it.
 pub data Letterhead { moderator: Address, id: Text, date: Moment }
 
 // Tells a sender why their reply hasn't gone out.
@@ -28,6 +30,27 @@ pub fn explanation(head: Letterhead, sender: Address, reply_id: Str, reply: Cont
 
     """
   Content.new(fields, body.bytes)
+}
+
+// Joins replies into a digest (RFC 2046, section 5.1.5), which keeps each one whole, with its own
+// sender and attachments. It names no recipients, so a reply to all can't start the storm again.
+pub fn combined(head: Letterhead, replies: [Message]) -> Content {
+  require not replies.is_empty()
+
+  parts = replies.map(reply => reply.content.bytes().replace("\r\n", "\n"))
+
+  // No reply can hold a hash of itself, so none can end its part early.
+  boundary = codec.hex(sha256.sha256(parts.join([0]))[..16])
+  first = replies[0]
+  fields = Letterhead { ..head, id: "{head.id}.{boundary}" }.fields("auto-generated") + [
+    field("To", "undisclosed-recipients:;"),
+    field("Subject", concat(["{replies.size} replies: ", first.content.folded_subject()])),
+    field("References", "<{first.envelope.ancestor else panic("only replies are held")}>"),
+    field("Content-Type", "multipart/digest; boundary={boundary}"),
+    field("Content-Transfer-Encoding", "8bit"),
+  ]
+  body = parts.flat_map(part => concat(["--{boundary}\n\n", part, "\n"]))
+  Content.new(fields, concat([body, "--{boundary}--\n"]))
 }
 
 // Auto-Submitted asks out-of-office programs not to answer (RFC 3834).

@@ -20,3 +20,45 @@ test "an explanation answers the reply that was held" {
     Content-Type: text/plain; charset=utf-8
     """
 }
+
+test "a combined message holds each reply whole" {
+  replies = ["One", "Two"].map(text => {
+    messages.parse(
+      "From: bo@co\nBcc: cy@co\nMessage-ID: <{text}>\nReferences: <1@co>\nSubject: Hi\n\n{text}"
+    )
+  })
+
+  letter = combined(head, replies).bytes().utf8_lossy().replace("\r\n", "\n")
+  (_, some(rest)) = letter.cut_text("boundary=") else panic("it has a boundary")
+  expect letter.replace(rest[..32], "B") == """
+    From: Reply All Brake <postmaster@co>
+    Date: Thu, 01 Jan 1970 00:00:00 +0000
+    Message-ID: <1a.B@co>
+    Auto-Submitted: auto-generated
+    MIME-Version: 1.0
+    To: undisclosed-recipients:;
+    Subject: 2 replies: Hi
+    References: <1@co>
+    Content-Type: multipart/digest; boundary=B
+    Content-Transfer-Encoding: 8bit
+
+    --B
+
+    From: bo@co
+    Message-ID: <One>
+    References: <1@co>
+    Subject: Hi
+
+    One
+    --B
+
+    From: bo@co
+    Message-ID: <Two>
+    References: <1@co>
+    Subject: Hi
+
+    Two
+    --B--
+
+    """
+}

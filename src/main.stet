@@ -17,23 +17,30 @@ data Options {
 }
 
 type Command =
-  | run(config: cli.File)                 // deliver what arrives in FOLDER/inbox, until stopped
-  | held                                  // list the held threads and their waiting replies
+  | run(config: cli.File)  // deliver what arrives in FOLDER/inbox, until stopped
+  | held  // list the held threads and their waiting replies
   | show(thread: ThreadId, reply: JobId)  // print a held reply
-  | release(thread: ThreadId, Replies)    // send waiting replies
-  | discard(thread: ThreadId, Replies)    // drop waiting replies
-  | reopen(thread: ThreadId)              // let a thread's new replies through again
+  | release(thread: ThreadId, ReleaseOptions)  // send waiting replies
+  | discard(thread: ThreadId, DiscardOptions)  // drop waiting replies
+  | reopen(thread: ThreadId)  // let a thread's new replies through again
 
-data Replies {
+data ReleaseOptions {
+  replies: List<JobId>,
+  all: Bool,      // every reply that's waiting
+  combine: Bool,  // send them as one message
+} where all == replies.is_empty(), "name some replies or give --all, but not both"
+
+data DiscardOptions {
   replies: List<JobId>,
   all: Bool,  // every reply that's waiting
 } where all == replies.is_empty(), "name some replies or give --all, but not both"
 
 Options is cli.Cli { spool as "--spool FOLDER", command as "COMMAND" }
-Replies is cli.Cli { replies as "REPLY" }
+ReleaseOptions is cli.Cli { replies as "REPLY" }
+DiscardOptions is cli.Cli { replies as "REPLY" }
 
-fn Replies.choice(self) -> Choice {
-  if @all { :all } else { :only(@replies) }
+fn choice(all: Bool, replies: [JobId]) -> Choice {
+  if all { :all } else { :only(replies) }
 }
 
 fn load_config() -> Config {
@@ -63,8 +70,11 @@ fn run_command_line(options: Options) -> u8 {
     :run(_) => return run_worker(mail)
     :held => moderator.list_held(mail)
     :show(thread, reply) => moderator.show(mail, thread, reply)
-    :release(thread, chosen) => moderator.release(mail, Release { thread }, chosen.choice())
-    :discard(thread, chosen) => moderator.discard(mail, thread, chosen.choice())
+    :release(thread, chosen) => {
+      release = Release { thread, is_combined: chosen.combine }
+      moderator.release(mail, release, choice(chosen.all, chosen.replies))
+    }
+    :discard(thread, chosen) => moderator.discard(mail, thread, choice(chosen.all, chosen.replies))
     :reopen(thread) => moderator.reopen(mail, thread)
   }
 

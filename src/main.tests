@@ -269,7 +269,7 @@ test "whatever fails, a released reply goes out once" {
   with_worker(() => {
     (thread, _, _) = hold_two()
     simulate(() => {
-      _ = brake("release {thread} --all")
+      _ = brake("release {thread} {each("--all", "--all --combine")}")
       wait(1s)
     })
 
@@ -278,5 +278,34 @@ test "whatever fails, a released reply goes out once" {
     expect brake("release {thread} --all").exit_code == 0
     expect becomes_true(6m, () => files_in("releases") + files_in("outbox") == 0)
     expect readers("third") == "{everyone} gus" and readers("fourth") == "cy di ed flo hal"
+  })
+}
+
+test "a combined message shows each person only the replies that were sent to them" {
+  with_worker(() => {
+    (thread, _, _) = hold_two()
+    before = Peers.letters.size
+    expect brake("release {thread} --all --combine").stdout == "released 2 replies\n"
+    expect arrives("third", "{everyone} gus") and arrives("fourth", "cy di ed flo hal")
+
+    sent = Peers.letters[before..]
+    expect company.readers(sent, "") == "{everyone} gus hal"
+    expect company.readers(sent, "Subject: 2 replies: Lunch") == "cy di ed flo"
+    expect sent.all(letter => not letter.text.contains("gus"))
+  })
+}
+
+test "a release that's too large for one message makes several" {
+  with_worker(() => {
+    (thread, _, _) = hold_two()
+    for id in ["fifth", "sixth"] {
+      post(id, "ed", "To: all@co\nReferences: <oops@co>\nX-Padding: {"x".repeat(100)}")
+      wait(1s)
+    }
+
+    expect brake("release {thread} --all --combine").exit_code == 0
+    expect arrives("fifth", everyone) and arrives("sixth", everyone)
+    expect company.readers(Peers.letters, "Subject: 3 replies") == "cy di ed flo"
+    expect company.readers(Peers.letters, "Subject: 2 replies") == "ann bo"
   })
 }

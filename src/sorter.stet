@@ -1,13 +1,14 @@
 // Turns jobs into parcels, by deciding who gets what.
 import ./addresses { Address }
 import ./batches
+import ./bundles { Readers }
 import ./config { Config }
 import ./directory { Directory }
 import ./expansion { Audience, Expansion, Person }
 import ./lanes { Arrival, Board, Outcome }
 import ./ledger { Release }
 import ./letters { Letterhead }
-import ./messages { Content, Envelope }
+import ./messages { Content, Envelope, Message }
 import ./outbox { Delivery, Draft }
 import ./spool { JobId, Spool }
 import ./threads { Post }
@@ -80,7 +81,7 @@ fn Sorter.explain(self, edit draft: Draft, arrival: Arrival, reply: Content, aud
   sender = @find_person(arrival.envelope.sender, audience)
     else return Log.line("{arrival.job}: its sender has no mailbox here, so can't be told")
 
-  head = Letterhead { moderator: @config.moderator, id: arrival.job, date: Clock.now() }
+  head = @letterhead(arrival.job)
   letter = letters.explanation(head, sender.address, arrival.envelope.message_id, reply)
   @add_letter(edit draft, letter, Map.of_pairs([(sender.address, sender.server)]))
 }
@@ -95,20 +96,48 @@ fn Sorter.find_person(self, address: Address, audience: Audience) -> Person? {
 pub fn Sorter.release(self, job: JobId, release: Release) -> Outcome {
   var draft = Draft.new(@spool, job)
   replies = ledger.released_replies(@spool, release.thread, job)
+  var together = List<Message>(), readers = Readers.new(), total_bytes = 0
   for reply in replies {
-    message = messages.parse(ledger.read_held(@spool, release.thread, reply))
+    raw = ledger.read_held(@spool, release.thread, reply)
+    if not release.is_combined or total_bytes + raw.size > @config.max_combined_bytes {
+      @add_bundles(edit draft, job, together, readers)
+      (together, readers, total_bytes) = ([], Readers.new(), 0)
+    }
+
+    message = messages.parse(raw)
     found = @directory.expand(message.envelope.recipients())
     log_unknown(reply, message.envelope, found)
-    @add_letter(edit draft, message.content, found.audience)
+    readers.add(together.size, found.audience)
+    together.push(message)
+    total_bytes += raw.size
   }
 
+  @add_bundles(edit draft, job, together, readers)
   Log.line("{job}: releasing {replies.size} from thread {release.thread}")
   @dispatch(draft)
   :done
 }
 
+// Gives each person one letter, which has those of these replies that were sent to them.
+fn Sorter.add_bundles(self, edit draft: Draft, job: JobId, replies: [Message], readers: Readers) {
+  for bundle in readers.bundles() {
+    if bundle.audience.is_empty() { continue }
+    theirs = bundle.replies.map(number => replies[number])
+    letter = if theirs is [only] {
+      only.content
+    } else {
+      letters.combined(@letterhead(job), theirs)
+    }
+
+    @add_letter(edit draft, letter, bundle.audience)
+  }
+}
+
+fn Sorter.letterhead(self, job: JobId) -> Letterhead {
+  Letterhead { moderator: @config.moderator, id: job, date: Clock.now() }
+}
+
 fn Sorter.add_letter(self, edit draft: Draft, content: Content, audience: Audience) {
-  if audience.is_empty() { return }
   is_small = audience.size <= @config.small_audience
   draft.add(content, batches.divide(audience, @config.batch_size), is_small)
 }
