@@ -2,10 +2,12 @@
 import bytes { Bytes }
 import codec
 import error
+import file_changes
 import io
 import sha256
+import tasks
 import ./messages { Envelope }
-import ./spool { JobId, Spool, ThreadId }
+import ./spool { JobId, Place, Spool, ThreadId }
 import ./threads { Post, Policy, Thread, Verdict }
 
 pub fn fingerprint(contents: [u8]) -> Text { codec.hex(sha256.sha256(contents)[..12]) }
@@ -76,6 +78,49 @@ pub fn released_replies(mail: Spool, id: ThreadId, job: JobId) -> List<JobId> {
 
 pub fn read_held(mail: Spool, id: ThreadId, reply: JobId) -> List<u8> {
   io.read(held_file(mail, id, reply))
+}
+
+// Removes what's settled and older than `cutoff`, so that the spool doesn't grow forever.
+pub fn sweep(mail: Spool, cutoff: Moment) {
+  for id in mail.ids(:threads) {
+    sweep_thread(mail, id, cutoff)
+    if not tasks.yield_now() { return }
+  }
+
+  for name in mail.ids(:links) {
+    file: Path = "{mail.folder(:links)}/{name}"
+    if io.stat(file) is some(link) and link.modified.moment() < cutoff {
+      io.remove(file, durable: false)
+    }
+
+    if not tasks.yield_now() { return }
+  }
+
+  for place in [Place.threads, :links, :releases, :refused] {
+    _ = file_changes.remove_temps(mail.folder(place))
+  }
+}
+
+fn sweep_thread(mail: Spool, id: ThreadId, cutoff: Moment) {
+  _lock = lock(mail)
+  var thread = load(mail, id)
+  if thread.records.all(record => record.post.at >= cutoff) { return }
+
+  var unfinished = Set.of(mail.ids(:releases))
+  for record in thread.records {
+    if mail.has_job(record.post.job) { unfinished.add(record.post.job) }
+  }
+
+  before = thread.records.map(record => record.post.job)
+  thread.forget(cutoff, unfinished)
+  if thread.records.is_empty() {
+    io.remove_tree(held_folder(mail, id))
+    return io.remove(thread_file(mail, id), durable: false)
+  }
+
+  kept = Set.of(thread.records.map(record => record.post.job))
+  for job in before.filter(each => not kept.has(each)) { io.remove(held_file(mail, id, job)) }
+  if kept.size < before.size { save(mail, id, thread) }
 }
 
 pub fn load(mail: Spool, id: ThreadId) -> Thread {

@@ -24,7 +24,8 @@ fn arrives(id: Str, names: Str) -> Bool { becomes_true(5s, () => readers(id) == 
 
 // A save that's killed may leave a hidden temporary file, which doesn't count.
 fn files_in(folder: Str) -> Int {
-  names = main_host().run_function(() => io.list_names("mail/{folder}") catch e { panic("{e}") })
+  names = main_host()
+    .run_function(() => io.Folder.open_to_read("mail").list_names(folder) catch e { panic("{e}") })
   names.count(name => not name.ends_with(".saving~"))
 }
 
@@ -307,5 +308,24 @@ test "a release that's too large for one message makes several" {
     expect arrives("fifth", everyone) and arrives("sixth", everyone)
     expect company.readers(Peers.letters, "Subject: 3 replies") == "cy di ed flo"
     expect company.readers(Peers.letters, "Subject: 2 replies") == "ann bo"
+  })
+}
+
+test "a thread is forgotten after a week, unless a reply is still waiting" {
+  with_worker(() => {
+    (thread, third, fourth) = hold_two()
+    post("news", "ann", "To: bo@co")
+    expect arrives("news", "bo") and brake("discard {thread} {third}").exit_code == 0
+    main_host().move_clock(24h * 6)
+    wait(11m, jumps: 10)
+    expect files_in("threads") == 2 and files_in("links") == 4 and files_in("held/{thread}") == 2
+
+    wait(25h, jumps: 10)
+    expect files_in("threads") == 1 and files_in("links") == 0 and files_in("held/{thread}") == 1
+    expect brake("release {thread} {fourth}").exit_code == 0
+    expect arrives("fourth", "cy di ed flo hal")
+
+    wait(25h, jumps: 10)
+    expect files_in("threads") == 0 and files_in("held") == 0
   })
 }

@@ -193,3 +193,26 @@ pub fn Thread.reopen(edit self) {
   @is_held = false
   for edit record in @records { record.growth = 0 }
 }
+
+// Drops the records from before `cutoff` that nothing depends on. `unfinished` has the jobs that
+// are still in the spool.
+pub fn Thread.forget(edit self, cutoff: Moment, unfinished: Set<JobId>) {
+  // A reply is kept for as long as it waits for a moderator, or for the worker to send it.
+  claim every record in old @records {
+    is_being_released = record.status is :decided(:release(job)) and unfinished.has(job)
+    if record.status is :held or is_being_released or record.post.at >= cutoff {
+      @records.has(record)
+    }
+  }
+
+  claim every record in @records { (old @records).has(record) }
+  claim identical(self, Thread { ..old self, records: @records })
+
+  @records.retain(record => {
+    record.post.at >= cutoff or unfinished.has(record.post.job) or match record.status {
+      :held => true
+      :decided(:release(job)) => unfinished.has(job)
+      :passed | :decided(:discard) => false
+    }
+  })
+}

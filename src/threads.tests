@@ -82,3 +82,14 @@ test "a reopened thread can run away again" {
   expect thread.admit(reply(6, 100), policy) is :hold
   expect thread.waiting().size == 4
 }
+
+test "old records are forgotten once they're settled" {
+  var thread = runaway()
+  thread.decide(["2"], :release("a"))
+  thread.decide(["3"], :discard)
+  later = Moment.epoch() + 1h
+  thread.forget(later, Set.of(["1", "a"]))
+  expect thread.records.map(record => record.post.job) == ["1", "2", "4"]
+  thread.forget(later, Set())
+  expect thread.records.map(record => record.post.job) == ["4"]
+}

@@ -1,4 +1,5 @@
-// The running worker: one task that watches for new jobs, and a few for each lane.
+// The running worker: one task that watches for new jobs, one that tidies up, and a few for each
+// lane.
 //
 // Trouble with another server is retried. Trouble with the spool stops the worker, which is always
 // safe, and the next one carries on from what's there.
@@ -17,6 +18,9 @@ import ./sorter { Sorter }
 import ./spool { JobId, Spool }
 
 const poll_interval = 200ms
+const first_sweep_delay = 10m
+const sweep_interval = 24h
+const retention = 24h * 7
 
 type Worker { sorter: Sorter, servers: Map<Text, web.Site> }
 
@@ -39,6 +43,7 @@ pub fn run(mail: Spool, settings: Config) {
     for job in mail.ids(:queue) { start_job(mail, job) }
     _ = tasks.all(
       () => watch(mail),
+      () => sweep_regularly(mail),
       () => tasks.each_index(
         seats.size,
         at => lanes.serve(seats[at], task => worker.perform(task)),
@@ -67,6 +72,14 @@ fn watch(mail: Spool) {
 
     Board.wake(Clock.monotonic())
     if tasks.sleep(poll_interval) is not :woke { return }
+  }
+}
+
+fn sweep_regularly(mail: Spool) {
+  var delay = first_sweep_delay
+  while tasks.sleep(delay) is :woke {
+    ledger.sweep(mail, Clock.now() - retention)
+    delay = sweep_interval
   }
 }
 
