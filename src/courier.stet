@@ -21,10 +21,10 @@ pub fn deliver(from: Spool, delivery: Delivery, server: web.Site) -> Outcome {
     // config's.
     some(400 | 413 | 422) => {
       io.save("{from.folder(:refused)}/{key}", body)
-      Log.line("{key}: {delivery.server} refused it, so it's in refused/")
+      Log.line("batch {key}: {delivery.server} refused it, so it's in refused/")
     }
     else => {
-      Log.line("{key}: will try {delivery.server} again: {sent}")
+      Log.line("batch {key}: will try {delivery.server} again: {sent}")
       return :failed
     }
   }

@@ -36,7 +36,7 @@ fn Sorter.sort(self, arrival: Arrival, found: Expansion) {
   log_unknown(arrival.job, arrival.envelope, found)
   var draft = Draft.new(@spool, arrival.job)
   if found.audience.is_empty() {
-    Log.line("{arrival.job}: rejected, because it reaches nobody")
+    Log.line("job {arrival.job}: rejected, because it reaches nobody")
     return @spool.reject_message(arrival.job)
   }
 
@@ -64,14 +64,14 @@ fn Sorter.sort(self, arrival: Arrival, found: Expansion) {
   match ledger.admit(@spool, arrival.thread, post, raw, @config.policy()) {
     :deliver => {
       @add_letter(edit draft, content, found.audience)
-      Log.line("{post.job}: sending to {post.reach}")
+      Log.line("job {post.job}: sending to {post.reach}")
     }
-    :hold => Log.line("{post.job}: held in thread {arrival.thread}")
+    :hold => Log.line("job {post.job}: held in thread {arrival.thread}")
     :hold_and_explain => {
-      Log.line("{post.job}: held in thread {arrival.thread}")
+      Log.line("job {post.job}: held in thread {arrival.thread}")
       @explain(edit draft, arrival, content, found.audience)
     }
-    :repeat => Log.line("{post.job}: dropped, because the same message has already arrived")
+    :repeat => Log.line("job {post.job}: dropped, because the same message has already arrived")
   }
 
   @dispatch(draft)
@@ -79,7 +79,7 @@ fn Sorter.sort(self, arrival: Arrival, found: Expansion) {
 
 fn Sorter.explain(self, edit draft: Draft, arrival: Arrival, reply: Content, audience: Audience) {
   sender = @find_person(arrival.envelope.sender, audience)
-    else return Log.line("{arrival.job}: its sender has no mailbox here, so can't be told")
+    else return Log.line("job {arrival.job}: its sender has no mailbox here, so can't be told")
 
   head = @letterhead(arrival.job)
   letter = letters.explanation(head, sender.address, arrival.envelope.message_id, reply)
@@ -113,7 +113,7 @@ pub fn Sorter.release(self, job: JobId, release: Release) -> Outcome {
   }
 
   @add_bundles(edit draft, job, together, readers)
-  Log.line("{job}: releasing {replies.size} from thread {release.thread}")
+  Log.line("job {job}: releasing {replies.size} from thread {release.thread}")
   @dispatch(draft)
   :done
 }
@@ -150,7 +150,9 @@ pub fn Sorter.send(self, delivery: Delivery) {
   if @config.servers.has(delivery.server) {
     Board.add(:deliver(delivery))
   } else {
-    Log.line("{delivery.key()}: waiting until the config has a server named {delivery.server}")
+    Log.line(
+      "batch {delivery.key()}: waiting until the config has a server named {delivery.server}"
+    )
   }
 }
 
@@ -158,9 +160,9 @@ pub fn Sorter.send(self, delivery: Delivery) {
 fn log_unknown(job: JobId, envelope: Envelope, found: Expansion) {
   for address in found.unknown {
     if envelope.named.has(address) {
-      Log.line("{job}: the directory doesn't know {address}")
+      Log.line("job {job}: the directory doesn't know {address}")
     } else {
-      Log.line("{job}: the directory doesn't know a hidden address")
+      Log.line("job {job}: the directory doesn't know a hidden address")
     }
   }
 }

@@ -64,7 +64,7 @@ fn watch(mail: Spool) {
     for name in mail.arrivals() {
       job = spool.new_job_id(Clock.now())
       if not mail.accept(name, job) { continue }
-      Log.line("{job}: arrived as {name}")
+      Log.line("job {job}: arrived as {name}")
       start_job(mail, job)
       Board.wake(Clock.monotonic())
       if not tasks.yield_now() { return }
@@ -95,7 +95,7 @@ fn start_job(mail: Spool, job: JobId) {
 
 fn reject(mail: Spool, job: JobId, reason: LogLine) {
   mail.reject_message(job)
-  Log.line("{job}: rejected, because {reason}")
+  Log.line("job {job}: rejected, because {reason}")
 }
 
 fn Worker.perform(self, task: Task) -> Outcome {
@@ -110,6 +110,6 @@ fn Worker.perform(self, task: Task) -> Outcome {
 }
 
 fn postpone(job: JobId, cause: error.Error) -> Outcome {
-  Log.line("{job}: will try the directory again: {cause}")
+  Log.line("job {job}: will try the directory again: {cause}")
   :failed
 }

@@ -1,0 +1,78 @@
+#!/usr/bin/env python3
+"""Runs the built program through a storm of 300 replies to 100,000 people, with a kill in it."""
+import os
+import subprocess
+import sys
+import time
+
+sys.dont_write_bytecode = True
+sys.path.insert(0, os.path.join(os.path.dirname(os.path.realpath(__file__)), "..", "demo"))
+from company import Company, person, post, post_storm, reply
+
+PEOPLE = 100_000
+REPLIES = 300
+BRAKE = [os.environ["PROGRAM"], "--spool", "mail"]
+EVERYONE = sorted(person(number)["address"] for number in range(PEOPLE))
+
+
+def start_worker():
+    return subprocess.Popen(BRAKE + ["run", "config.json"], stderr=open("log", "a"))
+
+
+def brake(*arguments):
+    return subprocess.run(BRAKE + list(arguments), check=True, capture_output=True, text=True).stdout
+
+
+def wait_until(what, condition):
+    began = time.monotonic()
+    while not condition():
+        assert worker.poll() is None, open("log").read()[-2000:]
+        assert time.monotonic() - began < 240, f"gave up waiting for {what}"
+        time.sleep(0.02)
+    print(f"{what}: {time.monotonic() - began:.1f} s", flush=True)
+
+
+def is_idle():
+    return not any(os.listdir(f"mail/{name}") for name in ["inbox", "queue", "releases", "outbox"])
+
+
+def with_subject(start):
+    return [name for name, sent in company.messages.items() if sent["Subject"].startswith(start)]
+
+
+company = Company(PEOPLE, lookup_seconds=0.05)
+company.start()
+post_storm(REPLIES)
+worker = start_worker()
+try:
+    wait_until("the first batch", lambda: "<mug>" in company.recipients)
+    worker.kill()
+    worker.wait()
+    worker = start_worker()
+
+    reply("mine", 7, "p0@example.com", "It's mine, sorry.")
+    post("review", 8, "To: team3@example.com\nBcc: p9@example.com\nSubject: Review", "At ten.")
+    wait_until("other mail", lambda: {"<mine>", "<review>"} <= set(company.recipients))
+    assert len(os.listdir("mail/queue")) > REPLIES / 2, "other mail waited for the storm"
+
+    wait_until("the storm", is_idle)
+    assert len(company.recipients["<review>"]) == 551 and "Bcc" not in company.messages["<review>"]
+    assert sorted(company.recipients["<mug>"]) == EVERYONE
+    [passed] = [name for name in company.recipients if name.startswith("<reply")]
+    assert sorted(company.recipients[passed]) == EVERYONE
+    told = [to for name in with_subject("Held") for to in company.recipients[name]]
+    assert len(told) == len(set(told)) == REPLIES - 1
+
+    thread = brake("held").split()[1].rstrip(":")
+    assert brake("release", thread, "--all", "--combine") == f"released {REPLIES - 1} replies\n"
+    wait_until("the release", is_idle)
+    [combined] = with_subject(f"{REPLIES - 1} replies")
+    assert sorted(company.recipients[combined]) == EVERYONE
+    parts = [part.get_payload(0) for part in company.messages[combined].get_payload()]
+    expected = [f"<reply{number}>" for number in range(1, REPLIES + 1)]
+    assert sorted([part["Message-ID"] for part in parts] + [passed]) == sorted(expected)
+
+    worker.terminate()
+    assert worker.wait(30) == 0
+finally:
+    worker.kill()
