@@ -2,8 +2,8 @@
 import io
 import tasks
 import server/scenarios {
-  CommandResult, Peers, becomes_true, checkpoint, kill, main_host, run_command, set_peer, start,
-  wait, write_file,
+  CommandResult, Peers, becomes_true, checkpoint, kill, main_host, read_file, run_command, set_peer,
+  start, wait, write_file,
 }
 import ./company { Company, post }
 
@@ -328,4 +328,21 @@ test "a thread is forgotten after a week, unless a reply is still waiting" {
     wait(25h, jumps: 10)
     expect files_in("threads") == 0 and files_in("held") == 0
   })
+}
+
+test "mail for a server that isn't in the config waits until it is" {
+  with_worker(() => {
+    config = read_file("config.json") else panic("the worker has a config")
+    restart_with(config.replace(`"west":`, `"north":`))
+    post("news", "ann", "To: bo@co, di@co")
+    expect arrives("news", "bo")
+    restart_with(config)
+    expect arrives("news", "bo di")
+  })
+}
+
+fn restart_with(config: Str) {
+  main_host().send_sigterm()
+  write_file("config.json", config)
+  main_host().start()
 }
