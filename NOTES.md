@@ -16,3 +16,27 @@ SPEC.md is a brief. These are the choices that the owner is most likely to want 
 5. If my replies are held, I'm told once for that thread.
 6. A message that the worker has taken is never lost, even if the power fails or a server is down.
 7. A storm, a slow list or a dead mailbox server doesn't stop other mail.
+
+## Other rules
+Messages
+- A message is a reply if it has References or In-Reply-To. Its subject doesn't matter, and a thread's first message is never held or counted.
+- Addresses are compared without regard to ASCII case. A sender who's on a list gets their own message.
+- A file that arrives again, byte for byte, is dropped while its first copy is remembered.
+- A message goes to rejected/ if it's malformed, lacks a required field, has Resent- fields or reaches nobody. An unknown address in any other message is logged and skipped, and the log names it only if it's in To or Cc.
+- Mail may be delivered in another order than it arrived. Of broad replies that are waiting for the directory together, any may be the ones that get through.
+
+Holding
+- Only the number of people makes a reply broad, whether they're named, hidden or on a list. A broad reply is held whole, even from the people that it names.
+- Small replies count toward a thread's growth. Released ones and explanations don't.
+- A sender isn't told again after a thread is reopened. One who isn't a person in the directory isn't told at all.
+- A hold is logged and listed by `held`. The moderator gets no mail about it.
+- Releasing or discarding replies doesn't lift the hold, and reopening a thread doesn't release them.
+- A released reply goes to the people who are on its lists when it's sent.
+- A combined message has its replies in the order that they arrived. Someone who was sent only one of them gets it as it was written.
+- A message is forgotten a week after it was passed or held, unless it's still waiting. A thread, with its hold and its explanations, is forgotten along with its last message.
+
+Other servers
+- The directory's answers are used for five minutes. A malformed address in one is logged and left out.
+- A failed lookup or batch is tried for as long as it takes, at most five minutes apart. Each try may take a minute.
+- A batch that's answered with 400, 413 or 422 goes to refused/, and isn't tried again. Nothing empties that folder or rejected/.
+- A batch for a server that isn't in the config waits until the worker is started with one that has it.
