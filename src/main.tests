@@ -260,7 +260,8 @@ test "of several moderators at once, one decides a reply, and a new reply isn't 
       only: [],
       () => tasks.map(commands, command => brake("{command} {thread} {third}").exit_code),
     )
-    wait(2s)
+    busy_folders = ["inbox", "queue", "releases", "outbox"]
+    expect becomes_true(1m, () => busy_folders.all(folder => files_in(folder) == 0))
     expect codes.sorted() == [0, 1, 1] and brake("held").stdout.contains("2 waiting")
     expect readers("third") == if codes[1] == 0 { "" } else { "{everyone} gus" }
   })
