@@ -62,3 +62,8 @@ test "a combined message holds each reply whole" {
 
     """
 }
+
+test "a held message that has been edited to follow nothing can still be combined" {
+  edited = messages.parse("From:c@o\nMessage-ID:<c>\nTo:all@co")
+  expect combined(head, [edited, edited]).bytes().contains("References: <c>\r\n")
+}
