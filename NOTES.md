@@ -36,7 +36,7 @@ Holding
 - A message is forgotten a week after it was passed or held, unless it's still waiting. A thread, with its hold and its explanations, is forgotten along with its last message.
 
 Other servers
-- The directory's answers are used for five minutes. A malformed address in one is logged and left out.
+- The directory's answers may be up to 256 MB, and are used for five minutes. A malformed address in one is logged and left out.
 - A failed lookup or batch is tried for as long as it takes, at most five minutes apart. Each try may take a minute.
 - A batch that's answered with 400, 413 or 422 goes to refused/, and isn't tried again. Nothing empties that folder or rejected/.
 - A batch for a server that isn't in the config waits until the worker is started with one that has it.

@@ -9,8 +9,8 @@ import ./addresses { Address }
 import ./expansion { Entry, Expansion, Members, Person }
 
 const lookup_timeout = 1m
-const max_answer_bytes = 1 << 30
-const lookups_at_once = 8  // for each expansion
+const max_answer_bytes = 256 << 20  // enough for a flat list of a few million people
+const lookups_at_once = 8           // for each expansion
 
 // A change in the directory may take this long to be noticed.
 const answer_lifetime = 5m
