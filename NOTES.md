@@ -1,21 +1,18 @@
 # Notes
 
 ## Open questions
-SPEC.md is a brief. These are the choices that the owner is most likely to want otherwise.
-
-- **How does the worker talk to the outside?** Messages arrive as ordinary mail files in a folder. The directory and the mailbox servers are called over HTTP, because a batch can then carry a key that lets a server drop a repeat, which SMTP can't promise.
-- **When has growth run away?** When a thread's replies have caused 5,000 deliveries within an hour. The reply that crosses that line still goes out, since the brief holds *further* replies. So one reply to everyone always gets through, however large the list.
-- **Is "one explanation" for each reply or each sender?** It's one for each sender in each thread.
-- **Should a sender hear of a mistyped address?** The brief has no bounces, so it's only logged.
+None.
 
 ## Rules that must always hold
-1. I get one copy of a message, however many lists lead to me.
+1. I get one copy of a message, however many lists lead to me, and however long they took.
 2. Nobody learns who got a hidden copy, and a combined message shows me only the replies that were sent to me.
 3. A small reply is never held, whatever has happened in its thread.
 4. Once a thread has run away, no broad reply goes out until a moderator says so, and a released reply goes out once.
 5. If my replies are held, I'm told once for that thread.
 6. A message that the worker has taken is never lost, even if the power fails or a server is down.
 7. A storm, a slow list or a dead mailbox server doesn't stop other mail.
+8. Somebody else's slow list doesn't delay my mail.
+9. My small reply doesn't wait for its thread's storm.
 
 ## Other rules
 Messages
@@ -23,12 +20,14 @@ Messages
 - Addresses are compared without regard to ASCII case. A sender who's on a list gets their own message.
 - A file that arrives again, byte for byte, is dropped while its first copy is remembered.
 - A message goes to rejected/ if it's malformed, lacks a required field, has Resent- fields or reaches nobody. An unknown address in any other message is logged and skipped, and the log names it only if it's in To or Cc.
+- There are no bounces, so a sender doesn't hear of a mistyped address.
 - Mail may be delivered in another order than it arrived. Of broad replies that are waiting for the directory together, any may be the ones that get through.
 
 Holding
+- The reply that takes a thread past its limit still goes out. So one reply to everyone always gets through, however large the list.
 - Only the number of people makes a reply broad, whether they're named, hidden or on a list. A broad reply is held whole, even from the people that it names.
 - Small replies count toward a thread's growth. Released ones and explanations don't.
-- A sender isn't told again after a thread is reopened. One who isn't a person in the directory isn't told at all.
+- There's one explanation for each sender in each thread. A sender isn't told again after a thread is reopened. One who isn't a person in the directory isn't told at all.
 - A hold is logged and listed by `held`. The moderator gets no mail about it.
 - Releasing or discarding replies doesn't lift the hold, and reopening a thread doesn't release them.
 - A released reply goes to the people who are on its lists when it's sent.
@@ -36,6 +35,7 @@ Holding
 - A message is forgotten a week after it was passed or held, unless it's still waiting. A thread, with its hold and its explanations, is forgotten along with its last message.
 
 Other servers
+- Messages arrive as files, and the directory and the mailbox servers are called over HTTP, so that a batch can carry a key that lets a server drop a repeat.
 - The directory's answers may be up to 256 MB, and are used for five minutes. A malformed address in one is logged and left out.
 - A failed lookup or batch is tried for as long as it takes, at most five minutes apart. Each try may take a minute.
 - A batch that's answered with 400, 413 or 422 goes to refused/, and isn't tried again. Nothing empties that folder or rejected/.
