@@ -1,0 +1,89 @@
+// A company of 4,000 people, for tests of the whole program with its default settings. Team N is
+// tN@co, and has the hundred people from pN00@co on. all@co has the first 40 teams.
+import json { Json }
+import server/scenarios { FakeResponse, PeerRequest, Peers, peer_address }
+
+// What can be wrong with the directory's answer for one address.
+pub type Trouble = slow(Duration) | failing | silent
+
+pub data Lookup { address: Text, at: Moment, ended: Moment }
+data Posted is Json { recipients: List<Text>, message: List<u8> }
+data Listed { address: Text, server: Text }
+type Listing = person(Listed) | list(Members) | unknown
+data Members { people: List<Listed>, lists: List<Text> }
+Listing is Json { tag = :member("type") }
+
+pub shared type Corporation {
+  pub lists: Map<Text, List<Text>> = Map.of_pairs([("all@co", teams(0, 40))]),
+  pub troubles: Map<Text, Trouble> = Map(),
+  pub lookups: List<Lookup> = [],
+  // Who has had each message, by its id. An explanation's id is "held " and then its reply's.
+  pub readers: Map<Text, Set<Text>> = Map(),
+  pub keys: Set<Text> = Set(),
+}
+
+pub fn teams(first: Int, count: Size) -> List<Text> { List.filled_by(count, n => "t{first + n}@co") }
+pub fn people(first: Int, count: Size) -> List<Text> { List.filled_by(count, n => "p{first + n}@co") }
+
+fn number(address: Str, prefix: Str) -> Int? {
+  (try address.strip_prefix(prefix)).trim_suffix("@co").to_int()
+}
+
+fn listed(address: Str) -> Listed { Listed { address, server: "east" } }
+
+// aN@co is another address of pN@co.
+fn Corporation.listing(self, address: Str) -> Listing {
+  if @lists.get(address) is some(members) {
+    named = members.filter(member => number(member, "p") is not none)
+    nested = members.filter(member => number(member, "p") is none)
+    return :list(Members { people: named.map(member => listed(member)), lists: nested })
+  }
+
+  if (number(address, "p") else number(address, "a")) is some(n) {
+    return :person(listed("p{n}@co"))
+  }
+
+  team = number(address, "t") else return :unknown
+  :list(Members { people: people(team * 100, 100).map(member => listed(member)), lists: [] })
+}
+
+pub Corporation is Peers {
+  fn respond(edit self, request: PeerRequest) -> FakeResponse {
+    if request.peer == "directory" {
+      address = request.text_at("address")
+      trouble = copy @troubles.get(address)
+      delay = match trouble {
+        some(:slow(time)) => time
+        some(:silent) => 1h
+        some(:failing) | none => 0s
+      }
+
+      // The worker hangs up after a minute.
+      @lookups.push(Lookup { address, at: request.at, ended: request.at + min(delay, 59s) })
+      if trouble is some(:failing) { return FakeResponse { status: 503 } }
+      return FakeResponse { body: json.encode(@listing(address)), delay_ms: delay.ms() }
+    }
+
+    key = request.header("idempotency-key") else panic("a batch has no key")
+    if not @keys.add(key) { return FakeResponse {} }
+    posted = json.try_decode<Posted>(request.body) else panic("a batch is malformed")
+    for id in ids_in(posted.message.utf8_lossy()) {
+      edit readers = @readers.get_or_insert(id, Set())
+      for to in posted.recipients { expect readers.add(to) }  // Nobody gets a second copy.
+    }
+
+    FakeResponse {}
+  }
+}
+
+fn ids_in(letter: Str) -> List<Text> {
+  if letter.cut_text("In-Reply-To: <") is (_, some(rest)) { return ["held {rest.cut('@').0}"] }
+  letter.split('[').list()[1..].map(piece => copy piece.cut(']').0)
+}
+
+pub fn config_text() -> Text {
+  """
+    \{"directory": "{peer_address("directory")}", "moderator": "postmaster@co",
+    "servers": \{"east": "{peer_address("east")}"\}\}
+    """
+}
