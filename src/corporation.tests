@@ -81,9 +81,10 @@ fn ids_in(letter: Str) -> List<Text> {
   letter.split('[').list()[1..].map(piece => copy piece.cut(']').0)
 }
 
-pub fn config_text() -> Text {
+// `more` has any other settings, each followed by a comma.
+pub fn config_text(more: Str) -> Text {
   """
     \{"directory": "{peer_address("directory")}", "moderator": "postmaster@co",
-    "servers": \{"east": "{peer_address("east")}"\}\}
+    {more} "servers": \{"east": "{peer_address("east")}"\}\}
     """
 }

@@ -1,16 +1,17 @@
 // These tests run the real main while parts of the directory are unwell, and see whose mail waits.
-import server/scenarios { Peers, becomes_true, main_host, wait }
+import server/scenarios { Peers, becomes_true, main_host, run_command, wait }
 import ./company { post }
 import ./corporation { Corporation, Trouble, people, teams }
+import ./ledger
 import ./main
 
 with scenarios, Peers = Corporation {}
 
-fn with_worker(scene: fn()) {
+fn with_worker(settings: Str = "", scene: fn()) {
   scenarios.run(
     main.main,
     autostart: false,
-    files: [("config.json", corporation.config_text())],
+    files: [("config.json", corporation.config_text(settings))],
     () => {
       main_host().start_service("--spool mail run config.json")
       wait(1s)
@@ -20,6 +21,11 @@ fn with_worker(scene: fn()) {
 }
 
 fn send(id: Str, to: [Text]) { post(id, "p1", "To: {to.join(", ")}") }
+
+fn reply(id: Str, thread: Str, to: [Text], from: Str = "p1") {
+  post(id, from, "To: {to.join(", ")}\nReferences: <{thread}@co>")
+}
+
 fn reach(id: Str) -> Int { Peers.readers.get(id)?.size else 0 }
 fn arrives_at_once(id: Str, count: Int) -> Bool { becomes_true(2s, () => reach(id) == count) }
 fn times_asked(address: Str) -> Int { Peers.lookups.count(lookup => lookup.address == address) }
@@ -73,5 +79,88 @@ test "quick mail doesn't wait for 200 messages that need 50 slow lists" {
 
     expect becomes_true(25s, () => have_reached("news", 200, 100))
     expect slow.all(team => times_asked(team) == 1)
+  })
+}
+
+// With this, a thread has run away after its first reply.
+const hair_trigger = `"max_deliveries": 1,`
+
+// Leaves each of these threads held, with one reply to its list waiting, which has the thread's id.
+fn hold(threads: [(Text, Text)]) {
+  for (thread, _) in threads { reply("before-{thread}", "of-{thread}", ["p2@co"]) }
+  wait(1s)
+  for (thread, list) in threads { reply(thread, "of-{thread}", [list]) }
+  expect becomes_true(5s, () => threads.all(((thread, _)) => reach("held {thread}") == 1))
+}
+
+fn release(thread: Str) {
+  id = ledger.fingerprint("of-{thread}@co")
+  expect run_command("--spool mail release {id} --all").exit_code == 0
+}
+
+// The ways in which a job can come to need an address.
+type Need = list | nested_list | hidden_person | reply | sender | release
+type Ailment = slow | failing | silent
+type Needs = List<Need> where 1 <= it.size <= 4
+type Ailments = List<Ailment> where 1 <= it.size <= 3
+
+fn Need.address(self, n: Int) -> Text {
+  if self is :hidden_person | :sender { "a{9000 + n}@co" } else { "t{100 + n}@co" }
+}
+
+test "whatever 50 other jobs are waiting for, quick mail arrives at once, and theirs later" (
+  needs: Needs,
+  ailments: Ailments,
+) {
+  set_time_limit(120s)
+  with_worker(hair_trigger, () => {
+    jobs = List.filled_by(50, n => needs[n % needs.size])
+    var threads: List<(Text, Text)> = [("mine", "t1@co")]
+    for n, need in jobs {
+      if need is :sender { threads.push(("job{n}", "t2@co")) }
+      if need is :release { threads.push(("job{n}", need.address(n))) }
+    }
+
+    hold(threads)
+    main_host().kill()  // It forgets what it has looked up.
+    main_host().start()
+    for n, need in jobs {
+      address = need.address(n)
+      Peers.lists["outer{n}@co"] = [address, "t{100 + n}@co"]
+      trouble([address], match ailments[n % ailments.size] {
+        :slow => :slow(20s)
+        :failing => :failing
+        :silent => :silent
+      })
+
+      match need {
+        :list => send("job{n}", [address])
+        :nested_list => send("job{n}", ["outer{n}@co"])
+        :hidden_person => post("job{n}", "p1", "To: t2@co\nBcc: {address}")
+        :reply => reply("job{n}", "open{n}", [address, "t2@co"])
+        :sender => reply("late{n}", "of-job{n}", ["t2@co"], from: address.trim_suffix("@co"))
+        :release => release("job{n}")
+      }
+    }
+
+    wait(3s)
+    release("mine")
+    send("note", ["p2@co"])
+    send("team", ["t3@co"])
+    reply("answer", "elsewhere", ["t4@co"])
+    reply("extra", "of-mine", ["t5@co"], from: "a7")
+    expect becomes_true(2s, () => {
+      ["mine", "note", "team", "answer", "held extra"].map(id => reach(id)) == [100, 1, 100, 100, 1]
+    })
+
+    Peers.troubles.clear()
+    for n, need in jobs {
+      expect becomes_true(2m, () => match need {
+        :list | :nested_list | :release => reach("job{n}") == 100
+        :hidden_person => reach("job{n}") == 101
+        :reply => reach("job{n}") == 200
+        :sender => reach("held late{n}") == 1 and reach("late{n}") == 0
+      })
+    }
   })
 }

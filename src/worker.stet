@@ -99,6 +99,9 @@ fn reject(mail: Spool, job: JobId, reason: LogLine) {
 }
 
 fn Worker.perform(self, task: Task) -> Outcome {
+  // A lane has few workers, so none may wait for the directory. A courier's lane is for one server.
+  claim never uses web.Http except [courier.deliver]
+
   match task {
     :triage(arrival) => @sorter.triage(arrival) catch error.Error(e) { postpone(arrival.job, e) }
     :expand(arrival) => @sorter.expand(arrival) catch error.Error(e) { postpone(arrival.job, e) }
