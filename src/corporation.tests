@@ -22,8 +22,13 @@ pub shared type Corporation {
   pub keys: Set<Text> = Set(),
 }
 
-pub fn teams(first: Int, count: Size) -> List<Text> { List.filled_by(count, n => "t{first + n}@co") }
-pub fn people(first: Int, count: Size) -> List<Text> { List.filled_by(count, n => "p{first + n}@co") }
+pub fn teams(first: Int, count: Size) -> List<Text> {
+  List.filled_by(count, n => "t{first + n}@co")
+}
+
+pub fn people(first: Int, count: Size) -> List<Text> {
+  List.filled_by(count, n => "p{first + n}@co")
+}
 
 fn number(address: Str, prefix: Str) -> Int? {
   (try address.strip_prefix(prefix)).trim_suffix("@co").to_int()

@@ -72,7 +72,7 @@ test "quick mail doesn't wait for 200 messages that need 50 slow lists" {
     slow = teams(0, 50)
     trouble(slow, :slow(20s))
     for n in 0..200 { send("news{n}", [slow[n % 50]]) }
-    wait(1s)
+    wait(5s)  // The simulated disk takes 16 ms to move each one out of the inbox.
     send("note", ["p2@co"])
     send("team", ["t50@co"])
     expect becomes_true(2s, () => reach("note") == 1 and reach("team") == 100)

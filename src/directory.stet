@@ -1,5 +1,8 @@
 // Asks the company's directory about addresses. It's slow, so its answers are kept for a while, and
-// a question that one task is asking isn't asked by another.
+// jobs that need the same address share one question.
+//
+// A job never makes the call itself. It fails with `Unanswered`, and goes on once an answer has
+// come.
 import error
 import json { Json }
 import lru { Lru }
@@ -7,10 +10,12 @@ import tasks
 import web
 import ./addresses { Address }
 import ./expansion { Entry, Expansion, Members, Person }
+import ./search { Answer, Search }
 
 const lookup_timeout = 1m
 const max_answer_bytes = 256 << 20  // enough for a flat list of a few million people
-const lookups_at_once = 8           // for each expansion
+const lookups_at_once = 8           // for each job
+pub const max_open_questions = 128  // for the whole worker
 
 // A change in the directory may take this long to be noticed.
 const answer_lifetime = 5m
@@ -22,113 +27,117 @@ pub fn Directory.new(site: web.Site) -> Directory {
   Directory { api: web.Client { site, timeout: lookup_timeout, retry: web.Retry {} } }
 }
 
-// Expands these addresses in full, however long that takes.
-pub fn Directory.expand(self, recipients: [Address]) -> Expansion {
-  var expansion = Expansion.new(recipients)
-  while not expansion.pending.is_empty() {
-    if @next_answers(expansion.pending) is some(answers) {
-      for answer in answers { expansion.visit(answer.address, answer.entry.value) }
-      _ = tasks.yield_now()
-    } else {
-      _ = tasks.sleep(100ms)
+// A job can't go on until one of these addresses has been looked up.
+pub data Unanswered { addresses: List<Address> }
+
+// Gives a search the answers that are known, until it has them all or `is_enough` says so.
+pub fn gather_until(edit search: Search, is_enough: fn(Search) -> Bool) {
+  while not search.pending.is_empty() and not is_enough(search) {
+    match Answers.plan(search.pending, Clock.monotonic()) {
+      :use(cached) => for answer in cached { search.learn(answer) }
+      :ask(addresses) => fail Unanswered { addresses }
     }
 
-    if tasks.is_canceled() { fail error.other("the expansion was canceled") }
+    let_others_run()
+  }
+}
+
+pub fn gather(edit search: Search) { gather_until(edit search, _ => false) }
+
+// Expands these addresses in full. Nobody is listed until every answer is in.
+pub fn expand(edit search: Search, recipients: [Address]) -> Expansion {
+  search.add(recipients)
+  gather(edit search)
+  var expansion = Expansion.new(recipients)
+  while not expansion.pending.is_empty() {
+    for address in expansion.pending.keys() {
+      expansion.visit(address, search.answers[address].value)
+      let_others_run()
+    }
   }
 
   expansion
 }
 
-pub type QuickExpansion = whole(Expansion) | too_large | busy
-
-// Expands these addresses only if that's little work. It gives up at the first sign of more than
-// `limit` people or lookups, and is `busy` if another task is asking for something that it needs.
-pub fn Directory.expand_quickly(self, recipients: [Address], limit: Int) -> QuickExpansion {
-  var expansion = Expansion.new(recipients)
-  loop {
-    lookups = expansion.visited.size + expansion.pending.size
-    if lookups > limit or expansion.audience.size > limit { return :too_large }
-    if expansion.pending.is_empty() { return :whole(expansion) }
-
-    answers = @next_answers(expansion.pending) else return :busy
-    for answer in answers {
-      if answer.address_count() > limit { return :too_large }
-      expansion.visit(answer.address, answer.entry.value)
-    }
-  }
+// Finds out what one address is, and leaves any lists inside it unasked.
+pub fn look_up(edit search: Search, address: Address) -> Frozen<Entry> {
+  search.add([address])
+  gather_until(edit search, so_far => so_far.answers.has(address))
+  search.answers[address]
 }
 
-// Answers for a few of these addresses, or returns none if another task is asking for one of them.
-fn Directory.next_answers(self, pending: Set<Address>) -> List<Answer>? {
-  match Answers.plan(pending, Clock.monotonic()) {
-    :use(cached) => cached
-    :ask(questions) => @ask_all(questions)
-    :wait => none
-  }
+fn let_others_run() {
+  if not tasks.yield_now() { fail error.other("the expansion was canceled") }
 }
 
-// One failure doesn't cancel the other lookups, so the next try has less to ask.
-fn Directory.ask_all(self, questions: [Address]) -> List<Answer> {
-  results = tasks.map(questions, address => {
-    entry = @look_up(address) catch e {
-      Answers.give_up(address)
-      return Lookup.failed(e)
-    }
+pub type Lookup = answered(Answer) | failed(Address, error.Error)
 
-    answer = Answer { address, entry: Frozen.of(entry) }
-    Answers.remember(answer, Clock.monotonic())
-    Lookup.answered(answer)
+// Puts the jobs' questions to the directory, and reports how each ends, until this task is
+// canceled.
+pub fn Directory.serve(self, report: concurrent fn(Lookup)) {
+  tasks.each_index(max_open_questions, _ => {
+    while question_added.wait_for_item(() => Answers.next_question()) is :ok(address) {
+      report(@answer(address))
+    }
   })
+}
 
-  var answers = List<Answer>()
-  for result in take results {
-    match take result {
-      :answered(answer) => answers.push(answer)
-      :failed(e) => fail e
-    }
+fn Directory.answer(self, address: Address) -> Lookup {
+  entry = @request(address) catch e {
+    Answers.give_up(address)
+    return :failed(address, e)
   }
 
-  answers
+  answer = Answer { address, entry: Frozen.of(entry) }
+  Answers.remember(answer, Clock.monotonic())
+  :answered(answer)
 }
 
-data Answer { address: Address, entry: Frozen<Entry> }
+type Plan = use(List<Answer>) | ask(List<Address>)
 
-fn Answer.address_count(self) -> Int {
-  if @entry.value is :list(members) { members.people.size + members.lists.size } else { 1 }
-}
+const question_added = tasks.Notify.new()
 
-type Lookup = answered(Answer) | failed(error.Error)
-type Plan = use(List<Answer>) | ask(List<Address>) | wait
-
-pub shared port Answers = Cache { plan, remember, give_up }
+pub shared port Answers = Cache { plan, ask, next_question, remember, give_up }
 
 pub type Cache {
   entries: Lru<Address, Frozen<Entry>> = Lru.new(max_cached_addresses, max_cached_addresses),
-  being_asked: Set<Address> = Set(),
+  being_asked: Set<Address> = Set(),  // These are open, or in the queue.
+  queue: Deque<Address> = Deque(),
 }
 
 pub fn Cache.new() -> Cache { Cache {} }
 
-// Cached answers come first, since they may show that a message is broad before it costs a lookup.
-// The caller has to end each question that it's given with `remember` or `give_up`.
+// Cached answers come first, and then those that are being asked for. Either may show that a reply
+// is broad before it costs a lookup, so a storm asks little more than one of its replies would.
 fn Cache.plan(edit self, pending: Set<Address>, now: MonotonicTime) -> Plan {
-  var cached = List<Answer>(), questions = List<Address>(), must_wait = false
+  var cached = List<Answer>(), joined = List<Address>(), fresh = List<Address>()
   for address in pending {
     if @entries.get(address, now) is some(entry) {
       cached.push(Answer { address, entry })
-      if cached.size == lookups_at_once { break }
     } else if @being_asked.has(address) {
-      must_wait = true
-    } else if questions.size < lookups_at_once {
-      questions.push(address)
+      joined.push(address)
+    } else if fresh.size < lookups_at_once {
+      fresh.push(address)
     }
+
+    if cached.size == lookups_at_once { break }
+    if not joined.is_empty() and joined.size + fresh.size >= lookups_at_once { break }
   }
 
   if not cached.is_empty() { return :use(cached) }
-  if must_wait { return :wait }
-  @being_asked.extend(questions)
-  :ask(questions)
+  :ask(if joined.is_empty() { fresh } else { joined })
 }
+
+fn Cache.ask(edit self, addresses: [Address]) {
+  for address in addresses {
+    if not @being_asked.add(address) { continue }
+    @queue.push_back(address)
+    question_added.wake_one()
+  }
+}
+
+// The caller has to end the question with `remember` or `give_up`.
+fn Cache.next_question(edit self) -> Address? { @queue.pop_front() }
 
 fn Cache.remember(edit self, answer: Answer, now: MonotonicTime) {
   @being_asked.swap_remove(answer.address)
@@ -148,7 +157,7 @@ data Question is Json { address: Text }
 Listing is Json { tag = :member("type") }
 
 // The address goes in the body, because it may be a hidden one, and URLs get logged.
-pub fn Directory.look_up(self, address: Address) -> Entry {
+fn Directory.request(self, address: Address) -> Entry {
   body = json.encode(Question { address })
   call = web.Request {
     method: "POST",

@@ -5,50 +5,81 @@ with Answers = Cache.new()
 
 fn directory() -> Directory { Directory.new(web.site("https://directory.example")) }
 
-fn expand(address: Address) -> Text { directory().expand([address]).audience.keys().join(" ") }
+// Calls `job` until it has the answers that it needs, as the lanes do.
+fn with_answers(job: fn(edit Search) fails Unanswered | error.Error) {
+  var search = Search.new()
+  loop {
+    return job(edit search) catch Unanswered { addresses } {
+      for address in addresses {
+        match directory().answer(address) {
+          :answered(answer) => search.learn(answer)
+          :failed(_, e) => fail e
+        }
+      }
+
+      continue
+    }
+  }
+}
+
+fn audience_of(address: Address) -> Text {
+  var audience = ""
+  with_answers((edit search) => {
+    audience = expand(edit search, [address]).audience.keys().join(" ")
+  })
+
+  audience
+}
 
 test "an answer is used for five minutes"
     with web.Http = web.FakeHttp {
       replies: [web.reply(200, everyone), web.reply(200, `{"type":"unknown"}`)],
     } {
-  expect expand("all@co") == "ann@co"
+  expect audience_of("all@co") == "ann@co"
   _ = tasks.sleep(4m)
-  expect expand("all@co") == "ann@co"
+  expect audience_of("all@co") == "ann@co"
   _ = tasks.sleep(61s)
-  expect expand("all@co") == ""
+  expect audience_of("all@co") == ""
 }
 
 test "a failed lookup isn't taken for an unknown address, and is asked again" {
   bad = each(web.reply(404), web.reply(200, "\{\}"))
   with web.Http = web.FakeHttp { replies: [bad, web.reply(200, everyone)] } {
-    expect expand("all@co") fails _
-    expect expand("all@co") == "ann@co"
+    expect audience_of("all@co") fails _
+    expect audience_of("all@co") == "ann@co"
   }
 }
 
 test "a malformed member doesn't stop the rest of its list" {
   list = everyone.replace(`"people":[`, `"people":[{"address":"bo","server":"east"},`)
   with web.Http = web.FakeHttp { replies: [web.reply(200, list)] } {
-    expect expand("all@co") == "ann@co"
+    expect audience_of("all@co") == "ann@co"
   }
 }
 
 test "a task doesn't repeat a question that another is asking" {
   var cache = Cache.new()
   now = Clock.monotonic()
-  expect cache.plan(Set.of(["all@co"]), now) is :ask(_)
-  expect cache.plan(Set.of(["bo@co", "all@co"]), now) is :wait
-  expect cache.plan(Set.of(["bo@co"]), now) is :ask(_)
+  for _ in 0..2 { cache.ask(["all@co"]) }
+  expect cache.next_question() == "all@co"
+  cache.ask(["all@co"])
+  expect cache.next_question() is none
+  expect cache.plan(Set.of(["bo@co", "all@co"]), now) == :ask(["all@co"])
+  expect cache.plan(Set.of(["bo@co"]), now) == :ask(["bo@co"])
   cache.give_up("all@co")
-  expect cache.plan(Set.of(["all@co"]), now) is :ask(_)
+  cache.ask(["all@co"])
+  expect cache.next_question() == "all@co"
 }
 
-test "a quick expansion gives up on a large list, and asks nothing more" {
-  nested = `{"type":"list","lists":["a@co","b@co","c@co"]}`
-  with web.Http = web.FakeHttp { replies: [web.reply(200, nested), web.reply(200, everyone)] } {
-    expect directory().expand_quickly(["x@co", "y@co", "z@co"], 2) is :too_large
-    expect directory().expand_quickly(["lists@co"], 2) is :too_large
-    expect directory().expand_quickly(["bo@co", "lists@co"], 2) is :too_large
-    expect directory().expand_quickly(["all@co"], 2) is :whole(found) and found.audience.size == 1
+test "a search that has found enough asks nothing more" {
+  nested = everyone.replace("All@Co", "sales@co")
+  with web.Http = web.FakeHttp { replies: [web.reply(200, nested)] } {
+    with_answers((edit search) => {
+      search.add(["all@co"])
+      gather_until(edit search, so_far => so_far.reaches_more_than(0))
+      expect search.pending.keys() == ["sales@co"]
+    })
+
+    with_answers((edit search) => { expect look_up(edit search, "all@co").value is :list(_) })
   }
 }

@@ -1,11 +1,18 @@
 // The work that's waiting. Each lane has workers of its own, so one that's stuck or swamped holds
 // up no other. None of this is saved, since it's rebuilt from the spool at each start.
+//
+// A task that needs the directory is parked. It gives up its worker, but keeps its place in its
+// line.
 import backoff
 import tasks
+import ./addresses { Address }
+import ./directory { Answers }
+import ./expansion { Expansion }
 import ./ledger { Release }
 import ./messages { Envelope }
 import ./outbox { Delivery }
 import ./rota { Rota, Turn }
+import ./search { Answer, Search }
 import ./spool { JobId, ThreadId }
 
 pub type Lane =
@@ -24,10 +31,15 @@ pub data Arrival { job: JobId, thread: ThreadId, envelope: Envelope }
 
 pub type Task = triage(Arrival) | expand(Arrival) | release(JobId, Release) | deliver(Delivery)
 
+// What a task has found out so far. It's kept while the task is parked.
+pub data Findings { search: Search = Search.new(), expansion: Expansion? = none }
+
+data Work { task: Task, findings: Findings = Findings {} }
+
 pub type Outcome =
   | done
-  | busy    // It has to wait for another task's lookup.
-  | failed  // Another server let it down.
+  | needs(List<Address>)  // It can go on once one of these has been looked up.
+  | failed                // Another server let it down.
 
 const first_retry_delay = 1s
 const longest_retry_delay = 5m
@@ -43,34 +55,49 @@ fn Task.place(self) -> (Lane, Text) {
   }
 }
 
-pub shared port Board = Lanes { add, start, finish, wake }
+fn Work.lane(self) -> Lane { @task.place().0 }
 
-pub type Lanes { rotas: Map<Lane, Rota<Task>> = Map() }
+fn Work.job(self) -> JobId {
+  match @task {
+    :triage(arrival) | :expand(arrival) => arrival.job
+    :release(job, _) => job
+    :deliver(delivery) => delivery.job
+  }
+}
+
+pub shared port Board = Lanes { add, start, finish, resume, postpone, wake }
+
+pub type Lanes {
+  rotas: Map<Lane, Rota<Work>> = Map(),
+  parked: Map<JobId, Turn<Work>> = Map(),
+  // The jobs that were parked for each address. Some may have gone on since, with another's answer.
+  waiters: Map<Address, Set<JobId>> = Map(),
+}
 
 pub fn Lanes.new() -> Lanes { Lanes {} }
 
 fn Lanes.add(edit self, take task: Task) {
   (lane, line) = task.place()
-  @rotas.get_or_insert(lane, Rota.new()).add(Turn { line, task })
+  @rotas.get_or_insert(lane, Rota.new()).add(Turn { line, task: Work { task } })
   lane.has_work().wake_all()
 }
 
-fn Lanes.start(edit self, lane: Lane) -> Turn<Task>? { (try @rotas.get(lane)).start() }
+fn Lanes.start(edit self, lane: Lane) -> Turn<Work>? { (try @rotas.get(lane)).start() }
 
 // Nothing is given up on, since a server that's down for a day still has to get its mail.
-fn Lanes.finish(
-  edit self,
-  lane: Lane,
-  take turn: Turn<Task>,
-  outcome: Outcome,
-  now: MonotonicTime,
-) {
+fn Lanes.finish(edit self, take turn: Turn<Work>, outcome: Outcome, now: MonotonicTime) {
+  lane = turn.task.lane()
   edit rota = @rotas[lane]
-  rota.finish(turn.line)
   match outcome {
-    :done => {}
-    :busy => rota.rest(turn, now)
+    :done => rota.finish(turn.line)
+    :needs(addresses) => {
+      job = turn.task.job()
+      for address in addresses { @waiters.get_or_insert(address, Set()).add(job) }
+      @parked[job] = turn
+    }
     :failed => {
+      rota.finish(turn.line)
+      turn.task.findings = Findings {}  // Its lists may change before it gets through.
       turn.failures += 1
       until = now + backoff.delay_after(turn.failures, first_retry_delay, longest_retry_delay)
       rota.rest(turn, until)
@@ -78,6 +105,30 @@ fn Lanes.finish(
   }
 
   lane.has_work().wake_all()
+}
+
+// Hands an answer to the tasks that are parked for it, since the cache may not keep it.
+fn Lanes.resume(edit self, answer: Answer) {
+  var turns = @unpark(answer.address)
+  for edit turn in turns { turn.task.findings.search.learn(answer) }
+  for turn in take turns {
+    lane = turn.task.lane()
+    @rotas[lane].resume(turn)
+    lane.has_work().wake_all()
+  }
+}
+
+// Rests the tasks that are parked for a lookup that has failed, and returns their jobs.
+fn Lanes.postpone(edit self, address: Address, now: MonotonicTime) -> List<JobId> {
+  turns = @unpark(address)
+  jobs = turns.map(turn => turn.task.job())
+  for turn in take turns { @finish(turn, :failed, now) }
+  jobs
+}
+
+fn Lanes.unpark(edit self, address: Address) -> List<Turn<Work>> {
+  jobs = @waiters.swap_remove(address) else return []
+  jobs.filter_map(job => @parked.swap_remove(job))
 }
 
 // Brings back the tasks that have rested. Call it regularly.
@@ -92,10 +143,16 @@ const work_added = tasks.Notify.new()
 fn Lane.has_work(self) -> tasks.Notify { work_added.derive_from_text("{self}") }
 
 // Works on a lane's tasks, one at a time, until `perform` fails or this task is canceled.
-pub fn serve<E>(lane: Lane, perform: fn(Task) -> Outcome fails E) {
-  while lane.has_work().wait_for_item(() => Board.start(lane)) is :ok(turn) {
-    outcome = perform(turn.task)
-    Board.finish(lane, turn, outcome, Clock.monotonic())
+pub fn serve<E>(lane: Lane, perform: fn(Task, edit Findings) -> Outcome fails E) {
+  loop {
+    :ok(started) = lane.has_work().wait_for_item(() => Board.start(lane)) else return
+    var turn = started
+    edit work = turn.task
+    outcome = perform(work.task, edit work.findings)
+    Board.finish(turn, outcome, Clock.monotonic())
+
+    // The task is parked first, so that it can't miss the answer.
+    if outcome is :needs(addresses) { Answers.ask(addresses) }
     _ = tasks.yield_now()
   }
 }

@@ -1,6 +1,6 @@
 import sim
 
-with Board = Lanes.new()
+with Board = Lanes.new(), Answers = directory.Cache.new()
 
 fn batch(job: JobId, number: Int, is_small: Bool = false) -> Task {
   :deliver(Delivery { job, number, server: "east", is_small })
@@ -10,7 +10,7 @@ test "a small message doesn't share a lane with a broad one" {
   Board.add(batch("a", 1))
   Board.add(batch("b", 1, is_small: true))
   expect Board.start(:small_mail("west")) is none
-  expect Board.start(:small_mail("east"))?.task == batch("b", 1, is_small: true)
+  expect Board.start(:small_mail("east"))?.task.task == batch("b", 1, is_small: true)
   expect Board.start(:small_mail("east")) is none
 }
 
@@ -20,7 +20,7 @@ test "a task that keeps failing is tried less often, but at least every five min
   start = Clock.monotonic()
   var tries = List<Int>()
   tasks.cancel_when(
-    () => serve(:broad_mail("east"), _ => {
+    () => serve(:broad_mail("east"), (_, _) => {
       tries.push((Clock.monotonic() - start).seconds())
       :failed
     }),
@@ -30,4 +30,37 @@ test "a task that keeps failing is tried less often, but at least every five min
     },
   )
   expect tries == [0, 1, 3, 7, 15, 31, 63, 127, 255, 511, 811, 1111]
+}
+
+fn release(job: JobId, thread: ThreadId) -> Task {
+  :release(job, Release { thread, is_combined: false })
+}
+
+fn start_job(job: JobId) -> Turn<Work> {
+  turn = Board.start(:expansion) else panic("job {job} should be ready")
+  expect turn.task.job() == job
+  turn
+}
+
+test "a parked task keeps its place and its findings, until a lookup fails" {
+  for (job, thread) in [("1", "a"), ("2", "a"), ("3", "b")] {
+    Board.add(release(JobId(job), ThreadId(thread)))
+  }
+
+  now = Clock.monotonic()
+  var turn = start_job("1")
+  turn.task.findings.search.add(["x@co", "y@co"])
+  Board.finish(turn, :needs(["x@co", "y@co"]), now)
+  Board.finish(start_job("3"), :done, now)
+  expect Board.start(:expansion) is none
+
+  Board.resume(Answer { address: "x@co", entry: Frozen.of(:unknown) })
+  turn = start_job("1")
+  expect turn.task.findings.search.pending.keys() == ["y@co"]
+  Board.finish(turn, :needs(["y@co"]), now)
+
+  expect Board.postpone("y@co", now) == ["1"]
+  Board.finish(start_job("2"), :done, now)
+  Board.wake(now + 1s)
+  expect start_job("1").task.findings.search.size() == 0
 }

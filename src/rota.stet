@@ -21,7 +21,7 @@ pub fn Rota.add(edit self, take turn: Turn<T>) {
   @lines.get_or_insert(line, Deque()).push_back(turn)
 }
 
-// Takes the next task. Its line gets no other turn until `finish` is called.
+// Takes the next task. Its line gets no other turn until `finish` or `resume` is called.
 pub fn Rota.start(edit self) -> Turn<T>? {
   line = try @ready.pop_front()
   @lines[line].pop_front() else panic("a ready line has a task")
@@ -29,6 +29,13 @@ pub fn Rota.start(edit self) -> Turn<T>? {
 
 pub fn Rota.finish(edit self, line: Str) {
   if @lines[line].is_empty() { _ = @lines.swap_remove(line) } else { @ready.push_back(line) }
+}
+
+// Puts a task that was started, and not finished, back at the head of its line.
+pub fn Rota.resume(edit self, take turn: Turn<T>) {
+  @ready.push_back(turn.line)
+  line = copy turn.line
+  @lines[line].push_front(turn)
 }
 
 // Keeps a task out of its line for a while, so that one that can't be done yet holds nothing up.

@@ -1,38 +1,57 @@
 // Turns jobs into parcels, by deciding who gets what.
+//
+// A job that lacks an answer fails with `Unanswered`, and is called again with its findings.
+import tasks
 import ./addresses { Address }
 import ./batches
 import ./bundles { Readers }
 import ./config { Config }
-import ./directory { Directory }
+import ./directory
 import ./expansion { Audience, Expansion, Person }
-import ./lanes { Arrival, Board, Outcome }
+import ./lanes { Arrival, Board, Findings }
 import ./ledger { Release }
 import ./letters { Letterhead }
 import ./messages { Content, Envelope, Message }
 import ./outbox { Delivery, Draft }
+import ./search { Search }
 import ./spool { JobId, Spool }
 import ./threads { Post }
 
-pub data Sorter { spool: Spool, config: Config, directory: Directory }
+pub data Sorter { spool: Spool, config: Config }
 
 // Sorts a message at once if that takes few lookups, and otherwise passes it to the slower lane.
-pub fn Sorter.triage(self, arrival: Arrival) -> Outcome {
-  match @directory.expand_quickly(arrival.envelope.recipients(), @config.small_audience) {
-    :whole(found) => @sort(arrival, found)
-    :too_large => Board.add(:expand(arrival))
-    :busy => return :busy
-  }
-
-  :done
+pub fn Sorter.triage(self, arrival: Arrival, edit findings: Findings) {
+  edit search = findings.search
+  if search.size() == 0 { search.add(arrival.envelope.recipients()) }
+  directory.gather_until(edit search, so_far => @is_large(so_far))
+  if @is_large(search) { Board.add(:expand(arrival)) } else { @expand(arrival, edit findings) }
 }
 
-pub fn Sorter.expand(self, arrival: Arrival) -> Outcome {
-  @sort(arrival, @directory.expand(arrival.envelope.recipients()))
-  :done
+fn Sorter.is_large(self, search: Search) -> Bool {
+  search.size() > @config.small_audience or search.reaches_more_than(@config.small_audience)
+}
+
+pub fn Sorter.expand(self, arrival: Arrival, edit findings: Findings) {
+  if findings.expansion is none {
+    directory.gather(edit findings.search)
+    findings.expansion = directory.expand(edit findings.search, arrival.envelope.recipients())
+  }
+
+  found = findings.expansion else panic("it has been expanded")
+  @sort(arrival, found, edit findings.search)
 }
 
 // Finishes a message's job, now that its audience is known.
-fn Sorter.sort(self, arrival: Arrival, found: Expansion) {
+fn Sorter.sort(self, arrival: Arrival, found: Expansion, edit search: Search) {
+  is_reply = arrival.envelope.ancestor is not none
+
+  // A sender with several addresses is still one person. A small reply doesn't wait to find out.
+  var sender = copy arrival.envelope.sender
+  if @config.policy().may_hold(is_reply, found.audience.size)
+      and find_person(sender, found.audience, edit search) is some(person) {
+    sender = person.address
+  }
+
   log_unknown(arrival.job, arrival.envelope, found)
   var draft = Draft.new(@spool, arrival.job)
   if found.audience.is_empty() {
@@ -42,15 +61,6 @@ fn Sorter.sort(self, arrival: Arrival, found: Expansion) {
 
   raw = @spool.read_message(arrival.job)
   content = messages.parse(raw).content
-  is_reply = arrival.envelope.ancestor is not none
-
-  // A sender with several addresses is still one person. A small reply doesn't wait to find out.
-  var sender = copy arrival.envelope.sender
-  if @config.policy().may_hold(is_reply, found.audience.size)
-      and @find_person(sender, found.audience) is some(person) {
-    sender = person.address
-  }
-
   post = Post {
     job: arrival.job,
     fingerprint: ledger.fingerprint(raw),
@@ -69,7 +79,8 @@ fn Sorter.sort(self, arrival: Arrival, found: Expansion) {
     :hold => Log.line("job {post.job}: held in thread {arrival.thread}")
     :hold_and_explain => {
       Log.line("job {post.job}: held in thread {arrival.thread}")
-      @explain(edit draft, arrival, content, found.audience)
+      mailbox = find_person(arrival.envelope.sender, found.audience, edit search)
+      @explain(edit draft, arrival, content, mailbox)
     }
     :repeat => Log.line("job {post.job}: dropped, because the same message has already arrived")
   }
@@ -77,8 +88,8 @@ fn Sorter.sort(self, arrival: Arrival, found: Expansion) {
   @dispatch(draft)
 }
 
-fn Sorter.explain(self, edit draft: Draft, arrival: Arrival, reply: Content, audience: Audience) {
-  sender = @find_person(arrival.envelope.sender, audience)
+fn Sorter.explain(self, edit draft: Draft, arrival: Arrival, reply: Content, mailbox: Person?) {
+  sender = mailbox
     else return Log.line("job {arrival.job}: its sender has no mailbox here, so can't be told")
 
   head = @letterhead(arrival.job)
@@ -87,13 +98,16 @@ fn Sorter.explain(self, edit draft: Draft, arrival: Arrival, reply: Content, aud
 }
 
 // A list isn't a person, so a reply that claims to be from one can't have everyone written to.
-fn Sorter.find_person(self, address: Address, audience: Audience) -> Person? {
+fn find_person(address: Address, audience: Audience, edit search: Search) -> Person? {
   if audience.get(address) is some(server) { return Person { address, server } }
-  if @directory.look_up(address) is :person(person) { person } else { none }
+  if directory.look_up(edit search, address).value is :person(person) { person } else { none }
 }
 
 // Sends released replies to the people who are on their lists now.
-pub fn Sorter.release(self, job: JobId, release: Release) -> Outcome {
+pub fn Sorter.release(self, job: JobId, release: Release, edit search: Search) {
+  if search.size() == 0 { @add_recipients(edit search, job, release) }
+  directory.gather(edit search)
+
   var draft = Draft.new(@spool, job)
   replies = ledger.released_replies(@spool, release.thread, job)
   var together = List<Message>(), readers = Readers.new(), total_bytes = 0
@@ -105,7 +119,7 @@ pub fn Sorter.release(self, job: JobId, release: Release) -> Outcome {
     }
 
     message = messages.parse(raw)
-    found = @directory.expand(message.envelope.recipients())
+    found = directory.expand(edit search, message.envelope.recipients())
     log_unknown(reply, message.envelope, found)
     readers.add(together.size, found.audience)
     together.push(message)
@@ -115,7 +129,15 @@ pub fn Sorter.release(self, job: JobId, release: Release) -> Outcome {
   @add_bundles(edit draft, job, together, readers)
   Log.line("job {job}: releasing {replies.size} from thread {release.thread}")
   @dispatch(draft)
-  :done
+}
+
+// A release has all its answers before it begins its parcel, so that it only has to begin once.
+fn Sorter.add_recipients(self, edit search: Search, job: JobId, release: Release) {
+  for reply in ledger.released_replies(@spool, release.thread, job) {
+    raw = ledger.read_held(@spool, release.thread, reply)
+    search.add(messages.parse(raw).envelope.recipients())
+    _ = tasks.yield_now()
+  }
 }
 
 // Gives each person one letter, which has those of these replies that were sent to them.

@@ -1,5 +1,5 @@
-// The running worker: one task that watches for new jobs, one that tidies up, and a few for each
-// lane.
+// The running worker: one task that watches for new jobs, one that tidies up, a few for each
+// lane, and one for each question that the directory may be asked at once.
 //
 // Trouble with another server is retried. Trouble with the spool stops the worker, which is always
 // safe, and the next one carries on from what's there.
@@ -9,8 +9,8 @@ import tasks
 import web
 import ./config { Config }
 import ./courier
-import ./directory { Answers, Cache, Directory }
-import ./lanes { Arrival, Board, Lane, Lanes, Outcome, Task }
+import ./directory { Answers, Cache, Directory, Lookup, Unanswered }
+import ./lanes { Arrival, Board, Findings, Lane, Lanes, Outcome, Task }
 import ./ledger
 import ./messages
 import ./outbox
@@ -32,7 +32,7 @@ pub fn run(mail: Spool, settings: Config) {
   }
 
   company = Directory.new(config.site("directory", settings.directory))
-  worker = Worker { sorter: Sorter { spool: mail, config: settings, directory: company }, servers }
+  worker = Worker { sorter: Sorter { spool: mail, config: settings }, servers }
   seats = all_lanes.flat_map(lane => List.filled(lanes.workers_for(lane), lane))
   _lock = mail.take_over() catch io.Error { reason: :busy, .. } {
     fail error.other("another worker is using this spool")
@@ -44,9 +44,10 @@ pub fn run(mail: Spool, settings: Config) {
     _ = tasks.all(
       () => watch(mail),
       () => sweep_regularly(mail),
+      () => company.serve(lookup => pass_on(lookup)),
       () => tasks.each_index(
         seats.size,
-        at => lanes.serve(seats[at], task => worker.perform(task)),
+        at => lanes.serve(seats[at], (task, edit findings) => worker.perform(task, edit findings)),
       ),
     )
   }
@@ -98,21 +99,31 @@ fn reject(mail: Spool, job: JobId, reason: LogLine) {
   Log.line("job {job}: rejected, because {reason}")
 }
 
-fn Worker.perform(self, task: Task) -> Outcome {
+fn Worker.perform(self, task: Task, edit findings: Findings) -> Outcome {
   // A lane has few workers, so none may wait for the directory. A courier's lane is for one server.
   claim never uses web.Http except [courier.deliver]
 
-  match task {
-    :triage(arrival) => @sorter.triage(arrival) catch error.Error(e) { postpone(arrival.job, e) }
-    :expand(arrival) => @sorter.expand(arrival) catch error.Error(e) { postpone(arrival.job, e) }
-    :release(job, release) => @sorter.release(job, release) catch error.Error(e) {
-      postpone(job, e)
+  {
+    match task {
+      :triage(arrival) => @sorter.triage(arrival, edit findings)
+      :expand(arrival) => @sorter.expand(arrival, edit findings)
+      :release(job, release) => @sorter.release(job, release, edit findings.search)
+      :deliver(delivery) => {
+        return courier.deliver(@sorter.spool, delivery, @servers[delivery.server])
+      }
     }
-    :deliver(delivery) => courier.deliver(@sorter.spool, delivery, @servers[delivery.server])
+  } catch Unanswered { addresses } {
+    return :needs(addresses)
   }
+
+  :done
 }
 
-fn postpone(job: JobId, cause: error.Error) -> Outcome {
-  Log.line("job {job}: will try the directory again: {cause}")
-  :failed
+fn pass_on(lookup: Lookup) {
+  match lookup {
+    :answered(answer) => Board.resume(answer)
+    :failed(address, cause) => for job in Board.postpone(address, Clock.monotonic()) {
+      Log.line("job {job}: will try the directory again: {cause}")
+    }
+  }
 }
