@@ -82,6 +82,20 @@ test "quick mail doesn't wait for 200 messages that need 50 slow lists" {
   })
 }
 
+test "a reply to 25 people and a mistyped address doesn't wait for its thread's storm" {
+  with_worker(() => {
+    trouble(["t0@co"], :slow(20s))
+    for n in 0..5 { reply("storm{n}", "oops", ["all@co"]) }
+    wait(2s)
+    reply("small", "oops", people(0, 25) + ["typo@co"])
+    expect arrives_at_once("small", 25)
+
+    // Two replies take the thread past its limit, and the rest are held.
+    wait(20s)
+    expect [0, 1, 2, 3, 4].map(n => reach("storm{n}")) == [4000, 4000, 0, 0, 0]
+  })
+}
+
 // With this, a thread has run away after its first reply.
 const hair_trigger = `"max_deliveries": 1,`
 
