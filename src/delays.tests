@@ -178,3 +178,35 @@ test "whatever 50 other jobs are waiting for, quick mail arrives at once, and th
     }
   })
 }
+
+// The ways to add an address to a message without adding a person.
+type Extra = mistyped | alias | list_of_them | empty_list | nested_lists | repeated_members
+
+test "a reply to few people doesn't wait for its thread's storm, however it's addressed" (
+  extras: List<Extra>,
+  is_held: Bool,
+) {
+  with_worker(hair_trigger, () => {
+    if is_held { hold([("storm", "t1@co")]) }
+    trouble(["t0@co"], :slow(20s))
+    for n in 0..3 { reply("storm{n}", "of-storm", ["all@co"]) }
+    wait(1s)
+
+    var to = people(0, 25)
+    for n, extra in extras {
+      list = "list{n}@co"
+      match extra {
+        :mistyped | :alias => {}
+        :list_of_them => Peers.lists[list] = people(0, 25)
+        :empty_list => Peers.lists[list] = []
+        :nested_lists => Peers.lists[list] = List.filled_by(30, at => "list{at}@co")
+        :repeated_members => Peers.lists[list] = people(0, 25) + people(0, 25)
+      }
+
+      to.push(if extra is :alias { "a{n % 25}@co" } else { copy list })
+    }
+
+    reply("small", "of-storm", to)
+    expect arrives_at_once("small", 25)
+  })
+}
