@@ -17,7 +17,7 @@ import ./spool { JobId, ThreadId }
 
 pub type Lane =
   | triage                    // sorts small messages, and passes the rest on
-  | expansion                 // sorts messages that need large lists
+  | expansion                 // sorts broad messages and releases
   | small_mail(server: Text)  // delivers to one server
   | broad_mail(server: Text)
 

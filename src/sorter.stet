@@ -19,16 +19,17 @@ import ./threads { Post }
 
 pub data Sorter { spool: Spool, config: Config }
 
-// Sorts a message at once if that takes few lookups, and otherwise passes it to the slower lane.
+// Sorts a small message, however many lookups it takes. A broad one goes to the slower lane as soon
+// as it's known to be broad.
 pub fn Sorter.triage(self, arrival: Arrival, edit findings: Findings) {
   edit search = findings.search
   if search.size() == 0 { search.add(arrival.envelope.recipients()) }
-  directory.gather_until(edit search, so_far => @is_large(so_far))
-  if @is_large(search) { Board.add(:expand(arrival)) } else { @expand(arrival, edit findings) }
+  directory.gather_until(edit search, so_far => @is_broad(so_far))
+  if @is_broad(search) { Board.add(:expand(arrival)) } else { @expand(arrival, edit findings) }
 }
 
-fn Sorter.is_large(self, search: Search) -> Bool {
-  search.size() > @config.small_audience or search.reaches_more_than(@config.small_audience)
+fn Sorter.is_broad(self, search: Search) -> Bool {
+  search.reaches_more_than(@config.small_audience)
 }
 
 pub fn Sorter.expand(self, arrival: Arrival, edit findings: Findings) {
