@@ -96,6 +96,16 @@ test "a reply to 25 people and a mistyped address doesn't wait for its thread's 
   })
 }
 
+test "a thread's first message doesn't wait for replies that overtook it" {
+  with_worker(() => {
+    trouble(["t0@co"], :slow(20s))
+    reply("early", "first", ["all@co"])
+    wait(1s)
+    send("first", ["t39@co"])
+    expect arrives_at_once("first", 100)
+  })
+}
+
 // With this, a thread has run away after its first reply.
 const hair_trigger = `"max_deliveries": 1,`
 
@@ -110,6 +120,22 @@ fn hold(threads: [(Text, Text)]) {
 fn release(thread: Str) {
   id = ledger.fingerprint("of-{thread}@co")
   expect run_command("--spool mail release {id} --all").exit_code == 0
+}
+
+test "a broad reply waits for its sender's lookup only if it's held" {
+  with_worker(hair_trigger, () => {
+    trouble(["a7@co"], each(:slow(20s), :failing, :silent))
+    reply("passed", "oops", ["t1@co"], from: "a7")
+    expect arrives_at_once("passed", 100)
+
+    reply("second", "oops", ["t1@co"], from: "a7")
+    wait(5s)
+    Peers.troubles.clear()
+    expect becomes_true(2m, () => reach("held second") == 1)
+    reply("third", "oops", ["t1@co"], from: "p7")
+    wait(2s)
+    expect ["second", "third", "held third"].all(id => reach(id) == 0)
+  })
 }
 
 // The ways in which a job can come to need an address.
