@@ -46,6 +46,11 @@ const longest_retry_delay = 5m
 
 // Returns a task's lane, and the line that it joins there.
 fn Task.place(self) -> (Lane, Text) {
+  // Only a broad reply or a release can be in line behind another job.
+  claim result.1 == @job()
+    or self is :release(_, _)
+    or (self is :expand(arrival) and arrival.envelope.ancestor is not none)
+
   match self {
     :triage(arrival) => (:triage, arrival.job)
     :expand(arrival) => (:expansion, arrival.thread)  // A storm gets one worker at most.
@@ -56,9 +61,10 @@ fn Task.place(self) -> (Lane, Text) {
 }
 
 fn Work.lane(self) -> Lane { @task.place().0 }
+fn Work.job(self) -> JobId { @task.job() }
 
-fn Work.job(self) -> JobId {
-  match @task {
+fn Task.job(self) -> JobId {
+  match self {
     :triage(arrival) | :expand(arrival) => arrival.job
     :release(job, _) => job
     :deliver(delivery) => delivery.job
