@@ -53,6 +53,7 @@ fn Task.place(self) -> (Lane, Text) {
 
   match self {
     :triage(arrival) => (:triage, arrival.job)
+    :expand(arrival) if arrival.envelope.ancestor is none => (:expansion, arrival.job)
     :expand(arrival) => (:expansion, arrival.thread)  // A storm gets one worker at most.
     :release(_, release) => (:expansion, release.thread)
     :deliver(delivery) if delivery.is_small => (:small_mail(delivery.server), delivery.job)
