@@ -6,6 +6,7 @@ import file_changes
 import io
 import sha256
 import tasks
+import ./addresses { Address }
 import ./messages { Envelope }
 import ./spool { JobId, Place, Spool, ThreadId }
 import ./threads { Post, Policy, Thread, Verdict }
@@ -30,10 +31,19 @@ fn read_link(mail: Spool, message_id: Str) -> ThreadId? {
   ThreadId.of(text) else fail io.error(file, :invalid)
 }
 
-// Records a message in its thread, and keeps a copy of it if it's held.
-pub fn admit(mail: Spool, id: ThreadId, post: Post, raw: [u8], policy: Policy) -> Verdict {
+// Records a message in its thread, and keeps a copy of it if it's held. Only then does it call
+// `find_sender`, for the sender's main address. Nothing is saved if that fails.
+pub fn admit<E>(
+  mail: Spool,
+  id: ThreadId,
+  take post: Post,
+  raw: [u8],
+  policy: Policy,
+  find_sender: fn() -> Address fails E,
+) -> Verdict {
   _lock = lock(mail)
   var thread = load(mail, id)
+  if thread.would_hold(post, policy) { post.sender = find_sender() }
   verdict = thread.admit(post, policy)
   if verdict is :hold | :hold_and_explain {
     io.make_folders(held_folder(mail, id))

@@ -34,8 +34,10 @@ fn Sorter.is_broad(self, search: Search) -> Bool {
 
 pub fn Sorter.expand(self, arrival: Arrival, edit findings: Findings) {
   if findings.expansion is none {
-    directory.gather(edit findings.search)
-    findings.expansion = directory.expand(edit findings.search, arrival.envelope.recipients())
+    directory.gather(edit findings.search)  // Most turns end here, without copying the recipients.
+    expansion = directory.expand(edit findings.search, arrival.envelope.recipients())
+    log_unknown(arrival.job, arrival.envelope, expansion)
+    findings.expansion = expansion
   }
 
   found = findings.expansion else panic("it has been expanded")
@@ -44,16 +46,6 @@ pub fn Sorter.expand(self, arrival: Arrival, edit findings: Findings) {
 
 // Finishes a message's job, now that its audience is known.
 fn Sorter.sort(self, arrival: Arrival, found: Expansion, edit search: Search) {
-  is_reply = arrival.envelope.ancestor is not none
-
-  // A sender with several addresses is still one person. A small reply doesn't wait to find out.
-  var sender = copy arrival.envelope.sender
-  if @config.policy().may_hold(is_reply, found.audience.size)
-      and find_person(sender, found.audience, edit search) is some(person) {
-    sender = person.address
-  }
-
-  log_unknown(arrival.job, arrival.envelope, found)
   var draft = Draft.new(@spool, arrival.job)
   if found.audience.is_empty() {
     Log.line("job {arrival.job}: rejected, because it reaches nobody")
@@ -65,14 +57,21 @@ fn Sorter.sort(self, arrival: Arrival, found: Expansion, edit search: Search) {
   post = Post {
     job: arrival.job,
     fingerprint: ledger.fingerprint(raw),
-    sender,
+    sender: arrival.envelope.sender,
     subject: content.subject(),
-    is_reply,
+    is_reply: arrival.envelope.ancestor is not none,
     reach: found.audience.size,
     at: Clock.now(),
   }
 
-  match ledger.admit(@spool, arrival.thread, post, raw, @config.policy()) {
+  // A sender with several addresses is still one person.
+  var sender: Person? = none
+  verdict = ledger.admit(@spool, arrival.thread, post, raw, @config.policy(), () => {
+    sender = find_person(post.sender, found.audience, edit search)
+    sender?.address else post.sender
+  })
+
+  match verdict {
     :deliver => {
       @add_letter(edit draft, content, found.audience)
       Log.line("job {post.job}: sending to {post.reach}")
@@ -80,8 +79,7 @@ fn Sorter.sort(self, arrival: Arrival, found: Expansion, edit search: Search) {
     :hold => Log.line("job {post.job}: held in thread {arrival.thread}")
     :hold_and_explain => {
       Log.line("job {post.job}: held in thread {arrival.thread}")
-      mailbox = find_person(arrival.envelope.sender, found.audience, edit search)
-      @explain(edit draft, arrival, content, mailbox)
+      @explain(edit draft, arrival, content, sender)
     }
     :repeat => Log.line("job {post.job}: dropped, because the same message has already arrived")
   }

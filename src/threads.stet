@@ -10,7 +10,7 @@ pub data Policy {
   window: Duration,
 }
 
-pub fn Policy.may_hold(self, is_reply: Bool, reach: Size) -> Bool {
+fn Policy.may_hold(self, is_reply: Bool, reach: Size) -> Bool {
   is_reply and reach > @small_audience
 }
 
@@ -98,6 +98,8 @@ pub fn Thread.admit(edit self, post: Post, policy: Policy) -> Verdict {
     identical(self, old self)
   }
 
+  claim (result is :hold | :hold_and_explain) == (old self).would_hold(post, policy)
+
   // Only the job that first brought a message can deliver it.
   claim if result is :deliver {
     @records.any(record => record.post.job == post.job and record.status is :passed)
@@ -128,6 +130,14 @@ pub fn Thread.admit(edit self, post: Post, policy: Policy) -> Verdict {
   @records.push(Record { post, status: :held })
   if not @explained.has(post.sender) { @explained[post.sender] = post.job }
   @held_verdict(post)
+}
+
+// Whether `admit` would hold this message. That doesn't depend on its sender.
+pub fn Thread.would_hold(self, post: Post, policy: Policy) -> Bool {
+  earlier = @records.first_where(record => record.post.fingerprint == post.fingerprint)
+    else return @must_hold(post, policy)
+
+  earlier.post.job == post.job and earlier.status is not :passed
 }
 
 fn Thread.must_hold(self, post: Post, policy: Policy) -> Bool {
