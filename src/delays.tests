@@ -106,6 +106,69 @@ test "a thread's first message doesn't wait for replies that overtook it" {
   })
 }
 
+fn most_open_at_once() -> Int? {
+  lookups = Peers.lookups
+  lookups.map(one => lookups.count(other => other.at <= one.at < other.ended)).max()
+}
+
+test "at most 128 questions are open, and beyond that only mail with a new question waits" {
+  set_time_limit(120s)
+  with_worker(() => {
+    send("earlier", ["t1@co"])
+    trouble(people(0, 200), :slow(20s))
+    for n in 0..25 { send("news{n}", people(n * 8, 8)) }
+    wait(2s)
+    send("known", ["t1@co"])
+    expect arrives_at_once("known", 100) and Peers.lookups.size == 1 + 128
+
+    expect becomes_true(45s, () => have_reached("news", 25, 8))
+    expect most_open_at_once() == 128 and Peers.lookups.size == 1 + 200
+  })
+}
+
+test "a storm's replies share their questions until they're known to be broad" {
+  with_worker(() => {
+    trouble(["all@co"] + teams(0, 40), :slow(5s))
+    for n in 0..20 {
+      reply("storm{n}", "oops", people(n * 10, 10).reversed() + ["all@co"])
+    }
+
+    wait(20s)
+    expect Peers.lookups.count(lookup => lookup.address.starts_with("p")) <= 20
+  })
+}
+
+test "a message reaches each person once, even if its lists take longer than the cache keeps them" {
+  with_worker(() => {
+    for n in 0..8 {
+      Peers.lists["level{n}@co"] = people(n, 2) + ["level{(n + 1) % 8}@co"]
+      trouble(["level{n}@co"], :slow(50s))
+    }
+
+    send("news", ["level0@co"])
+    wait(7m)
+    expect reach("news") == 9 and Peers.lookups.size == 8
+  })
+}
+
+test "a message that has waited out a failure goes to who is on its other lists by then" {
+  with_worker(() => {
+    Peers.lists["club@co"] = ["p1@co", "p2@co"]
+    trouble(["p3@co"], each(:failing, :silent))
+    send("news", ["club@co", "p3@co"])
+    wait(1m)
+    Peers.lists["club@co"] = ["p2@co"]
+    wait(9m)
+
+    // A new message doesn't wait for the old one's next try.
+    Peers.troubles.clear()
+    wait(1m)
+    send("note", ["p3@co"])
+    expect arrives_at_once("note", 1)
+    expect becomes_true(5m, () => Peers.readers.get("news") == Set<Text>.of(["p2@co", "p3@co"]))
+  })
+}
+
 // With this, a thread has run away after its first reply.
 const hair_trigger = `"max_deliveries": 1,`
 
