@@ -126,6 +126,17 @@ test "at most 128 questions are open, and beyond that only mail with a new quest
   })
 }
 
+test "a storm that names many people doesn't get its questions in ahead of a small reply's" {
+  set_time_limit(120s)
+  with_worker(() => {
+    trouble(people(100, 3000), :slow(1s))
+    for n in 0..100 { reply("storm{n}", "oops", people(100 + n * 30, 30)) }
+    wait(5s)
+    reply("small", "oops", people(0, 3))
+    expect arrives_at_once("small", 3)
+  })
+}
+
 test "a storm's replies share their questions until they're known to be broad" {
   with_worker(() => {
     trouble(["all@co"] + teams(0, 40), :slow(5s))

@@ -10,6 +10,7 @@ import tasks
 import web
 import ./addresses { Address }
 import ./expansion { Entry, Expansion, Members, Person }
+import ./questions { Questions }
 import ./search { Answer, Search }
 
 const lookup_timeout = 1m
@@ -101,8 +102,7 @@ pub shared port Answers = Cache { plan, ask, next_question, remember, give_up }
 
 pub type Cache {
   entries: Lru<Address, Frozen<Entry>> = Lru.new(max_cached_addresses, max_cached_addresses),
-  being_asked: Set<Address> = Set(),  // These are open, or in the queue.
-  queue: Deque<Address> = Deque(),
+  being_asked: Questions = Questions.new(),
 }
 
 pub fn Cache.new() -> Cache { Cache {} }
@@ -128,25 +128,23 @@ fn Cache.plan(edit self, pending: Set<Address>, now: MonotonicTime) -> Plan {
   :ask(if joined.is_empty() { fresh } else { joined })
 }
 
-fn Cache.ask(edit self, addresses: [Address]) {
+fn Cache.ask(edit self, addresses: [Address], job_size: Int) {
   for address in addresses {
-    if not @being_asked.add(address) { continue }
-    @queue.push_back(address)
-    question_added.wake_one()
+    if @being_asked.add(address, job_size) { question_added.wake_one() }
   }
 }
 
 // The caller has to end the question with `remember` or `give_up`.
-fn Cache.next_question(edit self) -> Address? { @queue.pop_front() }
+fn Cache.next_question(edit self) -> Address? { @being_asked.start() }
 
 fn Cache.remember(edit self, answer: Answer, now: MonotonicTime) {
-  @being_asked.swap_remove(answer.address)
+  @being_asked.finish(answer.address)
 
   // A list that's too large to keep is asked for each time.
   _ = @entries.put(answer.address, answer.entry, answer.address_count(), now + answer_lifetime)
 }
 
-fn Cache.give_up(edit self, address: Address) { @being_asked.swap_remove(address) }
+fn Cache.give_up(edit self, address: Address) { @being_asked.finish(address) }
 
 // An unknown address has an answer of its own. If a 404 meant that, a wrong URL would drop all
 // mail.

@@ -60,14 +60,14 @@ test "a malformed member doesn't stop the rest of its list" {
 test "a task doesn't repeat a question that another is asking" {
   var cache = Cache.new()
   now = Clock.monotonic()
-  for _ in 0..2 { cache.ask(["all@co"]) }
+  for _ in 0..2 { cache.ask(["all@co"], 1) }
   expect cache.next_question() == "all@co"
-  cache.ask(["all@co"])
+  cache.ask(["all@co"], 1)
   expect cache.next_question() is none
   expect cache.plan(Set.of(["bo@co", "all@co"]), now) == :ask(["all@co"])
   expect cache.plan(Set.of(["bo@co"]), now) == :ask(["bo@co"])
   cache.give_up("all@co")
-  cache.ask(["all@co"])
+  cache.ask(["all@co"], 1)
   expect cache.next_question() == "all@co"
 }
 

@@ -156,10 +156,11 @@ pub fn serve<E>(lane: Lane, perform: fn(Task, edit Findings) -> Outcome fails E)
     var turn = started
     edit work = turn.task
     outcome = perform(work.task, edit work.findings)
+    job_size = work.findings.search.size()
     Board.finish(turn, outcome, Clock.monotonic())
 
     // The task is parked first, so that it can't miss the answer.
-    if outcome is :needs(addresses) { Answers.ask(addresses) }
+    if outcome is :needs(addresses) { Answers.ask(addresses, job_size) }
     _ = tasks.yield_now()
   }
 }

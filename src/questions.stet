@@ -1,0 +1,55 @@
+// The questions for the directory that are open, or waiting to be.
+import ./addresses { Address }
+
+// `job_size` is how many addresses the job that's asking has met.
+data Queued { address: Address, job_size: Int, number: Int }
+
+pub type Questions {
+  open: Set<Address> = Set(),
+  waiting: Set<Address> = Set(),
+  // An address is here once for each job that asked, so the smallest of those decides its place.
+  queue: Heap<Queued> = Heap(),
+  count: Int = 0,
+}
+  claim every address in @waiting { not @open.has(address) }
+
+pub fn Questions.new() -> Questions { Questions {} }
+
+pub fn Questions.has(self, address: Address) -> Bool { @open.has(address) or @waiting.has(address) }
+
+// Small jobs go first, so that a storm of replies that each name a crowd can't keep them waiting.
+fn comes_before(a: Queued, b: Queued) -> Bool { (a.job_size, a.number) < (b.job_size, b.number) }
+
+// Returns true if it's a new question.
+pub fn Questions.add(edit self, address: Address, job_size: Int) -> Bool {
+  claim @has(address) and @open == old @open
+
+  if @open.has(address) { return false }
+  @count += 1
+  @queue.push(Queued { address, job_size, number: @count }, comes_before)
+  @waiting.add(address)
+}
+
+// Opens the next question, which stays open until `finish` is called.
+pub fn Questions.start(edit self) -> Address? {
+  // The directory is never asked something that it's still answering.
+  claim if result is some(address) { not (old @open).has(address) and @open.has(address) }
+  claim every address in old @open { @open.has(address) }
+
+  loop {
+    next = try @queue.pop(comes_before)
+    if @waiting.swap_remove(next.address) {
+      @open.add(next.address)
+      return next.address
+    }
+  }
+}
+
+pub fn Questions.finish(edit self, address: Address) { @open.swap_remove(address) }
+
+test "the smallest job's question goes first, even if a larger one asked it earlier" {
+  var questions = Questions.new()
+  for address in [Address("a@co"), "b@co", "c@co"] { expect questions.add(address, 30) }
+  expect not questions.add("c@co", 1)
+  expect List.filled_by(4, _ => questions.start()) == ["c@co", "a@co", "b@co", none]
+}
