@@ -1,5 +1,5 @@
 // These tests run the real main while parts of the directory are unwell, and see whose mail waits.
-import server/scenarios { Peers, becomes_true, main_host, run_command, wait }
+import server/scenarios { Peers, becomes_true, main_host, run_command, set_peer, wait }
 import ./company { post }
 import ./corporation { Corporation, Trouble, people, teams }
 import ./ledger
@@ -79,6 +79,23 @@ test "quick mail doesn't wait for 200 messages that need 50 slow lists" {
 
     expect becomes_true(25s, () => have_reached("news", 200, 100))
     expect slow.all(team => times_asked(team) == 1)
+  })
+}
+
+test "quick mail doesn't wait for the rush when a slow address answers at last" {
+  set_time_limit(120s)
+  with_worker(() => {
+    (to, count) = each((teams(0, 1), 100), (people(0, 1), 1), (teams(0, 2).reversed(), 200))
+    send("earlier", ["t1@co"])
+    trouble(["t0@co", "p0@co"], :slow(20s))
+    set_peer("east", :slow(100ms))
+    for n in 0..200 { send("news{n}", to) }
+    expect becomes_true(25s, () => reach("news0") == count)
+
+    send("note", ["p2@co"])
+    send("team", ["t50@co"])
+    expect becomes_true(2s, () => reach("note") == 1 and reach("team") == 100)
+    expect becomes_true(30s, () => have_reached("news", 200, count))
   })
 }
 
