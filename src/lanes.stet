@@ -41,6 +41,9 @@ pub type Outcome =
   | needs(List<Address>)  // It can go on once one of these has been looked up.
   | failed                // Another server let it down.
 
+// A job that's older than this is late. So those that a slow list has kept can't all go ahead of
+// new mail once it answers.
+const prompt_time = 2s
 const first_retry_delay = 1s
 const longest_retry_delay = 5m
 
@@ -63,6 +66,7 @@ fn Task.place(self) -> (Lane, Text) {
 
 fn Work.lane(self) -> Lane { @task.place().0 }
 fn Work.job(self) -> JobId { @task.job() }
+fn Work.is_late(self) -> Bool { spool.is_from_before(@job(), Clock.now() - prompt_time) }
 
 fn Task.job(self) -> JobId {
   match self {
@@ -85,7 +89,8 @@ pub fn Lanes.new() -> Lanes { Lanes {} }
 
 fn Lanes.add(edit self, take task: Task) {
   (lane, line) = task.place()
-  @rotas.get_or_insert(lane, Rota.new()).add(Turn { line, task: Work { task } })
+  work = Work { task }
+  @rotas.get_or_insert(lane, Rota.new()).add(Turn { line, is_late: work.is_late(), task: work })
   lane.has_work().wake_all()
 }
 
@@ -106,6 +111,7 @@ fn Lanes.finish(edit self, take turn: Turn<Work>, outcome: Outcome, now: Monoton
       rota.finish(turn.line)
       turn.task.findings = Findings {}  // Its lists may change before it gets through.
       turn.failures += 1
+      turn.is_late = true
       until = now + backoff.delay_after(turn.failures, first_retry_delay, longest_retry_delay)
       rota.rest(turn, until)
     }
@@ -117,7 +123,11 @@ fn Lanes.finish(edit self, take turn: Turn<Work>, outcome: Outcome, now: Monoton
 // Hands an answer to the tasks that are parked for it, since the cache may not keep it.
 fn Lanes.resume(edit self, answer: Answer) {
   var turns = @unpark(answer.address)
-  for edit turn in turns { turn.task.findings.search.learn(answer) }
+  for edit turn in turns {
+    turn.task.findings.search.learn(answer)
+    turn.is_late = turn.task.is_late()
+  }
+
   for turn in take turns {
     lane = turn.task.lane()
     @rotas[lane].resume(turn)

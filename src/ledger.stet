@@ -4,6 +4,7 @@ import codec
 import error
 import file_changes
 import io
+import semaphore
 import sha256
 import tasks
 import ./addresses { Address }
@@ -41,27 +42,29 @@ pub fn admit<E>(
   policy: Policy,
   find_sender: fn() -> Address fails E,
 ) -> Verdict {
-  _lock = lock(mail)
-  var thread = load(mail, id)
-  if thread.would_hold(post, policy) { post.sender = find_sender() }
-  verdict = thread.admit(post, policy)
-  if verdict is :hold | :hold_and_explain {
-    io.make_folders(held_folder(mail, id))
-    io.save(held_file(mail, id, post.job), raw)
-  }
+  with_lock(mail, () => {
+    var thread = load(mail, id)
+    if thread.would_hold(post, policy) { post.sender = find_sender() }
+    verdict = thread.admit(post, policy)
+    if verdict is :hold | :hold_and_explain {
+      io.make_folders(held_folder(mail, id))
+      io.save(held_file(mail, id, post.job), raw)
+    }
 
-  save(mail, id, thread)
-  verdict
+    save(mail, id, thread)
+    verdict
+  })
 }
 
 // Makes a moderator's change to a thread. Nothing is saved if it fails.
 pub fn moderate<E>(mail: Spool, id: ThreadId, change: fn(edit Thread) -> Text fails E) -> Text {
-  _lock = lock(mail)
-  var thread = load(mail, id)
-  if thread.records.is_empty() { fail error.other("there's no thread {id}") }
-  report = change(edit thread)
-  save(mail, id, thread)
-  report
+  with_lock(mail, () => {
+    var thread = load(mail, id)
+    if thread.records.is_empty() { fail error.other("there's no thread {id}") }
+    report = change(edit thread)
+    save(mail, id, thread)
+    report
+  })
 }
 
 // A job for the worker, to send the replies that its thread says were released by it.
@@ -81,9 +84,10 @@ pub fn read_release(mail: Spool, job: JobId) -> Release {
 // Waits for the moderator's command to end. If that was killed as it saved, the sync keeps a power
 // failure from putting back replies that have been sent.
 pub fn released_replies(mail: Spool, id: ThreadId, job: JobId) -> List<JobId> {
-  _lock = lock(mail)
-  io.sync(mail.folder(:threads))
-  load(mail, id).released_by(job)
+  with_lock(mail, () => {
+    io.sync(mail.folder(:threads))
+    load(mail, id).released_by(job)
+  })
 }
 
 pub fn read_held(mail: Spool, id: ThreadId, reply: JobId) -> List<u8> {
@@ -93,7 +97,7 @@ pub fn read_held(mail: Spool, id: ThreadId, reply: JobId) -> List<u8> {
 // Removes what's settled and older than `cutoff`, so that the spool doesn't grow forever.
 pub fn sweep(mail: Spool, cutoff: Moment) {
   for id in mail.ids(:threads) {
-    sweep_thread(mail, id, cutoff)
+    with_lock(mail, () => sweep_thread(mail, id, cutoff))
     if not tasks.yield_now() { return }
   }
 
@@ -112,7 +116,6 @@ pub fn sweep(mail: Spool, cutoff: Moment) {
 }
 
 fn sweep_thread(mail: Spool, id: ThreadId, cutoff: Moment) {
-  _lock = lock(mail)
   var thread = load(mail, id)
   if thread.records.all(record => record.post.at >= cutoff) { return }
 
@@ -143,8 +146,16 @@ fn save(mail: Spool, id: ThreadId, thread: Thread) {
   io.save(thread_file(mail, id), bytes.encode(thread))
 }
 
-// Whoever changes a thread holds this from before reading it until it's saved.
-fn lock(mail: Spool) -> io.Lock { io.lock("{mail.folder(:threads)}/") }
+// Whoever changes a thread holds the lock from before reading it until it's saved.
+fn with_lock<R, E>(mail: Spool, f: fn() -> R fails E) -> R {
+  semaphore.with_permit(LockQueue, () => {
+    _lock = io.lock("{mail.folder(:threads)}/")
+    f()
+  })
+}
+
+// A file lock favors whoever tried last, so the worker's tasks line up for it.
+pub shared port LockQueue = semaphore.Semaphore
 
 fn thread_file(mail: Spool, id: ThreadId) -> Path { "{mail.folder(:threads)}/{id}" }
 fn held_folder(mail: Spool, id: ThreadId) -> Path { "{mail.folder(:held)}/{id}" }

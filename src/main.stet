@@ -1,11 +1,12 @@
 // brake --spool FOLDER COMMAND
 import cli
 import io
+import semaphore { Semaphore }
 import settings
 import sockets
 import tasks
 import ./config { Config }
-import ./ledger { Release }
+import ./ledger { LockQueue, Release }
 import ./moderator { Choice }
 import ./spool { JobId, Spool, ThreadId }
 import ./worker
@@ -84,5 +85,7 @@ fn run_command_line(options: Options) -> u8 {
 
 fn main() -> u8 {
   options = cli.read<Options>("brake") catch e { return cli.report(e) }
-  run_command_line(options) catch e { io.report(1, "brake: {e}") }
+  with LockQueue = Semaphore.new(1) {
+    run_command_line(options) catch e { io.report(1, "brake: {e}") }
+  }
 }

@@ -15,6 +15,13 @@ test "a long line takes turns with a short one" {
   expect run_all(edit rota) == [1, 8, 2, 9, 3, 4]
 }
 
+test "late lines get every other turn between them" {
+  var rota = Rota<Int> {}
+  for task in 1..=4 { rota.add(Turn { line: "{task}", task, is_late: true }) }
+  for task in 8..=9 { rota.add(Turn { line: "{task}", task }) }
+  expect run_all(edit rota) == [1, 8, 2, 9, 3, 4]
+}
+
 test "a resting task holds nothing up, and comes back on time" {
   var rota = Rota<Int> {}
   now = Clock.monotonic()
@@ -28,27 +35,31 @@ test "a resting task holds nothing up, and comes back on time" {
 }
 
 type Line = a | b | c
-type Step = add(Line) | start | finish(Line)
+type Step = add(Line, is_late: Bool) | start | finish(Line) | resume(Line)
 
 test "each task runs once, and a line runs its tasks one at a time, in order" (steps: List<Step>) {
-  var rota = Rota<Int> {}, waiting = List<Turn<Int>>(), running = Set<Text>()
+  var rota = Rota<Int> {}, waiting = List<Turn<Int>>(), running = Map<Text, Turn<Int>>()
   for task, step in steps {
     match step {
-      :add(line) => {
-        rota.add(Turn { line: line.name, task })
-        waiting.push(Turn { line: line.name, task })
+      :add(line, is_late) => {
+        rota.add(Turn { line: line.name, task, is_late })
+        waiting.push(Turn { line: line.name, task, is_late })
       }
       :start => if rota.start() is some(turn) {
-        expect running.add(turn.line)
+        expect running.put(turn.line, turn) is none
         expect waiting.first_where(each => each.line == turn.line) == turn
         waiting.retain(each => each != turn)
       } else {
         expect waiting.all(each => running.has(each.line))
       }
-      :finish(line) => if running.swap_remove(line.name) { rota.finish(line.name) }
+      :finish(line) => if running.swap_remove(line.name) is not none { rota.finish(line.name) }
+      :resume(line) => if running.swap_remove(line.name) is some(turn) {
+        rota.resume(turn)
+        waiting.insert(0, turn)
+      }
     }
   }
 
-  for line in running { rota.finish(line) }
-  expect run_all(edit rota).sorted() == waiting.map(turn => turn.task)
+  for line, _ in running { rota.finish(line) }
+  expect run_all(edit rota).sorted() == waiting.map(turn => turn.task).sorted()
 }

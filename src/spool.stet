@@ -22,6 +22,8 @@ pub type ThreadId = Id
 // These ids sort by when they were made.
 pub fn new_job_id(now: Moment) -> JobId { "{now.micros().hex(13)}{codec.hex(Random.bytes(4))}" }
 
+pub fn is_from_before(job: JobId, time: Moment) -> Bool { job < time.micros().hex(13) }
+
 pub type Place = inbox | queue | releases | threads | links | held | outbox | rejected | refused
 
 pub type Spool { top: Path }
