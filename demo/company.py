@@ -27,13 +27,16 @@ class Company:
     def __init__(self, size, lookup_seconds=0.2):
         self.size = size
         self.lookup_seconds = lookup_seconds
+        self.slow = {}  # the seconds that some addresses take instead
+        self.lookups = []
         self.lock = threading.Lock()
         self.keys = set()
         self.messages = {}  # by Message-ID
         self.recipients = collections.defaultdict(list)  # by Message-ID
 
     def look_up(self, address):
-        time.sleep(self.lookup_seconds)
+        self.lookups.append(address)
+        time.sleep(self.slow.get(address, self.lookup_seconds))
         name = address.removesuffix("@example.com")
         if name == "all":
             teams = [f"team{team}@example.com" for team in range(self.size // TEAM_SIZE)]
