@@ -347,3 +347,39 @@ fn restart_with(config: Str) {
   write_file("config.json", config)
   main_host().start()
 }
+
+test "in any order, and whatever fails, messages that share questions each arrive once" {
+  with_worker(() => {
+    Peers.slow_address = "sales@co"
+    for id, list in ["all", "sales", "eng", "all"] { post("n{id}", "ann", "To: {list}@co") }
+    simulate(() => wait(1s))
+    main_host().power_loss()
+    main_host().start()
+    expect becomes_true(10m, () => Peers.letters.size == 6 + 6 + 4 + 6)
+    expect ["n0", "n1", "n3"].all(id => readers(id) == everyone) and readers("n2") == "cy di ed flo"
+  })
+}
+
+test "the commands answer as they should when no worker has run" {
+  news = "From: ann@co\nTo: all@co\nMessage-ID: <news@co>\n\nHello.\n"
+  rest = "Subject: Re: Lunch\nMessage-ID: <r4@co>\nReferences: <oops@co>\n\nPlease remove me.\n"
+  scenarios.run(main, autostart: false, () => {
+    write_file("mail/held/.keep", "")
+    write_file("mail/inbox/news", news)
+    expect brake("held") == CommandResult {}
+
+    write_file("mail/held/abc/def", "From: cy@co\nTo: all@co\nBcc: gus@co,\n hal@co\n{rest}")
+    expect brake("show abc def") == CommandResult { stdout: "From: cy@co\nTo: all@co\n{rest}" }
+
+    write_file("mail/threads/.keep", "")
+    refused = brake("release abc --all --combine")
+    expect refused.exit_code == 1 and refused.stdout == "" and refused.stderr.contains("thread")
+
+    write_file(
+      "config.json",
+      `{"directory": "https://directory.example.com", "servers": {"east": "https://east.example.com"}}`,
+    )
+    started = brake("run config.json")
+    expect started.exit_code == 2 and started.stdout == "" and started.stderr.contains("moderator")
+  })
+}
