@@ -17,6 +17,7 @@ None.
 ## Other rules
 Messages
 - A message is a reply if it has References or In-Reply-To. Its subject doesn't matter, and a thread's first message is never held or counted.
+- Mail that has waited over two seconds gets every other turn, and new mail gets the rest, so a backlog doesn't keep new mail waiting.
 - Addresses are compared without regard to ASCII case. A sender who's on a list gets their own message.
 - A file that arrives again, byte for byte, is dropped while its first copy is remembered.
 - A message goes to rejected/ if it's malformed, lacks a required field, has Resent- fields or reaches nobody. An unknown address in any other message is logged and skipped, and the log names it only if it's in To or Cc.
@@ -28,6 +29,7 @@ Holding
 - Only the number of people makes a reply broad, whether they're named, hidden or on a list. A broad reply is held whole, even from the people that it names.
 - Small replies count toward a thread's growth. Released ones and explanations don't.
 - There's one explanation for each sender in each thread. A sender isn't told again after a thread is reopened. One who isn't a person in the directory isn't told at all.
+- A reply that's to be held waits for its sender's lookup, unless it reaches the sender. No other message does.
 - A hold is logged and listed by `held`. The moderator gets no mail about it.
 - Releasing or discarding replies doesn't lift the hold, and reopening a thread doesn't release them.
 - A released reply goes to the people who are on its lists when it's sent.
@@ -37,6 +39,7 @@ Holding
 Other servers
 - Messages arrive as files, and the directory and the mailbox servers are called over HTTP, so that a batch can carry a key that lets a server drop a repeat.
 - The directory's answers may be up to 256 MB, and are used for five minutes. A malformed address in one is logged and left out.
+- A message keeps the answers that it has while it waits for the rest, however long that takes. After a failed lookup it starts afresh.
 - A failed lookup or batch is tried for as long as it takes, at most five minutes apart. Each try may take a minute.
 - A batch that's answered with 400, 413 or 422 goes to refused/, and isn't tried again. Nothing empties that folder or rejected/.
 - A batch for a server that isn't in the config waits until the worker is started with one that has it.
