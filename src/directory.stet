@@ -16,7 +16,7 @@ import ./search { Answer, Search }
 const lookup_timeout = 1m
 const max_answer_bytes = 256 << 20  // enough for a flat list of a few million people
 const lookups_at_once = 8           // for each job
-pub const max_open_questions = 128  // for the whole worker
+const max_open_questions = 128      // for the whole worker
 
 // A change in the directory may take this long to be noticed.
 const answer_lifetime = 5m
@@ -45,7 +45,8 @@ pub fn gather_until(edit search: Search, is_enough: fn(Search) -> Bool) {
 
 pub fn gather(edit search: Search) { gather_until(edit search, _ => false) }
 
-// Expands these addresses in full. Nobody is listed until every answer is in.
+// Expands these addresses in full. The audience, which may be huge, is only built once every answer
+// is in.
 pub fn expand(edit search: Search, recipients: [Address]) -> Expansion {
   search.add(recipients)
   gather(edit search)

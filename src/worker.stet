@@ -119,6 +119,7 @@ fn Worker.perform(self, task: Task, edit findings: Findings) -> Outcome {
   :done
 }
 
+// Tells the jobs that are parked for a lookup how it ended.
 fn pass_on(lookup: Lookup) {
   match lookup {
     :answered(answer) => Board.resume(answer)
