@@ -45,6 +45,13 @@ pub fn show(mail: Spool, id: ThreadId, reply: JobId) -> Text {
 pub type Choice = all | only(List<JobId>)
 
 fn Choice.among(self, thread: Thread) -> List<JobId> {
+  claim every reply: JobId {
+    result.has(reply) == match self {
+      :all => thread.records.any(record => record.post.job == reply and record.status is :held)
+      :only(named) => named.has(reply)
+    }
+  }
+
   match self {
     :all => thread.waiting().map(post => post.job)
     :only(replies) => Set.of(replies).keys()

@@ -36,6 +36,10 @@ pub data Record {
   growth: Size = 0,  // How many of its deliveries count toward the thread's limit.
 }
 
+spec fn Record.is_released_by(self, job: JobId) -> Bool {
+  @status is :decided(:release(releaser)) and releaser == job
+}
+
 pub type Thread {
   pub readonly records: List<Record> = [],
   pub readonly is_held: Bool = false,
@@ -150,10 +154,26 @@ fn Thread.held_verdict(self, post: Post) -> Verdict {
 }
 
 pub fn Thread.waiting(self) -> List<Post> {
+  // It has each reply that's held, and none that has been passed, released or discarded.
+  claim every post: Post {
+    result.count_of(post)
+      == @records.count(record => record.post == post and record.status is :held)
+  }
+
   @records.filter(record => record.status is :held).map(record => record.post)
 }
 
+// Returns the replies that a release has to send.
 pub fn Thread.released_by(self, job: JobId) -> List<JobId> {
+  // It has each reply that this job released, once, and no other.
+  claim every reply: JobId {
+    result.count_of(reply)
+      == @records.count(record => record.post.job == reply and record.is_released_by(job))
+  }
+
+  // They're in the order that they arrived, since job ids sort by time.
+  claim result.is_sorted()
+
   released = @records.filter(record => record.status == :decided(:release(job)))
   released.map(record => record.post.job).sorted()
 }
@@ -215,6 +235,19 @@ pub fn Thread.forget(edit self, cutoff: Moment, unfinished: Set<JobId>) {
     }
   }
 
+  // A job that's still in the queue may start again, and has to get the same verdict.
+  claim every record in old @records {
+    if unfinished.has(record.post.job) { @records.has(record) }
+  }
+
+  // Nothing else is kept, and nothing is added or repeated.
+  claim every record in @records {
+    record.post.at >= cutoff
+      or record.status is :held
+      or unfinished.any(job => job == record.post.job or record.is_released_by(job))
+  }
+
+  claim every record: Record { @records.count_of(record) <= (old @records).count_of(record) }
   claim every record in @records { (old @records).has(record) }
   claim identical(self, Thread { ..old self, records: @records })
 
