@@ -15,6 +15,10 @@ spec fn Readers.replies_for(self, address: Address) -> [Int] {
   if @people.get(address) is some(reader) { @selections[reader.selection] } else { [] }
 }
 
+spec fn Readers.is_on(self, address: Address, server: Text) -> Bool {
+  @people.get(address) is some(reader) and reader.server == server
+}
+
 pub fn Readers.new() -> Readers {
   claim every address: Address { result.replies_for(address).is_empty() }
 
@@ -25,6 +29,12 @@ pub fn Readers.add(edit self, reply: Int, audience: Audience) {
   claim every address: Address {
     before = (old self).replies_for(address)
     @replies_for(address) == if audience.has(address) { before + [reply] } else { before }
+  }
+
+  // A person's server is the one in the latest audience that had them.
+  claim every address, server in audience { @is_on(address, server) }
+  claim every address, reader in old @people {
+    audience.has(address) or @is_on(address, reader.server)
   }
 
   // For each selection that has been met, the one that has this reply as well.
@@ -41,6 +51,7 @@ pub fn Readers.add(edit self, reply: Int, audience: Audience) {
     invariant every other: Address {
       if audience.has(other) and not _rest.has(other) {
         @people.get(other) is some(reader)
+          and audience.get(other) == reader.server
           and extended.get((old @people).get(other)?.selection else 0) == reader.selection
       } else {
         @people.get(other) == (old @people).get(other)
@@ -67,6 +78,11 @@ pub fn Readers.bundles(self) -> List<Bundle> {
     every address, _ in bundle.audience { bundle.replies == @replies_for(address) }
   }
 
+  // It's sent to them at their own server.
+  claim every bundle in result {
+    every address, server in bundle.audience { @is_on(address, server) }
+  }
+
   // Everyone who was sent a reply is in exactly one bundle.
   claim every address: Address {
     if not @replies_for(address).is_empty() {
@@ -79,8 +95,8 @@ pub fn Readers.bundles(self) -> List<Bundle> {
     invariant bundles.size == @selections.size
     invariant every at, bundle in bundles { bundle.replies == @selections[at] }
     invariant every at, bundle in bundles {
-      every other, _ in bundle.audience {
-        not _rest.has(other) and @people.get(other)?.selection == at
+      every other, server in bundle.audience {
+        not _rest.has(other) and @people.get(other)?.selection == at and @is_on(other, server)
       }
     }
 

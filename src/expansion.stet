@@ -27,10 +27,20 @@ pub fn Expansion.new(recipients: [Address]) -> Expansion {
   Expansion { pending: Set.of(recipients) }
 }
 
-spec fn names_person(entry: Entry, address: Address) -> Bool {
+pub spec fn names_person(entry: Entry, address: Address) -> Bool {
   match entry {
     :person(person) => person.address == address
     :list(members) => members.people.any(person => person.address == address)
+    :unknown => false
+  }
+}
+
+// Whether the entry says that this person's mailbox is on this server.
+pub spec fn names_mailbox(entry: Entry, address: Address, server: Text) -> Bool {
+  match entry {
+    :person(person) => person.address == address and person.server == server
+    :list(members) =>
+      members.people.any(person => person.address == address and person.server == server)
     :unknown => false
   }
 }
@@ -40,6 +50,15 @@ pub fn Expansion.visit(edit self, address: Address, entry: Entry) {
   // The entry's people join the audience, and nobody else joins or leaves it.
   claim every other: Address {
     @audience.has(other) == ((old @audience).has(other) or names_person(entry, other))
+  }
+
+  // Each of them is on a server that the entry gives for them, and the others stay where they were.
+  claim every other, server in @audience {
+    if names_person(entry, other) {
+      names_mailbox(entry, other, server)
+    } else {
+      (old @audience).get(other) == server
+    }
   }
 
   // No nested list is missed, and only those are added.
@@ -58,11 +77,40 @@ pub fn Expansion.visit(edit self, address: Address, entry: Entry) {
   match entry {
     :person(person) => @audience[person.address] = person.server
     :list(members) => {
-      for person in members.people { @audience[person.address] = person.server }
+      add_people(edit @audience, members.people)
       for nested in members.lists {
         if not @visited.has(nested) { @pending.add(nested) }
       }
     }
     :unknown => @unknown.push(address)
+  }
+}
+
+fn add_people(edit audience: Audience, people: [Person]) {
+  claim every address: Address {
+    audience.has(address)
+      == ((old audience).has(address) or people.any(person => person.address == address))
+  }
+
+  claim every address, server in audience {
+    if people.any(person => person.address == address) {
+      people.any(person => person.address == address and person.server == server)
+    } else {
+      (old audience).get(address) == server
+    }
+  }
+
+  for at, next in people {
+    invariant every address: Address {
+      if people[..at].any(person => person.address == address) {
+        people[..at].any(
+          person => person.address == address and audience.get(address) == person.server
+        )
+      } else {
+        audience.get(address) == (old audience).get(address)
+      }
+    }
+
+    audience[next.address] = next.server
   }
 }
