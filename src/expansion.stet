@@ -35,6 +35,10 @@ pub spec fn names_person(entry: Entry, address: Address) -> Bool {
   }
 }
 
+pub spec fn names_list(entry: Entry, address: Address) -> Bool {
+  entry is :list(members) and members.lists.has(address)
+}
+
 // Whether the entry says that this person's mailbox is on this server.
 pub spec fn names_mailbox(entry: Entry, address: Address, server: Text) -> Bool {
   match entry {
@@ -68,8 +72,7 @@ pub fn Expansion.visit(edit self, address: Address, entry: Entry) {
 
   claim every other: Address {
     @pending.has(other)
-      == (not @visited.has(other)
-        and ((old @pending).has(other) or (entry is :list(members) and members.lists.has(other))))
+      == (not @visited.has(other) and ((old @pending).has(other) or names_list(entry, other)))
   }
 
   @pending.swap_remove(address)

@@ -1,7 +1,7 @@
 // Collects the directory's answers for one job, which may stop and go on as they come. They're
 // shared with the cache, so a job that waits costs little, however many people are on its lists.
 import ./addresses { Address }
-import ./expansion { Entry }
+import ./expansion { Audience, Entry, names_person }
 
 pub data Answer { address: Address, entry: Frozen<Entry> }
 
@@ -13,6 +13,8 @@ pub type Search {
   pub readonly answers: Map<Address, Frozen<Entry>> = Map(),
   pub readonly pending: Set<Address> = Set(),  // These have yet to be answered.
 }
+  // So an answer is never replaced by a later one.
+  claim every address in @pending { not @answers.has(address) }
   // So once nothing is pending, every nested list has its answer.
   claim every _, entry in @answers {
     if entry.value is :list(members) {
@@ -27,6 +29,11 @@ pub fn Search.size(self) -> Int { @answers.size + @pending.size }
 
 pub fn Search.add(edit self, addresses: [Address]) {
   claim every address in addresses { @answers.has(address) or @pending.has(address) }
+  claim identical(@answers, old @answers)
+  claim every address: Address {
+    @pending.has(address)
+      == ((old @pending).has(address) or (addresses.has(address) and not @answers.has(address)))
+  }
 
   for address in addresses {
     if not @answers.has(address) { @pending.add(address) }
@@ -35,6 +42,22 @@ pub fn Search.add(edit self, addresses: [Address]) {
 
 // An answer that it isn't waiting for changes nothing.
 pub fn Search.learn(edit self, answer: Answer) {
+  spec is_wanted = (old @pending).has(answer.address)
+
+  // It keeps the answer, and all the others that it had.
+  claim if is_wanted {
+    @answers.get(answer.address) == answer.entry
+  } else {
+    identical(self, old self)
+  }
+
+  claim every other: Address {
+    other == answer.address or @answers.get(other) == (old @answers).get(other)
+  }
+
+  // It still needs every other address.
+  claim every other in old @pending { @pending.has(other) == (other != answer.address) }
+
   // It comes to need only the lists that are nested in one that it needed.
   claim every address in @pending {
     (old @pending).has(address)
@@ -49,20 +72,57 @@ pub fn Search.learn(edit self, answer: Answer) {
   @pending.swap_remove(answer.address)
 }
 
+spec fn Search.has_found(self, person: Address) -> Bool {
+  any _, entry in @answers { names_person(entry.value, person) }
+}
+
 // Whether the answers so far name more than `limit` different people. It stops once they do.
 pub fn Search.reaches_more_than(self, limit: Size) -> Bool {
+  claim every audience: Audience {
+    if every person: Address { audience.has(person) == @has_found(person) } {
+      result == (audience.size > limit)
+    }
+  }
+
   var people = Set<Address>()
   for _, entry in @answers {
+    invariant people.size <= limit
+    invariant every person in people { @has_found(person) }
+    invariant every address, earlier in @answers {
+      every person: Address {
+        if not _rest.has(address) and names_person(earlier.value, person) { people.has(person) }
+      }
+    }
+
+    spec known = people
     match entry.value {
       :person(person) => people.add(person.address)
-      :list(members) => for person in members.people {
+      :list(members) => for at, person in members.people {
+        invariant every other in people { @has_found(other) }
+        invariant every other in known { people.has(other) }
+        invariant every other in members.people[..at] { people.has(other.address) }
+
         if people.size > limit { break }
         people.add(person.address)
       }
       :unknown => {}
     }
 
-    if people.size > limit { return true }
+    if people.size > limit {
+      prove every audience: Audience {
+        if every person in people { audience.has(person) } { people.size <= audience.size }
+      } by {
+        pigeonhole(people.keys(), person => person, audience.keys())
+      }
+
+      return true
+    }
+  }
+
+  prove every audience: Audience {
+    if every person, _ in audience { people.has(person) } { audience.size <= people.size }
+  } by {
+    pigeonhole(audience.keys(), person => person, people.keys())
   }
 
   false
