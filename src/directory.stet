@@ -3,13 +3,15 @@
 //
 // A job never makes the call itself. It fails with `Unanswered`, and goes on once an answer has
 // come.
+part proofs/directory
+
 import error
 import json { Json }
 import lru { Lru }
 import tasks
 import web
 import ./addresses { Address }
-import ./expansion { Entry, Expansion, Members, Person }
+import ./expansion { Entry, Expansion, Members, Person, names_list, names_mailbox, names_person }
 import ./questions { Questions }
 import ./search { Answer, Search }
 
@@ -33,9 +35,17 @@ pub data Unanswered { addresses: List<Address> }
 
 // Gives a search the answers that are known, until it has them all or `is_enough` says so.
 pub fn gather_until(edit search: Search, is_enough: fn(Search) -> Bool) {
+  claim search.has_grown_from(old search)
+
   while not search.pending.is_empty() and not is_enough(search) {
+    invariant search.has_grown_from(old search)
+
     match Answers.plan(search.pending, Clock.monotonic()) {
-      :use(cached) => for answer in cached { search.learn(answer) }
+      :use(cached) => for answer in cached {
+        invariant search.has_grown_from(old search)
+
+        search.learn(answer)
+      }
       :ask(addresses) => fail Unanswered { addresses }
     }
 
@@ -43,22 +53,73 @@ pub fn gather_until(edit search: Search, is_enough: fn(Search) -> Bool) {
   }
 }
 
-pub fn gather(edit search: Search) { gather_until(edit search, _ => false) }
+pub fn gather(edit search: Search) {
+  claim search.has_grown_from(old search)
+  claim if succeeds { search.pending.is_empty() }
+
+  gather_until(edit search, _ => false)
+}
 
 // Expands these addresses in full. The audience, which may be huge, is only built once every answer
 // is in.
 pub fn expand(edit search: Search, recipients: [Address]) -> Expansion {
+  // It visits the recipients and all the lists inside them, and has an answer for each.
+  claim if succeeds { search.is_closed(result.visited, recipients) }
+  claim if succeeds {
+    every address in result.visited { search.answers.has(address) }
+  }
+
+  // It visits nothing else, though the search may have the lists of other messages too.
+  claim if succeeds {
+    every closed: Set<Address> {
+      if search.is_closed(closed, recipients) {
+        every address in result.visited { closed.has(address) }
+      }
+    }
+  }
+
+  // Everyone who's named there gets the message. Nobody else does, and nobody at a wrong server.
+  claim if succeeds {
+    has_everyone(result, search) and has_nobody_else(result, search)
+  }
+
   search.add(recipients)
   gather(edit search)
   var expansion = Expansion.new(recipients)
   while not expansion.pending.is_empty() {
+    invariant is_under_way(expansion, search, recipients)
+    invariant has_everyone(expansion, search) and has_nobody_else(expansion, search)
+
+    spec round = expansion
     for address in expansion.pending.keys() {
+      invariant is_under_way(expansion, search, recipients)
+      invariant has_everyone(expansion, search) and has_nobody_else(expansion, search)
+      invariant every other in round.pending { has_met(expansion, other) }
+
       expansion.visit(address, search.answers[address].value)
       let_others_run()
     }
   }
 
   expansion
+}
+
+spec fn has_everyone(found: Expansion, search: Search) -> Bool {
+  every address, entry in search.answers {
+    every person: Address {
+      if found.visited.has(address) and names_person(entry.value, person) {
+        found.audience.has(person)
+      }
+    }
+  }
+}
+
+spec fn has_nobody_else(found: Expansion, search: Search) -> Bool {
+  every person, server in found.audience {
+    any address, entry in search.answers {
+      found.visited.has(address) and names_mailbox(entry.value, person, server)
+    }
+  }
 }
 
 // Finds out what one address is, and leaves any lists inside it unasked.

@@ -1,7 +1,7 @@
 // Collects the directory's answers for one job, which may stop and go on as they come. They're
 // shared with the cache, so a job that waits costs little, however many people are on its lists.
 import ./addresses { Address }
-import ./expansion { Audience, Entry, names_person }
+import ./expansion { Audience, Entry, names_list, names_person }
 
 pub data Answer { address: Address, entry: Frozen<Entry> }
 
@@ -26,6 +26,22 @@ pub fn Search.new() -> Search { Search {} }
 
 // Returns how many addresses it has met.
 pub fn Search.size(self) -> Int { @answers.size + @pending.size }
+
+// Whether it has kept every answer of an earlier search, and dropped none of its addresses.
+pub spec fn Search.has_grown_from(self, earlier: Search) -> Bool {
+  (every address, entry in earlier.answers { @answers.get(address) == entry })
+    and every address in earlier.pending { @answers.has(address) or @pending.has(address) }
+}
+
+// Whether a set has these recipients, and every list that's nested in one of its own.
+pub spec fn Search.is_closed(self, addresses: Set<Address>, recipients: [Address]) -> Bool {
+  (every recipient in recipients { addresses.has(recipient) })
+    and every address, entry in @answers {
+      every nested: Address {
+        if addresses.has(address) and names_list(entry.value, nested) { addresses.has(nested) }
+      }
+    }
+}
 
 pub fn Search.add(edit self, addresses: [Address]) {
   claim every address in addresses { @answers.has(address) or @pending.has(address) }
