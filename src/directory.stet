@@ -146,6 +146,13 @@ pub fn Directory.serve(self, report: concurrent fn(Lookup)) {
 }
 
 fn Directory.answer(self, address: Address) -> Lookup {
+  // However it ends, the question is closed, so that it can be asked again.
+  claim match result {
+    :answered(answer) => answer.address == address
+      and any Answers.remember(kept, _) returned _ { kept.address == address }
+    :failed(asked, _) => asked == address and Answers.give_up(address) called
+  }
+
   entry = @request(address) catch e {
     Answers.give_up(address)
     return :failed(address, e)
@@ -172,6 +179,16 @@ pub fn Cache.new() -> Cache { Cache {} }
 // Cached answers come first, and then those that are being asked for. Either may show that a reply
 // is broad before it costs a lookup, so a storm asks little more than one of its replies would.
 fn Cache.plan(edit self, pending: Set<Address>, now: MonotonicTime) -> Plan {
+  // A job waits only for addresses that it needs, and always for at least one.
+  claim if result is :ask(addresses) {
+    (pending.is_empty() or not addresses.is_empty())
+      and every address in addresses { pending.has(address) }
+  }
+
+  claim if result is :use(answers) {
+    not answers.is_empty() and every answer in answers { pending.has(answer.address) }
+  }
+
   var cached = List<Answer>(), joined = List<Address>(), fresh = List<Address>()
   for address in pending {
     if @entries.get(address, now) is some(entry) {
@@ -191,6 +208,9 @@ fn Cache.plan(edit self, pending: Set<Address>, now: MonotonicTime) -> Plan {
 }
 
 fn Cache.ask(edit self, addresses: [Address], job_size: Int) {
+  claim every address in addresses { @being_asked.has(address) }
+  claim every address in old @being_asked.waiting { @being_asked.waiting.has(address) }
+
   for address in addresses {
     if @being_asked.add(address, job_size) { question_added.wake_one() }
   }
@@ -200,13 +220,19 @@ fn Cache.ask(edit self, addresses: [Address], job_size: Int) {
 fn Cache.next_question(edit self) -> Address? { @being_asked.start() }
 
 fn Cache.remember(edit self, answer: Answer, now: MonotonicTime) {
+  claim not @being_asked.open.has(answer.address)
+
   @being_asked.finish(answer.address)
 
   // A list that's too large to keep is asked for each time.
   _ = @entries.put(answer.address, answer.entry, answer.address_count(), now + answer_lifetime)
 }
 
-fn Cache.give_up(edit self, address: Address) { @being_asked.finish(address) }
+fn Cache.give_up(edit self, address: Address) {
+  claim not @being_asked.open.has(address)
+
+  @being_asked.finish(address)
+}
 
 // An unknown address has an answer of its own. If a 404 meant that, a wrong URL would drop all
 // mail.

@@ -5,13 +5,18 @@ import ./addresses { Address }
 data Queued { address: Address, job_size: Int, number: Int }
 
 pub type Questions {
-  open: Set<Address> = Set(),
-  waiting: Set<Address> = Set(),
+  pub readonly open: Set<Address> = Set(),
+  pub readonly waiting: Set<Address> = Set(),
   // An address is here once for each job that asked, so the smallest of those decides its place.
   queue: Heap<Queued> = Heap(),
   count: Int = 0,
 }
   claim every address in @waiting { not @open.has(address) }
+  // So a question that's waiting comes up in the end.
+  claim every address in @waiting {
+    any queued in @queue.items() { queued.address == address }
+  }
+  claim is_heap(@queue.items(), comes_before)
 
 pub fn Questions.new() -> Questions { Questions {} }
 
@@ -23,6 +28,10 @@ fn comes_before(a: Queued, b: Queued) -> Bool { (a.job_size, a.number) < (b.job_
 // Returns true if it's a new question.
 pub fn Questions.add(edit self, address: Address, job_size: Int) -> Bool {
   claim @has(address) and @open == old @open
+  claim result == not (old self).has(address)
+  claim every other: Address {
+    other == address or @waiting.has(other) == (old @waiting).has(other)
+  }
 
   if @open.has(address) { return false }
   @count += 1
@@ -36,7 +45,25 @@ pub fn Questions.start(edit self) -> Address? {
   claim if result is some(address) { not (old @open).has(address) and @open.has(address) }
   claim every address in old @open { @open.has(address) }
 
+  // It opens one whenever any is waiting, and the others still wait.
+  claim (result is none) == (old @waiting).is_empty()
+  claim if result is some(address) { (old @waiting).has(address) }
+  claim every address: Address {
+    @waiting.has(address) == ((old @waiting).has(address) and result != address)
+      and @open.has(address) == ((old @open).has(address) or result == address)
+  }
+
+  claim terminates
+
   loop {
+    invariant identical(@waiting, old @waiting) and identical(@open, old @open)
+    invariant every address in @waiting {
+      any queued in @queue.items() { queued.address == address }
+    }
+
+    invariant is_heap(@queue.items(), comes_before)
+    decreases @queue.size
+
     next = try @queue.pop(comes_before)
     if @waiting.swap_remove(next.address) {
       @open.add(next.address)
@@ -45,7 +72,16 @@ pub fn Questions.start(edit self) -> Address? {
   }
 }
 
-pub fn Questions.finish(edit self, address: Address) { @open.swap_remove(address) }
+pub fn Questions.finish(edit self, address: Address) {
+  // So it can be asked again.
+  claim every other: Address {
+    @open.has(other) == ((old @open).has(other) and other != address)
+  }
+
+  claim identical(@waiting, old @waiting)
+
+  @open.swap_remove(address)
+}
 
 test "the smallest job's question goes first, even if a larger one asked it earlier" {
   var questions = Questions.new()
