@@ -34,8 +34,8 @@ test "a resting task holds nothing up, and comes back on time" {
   expect run_all(edit rota) == [1]
 }
 
-type Line = a | b | c
-type Step = add(Line, is_late: Bool) | start | finish(Line) | resume(Line)
+type LineName = a | b | c
+type Step = add(LineName, is_late: Bool) | start | finish(LineName) | resume(LineName)
 
 test "each task runs once, and a line runs its tasks one at a time, in order" (steps: List<Step>) {
   var rota = Rota<Int> {}, waiting = List<Turn<Int>>(), running = Map<Text, Turn<Int>>()
