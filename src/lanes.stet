@@ -11,6 +11,7 @@ import ./expansion { Expansion }
 import ./ledger { Release }
 import ./messages { Envelope }
 import ./outbox { Delivery }
+import ./parking { Parking }
 import ./rota { Rota, Turn }
 import ./search { Answer, Search }
 import ./spool { JobId, ThreadId }
@@ -78,35 +79,86 @@ fn Task.job(self) -> JobId {
 
 pub shared port Board = Lanes { add, start, finish, resume, postpone, wake }
 
-pub type Lanes {
-  rotas: Map<Lane, Rota<Work>> = Map(),
-  parked: Map<JobId, Turn<Work>> = Map(),
-  // The jobs that were parked for each address. Some may have gone on since, with another's answer.
-  waiters: Map<Address, Set<JobId>> = Map(),
-}
+pub type Lanes { rotas: Map<Lane, Rota<Work>> = Map(), parked: Parking<Turn<Work>> = Parking.new() }
+  // No task leaves the lanes, except by being started.
+  claim every method except [start] { @keeps_all_of(old self) }
 
 pub fn Lanes.new() -> Lanes { Lanes {} }
 
+spec fn Lanes.has_waiting(self, lane: Lane, turn: Turn<Work>) -> Bool {
+  @rotas.get(lane) is some(rota) and rota.has_waiting(turn)
+}
+
+spec fn Lanes.has_resting(self, lane: Lane, turn: Turn<Work>) -> Bool {
+  @rotas.get(lane) is some(rota) and rota.has_resting(turn)
+}
+
+// Whether the tasks that were waiting still are, and those that were resting are resting or
+// waiting.
+spec fn Lanes.keeps_all_of(self, earlier: Lanes) -> Bool {
+  every lane: Lane {
+    every turn: Turn<Work> {
+      (if earlier.has_waiting(lane, turn) { @has_waiting(lane, turn) })
+        and if earlier.has_resting(lane, turn) {
+          @has_resting(lane, turn) or @has_waiting(lane, turn)
+        }
+    }
+  }
+}
+
 fn Lanes.add(edit self, take task: Task) {
+  claim any turn: Turn<Work> {
+    turn.task.task == old task and @has_waiting((old task).place().0, turn)
+  }
+
+  claim identical(@parked, old @parked)
+
   (lane, line) = task.place()
   work = Work { task }
   @rotas.get_or_insert(lane, Rota.new()).add(Turn { line, is_late: work.is_late(), task: work })
   lane.has_work().wake_all()
 }
 
-fn Lanes.start(edit self, lane: Lane) -> Turn<Work>? { (try @rotas.get(lane)).start() }
+fn Lanes.start(edit self, lane: Lane) -> Turn<Work>? {
+  claim identical(@parked, old @parked)
+  claim every other: Lane {
+    every turn: Turn<Work> {
+      @has_resting(other, turn) == (old self).has_resting(other, turn)
+        and if (old self).has_waiting(other, turn) {
+          @has_waiting(other, turn) or identical(result, some(turn))
+        }
+    }
+  }
+
+  (try @rotas.get(lane)).start()
+}
+
+// Whether a task is resting in its own lane, for no longer than it should.
+spec fn Lanes.rests_with(self, task: Task, now: MonotonicTime) -> Bool {
+  @rotas.get(task.place().0) is some(rota) and any rest in rota.rests() {
+    rest.turn.task.task == task and rest.until <= now + longest_retry_delay
+  }
+}
 
 // Nothing is given up on, since a server that's down for a day still has to get its mail.
 fn Lanes.finish(edit self, take turn: Turn<Work>, outcome: Outcome, now: MonotonicTime) {
+  // A task that isn't done is parked for each address that it needs, or else rests.
+  claim if outcome is :needs(addresses) {
+    job = (old turn).task.job()
+    identical(@parked.tasks.get(job), some(old turn))
+      and every address in addresses { @parked.is_waiting(job, address) }
+  } else {
+    identical(@parked, old @parked)
+  }
+
+  claim if outcome is :failed { @rests_with((old turn).task.task, now) }
+  claim every job, _ in old @parked.tasks { @parked.keeps(job, old @parked) }
+
   lane = turn.task.lane()
   edit rota = @rotas[lane]
   match outcome {
     :done => rota.finish(turn.line)
-    :needs(addresses) => {
-      job = turn.task.job()
-      for address in addresses { @waiters.get_or_insert(address, Set()).add(job) }
-      @parked[job] = turn
-    }
+    :needs(addresses) => @parked.park(turn.task.job(), turn, addresses)
     :failed => {
       rota.finish(turn.line)
       turn.task.findings = Findings {}  // Its lists may change before it gets through.
@@ -122,7 +174,7 @@ fn Lanes.finish(edit self, take turn: Turn<Work>, outcome: Outcome, now: Monoton
 
 // Hands an answer to the tasks that are parked for it, since the cache may not keep it.
 fn Lanes.resume(edit self, answer: Answer) {
-  var turns = @unpark(answer.address)
+  var turns = @parked.unpark(answer.address)
   for edit turn in turns {
     turn.task.findings.search.learn(answer)
     turn.is_late = turn.task.is_late()
@@ -137,15 +189,10 @@ fn Lanes.resume(edit self, answer: Answer) {
 
 // Rests the tasks that are parked for a lookup that has failed, and returns their jobs.
 fn Lanes.postpone(edit self, address: Address, now: MonotonicTime) -> List<JobId> {
-  turns = @unpark(address)
+  turns = @parked.unpark(address)
   jobs = turns.map(turn => turn.task.job())
   for turn in take turns { @finish(turn, :failed, now) }
   jobs
-}
-
-fn Lanes.unpark(edit self, address: Address) -> List<Turn<Work>> {
-  jobs = @waiters.swap_remove(address) else return []
-  jobs.filter_map(job => @parked.swap_remove(job))
 }
 
 // Brings back the tasks that have rested. Call it regularly.

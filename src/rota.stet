@@ -120,6 +120,10 @@ pub spec fn Rota.has_waiting(self, turn: Turn<T>) -> Bool {
   any each in @waiting_in(turn.line) { identical(each, turn) }
 }
 
+pub spec fn Rota.has_resting(self, turn: Turn<T>) -> Bool {
+  any rest in @rests() { identical(rest.turn, turn) }
+}
+
 // Puts the tasks that have rested long enough at the back of their lines. Returns true if a
 // task is ready to start.
 pub fn Rota.wake(edit self, now: MonotonicTime) -> Bool {
