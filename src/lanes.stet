@@ -153,6 +153,15 @@ fn Lanes.finish(edit self, take turn: Turn<Work>, outcome: Outcome, now: Monoton
 
   claim if outcome is :failed { @rests_with((old turn).task.task, now) }
   claim every job, _ in old @parked.tasks { @parked.keeps(job, old @parked) }
+  claim every lane, before in old @rotas {
+    @rotas.get(lane) is some(rota) and every rest in before.rests() {
+      any each in rota.rests() { identical(each, rest) }
+    }
+  }
+
+  // Unless it's parked, its line goes on to the next task.
+  claim outcome is :needs(_)
+    or not @rotas[(old turn).task.task.place().0].is_running((old turn).line)
 
   lane = turn.task.lane()
   edit rota = @rotas[lane]
@@ -174,29 +183,82 @@ fn Lanes.finish(edit self, take turn: Turn<Work>, outcome: Outcome, now: Monoton
 
 // Hands an answer to the tasks that are parked for it, since the cache may not keep it.
 fn Lanes.resume(edit self, answer: Answer) {
-  var turns = @parked.unpark(answer.address)
-  for edit turn in turns {
-    turn.task.findings.search.learn(answer)
-    turn.is_late = turn.task.is_late()
+  // Each job that was parked for it is back in its line, and the others stay parked.
+  claim every job, turn in old @parked.tasks {
+    if (old @parked).is_waiting(job, answer.address) {
+      not @parked.tasks.has(job) and @is_back(turn, answer)
+    } else {
+      @parked.keeps(job, old @parked)
+    }
   }
 
-  for turn in take turns {
-    lane = turn.task.lane()
-    @rotas[lane].resume(turn)
-    lane.has_work().wake_all()
+  turns = @parked.unpark(answer.address)
+  spec unparked = turns
+  spec parked = @parked
+  for at, turn in take turns {
+    invariant identical(@parked, parked) and @keeps_all_of(old self)
+    invariant every earlier in unparked[..at] { @is_back(earlier, answer) }
+
+    @put_back(turn, answer)
   }
+}
+
+// Whether a task that was parked is waiting in its line again, with the answer if it lacked it.
+spec fn Lanes.is_back(self, parked: Turn<Work>, answer: Answer) -> Bool {
+  any turn: Turn<Work> {
+    search = turn.task.findings.search
+    @has_waiting(parked.task.task.place().0, turn)
+      and turn.line == parked.line
+      and turn.task.task == parked.task.task
+      and search.has_grown_from(parked.task.findings.search)
+      and not search.pending.has(answer.address)
+  }
+}
+
+fn Lanes.put_back(edit self, take turn: Turn<Work>, answer: Answer) {
+  claim @is_back(old turn, answer) and identical(@parked, old @parked)
+
+  turn.task.findings.search.learn(answer)
+  turn.is_late = turn.task.is_late()
+  lane = turn.task.lane()
+  spec woken = turn
+  @rotas[lane].resume(turn)
+  prove @has_waiting(lane, woken)
+  lane.has_work().wake_all()
 }
 
 // Rests the tasks that are parked for a lookup that has failed, and returns their jobs.
 fn Lanes.postpone(edit self, address: Address, now: MonotonicTime) -> List<JobId> {
+  claim every job, turn in old @parked.tasks {
+    if (old @parked).is_waiting(job, address) {
+      not @parked.tasks.has(job) and @rests_with(turn.task.task, now)
+    } else {
+      @parked.keeps(job, old @parked)
+    }
+  }
+
   turns = @parked.unpark(address)
   jobs = turns.map(turn => turn.task.job())
-  for turn in take turns { @finish(turn, :failed, now) }
+  spec unparked = turns
+  spec parked = @parked
+  for at, turn in take turns {
+    invariant identical(@parked, parked) and @keeps_all_of(old self)
+    invariant every earlier in unparked[..at] { @rests_with(earlier.task.task, now) }
+
+    @finish(turn, :failed, now)
+  }
+
   jobs
 }
 
 // Brings back the tasks that have rested. Call it regularly.
 fn Lanes.wake(edit self, now: MonotonicTime) {
+  claim every _, rota in @rotas {
+    every rest in rota.rests() { rest.until > now }
+  }
+
+  claim identical(@parked, old @parked)
+
   for lane, edit rota in @rotas {
     if rota.wake(now) { lane.has_work().wake_all() }
   }
@@ -209,15 +271,28 @@ fn Lane.has_work(self) -> tasks.Notify { work_added.derive_from_text("{self}") }
 // Works on a lane's tasks, one at a time, until `perform` fails or this task is canceled.
 pub fn serve<E>(lane: Lane, perform: fn(Task, edit Findings) -> Outcome fails E) {
   loop {
-    :ok(started) = lane.has_work().wait_for_item(() => Board.start(lane)) else return
-    var turn = started
-    edit work = turn.task
-    outcome = perform(work.task, edit work.findings)
-    job_size = work.findings.search.size()
-    Board.finish(turn, outcome, Clock.monotonic())
-
-    // The task is parked first, so that it can't miss the answer.
-    if outcome is :needs(addresses) { Answers.ask(addresses, job_size) }
+    :ok(turn) = lane.has_work().wait_for_item(() => Board.start(lane)) else return
+    take_turn(turn, perform)
     _ = tasks.yield_now()
   }
+}
+
+fn take_turn<E>(take turn: Turn<Work>, perform: fn(Task, edit Findings) -> Outcome fails E) {
+  // The task is handed back, and if it's parked then its questions are put.
+  claim if succeeds {
+    any Board.finish(ended, outcome, _) returned _ {
+      ended.task.task == (old turn).task.task
+        and ended.line == (old turn).line
+        and if outcome is :needs(addresses) { Answers.ask(addresses, _) called }
+    }
+  }
+
+  // It's parked first, so that it can't miss the answer.
+  claim before Answers.ask(_, _) { Board.finish called }
+
+  edit work = turn.task
+  outcome = perform(work.task, edit work.findings)
+  job_size = work.findings.search.size()
+  Board.finish(turn, outcome, Clock.monotonic())
+  if outcome is :needs(addresses) { Answers.ask(addresses, job_size) }
 }

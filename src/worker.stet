@@ -121,6 +121,11 @@ fn Worker.perform(self, task: Task, edit findings: Findings) -> Outcome {
 
 // Tells the jobs that are parked for a lookup how it ended.
 fn pass_on(lookup: Lookup) {
+  claim match lookup {
+    :answered(answer) => Board.resume(answer) called
+    :failed(address, _) => Board.postpone(address, _) called
+  }
+
   match lookup {
     :answered(answer) => Board.resume(answer)
     :failed(address, cause) => for job in Board.postpone(address, Clock.monotonic()) {
