@@ -66,4 +66,4 @@ fn Letterhead.fields(self, auto_submitted: Str) -> List<Field> {
   ]
 }
 
-fn field(name: Str, value: [u8]) -> Field { Field { name, value: concat([" ", value]) } }
+fn field(name: Str, value: [u8]) -> Field { Field.new(name, concat([" ", value])) }

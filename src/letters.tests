@@ -67,3 +67,31 @@ test "a held message that has been edited to follow nothing can still be combine
   edited = messages.parse("From:c@o\nMessage-ID:<c>\nTo:all@co")
   expect combined(head, [edited, edited]).bytes().contains("References: <c>\r\n")
 }
+
+table Piece    | text: Str {
+  word         | "Lunch"
+  space        | " "
+  fold         | "\n "
+  tab_fold     | "\r\n\t"
+  form_feed    | "\u{c}"
+  like_a_field | "Bcc: decoy@co"
+  hidden_field | "\nbCC : secret@co,\n secret2@co\nX-More:"
+}
+
+test "however a reply's subject and id are folded, no letter about it names a hidden recipient" (
+  subject: List<Piece>,
+  id: List<Piece>,
+) {
+  [subject_text, id_text] = [subject, id].map(
+    pieces => pieces.map(piece => copy piece.text).join("")
+  ) else panic("there are two")
+  held = messages.parse(
+    "From: bo@co\nBcc: secret@co\nSubject:{subject_text}\nMessage-ID: <2{id_text}>\nMessage-ID: <2@co>\n\nHi\n"
+  )
+
+  told = explanation(head, "bo@co", held.envelope.message_id, held.content)
+  for letter in [told, combined(head, [held, held])] {
+    text = letter.bytes().utf8_lossy().lower_ascii()
+    expect not text.contains("secret") and not text.contains("\nbcc")
+  }
+}

@@ -17,8 +17,27 @@ pub data Envelope {
 pub type Content { fields: List<Field>, body: List<u8> }
   claim every field in @fields { field.name.lower_ascii() != "bcc" }
 
-// A long value keeps its line breaks, so that it's passed on as it was written.
-pub data Field { name: Text, value: List<u8> }
+// A long value keeps its line breaks, as CR LF, so that it's passed on as it was written.
+pub type Field { name: Text, value: List<u8> }
+  // Nothing in a field can be read as the start of another.
+  claim is_name(@name) and is_one_value(@value)
+
+fn is_name(name: Str) -> Bool {
+  not name.is_empty() and name.bytes.all(byte => byte is '!'..='~' and byte != ':')
+}
+
+// Whether each line after the first is indented.
+fn is_one_value(value: [u8]) -> Bool {
+  every at in 0..value.size {
+    value[at] is not '\r' | '\n' or (at + 1 < value.size and value[at + 1] is '\n' | ' ' | '\t')
+  }
+}
+
+pub fn Field.new(name: Str, take value: List<u8>) -> Field {
+  require is_name(name) and is_one_value(value)
+
+  Field { name, value }
+}
 
 pub table Problem | message: LogLine {
   bad_header      | "its header is malformed"
@@ -61,15 +80,60 @@ pub fn Content.folded_subject(self) -> List<u8> {
   field.value.trim()
 }
 
-pub fn Content.subject(self) -> Text { @folded_subject().replace("\n", "").utf8_lossy() }
+pub fn Content.subject(self) -> Text { @folded_subject().replace("\r\n", "").utf8_lossy() }
 
 // Returns the message as it's delivered, with CR LF at the end of each line.
 pub fn Content.bytes(self) -> List<u8> {
-  header = @fields.flat_map(field => concat([field.name, ":", field.value, "\n"]))
-  concat([header, "\n", @body]).replace("\n", "\r\n")
+  // Nobody who reads these bytes finds a Bcc field in their header.
+  claim every at in 0..result.size { not starts_bcc(result, at) or is_in_body(result, at) }
+
+  header = @header()
+  message = concat([header, "\r\n", @body.replace("\n", "\r\n")])
+  prove header.is_empty() or appears_at(message, "\r\n\r\n", header.size - 2)
+  prove every at in 0..header.size + 2 { not starts_bcc(message, at) }
+  message
 }
 
-const name_bytes = ascii_set_where(byte => byte is '!'..='~')
+// Whether a line begins here with the word Bcc. Even a lone CR or LF counts as a line break.
+spec fn starts_bcc(message: [u8], at: Int) -> Bool {
+  0 <= at
+    and at + 3 < message.size
+    and (at == 0 or message[at - 1] is '\r' | '\n')
+    and message[at] is 'b' | 'B'
+    and message[at + 1] is 'c' | 'C'
+    and message[at + 2] is 'c' | 'C'
+    and (message[at + 3] == ':' or message[at + 3] <= ' ')
+}
+
+// The body comes after the first empty line.
+spec fn is_in_body(message: [u8], at: Int) -> Bool {
+  appears_at(message, "\r\n", 0)
+    or any blank in 0..at - 3 { appears_at(message, "\r\n\r\n", blank) }
+}
+
+spec fn is_lines_without_bcc(header: [u8]) -> Bool {
+  (header.is_empty() or appears_at(header, "\r\n", header.size - 2))
+    and every at in 0..header.size { not starts_bcc(header, at) }
+}
+
+fn Content.header(self) -> List<u8> {
+  claim is_lines_without_bcc(result)
+
+  var header = List<u8>()
+  for field in @fields {
+    invariant is_lines_without_bcc(header)
+
+    header.append(field.line())
+  }
+
+  header
+}
+
+fn Field.line(self) -> List<u8> {
+  claim if @name.lower_ascii() != "bcc" { is_lines_without_bcc(result) }
+
+  concat([@name, ":", @value, "\r\n"])
+}
 
 // Anything doubtful is refused, such as a lone CR, because another program might read it as a Bcc
 // field that this one missed.
@@ -83,18 +147,27 @@ fn split_header(text: [u8]) -> (List<Field>, List<u8>) {
 
     if line[0] is ' ' | '\t' {
       edit continued = fields.last() else fail Problem.bad_header
-      continued.value.append(concat(["\n", line]))
+      continued.continue_with(line)
     } else {
       (before, some(value)) = line.cut(':') else fail Problem.bad_header
-      name = before.trim_end()
-      if name.is_empty() or not name.all(byte => name_bytes.has(byte)) { fail Problem.bad_header }
-      fields.push(Field { name: name.utf8_lossy(), value })
+      name = before.trim_end().utf8_lossy()
+      if not is_name(name) { fail Problem.bad_header }
+      fields.push(Field { name, value })
     }
   }
 }
 
+fn Field.continue_with(edit self, line: [u8]) {
+  proved require line.size > 0
+    and line[0] is ' ' | '\t'
+    and not line.has('\r')
+    and not line.has('\n')
+
+  @value.append(concat(["\r\n", line]))
+}
+
 fn Field.is_named(self, name: Str) -> Bool { @name.lower_ascii() == name }
-fn Field.unfolded(self) -> Text { @value.replace("\n", "").utf8_lossy() }
+fn Field.unfolded(self) -> Text { @value.replace("\r\n", "").utf8_lossy() }
 
 fn addresses_in(fields: [Field], name: Str) -> List<Address> {
   var found = List<Address>()
