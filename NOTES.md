@@ -1,7 +1,7 @@
 # Notes
 
 ## Open questions
-None.
+- Should a broad reply wait if it names only messages that haven't arrived? Nothing shows its thread yet, and those messages may never come, so for now it starts a thread of its own. That has its own limit and its own explanations, so it can go out while its real thread is held.
 
 ## Rules that must always hold
 1. I get one copy of a message, however many lists lead to me, and however long they took.
@@ -17,6 +17,7 @@ None.
 ## Other rules
 Messages
 - A message is a reply if it has References or In-Reply-To. Its subject doesn't matter, and a thread's first message is never held or counted.
+- A reply's thread is chosen when it arrives, from the earliest and the latest message that it names. Once a missing message has arrived, later replies below it join its thread. But they stay in the thread that had formed below it if only that one has run away.
 - Mail that has waited over two seconds gets every other turn, and new mail gets the rest, so a backlog doesn't keep new mail waiting.
 - Addresses are compared without regard to ASCII case. A sender who's on a list gets their own message.
 - A file that arrives again, byte for byte, is dropped while its first copy is remembered.

@@ -16,18 +16,44 @@ pub fn fingerprint(contents: [u8]) -> Text { codec.hex(sha256.sha256(contents)[.
 
 // Returns the thread that a message belongs to, which is named after its first message. Some mail
 // programs name only the message that's being answered, so each reply leaves a link to its thread.
-pub fn thread_of(mail: Spool, envelope: Envelope) -> ThreadId {
+pub fn thread_of(mail: Spool, envelope: Envelope, policy: Policy) -> ThreadId {
   ancestor = envelope.ancestor else return fingerprint(envelope.message_id)
 
   // A job that starts again has to stay in its thread, even if more is known by now.
-  if read_link(mail, envelope.message_id) is some(known) { return known }
-  thread: ThreadId = read_link(mail, ancestor) else fingerprint(ancestor)
-  io.save(link_file(mail, envelope.message_id), thread)
+  own_name = fingerprint(envelope.message_id)
+  if read_link(mail, own_name) is some(known) { return known }
+
+  var above = trail_from(mail, ancestor)
+  if envelope.parent is some(parent) and parent != ancestor {
+    above = trail_from(mail, parent).filter(id => not above.has(id)) + above
+  }
+
+  thread = choose_thread(mail, above, policy)
+  io.save(link_file(mail, own_name), thread)
   thread
 }
 
-fn read_link(mail: Spool, message_id: Str) -> ThreadId? {
-  file = link_file(mail, message_id)
+// Returns the name that a message would give a thread, and then each thread that the links lead to.
+// There's more than one link if a reply arrived before its parent, and they may go in a circle.
+fn trail_from(mail: Spool, message_id: Str) -> List<ThreadId> {
+  var trail = Set<ThreadId>(), next: ThreadId = fingerprint(message_id)
+  while trail.add(next) { next = read_link(mail, next) else break }
+  trail.keys()
+}
+
+// A reply joins the topmost thread above it. But replies that arrived before their parent have made
+// a thread of their own, and if only that has run away, the parent's arrival mustn't let it loose.
+fn choose_thread(mail: Spool, above: [ThreadId], policy: Policy) -> ThreadId {
+  now = Clock.now()
+  top = above[above.size - 1]
+  runaway =
+    above.last_where(id => id != top and load(mail, id).is_braking(now, policy)) else return top
+  if load(mail, top).is_braking(now, policy) { top } else { runaway }
+}
+
+// A link is named by the fingerprint of its message's id, as a thread is.
+fn read_link(mail: Spool, name: Str) -> ThreadId? {
+  file = link_file(mail, name)
   text = io.read_text(file) catch io.Error { reason: :missing, .. } { return none }
   ThreadId.of(text) else fail io.error(file, :invalid)
 }
@@ -102,7 +128,7 @@ pub fn sweep(mail: Spool, cutoff: Moment) {
   }
 
   for name in mail.ids(:links) {
-    file: Path = "{mail.folder(:links)}/{name}"
+    file = link_file(mail, name)
     if io.stat(file) is some(link) and link.modified.moment() < cutoff {
       io.remove(file, durable: false)
     }
@@ -160,7 +186,4 @@ pub shared port LockQueue = semaphore.Semaphore
 fn thread_file(mail: Spool, id: ThreadId) -> Path { "{mail.folder(:threads)}/{id}" }
 fn held_folder(mail: Spool, id: ThreadId) -> Path { "{mail.folder(:held)}/{id}" }
 fn held_file(mail: Spool, id: ThreadId, job: JobId) -> Path { "{held_folder(mail, id)}/{job}" }
-
-fn link_file(mail: Spool, message_id: Str) -> Path {
-  "{mail.folder(:links)}/{fingerprint(message_id)}"
-}
+fn link_file(mail: Spool, name: Str) -> Path { "{mail.folder(:links)}/{name}" }

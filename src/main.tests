@@ -156,6 +156,40 @@ test "a hold outlasts a restart and the window, and covers replies that name onl
   })
 }
 
+// Posts a reply that names only the message that it answers, and lets the worker sort it.
+fn answer(id: Str, parent: Str, to: Str) {
+  post(id, "cy", "To: {to}@co\nIn-Reply-To: <{parent}@co>")
+  wait(2s)
+}
+
+test "a hold covers the replies below one that arrived before its parent" {
+  with_worker(() => {
+    start_storm()
+    answer("child", "parent", "ann")
+    answer("parent", "oops", "ann")
+    answer("grandchild", "child", "all")
+    expect readers("child") == "ann" and readers("grandchild") == "" and told() == "cy"
+  })
+}
+
+test "a storm below a message that's late isn't let loose when that arrives" {
+  with_worker(() => {
+    for n in 0..each(2, 3) { answer("storm{n}", "late", "all") }
+    answer("late", "oops", "ann")
+    answer("next", each("late", "storm0"), "all")
+    expect readers("storm1") == everyone and readers("next") == "" and told() == "cy"
+  })
+}
+
+test "a hold covers a reply whose references begin with a message that never came here" {
+  with_worker(() => {
+    start_storm()
+    post("cut", "cy", "To: all@co\nReferences: <private@co> <second@co>")
+    wait(2s)
+    expect readers("cut") == "" and told() == "cy"
+  })
+}
+
 test "a storm that's waiting for a slow list delays no other mail" {
   with_worker(() => {
     Peers.slow_address = each("all@co", "sales@co")

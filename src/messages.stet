@@ -11,6 +11,7 @@ pub data Envelope {
   message_id: Text,
   // The earliest message that this one says it follows. It's none unless this is a reply.
   ancestor: Text?,
+  parent: Text?,  // The latest one.
 }
 
 // What recipients see. Nothing else is ever delivered.
@@ -62,6 +63,7 @@ pub fn parse(raw: [u8]) -> Message {
     hidden: addresses_in(fields, "bcc"),
     message_id,
     ancestor: earlier.first_where(id => id != message_id),
+    parent: earlier.last_where(id => id != message_id),
   }
 
   if envelope.recipients().is_empty() { fail Problem.no_recipients }

@@ -23,6 +23,11 @@ test "a reply names the earliest message that it follows" {
   expect ancestor_of("References: <1@co>") is none
 }
 
+test "a reply's parent is the latest message that it follows" {
+  fields = each("References: <a@co> <b@co> <1@co>", "In-Reply-To: <b@co>\nReferences: <a@co>")
+  expect parse("{start}To: bo@co\n{fields}").envelope.parent == "b@co"
+}
+
 test "a message that can't be routed safely is refused" {
   expect parse("") fails :no_message_id
   expect parse("Message-ID: <1@co>\nTo: bo@co") fails :no_sender

@@ -145,8 +145,12 @@ pub fn Thread.would_hold(self, post: Post, policy: Policy) -> Bool {
 }
 
 fn Thread.must_hold(self, post: Post, policy: Policy) -> Bool {
-  policy.may_hold(post.is_reply, post.reach)
-    and (@is_held or @growth(post.at, policy.window) >= policy.max_deliveries)
+  policy.may_hold(post.is_reply, post.reach) and @is_braking(post.at, policy)
+}
+
+// Whether it would hold a new broad reply.
+pub fn Thread.is_braking(self, now: Moment, policy: Policy) -> Bool {
+  @is_held or @growth(now, policy.window) >= policy.max_deliveries
 }
 
 fn Thread.held_verdict(self, post: Post) -> Verdict {

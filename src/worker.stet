@@ -16,6 +16,7 @@ import ./messages
 import ./outbox
 import ./sorter { Sorter }
 import ./spool { JobId, Spool }
+import ./threads { Policy }
 
 const poll_interval = 200ms
 const first_sweep_delay = 10m
@@ -40,9 +41,9 @@ pub fn run(mail: Spool, settings: Config) {
 
   with Board = Lanes.new(), Answers = Cache.new() {
     for delivery in outbox.recover(mail) { worker.sorter.send(delivery) }
-    for job in mail.ids(:queue) { start_job(mail, job) }
+    for job in mail.ids(:queue) { start_job(mail, job, settings.policy()) }
     _ = tasks.all(
-      () => watch(mail),
+      () => watch(mail, settings.policy()),
       () => sweep_regularly(mail),
       () => company.serve(lookup => pass_on(lookup)),
       () => tasks.each_index(
@@ -53,7 +54,7 @@ pub fn run(mail: Spool, settings: Config) {
   }
 }
 
-fn watch(mail: Spool) {
+fn watch(mail: Spool, policy: Policy) {
   var started_releases = Set<JobId>()
   loop {
     releases = mail.ids(:releases)
@@ -66,7 +67,7 @@ fn watch(mail: Spool) {
       job = spool.new_job_id(Clock.now())
       if not mail.accept(name, job) { continue }
       Log.line("job {job}: arrived as {name}")
-      start_job(mail, job)
+      start_job(mail, job, policy)
       Board.wake(Clock.monotonic())
       if not tasks.yield_now() { return }
     }
@@ -84,13 +85,13 @@ fn sweep_regularly(mail: Spool) {
   }
 }
 
-fn start_job(mail: Spool, job: JobId) {
+fn start_job(mail: Spool, job: JobId, policy: Policy) {
   raw = mail.read_message(job) catch io.Error { reason: :denied, .. } {
     return reject(mail, job, "the worker may not read it")
   }
 
   message = messages.parse(raw) catch problem { return reject(mail, job, problem.message) }
-  thread = ledger.thread_of(mail, message.envelope)
+  thread = ledger.thread_of(mail, message.envelope, policy)
   Board.add(:triage(Arrival { job, thread, envelope: message.envelope }))
 }
 
