@@ -35,7 +35,7 @@ Holding
 - Releasing or discarding replies doesn't lift the hold, and reopening a thread doesn't release them.
 - A released reply goes to the people who are on its lists when it's sent.
 - A combined message has its replies in the order that they arrived. Someone who was sent only one of them gets it as it was written.
-- A message is forgotten a week after it was passed or held, unless it's still waiting. A thread, with its hold and its explanations, is forgotten along with its last message.
+- A message is forgotten a week after it was passed or held, unless it's still waiting. A thread, with its hold and its explanations, is forgotten along with its last message. Until then, a reply to any of its messages still joins it.
 
 Other servers
 - Messages arrive as files, and the directory and the mailbox servers are called over HTTP, so that a batch can carry a key that lets a server drop a repeat.

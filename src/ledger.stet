@@ -128,17 +128,22 @@ pub fn sweep(mail: Spool, cutoff: Moment) {
   }
 
   for name in mail.ids(:links) {
-    file = link_file(mail, name)
-    if io.stat(file) is some(link) and link.modified.moment() < cutoff {
-      io.remove(file, durable: false)
-    }
-
+    sweep_link(mail, name, cutoff)
     if not tasks.yield_now() { return }
   }
 
   for place in [Place.threads, :links, :releases, :refused] {
     _ = file_changes.remove_temps(mail.folder(place))
   }
+}
+
+// A link lasts as long as its thread, or a reply that names only its parent could pass an old hold.
+fn sweep_link(mail: Spool, name: Str, cutoff: Moment) {
+  file = link_file(mail, name)
+  link = io.stat(file) else return
+  if link.modified.moment() >= cutoff { return }
+  if read_link(mail, name) is some(id) and io.exists(thread_file(mail, id)) { return }
+  io.remove(file, durable: false)
 }
 
 fn sweep_thread(mail: Spool, id: ThreadId, cutoff: Moment) {

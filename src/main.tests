@@ -356,12 +356,23 @@ test "a thread is forgotten after a week, unless a reply is still waiting" {
     expect files_in("threads") == 2 and files_in("links") == 4 and files_in("held/{thread}") == 2
 
     wait(25h, jumps: 10)
-    expect files_in("threads") == 1 and files_in("links") == 0 and files_in("held/{thread}") == 1
+    expect files_in("threads") == 1 and files_in("links") == 4 and files_in("held/{thread}") == 1
     expect brake("release {thread} {fourth}").exit_code == 0
     expect arrives("fourth", "cy di ed flo hal")
 
     wait(25h, jumps: 10)
-    expect files_in("threads") == 0 and files_in("held") == 0
+    expect files_in("threads") == 0 and files_in("links") == 0 and files_in("held") == 0
+  })
+}
+
+test "a hold that's over a week old still covers a reply that names only its parent" {
+  with_worker(() => {
+    (thread, third, _) = hold_two()
+    main_host().move_clock(24h * 8)
+    wait(11m, jumps: 10)
+    expect brake("release {thread} {third}").exit_code == 0 and arrives("third", "{everyone} gus")
+    answer("late", each("third", "second"), "all")
+    expect readers("late") == "" and brake("held").stdout.contains("2 waiting")
   })
 }
 
