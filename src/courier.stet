@@ -11,6 +11,16 @@ const delivery_timeout = 1m
 // A batch leaves the outbox only once its server has answered for it. If that answer is lost, the
 // batch is sent again, and the server knows it by its key.
 pub fn deliver(from: Spool, delivery: Delivery, server: web.Site) -> Outcome {
+  // A batch is only removed once its server has accepted it, or it has been saved as refused.
+  claim before outbox.remove(_, removed) {
+    removed == delivery
+      and ((last web.Client.send returned answer and answer.status() is some(200..=299))
+        or io.save returned _)
+  }
+
+  // Unless it's removed, it's tried again.
+  claim if succeeds { result is :failed or outbox.remove returned _ }
+
   key = delivery.key()
   body = json.encode(outbox.load(from, delivery))
   call = web.Request { method: "POST", headers: [("idempotency-key", key)], body: :json(body) }

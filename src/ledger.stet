@@ -68,6 +68,17 @@ pub fn admit<E>(
   policy: Policy,
   find_sender: fn() -> Address fails E,
 ) -> Verdict {
+  // The verdict is the thread's, and it's saved before anyone acts on it.
+  claim if succeeds {
+    last Thread.admit returned verdict and verdict == result and save(_, id, _) returned _
+  }
+
+  // A reply is only recorded as held once there's a copy for the moderator to release.
+  claim before save(_, _, _) {
+    last Thread.admit returned verdict
+      and (verdict is :deliver | :repeat or any io.save(_, kept, _) returned _ { kept == raw })
+  }
+
   with_lock(mail, () => {
     var thread = load(mail, id)
     if thread.would_hold(post, policy) { post.sender = find_sender() }

@@ -51,6 +51,15 @@ fn Draft.save(edit self, file: Path, contents: [u8]) {
 
 // Finishes the job, and returns the batches that may now be sent.
 pub fn Draft.commit(take self) -> List<Delivery> {
+  // The job's file is only removed once all that was written for it is safe from a power failure.
+  claim before Spool.finish_job(_, _) {
+    old @letter_count <= 0 or any io.sync_all(synced) returned _ {
+      every file in old @unsynced { synced.has(file) }
+    }
+  }
+
+  claim if succeeds { Spool.finish_job(_, old @job) returned _ }
+
   if @letter_count > 0 {
     io.sync_all(@unsynced + [batch_folder(@spool, @job), parcel_folder(@spool, @job)])
   }

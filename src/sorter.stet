@@ -46,6 +46,27 @@ pub fn Sorter.expand(self, arrival: Arrival, edit findings: Findings) {
 
 // Finishes a message's job, now that its audience is known.
 fn Sorter.sort(self, arrival: Arrival, found: Expansion, edit search: Search) {
+  // The brake is told the message's whole reach, and whether it's a reply.
+  claim before ledger.admit(_, thread, post, _, policy, _) {
+    thread == arrival.thread
+      and post.job == arrival.job
+      and post.reach == found.audience.size
+      and post.is_reply == (arrival.envelope.ancestor is not none)
+      and policy == @config.policy()
+  }
+
+  // The message goes only if the brake lets it, and then to its whole audience.
+  claim before Sorter.add_letter(_, _, _, audience) {
+    (ledger.admit returned :deliver and identical(audience, found.audience))
+      or (ledger.admit returned :hold_and_explain and audience.size == 1)
+  }
+
+  claim if succeeds {
+    after ledger.admit(_, _, _, _, _) returned :deliver {
+      Sorter.add_letter returned _ and Sorter.dispatch returned _
+    }
+  }
+
   var draft = Draft.new(@spool, arrival.job)
   if found.audience.is_empty() {
     Log.line("job {arrival.job}: rejected, because it reaches nobody")
