@@ -13,6 +13,8 @@ pub shared type Company {
     ("legal@co", ["flo@co", "gus@co", "hal@co", "ivy@co"]),
   ]),
   pub slow_address: Text = "",
+  // If this is set, every call gets this status, and an error that quotes the request.
+  pub complaint: Int? = none,
   pub lookups: List<Text> = [],
   pub letters: List<Letter> = [],
   pub batches: Map<Text, Text> = Map(),
@@ -39,6 +41,15 @@ fn Company.listing(self, address: Str) -> Text {
 
 pub Company is Peers {
   fn respond(edit self, request: PeerRequest) -> FakeResponse {
+    if @complaint is some(status) {
+      quoted = json.encode("can't handle {request.body}")
+      about = json.encode(request.body.split('"').first_where(piece => piece.has('@')) else "")
+      return FakeResponse {
+        status,
+        body: "\{\"type\":{about},\"error\":{quoted},\"message\":{quoted}\}",
+      }
+    }
+
     if request.peer == "directory" {
       expect request.route == ["POST", "lookup"]
       address = request.text_at("address")

@@ -49,6 +49,21 @@ test "a hidden recipient gets the message, and is named only to their own server
   })
 }
 
+test "a server's complaint about a hidden recipient doesn't put their address in the log" {
+  with_worker(() => {
+    post("earlier", "ann", "To: gus@co")
+    expect arrives("earlier", "gus")
+    since = checkpoint()
+    Peers.complaint = each(200, 400, 404, 503)
+    post("cached", "ann", "Bcc: gus@co")
+    post("fresh", "ann", "Bcc: hal@co")
+    wait(1m)
+    expect since.was_logged("will try the directory again")
+    expect since.places_reached("gus@co") == [:peer("west")]
+    expect since.places_reached("hal@co") == [:peer("directory")]
+  })
+}
+
 test "a message that's malformed or for nobody is set aside" {
   with_worker(() => {
     post("bad", "ann", "To: bo")
@@ -328,6 +343,22 @@ test "a combined message shows each person only the replies that were sent to th
     expect company.readers(sent, "") == "{everyone} gus hal"
     expect company.readers(sent, "Subject: 2 replies: Lunch") == "cy di ed flo"
     expect sent.all(letter => not letter.text.contains("gus"))
+  })
+}
+
+test "a release names no hidden recipient in the log, or to anyone but their own server" {
+  with_worker(() => {
+    (thread, _, _) = hold_two()
+    post("fifth", "ed", "To: all@co\nBcc: ivy@co, secret@co\nReferences: <oops@co>")
+    wait(1s)
+    since = checkpoint()
+    expect brake("release {thread} {each("--all", "--all --combine")}").exit_code == 0
+    expect arrives("fifth", "{everyone} ivy")
+    expect since.places_reached("ivy@co") == [:peer("west")]
+      and since.places_reached("secret@co").is_empty()
+    expect Peers.letters.all(
+      letter => not letter.text.contains("ivy") and not letter.text.contains("secret")
+    )
   })
 }
 
