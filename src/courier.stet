@@ -15,7 +15,7 @@ pub fn deliver(from: Spool, delivery: Delivery, server: web.Site) -> Outcome {
   claim before outbox.remove(_, removed) {
     removed == delivery
       and ((last web.Client.send returned answer and answer.status() is some(200..=299))
-        or io.save returned _)
+        or io.save(_, _, true) returned _)
   }
 
   // Unless it's removed, it's tried again.

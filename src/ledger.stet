@@ -121,6 +121,8 @@ pub fn read_release(mail: Spool, job: JobId) -> Release {
 // Waits for the moderator's command to end. If that was killed as it saved, the sync keeps a power
 // failure from putting back replies that have been sent.
 pub fn released_replies(mail: Spool, id: ThreadId, job: JobId) -> List<JobId> {
+  claim before load(_, _) { io.sync(mail.folder(:threads)) returned _ }
+
   with_lock(mail, () => {
     io.sync(mail.folder(:threads))
     load(mail, id).released_by(job)

@@ -1,6 +1,7 @@
+import semaphore { Semaphore }
 import system { FakeDisk }
 
-with Fs, Disk, FileInfo, FileControl = FakeDisk.new()
+with Fs, Disk, FileInfo, FileControl = FakeDisk.new(), LockQueue = Semaphore.new(1)
 
 const policy = Policy { small_audience: 3, max_deliveries: 10, window: 1h }
 
@@ -63,4 +64,50 @@ test "messages that claim to answer each other in a circle still get a thread" {
   for id in 0..size { _ = place(mail, id, [(id + 1) % size]) }
   threads = List.filled_by(size, id => place(mail, 100 + id, [id]))
   expect threads.all(thread => thread == threads[0])
+}
+
+// Admits a reply to a hundred people in thread a. The first runs it away.
+fn admit_reply(mail: Spool, job: JobId) -> Verdict {
+  post = Post {
+    job,
+    fingerprint: job,
+    sender: "ann@co",
+    subject: "",
+    is_reply: true,
+    reach: 100,
+    at: Clock.now(),
+  }
+
+  admit(mail, "a", post, "reply {job}", policy, () => "ann@co")
+}
+
+fn sweep_all(mail: Spool) { sweep(mail, Clock.now() + 1h) }
+
+test "a job that's still in the queue gets the same verdict after a sweep" {
+  mail = new_spool()
+  io.save(mail.job_file(:queue, "1"), "reply 1")
+  expect admit_reply(mail, "1") is :deliver and admit_reply(mail, "2") is :hold_and_explain
+  sweep_all(mail)
+  expect admit_reply(mail, "1") is :deliver
+
+  mail.finish_job("1")
+  sweep_all(mail)
+  expect load(mail, "a").records.map(record => record.post.job) == ["2"]
+}
+
+test "a released reply outlasts a sweep until its release has finished" {
+  mail = new_spool()
+  for job in [JobId("1"), "2"] { _ = admit_reply(mail, job) }
+  _ = moderate(mail, "a", (edit thread) => {
+    thread.decide(["2"], :release("f"))
+    queue_release(mail, "f", Release { thread: "a", is_combined: false })
+    ""
+  })
+
+  sweep_all(mail)
+  expect released_replies(mail, "a", "f") == ["2"] and read_held(mail, "a", "2") == "reply 2".bytes
+
+  mail.finish_job("f")
+  sweep_all(mail)
+  expect mail.ids(:threads).is_empty() and mail.ids(:held).is_empty()
 }

@@ -86,7 +86,7 @@ test "a server that's down gets its mail later, and doesn't delay the other" {
 
 test "a batch that its server refuses is kept, and isn't sent again" {
   with_worker(() => {
-    set_peer("west", :status(413))
+    set_peer("west", :status(each(400, 413, 422)))
     post("news", "ann", "To: bo@co, di@co")
     expect becomes_true(5s, () => files_in("refused") == 1 and files_in("outbox") == 0)
     expect arrives("news", "bo")

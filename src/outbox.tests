@@ -30,6 +30,16 @@ test "a draft is thrown away after a crash, and its job is kept" {
   expect recover(mail).is_empty() and mail.ids(:queue) == ["a1"]
 }
 
+test "a job that begins its parcel again keeps no batch from its earlier draft" {
+  mail = spool_with_job()
+  _ = draft(mail)
+  var second = Draft.new(mail, "a1")
+  content = messages.parse(raw).content
+  second.add(content, [Batch { server: "west", recipients: ["cy@co"] }], true)
+  deliveries = second.commit()
+  expect deliveries.size == 1 and recover(mail) == deliveries
+}
+
 test "a committed parcel outlasts a power failure, and goes with its last batch" (lost: u8) {
   mail = spool_with_job()
   deliveries = draft(mail).commit()

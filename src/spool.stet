@@ -33,6 +33,10 @@ pub fn Spool.folder(self, place: Place) -> Path { "{@top}/{place.name}" }
 
 // Makes the folders, and keeps other workers out. It fails with `busy` if one is running.
 pub fn Spool.take_over(self) -> io.Lock {
+  claim if succeeds {
+    every place in Place.all { io.sync(@folder(place)) returned _ }
+  }
+
   for place in Place.all { io.make_folders(@folder(place)) }
   lock = io.lock("{@folder(:queue)}/", 0s)
 
