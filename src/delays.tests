@@ -99,6 +99,17 @@ test "quick mail doesn't wait for the rush when a slow address answers at last" 
   })
 }
 
+test "a note doesn't wait for broad mail that's keeping its server busy" {
+  with_worker(() => {
+    set_peer("east", :slow(10s))
+    for n, team in teams(0, 12) { send("news{n}", [team]) }
+    wait(1s)
+    set_peer("east", :ok)
+    send("note", ["p2@co"])
+    expect arrives_at_once("note", 1) and reach("news11") == 0
+  })
+}
+
 test "a reply to 25 people and a mistyped address doesn't wait for its thread's storm" {
   with_worker(() => {
     trouble(["t0@co"], :slow(20s))

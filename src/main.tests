@@ -196,6 +196,28 @@ test "a storm below a message that's late isn't let loose when that arrives" {
   })
 }
 
+test "once a late message joins two runaway threads, new replies are held in the upper one" {
+  with_worker(() => {
+    start_storm()
+    for n in 0..2 { answer("storm{n}", "late", "all") }
+    answer("above", "oops", "all")
+    answer("late", "oops", "ann")
+    answer("below", "late", "all")
+    listing = brake("held").stdout
+    expect listing.lines().size == 3 and listing.contains("held, 2 waiting") and told() == "cy"
+  })
+}
+
+test "replies count toward their thread's limit for an hour" {
+  with_worker(() => {
+    (pause, reached) = each((59m, ""), (61m, everyone))
+    start_storm()
+    main_host().move_clock(pause)
+    answer("third", "oops", "all")
+    expect readers("third") == reached
+  })
+}
+
 test "a hold covers a reply whose references begin with a message that never came here" {
   with_worker(() => {
     start_storm()
@@ -282,6 +304,19 @@ test "a moderator reads, releases and discards replies, and then reopens the thr
     expect brake("reopen {thread}").exit_code == 0 and brake("held").stdout == ""
     reply_all("fifth", "cy")
     expect arrives("fifth", everyone) and readers("fourth") == ""
+  })
+}
+
+test "replies that still wait in a reopened thread are listed, and go singly unless they're combined" {
+  with_worker(() => {
+    (thread, _, _) = hold_two()
+    expect brake("reopen {thread}").stdout == "reopened, with 2 still waiting\n"
+    expect brake("held").stdout.starts_with("thread {thread}: open, 2 waiting\n")
+
+    before = Peers.letters.size
+    expect brake("release {thread} --all").exit_code == 0
+    expect arrives("third", "{everyone} gus") and arrives("fourth", "cy di ed flo hal")
+    expect Peers.letters.size == before + 7 + 5
   })
 }
 
@@ -374,6 +409,21 @@ test "a release that's too large for one message makes several" {
     expect arrives("fifth", everyone) and arrives("sixth", everyone)
     expect company.readers(Peers.letters, "Subject: 3 replies") == "cy di ed flo"
     expect company.readers(Peers.letters, "Subject: 2 replies") == "ann bo"
+  })
+}
+
+test "each part of a large release is filled before the next is begun" {
+  with_worker(() => {
+    (thread, _, _) = hold_two()
+    expect brake("discard {thread} --all").exit_code == 0
+    for n in 0..6 {
+      post("big{n}", "ed", "To: eng@co\nReferences: <oops@co>\nX-Padding: {"x".repeat(100)}")
+      wait(1s)
+    }
+
+    expect brake("release {thread} --all --combine").exit_code == 0
+    expect [0, 1, 2, 3, 4, 5].all(n => arrives("big{n}", "cy di ed flo"))
+    expect Peers.letters.count(letter => letter.text.contains("Subject: 2 replies")) == 3 * 4
   })
 }
 

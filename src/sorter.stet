@@ -22,6 +22,12 @@ pub data Sorter { spool: Spool, config: Config }
 // Sorts a small message, however many lookups it takes. A broad one goes to the slower lane as soon
 // as it's known to be broad.
 pub fn Sorter.triage(self, arrival: Arrival, edit findings: Findings) {
+  // It's only passed on once more people have been found than a small message has.
+  claim before Board.add(task) {
+    task is :deliver(_)
+      or (last Search.reaches_more_than(_, limit) returned true and limit == @config.small_audience)
+  }
+
   edit search = findings.search
   if search.size() == 0 { search.add(arrival.envelope.recipients()) }
   directory.gather_until(edit search, so_far => @is_broad(so_far))
