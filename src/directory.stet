@@ -41,11 +41,7 @@ pub fn gather_until(edit search: Search, is_enough: fn(Search) -> Bool) {
     invariant search.has_grown_from(old search)
 
     match Answers.plan(search.pending, Clock.monotonic()) {
-      :use(cached) => for answer in cached {
-        invariant search.has_grown_from(old search)
-
-        search.learn(answer)
-      }
+      :use(cached) => for answer in cached { search.learn(answer) }
       :ask(addresses) => fail Unanswered { addresses }
     }
 

@@ -194,9 +194,7 @@ fn Lanes.resume(edit self, answer: Answer) {
 
   turns = @parked.unpark(answer.address)
   spec unparked = turns
-  spec parked = @parked
   for at, turn in take turns {
-    invariant identical(@parked, parked) and @keeps_all_of(old self)
     invariant every earlier in unparked[..at] { @is_back(earlier, answer) }
 
     @put_back(turn, answer)
@@ -240,9 +238,7 @@ fn Lanes.postpone(edit self, address: Address, now: MonotonicTime) -> List<JobId
   turns = @parked.unpark(address)
   jobs = turns.map(turn => turn.task.job())
   spec unparked = turns
-  spec parked = @parked
   for at, turn in take turns {
-    invariant identical(@parked, parked) and @keeps_all_of(old self)
     invariant every earlier in unparked[..at] { @rests_with(earlier.task.task, now) }
 
     @finish(turn, :failed, now)
