@@ -120,6 +120,11 @@ fn Lanes.add(edit self, take task: Task) {
 }
 
 fn Lanes.start(edit self, lane: Lane) -> Turn<Work>? {
+  // A worker is only left idle if each task in its lane is resting, or behind one that has started.
+  claim if result is none and @rotas.get(lane) is some(rota) {
+    every line: Text { rota.waiting_in(line).is_empty() or rota.is_running(line) }
+  }
+
   claim identical(@parked, old @parked)
   claim every other: Lane {
     every turn: Turn<Work> {

@@ -59,7 +59,7 @@ pub fn Parking.unpark(edit self, address: Address) -> List<T> {
     if (old self).is_waiting(job, address) { not @tasks.has(job) } else { @keeps(job, old self) }
   }
 
-  // Each of those is returned, and nothing else is.
+  // Each of those is returned, and there are no more than those.
   claim every job, task in old @tasks {
     @tasks.has(job) or any each in result { identical(each, task) }
   }

@@ -61,10 +61,13 @@ fn Sorter.sort(self, arrival: Arrival, found: Expansion, edit search: Search) {
       and policy == @config.policy()
   }
 
-  // The message goes only if the brake lets it, and then to its whole audience.
-  claim before Sorter.add_letter(_, _, _, audience) {
+  // The message goes only if the brake lets it, and then to its whole audience. Otherwise all that
+  // can go is an explanation, to one person.
+  claim before Sorter.add_letter(_, _, letter, audience) {
     (ledger.admit returned :deliver and identical(audience, found.audience))
-      or (ledger.admit returned :hold_and_explain and audience.size == 1)
+      or (ledger.admit returned :hold_and_explain
+        and audience.size == 1
+        and any letters.explanation(_, _, _, _) returned told { told == letter })
   }
 
   claim if succeeds {

@@ -169,7 +169,7 @@ pub fn Thread.waiting(self) -> List<Post> {
 
 // Returns the replies that a release has to send.
 pub fn Thread.released_by(self, job: JobId) -> List<JobId> {
-  // It has each reply that this job released, once, and no other.
+  // It has the replies that this job released, each as often as it's recorded, and no others.
   claim every reply: JobId {
     result.count_of(reply)
       == @records.count(record => record.post.job == reply and record.is_released_by(job))
