@@ -5,7 +5,7 @@ import server/scenarios {
   CommandResult, Peers, becomes_true, checkpoint, kill, main_host, read_file, run_command, set_peer,
   start, wait, write_file,
 }
-import ./company { Company, post }
+import ./company { Company, Letter, post }
 
 with scenarios, Peers = Company {}
 
@@ -378,6 +378,24 @@ test "a combined message shows each person only the replies that were sent to th
     expect company.readers(sent, "") == "{everyone} gus hal"
     expect company.readers(sent, "Subject: 2 replies: Lunch") == "cy di ed flo"
     expect sent.all(letter => not letter.text.contains("gus"))
+  })
+}
+
+// Returns the ids of these letters and of the replies inside them, without their @co.
+fn message_ids(letters: [Letter]) -> List<Text> {
+  lines = letters.flat_map(letter => letter.text.lines().map(line => copy line))
+  ids = lines.filter_map(line => copy (try line.strip_prefix("Message-ID: <")).trim_suffix("@co>"))
+  Set.of(ids).keys()
+}
+
+test "a hold covers a reply that names only the combined message" {
+  with_worker(() => {
+    (thread, _, _) = hold_two()
+    expect brake("release {thread} --all --combine").exit_code == 0
+    expect arrives("fourth", "cy di ed flo hal")
+    combined = Peers.letters.filter(letter => letter.text.contains("Subject: 2 replies"))
+    answer("again", message_ids(combined)[0], "all")
+    expect readers("again") == ""
   })
 }
 
