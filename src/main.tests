@@ -399,6 +399,21 @@ test "a hold covers a reply that names only the combined message" {
   })
 }
 
+test "whichever letter of a held thread a broad reply answers, it's held in that thread" {
+  with_worker(() => {
+    (thread, _, _) = hold_two()
+    expect brake("release {thread} {each("--all", "--all --combine")}").exit_code == 0
+    expect arrives("fourth", "cy di ed flo hal")
+    main_host().power_loss()
+    main_host().start()
+
+    ids = message_ids(Peers.letters)
+    for n, id in ids { answer("again{n}", id, "all") }
+    expect company.readers(Peers.letters, "[again") == ""
+    expect brake("held").stdout.starts_with("thread {thread}: held, {ids.size} waiting\n")
+  })
+}
+
 test "a release names no hidden recipient in the log, or to anyone but their own server" {
   with_worker(() => {
     (thread, _, _) = hold_two()
