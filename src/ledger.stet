@@ -8,7 +8,7 @@ import semaphore
 import sha256
 import tasks
 import ./addresses { Address }
-import ./messages { Envelope }
+import ./messages { Content, Envelope }
 import ./spool { JobId, Place, Spool, ThreadId }
 import ./threads { Post, Policy, Thread, Verdict }
 
@@ -49,6 +49,11 @@ fn choose_thread(mail: Spool, above: [ThreadId], policy: Policy) -> ThreadId {
   runaway =
     above.last_where(id => id != top and load(mail, id).is_braking(now, policy)) else return top
   if load(mail, top).is_braking(now, policy) { top } else { runaway }
+}
+
+// Puts one of the worker's own letters in a thread, so that a reply to it is too.
+pub fn link_letter(mail: Spool, letter: Content, thread: ThreadId) {
+  if letter.message_id() is some(id) { io.save(link_file(mail, fingerprint(id)), thread) }
 }
 
 // A link is named by the fingerprint of its message's id, as a thread is.

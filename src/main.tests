@@ -467,10 +467,10 @@ test "a thread is forgotten after a week, unless a reply is still waiting" {
     expect arrives("news", "bo") and brake("discard {thread} {third}").exit_code == 0
     main_host().move_clock(24h * 6)
     wait(11m, jumps: 10)
-    expect files_in("threads") == 2 and files_in("links") == 4 and files_in("held/{thread}") == 2
+    expect files_in("threads") == 2 and files_in("links") == 6 and files_in("held/{thread}") == 2
 
     wait(25h, jumps: 10)
-    expect files_in("threads") == 1 and files_in("links") == 4 and files_in("held/{thread}") == 1
+    expect files_in("threads") == 1 and files_in("links") == 6 and files_in("held/{thread}") == 1
     expect brake("release {thread} {fourth}").exit_code == 0
     expect arrives("fourth", "cy di ed flo hal")
 

@@ -76,6 +76,8 @@ pub fn Content.new(fields: [Field], take body: List<u8>) -> Content {
   Content { fields: fields.filter(field => not field.is_named("bcc")), body }
 }
 
+pub fn Content.message_id(self) -> Text? { ids_in(@fields, "message-id").first() }
+
 // Returns the subject as it was written, which may be encoded and take several lines.
 pub fn Content.folded_subject(self) -> List<u8> {
   field = @fields.first_where(each => each.is_named("subject")) else return []

@@ -14,7 +14,7 @@ import ./letters { Letterhead }
 import ./messages { Content, Envelope, Message }
 import ./outbox { Delivery, Draft }
 import ./search { Search }
-import ./spool { JobId, Spool }
+import ./spool { JobId, Spool, ThreadId }
 import ./threads { Post }
 
 pub data Sorter { spool: Spool, config: Config }
@@ -123,6 +123,7 @@ fn Sorter.explain(self, edit draft: Draft, arrival: Arrival, reply: Content, mai
 
   head = @letterhead(arrival.job)
   letter = letters.explanation(head, sender.address, arrival.envelope.message_id, reply)
+  ledger.link_letter(@spool, letter, arrival.thread)
   @add_letter(edit draft, letter, Map.of_pairs([(sender.address, sender.server)]))
 }
 
@@ -143,7 +144,7 @@ pub fn Sorter.release(self, job: JobId, release: Release, edit search: Search) {
   for reply in replies {
     raw = ledger.read_held(@spool, release.thread, reply)
     if not release.is_combined or total_bytes + raw.size > @config.max_combined_bytes {
-      @add_bundles(edit draft, job, together, readers)
+      @add_bundles(edit draft, job, release.thread, together, readers)
       (together, readers, total_bytes) = ([], Readers.new(), 0)
     }
 
@@ -155,7 +156,7 @@ pub fn Sorter.release(self, job: JobId, release: Release, edit search: Search) {
     total_bytes += raw.size
   }
 
-  @add_bundles(edit draft, job, together, readers)
+  @add_bundles(edit draft, job, release.thread, together, readers)
   Log.line("job {job}: releasing {replies.size} from thread {release.thread}")
   @dispatch(draft)
 }
@@ -170,17 +171,24 @@ fn Sorter.add_recipients(self, edit search: Search, job: JobId, release: Release
 }
 
 // Gives each person one letter, which has those of these replies that were sent to them.
-fn Sorter.add_bundles(self, edit draft: Draft, job: JobId, replies: [Message], readers: Readers) {
+fn Sorter.add_bundles(
+  self,
+  edit draft: Draft,
+  job: JobId,
+  thread: ThreadId,
+  replies: [Message],
+  readers: Readers,
+) {
   for bundle in readers.bundles() {
     if bundle.audience.is_empty() { continue }
     theirs = bundle.replies.map(number => replies[number])
-    letter = if theirs is [only] {
-      only.content
+    if theirs is [only] {
+      @add_letter(edit draft, only.content, bundle.audience)
     } else {
-      letters.combined(@letterhead(job), theirs)
+      letter = letters.combined(@letterhead(job), theirs)
+      ledger.link_letter(@spool, letter, thread)
+      @add_letter(edit draft, letter, bundle.audience)
     }
-
-    @add_letter(edit draft, letter, bundle.audience)
   }
 }
 

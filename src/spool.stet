@@ -4,7 +4,7 @@
 //   queue/      a job for each message that the worker has taken
 //   releases/   a job for each release by a moderator
 //   threads/    the record of each thread
-//   links/      the thread that each reply belongs to
+//   links/      the thread of each reply, and of each letter that the worker wrote
 //   held/       the replies that were held, in a folder for each thread
 //   outbox/     a parcel for each job, which has the batches that are still to be delivered
 //   rejected/   messages that couldn't be read, or were for nobody
