@@ -227,6 +227,28 @@ test "a hold covers a reply whose references begin with a message that never cam
   })
 }
 
+test "a thread runs away even if each reply's references begin with an unknown message" {
+  with_worker(() => {
+    post("oops", "ann", "To: all@co")
+    wait(2s)
+    for n in 0..3 {
+      post("r{n}", "cy", "To: all@co\nReferences: <private{n}@co> <oops@co>")
+      wait(2s)
+    }
+
+    expect readers("r1") == everyone and readers("r2") == ""
+  })
+}
+
+test "a hold covers a reply that names its thread between two unknown messages" {
+  with_worker(() => {
+    start_storm()
+    post("between", "cy", "To: all@co\nReferences: <private@co> <second@co> <aside@co>")
+    wait(2s)
+    expect readers("between") == "" and told() == "cy"
+  })
+}
+
 test "a storm that's waiting for a slow list delays no other mail" {
   with_worker(() => {
     Peers.slow_address = each("all@co", "sales@co")
