@@ -1,5 +1,6 @@
 import semaphore { Semaphore }
 import system { FakeDisk }
+import ./messages
 
 with Fs, Disk, FileInfo, FileControl = FakeDisk.new(), LockQueue = Semaphore.new(1)
 
@@ -11,20 +12,30 @@ fn new_spool() -> Spool {
   mail
 }
 
-// Returns the thread of a message that follows these others, of which the last is its parent.
+// Returns the file of a message that follows these others, of which the last is its parent.
+fn written(id: Int, references: [Int]) -> Text {
+  named = references.map(each => " <{each}>").join("")
+  "From: ann@co\nTo: all@co\nMessage-ID: <{id}>\nReferences:{named}\n"
+}
+
 fn place(mail: Spool, id: Int, references: [Int]) -> ThreadId {
-  thread_of(
-    mail,
-    Envelope {
-      sender: "ann@co",
-      named: ["all@co"],
-      hidden: [],
-      message_id: "{id}",
-      ancestor: references.first().map(first => "{first}"),
-      parent: references.last().map(last => "{last}"),
-    },
-    policy,
-  )
+  thread_of(mail, messages.parse(written(id, references)).envelope, policy)
+}
+
+// Takes a message in, as the worker does.
+fn arrive(mail: Spool, id: Int, references: [Int], reach: Size) -> Verdict {
+  raw = written(id, references)
+  post = Post {
+    job: fingerprint(raw),
+    fingerprint: fingerprint(raw),
+    sender: "ann@co",
+    subject: "",
+    is_reply: not references.is_empty(),
+    reach,
+    at: Clock.now(),
+  }
+
+  admit(mail, place(mail, id, references), post, raw, policy, () => "ann@co")
 }
 
 // A message answers an earlier one, or else starts a thread. It names `depth` more above its
@@ -56,6 +67,47 @@ test "in any order of arrival, a reply finds its thread once the messages above 
     // A job that starts again stays where it was.
     expect place(mail, id, path[..path.size - 1]) == placed[id]
   }
+}
+
+// A reply names one of its thread's messages, between others that never came here.
+data Mention { known: u8, unknown_before: Few, unknown_after: Few }
+type Few = List<u8> where it.size <= 3
+type Mentions = List<Mention> where it.size <= 8
+
+fn Mention.references(self, known: [Int]) -> List<Int> {
+  @unknown_before.map(n => 1000 + Int(n))
+    + [known[Int(@known) % known.size]]
+    + @unknown_after.map(n => 1000 + Int(n))
+}
+
+test "replies that name any of a thread's messages share its limit, whatever else they name" (
+  mentions: Mentions,
+) {
+  mail = new_spool()
+  var known: List<Int> = [0]
+  expect arrive(mail, 0, [], 100) is :deliver
+  for n, mention in mentions {
+    // Two replies to five people each take it to its limit.
+    expect (arrive(mail, known.size, mention.references(known), 5) is :deliver) == (n < 2)
+    known.push(known.size)
+  }
+}
+
+test "no broad reply passes a hold by naming another thread too" (
+  mention: Mention,
+  others: Few,
+  at: u8,
+) {
+  mail = new_spool()
+  for id in 0..3 { _ = arrive(mail, id, [], 100) }
+  _ = arrive(mail, 3, [0], 100)
+
+  var references = mention.references([0, 3])
+  for other in others {
+    references.insert(Int(at) % (references.size + 1), 1 + Int(other) % 2)
+  }
+
+  expect arrive(mail, 4, references, 100) is :hold_and_explain
 }
 
 test "messages that claim to answer each other in a circle still get a thread" {
