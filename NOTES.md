@@ -17,7 +17,7 @@
 ## Other rules
 Messages
 - A message is a reply if it has References or In-Reply-To. Its subject doesn't matter, and a thread's first message is never held or counted.
-- A reply's thread is chosen when it arrives, from the earliest and the latest message that it names. Once a missing message has arrived, later replies below it join its thread. But they stay in the thread that had formed below it if only that one has run away.
+- A reply's thread is chosen when it arrives, from all the messages that it names. It joins that of the earliest one that's known here, unless only another's has run away. Once a missing message has arrived, later replies below it join its thread. But they stay in the thread that had formed below it if only that one has run away.
 - An explanation or a combined message is part of its thread, so a reply to one joins that thread.
 - Mail that has waited over two seconds gets every other turn, and new mail gets the rest, so a backlog doesn't keep new mail waiting.
 - Addresses are compared without regard to ASCII case. A sender who's on a list gets their own message.

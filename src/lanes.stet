@@ -53,11 +53,11 @@ fn Task.place(self) -> (Lane, Text) {
   // Only a broad reply or a release can be in line behind another job.
   claim result.1 == @job()
     or self is :release(_, _)
-    or (self is :expand(arrival) and arrival.envelope.ancestor is not none)
+    or (self is :expand(arrival) and arrival.envelope.is_reply())
 
   match self {
     :triage(arrival) => (:triage, arrival.job)
-    :expand(arrival) if arrival.envelope.ancestor is none => (:expansion, arrival.job)
+    :expand(arrival) if not arrival.envelope.is_reply() => (:expansion, arrival.job)
     :expand(arrival) => (:expansion, arrival.thread)  // A storm gets one worker at most.
     :release(_, release) => (:expansion, release.thread)
     :deliver(delivery) if delivery.is_small => (:small_mail(delivery.server), delivery.job)

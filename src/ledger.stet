@@ -17,20 +17,32 @@ pub fn fingerprint(contents: [u8]) -> Text { codec.hex(sha256.sha256(contents)[.
 // Returns the thread that a message belongs to, which is named after its first message. Some mail
 // programs name only the message that's being answered, so each reply leaves a link to its thread.
 pub fn thread_of(mail: Spool, envelope: Envelope, policy: Policy) -> ThreadId {
-  ancestor = envelope.ancestor else return fingerprint(envelope.message_id)
+  own_name = fingerprint(envelope.message_id)
+  if not envelope.is_reply() { return own_name }
 
   // A job that starts again has to stay in its thread, even if more is known by now.
-  own_name = fingerprint(envelope.message_id)
   if read_link(mail, own_name) is some(known) { return known }
 
-  var above = trail_from(mail, ancestor)
-  if envelope.parent is some(parent) and parent != ancestor {
-    above = trail_from(mail, parent).filter(id => not above.has(id)) + above
-  }
-
-  thread = choose_thread(mail, above, policy)
+  thread = choose_thread(mail, threads_above(mail, envelope.follows), policy)
   io.save(link_file(mail, own_name), thread)
   thread
+}
+
+// Returns the threads that a reply to these messages could join, topmost first. Those of messages
+// that nothing is known of come last, so that they don't draw a reply away from its thread.
+fn threads_above(mail: Spool, message_ids: [Text]) -> List<ThreadId> {
+  var known = Set<ThreadId>(), unknown = List<ThreadId>()
+  for message_id in message_ids {
+    trail = trail_from(mail, message_id)
+    if trail is [only] and not io.exists(thread_file(mail, only)) {
+      unknown.push(only)
+    } else {
+      known.extend(trail.reversed())
+    }
+  }
+
+  known.extend(unknown)
+  known.keys()
 }
 
 // Returns the name that a message would give a thread, and then each thread that the links lead to.
@@ -45,9 +57,8 @@ fn trail_from(mail: Spool, message_id: Str) -> List<ThreadId> {
 // a thread of their own, and if only that has run away, the parent's arrival mustn't let it loose.
 fn choose_thread(mail: Spool, above: [ThreadId], policy: Policy) -> ThreadId {
   now = Clock.now()
-  top = above[above.size - 1]
-  runaway =
-    above.last_where(id => id != top and load(mail, id).is_braking(now, policy)) else return top
+  top = above[0]
+  runaway = above[1..].first_where(id => load(mail, id).is_braking(now, policy)) else return top
   if load(mail, top).is_braking(now, policy) { top } else { runaway }
 }
 

@@ -42,7 +42,7 @@ pub fn combined(head: Letterhead, replies: [Message]) -> Content {
   // No reply can hold a hash of itself, so none can end its part early.
   boundary = codec.hex(sha256.sha256(parts.join([0]))[..16])
   first = replies[0]
-  thread_start = first.envelope.ancestor else first.envelope.message_id
+  thread_start = first.envelope.follows.first() else first.envelope.message_id
   fields = Letterhead { ..head, id: "{head.id}.{boundary}" }.fields("auto-generated") + [
     field("To", "undisclosed-recipients:;"),
     field("Subject", concat(["{replies.size} replies: ", first.content.folded_subject()])),

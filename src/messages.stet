@@ -9,9 +9,7 @@ pub data Envelope {
   named: List<Address>,   // from To and Cc
   hidden: List<Address>,  // from Bcc
   message_id: Text,
-  // The earliest message that this one says it follows. It's none unless this is a reply.
-  ancestor: Text?,
-  parent: Text?,  // The latest one.
+  follows: List<Text>,  // The ids of the messages that it says it follows, earliest first.
 }
 
 // What recipients see. Nothing else is ever delivered.
@@ -62,8 +60,7 @@ pub fn parse(raw: [u8]) -> Message {
     named: addresses_in(fields, "to") + addresses_in(fields, "cc"),
     hidden: addresses_in(fields, "bcc"),
     message_id,
-    ancestor: earlier.first_where(id => id != message_id),
-    parent: earlier.last_where(id => id != message_id),
+    follows: Set.of(earlier.filter(id => id != message_id)).keys(),
   }
 
   if envelope.recipients().is_empty() { fail Problem.no_recipients }
@@ -71,6 +68,7 @@ pub fn parse(raw: [u8]) -> Message {
 }
 
 pub fn Envelope.recipients(self) -> List<Address> { @named + @hidden }
+pub fn Envelope.is_reply(self) -> Bool { not @follows.is_empty() }
 
 pub fn Content.new(fields: [Field], take body: List<u8>) -> Content {
   Content { fields: fields.filter(field => not field.is_named("bcc")), body }

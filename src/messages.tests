@@ -14,18 +14,17 @@ test "bytes that aren't UTF-8 are kept" {
   expect parse(raw).content.bytes() == raw
 }
 
-fn ancestor_of(fields: Str) -> Text? { parse("{start}To: bo@co\n{fields}").envelope.ancestor }
-
-test "a reply names the earliest message that it follows" {
-  expect ancestor_of("Subject: Re: lunch") is none
-  expect ancestor_of("In-Reply-To: <b@co> (Bo's message)") == "b@co"
-  expect ancestor_of("In-Reply-To: <b@co>\nReferences:\n <a@co>\n <b@co>") == "a@co"
-  expect ancestor_of("References: <1@co>") is none
+fn followed(fields: Str) -> Text {
+  parse("{start}To: bo@co\n{fields}").envelope.follows.join(" ")
 }
 
-test "a reply's parent is the latest message that it follows" {
-  fields = each("References: <a@co> <b@co> <1@co>", "In-Reply-To: <b@co>\nReferences: <a@co>")
-  expect parse("{start}To: bo@co\n{fields}").envelope.parent == "b@co"
+test "a reply names the messages that it follows, earliest first" {
+  expect followed("Subject: Re: lunch") == ""
+  expect followed("In-Reply-To: <b@co> (Bo's message)") == "b@co"
+  expect followed("In-Reply-To: <b@co>\nReferences:\n <a@co>\n <b@co>") == "a@co b@co"
+  expect followed("In-Reply-To: <b@co>\nReferences: <a@co>") == "a@co b@co"
+  expect followed("References: <a@co> <b@co> <c@co> <1@co>") == "a@co b@co c@co"
+  expect followed("References: <1@co>") == ""
 }
 
 test "a message that can't be routed safely is refused" {

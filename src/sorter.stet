@@ -57,7 +57,7 @@ fn Sorter.sort(self, arrival: Arrival, found: Expansion, edit search: Search) {
     thread == arrival.thread
       and post.job == arrival.job
       and post.reach == found.audience.size
-      and post.is_reply == (arrival.envelope.ancestor is not none)
+      and post.is_reply == arrival.envelope.is_reply()
       and policy == @config.policy()
   }
 
@@ -89,7 +89,7 @@ fn Sorter.sort(self, arrival: Arrival, found: Expansion, edit search: Search) {
     fingerprint: ledger.fingerprint(raw),
     sender: arrival.envelope.sender,
     subject: content.subject(),
-    is_reply: arrival.envelope.ancestor is not none,
+    is_reply: arrival.envelope.is_reply(),
     reach: found.audience.size,
     at: Clock.now(),
   }
