@@ -249,6 +249,15 @@ test "a hold covers a reply that names its thread between two unknown messages" 
   })
 }
 
+test "a hold covers a reply whose mail program wrote the id carelessly" {
+  with_worker(() => {
+    start_storm()
+    post("careless", "cy", "To: all@co\nIn-Reply-To: {each("oops@co", "<oops@\n co>")}")
+    wait(2s)
+    expect readers("careless") == "" and told() == "cy"
+  })
+}
+
 test "a storm that's waiting for a slow list delays no other mail" {
   with_worker(() => {
     Peers.slow_address = each("all@co", "sales@co")
