@@ -27,6 +27,37 @@ test "a reply names the messages that it follows, earliest first" {
   expect followed("References: <1@co>") == ""
 }
 
+// The ways in which mail programs write an id, which RFC 5322 allows or not.
+table Spelling | text: Str {
+  plain        | "<ID@co>"
+  padded       | "< ID@co\t>"
+  folded       | "<ID\n @co>"
+  commented    | "<ID@co> (Bo's message)"
+  bare         | "ID@co"
+}
+
+type Spellings = List<Spelling> where 1 <= it.size <= 5
+
+test "an id is the same however it's written" (own: Spelling, spellings: Spellings) {
+  var written = List<Text>(), ids = List<Text>()
+  for n, spelling in spellings {
+    written.push(spelling.text.replace("ID", "Old{n}"))
+    ids.push("Old{n}@co")
+  }
+
+  // Beside an id in brackets, a bare word is only part of a phrase. So those need separate fields.
+  is_mixed = spellings.has(:bare) and spellings.any(spelling => spelling is not :bare)
+  references = written.join(if is_mixed { "\nReferences: " } else { each(" ", "\n\t", ", ") })
+  raw = "From: a@co\nTo: b@co\nMessage-ID: {own.text}\nReferences: {references}"
+  envelope = parse(raw).envelope
+  expect envelope.message_id == "ID@co" and envelope.follows == ids
+}
+
+test "the other words in a field aren't ids" {
+  expect followed("In-Reply-To: <b@co>; from bo@co on Monday") == "b@co"
+  expect followed("In-Reply-To:{each("", " <>", " < >", " your note (from bo@co)")}") == ""
+}
+
 test "a message that can't be routed safely is refused" {
   expect parse("") fails :no_message_id
   expect parse("Message-ID: <1@co>\nTo: bo@co") fails :no_sender
