@@ -175,12 +175,23 @@ fn addresses_in(fields: [Field], name: Str) -> List<Address> {
   found
 }
 
-// Returns the message ids in the fields of this name, without their angle brackets.
 fn ids_in(fields: [Field], name: Str) -> List<Text> {
+  fields.filter(field => field.is_named(name)).flat_map(field => field.ids())
+}
+
+// Returns a field's message ids, without their angle brackets or any space inside those. Some mail
+// programs leave the brackets out.
+fn Field.ids(self) -> List<Text> {
+  value = @unfolded()
+  if not value.has('<') {
+    words = value.replace(",", " ").words().map(word => copy word)
+    return words.filter(word => word.has('@') and not word.has('(') and not word.has(')'))
+  }
+
   var found = List<Text>()
-  for field in fields.filter(each => each.is_named(name)) {
-    for piece in field.unfolded().split('<').list()[1..] {
-      if piece.cut('>') is (id, some(_)) and not id.is_empty() { found.push(id) }
+  for piece in value.split('<').list()[1..] {
+    if piece.cut('>') is (id, some(_)) and not id.is_blank() {
+      found.push(id.words().list().join(""))
     }
   }
 
