@@ -521,6 +521,18 @@ test "a hold that's over a week old still covers a reply that names only its par
   })
 }
 
+test "a hold that's over a week old still covers the replies below one that came before its parent" {
+  with_worker(() => {
+    _ = hold_two()
+    answer("child", "parent", "ann")
+    answer("parent", "oops", "ann")
+    main_host().move_clock(24h * 8)
+    wait(11m, jumps: 10)
+    answer("late", "child", "all")
+    expect readers("late") == "" and brake("held").stdout.contains("3 waiting")
+  })
+}
+
 test "mail for a server that isn't in the config waits until it is" {
   with_worker(() => {
     config = read_file("config.json") else panic("the worker has a config")
