@@ -43,21 +43,33 @@ fn arrive(mail: Spool, id: Int, references: [Int], reach: Size) -> Verdict {
 data Drawn { parent: u8?, depth: u8, arrival: u8 }
 type Conversation = List<Drawn> where it.size <= 12
 
-test "in any order of arrival, a reply finds its thread once the messages above it have come" (
-  conversation: Conversation,
-) {
-  // Each message's ancestors, from its thread's first message down to itself.
+// Returns each message's ancestors, from its thread's first message down to itself.
+fn paths_in(conversation: Conversation) -> List<List<Int>> {
   var paths = List<List<Int>>()
   for id, drawn in conversation {
     paths.push(if drawn.parent is some(n) and id > 0 { paths[Int(n) % id] + [id] } else { [id] })
   }
 
+  paths
+}
+
+fn arrival_order(conversation: Conversation) -> List<Int> {
+  List.filled_by(conversation.size, id => id).sorted_by(id => conversation[id].arrival)
+}
+
+fn Drawn.references(self, path: [Int]) -> List<Int> {
+  copy path[..path.size - 1].last_items(1 + @depth % 3)
+}
+
+test "in any order of arrival, a reply finds its thread once the messages above it have come" (
+  conversation: Conversation,
+) {
+  paths = paths_in(conversation)
   mail = new_spool()
   var placed = Map<Int, ThreadId>()
-  for id in List.filled_by(paths.size, id => id).sorted_by(id => conversation[id].arrival) {
+  for id in arrival_order(conversation) {
     above = paths[id][..paths[id].size - 1]
-    references = above.last_items(1 + conversation[id].depth % 3)
-    placed[id] = place(mail, id, references)
+    placed[id] = place(mail, id, conversation[id].references(paths[id]))
     if above.all(each => placed.has(each)) { expect placed[id] == fingerprint("{paths[id][0]}") }
   }
 
@@ -162,4 +174,23 @@ test "a released reply outlasts a sweep until its release has finished" {
   mail.finish_job("f")
   sweep_all(mail)
   expect mail.ids(:threads).is_empty() and mail.ids(:held).is_empty()
+}
+
+test "a sweep takes no message out of a held thread, and leaves nothing of the others" (
+  conversation: Conversation,
+) {
+  paths = paths_in(conversation)
+  mail = new_spool()
+  for id in arrival_order(conversation) {
+    _ = arrive(mail, id, conversation[id].references(paths[id]), 1)
+  }
+
+  // Thread 0 is left with a reply waiting.
+  for id in [50, 51] { _ = arrive(mail, id, [0], 100) }
+  for _ in 0..2 { sweep_all(mail) }
+  expect mail.ids(:threads) == [fingerprint("0")]
+  expect mail.ids(:links).size == 2 + paths.count(path => path.size > 1 and path[0] == 0)
+  for id, path in paths {
+    if path[0] == 0 { expect arrive(mail, 100 + id, [id], 100) is :hold }
+  }
 }
