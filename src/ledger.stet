@@ -33,8 +33,8 @@ pub fn thread_of(mail: Spool, envelope: Envelope, policy: Policy) -> ThreadId {
 fn threads_above(mail: Spool, message_ids: [Text]) -> List<ThreadId> {
   var known = Set<ThreadId>(), unknown = List<ThreadId>()
   for message_id in message_ids {
-    trail = trail_from(mail, message_id)
-    if trail is [only] and not io.exists(thread_file(mail, only)) {
+    trail = trail_from(mail, fingerprint(message_id))
+    if trail is [only] and not has_thread(mail, only) {
       unknown.push(only)
     } else {
       known.extend(trail.reversed())
@@ -45,10 +45,10 @@ fn threads_above(mail: Spool, message_ids: [Text]) -> List<ThreadId> {
   known.keys()
 }
 
-// Returns the name that a message would give a thread, and then each thread that the links lead to.
+// Returns this name, and then each thread that the links from it lead to.
 // There's more than one link if a reply arrived before its parent, and they may go in a circle.
-fn trail_from(mail: Spool, message_id: Str) -> List<ThreadId> {
-  var trail = Set<ThreadId>(), next: ThreadId = fingerprint(message_id)
+fn trail_from(mail: Spool, name: ThreadId) -> List<ThreadId> {
+  var trail = Set<ThreadId>(), next = name
   while trail.add(next) { next = read_link(mail, next) else break }
   trail.keys()
 }
@@ -166,12 +166,13 @@ pub fn sweep(mail: Spool, cutoff: Moment) {
   }
 }
 
-// A link lasts as long as its thread, or a reply that names only its parent could pass an old hold.
-fn sweep_link(mail: Spool, name: Str, cutoff: Moment) {
+// A link lasts as long as any thread that it leads to, or a reply that names only its parent could
+// pass an old hold.
+fn sweep_link(mail: Spool, name: ThreadId, cutoff: Moment) {
   file = link_file(mail, name)
   link = io.stat(file) else return
   if link.modified.moment() >= cutoff { return }
-  if read_link(mail, name) is some(id) and io.exists(thread_file(mail, id)) { return }
+  if trail_from(mail, name).any(id => has_thread(mail, id)) { return }
   io.remove(file, durable: false)
 }
 
@@ -195,6 +196,8 @@ fn sweep_thread(mail: Spool, id: ThreadId, cutoff: Moment) {
   for job in before.filter(each => not kept.has(each)) { io.remove(held_file(mail, id, job)) }
   if kept.size < before.size { save(mail, id, thread) }
 }
+
+fn has_thread(mail: Spool, id: ThreadId) -> Bool { io.exists(thread_file(mail, id)) }
 
 pub fn load(mail: Spool, id: ThreadId) -> Thread {
   file = thread_file(mail, id)
