@@ -258,6 +258,15 @@ test "a hold covers a reply whose mail program wrote the id carelessly" {
   })
 }
 
+test "a hold covers a reply whose id was used before, in another thread" {
+  with_worker(() => {
+    start_storm()
+    answer("same", "news", "ann")
+    answer("same", "oops", "all")
+    expect readers("same") == "ann" and told() == "cy"
+  })
+}
+
 test "a storm that's waiting for a slow list delays no other mail" {
   with_worker(() => {
     Peers.slow_address = each("all@co", "sales@co")
