@@ -122,6 +122,18 @@ test "no broad reply passes a hold by naming another thread too" (
   expect arrive(mail, 4, references, 100) is :hold_and_explain
 }
 
+type Reuses = List<(u8, u8)> where it.size <= 8
+
+test "a reply that reuses an id joins the thread that it names, and stays there" (reuses: Reuses) {
+  mail = new_spool()
+  replies = reuses.map(((id, parent)) => (10 + Int(id) % 2, Int(parent) % 3))
+  for (id, parent) in replies { expect place(mail, id, [parent]) == fingerprint("{parent}") }
+
+  // The parents arrive late, from another thread, and then each job starts again.
+  for parent in 0..3 { _ = place(mail, parent, [99]) }
+  for (id, parent) in replies { expect place(mail, id, [parent]) == fingerprint("{parent}") }
+}
+
 test "messages that claim to answer each other in a circle still get a thread" {
   mail = new_spool()
   size = each(2, 3, 5)
