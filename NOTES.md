@@ -19,6 +19,7 @@ Messages
 - A message is a reply if its References or In-Reply-To names a message other than itself. Its subject doesn't matter, and a thread's first message is never held or counted.
 - Spaces inside a message's id don't count, and a field may leave out the angle brackets around all of its ids.
 - A reply's thread is chosen when it arrives, from all the messages that it names. It joins that of the earliest one that's known here, unless only another's has run away. Once a missing message has arrived, later replies below it join its thread. But they stay in the thread that had formed below it if only that one has run away.
+- A reply that reuses an earlier one's Message-ID joins that one's thread only if it names it too. Replies to that id follow the earlier one.
 - An explanation or a combined message is part of its thread, so a reply to one joins that thread.
 - Mail that has waited over two seconds gets every other turn, and new mail gets the rest, so a backlog doesn't keep new mail waiting.
 - Addresses are compared without regard to ASCII case. A sender who's on a list gets their own message.

@@ -16,15 +16,20 @@ pub fn fingerprint(contents: [u8]) -> Text { codec.hex(sha256.sha256(contents)[.
 
 // Returns the thread that a message belongs to, which is named after its first message. Some mail
 // programs name only the message that's being answered, so each reply leaves a link to its thread.
-pub fn thread_of(mail: Spool, envelope: Envelope, policy: Policy) -> ThreadId {
+pub fn thread_of(mail: Spool, raw: [u8], envelope: Envelope, policy: Policy) -> ThreadId {
   own_name = fingerprint(envelope.message_id)
   if not envelope.is_reply() { return own_name }
 
   // A job that starts again has to stay in its thread, even if more is known by now.
-  if read_link(mail, own_name) is some(known) { return known }
+  spare_name = fingerprint(raw)
+  if read_link(mail, spare_name) is some(known) { return known }
+  above = threads_above(mail, envelope.follows)
+  linked = read_link(mail, own_name)
+  if linked is some(known) and above.has(known) { return known }
 
-  thread = choose_thread(mail, threads_above(mail, envelope.follows), policy)
-  io.save(link_file(mail, own_name), thread)
+  // Any other link was left by a reply in another thread, which had the same id.
+  thread = choose_thread(mail, above, policy)
+  io.save(link_file(mail, if linked is none { own_name } else { spare_name }), thread)
   thread
 }
 
@@ -67,7 +72,8 @@ pub fn link_letter(mail: Spool, letter: Content, thread: ThreadId) {
   if letter.message_id() is some(id) { io.save(link_file(mail, fingerprint(id)), thread) }
 }
 
-// A link is named by the fingerprint of its message's id, as a thread is.
+// A link is named by the fingerprint of its message's id, as a thread is, or of the whole file if
+// that name is taken.
 fn read_link(mail: Spool, name: Str) -> ThreadId? {
   file = link_file(mail, name)
   text = io.read_text(file) catch io.Error { reason: :missing, .. } { return none }

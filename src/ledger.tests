@@ -19,7 +19,8 @@ fn written(id: Int, references: [Int]) -> Text {
 }
 
 fn place(mail: Spool, id: Int, references: [Int]) -> ThreadId {
-  thread_of(mail, messages.parse(written(id, references)).envelope, policy)
+  raw = written(id, references)
+  thread_of(mail, raw, messages.parse(raw).envelope, policy)
 }
 
 // Takes a message in, as the worker does.

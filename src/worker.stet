@@ -91,7 +91,7 @@ fn start_job(mail: Spool, job: JobId, policy: Policy) {
   }
 
   message = messages.parse(raw) catch problem { return reject(mail, job, problem.message) }
-  thread = ledger.thread_of(mail, message.envelope, policy)
+  thread = ledger.thread_of(mail, raw, message.envelope, policy)
   Board.add(:triage(Arrival { job, thread, envelope: message.envelope }))
 }
 
