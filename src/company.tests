@@ -84,10 +84,12 @@ pub fn readers(letters: [Letter], text: Str) -> Text {
   found.map(letter => copy letter.to.trim_suffix("@co")).sorted().join(" ")
 }
 
+pub const max_combined_bytes = 500
+
 pub fn config_text() -> Text {
   """
     \{"directory": "{peer_address("directory")}", "batch_size": 2, "small_audience": 3,
-    "max_deliveries": 10, "moderator": "postmaster@co", "max_combined_bytes": 500,
+    "max_deliveries": 10, "moderator": "postmaster@co", "max_combined_bytes": {max_combined_bytes},
     "servers": \{"east": "{peer_address("east")}", "west": "{peer_address("west")}"\}\}
     """
 }

@@ -500,6 +500,21 @@ test "each part of a large release is filled before the next is begun" {
   })
 }
 
+fn combined_letters_fit() -> Bool {
+  combined = Peers.letters.filter(letter => letter.text.contains("multipart/digest"))
+  combined.all(letter => letter.text.size <= company.max_combined_bytes)
+}
+
+test "a combined message is within its size limit as it's delivered" {
+  with_worker(() => {
+    (thread, _, _) = hold_two()
+    for n in 0..8 { reply_all("more{n}", "ed") }
+    wait(2s)
+    expect brake("release {thread} --all --combine").exit_code == 0
+    expect arrives("more7", everyone) and combined_letters_fit()
+  })
+}
+
 test "a thread is forgotten after a week, unless a reply is still waiting" {
   with_worker(() => {
     (thread, third, fourth) = hold_two()
