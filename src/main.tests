@@ -515,6 +515,40 @@ test "a combined message is within its size limit as it's delivered" {
   })
 }
 
+data Shape { subject: u8, blank_lines: u8, is_to_all: Bool }
+type Shapes = List<Shape> where it.size <= 6
+
+test "whatever the replies are like, each is released once, and no combined message is too large" (
+  shapes: Shapes,
+) {
+  set_time_limit(120s)
+  with_worker(() => {
+    (thread, _, _) = hold_two()
+    for n, shape in shapes {
+      write_file(
+        "mail/inbox/shape{n}",
+        """
+          From: ed@co
+          To: {if shape.is_to_all { "all" } else { "legal" }}@co
+          Subject: {"s".repeat(shape.subject)}
+          Message-ID: <shape{n}@co>
+          References: <oops@co>
+
+          [shape{n}]{"\n".repeat(shape.blank_lines)}
+          """,
+      )
+    }
+
+    wait(2s)
+    expect brake("release {thread} --all --combine").exit_code == 0
+    for n, shape in shapes {
+      expect arrives("shape{n}", if shape.is_to_all { everyone } else { "flo gus hal ivy" })
+    }
+
+    expect arrives("fourth", "cy di ed flo hal") and combined_letters_fit()
+  })
+}
+
 test "a thread is forgotten after a week, unless a reply is still waiting" {
   with_worker(() => {
     (thread, third, fourth) = hold_two()
