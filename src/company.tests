@@ -84,7 +84,7 @@ pub fn readers(letters: [Letter], text: Str) -> Text {
   found.map(letter => copy letter.to.trim_suffix("@co")).sorted().join(" ")
 }
 
-pub const max_combined_bytes = 500
+pub const max_combined_bytes = 1000
 
 pub fn config_text() -> Text {
   """

@@ -16,7 +16,7 @@ pub data Config is Json {
   small_audience: Size = 25,  // A message is broad if it reaches more people than this.
   max_deliveries: Size = 5000,
   window_minutes: WindowMinutes = 60,
-  // Servers refuse large mail, so a release with more than this makes several combined messages.
+  // Servers refuse large mail, so a release that would be larger makes several combined messages.
   max_combined_bytes: Size = 10_000_000,
 }
 

@@ -6,6 +6,9 @@ import time
 import ./addresses { Address }
 import ./messages { Content, Field, Message }
 
+const boundary_size = 32
+const part_overhead = "--\r\n\r\n\r\n".size + boundary_size
+
 // Who a letter is from, and when. `id` is that of the job that sends it.
 pub data Letterhead { moderator: Address, id: Text, date: Moment }
 
@@ -40,7 +43,7 @@ pub fn combined(head: Letterhead, replies: [Message]) -> Content {
   parts = replies.map(reply => reply.content.bytes().replace("\r\n", "\n"))
 
   // No reply can hold a hash of itself, so none can end its part early.
-  boundary = codec.hex(sha256.sha256(parts.join([0]))[..16])
+  boundary = codec.hex(sha256.sha256(parts.join([0]))[..boundary_size / 2])
   first = replies[0]
   thread_start = first.envelope.follows.first() else first.envelope.message_id
   fields = Letterhead { ..head, id: "{head.id}.{boundary}" }.fields("auto-generated") + [
@@ -52,6 +55,31 @@ pub fn combined(head: Letterhead, replies: [Message]) -> Content {
   ]
   body = parts.flat_map(part => concat(["--{boundary}\n\n", part, "\n"]))
   Content.new(fields, concat([body, "--{boundary}--\n"]))
+}
+
+// The size of a combined message, which is worked out one reply at a time. Any reply may come first
+// in somebody's copy, and the header depends on which does.
+pub type Bulk { replies: Int = 0, parts: Int = 0, largest_frame: Int = 0 }
+
+pub fn Bulk.new() -> Bulk { Bulk {} }
+
+pub fn Bulk.of(head: Letterhead, reply: Message) -> Bulk {
+  part = reply.content.bytes().size + part_overhead
+  Bulk { replies: 1, parts: part, largest_frame: combined(head, [reply]).bytes().size - part }
+}
+
+pub fn Bulk.plus(self, other: Bulk) -> Bulk {
+  Bulk {
+    replies: @replies + other.replies,
+    parts: @parts + other.parts,
+    largest_frame: max(@largest_frame, other.largest_frame),
+  }
+}
+
+// No message that combines some of these replies is delivered with more bytes than this.
+pub fn Bulk.max_bytes(self) -> Int {
+  more_digits = "{@replies}".size - 1  // The subject says how many there are.
+  @largest_frame + more_digits + @parts
 }
 
 // Auto-Submitted asks out-of-office programs not to answer (RFC 3834).

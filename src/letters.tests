@@ -68,6 +68,16 @@ test "a held message that has been edited to follow nothing can still be combine
   expect combined(head, [edited, edited]).bytes().contains("References: <c>\r\n")
 }
 
+type Bodies = List<List<u8>> where 1 <= it.size <= 12
+
+test "the size of a combined message is known exactly before it's written" (bodies: Bodies) {
+  start = "From: bo@co\nBcc: cy@co\nMessage-ID: <2@co>\nReferences: <1@co>\n\n"
+  replies = bodies.map(body => messages.parse(concat([start, body])))
+  var bulk = Bulk.new()
+  for each in replies { bulk = bulk.plus(Bulk.of(head, each)) }
+  expect bulk.max_bytes() == combined(head, replies).bytes().size
+}
+
 table Piece    | text: Str {
   word         | "Lunch"
   space        | " "

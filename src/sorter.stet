@@ -10,7 +10,7 @@ import ./directory
 import ./expansion { Audience, Expansion, Person }
 import ./lanes { Arrival, Board, Findings }
 import ./ledger { Release }
-import ./letters { Letterhead }
+import ./letters { Bulk, Letterhead }
 import ./messages { Content, Envelope, Message }
 import ./outbox { Delivery, Draft }
 import ./search { Search }
@@ -140,20 +140,21 @@ pub fn Sorter.release(self, job: JobId, release: Release, edit search: Search) {
 
   var draft = Draft.new(@spool, job)
   replies = ledger.released_replies(@spool, release.thread, job)
-  var together = List<Message>(), readers = Readers.new(), total_bytes = 0
+  var together = List<Message>(), readers = Readers.new(), bulk = Bulk.new()
   for reply in replies {
-    raw = ledger.read_held(@spool, release.thread, reply)
-    if not release.is_combined or total_bytes + raw.size > @config.max_combined_bytes {
-      @add_bundles(edit draft, job, release.thread, together, readers)
-      (together, readers, total_bytes) = ([], Readers.new(), 0)
-    }
-
-    message = messages.parse(raw)
+    message = messages.parse(ledger.read_held(@spool, release.thread, reply))
     found = directory.expand(edit search, message.envelope.recipients())
     log_unknown(reply, message.envelope, found)
+
+    own_bulk = Bulk.of(@letterhead(job), message)
+    if not release.is_combined or bulk.plus(own_bulk).max_bytes() > @config.max_combined_bytes {
+      @add_bundles(edit draft, job, release.thread, together, readers)
+      (together, readers, bulk) = ([], Readers.new(), Bulk.new())
+    }
+
     readers.add(together.size, found.audience)
     together.push(message)
-    total_bytes += raw.size
+    bulk = bulk.plus(own_bulk)
   }
 
   @add_bundles(edit draft, job, release.thread, together, readers)
