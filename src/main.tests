@@ -6,6 +6,7 @@ import server/scenarios {
   start, wait, write_file,
 }
 import ./company { Company, Letter, post }
+import ./ledger
 
 with scenarios, Peers = Company {}
 
@@ -467,6 +468,18 @@ test "a release names no hidden recipient in the log, or to anyone but their own
     expect Peers.letters.all(
       letter => not letter.text.contains("ivy") and not letter.text.contains("secret")
     )
+  })
+}
+
+test "a released reply whose list has been emptied is set aside" {
+  with_worker(() => {
+    start_storm()
+    answer("third", "oops", "legal")
+    Peers.lists["legal@co"] = []
+    main_host().kill()  // It forgets what it has looked up.
+    main_host().start()
+    expect brake("release {ledger.fingerprint("oops@co")} --all").exit_code == 0
+    expect becomes_true(5s, () => files_in("releases") == 0) and files_in("rejected") == 1
   })
 }
 
