@@ -24,11 +24,13 @@ fn readers(id: Str) -> Text { company.readers(Peers.letters, "[{id}]") }
 fn arrives(id: Str, names: Str) -> Bool { becomes_true(5s, () => readers(id) == names) }
 
 // A save that's killed may leave a hidden temporary file, which doesn't count.
-fn files_in(folder: Str) -> Int {
+fn names_in(folder: Str) -> List<Text> {
   names = main_host()
     .run_function(() => io.Folder.open_to_read("mail").list_names(folder) catch e { panic("{e}") })
-  names.count(name => not name.ends_with(".saving~"))
+  names.filter(name => not name.ends_with(".saving~"))
 }
+
+fn files_in(folder: Str) -> Int { names_in(folder).size }
 
 test "each person gets one copy, however many lists lead to them" {
   with_worker(() => {
@@ -480,6 +482,25 @@ test "a released reply whose list has been emptied is set aside" {
     main_host().start()
     expect brake("release {ledger.fingerprint("oops@co")} --all").exit_code == 0
     expect becomes_true(5s, () => files_in("releases") == 0) and files_in("rejected") == 1
+  })
+}
+
+test "whatever becomes of a list, each released reply is either delivered or kept" {
+  with_worker(() => {
+    (thread, _, _) = hold_two()
+    answer("fifth", "oops", "legal")
+    answer("sixth", "oops", "all")
+    list = each("legal@co", "all@co", "eng@co")
+    if each(true, false) { Peers.lists[list] = [] } else { _ = Peers.lists.swap_remove(list) }
+    main_host().kill()
+    main_host().start()
+    expect brake("release {thread} {each("--all", "--all --combine")}").exit_code == 0
+    expect becomes_true(5s, () => files_in("releases") + files_in("outbox") == 0)
+
+    kept = names_in("rejected").map(name => read_file("mail/rejected/{name}") else "").join("")
+    for id in ["third", "fourth", "fifth", "sixth"] {
+      expect kept.contains("[{id}]") == (readers(id) == "")
+    }
   })
 }
 
