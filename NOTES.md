@@ -36,7 +36,7 @@ Holding
 - A reply that's to be held waits for its sender's lookup, unless it reaches the sender. No other message does.
 - A hold is logged and listed by `held`. The moderator gets no mail about it.
 - Releasing or discarding replies doesn't lift the hold, and reopening a thread doesn't release them.
-- A released reply goes to the people who are on its lists when it's sent.
+- A released reply goes to the people who are on its lists when it's sent, or to rejected/ if there's nobody.
 - A combined message has its replies in the order that they arrived. Someone who was sent only one of them gets it as it was written.
 - No combined message has more than `max_combined_bytes` as it's delivered, before base64. A larger release makes several, and a reply that's too large to join another goes as it was written.
 - A message is forgotten a week after it was passed or held, unless it's still waiting. A thread, with its hold and its explanations, is forgotten along with its last message. Until then, a reply to any of its messages still joins it.

@@ -167,7 +167,7 @@ pub fn sweep(mail: Spool, cutoff: Moment) {
     if not tasks.yield_now() { return }
   }
 
-  for place in [Place.threads, :links, :releases, :refused] {
+  for place in [Place.threads, :links, :releases, :rejected, :refused] {
     _ = file_changes.remove_temps(mail.folder(place))
   }
 }

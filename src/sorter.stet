@@ -142,9 +142,15 @@ pub fn Sorter.release(self, job: JobId, release: Release, edit search: Search) {
   replies = ledger.released_replies(@spool, release.thread, job)
   var together = List<Message>(), readers = Readers.new(), bulk = Bulk.new()
   for reply in replies {
-    message = messages.parse(ledger.read_held(@spool, release.thread, reply))
+    raw = ledger.read_held(@spool, release.thread, reply)
+    message = messages.parse(raw)
     found = directory.expand(edit search, message.envelope.recipients())
     log_unknown(reply, message.envelope, found)
+    if found.audience.is_empty() {
+      @spool.reject_copy(reply, raw)
+      Log.line("job {reply}: rejected, because it reaches nobody")
+      continue
+    }
 
     own_bulk = Bulk.of(@letterhead(job), message)
     if not release.is_combined or bulk.plus(own_bulk).max_bytes() > @config.max_combined_bytes {

@@ -73,6 +73,8 @@ pub fn Spool.reject_message(self, id: JobId) {
   io.rename(@job_file(:queue, id), @job_file(:rejected, id))
 }
 
+pub fn Spool.reject_copy(self, id: JobId, raw: [u8]) { io.save(@job_file(:rejected, id), raw) }
+
 pub fn Spool.has_job(self, id: JobId) -> Bool {
   io.exists(@job_file(:queue, id)) or io.exists(@job_file(:releases, id))
 }
