@@ -115,6 +115,14 @@ test "a second worker, or one with a bad config, doesn't start" {
   })
 }
 
+test "a config whose URL has no scheme is refused with 2" {
+  config = `{"directory": "directory.example.com", "servers": {}, "moderator": "postmaster@co"}`
+  scenarios.run(main, autostart: false, files: [("config.json", config)], () => {
+    expect run_command("--spool mail run config.json")
+      == CommandResult { exit_code: 2, stderr: "brake: the URL for directory isn't valid\n" }
+  })
+}
+
 test "whatever fails, each person gets one copy, even if a list changes meanwhile" {
   with_worker(() => {
     post("news", "ann", "To: eng@co, legal@co")
