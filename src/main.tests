@@ -123,6 +123,25 @@ test "a config whose URL has no scheme is refused with 2" {
   })
 }
 
+test "whichever setting is wrong, the worker names it and exits with 2" {
+  scenarios.run(main, autostart: false, () => {
+    config = company.config_text().replace("\"batch_size", `"window_minutes": 60, "batch_size`)
+    numbers = [
+      "window_minutes", "batch_size", "small_audience", "max_deliveries", "max_combined_bytes",
+    ]
+    (name, start, damage) = if each(true, false) {
+      (each(numbers), "", "-")
+    } else {
+      (each("directory", "east", "west", "moderator"), "\"", `\t`)
+    }
+
+    setting = "\"{name}\": {start}"
+    write_file("config.json", config.replace(setting, setting + damage))
+    refused = run_command("--spool mail run config.json")
+    expect refused.exit_code == 2 and refused.stderr.contains(name)
+  })
+}
+
 test "whatever fails, each person gets one copy, even if a list changes meanwhile" {
   with_worker(() => {
     post("news", "ann", "To: eng@co, legal@co")
