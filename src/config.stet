@@ -30,7 +30,16 @@ pub fn Config.policy(self) -> Policy {
   }
 }
 
+// Where the other servers are.
+pub data Sites { directory: web.Site, servers: Map<Text, web.Site> }
+
+pub fn Config.sites(self) -> Sites {
+  var servers = Map<Text, web.Site>()
+  for name, url in @servers { servers[name] = site(name, url) }
+  Sites { directory: site("directory", @directory), servers }
+}
+
 // `name` says which setting is wrong, since a URL may hold a secret.
-pub fn site(name: Str, url: system.Setting) -> web.Site {
+fn site(name: Str, url: system.Setting) -> web.Site {
   web.site(settings.parse_url(url) else fail error.other("the URL for {name} isn't valid"))
 }

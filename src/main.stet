@@ -53,9 +53,10 @@ fn load_config() -> Config {
 
 fn run_worker(mail: Spool) -> u8 {
   loaded = load_config() catch e { return io.report(2, "brake: {e}") }
+  sites = loaded.sites() catch e { return io.report(2, "brake: {e}") }
   (exit_code, _) = sockets.until_signal([:int, :term], 5s, () => {
     // A signal cancels the work wherever it is. That's as safe as a crash, and isn't a failure.
-    worker.run(mail, loaded) catch e {
+    worker.run(mail, loaded, sites) catch e {
       if not tasks.is_canceled() { return io.report(1, "brake: {e}") }
     }
 

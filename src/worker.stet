@@ -7,7 +7,7 @@ import error
 import io
 import tasks
 import web
-import ./config { Config }
+import ./config { Config, Sites }
 import ./courier
 import ./directory { Answers, Cache, Directory, Lookup, Unanswered }
 import ./lanes { Arrival, Board, Findings, Lane, Lanes, Outcome, Task }
@@ -25,15 +25,12 @@ const retention = 24h * 7
 
 type Worker { sorter: Sorter, servers: Map<Text, web.Site> }
 
-pub fn run(mail: Spool, settings: Config) {
-  var servers = Map<Text, web.Site>(), all_lanes: List<Lane> = [:triage, :expansion]
-  for name, url in settings.servers {
-    servers[name] = config.site(name, url)
-    all_lanes.append([:small_mail(name), :broad_mail(name)])
-  }
+pub fn run(mail: Spool, settings: Config, sites: Sites) {
+  var all_lanes: List<Lane> = [:triage, :expansion]
+  for name, _ in sites.servers { all_lanes.append([:small_mail(name), :broad_mail(name)]) }
 
-  company = Directory.new(config.site("directory", settings.directory))
-  worker = Worker { sorter: Sorter { spool: mail, config: settings }, servers }
+  company = Directory.new(sites.directory)
+  worker = Worker { sorter: Sorter { spool: mail, config: settings }, servers: sites.servers }
   seats = all_lanes.flat_map(lane => List.filled(lanes.workers_for(lane), lane))
   _lock = mail.take_over() catch io.Error { reason: :busy, .. } {
     fail error.other("another worker is using this spool")
