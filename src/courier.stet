@@ -11,12 +11,20 @@ const delivery_timeout = 1m
 // A batch leaves the outbox only once its server has answered for it. If that answer is lost, the
 // batch is sent again, and the server knows it by its key.
 pub fn deliver(from: Spool, delivery: Delivery, server: web.Site) -> Outcome {
-  // A batch is only removed once its server has accepted it, or it has been saved as refused.
+  // A batch is only removed once its server has accepted it, or has blamed the batch itself and a
+  // whole copy has been saved.
   claim before outbox.remove(_, removed) {
-    removed == delivery
-      and ((last web.Client.send returned answer and answer.status() is some(200..=299))
-        or io.save(_, _, true) returned _)
+    removed == delivery and last web.Client.send returned answer and match answer.status() {
+      some(200..=299) => true
+      some(400 | 413 | 422) => last outbox.load(_, delivery) returned shipment
+        and any io.save(_, kept, is_durable) returned _ {
+          is_durable and kept == json.encode(shipment).bytes
+        }
+      else => false
+    }
   }
+
+  claim before outbox.load(_, loaded) { loaded == delivery }
 
   // Unless it's removed, it's tried again.
   claim if succeeds { result is :failed or outbox.remove returned _ }

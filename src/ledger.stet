@@ -9,10 +9,10 @@ import sha256
 import tasks
 import ./addresses { Address }
 import ./messages { Content, Envelope }
-import ./spool { JobId, Place, Spool, ThreadId }
+import ./spool { Id, JobId, Place, Spool, ThreadId }
 import ./threads { Post, Policy, Thread, Verdict }
 
-pub fn fingerprint(contents: [u8]) -> Text { codec.hex(sha256.sha256(contents)[..12]) }
+pub fn fingerprint(contents: [u8]) -> Id { codec.hex(sha256.sha256(contents)[..12]) }
 
 // Returns the thread that a message belongs to, which is named after its first message. Some mail
 // programs name only the message that's being answered, so each reply leaves a link to its thread.
@@ -90,15 +90,20 @@ pub fn admit<E>(
   policy: Policy,
   find_sender: fn() -> Address fails E,
 ) -> Verdict {
-  // The verdict is the thread's, and it's saved before anyone acts on it.
+  // The verdict is the thread's, and the thread is saved as that left it before anyone acts on it.
   claim if succeeds {
-    last Thread.admit returned verdict and verdict == result and save(_, id, _) returned _
+    any Thread.admit(admitted, _, _) returned verdict {
+      verdict == result and save(_, id, admitted) returned _
+    }
   }
+
+  claim Thread.admit.calls.size <= 1
 
   // A reply is only recorded as held once there's a copy for the moderator to release.
   claim before save(_, _, _) {
     last Thread.admit returned verdict
-      and (verdict is :deliver | :repeat or any io.save(_, kept, _) returned _ { kept == raw })
+      and (verdict is :deliver | :repeat
+        or io.save(held_file(mail, id, (old post).job), raw, true) returned _)
   }
 
   with_lock(mail, () => {
@@ -212,6 +217,10 @@ pub fn load(mail: Spool, id: ThreadId) -> Thread {
 }
 
 fn save(mail: Spool, id: ThreadId, thread: Thread) {
+  claim if succeeds {
+    io.save(thread_file(mail, id), bytes.encode(thread), true) returned _
+  }
+
   io.save(thread_file(mail, id), bytes.encode(thread))
 }
 
