@@ -52,6 +52,20 @@ test "a hidden recipient gets the message, and is named only to their own server
   })
 }
 
+// What a relay adds to a message that it's taking to gus.
+const for_gus = "Delivered-To: gus@co\nReceived: from a by b\n for <Gus@CO>; Sat, 9 Jan 2027"
+
+fn is_named_in_a_letter(name: Str) -> Bool {
+  Peers.letters.any(letter => letter.text.lower_ascii().contains(name))
+}
+
+test "a relay's fields don't reveal a hidden recipient" {
+  with_worker(() => {
+    post("news", "ann", "{for_gus}\nTo: bo@co\nBcc: gus@co")
+    expect arrives("news", "bo gus") and not is_named_in_a_letter("gus")
+  })
+}
+
 test "a server's complaint about a hidden recipient doesn't put their address in the log" {
   with_worker(() => {
     post("earlier", "ann", "To: gus@co")
@@ -500,6 +514,22 @@ test "a release names no hidden recipient in the log, or to anyone but their own
   })
 }
 
+test "a relay's fields don't reveal a hidden recipient of released replies" {
+  with_worker(() => {
+    start_storm()
+    for id in ["third", "fourth"] {
+      post(id, "cy", "{for_gus}\nTo: all@co\nBcc: gus@co\nReferences: <oops@co>")
+    }
+
+    wait(2s)
+    (options, in_one_message) = each(("--all", ""), ("--all --combine", "{everyone} gus"))
+    expect brake("release {ledger.fingerprint("oops@co")} {options}").exit_code == 0
+    expect arrives("third", "{everyone} gus") and arrives("fourth", "{everyone} gus")
+    expect company.readers(Peers.letters, "Subject: 2 replies") == in_one_message
+    expect not is_named_in_a_letter("gus")
+  })
+}
+
 test "a released reply whose list has been emptied is set aside" {
   with_worker(() => {
     start_storm()
@@ -702,5 +732,44 @@ test "the commands answer as they should when no worker has run" {
     )
     started = brake("run config.json")
     expect started.exit_code == 2 and started.stdout == "" and started.stderr.contains("moderator")
+  })
+}
+
+// Returns what `show` prints for a held reply with this file.
+fn shown(file: Str) -> Text {
+  write_file("mail/held/abc/def", file)
+  printed = brake("show abc def")
+  expect printed.exit_code == 0
+  printed.stdout
+}
+
+test "a held reply is shown without the fields that could name a hidden recipient" {
+  from = "From: cy@co\nTo: all@co\n"
+  rest = "Subject: Re: Lunch\nMessage-ID: <r4@co>\nReferences: <oops@co>\n\nPlease remove me.\n"
+  date = "Sat, 9 Jan 2027 09:00:00 +0000\n"
+  scenarios.run(main, autostart: false, () => {
+    above = "Delivered-To: gus@co\nX-Original-To: gus@co\n"
+    below = "Envelope-To: gus@co\nApparently-To: gus@co\n"
+    expect shown("{above}{from}Bcc: gus@co\n{below}{rest}") == from + rest
+
+    third = "Received: from c by d; Sat, 9 Jan 2027 09:00:02 +0000\n"
+    second = "Received: from b by c\n\tfor <Gus@CO>;\n Sat, 9 Jan 2027 09:00:01 +0000\n"
+    first = "Received: from a by b\n for <all@co>; {date}"
+    expect shown("{third}{second}{first}{from}Bcc: gus@co\n{rest}") == third + first + from + rest
+
+    kept = "Received: from a by b for <gus@co>; {date}{from}{rest}Delivered-To: in the body\n"
+    expect shown("DELIVERED-TO: all@co\nenvelope-to: all@co,\n sales@co\n{kept}") == kept
+
+    for_hal = "received: from a by b for hal@co; {date}"
+    bcc = "Bcc: gus@co\nbcc: \"Lee, Hal\" <HAL@co>\n"
+    expect shown("{for_hal}Received-SPF: pass\n{from}{bcc}{rest}".replace("\n", "\r\n"))
+      == "Received-SPF: pass\n{from}{rest}"
+
+    for_cy = "Received: from a by b for <cy@co>; {date}"
+    expect shown("Return-Path: <cy@co>\n{for_cy}{from}Bcc: cy@co\n{rest}")
+      == "Return-Path: <cy@co>\n{from}{rest}"
+
+    for_all = "Received: from a by b for <all@co>; {date}"
+    expect shown("{for_all}{from}Bcc:\n{rest}") == for_all + from + rest
   })
 }
