@@ -14,7 +14,12 @@ pub data Envelope {
 
 // What recipients see. Nothing else is ever delivered.
 pub type Content { fields: List<Field>, body: List<u8> }
-  claim every field in @fields { field.name.lower_ascii() != "bcc" }
+  claim every field in @fields { not is_private(field.name) }
+
+// The fields that say who got a copy, whether or not the sender meant that to be seen.
+spec fn is_private(name: Str) -> Bool {
+  name.lower_ascii() is "bcc" | "delivered-to" | "x-original-to" | "envelope-to" | "apparently-to"
+}
 
 // A long value keeps its line breaks, as CR LF, so that it's passed on as it was written.
 pub type Field { name: Text, value: List<u8> }

@@ -76,6 +76,57 @@ test "hidden recipients make no difference to what's delivered" (count: u8, body
     == parse(concat([start, "To: bo@co\n\n", body])).content.bytes()
 }
 
+// A field that a message may have, and what's to become of it.
+table Kind  | name: Str        | fate: Fate {
+  delivered | "Delivered-To"   | :removed
+  original  | "X-Original-To"  | :removed
+  envelope  | "Envelope-To"    | :removed
+  apparent  | "Apparently-To"  | :removed
+  bcc       | "Bcc"            | :removed
+  received  | "Received"       | :removed_if_hidden
+  spf       | "Received-SPF"   | :kept
+  longer    | "X-Delivered-To" | :kept
+  cc        | "Cc"             | :kept
+}
+
+type Fate = kept | removed | removed_if_hidden
+
+// Some of these addresses are inside others, and one can be folded.
+table Mailbox | address: Str {
+  gus         | "gus@co"
+  angus       | "angus@co"
+  abroad      | "gus@co.uk"
+  hal         | "hal@co"
+  quoted      | "\"odd one\"@co"
+}
+
+data Drawn { kind: Kind, mailbox: Mailbox, is_upper_case: Bool, is_folded: Bool }
+
+fn Drawn.line(self) -> Text {
+  value = " for <{@mailbox.address}>".replace(" ", if @is_folded { "\r\n " } else { " " })
+  line = "{@kind.name}:{value}\r\n"
+  if @is_upper_case { line.upper_ascii() } else { line }
+}
+
+test "recipients see each field, in order, unless it could tell them who got a hidden copy" (
+  fields: List<Drawn>,
+) {
+  hidden = fields.filter(field => field.kind is :bcc).map(field => field.mailbox)
+  seen = fields.filter(field => match field.kind.fate {
+    :kept => true
+    :removed => false
+    :removed_if_hidden => not hidden.any(each => field.mailbox.address.contains(each.address))
+  })
+
+  rest = "{start}To: bo@co\n\nDelivered-To: gus@co\nReceived: for gus@co\n".replace("\n", "\r\n")
+  message = parse(fields.map(field => field.line()).join("") + rest)
+  expect message.content.bytes().utf8_lossy() == seen.map(field => field.line()).join("") + rest
+
+  // Only Cc and Bcc add recipients.
+  expect message.envelope.hidden.size == hidden.size
+  expect message.envelope.named.size == 1 + fields.count(field => field.kind is :cc)
+}
+
 test "a damaged message is read or refused" (position: u16, new_byte: u8?) {
   var raw = copy "{start}To: T: \"a\\\"\" <bo@co> (c);\nReferences:\n <0@co>\n\nhi".bytes
   at = Int(position) % raw.size
