@@ -3,7 +3,6 @@
 ## Open questions
 - Should a broad reply wait if it names only messages that haven't arrived? Nothing shows its thread yet, and those messages may never come, so for now it starts a thread of its own. That has its own limit and its own explanations, so it can go out while its real thread is held.
 - Are two files with one Message-ID the same message? For now only identical files are. So a message that's relayed twice, with another Received field, reaches everyone twice. And one that copies the id of a thread's first message, and names no other, is never held. Dropping by id would stop both, but would lose the mail of a sender who reuses ids, or who writes a file for each hidden recipient.
-- Can a hidden address arrive in a field other than Bcc, such as Delivered-To or Received? For now only Bcc is removed, so every recipient would see it. Removing those fields too would lose the trace of a message's route.
 - Should a refused batch be split and tried again? For now, if a server answers 422 because of one closed mailbox, the rest of the batch, up to 499 people by default, don't get the message either. It's kept in refused/, and no command sends it again.
 - Should a list's member be left out if the directory gives no server or a null address for them? For now the whole answer counts as a failed lookup, which is logged, and all mail to that list waits until it's mended. Leaving them out would keep the rest moving, but they'd never get that mail.
 - Should a hold outlast its thread's messages? For now it's forgotten, without being reopened, once nothing is waiting and the last message is a week old. So the answers to a week-old release may get a fresh limit.
@@ -11,7 +10,7 @@
 
 ## Rules that must always hold
 1. I get one copy of a message, however many lists lead to me, and however long they took.
-2. Nobody learns who got a hidden copy, and a combined message shows me only the replies that were sent to me.
+2. Nobody learns who got a hidden copy, and a combined message shows me only the replies that were sent to me. A relay's delivery fields never tell me who got a hidden copy.
 3. A small reply is never held, whatever has happened in its thread.
 4. Once a thread has run away, no broad reply goes out until a moderator says so, and a released reply goes out once.
 5. If my replies are held, I'm told once for that thread.

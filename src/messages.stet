@@ -1,4 +1,5 @@
 // Reads a message (RFC 5322), and separates what its recipients may see from who they are.
+import extra/multi_search
 import ./addresses { Address }
 
 pub data Message { envelope: Envelope, content: Content }
@@ -69,14 +70,40 @@ pub fn parse(raw: [u8]) -> Message {
   }
 
   if envelope.recipients().is_empty() { fail Problem.no_recipients }
-  Message { envelope, content: Content.new(fields, body) }
+  Message { envelope, content: Content.new(without_traces_of(envelope.hidden, fields), body) }
+}
+
+// Drops each Received field that has one of these addresses anywhere in its text. A message may
+// have thousands of both, so all the addresses are looked for in one pass.
+fn without_traces_of(hidden: [Address], take fields: List<Field>) -> List<Field> {
+  if hidden.is_empty() or not fields.any(field => field.is_named("received")) { return fields }
+
+  searcher = multi_search.compile_stream(hidden.map(address => address.bytes))
+    else panic("no address is empty, and together they're under 4 GB")
+  var search = searcher.start(List.filled(hidden.size, true))
+  fields.retain(field => {
+    if not field.is_named("received") { return true }
+    search.push(field.unfolded().lower_ascii())
+    search.finish()
+    var skipped = List<u8>(), is_clean = true
+    while search.next(searcher, edit skipped) is not none { is_clean = false }
+    is_clean
+  })
+
+  fields
+}
+
+// A relay adds these to say whose copy it's carrying.
+fn is_delivery_field(name: Str) -> Bool {
+  name.lower_ascii() is "delivered-to" | "x-original-to" | "envelope-to" | "apparently-to"
 }
 
 pub fn Envelope.recipients(self) -> List<Address> { @named + @hidden }
 pub fn Envelope.is_reply(self) -> Bool { not @follows.is_empty() }
 
 pub fn Content.new(fields: [Field], take body: List<u8>) -> Content {
-  Content { fields: fields.filter(field => not field.is_named("bcc")), body }
+  seen = fields.filter(field => not field.is_named("bcc") and not is_delivery_field(field.name))
+  Content { fields: seen, body }
 }
 
 pub fn Content.message_id(self) -> Text? { ids_in(@fields, "message-id").first() }
@@ -91,8 +118,8 @@ pub fn Content.subject(self) -> Text { @folded_subject().replace("\r\n", "").utf
 
 // Returns the message as it's delivered, with CR LF at the end of each line.
 pub fn Content.bytes(self) -> List<u8> {
-  // Nobody who reads these bytes finds a Bcc field in their header.
-  claim every at in 0..result.size { not starts_bcc(result, at) or is_in_body(result, at) }
+  // Nobody who reads these bytes finds a private field in their header.
+  claim every at in 0..result.size { not starts_private(result, at) or is_in_body(result, at) }
 
   header = @header()
   message = concat([header, "\r\n", @body.replace("\n", "\r\n")])
@@ -100,15 +127,22 @@ pub fn Content.bytes(self) -> List<u8> {
   message
 }
 
-// Whether a line begins here with the word Bcc. Even a lone CR or LF counts as a line break.
-spec fn starts_bcc(message: [u8], at: Int) -> Bool {
+// Whether a line begins here with a private field's name.
+spec fn starts_private(message: [u8], at: Int) -> Bool {
+  starts_field(message, at, "bcc")
+    or starts_field(message, at, "delivered-to")
+    or starts_field(message, at, "x-original-to")
+    or starts_field(message, at, "envelope-to")
+    or starts_field(message, at, "apparently-to")
+}
+
+// Even a lone CR or LF counts as a line break.
+spec fn starts_field(message: [u8], at: Int, name: [u8]) -> Bool {
   0 <= at
-    and at + 3 < message.size
+    and at + name.size < message.size
     and (at == 0 or message[at - 1] is '\r' | '\n')
-    and message[at] is 'b' | 'B'
-    and message[at + 1] is 'c' | 'C'
-    and message[at + 2] is 'c' | 'C'
-    and (message[at + 3] == ':' or message[at + 3] <= ' ')
+    and (every k in 0..name.size { message[at + k].lower_ascii() == name[k] })
+    and (message[at + name.size] == ':' or message[at + name.size] <= ' ')
 }
 
 // The body comes after the first empty line.
@@ -117,13 +151,13 @@ spec fn is_in_body(message: [u8], at: Int) -> Bool {
     or any blank in 0..at - 3 { appears_at(message, "\r\n\r\n", blank) }
 }
 
-spec fn is_lines_without_bcc(header: [u8]) -> Bool {
+spec fn is_public_lines(header: [u8]) -> Bool {
   (header.is_empty() or appears_at(header, "\r\n", header.size - 2))
-    and every at in 0..header.size { not starts_bcc(header, at) }
+    and every at in 0..header.size { not starts_private(header, at) }
 }
 
 fn Content.header(self) -> List<u8> {
-  claim is_lines_without_bcc(result)
+  claim is_public_lines(result)
 
   var header = List<u8>()
   for field in @fields { header.append(field.line()) }
@@ -132,7 +166,7 @@ fn Content.header(self) -> List<u8> {
 }
 
 fn Field.line(self) -> List<u8> {
-  claim if @name.lower_ascii() != "bcc" { is_lines_without_bcc(result) }
+  claim if not is_private(@name) { is_public_lines(result) }
 
   concat([@name, ":", @value, "\r\n"])
 }
