@@ -19,7 +19,9 @@ pub shared type Corporation {
   pub lookups: List<Lookup> = [],
   // Who has had each message, by its id. An explanation's id is "held " and then its reply's.
   pub readers: Map<Text, Set<Text>> = Map(),
-  pub keys: Set<Text> = Set(),
+  pub keys: Set<Text> = Set(),  // Those of the batches that it has accepted.
+  pub closed: Set<Text> = Set(),  // It answers 422 to a batch that has any of these people.
+  pub requests: Int = 0,  // for deliveries
 }
 
 pub fn teams(first: Int, count: Size) -> List<Text> {
@@ -70,8 +72,12 @@ pub Corporation is Peers {
     }
 
     key = request.header("idempotency-key") else panic("a batch has no key")
-    if not @keys.add(key) { return FakeResponse {} }
+    @requests += 1
+    if @keys.has(key) { return FakeResponse {} }
     posted = json.try_decode<Posted>(request.body) else panic("a batch is malformed")
+    if posted.recipients.any(to => @closed.has(to)) { return FakeResponse { status: 422 } }
+
+    @keys.add(key)
     for id in ids_in(posted.message.utf8_lossy()) {
       edit readers = @readers.get_or_insert(id, Set())
       for to in posted.recipients { expect readers.add(to) }  // Nobody gets a second copy.

@@ -1,0 +1,100 @@
+// These tests run the real main against a server that refuses some people's mail.
+import io
+import json
+import server/scenarios { Peers, becomes_true, checkpoint, main_host, read_file, set_peer, wait }
+import ./company { post }
+import ./corporation { Corporation, people, teams }
+import ./main
+import ./outbox { Shipment }
+
+with scenarios, Peers = Corporation {}
+
+fn with_worker(scene: fn()) {
+  files: [(Str, [u8])] = [("config.json", corporation.config_text(""))]
+  scenarios.run(main.main, autostart: false, files: files, () => {
+    main_host().start_service("--spool mail run config.json")
+    wait(1s)
+    scene()
+  })
+}
+
+// A save that's killed may leave a hidden temporary file, which doesn't count.
+fn names_in(folder: Str) -> List<Text> {
+  names = main_host()
+    .run_function(() => io.Folder.open_to_read("mail").list_names(folder) catch e { panic("{e}") })
+  names.filter(name => not name.ends_with(".saving~"))
+}
+
+fn settles() -> Bool {
+  becomes_true(10m, () => ["inbox", "queue", "outbox"].all(folder => names_in(folder).is_empty()))
+}
+
+// Sends the message "news" to a list of these people.
+fn send_news(to: [Text]) {
+  Peers.lists["some@co"] = to
+  post("news", "p1", "To: some@co")
+}
+
+fn readers(id: Str) -> List<Text> { Peers.readers.get(id)?.keys().sorted() else [] }
+
+fn without(all: [Text], some_of: [Text]) -> List<Text> {
+  all.filter(each => not some_of.has(each)).sorted()
+}
+
+// Returns the people whom refused/ shows, each as often as it does.
+fn given_up() -> List<Text> {
+  var found = List<Text>()
+  for name in names_in("refused") {
+    kept = json.try_decode<Shipment>(read_file("mail/refused/{name}") else "")
+      else panic("a refused copy is malformed")
+    expect kept.message.ends_with("\r\n\r\n[news]\r\n")
+    for address in kept.recipients { found.push(address) }
+  }
+
+  found.sorted()
+}
+
+test "one closed mailbox costs nobody else their mail, and its batch at most 30 requests" {
+  with_worker(() => {
+    closed = each("p0@co", "p1999@co")
+    Peers.closed.add(closed)
+    send_news(teams(0, 20))
+    expect settles() and readers("news") == without(people(0, 2000), [closed])
+    expect given_up() == [closed] and Peers.requests <= 3 + 30
+  })
+}
+
+const ten = people(0, 10)
+const closed_two: List<Text> = ["p2@co", "p9@co"]
+
+test "of ten people, the eight whom the server accepts get the message" {
+  with_worker(() => {
+    Peers.closed = Set.of(closed_two)
+    send_news(ten)
+    expect settles() and readers("news") == without(ten, closed_two)
+    expect given_up() == closed_two and names_in("refused").size == 1
+  })
+}
+
+test "a worker that's killed partway through a refused batch sends nobody a second copy" {
+  with_worker(() => {
+    Peers.closed = Set.of(closed_two)
+    set_peer("east", :slow(1s))
+    send_news(ten)
+    accepted = each(1, 3, 6)
+    expect becomes_true(30s, () => readers("news").size >= accepted) and readers("news").size < 8
+    main_host().kill()
+    Peers.closed.clear()
+    main_host().start()
+    expect settles() and readers("news") == without(ten, given_up())
+    expect given_up().all(address => closed_two.has(address))
+  })
+}
+
+test "if everyone is refused, refused/ shows them all with one copy of the message" {
+  with_worker(() => {
+    Peers.closed = Set.of(ten)
+    send_news(ten)
+    expect settles() and given_up() == ten and names_in("refused").size == 1
+  })
+}
