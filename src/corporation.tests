@@ -21,6 +21,10 @@ pub shared type Corporation {
   pub readers: Map<Text, Set<Text>> = Map(),
   pub keys: Set<Text> = Set(),  // Those of the batches that it has accepted.
   pub closed: Set<Text> = Set(),  // It answers 422 to a batch that has any of these people.
+  pub relents: Bool = false,  // Whether a key that it has refused is accepted if it comes again.
+  pub jammed: Set<Text> = Set(),  // Otherwise it answers 503 to one that has any of these.
+  pub refused_alone: Set<Text> = Set(),
+  pub bodies: Map<Text, Text> = Map(),  // Each request for a delivery, by its key.
   pub requests: Int = 0,  // for deliveries
 }
 
@@ -73,9 +77,19 @@ pub Corporation is Peers {
 
     key = request.header("idempotency-key") else panic("a batch has no key")
     @requests += 1
+    is_excused = @relents and @bodies.has(key)
+    if @bodies.put(key, request.body) is some(earlier) {
+      expect earlier == request.body  // A key is never used for something else.
+    }
+
     if @keys.has(key) { return FakeResponse {} }
     posted = json.try_decode<Posted>(request.body) else panic("a batch is malformed")
-    if posted.recipients.any(to => @closed.has(to)) { return FakeResponse { status: 422 } }
+    if not is_excused and posted.recipients.any(to => @closed.has(to)) {
+      if posted.recipients is [only] { @refused_alone.add(only) }
+      return FakeResponse { status: 422 }
+    }
+
+    if posted.recipients.any(to => @jammed.has(to)) { return FakeResponse { status: 503 } }
 
     @keys.add(key)
     for id in ids_in(posted.message.utf8_lossy()) {

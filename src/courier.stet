@@ -24,6 +24,13 @@ pub fn deliver(from: Spool, delivery: Delivery, server: web.Site) -> Outcome {
     }
   }
 
+  // Nobody is given up because of somebody else's mailbox.
+  claim before io.save(_, _, _) {
+    last web.Client.send returned answer
+      and (answer.status() is some(400 | 413)
+        or (last outbox.load(_, delivery) returned shipment and shipment.recipients.size <= 1))
+  }
+
   claim before outbox.load(_, loaded) { loaded == delivery }
 
   // Unless it's removed, it's tried again.

@@ -98,3 +98,89 @@ test "if everyone is refused, refused/ shows them all with one copy of the messa
     expect settles() and given_up() == ten and names_in("refused").size == 1
   })
 }
+
+type Mailboxes = List<Bool> where 1 <= it.size <= 12
+
+test "whichever mailboxes are closed, the rest get the message, and refused/ shows just those" (
+  is_closed: Mailboxes,
+) {
+  set_time_limit(120s)
+  with_worker(() => {
+    everyone = people(0, is_closed.size)
+    for at, address in everyone {
+      if is_closed[at] { Peers.closed.add(address) }
+    }
+
+    closed = Peers.closed.keys().sorted()
+    since = checkpoint()
+    send_news(everyone)
+    expect settles() and readers("news") == without(everyone, closed)
+    expect given_up() == closed and names_in("refused").size == min(closed.size, 1)
+    expect everyone.all(address => not since.was_logged(address))
+  })
+}
+
+test "whatever fails, each person has one copy, or else was refused alone and is in refused/" {
+  set_time_limit(120s)
+  with_worker(() => {
+    four = people(0, 4)
+    Peers.closed = Set.of(["p0@co", "p1@co"])
+    send_news(four)
+    simulate(() => wait(1s))
+    main_host().power_loss()
+    main_host().start()
+    expect settles() and readers("news") == ["p2@co", "p3@co"]
+    expect given_up() == ["p0@co", "p1@co"] and names_in("refused").size == 1
+  })
+}
+
+// A server that keeps refusing would hide a batch that's sent again when it shouldn't be.
+test "wherever the worker is stopped, it sends nothing twice to a server that relents" {
+  set_time_limit(120s)
+  with_worker(() => {
+    three = people(0, 3)
+    Peers.closed.add("p1@co")
+    Peers.relents = true
+    send_news(three)
+    simulate(only: [:crash, :power_loss], () => wait(1s))
+    expect settles() and readers("news") == without(three, given_up())
+    expect given_up().all(address => Peers.refused_alone.has(address))
+  })
+}
+
+test "a part of a refused batch that keeps failing holds up none of the others" {
+  with_worker(() => {
+    Peers.closed.add("p0@co")
+    Peers.jammed.add("p1@co")
+    send_news(ten)
+    expect becomes_true(5s, () => readers("news") == ten[2..]) and given_up() == ["p0@co"]
+    Peers.jammed.clear()
+    expect settles() and readers("news") == ten[1..]
+  })
+}
+
+test "other mail keeps moving while a batch is taken apart" {
+  with_worker(() => {
+    Peers.closed = Set.of(people(0, 100))
+    set_peer("east", :slow(200ms))
+    send_news(teams(0, 1))
+    wait(3s)
+    post("team", "p1", "To: t1@co")
+    post("note", "p1", "To: p500@co")
+    expect becomes_true(2s, () => readers("team").size == 100 and readers("note").size == 1)
+    expect given_up().size < 100
+  })
+}
+
+test "400 and 413 refuse a whole request, even a part of a batch" {
+  with_worker(() => {
+    Peers.closed.add("p0@co")
+    set_peer("east", :slow(1s))
+    send_news(ten)
+    expect becomes_true(30s, () => readers("news") == ten[5..])
+    since = checkpoint()
+    set_peer("east", :status(each(400, 413)))
+    expect settles() and given_up() == without(ten, readers("news"))
+    expect names_in("refused").size == 1 and since.outgoing_calls("POST").size <= 2
+  })
+}
