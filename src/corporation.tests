@@ -25,7 +25,7 @@ pub shared type Corporation {
   pub jammed: Set<Text> = Set(),  // Otherwise it answers 503 to one that has any of these.
   pub refused_alone: Set<Text> = Set(),
   pub bodies: Map<Text, Text> = Map(),  // Each request for a delivery, by its key.
-  pub requests: Int = 0,  // for deliveries
+  pub requests: Int = 0,                // for deliveries
 }
 
 pub fn teams(first: Int, count: Size) -> List<Text> {

@@ -1,6 +1,10 @@
 // The mail that's waiting for its mailbox servers. Each job leaves one parcel, which is a folder
 // with its letters and a file for each batch. A batch's file is removed once it's delivered.
+//
+// A batch may be split into halves, which are batches too. They're drafts until its own file is
+// removed, so after a crash either it's sent again or they are, but never both.
 import bytes { Bytes }
+import file_changes
 import io
 import json { Json }
 import ./addresses { Address }
@@ -9,10 +13,23 @@ import ./messages { Content }
 import ./spool { JobId, Spool }
 
 // One batch in a parcel, without its recipients, which stay on the disk until they're needed.
-pub data Delivery { job: JobId, number: Int, server: Text, is_small: Bool }
+pub data Delivery {
+  job: JobId,
+  number: Int,
+  server: Text,
+  is_small: Bool,
+  halves: Text = "",  // Which half it was at each split, so "ab" is the second of the first.
+}
 
 // This is the same at every try, so that a server can drop a repeat.
-pub fn Delivery.key(self) -> Text { "{@job}-{@number}" }
+pub fn Delivery.key(self) -> Text { "{@job}-{@number}{@halves}" }
+
+// Returns the batch that this is a half of.
+fn Delivery.parent(self) -> Delivery? {
+  var parent = copy self
+  _ = try parent.halves.pop()
+  parent
+}
 
 data SavedBatch { delivery: Delivery, letter: Int, recipients: List<Address> }
 SavedBatch is Bytes { is_saved = true }
@@ -79,18 +96,97 @@ pub fn recover(from: Spool) -> List<Delivery> {
       continue
     }
 
-    for name in names { deliveries.push(read_batch("{folder}/{name}").delivery) }
+    // A split may have been cut short. Once a half is sent, no power failure may undo that split.
+    _ = file_changes.remove_temps(folder)
+    io.sync(folder)
+    for name in io.list_names(folder) {
+      batch = read_batch("{folder}/{name}")
+      if is_left_over(from, batch) {
+        remove(from, batch.delivery)
+      } else {
+        deliveries.push(batch.delivery)
+      }
+    }
   }
 
   deliveries
 }
 
-pub data Shipment is Json { recipients: List<Address>, message: List<u8> }
+// Whether a batch is a half that's still a draft, or has already been given up.
+fn is_left_over(from: Spool, batch: SavedBatch) -> Bool {
+  (batch.delivery.parent() is some(parent) and io.exists(batch_file(from, parent)))
+    or Set.of(given_up(from, batch.delivery)).has_any(Set.of(batch.recipients))
+}
+
+pub data Shipment { recipients: List<Address>, message: List<u8> }
+pub Shipment is Json { is_saved = true }
 
 pub fn load(from: Spool, delivery: Delivery) -> Shipment {
   batch = read_batch(batch_file(from, delivery))
   message = io.read(letter_file(from, delivery.job, batch.letter))
   Shipment { recipients: batch.recipients, message }
+}
+
+// Saves the halves of a batch. They may be sent once it has been removed.
+pub fn split(from: Spool, delivery: Delivery) -> List<Delivery> {
+  // The halves that it returns are those of this batch, and are safe from a power failure.
+  claim if succeeds {
+    any read_batch(file) returned batch {
+      file == batch_file(from, delivery)
+        and result == batch.halves().map(half => half.delivery)
+        and every half in batch.halves() {
+          io.save(batch_file(from, half.delivery), bytes.encode(half), true) returned _
+        }
+    }
+  }
+
+  halves = read_batch(batch_file(from, delivery)).halves()
+  for half in halves { io.save(batch_file(from, half.delivery), bytes.encode(half)) }
+  halves.map(half => half.delivery)
+}
+
+fn SavedBatch.halves(self) -> List<SavedBatch> {
+  // Each person is in one half, and gets the same letter at the same server.
+  claim result is [first, second]
+    and first.recipients + second.recipients == @recipients
+    and 0 <= second.recipients.size - first.recipients.size <= 1
+    and first.delivery != second.delivery
+  claim every half in result {
+    half.letter == @letter
+      and half.delivery == Delivery { ..@delivery, halves: half.delivery.halves }
+      and half.delivery != @delivery
+  }
+
+  middle = @recipients.size / 2
+  [@half("a", @recipients[..middle]), @half("b", @recipients[middle..])]
+}
+
+fn SavedBatch.half(self, which: Str, recipients: [Address]) -> SavedBatch {
+  delivery = Delivery { ..@delivery, halves: @delivery.halves + which }
+  SavedBatch { delivery, letter: @letter, recipients }
+}
+
+// Keeps a shipment in refused/. All the parts of a batch share one file there, with one copy of the
+// message. They're in one line of their lane, so no two are given up at once.
+pub fn give_up(from: Spool, delivery: Delivery, shipment: Shipment) {
+  // The copy is whole, and shows just these people and those who were given up before.
+  claim if succeeds {
+    any given_up(_, asked) returned earlier {
+      whole = Shipment { ..shipment, recipients: earlier + shipment.recipients }
+      asked == delivery
+        and io.save(refused_file(from, delivery), json.encode(whole).bytes, true) returned _
+    }
+  }
+
+  recipients = given_up(from, delivery) + shipment.recipients
+  io.save(refused_file(from, delivery), json.encode(Shipment { ..shipment, recipients }))
+}
+
+// Returns the people who have been given up, from any part of this delivery's original batch.
+fn given_up(from: Spool, delivery: Delivery) -> List<Address> {
+  file = refused_file(from, delivery)
+  saved = io.read_text(file) catch io.Error { reason: :missing, .. } { return [] }
+  (json.try_decode<Shipment>(saved) else fail io.error(file, :invalid)).recipients
 }
 
 pub fn remove(from: Spool, delivery: Delivery) {
@@ -112,5 +208,9 @@ fn letter_file(of: Spool, job: JobId, letter: Int) -> Path {
 }
 
 fn batch_file(of: Spool, delivery: Delivery) -> Path {
-  "{batch_folder(of, delivery.job)}/{delivery.number}"
+  "{batch_folder(of, delivery.job)}/{delivery.number}{delivery.halves}"
+}
+
+fn refused_file(of: Spool, delivery: Delivery) -> Path {
+  "{of.folder(:refused)}/{delivery.job}-{delivery.number}"
 }

@@ -52,3 +52,30 @@ test "a committed parcel outlasts a power failure, and goes with its last batch"
   remove(mail, deliveries[1])
   expect io.list_names("mail/outbox").is_empty()
 }
+
+fn spool_with_pair() -> (Spool, Delivery) {
+  mail = spool_with_job()
+  var started = Draft.new(mail, "a1")
+  pair = Batch { server: "east", recipients: ["bo@co", "cy@co"] }
+  started.add(messages.parse(raw).content, [pair], true)
+  (mail, started.commit()[0])
+}
+
+test "a batch's halves are thrown away after a crash, unless the batch had been removed" {
+  (mail, whole) = spool_with_pair()
+  _ = split(mail, whole)
+  expect recover(mail) == [whole] and io.list_names("mail/outbox/a1/batches") == ["1"]
+
+  halves = split(mail, whole)
+  remove(mail, whole)
+  expect recover(mail) == halves and halves.map(half => half.key()) == ["a1-1a", "a1-1b"]
+}
+
+test "a batch doesn't come back once its halves may have been sent" (lost: u8) {
+  (mail, whole) = spool_with_pair()
+  halves = split(mail, whole)
+  io.remove(batch_file(mail, whole), durable: false)  // The worker was killed before its sync.
+  expect recover(mail) == halves
+  Disk.restart(Int(lost))
+  expect recover(mail) == halves
+}

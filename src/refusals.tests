@@ -1,7 +1,9 @@
 // These tests run the real main against a server that refuses some people's mail.
 import io
 import json
-import server/scenarios { Peers, becomes_true, checkpoint, main_host, read_file, set_peer, wait }
+import server/scenarios {
+  Peers, becomes_true, checkpoint, main_host, read_file, set_peer, set_peer_deadline, wait,
+}
 import ./company { post }
 import ./corporation { Corporation, people, teams }
 import ./main
@@ -141,6 +143,9 @@ test "wherever the worker is stopped, it sends nothing twice to a server that re
     three = people(0, 3)
     Peers.closed.add("p1@co")
     Peers.relents = true
+
+    // No worker could tell that a server will accept an old try, after it has refused a newer one.
+    set_peer_deadline("east", 100ms)
     send_news(three)
     simulate(only: [:crash, :power_loss], () => wait(1s))
     expect settles() and readers("news") == without(three, given_up())
@@ -175,12 +180,13 @@ test "other mail keeps moving while a batch is taken apart" {
 test "400 and 413 refuse a whole request, even a part of a batch" {
   with_worker(() => {
     Peers.closed.add("p0@co")
-    set_peer("east", :slow(1s))
+    Peers.jammed.add("p9@co")
     send_news(ten)
-    expect becomes_true(30s, () => readers("news") == ten[5..])
+    wait(10s)
+    expect readers("news") == ten[1..5]
     since = checkpoint()
     set_peer("east", :status(each(400, 413)))
-    expect settles() and given_up() == without(ten, readers("news"))
-    expect names_in("refused").size == 1 and since.outgoing_calls("POST").size <= 2
+    expect settles() and given_up() == without(ten, ten[1..5])
+    expect names_in("refused").size == 1 and since.outgoing_calls("POST").size == 1
   })
 }
