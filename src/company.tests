@@ -12,6 +12,7 @@ pub shared type Company {
     ("eng@co", ["cy@co", "di@co", "ed@co", "flo@co", "eng@co"]),
     ("legal@co", ["flo@co", "gus@co", "hal@co", "ivy@co"]),
   ]),
+  pub answers: Map<Text, Text> = Map(),  // The directory gives these just as they're written.
   pub slow_address: Text = "",
   // If this is set, every call gets this status, and an error that quotes the request.
   pub complaint: Int? = none,
@@ -31,6 +32,7 @@ fn person(address: Str) -> Text {
 }
 
 fn Company.listing(self, address: Str) -> Text {
+  if @answers.get(address) is some(answer) { return answer }
   if address == "boss@co" { return "\{\"type\":\"person\",{person("ann@co")}\}" }
   if people.has(address.trim_suffix("@co")) { return "\{\"type\":\"person\",{person(address)}\}" }
   members = @lists.get(address) else return `{"type":"unknown"}`

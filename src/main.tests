@@ -120,6 +120,34 @@ test "mail waits for a directory that's down" {
   })
 }
 
+test "a list's damaged entries cost nobody else their mail, and aren't named in the log" {
+  with_worker(() => {
+    Peers.lists["team@co"] = ["cy@co", "di@co", "ed@co"]
+    Peers.answers["starters@co"] = `{"type":"list","lists":[null,"team@co"],"people":[`
+      + `{"address":"ann@co","server":"east"},{"address":"bo@co"},`
+      + `{"address":null,"server":"east"},null]}`
+    since = checkpoint()
+    post("news", "ann", "{each("To", "Bcc")}: starters@co")
+    expect arrives("news", "ann cy di ed")
+    wait(10m)
+    expect readers("news") == "ann cy di ed" and files_in("queue") == 0
+    expect Peers.lookups == ["starters@co", "team@co"]
+    expect since.log_lines().count(line => line.contains("left out")) == 4
+    expect not since.was_logged("@co")
+  })
+}
+
+test "a person whose own entry is damaged counts as unknown" {
+  with_worker(() => {
+    Peers.answers["bo@co"] = `{"type":"person","address":"bo@co"}`
+    Peers.answers["gus@co"] = `{"type":"person","address":"gus@co","server":null}`
+    since = checkpoint()
+    post("news", "ann", "To: ann@co, bo@co\nBcc: gus@co")
+    expect arrives("news", "ann")
+    expect since.was_logged("doesn't know bo@co") and not since.was_logged("gus")
+  })
+}
+
 test "a second worker, or one with a bad config, doesn't start" {
   with_worker(() => {
     second = run_command("--spool mail run config.json")
