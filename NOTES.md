@@ -3,7 +3,6 @@
 ## Open questions
 - Should a broad reply wait if it names only messages that haven't arrived? Nothing shows its thread yet, and those messages may never come, so for now it starts a thread of its own. That has its own limit and its own explanations, so it can go out while its real thread is held.
 - Are two files with one Message-ID the same message? For now only identical files are. So a message that's relayed twice, with another Received field, reaches everyone twice. And one that copies the id of a thread's first message, and names no other, is never held. Dropping by id would stop both, but would lose the mail of a sender who reuses ids, or who writes a file for each hidden recipient.
-- Should a list's member be left out if the directory gives no server or a null address for them? For now the whole answer counts as a failed lookup, which is logged, and all mail to that list waits until it's mended. Leaving them out would keep the rest moving, but they'd never get that mail.
 - Should a hold outlast its thread's messages? For now it's forgotten, without being reopened, once nothing is waiting and the last message is a week old. So the answers to a week-old release may get a fresh limit.
 - Are these two exceptions to rules 7 to 9 acceptable? The inbox is taken in order, so a small reply behind 4,000 files waited about 7 seconds. And 16 messages that each need eight slow addresses take all 128 open questions, so a note that needs a new lookup waits for one of them. Closing the second would mean asking the directory more at once.
 
@@ -17,7 +16,7 @@
 7. A storm, a slow list or a dead mailbox server doesn't stop other mail.
 8. Somebody else's slow list doesn't delay my mail.
 9. My small reply doesn't wait for its thread's storm.
-10. Somebody else's closed mailbox doesn't cost me my mail.
+10. Somebody else's closed mailbox or damaged entry doesn't cost me my mail.
 
 ## Other rules
 Messages
@@ -48,7 +47,7 @@ Holding
 
 Other servers
 - Messages arrive as files, and the directory and the mailbox servers are called over HTTP, so that a batch can carry a key that lets a server drop a repeat.
-- The directory's answers may be up to 256 MB, and are used for five minutes. A malformed address in one is logged and left out.
+- The directory's answers may be up to 256 MB, and are used for five minutes.
 - A message keeps the answers that it has while it waits for the rest, however long that takes. After a failed lookup it starts afresh.
 - A failed lookup or batch is tried for as long as it takes, at most five minutes apart. Each try may take a minute.
 - Nothing empties refused/ or rejected/.

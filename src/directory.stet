@@ -232,9 +232,11 @@ fn Cache.give_up(edit self, address: Address) {
 
 // An unknown address has an answer of its own. If a 404 meant that, a wrong URL would drop all
 // mail.
-type Listing = person(ListedPerson) | list(ListedMembers) | unknown
-data ListedPerson { address: Text, server: Text }
-data ListedMembers { people: List<ListedPerson> = [], lists: List<Text> = [] }
+type Listing = person | list(ListedMembers) | unknown
+data ListedPerson is Json { address: Text, server: Text }
+
+// Each entry is read by itself, since a bad one mustn't stop the mail of everyone else on its list.
+data ListedMembers { people: List<json.RawJson> = [], lists: List<json.RawJson> = [] }
 data Question is Json { address: Text }
 Listing is Json { tag = :member("type") }
 
@@ -248,21 +250,30 @@ fn Directory.request(self, address: Address) -> Entry {
     max_body: max_answer_bytes,
   }
 
-  match @api.request("/lookup", call).parse_json<Listing>() {
-    :person(listed) => if listed.checked() is some(person) { :person(person) } else { :unknown }
+  response = @api.request("/lookup", call)
+  match response.parse_json<Listing>() {
+    :person => if read_person(response.body) is some(person) { :person(person) } else { :unknown }
     :list(listed) => :list(Members {
-      people: listed.people.filter_map(each => each.checked()),
-      lists: listed.lists.filter_map(each => checked_address(each)),
+      people: listed.people.filter_map(each => read_person(each.text())),
+      lists: listed.lists.filter_map(each => checked_address(try read_entry<Text>(each.text()))),
     })
     :unknown => :unknown
   }
 }
 
-fn ListedPerson.checked(self) -> Person? {
-  Person { address: try checked_address(@address), server: @server }
+fn read_person(written: [u8]) -> Person? {
+  listed = try read_entry<ListedPerson>(written)
+  Person { address: try checked_address(listed.address), server: listed.server }
 }
 
-// One bad entry mustn't stop the mail of everyone else on its list.
+// The log names neither the entry nor its list, since either may be hidden.
+fn read_entry<T: Json + Owned>(written: [u8]) -> T? {
+  json.decode<T>(written) catch _ {
+    Log.line("left out a damaged entry that the directory gave")
+    return none
+  }
+}
+
 fn checked_address(text: Str) -> Address? {
   address = addresses.parse(text)
   if address is none {

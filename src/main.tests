@@ -144,7 +144,7 @@ test "a person whose own entry is damaged counts as unknown" {
     since = checkpoint()
     post("news", "ann", "To: ann@co, bo@co\nBcc: gus@co")
     expect arrives("news", "ann")
-    expect since.was_logged("doesn't know bo@co") and not since.was_logged("gus")
+    expect since.was_logged(`doesn't know "bo@co"`) and not since.was_logged("gus")
   })
 }
 
