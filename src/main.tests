@@ -206,6 +206,28 @@ test "a message that arrives twice is delivered once" {
   })
 }
 
+test "a message that a relay brings twice is delivered once" {
+  with_worker(() => {
+    for relay in ["a", "b"] {
+      post("news", "ann", "Received: from {relay}\nTo: all@co")
+      wait(2s)
+    }
+
+    expect readers("news") == everyone and files_in("inbox") + files_in("queue") == 0
+  })
+}
+
+test "two files that differ only in Bcc are two messages" {
+  with_worker(() => {
+    for name in ["gus", "hal"] {
+      post("news", "ann", "Bcc: {name}@co")
+      wait(2s)
+    }
+
+    expect readers("news") == "gus hal"
+  })
+}
+
 fn reply_all(id: Str, from: Str) { post(id, from, "To: all@co\nReferences: <oops@co>") }
 
 // After this, the thread's replies have caused 12 deliveries, and its limit is 10.
@@ -429,6 +451,34 @@ test "replies that still wait in a reopened thread are listed, and go singly unl
     expect brake("release {thread} --all").exit_code == 0
     expect arrives("third", "{everyone} gus") and arrives("fourth", "cy di ed flo hal")
     expect Peers.letters.size == before + 7 + 5
+  })
+}
+
+test "a held reply that a relay brings again is listed once, and released once" {
+  with_worker(() => {
+    start_storm()
+    for trace in ["Received: from a", "Received: from b\nDelivered-To: all@co"] {
+      post("third", "cy", "{trace}\nTo: all@co\nReferences: <oops@co>")
+      wait(2s)
+    }
+
+    thread = ledger.fingerprint("oops@co")
+    expect brake("held").stdout.starts_with("thread {thread}: held, 1 waiting\n")
+    expect brake("release {thread} --all").stdout == "released 1 reply\n"
+    wait(2s)
+    expect readers("third") == everyone and told() == "cy"
+  })
+}
+
+test "a reply that a relay brings twice counts once toward its thread's limit" {
+  with_worker(() => {
+    for relay in ["a", "b"] {
+      post("first", "bo", "Received: from {relay}\nTo: all@co\nReferences: <oops@co>")
+      wait(2s)
+    }
+
+    reply_all("second", "cy")
+    expect arrives("second", everyone) and readers("first") == everyone
   })
 }
 
