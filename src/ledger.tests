@@ -18,8 +18,8 @@ fn written(id: Int, references: [Int]) -> Text {
   "From: ann@co\nTo: all@co\nMessage-ID: <{id}>\nReferences:{named}\n"
 }
 
-fn place(mail: Spool, id: Int, references: [Int]) -> ThreadId {
-  raw = written(id, references)
+fn place(mail: Spool, id: Int, references: [Int], relay_fields: Str = "") -> ThreadId {
+  raw = relay_fields + written(id, references)
   thread_of(mail, raw, messages.parse(raw).envelope, policy)
 }
 
@@ -133,6 +133,15 @@ test "a reply that reuses an id joins the thread that it names, and stays there"
   // The parents arrive late, from another thread, and then each job starts again.
   for parent in 0..3 { _ = place(mail, parent, [99]) }
   for (id, parent) in replies { expect place(mail, id, [parent]) == fingerprint("{parent}") }
+}
+
+// A copy is only known for one in the thread that has the first.
+test "a reply that a relay brings again joins the thread that it joined before" (reuses: Reuses) {
+  mail = new_spool()
+  replies = reuses.map(((id, parent)) => (10 + Int(id) % 2, Int(parent) % 3))
+  first = replies.map(((id, parent)) => place(mail, id, [parent], "Received: from a\n"))
+  for parent in 0..3 { _ = place(mail, parent, [99]) }
+  expect replies.map(((id, parent)) => place(mail, id, [parent], "Received: from b\n")) == first
 }
 
 test "messages that claim to answer each other in a circle still get a thread" {

@@ -482,6 +482,60 @@ test "a reply that a relay brings twice counts once toward its thread's limit" {
   })
 }
 
+// The small ways in which two files with one id can be different messages.
+table Version   | field: Str                        | body: Str          | line_end: Str {
+  plain         | "Subject: Hi"                     | ""                 | "\n"
+  spaced        | "Subject : Hi"                    | ""                 | "\n"
+  cr_lf         | "Subject: Hi"                     | ""                 | "\r\n"
+  hidden        | "Subject: Hi\nBcc: gus@co"        | ""                 | "\n"
+  other_hidden  | "Subject: Hi\nBcc: hal@co"        | ""                 | "\n"
+  checked       | "Subject: Hi\nReceived-SPF: pass" | ""                 | "\n"
+  folded        | "Subject: Hi\n Received: from a"  | ""                 | "\n"
+  quoting       | "Subject: Hi"                     | "Received: from a" | "\n"
+  quoting_cr_lf | "Subject: Hi"                     | "Received: from a" | "\r\n"
+}
+
+table Trace | field: Str {
+  received  | "Received: from a"
+  folded    | "RECEIVED : from b\n\tfor <gus@co>;\n today"
+  delivered | "Delivered-To: all@co"
+  original  | "x-original-to: all@co,\n gus@co"
+  envelope  | "Envelope-To:"
+  apparent  | "Apparently-To: hal@co"
+}
+
+// A version of the reply, and the fields that relays have put in it, each with its position.
+data Relayed { version: Version, traces: List<(Trace, u8)> }
+type Relayings = List<Relayed> where it.size <= 6
+
+fn Relayed.file(self) -> Text {
+  var fields: List<Text> = [
+    "From: cy@co",
+    "To: all@co",
+    "Message-ID: <third@co>",
+    "References: <oops@co>",
+    @version.field,
+  ]
+  for (added, at) in @traces { fields.insert(Int(at) % (fields.size + 1), added.field) }
+  "{fields.join("\n")}\n\n{@version.body}".replace("\n", @version.line_end)
+}
+
+test "files are one message just when they differ only in a relay's fields" (files: Relayings) {
+  set_time_limit(120s)
+  with_worker(() => {
+    (thread, _, _) = hold_two()  // It has another reply with this id.
+    for n, relayed in files {
+      write_file("mail/inbox/relayed{n}", relayed.file())
+      write_file("mail/inbox/direct{n}", Relayed { ..relayed, traces: [] }.file())
+    }
+
+    wait(3s)
+    versions = Set.of(files.map(relayed => relayed.version))
+    expect brake("held").stdout.starts_with("thread {thread}: held, {2 + versions.size} waiting\n")
+    expect files_in("inbox") + files_in("queue") + files_in("rejected") == 0
+  })
+}
+
 test "a moderator's mistakes change nothing" {
   with_worker(() => {
     (thread, third, _) = hold_two()
