@@ -2,12 +2,11 @@
 
 ## Open questions
 - Should a broad reply wait if it names only messages that haven't arrived? Nothing shows its thread yet, and those messages may never come, so for now it starts a thread of its own. That has its own limit and its own explanations, so it can go out while its real thread is held.
-- Are two files with one Message-ID the same message? For now only identical files are. So a message that's relayed twice, with another Received field, reaches everyone twice. And one that copies the id of a thread's first message, and names no other, is never held. Dropping by id would stop both, but would lose the mail of a sender who reuses ids, or who writes a file for each hidden recipient.
 - Should a hold outlast its thread's messages? For now it's forgotten, without being reopened, once nothing is waiting and the last message is a week old. So the answers to a week-old release may get a fresh limit.
 - Are these two exceptions to rules 7 to 9 acceptable? The inbox is taken in order, so a small reply behind 4,000 files waited about 7 seconds. And 16 messages that each need eight slow addresses take all 128 open questions, so a note that needs a new lookup waits for one of them. Closing the second would mean asking the directory more at once.
 
 ## Rules that must always hold
-1. I get one copy of a message, however many lists lead to me, and however long they took, even if my batch is refused.
+1. I get one copy of a message, however many lists lead to me, and however long they took, even if a relay retries or my batch is refused.
 2. Nobody learns who got a hidden copy, and a combined message shows me only the replies that were sent to me. A relay's delivery fields never tell me who got a hidden copy.
 3. A small reply is never held, whatever has happened in its thread.
 4. Once a thread has run away, no broad reply goes out until a moderator says so, and a released reply goes out once.
@@ -27,7 +26,6 @@ Messages
 - An explanation or a combined message is part of its thread, so a reply to one joins that thread.
 - Mail that has waited over two seconds gets every other turn, and new mail gets the rest, so a backlog doesn't keep new mail waiting.
 - Addresses are compared without regard to ASCII case. A sender who's on a list gets their own message.
-- A file that arrives again, byte for byte, is dropped while its first copy is remembered.
 - A message goes to rejected/ if it's malformed, lacks a required field, has Resent- fields or reaches nobody. An unknown address in any other message is logged and skipped, and the log names it only if it's in To or Cc.
 - There are no bounces, so a sender doesn't hear of a mistyped address.
 - Mail may be delivered in another order than it arrived. Of broad replies that are waiting for the directory together, any may be the ones that get through.

@@ -14,15 +14,23 @@ import ./threads { Post, Policy, Thread, Verdict }
 
 pub fn fingerprint(contents: [u8]) -> Id { codec.hex(sha256.sha256(contents)[..12]) }
 
+// This is the same for each copy of a message, however a relay has marked it. A spool from an
+// earlier release has the fingerprint of the whole file in its place.
+pub fn message_fingerprint(raw: [u8]) -> Id { fingerprint(messages.without_relay_fields(raw)) }
+
 // Returns the thread that a message belongs to, which is named after its first message. Some mail
 // programs name only the message that's being answered, so each reply leaves a link to its thread.
 pub fn thread_of(mail: Spool, raw: [u8], envelope: Envelope, policy: Policy) -> ThreadId {
   own_name = fingerprint(envelope.message_id)
   if not envelope.is_reply() { return own_name }
 
-  // A job that starts again has to stay in its thread, even if more is known by now.
-  spare_name = fingerprint(raw)
-  if read_link(mail, spare_name) is some(known) { return known }
+  // A job that starts again, or a second copy, has to find the same thread, even if more is known
+  // by now.
+  spare_name = message_fingerprint(raw)
+  for name in Set.of([spare_name, fingerprint(raw)]) {
+    if read_link(mail, name) is some(known) { return known }
+  }
+
   above = threads_above(mail, envelope.follows)
   linked = read_link(mail, own_name)
   if linked is some(known) and above.has(known) { return known }
@@ -72,8 +80,8 @@ pub fn link_letter(mail: Spool, letter: Content, thread: ThreadId) {
   if letter.message_id() is some(id) { io.save(link_file(mail, fingerprint(id)), thread) }
 }
 
-// A link is named by the fingerprint of its message's id, as a thread is, or of the whole file if
-// that name is taken.
+// A link is named by the fingerprint of its message's id, as a thread is, or of the message
+// itself if that name is taken.
 fn read_link(mail: Spool, name: Str) -> ThreadId? {
   file = link_file(mail, name)
   text = io.read_text(file) catch io.Error { reason: :missing, .. } { return none }
@@ -106,8 +114,15 @@ pub fn admit<E>(
         or io.save(held_file(mail, id, (old post).job), raw, true) returned _)
   }
 
+  whole_file = fingerprint(raw)
   with_lock(mail, () => {
     var thread = load(mail, id)
+
+    // An earlier release may have recorded this very file.
+    if thread.records.any(record => record.post.fingerprint == whole_file) {
+      post.fingerprint = whole_file
+    }
+
     if thread.would_hold(post, policy) { post.sender = find_sender() }
     verdict = thread.admit(post, policy)
     if verdict is :hold | :hold_and_explain {

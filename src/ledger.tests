@@ -28,7 +28,7 @@ fn arrive(mail: Spool, id: Int, references: [Int], reach: Size) -> Verdict {
   raw = written(id, references)
   post = Post {
     job: fingerprint(raw),
-    fingerprint: fingerprint(raw),
+    fingerprint: message_fingerprint(raw),
     sender: "ann@co",
     subject: "",
     is_reply: not references.is_empty(),
@@ -215,4 +215,72 @@ test "a sweep takes no message out of a held thread, and leaves nothing of the o
   for id, path in paths {
     if path[0] == 0 { expect arrive(mail, 100 + id, [id], 100) is :hold }
   }
+}
+
+// A reply to message 0, as this relay brought it.
+fn relayed(id: Int, relay: Str) -> Text { "Received: from {relay}\n{written(id, [0])}" }
+
+fn broad_reply(job: JobId, raw: Str) -> Post {
+  Post {
+    job,
+    fingerprint: message_fingerprint(raw),
+    sender: "ann@co",
+    subject: "",
+    is_reply: true,
+    reach: 100,
+    at: Clock.now(),
+  }
+}
+
+fn admit_file(mail: Spool, job: JobId, raw: Str) -> Verdict {
+  admit(mail, "a", broad_reply(job, raw), raw, policy, () => "ann@co")
+}
+
+// A thread as it was saved while a fingerprint was that of the whole file.
+data EarlierThread is Bytes {
+  records: List<threads.Record>,
+  is_held: Bool,
+  explained: Map<Address, JobId>,
+}
+
+// Job 1 passed, and ran thread a away. Job 2 was held.
+fn earlier_spool() -> Spool {
+  mail = new_spool()
+  var thread = Thread.new()
+  for id in [1, 2] {
+    raw = relayed(id, "a")
+    _ = thread.admit(Post { ..broad_reply("{id}", raw), fingerprint: fingerprint(raw) }, policy)
+  }
+
+  earlier = EarlierThread {
+    records: thread.records,
+    is_held: thread.is_held,
+    explained: thread.explained,
+  }
+
+  io.save(thread_file(mail, "a"), bytes.encode(earlier))
+  io.make_folders(held_folder(mail, "a"))
+  io.save(held_file(mail, "a", "2"), relayed(2, "a"))
+  mail
+}
+
+test "an earlier release's unfinished jobs get the same verdicts" {
+  mail = earlier_spool()
+  for id in [1, 2] { io.save(mail.job_file(:queue, "{id}"), relayed(id, "a")) }
+  expect admit_file(mail, "1", relayed(1, "a")) is :deliver
+  expect admit_file(mail, "2", relayed(2, "a")) is :hold_and_explain
+  expect load(mail, "a").records.size == 2
+}
+
+test "a file that an earlier release has seen is still dropped" {
+  mail = earlier_spool()
+  for id in [1, 2] {
+    expect admit_file(mail, "f{id}", relayed(id, "a")) is :repeat
+  }
+}
+
+test "an earlier release's job that reused an id stays in its thread" {
+  mail = new_spool()
+  io.save(link_file(mail, fingerprint(relayed(1, "a"))), "abc")
+  expect place(mail, 1, [0], "Received: from a\n") == "abc"
 }

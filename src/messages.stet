@@ -98,6 +98,24 @@ fn is_delivery_field(name: Str) -> Bool {
   name.lower_ascii() is "delivered-to" | "x-original-to" | "envelope-to" | "apparently-to"
 }
 
+// Returns a file without its Received and delivery fields. Every other byte stays as it was.
+pub fn without_relay_fields(raw: [u8]) -> List<u8> {
+  var kept = List<u8>(), rest = raw, is_from_relay = false
+  while not rest.is_empty() and not rest.starts_with("\n") and not rest.starts_with("\r\n") {
+    line = rest.first_items(rest.find_or_end('\n') + 1)
+    rest = rest[line.size..]
+    if line[0] is not ' ' | '\t' {
+      name = line.cut(':').0.trim_end().utf8_lossy()
+      is_from_relay = name.equals_no_case_ascii("received") or is_delivery_field(name)
+    }
+
+    if not is_from_relay { kept.extend(line) }
+  }
+
+  kept.extend(rest)
+  kept
+}
+
 pub fn Envelope.recipients(self) -> List<Address> { @named + @hidden }
 pub fn Envelope.is_reply(self) -> Bool { not @follows.is_empty() }
 

@@ -86,7 +86,7 @@ fn Sorter.sort(self, arrival: Arrival, found: Expansion, edit search: Search) {
   content = messages.parse(raw).content
   post = Post {
     job: arrival.job,
-    fingerprint: ledger.fingerprint(raw),
+    fingerprint: ledger.message_fingerprint(raw),
     sender: arrival.envelope.sender,
     subject: content.subject(),
     is_reply: arrival.envelope.is_reply(),

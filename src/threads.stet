@@ -17,7 +17,7 @@ fn Policy.may_hold(self, is_reply: Bool, reach: Size) -> Bool {
 // A message that has been expanded.
 pub data Post {
   job: JobId,
-  fingerprint: Text,  // It's the same only for a second copy of the same file.
+  fingerprint: Text,  // It's the same only for a second copy of the same message.
   sender: Address,
   subject: Text,
   is_reply: Bool,
