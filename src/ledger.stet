@@ -15,7 +15,7 @@ import ./threads { Post, Policy, Thread, Verdict }
 pub fn fingerprint(contents: [u8]) -> Id { codec.hex(sha256.sha256(contents)[..12]) }
 
 // This is the same for each copy of a message, however a relay has marked it. A spool from an
-// earlier release has the fingerprint of the whole file in its place.
+// earlier version has the fingerprint of the whole file in its place.
 pub fn message_fingerprint(raw: [u8]) -> Id { fingerprint(messages.without_relay_fields(raw)) }
 
 // Returns the thread that a message belongs to, which is named after its first message. Some mail
@@ -117,8 +117,11 @@ pub fn admit<E>(
   whole_file = fingerprint(raw)
   with_lock(mail, () => {
     var thread = load(mail, id)
+    if thread.needs_new_fingerprints {
+      thread.renew_fingerprints(fingerprints_in(mail, id, thread))
+    }
 
-    // An earlier release may have recorded this very file.
+    // An earlier version may have recorded this very file, and kept no copy to renew that from.
     if thread.records.any(record => record.post.fingerprint == whole_file) {
       post.fingerprint = whole_file
     }
@@ -133,6 +136,24 @@ pub fn admit<E>(
     save(mail, id, thread)
     verdict
   })
+}
+
+// Returns the fingerprints of those of a thread's messages that are still in the spool.
+fn fingerprints_in(mail: Spool, id: ThreadId, thread: Thread) -> Map<JobId, Text> {
+  var found = Map<JobId, Text>()
+  for record in thread.records {
+    job = record.post.job
+    file = if record.status is :passed {
+      mail.job_file(:queue, job)
+    } else {
+      held_file(mail, id, job)
+    }
+
+    raw = io.read(file) catch io.Error { reason: :missing, .. } { continue }
+    found[job] = message_fingerprint(raw)
+  }
+
+  found
 }
 
 // Makes a moderator's change to a thread. Nothing is saved if it fails.

@@ -264,7 +264,7 @@ fn earlier_spool() -> Spool {
   mail
 }
 
-test "an earlier release's unfinished jobs get the same verdicts" {
+test "an earlier version's unfinished jobs get the same verdicts" {
   mail = earlier_spool()
   for id in [1, 2] { io.save(mail.job_file(:queue, "{id}"), relayed(id, "a")) }
   expect admit_file(mail, "1", relayed(1, "a")) is :deliver
@@ -272,14 +272,25 @@ test "an earlier release's unfinished jobs get the same verdicts" {
   expect load(mail, "a").records.size == 2
 }
 
-test "a file that an earlier release has seen is still dropped" {
+test "a file that an earlier version has seen is still dropped" {
   mail = earlier_spool()
   for id in [1, 2] {
     expect admit_file(mail, "f{id}", relayed(id, "a")) is :repeat
   }
 }
 
-test "an earlier release's job that reused an id stays in its thread" {
+test "a relay's retry is dropped if an earlier version held the first, or hadn't finished with it" {
+  mail = earlier_spool()
+  io.save(mail.job_file(:queue, "1"), relayed(1, "a"))
+  for id in each([1, 2], [2, 1]) {
+    expect admit_file(mail, "f{id}", relayed(id, "b")) is :repeat
+    mail.finish_job("1")
+  }
+
+  expect load(mail, "a").waiting().map(post => post.job) == ["2"]
+}
+
+test "an earlier version's job that reused an id stays in its thread" {
   mail = new_spool()
   io.save(link_file(mail, fingerprint(relayed(1, "a"))), "abc")
   expect place(mail, 1, [0], "Received: from a\n") == "abc"

@@ -470,6 +470,18 @@ test "a held reply that a relay brings again is listed once, and released once" 
   })
 }
 
+test "a reply that was held once for each of a relay's tries goes out once when they're released" {
+  with_worker(() => {
+    (thread, third, fourth) = hold_two()
+    raw = read_file("mail/held/{thread}/{third}") else panic("it's held")
+    write_file("mail/held/{thread}/{fourth}", "Received: from a\n{raw}")
+    expect brake("release {thread} {each("--all", "--all --combine")}").exit_code == 0
+    expect becomes_true(5s, () => files_in("releases") + files_in("outbox") == 0)
+    expect readers("third") == "{everyone} gus"
+      and company.readers(Peers.letters, "2 replies") == ""
+  })
+}
+
 test "a reply that a relay brings twice counts once toward its thread's limit" {
   with_worker(() => {
     for relay in ["a", "b"] {

@@ -141,8 +141,16 @@ pub fn Sorter.release(self, job: JobId, release: Release, edit search: Search) {
   var draft = Draft.new(@spool, job)
   replies = ledger.released_replies(@spool, release.thread, job)
   var together = List<Message>(), readers = Readers.new(), bulk = Bulk.new()
+  var seen = Set<Text>()
   for reply in replies {
     raw = ledger.read_held(@spool, release.thread, reply)
+
+    // An earlier version may have held each of a relay's tries.
+    if not seen.add(ledger.message_fingerprint(raw)) {
+      Log.line("job {reply}: dropped, because the same message is being released")
+      continue
+    }
+
     message = messages.parse(raw)
     found = directory.expand(edit search, message.envelope.recipients())
     log_unknown(reply, message.envelope, found)

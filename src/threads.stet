@@ -45,11 +45,27 @@ pub type Thread {
   pub readonly is_held: Bool = false,
   // The senders who have been told of the hold, each with the reply that the explanation answers.
   pub readonly explained: Map<Address, JobId> = Map(),
+  // A thread that an earlier version saved has the fingerprints of whole files.
+  pub readonly needs_new_fingerprints: Bool = true,
 }
 
 pub Thread is Bytes { is_saved = true }
 
-pub fn Thread.new() -> Thread { Thread {} }
+pub fn Thread.new() -> Thread { Thread { needs_new_fingerprints: false } }
+
+// Gives these jobs' records new fingerprints.
+pub fn Thread.renew_fingerprints(edit self, renewed: Map<JobId, Text>) {
+  claim identical(self, Thread { ..old self, records: @records, needs_new_fingerprints: false })
+  claim @records == (old @records).map(record => {
+    fingerprint = renewed.get(record.post.job) else record.post.fingerprint
+    Record { ..record, post: Post { ..record.post, fingerprint } }
+  })
+
+  @needs_new_fingerprints = false
+  for edit record in @records {
+    if renewed.get(record.post.job) is some(fingerprint) { record.post.fingerprint = fingerprint }
+  }
+}
 
 pub type Verdict = deliver | hold | hold_and_explain | repeat
 
