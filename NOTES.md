@@ -1,15 +1,13 @@
 # Notes
 
 ## Open questions
-- Should a broad reply wait if it names only messages that haven't arrived? Nothing shows its thread yet, and those messages may never come, so for now it starts a thread of its own. That has its own limit and its own explanations, so it can go out while its real thread is held.
-- Should a hold outlast its thread's messages? For now it's forgotten, without being reopened, once nothing is waiting and the last message is a week old. So the answers to a week-old release may get a fresh limit.
-- Are these two exceptions to rules 7 to 9 acceptable? The inbox is taken in order, so a small reply behind 4,000 files waited about 7 seconds. And 16 messages that each need eight slow addresses take all 128 open questions, so a note that needs a new lookup waits for one of them. Closing the second would mean asking the directory more at once.
+None.
 
 ## Rules that must always hold
 1. I get one copy of a message, however many lists lead to me, and however long they took, even if a relay retries or my batch is refused.
 2. Nobody learns who got a hidden copy, and a combined message shows me only the replies that were sent to me. A relay's delivery fields never tell me who got a hidden copy.
 3. A small reply is never held, whatever has happened in its thread.
-4. Once a thread has run away, no broad reply goes out until a moderator says so, and a released reply goes out once.
+4. Once a thread has run away, no broad reply goes out until a moderator says so or the hold lapses, and a released reply goes out once.
 5. If my replies are held, I'm told once for that thread.
 6. A message that the worker has taken is never lost, even if the power fails or a server is down.
 7. A storm, a slow list or a dead mailbox server doesn't stop other mail.
@@ -17,9 +15,11 @@
 9. My small reply doesn't wait for its thread's storm.
 10. Somebody else's closed mailbox or damaged entry doesn't cost me my mail.
 
+Rules 7 to 9 have two limits. The inbox is taken in order, so a burst delays what's behind it. And at most 128 questions are open, so mail that needs a new one may wait for a place.
+
 ## Other rules
 Messages
-- A message is a reply if its References or In-Reply-To names a message other than itself. Its subject doesn't matter, and a thread's first message is never held or counted.
+- A message's subject doesn't make it a reply, and a thread's first message is never held or counted.
 - Spaces inside a message's id don't count, and a field may leave out the angle brackets around all of its ids.
 - A reply's thread is chosen when it arrives, from all the messages that it names. It joins that of the earliest one that's known here, unless only another's has run away. Once a missing message has arrived, later replies below it join its thread. But they stay in the thread that had formed below it if only that one has run away.
 - A reply that reuses an earlier one's Message-ID joins that one's thread only if it names it too. Replies to that id follow the earlier one.

@@ -361,6 +361,16 @@ test "a hold covers a reply whose id was used before, in another thread" {
   })
 }
 
+test "a reply that names only unknown messages, or a message that names none, passes a hold" {
+  with_worker(() => {
+    _ = hold_two()
+    answer("stray", "private", "all")
+    post("oops", "cy", "To: all@co")
+    expect arrives("stray", everyone)
+    expect arrives("oops", "ann ann bo bo cy cy di di ed ed flo flo")
+  })
+}
+
 test "a storm that's waiting for a slow list delays no other mail" {
   with_worker(() => {
     Peers.slow_address = each("all@co", "sales@co")
@@ -800,6 +810,18 @@ test "a thread is forgotten after a week, unless a reply is still waiting" {
 
     wait(25h, jumps: 10)
     expect files_in("threads") == 0 and files_in("links") == 0 and files_in("held") == 0
+  })
+}
+
+test "a hold lapses after a quiet week with nothing waiting" {
+  with_worker(() => {
+    (days, reached) = each((6, ""), (8, everyone))
+    (thread, _, _) = hold_two()
+    expect brake("discard {thread} --all").exit_code == 0
+    main_host().move_clock(24h * days)
+    wait(11m, jumps: 10)
+    answer("late", "oops", "all")
+    expect readers("late") == reached
   })
 }
 
