@@ -28,6 +28,7 @@ class Company:
         self.size = size
         self.lookup_seconds = lookup_seconds
         self.slow = {}  # the seconds that some addresses take instead
+        self.closed = set()  # the mailboxes that get a batch refused
         self.lookups = []
         self.lock = threading.Lock()
         self.keys = set()
@@ -52,13 +53,16 @@ class Company:
         return {"type": "unknown"}
 
     def deliver(self, key, batch):
+        """Returns the answer's status."""
+        if not self.closed.isdisjoint(batch["recipients"]):
+            return 422
         message = email.message_from_bytes(base64.b64decode(batch["message"]))
         with self.lock:
             if key not in self.keys:
                 self.keys.add(key)
                 self.messages[message["Message-ID"]] = message
                 self.recipients[message["Message-ID"]] += batch["recipients"]
-        return {}
+        return 200
 
     def start(self):
         """Serves the directory and the mailboxes in the background, and writes config.json."""
@@ -68,11 +72,11 @@ class Company:
             def do_POST(self):
                 request = json.loads(self.rfile.read(int(self.headers["Content-Length"])))
                 if self.path == "/lookup":
-                    answer = company.look_up(request["address"])
+                    status, answer = 200, company.look_up(request["address"])
                 else:
-                    answer = company.deliver(self.headers["Idempotency-Key"], request)
+                    status, answer = company.deliver(self.headers["Idempotency-Key"], request), {}
                 body = json.dumps(answer).encode()
-                self.send_response(200)
+                self.send_response(status)
                 self.send_header("Content-Type", "application/json")
                 self.send_header("Content-Length", str(len(body)))
                 self.end_headers()
