@@ -8,7 +8,7 @@
 //   held/       the replies that were held, in a folder for each thread
 //   outbox/     a parcel for each job, which has the batches that are still to be delivered
 //   rejected/   messages that couldn't be read, or were for nobody
-//   refused/    a file for each batch that a mailbox server refused, with the people who were given up
+//   refused/    the people who were given up from each batch, with one copy of their message
 //
 // A parcel is a draft until its job's file is removed, and nothing is sent from a draft. So after
 // a crash a job can start again, even if its lists have changed, and nobody gets a second copy.
