@@ -20,10 +20,14 @@ data Options {
 type Command =
   | run(config: cli.File)  // deliver what arrives in FOLDER/inbox, until stopped
   | held  // list the held threads and their waiting replies
-  | show(thread: ThreadId, reply: JobId)  // print a held reply
+  | show(thread: ThreadId, reply: JobId, ShowOptions)  // print a held reply
   | release(thread: ThreadId, ReleaseOptions)  // send waiting replies
   | discard(thread: ThreadId, DiscardOptions)  // drop waiting replies
   | reopen(thread: ThreadId)  // let a thread's new replies through again
+
+data ShowOptions {
+  words: Bool,  // print only its own words, as one line
+}
 
 data ReleaseOptions {
   replies: List<JobId>,
@@ -71,7 +75,8 @@ fn run_command_line(options: Options) -> u8 {
   report = match options.command {
     :run(_) => return run_worker(mail)
     :held => moderator.list_held(mail)
-    :show(thread, reply) => moderator.show(mail, thread, reply)
+    :show(thread, reply, shown) if shown.words => moderator.show_words(mail, thread, reply)
+    :show(thread, reply, _) => moderator.show(mail, thread, reply)
     :release(thread, chosen) => {
       release = Release { thread, is_combined: chosen.combine }
       moderator.release(mail, release, choice(chosen.all, chosen.replies))

@@ -939,3 +939,32 @@ test "a held reply is shown without the fields that could name a hidden recipien
     expect shown("{for_all}{from}Bcc:\n{rest}") == for_all + from + rest
   })
 }
+
+// Returns what `show --words` prints for a held reply whose file ends like this.
+fn shown_words(rest: Str, line_end: Str = "\n") -> Text {
+  start =
+    "From: cy@co\nTo: all@co\nSubject: Re: Lunch\nMessage-ID: <r4@co>\nReferences: <oops@co>\n"
+  write_file("mail/held/abc/def", "{start}{rest}".replace("\n", line_end))
+  printed = brake("show abc def --words")
+  expect printed.exit_code == 0
+  printed.stdout
+}
+
+test "a held reply's own words are shown as one line that's safe for a terminal" {
+  scenarios.run(main, autostart: false, () => {
+    body = "  Please remove\nme.\u{1b}[31m\n--\nThanks\n\n-----Original Message-----\nWhose mug?\n"
+    expect shown_words("Bcc: gus@co\n\n{body}") == "Please remove me.\u{fffd}[31m -- Thanks\n"
+
+    encoded = """
+      Content-Type: text/plain; charset=utf-8
+      Content-Transfer-Encoding: base64
+
+      Wm/DqyBzYXlzCWl0J3MgaGVycy4NCg0KT24gU2F0LCA5IEphbiAyMDI3LCBCbyA8Ym9AY28+IHdy
+      b3RlOg0KPiBQbGVhc2UgcmVtb3ZlIG1lLg0KPj4gV2hvc2UgbXVnPw0KDQpOb3QgICB5b3Vycywg
+      Qm8uDQotLSANCkN5LCBTYWxlcw0K
+
+      """
+    expect shown_words(encoded, "\r\n") == "Zoë says it's hers. Not yours, Bo.\n"
+    expect brake("show abc fed --words").exit_code == 1
+  })
+}

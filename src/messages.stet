@@ -134,6 +134,14 @@ pub fn Content.folded_subject(self) -> List<u8> {
 
 pub fn Content.subject(self) -> Text { @folded_subject().replace("\r\n", "").utf8_lossy() }
 
+const word_ends = ascii_set(" \t;(")
+
+// Returns an unfolded value's keyword, without any parameters or comment after it.
+pub fn first_word(value: [u8]) -> [u8] {
+  trimmed = value.trim()
+  trimmed[..trimmed.find_in(word_ends) else trimmed.size]
+}
+
 // Returns the message as it's delivered, with CR LF at the end of each line.
 pub fn Content.bytes(self) -> List<u8> {
   // Nobody who reads these bytes finds a private field in their header.

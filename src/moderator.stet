@@ -4,9 +4,10 @@ import io
 import printf
 import time
 import ./ledger { Release }
-import ./messages
+import ./messages { Content }
 import ./spool { JobId, Spool, ThreadId }
 import ./threads { Thread }
+import ./words
 
 // Lists each thread that's held or has replies waiting. It names no recipients.
 pub fn list_held(mail: Spool) -> Text {
@@ -30,15 +31,23 @@ pub fn list_held(mail: Spool) -> Text {
 
 // Returns a held reply as its recipients would get it, made safe for a terminal.
 pub fn show(mail: Spool, id: ThreadId, reply: JobId) -> Text {
-  raw = ledger.read_held(mail, id, reply) catch io.Error { reason: :missing, .. } {
-    fail error.other("thread {id} has no held reply {reply}")
-  }
-
-  lines = messages.parse(raw).content.bytes().utf8_lossy().lines().map(line => {
+  lines = read_reply(mail, id, reply).bytes().utf8_lossy().lines().map(line => {
     "{printf.replace_control_chars(line.replace("\t", "    "))}\n"
   })
 
   lines.join("")
+}
+
+pub fn show_words(mail: Spool, id: ThreadId, reply: JobId) -> Text {
+  "{printf.replace_control_chars(words.of(read_reply(mail, id, reply)))}\n"
+}
+
+fn read_reply(mail: Spool, id: ThreadId, reply: JobId) -> Content {
+  raw = ledger.read_held(mail, id, reply) catch io.Error { reason: :missing, .. } {
+    fail error.other("thread {id} has no held reply {reply}")
+  }
+
+  messages.parse(raw).content
 }
 
 // Which of a thread's waiting replies a command is about.

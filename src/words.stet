@@ -1,0 +1,72 @@
+// Finds a reply's own words: its plain text, without what it quotes or its signature, on one line.
+import charset
+import extra/mime
+import ./messages { Content }
+
+pub fn of(reply: Content) -> Text {
+  message = reply.bytes()
+  part = first_plain_part(message) else return ""
+  own_words(part.text() else return "")
+}
+
+fn own_words(text: Str) -> Text {
+  var kept = ""
+  for line in text.trim_prefix("\u{feff}").replace("\r", "\n").split('\n') {
+    if ends_own_words(line) { break }
+    if not is_quoting(line) { kept.add("{line}\n") }
+  }
+
+  tidy(kept)
+}
+
+// Whether a signature or an earlier message begins here.
+fn ends_own_words(line: Str) -> Bool {
+  line == "-- " or ["From:", "-----Original Message", "_____"].any(mark => line.starts_with(mark))
+}
+
+fn is_quoting(line: Str) -> Bool { line.starts_with(">") or line.ends_with("wrote:") }
+
+// Makes each run of spaces, tabs and line ends one space, and leaves none at either end.
+pub fn tidy(text: Str) -> Text {
+  var tidied = "", is_after_space = false
+  for char in text.chars {
+    is_space = char is ' ' | '\t' | '\r' | '\n'
+    if not is_space {
+      if is_after_space and not tidied.is_empty() { tidied.push(' ') }
+      tidied.push_char(char)
+    }
+
+    is_after_space = is_space
+  }
+
+  tidied
+}
+
+data Part { headers: mime.Headers, body: [u8] }
+
+// Returns none if it can't be decoded.
+fn Part.text(self) -> Text? {
+  encoding = @headers.transfer_encoding()
+  if encoding is :uuencode { return none }
+
+  var decoder = mime.Decoder.new(encoding), decoded = List<u8>()
+  decoder.push(@body, edit decoded)
+  decoder.end_strict(edit decoded) catch _ { return none }
+  name = @headers.param_lossy("content-type", "charset") else ""
+  if name.lower_ascii() is "iso-8859-1" | "windows-1252" {
+    charset.table_for(:windows_1252).decode_lossy(decoded)
+  } else {
+    decoded.utf8_lossy()
+  }
+}
+
+fn first_plain_part(message: [u8]) -> Part? {
+  headers = mime.Headers.parse(message)
+  if headers.content_type() != "text/plain" or is_attachment(headers) { return none }
+  Part { headers, body: message[headers.raw.size..] }
+}
+
+fn is_attachment(headers: mime.Headers) -> Bool {
+  disposition = headers.get("content-disposition") else return false
+  messages.first_word(disposition).equals_no_case_ascii("attachment")
+}
