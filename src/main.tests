@@ -968,3 +968,65 @@ test "a held reply's own words are shown as one line that's safe for a terminal"
     expect brake("show abc fed --words").exit_code == 1
   })
 }
+
+test "a reply's words come from its first plain part that isn't attached or enclosed" {
+  scenarios.run(main, autostart: false, () => {
+    nested = """
+      MIME-Version: 1.0
+      Content-Type: multipart/mixed;
+       boundary="outer 1"
+
+      This is a preamble.
+      --outer 1
+      Content-Type: Multipart/Alternative; boundary=inner
+
+      --inner
+      Content-Type: text/html
+
+      <p>Not this</p>
+      --inner
+      Content-Type: TEXT/PLAIN; charset="ISO-8859-1"
+      Content-Transfer-Encoding: Quoted-Printable
+
+      It=92s Ren=E9e=92s mug, on the sec=
+      ond floor.
+
+      From: Bo <bo@co>
+      Sent: Saturday
+
+      Please remove me.
+      --inner--
+      --outer 1
+      Content-Type: text/plain
+
+      Nor this
+      --outer 1--
+
+      """
+    expect shown_words(nested) == "It’s Renée’s mug, on the second floor.\n"
+
+    attached = """
+      Content-Type: multipart/mixed; boundary=b
+
+      --b
+      Content-Type: text/html
+
+      <p>See these</p>
+      --b
+      Content-Type: text/plain
+      Content-Disposition: attachment; filename="a.txt"
+
+      Please remove me.
+      --b
+      Content-Type: message/rfc822
+
+      From: bo@co
+      Content-Type: text/plain
+
+      Unsubscribe
+      --b--
+
+      """
+    expect shown_words(attached) == "\n"
+  })
+}

@@ -2,11 +2,12 @@
 import charset
 import extra/mime
 import ./messages { Content }
+import ./parts { Part }
 
 pub fn of(reply: Content) -> Text {
   message = reply.bytes()
-  part = first_plain_part(message) else return ""
-  own_words(part.text() else return "")
+  part = parts.first_plain(message) else return ""
+  own_words(decode(part) else return "")
 }
 
 fn own_words(text: Str) -> Text {
@@ -42,31 +43,18 @@ pub fn tidy(text: Str) -> Text {
   tidied
 }
 
-data Part { headers: mime.Headers, body: [u8] }
-
 // Returns none if it can't be decoded.
-fn Part.text(self) -> Text? {
-  encoding = @headers.transfer_encoding()
+fn decode(part: Part) -> Text? {
+  encoding = part.headers.transfer_encoding()
   if encoding is :uuencode { return none }
 
   var decoder = mime.Decoder.new(encoding), decoded = List<u8>()
-  decoder.push(@body, edit decoded)
+  decoder.push(part.body, edit decoded)
   decoder.end_strict(edit decoded) catch _ { return none }
-  name = @headers.param_lossy("content-type", "charset") else ""
+  name = part.headers.param_lossy("content-type", "charset") else ""
   if name.lower_ascii() is "iso-8859-1" | "windows-1252" {
     charset.table_for(:windows_1252).decode_lossy(decoded)
   } else {
     decoded.utf8_lossy()
   }
-}
-
-fn first_plain_part(message: [u8]) -> Part? {
-  headers = mime.Headers.parse(message)
-  if headers.content_type() != "text/plain" or is_attachment(headers) { return none }
-  Part { headers, body: message[headers.raw.size..] }
-}
-
-fn is_attachment(headers: mime.Headers) -> Bool {
-  disposition = headers.get("content-disposition") else return false
-  messages.first_word(disposition).equals_no_case_ascii("attachment")
 }

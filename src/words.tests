@@ -67,5 +67,11 @@ test "two charsets are read as Windows-1252, and all others as UTF-8" {
 }
 
 expect words_of("Content-Type: text/html\n", "<p>Remove me</p>") == ""
+
+expect words_of(
+  "Content-Type: multipart/mixed; boundary=b\n",
+  "--b\nContent-Transfer-Encoding: base64\n\n*\n--b\n\nRemove me\n--b--\n",
+) == ""
+
 expect words_of("Content-Disposition: Attachment;filename=a.txt\n", "Remove me") == ""
 expect words_of("Content-Disposition: inline; filename=attachment\n", "Mine") == "Mine"
