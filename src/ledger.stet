@@ -96,12 +96,13 @@ pub fn admit<E>(
   take post: Post,
   raw: [u8],
   policy: Policy,
+  is_automatic: Bool,
   find_sender: fn() -> Address fails E,
 ) -> Verdict {
   // The verdict is the thread's, and the thread is saved as that left it before anyone acts on it.
   claim if succeeds {
-    any Thread.admit(admitted, _, _) returned verdict {
-      verdict == result and save(_, id, admitted) returned _
+    any Thread.admit(admitted, _, _, automatic) returned verdict {
+      automatic == is_automatic and verdict == result and save(_, id, admitted) returned _
     }
   }
 
@@ -127,7 +128,7 @@ pub fn admit<E>(
     }
 
     if thread.would_hold(post, policy) { post.sender = find_sender() }
-    verdict = thread.admit(post, policy)
+    verdict = thread.admit(post, policy, is_automatic)
     if verdict is :hold | :hold_and_explain {
       io.make_folders(held_folder(mail, id))
       io.save(held_file(mail, id, post.job), raw)

@@ -134,6 +134,13 @@ pub fn Content.folded_subject(self) -> List<u8> {
 
 pub fn Content.subject(self) -> Text { @folded_subject().replace("\r\n", "").utf8_lossy() }
 
+// Whether a program wrote it, such as an out-of-office note (RFC 3834).
+pub fn Content.is_automatic(self) -> Bool {
+  @fields.any(field => {
+    field.is_named("auto-submitted") and not first_word(field.unfolded()).equals_no_case_ascii("no")
+  })
+}
+
 const word_ends = ascii_set(" \t;(")
 
 // Returns an unfolded value's keyword, without any parameters or comment after it.

@@ -134,3 +134,19 @@ test "a damaged message is read or refused" (position: u16, new_byte: u8?) {
   message = parse(raw) catch _ { return }
   expect not message.envelope.recipients().is_empty()
 }
+
+test "a message is automatic if an Auto-Submitted field's first word isn't no" {
+  (fields, is_automatic) = each(
+    ("Auto-Submitted: auto-replied", true),
+    ("AUTO-SUBMITTED:\n auto-generated (no)", true),
+    ("Auto-Submitted: none", true),
+    ("Auto-Submitted:", true),
+    ("Auto-Submitted: no\nAuto-Submitted: auto-replied", true),
+    ("Auto-Submitted: No (written by hand)", false),
+    ("Auto-Submitted:\n\tNO(really)", false),
+    ("Auto-Submitted: no; by=hand", false),
+    ("X-Auto-Submitted: yes\n\nAuto-Submitted: auto-replied", false),
+  )
+  message = parse("From: ann@co\nTo: all@co\nMessage-ID: <1@co>\n{fields}\n")
+  expect message.content.is_automatic() == is_automatic
+}

@@ -53,7 +53,7 @@ pub fn Sorter.expand(self, arrival: Arrival, edit findings: Findings) {
 // Finishes a message's job, now that its audience is known.
 fn Sorter.sort(self, arrival: Arrival, found: Expansion, edit search: Search) {
   // The brake is told the message's whole reach, and whether it's a reply.
-  claim before ledger.admit(_, thread, post, _, policy, _) {
+  claim before ledger.admit(_, thread, post, _, policy, _, _) {
     thread == arrival.thread
       and post.job == arrival.job
       and post.reach == found.audience.size
@@ -71,7 +71,7 @@ fn Sorter.sort(self, arrival: Arrival, found: Expansion, edit search: Search) {
   }
 
   claim if succeeds {
-    after ledger.admit(_, _, _, _, _) returned :deliver {
+    after ledger.admit(_, _, _, _, _, _) returned :deliver {
       Sorter.add_letter returned _ and Sorter.dispatch returned _
     }
   }
@@ -96,7 +96,8 @@ fn Sorter.sort(self, arrival: Arrival, found: Expansion, edit search: Search) {
 
   // A sender with several addresses is still one person.
   var sender: Person? = none
-  verdict = ledger.admit(@spool, arrival.thread, post, raw, @config.policy(), () => {
+  is_automatic = content.is_automatic()
+  verdict = ledger.admit(@spool, arrival.thread, post, raw, @config.policy(), is_automatic, () => {
     sender = find_person(post.sender, found.audience, edit search)
     sender?.address else post.sender
   })

@@ -91,7 +91,7 @@ spec fn has_seen(thread: Thread, post: Post) -> Bool {
 }
 
 // Decides what happens to a message. A job that starts again after a crash gets the same verdict.
-pub fn Thread.admit(edit self, post: Post, policy: Policy) -> Verdict {
+pub fn Thread.admit(edit self, post: Post, policy: Policy, is_automatic: Bool = false) -> Verdict {
   spec is_new = not has_seen(old self, post)
   spec is_broad_reply = post.is_reply and post.reach > policy.small_audience
 
@@ -126,10 +126,13 @@ pub fn Thread.admit(edit self, post: Post, policy: Policy) -> Verdict {
   }
 
   // A sender whose reply is held is owed an explanation, and only one job ever sends it.
-  claim if is_new and result is not :deliver { @explained.has(post.sender) }
-  claim if is_new and result is :hold { (old @explained).has(post.sender) }
+  claim if is_new and not is_automatic and result is not :deliver { @explained.has(post.sender) }
+  claim if is_new and not is_automatic and result is :hold { (old @explained).has(post.sender) }
   claim if result is :hold_and_explain { @explained.get(post.sender) == post.job }
   claim every sender, job in old @explained { @explained.get(sender) == job }
+
+  // An automatic reply is never chosen for that, so its sender's next reply still can be.
+  claim if is_automatic { identical(@explained, old @explained) }
 
   if @records.first_where(record => record.post.fingerprint == post.fingerprint) is some(earlier) {
     if earlier.post.job != post.job { return :repeat }
@@ -148,7 +151,7 @@ pub fn Thread.admit(edit self, post: Post, policy: Policy) -> Verdict {
 
   @is_held = true
   @records.push(Record { post, status: :held })
-  if not @explained.has(post.sender) { @explained[post.sender] = post.job }
+  if not is_automatic and not @explained.has(post.sender) { @explained[post.sender] = post.job }
   @held_verdict(post)
 }
 

@@ -93,3 +93,19 @@ test "old records are forgotten once they're settled" {
   thread.forget(later, Set())
   expect thread.records.map(record => record.post.job) == ["4"]
 }
+
+test "an automatic reply is passed, counted and held like any other, but never explained" (
+  replies: List<(Drawn, Bool)>,
+) {
+  var thread = Thread.new(), by_hand = Thread.new(), told = Set<Text>()
+  for number, (drawn, is_automatic) in replies {
+    post = reply(number, drawn.reach, 0, if drawn.is_from_bo { "bo@co" } else { "ann@co" })
+    is_held = by_hand.admit(post, policy) is not :deliver
+    is_explained = is_held and not is_automatic and told.add(post.sender)
+    for _ in 0..2 {
+      expect (thread.admit(post, policy, is_automatic) is :hold_and_explain) == is_explained
+    }
+
+    expect thread.records == by_hand.records and thread.is_held == by_hand.is_held
+  }
+}
