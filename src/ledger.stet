@@ -160,8 +160,7 @@ fn fingerprints_in(mail: Spool, id: ThreadId, thread: Thread) -> Map<JobId, Text
 // Makes a moderator's change to a thread. Nothing is saved if it fails.
 pub fn moderate<E>(mail: Spool, id: ThreadId, change: fn(edit Thread) -> Text fails E) -> Text {
   with_lock(mail, () => {
-    var thread = load(mail, id)
-    if thread.records.is_empty() { fail error.other("there's no thread {id}") }
+    var thread = load_existing(mail, id)
     report = change(edit thread)
     save(mail, id, thread)
     report
@@ -195,6 +194,17 @@ pub fn released_replies(mail: Spool, id: ThreadId, job: JobId) -> List<JobId> {
 
 pub fn read_held(mail: Spool, id: ThreadId, reply: JobId) -> List<u8> {
   io.read(held_file(mail, id, reply))
+}
+
+// Reads a reply that was waiting. Without the lock, it may since have been decided and swept away.
+pub fn read_unless_forgotten(mail: Spool, id: ThreadId, reply: JobId) -> List<u8>? {
+  read_held(mail, id, reply) catch e {
+    if e.reason is not :missing or load(mail, id).waiting().any(post => post.job == reply) {
+      fail e
+    }
+
+    return none
+  }
 }
 
 // Removes what's settled and older than `cutoff`, so that the spool doesn't grow forever.
@@ -251,6 +261,12 @@ pub fn load(mail: Spool, id: ThreadId) -> Thread {
   file = thread_file(mail, id)
   saved = io.read(file) catch io.Error { reason: :missing, .. } { return Thread.new() }
   bytes.try_decode<Thread>(saved) else fail io.error(file, :invalid)
+}
+
+pub fn load_existing(mail: Spool, id: ThreadId) -> Thread {
+  thread = load(mail, id)
+  if thread.records.is_empty() { fail error.other("there's no thread {id}") }
+  thread
 }
 
 fn save(mail: Spool, id: ThreadId, thread: Thread) {

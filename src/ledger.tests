@@ -198,6 +198,21 @@ test "a released reply outlasts a sweep until its release has finished" {
   expect mail.ids(:threads).is_empty() and mail.ids(:held).is_empty()
 }
 
+test "a reply that's swept away while a moderator reads is skipped, but a lost one is an error" {
+  mail = new_spool()
+  for job in [JobId("1"), "2", "3"] { _ = admit_reply(mail, job) }
+  _ = moderate(mail, "a", (edit thread) => {
+    thread.decide(["2"], :discard)
+    ""
+  })
+
+  sweep_all(mail)
+  expect read_unless_forgotten(mail, "a", "2") is none
+  expect read_unless_forgotten(mail, "a", "3") is some(raw) and raw == "reply 3".bytes
+  io.remove(held_file(mail, "a", "3"))
+  expect read_unless_forgotten(mail, "a", "3") fails io.Error { reason: :missing, .. }
+}
+
 test "a sweep takes no message out of a held thread, and leaves nothing of the others" (
   conversation: Conversation,
 ) {

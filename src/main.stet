@@ -19,11 +19,12 @@ data Options {
 
 type Command =
   | run(config: cli.File)  // deliver what arrives in FOLDER/inbox, until stopped
-  | held  // list the held threads and their waiting replies
+  // list the held threads and their waiting replies, or one with their words
+  | held(thread: ThreadId?)
   | show(thread: ThreadId, reply: JobId, ShowOptions)  // print a held reply
-  | release(thread: ThreadId, ReleaseOptions)  // send waiting replies
-  | discard(thread: ThreadId, DiscardOptions)  // drop waiting replies
-  | reopen(thread: ThreadId)  // let a thread's new replies through again
+  | release(thread: ThreadId, ReleaseOptions)          // send waiting replies
+  | discard(thread: ThreadId, DiscardOptions)          // drop waiting replies
+  | reopen(thread: ThreadId)                           // let a thread's new replies through again
 
 data ShowOptions {
   words: Bool,  // print only its own words, as one line
@@ -74,7 +75,8 @@ fn run_command_line(options: Options) -> u8 {
   mail = Spool.new(options.spool.path())
   report = match options.command {
     :run(_) => return run_worker(mail)
-    :held => moderator.list_held(mail)
+    :held(none) => moderator.list_held(mail)
+    :held(some(thread)) => moderator.list_thread(mail, thread)
     :show(thread, reply, shown) if shown.words => moderator.show_words(mail, thread, reply)
     :show(thread, reply, _) => moderator.show(mail, thread, reply)
     :release(thread, chosen) => {

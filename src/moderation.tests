@@ -1,7 +1,8 @@
 // These tests run the real main while a moderator deals with a storm. all@co has 100 people, and
 // every broad reply is held.
-import server/scenarios { Peers, main_host, wait, write_file }
+import server/scenarios { CommandResult, Peers, main_host, run_command, wait, write_file }
 import ./company { Company }
+import ./ledger
 import ./main
 
 with scenarios, Peers = Company {}
@@ -46,5 +47,76 @@ test "an automatic reply gets no explanation, and doesn't use up its sender's on
     reply("mine", "ann", "{lunch}\nAuto-Submitted: No (written by hand)")
     reply("again", "ann")
     expect told() == "ann" and readers("In-Reply-To: <mine@co>") == "ann"
+  })
+}
+
+fn brake(arguments: Str) -> CommandResult { run_command("--spool mail {arguments}") }
+
+// Runs a command on the storm's thread, and returns what it prints.
+fn moderate(command: Str, options: Str = "") -> Text {
+  done = brake("{command} {thread()} {options}")
+  expect done.exit_code == 0 and done.stderr == ""
+  done.stdout
+}
+
+fn thread() -> Text { ledger.fingerprint("oops@co") }
+
+// Returns each listed reply's sender, followed by the line under it.
+fn listed(options: Str = "") -> List<Text> {
+  listing = moderate("held", options)
+  listing.lines()[1..].chunks(2).map(pair => "{pair[0].words().list()[2]}{pair[1]}")
+}
+
+fn hold_five() {
+  reply("a", "ann", automatic, "Away until Monday")
+  reply("b", "bo", lunch, "Please REMOVE\nme")
+  reply("c", "cy", "{lunch}\nContent-Transfer-Encoding: base64", "VW5zdWJzY3JpYmU=")
+  reply("d", "di", lunch, "It's mine\n> remove me")
+  reply("e", "ed", "Subject: Remove me\nBcc: gus@co", "Second floor")
+}
+
+test "one thread's listing is its lines from held, with each reply's words under it" {
+  with_worker(() => {
+    hold_five()
+    plain = brake("held").stdout
+    write_file("mail/inbox/other", reply_file("o", "flo", lunch, "Hi").replace("oops", "other"))
+    wait(1s)
+
+    expect moderate("held").lines().filter(line => not line.starts_with("    ")) == plain.lines()
+    expect listed() == [
+      "ann@co    [auto] Away until Monday",
+      "bo@co    Please REMOVE me",
+      "cy@co    Unsubscribe",
+      "di@co    It's mine",
+      "ed@co    Second floor",
+    ]
+
+    _ = moderate("discard", "--all")
+    _ = moderate("reopen")
+    expect moderate("held") == "thread {thread()}: open, 0 waiting\n"
+  })
+}
+
+test "a listing has the first 72 characters of the words, made safe for a terminal" {
+  with_worker(() => {
+    reply("long", "ann", lunch, "{"é".repeat(80)} mug")
+    reply("red", "bo", automatic, "\u{1b}[31m{"x".repeat(80)}")
+    reply("html", "cy", "Content-Type: text/html")
+    expect listed()
+      == ["ann@co    {"é".repeat(72)}", "bo@co    [auto] \u{fffd}[31m{"x".repeat(67)}", "cy@co    "]
+  })
+}
+
+fn with_empty_spool(scene: fn()) {
+  scenarios.run(main.main, autostart: false, () => {
+    for folder in ["threads", "held"] { write_file("mail/{folder}/.keep", "") }
+    scene()
+  })
+}
+
+test "a thread that isn't known exits with 1" {
+  with_empty_spool(() => {
+    expect brake("held abc")
+      == CommandResult { exit_code: 1, stderr: "brake: there's no thread abc\n" }
   })
 }

@@ -6,7 +6,7 @@ import time
 import ./ledger { Release }
 import ./messages { Content }
 import ./spool { JobId, Spool, ThreadId }
-import ./threads { Thread }
+import ./threads { Post, Thread }
 import ./words
 
 // Lists each thread that's held or has replies waiting. It names no recipients.
@@ -17,16 +17,49 @@ pub fn list_held(mail: Spool) -> Text {
     waiting = thread.waiting().sorted_by(post => post.job[..])
     if waiting.is_empty() and not thread.is_held { continue }
 
-    listing.add(
-      "thread {id}: {if thread.is_held { "held" } else { "open" }}, {waiting.size} waiting\n"
-    )
-    for post in waiting {
-      line = "{post.job}  {time.format(post.at)}  {post.sender}  to {post.reach}  {post.subject}"
-      listing.add("  {printf.replace_control_chars(line)}\n")
-    }
+    listing.add(heading(id, thread.is_held, waiting.size))
+    for post in waiting { listing.add(reply_line(post)) }
   }
 
   listing
+}
+
+// Lists one thread, with the start of each waiting reply's words.
+pub fn list_thread(mail: Spool, id: ThreadId) -> Text {
+  thread = ledger.load_existing(mail, id)
+  var listing = heading(id, thread.is_held, thread.waiting().size)
+  for reply in read_waiting(mail, id, thread) {
+    listing.add(reply_line(reply.post))
+    mark = if reply.is_automatic { "[auto] " } else { "" }
+    listing.add("    {mark}{printf.replace_control_chars(reply.first_words)}\n")
+  }
+
+  listing
+}
+
+fn heading(id: ThreadId, is_held: Bool, waiting: Int) -> Text {
+  "thread {id}: {if is_held { "held" } else { "open" }}, {waiting} waiting\n"
+}
+
+fn reply_line(post: Post) -> Text {
+  line = "{post.job}  {time.format(post.at)}  {post.sender}  to {post.reach}  {post.subject}"
+  "  {printf.replace_control_chars(line)}\n"
+}
+
+const listed_chars = 72
+
+data Summary { post: Post, is_automatic: Bool, first_words: Text }
+
+// Reads a thread's waiting replies one at a time, in the order that they arrived.
+fn read_waiting(mail: Spool, id: ThreadId, thread: Thread) -> List<Summary> {
+  var found = List<Summary>()
+  for post in thread.waiting().sorted_by(post => post.job[..]) {
+    content = messages.parse(ledger.read_unless_forgotten(mail, id, post.job) else continue).content
+    first_words = copy words.of(content).first_chars(listed_chars)
+    found.push(Summary { post, is_automatic: content.is_automatic(), first_words })
+  }
+
+  found
 }
 
 // Returns a held reply as its recipients would get it, made safe for a terminal.
