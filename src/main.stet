@@ -6,25 +6,33 @@ import settings
 import sockets
 import tasks
 import ./config { Config }
+import ./filters { Filter }
 import ./ledger { LockQueue, Release }
 import ./moderator { Choice }
 import ./spool { JobId, Spool, ThreadId }
+import ./words
 import ./worker
 
 // Delivers mail to nested lists, and holds runaway reply-all threads for a moderator.
 data Options {
   spool: cli.File,  // the folder that holds the mail
   command: Command,
-}
+} where not command.filters_no_thread(), "a filter needs a thread"
 
 type Command =
   | run(config: cli.File)  // deliver what arrives in FOLDER/inbox, until stopped
-  // list the held threads and their waiting replies, or one with their words
-  | held(thread: ThreadId?)
+  | held(thread: ThreadId?, FilterOptions)  // list the held threads, or one in more detail
   | show(thread: ThreadId, reply: JobId, ShowOptions)  // print a held reply
-  | release(thread: ThreadId, ReleaseOptions)          // send waiting replies
-  | discard(thread: ThreadId, DiscardOptions)          // drop waiting replies
-  | reopen(thread: ThreadId)                           // let a thread's new replies through again
+  | release(thread: ThreadId, ReleaseOptions)  // send waiting replies
+  | discard(thread: ThreadId, DiscardOptions)  // drop waiting replies
+  | reopen(thread: ThreadId)  // let a thread's new replies through again
+
+data FilterOptions {
+  automatic: Bool,  // only automatic replies
+  from: Text?,      // only the replies of this sender
+  // only the replies whose own words contain this, or any one of several
+  saying: List<cli.AnyText>,
+} where saying.all(phrase => not words.tidy(phrase.text()).is_empty()), "--saying can't be blank"
 
 data ShowOptions {
   words: Bool,  // print only its own words, as one line
@@ -42,8 +50,17 @@ data DiscardOptions {
 } where all == replies.is_empty(), "name some replies or give --all, but not both"
 
 Options is cli.Cli { spool as "--spool FOLDER", command as "COMMAND" }
+FilterOptions is cli.Cli { from as "--from ADDRESS", saying as "--saying TEXT" }
 ReleaseOptions is cli.Cli { replies as "REPLY" }
 DiscardOptions is cli.Cli { replies as "REPLY" }
+
+fn Command.filters_no_thread(self) -> Bool {
+  self is :held(none, given) and not given.filter().is_empty()
+}
+
+fn FilterOptions.filter(self) -> Filter {
+  Filter { only_automatic: @automatic, from: @from, saying: @saying.map(phrase => phrase.text()) }
+}
 
 fn choice(all: Bool, replies: [JobId]) -> Choice {
   if all { :all } else { :only(replies) }
@@ -75,8 +92,8 @@ fn run_command_line(options: Options) -> u8 {
   mail = Spool.new(options.spool.path())
   report = match options.command {
     :run(_) => return run_worker(mail)
-    :held(none) => moderator.list_held(mail)
-    :held(some(thread)) => moderator.list_thread(mail, thread)
+    :held(none, _) => moderator.list_held(mail)
+    :held(some(thread), given) => moderator.list_thread(mail, thread, given.filter())
     :show(thread, reply, shown) if shown.words => moderator.show_words(mail, thread, reply)
     :show(thread, reply, _) => moderator.show(mail, thread, reply)
     :release(thread, chosen) => {

@@ -107,6 +107,31 @@ test "a listing has the first 72 characters of the words, made safe for a termin
   })
 }
 
+test "a filtered listing has just the replies that it chooses, but counts all that are waiting" {
+  with_worker(() => {
+    hold_five()
+    pleas = `--saying "remove  me" --saying unsubscribe`
+    expect moderate("held", pleas).starts_with("thread {thread()}: held, 5 waiting\n")
+    expect listed(pleas) == ["bo@co    Please REMOVE me", "cy@co    Unsubscribe"]
+    expect listed("--automatic") == ["ann@co    [auto] Away until Monday"]
+    expect listed("--from CY@co {pleas}") == ["cy@co    Unsubscribe"]
+    expect moderate("held", "--saying gus@co") == "thread {thread()}: held, 5 waiting\n"
+  })
+}
+
+test "a filter goes by the sender that's listed, and by all of the words" {
+  with_worker(() => {
+    reply("long", "boss", lunch, "{"é".repeat(80)} mug -x")
+    for options in ["--saying mug", "--saying -x", "--from ann@co"] {
+      expect listed(options) == ["ann@co    {"é".repeat(72)}"]
+    }
+
+    for options in ["--from boss@co", "--from ann", "--from ''"] {
+      expect listed(options).is_empty()
+    }
+  })
+}
+
 fn with_empty_spool(scene: fn()) {
   scenarios.run(main.main, autostart: false, () => {
     for folder in ["threads", "held"] { write_file("mail/{folder}/.keep", "") }
@@ -118,5 +143,18 @@ test "a thread that isn't known exits with 1" {
   with_empty_spool(() => {
     expect brake("held abc")
       == CommandResult { exit_code: 1, stderr: "brake: there's no thread abc\n" }
+  })
+}
+
+test "a filter that has no thread or a blank text exits with 2" {
+  with_empty_spool(() => {
+    for command in [
+      "held --automatic",
+      "held --from ''",
+      "held --saying mug",
+      "held abc --saying ' \t'",
+    ] {
+      expect brake(command).exit_code == 2 and brake(command).stdout == ""
+    }
   })
 }

@@ -3,6 +3,7 @@ import error
 import io
 import printf
 import time
+import ./filters { Filter, Gist }
 import ./ledger { Release }
 import ./messages { Content }
 import ./spool { JobId, Spool, ThreadId }
@@ -24,11 +25,11 @@ pub fn list_held(mail: Spool) -> Text {
   listing
 }
 
-// Lists one thread, with the start of each waiting reply's words.
-pub fn list_thread(mail: Spool, id: ThreadId) -> Text {
+// Lists one thread's waiting replies that the filter chooses, with the start of each one's words.
+pub fn list_thread(mail: Spool, id: ThreadId, filter: Filter) -> Text {
   thread = ledger.load_existing(mail, id)
   var listing = heading(id, thread.is_held, thread.waiting().size)
-  for reply in read_waiting(mail, id, thread) {
+  for reply in find_waiting(mail, id, thread, filter) {
     listing.add(reply_line(reply.post))
     mark = if reply.is_automatic { "[auto] " } else { "" }
     listing.add("    {mark}{printf.replace_control_chars(reply.first_words)}\n")
@@ -50,13 +51,20 @@ const listed_chars = 72
 
 data Summary { post: Post, is_automatic: Bool, first_words: Text }
 
-// Reads a thread's waiting replies one at a time, in the order that they arrived.
-fn read_waiting(mail: Spool, id: ThreadId, thread: Thread) -> List<Summary> {
+// Returns the waiting replies that a filter chooses, in the order that they arrived.
+fn find_waiting(mail: Spool, id: ThreadId, thread: Thread, filter: Filter) -> List<Summary> {
   var found = List<Summary>()
   for post in thread.waiting().sorted_by(post => post.job[..]) {
     content = messages.parse(ledger.read_unless_forgotten(mail, id, post.job) else continue).content
-    first_words = copy words.of(content).first_chars(listed_chars)
-    found.push(Summary { post, is_automatic: content.is_automatic(), first_words })
+    gist = Gist {
+      sender: post.sender,
+      is_automatic: content.is_automatic(),
+      words: words.of(content),
+    }
+
+    if not filter.chooses(gist) { continue }
+    first_words = gist.words.first_chars(listed_chars)
+    found.push(Summary { post, is_automatic: gist.is_automatic, first_words })
   }
 
   found
