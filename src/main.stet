@@ -17,14 +17,17 @@ import ./worker
 data Options {
   spool: cli.File,  // the folder that holds the mail
   command: Command,
-} where not command.filters_no_thread(), "a filter needs a thread"
+}
+  where not command.filters_no_thread(), "a filter needs a thread",
+    command.chooses_in_one_way(),
+    "name some replies, give --all or give filters, but only one of those"
 
 type Command =
   | run(config: cli.File)  // deliver what arrives in FOLDER/inbox, until stopped
   | held(thread: ThreadId?, FilterOptions)  // list the held threads, or one in more detail
   | show(thread: ThreadId, reply: JobId, ShowOptions)  // print a held reply
-  | release(thread: ThreadId, ReleaseOptions)  // send waiting replies
-  | discard(thread: ThreadId, DiscardOptions)  // drop waiting replies
+  | release(thread: ThreadId, ReleaseOptions, FilterOptions)  // send waiting replies
+  | discard(thread: ThreadId, DiscardOptions, FilterOptions)  // drop waiting replies
   | reopen(thread: ThreadId)  // let a thread's new replies through again
 
 data FilterOptions {
@@ -42,12 +45,12 @@ data ReleaseOptions {
   replies: List<JobId>,
   all: Bool,      // every reply that's waiting
   combine: Bool,  // send them as one message
-} where all == replies.is_empty(), "name some replies or give --all, but not both"
+}
 
 data DiscardOptions {
   replies: List<JobId>,
   all: Bool,  // every reply that's waiting
-} where all == replies.is_empty(), "name some replies or give --all, but not both"
+}
 
 Options is cli.Cli { spool as "--spool FOLDER", command as "COMMAND" }
 FilterOptions is cli.Cli { from as "--from ADDRESS", saying as "--saying TEXT" }
@@ -58,11 +61,24 @@ fn Command.filters_no_thread(self) -> Bool {
   self is :held(none, given) and not given.filter().is_empty()
 }
 
+fn Command.chooses_in_one_way(self) -> Bool {
+  match self {
+    :release(_, chosen, given) => is_one_way(chosen.all, chosen.replies, given.filter())
+    :discard(_, chosen, given) => is_one_way(chosen.all, chosen.replies, given.filter())
+    else => true
+  }
+}
+
+fn is_one_way(all: Bool, replies: [JobId], filter: Filter) -> Bool {
+  [all, not replies.is_empty(), not filter.is_empty()].count(is_given => is_given) == 1
+}
+
 fn FilterOptions.filter(self) -> Filter {
   Filter { only_automatic: @automatic, from: @from, saying: @saying.map(phrase => phrase.text()) }
 }
 
-fn choice(all: Bool, replies: [JobId]) -> Choice {
+fn choose(mail: Spool, thread: ThreadId, all: Bool, replies: [JobId], filter: Filter) -> Choice {
+  if not filter.is_empty() { return moderator.find(mail, thread, filter) }
   if all { :all } else { :only(replies) }
 }
 
@@ -96,11 +112,14 @@ fn run_command_line(options: Options) -> u8 {
     :held(some(thread), given) => moderator.list_thread(mail, thread, given.filter())
     :show(thread, reply, shown) if shown.words => moderator.show_words(mail, thread, reply)
     :show(thread, reply, _) => moderator.show(mail, thread, reply)
-    :release(thread, chosen) => {
-      release = Release { thread, is_combined: chosen.combine }
-      moderator.release(mail, release, choice(chosen.all, chosen.replies))
+    :release(thread, chosen, given) => {
+      choice = choose(mail, thread, chosen.all, chosen.replies, given.filter())
+      moderator.release(mail, Release { thread, is_combined: chosen.combine }, choice)
     }
-    :discard(thread, chosen) => moderator.discard(mail, thread, choice(chosen.all, chosen.replies))
+    :discard(thread, chosen, given) => {
+      choice = choose(mail, thread, chosen.all, chosen.replies, given.filter())
+      moderator.discard(mail, thread, choice)
+    }
     :reopen(thread) => moderator.reopen(mail, thread)
   }
 

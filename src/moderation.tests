@@ -1,6 +1,10 @@
 // These tests run the real main while a moderator deals with a storm. all@co has 100 people, and
 // every broad reply is held.
-import server/scenarios { CommandResult, Peers, main_host, run_command, wait, write_file }
+import tasks
+import server/scenarios {
+  CommandResult, Peers, becomes_true, main_host, run_command, set_disk_fault, start_command, wait,
+  write_file,
+}
 import ./company { Company }
 import ./ledger
 import ./main
@@ -132,6 +136,151 @@ test "a filter goes by the sender that's listed, and by all of the words" {
   })
 }
 
+fn reach(text: Str) -> Int { Peers.letters.count(letter => letter.text.contains(text)) }
+fn everyone() -> Text { names("p", 100).sorted().join(" ") }
+
+test "a moderator clears a storm with filters" {
+  with_worker(() => {
+    hold_five()
+    expect moderate("discard", "--automatic --from bo@co") == "discarded 0 replies\n"
+    expect moderate("discard", "--saying gus@co") == "discarded 0 replies\n"
+    expect moderate("discard", `--saying "remove me" --saying unsubscribe`)
+      == "discarded 2 replies\n"
+    expect moderate("release", "--from DI@CO") == "released 1 reply\n"
+    expect moderate("release", "--from DI@CO") == "released 0 replies\n"
+    wait(10s)
+    expect readers("It's mine") == everyone() and reach("To: all@co") == 100
+    expect listed() == ["ann@co    [auto] Away until Monday", "ed@co    Second floor"]
+  })
+}
+
+test "the replies that a filter releases can be combined" {
+  with_worker(() => {
+    hold_five()
+    expect moderate("release", "--saying mine --saying floor --combine") == "released 2 replies\n"
+    wait(10s)
+    expect readers("Subject: 2 replies") == everyone()
+      and readers("To: all@co") == "gus {everyone()}"
+    expect readers("It's mine") == everyone() and readers("Second floor") == "gus {everyone()}"
+  })
+}
+
+test "a filter that's mixed with another way of choosing changes nothing" {
+  with_worker(() => {
+    hold_five()
+    before = moderate("held")
+    named = before.lines()[1].words().list()[0]
+    for command in ["release", "discard"] {
+      for filter in ["--automatic", "--from ann@co", "--saying away"] {
+        for other in ["--all", named, "--saying ''"] {
+          expect brake("{command} {thread()} {filter} {other}").exit_code == 2
+        }
+      }
+    }
+
+    expect moderate("held") == before
+  })
+}
+
+// Where a reply has the words "remove me".
+table Plea  | fields: Str                    | body: Str                     | is_said: Bool {
+  nowhere   | "Subject: Hi"                  | "Mine"                        | false
+  said      | "Subject: Hi"                  | "Do Remove\n\tme."            | true
+  subject   | "Subject: Remove me"           | "Mine"                        | false
+  quoted    | "Subject: Hi"                  | "Mine\n> remove me"           | false
+  below     | "Subject: Hi"                  | "Mine\nFrom: Bo\n\nremove me" | false
+  signature | "Subject: Hi"                  | "Mine\n-- \nremove me"        | false
+  html      | "Content-Type: text/html"      | "remove me"                   | false
+  enclosed  | "Content-Type: message/rfc822" | "\nremove me"                 | false
+}
+
+data Drawn { plea: Plea, is_automatic: Bool, is_from_bo: Bool }
+type Storm = List<Drawn> where 1 <= it.size <= 6
+
+test "a filter decides just the replies that it lists, and none that only quotes its text" (
+  storm: Storm,
+  only_automatic: Bool,
+  only_bo: Bool,
+  only_pleas: Bool,
+  is_release: Bool,
+) {
+  set_time_limit(120s)
+  with_worker(() => {
+    Peers.lists["all@co"] = addresses("p", 4)
+    for n, drawn in storm {
+      mark = "Auto-Submitted: {if drawn.is_automatic { "auto-replied" } else { "no" }}"
+      from = if drawn.is_from_bo { "bo" } else { "ann" }
+      reply("r{n}", from, "{mark}\n{drawn.plea.fields}", drawn.plea.body)
+    }
+
+    var options = if only_pleas { "--saying 'remove me'" } else { "" }
+    if only_bo { options.add(" --from bo@co") }
+    if only_automatic or options == "" { options.add(" --automatic") }
+    is_chosen = storm.map(drawn => {
+      (drawn.plea.is_said or not only_pleas)
+        and (drawn.is_from_bo or not only_bo)
+        and (drawn.is_automatic or not options.contains("--automatic"))
+    })
+
+    ids = listed_ids("")
+    chosen = ids.filter(id => is_chosen[ids.find(id) else panic("it's there")])
+    expect ids.size == storm.size and listed_ids(options) == chosen
+    _ = moderate(if is_release { "release" } else { "discard" }, options)
+    expect listed_ids("") == ids.filter(id => not chosen.has(id))
+    wait(2s)
+    for n, was_chosen in is_chosen {
+      expect reach("Message-ID: <r{n}@co>") == if was_chosen and is_release { 4 } else { 0 }
+    }
+  })
+}
+
+fn listed_ids(options: Str) -> List<Text> {
+  listing = moderate("held", options)
+  listing.lines()[1..].chunks(2).map(pair => copy pair[0].words().list()[0])
+}
+
+test "of several moderators who filter at once, one decides each reply" {
+  with_worker(() => {
+    Peers.lists["all@co"] = addresses("p", 4)
+    hold_five()
+    commands = ["release", "discard", "release"]
+    reports =
+      simulate(only: [], () => tasks.map(commands, command => moderate(command, "--saying mine")))
+    wait(1m)
+    expect reports.map(report => report.words().list()[1]).sorted() == ["0", "0", "1"]
+    expect reach("It's mine") == if reports[1] == "discarded 1 reply\n" { 0 } else { 4 }
+    expect listed().size == 4
+  })
+}
+
+test "mail keeps moving while a command reads a reply" {
+  with_worker(() => {
+    hold_five()
+    set_disk_fault(:stalled("mail/held/{thread()}/{listed_ids("")[4]}"))
+    command = each("held", "release", "discard")
+    reading = start_command("--spool mail {command} {thread()} --saying 'remove me' --saying mine")
+    wait(1s)
+
+    company.post("small", "cy", "To: bo@co\nReferences: <oops@co>")
+    reply("late", "flo", lunch, "Remove me")
+    expect becomes_true(2s, () => readers("[small]") == "bo" and told().contains("flo"))
+    expect moderate("discard", listed_plainly("bo@co")) == "discarded 1 reply\n"
+    expect reading.exit_code() is none
+
+    // Bo's has been decided meanwhile, and Flo's came too late, so only Di's is left.
+    set_disk_fault(:ok)
+    expect becomes_true(2s, () => reading.exit_code() == 0)
+    expect command == "held" or reading.stdout().ends_with(" 1 reply\n")
+  })
+}
+
+// Returns the id of this sender's waiting reply, without reading any.
+fn listed_plainly(sender: Str) -> Text {
+  listing = brake("held").stdout
+  line = listing.lines().first_where(each => each.contains(sender)) else panic("it's waiting")
+  copy line.words().list()[0]
+}
+
 fn with_empty_spool(scene: fn()) {
   scenarios.run(main.main, autostart: false, () => {
     for folder in ["threads", "held"] { write_file("mail/{folder}/.keep", "") }
@@ -141,15 +290,19 @@ fn with_empty_spool(scene: fn()) {
 
 test "a thread that isn't known exits with 1" {
   with_empty_spool(() => {
-    expect brake("held abc")
+    filters = "--automatic --from Ann@Co --saying mug --saying cup"
+    expect brake(each("held abc", "release abc {filters} --combine", "discard abc {filters}"))
       == CommandResult { exit_code: 1, stderr: "brake: there's no thread abc\n" }
   })
 }
 
-test "a filter that has no thread or a blank text exits with 2" {
+test "a filter that has no thread, has a blank text or comes with --all exits with 2" {
   with_empty_spool(() => {
     for command in [
       "held --automatic",
+      "release --automatic",
+      "release abc --all --automatic",
+      "discard abc --saying mug --saying ' '",
       "held --from ''",
       "held --saying mug",
       "held abc --saying ' \t'",

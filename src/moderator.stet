@@ -27,6 +27,8 @@ pub fn list_held(mail: Spool) -> Text {
 
 // Lists one thread's waiting replies that the filter chooses, with the start of each one's words.
 pub fn list_thread(mail: Spool, id: ThreadId, filter: Filter) -> Text {
+  claim io.lock never called
+
   thread = ledger.load_existing(mail, id)
   var listing = heading(id, thread.is_held, thread.waiting().size)
   for reply in find_waiting(mail, id, thread, filter) {
@@ -92,23 +94,40 @@ fn read_reply(mail: Spool, id: ThreadId, reply: JobId) -> Content {
 }
 
 // Which of a thread's waiting replies a command is about.
-pub type Choice = all | only(List<JobId>)
+pub type Choice =
+  | all
+  | only(List<JobId>)
+  | found(Set<JobId>)  // Another moderator may have decided some of these since.
+
+// Chooses the replies that `list_thread` lists.
+pub fn find(mail: Spool, id: ThreadId, filter: Filter) -> Choice {
+  // Reading may take long, so it mustn't hold the lock that the worker needs for every message.
+  claim io.lock never called
+
+  found = find_waiting(mail, id, ledger.load_existing(mail, id), filter)
+  :found(Set.of(found.map(reply => reply.post.job)))
+}
 
 fn Choice.among(self, thread: Thread) -> List<JobId> {
   claim every reply: JobId {
     result.has(reply) == match self {
       :all => thread.records.any(record => record.post.job == reply and record.status is :held)
       :only(named) => named.has(reply)
+      :found(found) => found.has(reply)
+        and thread.records.any(record => record.post.job == reply and record.status is :held)
     }
   }
 
   match self {
     :all => thread.waiting().map(post => post.job)
     :only(replies) => Set.of(replies).keys()
+    :found(replies) => thread.waiting().map(post => post.job).filter(job => replies.has(job))
   }
 }
 
 pub fn release(mail: Spool, order: Release, choice: Choice) -> Text {
+  claim ledger.read_held never called
+
   job = spool.new_job_id(Clock.now())
   ledger.moderate(mail, order.thread, (edit thread) => {
     replies = choice.among(thread)
@@ -119,6 +138,8 @@ pub fn release(mail: Spool, order: Release, choice: Choice) -> Text {
 }
 
 pub fn discard(mail: Spool, id: ThreadId, choice: Choice) -> Text {
+  claim ledger.read_held never called
+
   ledger.moderate(mail, id, (edit thread) => {
     replies = choice.among(thread)
     thread.decide(replies, :discard)
