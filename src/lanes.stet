@@ -8,7 +8,7 @@ import tasks
 import ./addresses { Address }
 import ./directory { Answers }
 import ./expansion { Expansion }
-import ./ledger { Release }
+import ./ledger { Alert, Release }
 import ./messages { Envelope }
 import ./outbox { Delivery }
 import ./parking { Parking }
@@ -18,7 +18,7 @@ import ./spool { JobId, ThreadId }
 
 pub type Lane =
   | triage                    // sorts small messages, and passes the rest on
-  | expansion                 // sorts broad messages and releases
+  | expansion                 // sorts broad messages, releases and alerts
   | small_mail(server: Text)  // delivers to one server
   | broad_mail(server: Text)
 
@@ -30,7 +30,12 @@ pub table workers_for(lane: Lane) -> Int {
 
 pub data Arrival { job: JobId, thread: ThreadId, envelope: Envelope }
 
-pub type Task = triage(Arrival) | expand(Arrival) | release(JobId, Release) | deliver(Delivery)
+pub type Task =
+  | triage(Arrival)
+  | expand(Arrival)
+  | release(JobId, Release)
+  | alert(Alert)
+  | deliver(Delivery)
 
 // What a task has found out so far. It's kept while the task is parked.
 pub data Findings { search: Search = Search.new(), expansion: Expansion? = none }
@@ -60,6 +65,7 @@ fn Task.place(self) -> (Lane, Text) {
     :expand(arrival) if not arrival.envelope.is_reply() => (:expansion, arrival.job)
     :expand(arrival) => (:expansion, arrival.thread)  // A storm gets one worker at most.
     :release(_, release) => (:expansion, release.thread)
+    :alert(alert) => (:expansion, alert.job())
     :deliver(delivery) if delivery.is_small => (:small_mail(delivery.server), delivery.job)
     :deliver(delivery) => (:broad_mail(delivery.server), delivery.job)
   }
@@ -73,6 +79,7 @@ fn Task.job(self) -> JobId {
   match self {
     :triage(arrival) | :expand(arrival) => arrival.job
     :release(job, _) => job
+    :alert(alert) => alert.job()
     :deliver(delivery) => delivery.job
   }
 }

@@ -88,6 +88,9 @@ fn read_link(mail: Spool, name: Str) -> ThreadId? {
   ThreadId.of(text) else fail io.error(file, :invalid)
 }
 
+// `alert` is a new job, if the message has just begun a hold.
+pub data Admission { verdict: Verdict, alert: Alert? }
+
 // Records a message in its thread, and keeps a copy of it if it's held. Only then does it call
 // `find_sender`, for the sender's main address. Nothing is saved if that fails.
 pub fn admit<E>(
@@ -98,11 +101,11 @@ pub fn admit<E>(
   policy: Policy,
   is_automatic: Bool,
   find_sender: fn() -> Address fails E,
-) -> Verdict {
+) -> Admission {
   // The verdict is the thread's, and the thread is saved as that left it before anyone acts on it.
   claim if succeeds {
     any Thread.admit(admitted, _, _, automatic) returned verdict {
-      automatic == is_automatic and verdict == result and save(_, id, admitted) returned _
+      automatic == is_automatic and verdict == result.verdict and save(_, id, admitted) returned _
     }
   }
 
@@ -113,6 +116,28 @@ pub fn admit<E>(
     last Thread.admit returned verdict
       and (verdict is :deliver | :repeat
         or io.save(held_file(mail, id, (old post).job), raw, true) returned _)
+  }
+
+  // There's an alert just when a thread that wasn't held is saved as held, and its job is saved
+  // first.
+  spec own_alert = Alert { thread: id, reply: (old post).job }
+  claim if succeeds {
+    any load(_, loaded_id) returned loaded {
+      any save(_, _, saved) returned _ {
+        loaded_id == id
+          and result.alert
+            == if saved.is_held and not loaded.is_held { some(own_alert) } else { none }
+      }
+    }
+  }
+
+  claim before save(_, _, saved) {
+    last load returned loaded
+      and if saved.is_held and not loaded.is_held {
+        io.save(mail.job_file(:alerts, own_alert.job()), bytes.encode(own_alert), true) returned _
+      } else {
+        queue_alert never called
+      }
   }
 
   whole_file = fingerprint(raw)
@@ -128,15 +153,47 @@ pub fn admit<E>(
     }
 
     if thread.would_hold(post, policy) { post.sender = find_sender() }
+    was_held = thread.is_held
     verdict = thread.admit(post, policy, is_automatic)
     if verdict is :hold | :hold_and_explain {
       io.make_folders(held_folder(mail, id))
       io.save(held_file(mail, id, post.job), raw)
     }
 
+    var alert: Alert? = none
+    if thread.is_held and not was_held { alert = queue_alert(mail, id, post.job) }
     save(mail, id, thread)
-    verdict
+    Admission { verdict, alert }
   })
+}
+
+// A job for the worker, to tell the moderator of the hold that this reply began.
+pub data Alert { thread: ThreadId, reply: JobId }
+Alert is Bytes { is_saved = true }
+
+pub fn Alert.job(self) -> JobId { spool.alert_job_id(@reply) }
+
+fn queue_alert(mail: Spool, thread: ThreadId, reply: JobId) -> Alert {
+  alert = Alert { thread, reply }
+  io.save(mail.job_file(:alerts, alert.job()), bytes.encode(alert))
+  alert
+}
+
+// Returns the alerts that an earlier run left. One whose reply was never recorded is removed, since
+// its hold didn't begin. Call it before any job starts, or that reply might be recorded after all.
+pub fn recover_alerts(mail: Spool) -> List<Alert> {
+  var alerts = List<Alert>()
+  for job in mail.ids(:alerts) {
+    file = mail.job_file(:alerts, job)
+    alert = bytes.try_decode<Alert>(io.read(file)) else fail io.error(file, :invalid)
+    if load(mail, alert.thread).records.any(record => record.post.job == alert.reply) {
+      alerts.push(alert)
+    } else {
+      io.remove(file)
+    }
+  }
+
+  alerts
 }
 
 // Returns the fingerprints of those of a thread's messages that are still in the spool.
@@ -219,7 +276,7 @@ pub fn sweep(mail: Spool, cutoff: Moment) {
     if not tasks.yield_now() { return }
   }
 
-  for place in [Place.threads, :links, :releases, :rejected, :refused] {
+  for place in [Place.threads, :links, :releases, :alerts, :rejected, :refused] {
     _ = file_changes.remove_temps(mail.folder(place))
   }
 }
@@ -239,8 +296,10 @@ fn sweep_thread(mail: Spool, id: ThreadId, cutoff: Moment) {
   if thread.records.all(record => record.post.at >= cutoff) { return }
 
   var unfinished = Set.of(mail.ids(:releases))
+  alerts = Set.of(mail.ids(:alerts))
   for record in thread.records {
-    if mail.has_job(record.post.job) { unfinished.add(record.post.job) }
+    job = record.post.job
+    if mail.has_job(job) or alerts.has(spool.alert_job_id(job)) { unfinished.add(job) }
   }
 
   before = thread.records.map(record => record.post.job)

@@ -36,7 +36,7 @@ fn arrive(mail: Spool, id: Int, references: [Int], reach: Size) -> Verdict {
     at: Clock.now(),
   }
 
-  admit(mail, place(mail, id, references), post, raw, policy, false, () => "ann@co")
+  admit(mail, place(mail, id, references), post, raw, policy, false, () => "ann@co").verdict
 }
 
 // A message answers an earlier one, or else starts a thread. It names `depth` more above its
@@ -153,7 +153,7 @@ test "messages that claim to answer each other in a circle still get a thread" {
 }
 
 // Admits a reply to a hundred people in thread a. The first runs it away.
-fn admit_reply(mail: Spool, job: JobId) -> Verdict {
+fn admit_leaving_alert(mail: Spool, job: JobId) -> Admission {
   post = Post {
     job,
     fingerprint: job,
@@ -165,6 +165,13 @@ fn admit_reply(mail: Spool, job: JobId) -> Verdict {
   }
 
   admit(mail, "a", post, "reply {job}", policy, false, () => "ann@co")
+}
+
+// The same, and any alert is sent.
+fn admit_reply(mail: Spool, job: JobId) -> Verdict {
+  admitted = admit_leaving_alert(mail, job)
+  if admitted.alert is some(alert) { mail.finish_job(alert.job()) }
+  admitted.verdict
 }
 
 fn sweep_all(mail: Spool) { sweep(mail, Clock.now() + 1h) }
@@ -196,6 +203,31 @@ test "a released reply outlasts a sweep until its release has finished" {
   mail.finish_job("f")
   sweep_all(mail)
   expect mail.ids(:threads).is_empty() and mail.ids(:held).is_empty()
+}
+
+test "a hold has one alert, which keeps its reply through a sweep until it has been sent" {
+  mail = new_spool()
+  alert = Alert { thread: "a", reply: "2" }
+  alerts = [JobId("1"), "2", "2", "3"].map(job => admit_leaving_alert(mail, job).alert)
+  expect alerts == [none, alert, none, none]
+  _ = moderate(mail, "a", (edit thread) => {
+    thread.decide(["2", "3"], :discard)
+    ""
+  })
+
+  sweep_all(mail)
+  expect recover_alerts(mail) == [alert] and read_held(mail, "a", "2") == "reply 2".bytes
+
+  mail.finish_job(alert.job())
+  sweep_all(mail)
+  expect recover_alerts(mail).is_empty() and mail.ids(:threads).is_empty()
+}
+
+test "an alert whose hold was never saved is removed" {
+  mail = new_spool()
+  _ = admit_reply(mail, "1")
+  _ = queue_alert(mail, "a", "2")
+  expect recover_alerts(mail).is_empty() and mail.ids(:alerts).is_empty()
 }
 
 test "a reply that's swept away while a moderator reads is skipped, but a lost one is an error" {
@@ -248,7 +280,7 @@ fn broad_reply(job: JobId, raw: Str) -> Post {
 }
 
 fn admit_file(mail: Spool, job: JobId, raw: Str) -> Verdict {
-  admit(mail, "a", broad_reply(job, raw), raw, policy, false, () => "ann@co")
+  admit(mail, "a", broad_reply(job, raw), raw, policy, false, () => "ann@co").verdict
 }
 
 // A thread as it was saved while a fingerprint was that of the whole file.

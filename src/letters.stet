@@ -5,6 +5,7 @@ import sha256
 import time
 import ./addresses { Address }
 import ./messages { Content, Field, Message }
+import ./spool { ThreadId }
 
 const boundary_size = 32
 const part_overhead = "--\r\n\r\n\r\n".size + boundary_size
@@ -30,6 +31,24 @@ pub fn explanation(head: Letterhead, sender: Address, reply_id: Str, reply: Cont
 
     A reply to just a few people by name still goes out at once.
     To reach the moderator, write to {head.moderator}.
+
+    """
+  Content.new(fields, body.bytes)
+}
+
+// Tells the moderator that a thread has become held, beginning with this reply.
+pub fn alert(head: Letterhead, thread: ThreadId, reply: Content) -> Content {
+  fields = head.fields("auto-generated") + [
+    field("To", head.moderator),
+    field("Subject", concat(["Thread held: ", reply.folded_subject()])),
+    field("Content-Type", "text/plain; charset=utf-8"),
+  ]
+  body = """
+    Thread {thread} has run away, so its wide replies
+    are being held until you release or discard them. To list them, run this,
+    with the worker's spool in place of FOLDER:
+
+        brake --spool FOLDER held {thread}
 
     """
   Content.new(fields, body.bytes)

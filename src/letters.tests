@@ -21,6 +21,28 @@ test "an explanation answers the reply that was held" {
     """
 }
 
+test "an alert gives the thread and how to list it, and no recipient or count" {
+  letter = alert(head, "abc", reply("Re: a long\n subject"))
+  expect letter.bytes().utf8_lossy().replace("\r\n", "\n") == """
+    From: Reply All Brake <postmaster@co>
+    Date: Thu, 01 Jan 1970 00:00:00 +0000
+    Message-ID: <1a@co>
+    Auto-Submitted: auto-generated
+    MIME-Version: 1.0
+    To: postmaster@co
+    Subject: Thread held: Re: a long
+     subject
+    Content-Type: text/plain; charset=utf-8
+
+    Thread abc has run away, so its wide replies
+    are being held until you release or discard them. To list them, run this,
+    with the worker's spool in place of FOLDER:
+
+        brake --spool FOLDER held abc
+
+    """
+}
+
 test "a combined message holds each reply whole" {
   replies = ["One", "Two"].map(text => {
     messages.parse(
@@ -100,7 +122,7 @@ test "however a reply's subject and id are folded, no letter about it names a hi
   )
 
   told = explanation(head, "bo@co", held.envelope.message_id, held.content)
-  for letter in [told, combined(head, [held, held])] {
+  for letter in [told, alert(head, "abc", held.content), combined(head, [held, held])] {
     text = letter.bytes().utf8_lossy().lower_ascii()
     expect not text.contains("secret") and not text.contains("\nbcc")
   }

@@ -1,9 +1,9 @@
 // These tests run the real main while a moderator deals with a storm. all@co has 100 people, and
-// every broad reply is held.
+// every broad reply is held. The moderator, postmaster@co, is another address of Ivy's.
 import tasks
 import server/scenarios {
-  CommandResult, Peers, becomes_true, main_host, run_command, set_disk_fault, start_command, wait,
-  write_file,
+  CommandResult, Peers, becomes_true, checkpoint, main_host, run_command, set_disk_fault,
+  start_command, wait, write_file,
 }
 import ./company { Company }
 import ./ledger
@@ -17,10 +17,13 @@ fn addresses(prefix: Str, count: Size) -> List<Text> {
   names(prefix, count).map(name => "{name}@co")
 }
 
+const ivy = `{"type":"person","address":"ivy@co","server":"west"}`
+
 fn with_worker(scene: fn()) {
   config = company.config_text().replace(`"max_deliveries": 10`, `"max_deliveries": 0`)
   scenarios.run(main.main, autostart: false, files: [("config.json", config)], () => {
     Peers.lists["all@co"] = addresses("p", 100)
+    Peers.answers["postmaster@co"] = ivy
     main_host().start_service("--spool mail run config.json")
     wait(1s)
     scene()
@@ -42,11 +45,12 @@ fn reply(id: Str, from: Str, fields: Str = lunch, body: Str = "Hello") {
 
 fn readers(text: Str) -> Text { company.readers(Peers.letters, text) }
 fn told() -> Text { readers("Subject: Held for a moderator") }
+fn alerted(subject: Str = "Re: Lunch") -> Text { readers("Subject: Thread held: {subject}\r\n") }
 
 test "an automatic reply gets no explanation, and doesn't use up its sender's one" {
   with_worker(() => {
     reply("away", "ann", automatic)
-    expect told() == "" and readers("Hello") == ""
+    expect told() == "" and readers("Hello") == "" and alerted() == "ivy"
 
     reply("mine", "ann", "{lunch}\nAuto-Submitted: No (written by hand)")
     reply("again", "ann")
@@ -309,5 +313,52 @@ test "a filter that has no thread, has a blank text or comes with --all exits wi
     ] {
       expect brake(command).exit_code == 2 and brake(command).stdout == ""
     }
+  })
+}
+
+test "the moderator gets one alert for each hold" {
+  with_worker(() => {
+    for name in ["ann", "bo", "cy"] { reply(name, name) }
+    expect alerted() == "ivy" and readers("held {thread()}") == "ivy"
+
+    _ = moderate("reopen")
+    reply("fourth", "di")
+    reply("fifth", "ed", "Subject: Stop")
+    expect alerted() == "ivy ivy" and readers("Thread held") == "ivy ivy"
+  })
+}
+
+test "a moderator's lookup that's slow or failing delays only the alert" {
+  with_worker(() => {
+    if each(true, false) {
+      Peers.answers["postmaster@co"] = "Try again later"
+    } else {
+      Peers.slow_address = "postmaster@co"
+    }
+
+    for name in ["ann", "bo"] { reply(name, name) }
+    company.post("small", "cy", "To: di@co\nReferences: <oops@co>")
+    _ = moderate("release", "--from bo@co")
+    wait(5s)
+    expect listed() == ["ann@co    Hello"] and told() == "ann bo" and readers("[small]") == "di"
+    expect readers("Hello") == everyone() and alerted() == ""
+
+    wait(1m)
+    Peers.answers["postmaster@co"] = ivy
+    wait(10m)
+    expect alerted() == "ivy"
+  })
+}
+
+test "an alert that reaches nobody is logged" {
+  with_worker(() => {
+    Peers.answers["postmaster@co"] = each(`{"type":"unknown"}`, `{"type":"list"}`)
+    since = checkpoint()
+    reply("first", "ann")
+    main_host().kill()
+    main_host().start()
+    wait(10m)
+    expect since.log_lines().count(line => line.contains("reaches nobody")) == 1
+    expect alerted() == "" and told() == "ann"
   })
 }

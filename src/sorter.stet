@@ -9,9 +9,9 @@ import ./config { Config }
 import ./directory
 import ./expansion { Audience, Expansion, Person }
 import ./lanes { Arrival, Board, Findings }
-import ./ledger { Release }
+import ./ledger { Admission, Alert, Release }
 import ./letters { Bulk, Letterhead }
-import ./messages { Content, Envelope, Message }
+import ./messages { Content, Message }
 import ./outbox { Delivery, Draft }
 import ./search { Search }
 import ./spool { JobId, Spool, ThreadId }
@@ -24,7 +24,7 @@ pub data Sorter { spool: Spool, config: Config }
 pub fn Sorter.triage(self, arrival: Arrival, edit findings: Findings) {
   // It's only passed on once more people have been found than a small message has.
   claim before Board.add(task) {
-    task is :deliver(_)
+    task is :deliver(_) | :alert(_)
       or (last Search.reaches_more_than(_, limit) returned true and limit == @config.small_audience)
   }
 
@@ -42,7 +42,7 @@ pub fn Sorter.expand(self, arrival: Arrival, edit findings: Findings) {
   if findings.expansion is none {
     directory.gather(edit findings.search)  // Most turns end here, without copying the recipients.
     expansion = directory.expand(edit findings.search, arrival.envelope.recipients())
-    log_unknown(arrival.job, arrival.envelope, expansion)
+    log_unknown(arrival.job, arrival.envelope.named, expansion)
     findings.expansion = expansion
   }
 
@@ -64,15 +64,27 @@ fn Sorter.sort(self, arrival: Arrival, found: Expansion, edit search: Search) {
   // The message goes only if the brake lets it, and then to its whole audience. Otherwise all that
   // can go is an explanation, to one person.
   claim before Sorter.add_letter(_, _, letter, audience) {
-    (ledger.admit returned :deliver and identical(audience, found.audience))
-      or (ledger.admit returned :hold_and_explain
+    (ledger.admit returned Admission { verdict: :deliver, .. }
+        and identical(audience, found.audience))
+      or (ledger.admit returned Admission { verdict: :hold_and_explain, .. }
         and audience.size == 1
         and any letters.explanation(_, _, _, _) returned told { told == letter })
   }
 
   claim if succeeds {
-    after ledger.admit(_, _, _, _, _, _) returned :deliver {
+    after ledger.admit(_, _, _, _, _, _) returned Admission { verdict: :deliver, .. } {
       Sorter.add_letter returned _ and Sorter.dispatch returned _
+    }
+  }
+
+  // The alert of a hold that it begins is put in line, and no other is.
+  claim after ledger.admit(_, _, _, _, _, _) returned Admission { alert: some(alert), .. } {
+    Board.add(:alert(alert)) called
+  }
+
+  claim before Board.add(task) {
+    if task is :alert(alert) {
+      any ledger.admit returned admitted { admitted.alert == alert }
     }
   }
 
@@ -97,12 +109,13 @@ fn Sorter.sort(self, arrival: Arrival, found: Expansion, edit search: Search) {
   // A sender with several addresses is still one person.
   var sender: Person? = none
   is_automatic = content.is_automatic()
-  verdict = ledger.admit(@spool, arrival.thread, post, raw, @config.policy(), is_automatic, () => {
+  admitted = ledger.admit(@spool, arrival.thread, post, raw, @config.policy(), is_automatic, () => {
     sender = find_person(post.sender, found.audience, edit search)
     sender?.address else post.sender
   })
 
-  match verdict {
+  if admitted.alert is some(alert) { Board.add(:alert(alert)) }
+  match admitted.verdict {
     :deliver => {
       @add_letter(edit draft, content, found.audience)
       Log.line("job {post.job}: sending to {post.reach}")
@@ -134,6 +147,35 @@ fn find_person(address: Address, audience: Audience, edit search: Search) -> Per
   if directory.look_up(edit search, address).value is :person(person) { person } else { none }
 }
 
+// Tells whoever the moderator's address leads to that a thread has become held.
+pub fn Sorter.alert(self, alert: Alert, edit search: Search) {
+  // It's never held or counted, and it goes to the moderator's people and nobody else.
+  claim ledger.admit never called
+  claim Sorter.add_letter.calls.size <= 1
+  claim before Sorter.add_letter(_, _, _, audience) {
+    any directory.expand(_, recipients) returned found {
+      recipients == [@config.moderator] and identical(audience, found.audience)
+    }
+  }
+
+  job = alert.job()
+  moderators = directory.expand(edit search, [@config.moderator])
+  log_unknown(job, [@config.moderator], moderators)
+
+  var draft = Draft.new(@spool, job)
+  if moderators.audience.is_empty() {
+    Log.line("job {job}: the moderator's alert for thread {alert.thread} reaches nobody")
+  } else {
+    reply = messages.parse(ledger.read_held(@spool, alert.thread, alert.reply)).content
+    letter = letters.alert(@letterhead(job), alert.thread, reply)
+    ledger.link_letter(@spool, letter, alert.thread)
+    @add_letter(edit draft, letter, moderators.audience)
+    Log.line("job {job}: alerting the moderator to thread {alert.thread}")
+  }
+
+  @dispatch(draft)
+}
+
 // Sends released replies to the people who are on their lists now.
 pub fn Sorter.release(self, job: JobId, release: Release, edit search: Search) {
   if search.size() == 0 { @add_recipients(edit search, job, release) }
@@ -154,7 +196,7 @@ pub fn Sorter.release(self, job: JobId, release: Release, edit search: Search) {
 
     message = messages.parse(raw)
     found = directory.expand(edit search, message.envelope.recipients())
-    log_unknown(reply, message.envelope, found)
+    log_unknown(reply, message.envelope.named, found)
     if found.audience.is_empty() {
       @spool.reject_copy(reply, raw)
       Log.line("job {reply}: rejected, because it reaches nobody")
@@ -232,9 +274,9 @@ pub fn Sorter.send(self, delivery: Delivery) {
 }
 
 // The log only names an address that every recipient can see anyway.
-fn log_unknown(job: JobId, envelope: Envelope, found: Expansion) {
+fn log_unknown(job: JobId, named: [Address], found: Expansion) {
   for address in found.unknown {
-    if envelope.named.has(address) {
+    if named.has(address) {
       Log.line("job {job}: the directory doesn't know {address}")
     } else {
       Log.line("job {job}: the directory doesn't know a hidden address")

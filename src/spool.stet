@@ -3,6 +3,7 @@
 //   inbox/      messages that have arrived
 //   queue/      a job for each message that the worker has taken
 //   releases/   a job for each release by a moderator
+//   alerts/     a job for each hold that the moderator has yet to be told of
 //   threads/    the record of each thread
 //   links/      the thread of each reply, and of each letter that the worker wrote
 //   held/       the replies that were held, in a folder for each thread
@@ -22,9 +23,22 @@ pub type ThreadId = Id
 // These ids sort by when they were made.
 pub fn new_job_id(now: Moment) -> JobId { "{now.micros().hex(13)}{codec.hex(Random.bytes(4))}" }
 
+// The alert of the hold that a reply began is a job of its own, and needs a parcel of its own.
+pub fn alert_job_id(reply: JobId) -> JobId { "{reply}a" }
+
 pub fn is_from_before(job: JobId, time: Moment) -> Bool { job < time.micros().hex(13) }
 
-pub type Place = inbox | queue | releases | threads | links | held | outbox | rejected | refused
+pub type Place =
+  | inbox
+  | queue
+  | releases
+  | alerts
+  | threads
+  | links
+  | held
+  | outbox
+  | rejected
+  | refused
 
 pub type Spool { top: Path }
 
@@ -75,13 +89,18 @@ pub fn Spool.reject_message(self, id: JobId) {
 
 pub fn Spool.reject_copy(self, id: JobId, raw: [u8]) { io.save(@job_file(:rejected, id), raw) }
 
-pub fn Spool.has_job(self, id: JobId) -> Bool {
-  io.exists(@job_file(:queue, id)) or io.exists(@job_file(:releases, id))
-}
+pub fn Spool.has_job(self, id: JobId) -> Bool { @place_of(id) is not none }
 
 pub fn Spool.finish_job(self, id: JobId) {
-  is_release = io.exists(@job_file(:releases, id))
-  io.remove(@job_file(if is_release { :releases } else { :queue }, id))
+  if @place_of(id) is some(place) { io.remove(@job_file(place, id)) }
+}
+
+fn Spool.place_of(self, job: JobId) -> Place? {
+  for place in [Place.queue, :releases, :alerts] {
+    if io.exists(@job_file(place, job)) { return place }
+  }
+
+  none
 }
 
 pub fn Spool.job_file(self, place: Place, id: JobId) -> Path { "{@folder(place)}/{id}" }

@@ -38,6 +38,7 @@ pub fn run(mail: Spool, settings: Config, sites: Sites) {
 
   with Board = Lanes.new(), Answers = Cache.new() {
     for delivery in outbox.recover(mail) { worker.sorter.send(delivery) }
+    for alert in ledger.recover_alerts(mail) { Board.add(:alert(alert)) }
     for job in mail.ids(:queue) { start_job(mail, job, settings.policy()) }
     _ = tasks.all(
       () => watch(mail, settings.policy()),
@@ -106,6 +107,7 @@ fn Worker.perform(self, task: Task, edit findings: Findings) -> Outcome {
       :triage(arrival) => @sorter.triage(arrival, edit findings)
       :expand(arrival) => @sorter.expand(arrival, edit findings)
       :release(job, release) => @sorter.release(job, release, edit findings.search)
+      :alert(alert) => @sorter.alert(alert, edit findings.search)
       :deliver(delivery) => {
         return courier.deliver(@sorter.spool, delivery, @servers[delivery.server])
       }
