@@ -1,28 +1,31 @@
 // These tests run the real main while a moderator deals with a storm. all@co has 100 people, and
 // every broad reply is held. The moderator, postmaster@co, is another address of Ivy's.
+import bytes
+import io
 import tasks
 import server/scenarios {
   CommandResult, Peers, becomes_true, checkpoint, main_host, run_command, set_disk_fault,
   start_command, wait, write_file,
 }
+import ./addresses { Address }
 import ./company { Company }
 import ./ledger
 import ./main
+import ./spool { JobId }
+import ./threads { Policy, Post, Thread }
 
 with scenarios, Peers = Company {}
 
 fn names(prefix: Str, count: Size) -> List<Text> { List.filled_by(count, n => "{prefix}{n}") }
 
-fn addresses(prefix: Str, count: Size) -> List<Text> {
-  names(prefix, count).map(name => "{name}@co")
-}
+fn people(prefix: Str, count: Size) -> List<Text> { names(prefix, count).map(name => "{name}@co") }
 
 const ivy = `{"type":"person","address":"ivy@co","server":"west"}`
 
 fn with_worker(scene: fn()) {
   config = company.config_text().replace(`"max_deliveries": 10`, `"max_deliveries": 0`)
   scenarios.run(main.main, autostart: false, files: [("config.json", config)], () => {
-    Peers.lists["all@co"] = addresses("p", 100)
+    Peers.lists["all@co"] = people("p", 100)
     Peers.answers["postmaster@co"] = ivy
     main_host().start_service("--spool mail run config.json")
     wait(1s)
@@ -210,7 +213,7 @@ test "a filter decides just the replies that it lists, and none that only quotes
 ) {
   set_time_limit(120s)
   with_worker(() => {
-    Peers.lists["all@co"] = addresses("p", 4)
+    Peers.lists["all@co"] = people("p", 4)
     for n, drawn in storm {
       mark = "Auto-Submitted: {if drawn.is_automatic { "auto-replied" } else { "no" }}"
       from = if drawn.is_from_bo { "bo" } else { "ann" }
@@ -245,7 +248,7 @@ fn listed_ids(options: Str) -> List<Text> {
 
 test "of several moderators who filter at once, one decides each reply" {
   with_worker(() => {
-    Peers.lists["all@co"] = addresses("p", 4)
+    Peers.lists["all@co"] = people("p", 4)
     hold_five()
     commands = ["release", "discard", "release"]
     reports =
@@ -360,5 +363,78 @@ test "an alert that reaches nobody is logged" {
     wait(10m)
     expect since.log_lines().count(line => line.contains("reaches nobody")) == 1
     expect alerted() == "" and told() == "ann"
+  })
+}
+
+test "whatever fails, each of 30 moderators gets one alert, and a reply to it joins the thread" {
+  set_time_limit(120s)
+  with_worker(() => {
+    _ = Peers.answers.swap_remove("postmaster@co")
+    Peers.lists["postmaster@co"] = people("m", 20) + ["deputies@co"]
+    Peers.lists["deputies@co"] = people("m", 30)[19..].map(address => copy address)
+    simulate(() => reply("first", "ann"))
+    if each(true, false) { main_host().kill() } else { main_host().power_loss() }
+    main_host().start()
+    moderators = names("m", 30).sorted().join(" ")
+    expect becomes_true(6m, () => alerted() == moderators and told() == "ann")
+
+    alert = Peers.letters.first_where(letter => letter.to == "m0@co") else panic("it has come")
+    id = copy (alert.text.cut_text("Message-ID: <").1 else panic("it has an id")).cut('>').0
+    write_file(
+      "mail/inbox/answer",
+      reply_file("answer", "bo", lunch, "Seen").replace("oops@co", id),
+    )
+    wait(10s)
+    expect listed() == ["ann@co    Hello", "bo@co    Seen"] and readers("Thread held") == moderators
+  })
+}
+
+test "whatever fails, a hold has one alert, even if its first reply then reaches nobody" {
+  set_time_limit(120s)
+  with_worker(() => {
+    Peers.lists["some@co"] = people("p", 4)
+    write_file("mail/inbox/a", reply_file("a", "p0", "Subject: One", "Hi").replace("all@", "some@"))
+    write_file("mail/inbox/b", reply_file("b", "p1", "Subject: Two", "Hi"))
+    simulate(() => wait(1s))
+    main_host().kill()
+    if each(true, false) { Peers.lists["some@co"] = [] }
+    main_host().start()
+    expect becomes_true(6m, () => told() == "p1" or told() == "p0 p1")
+    wait(10s)
+    expect readers("Thread held") == "ivy"
+  })
+}
+
+test "a thread that an earlier version held can be filtered, and causes no alert" {
+  with_worker(() => {
+    main_host().kill()
+    main_host().run_function(() => io.remove("mail/alerts") catch e { panic("{e}") })
+
+    // That version took every reply to be written by hand.
+    var earlier = Thread.new()
+    for (job, from, fields) in [("1", "ann", automatic), ("2", "bo", lunch)] {
+      raw = reply_file(job, from, fields, "Away")
+      post = Post {
+        job: JobId(job),
+        fingerprint: ledger.message_fingerprint(raw),
+        sender: Address("{from}@co"),
+        subject: "Re: Lunch",
+        is_reply: true,
+        reach: 100,
+        at: Clock.now(),
+      }
+
+      _ = earlier.admit(post, Policy { small_audience: 3, max_deliveries: 0, window: 1h })
+      write_file("mail/held/{thread()}/{job}", raw)
+    }
+
+    write_file("mail/threads/{thread()}", bytes.encode(earlier))
+    expect listed("--automatic") == ["ann@co    [auto] Away"]
+
+    main_host().start()
+    reply("further", "cy")
+    expect moderate("discard", "--automatic") == "discarded 1 reply\n"
+    expect listed().sorted() == ["bo@co    Away", "cy@co    Hello"]
+    expect told() == "cy" and readers("Thread held") == ""
   })
 }
