@@ -15,6 +15,7 @@ from http.server import BaseHTTPRequestHandler, ThreadingHTTPServer
 
 SERVERS = ["north", "east", "south", "west"]
 TEAM_SIZE = 500
+MODERATOR = "p1999@example.com"
 
 
 def person(number):
@@ -64,7 +65,7 @@ class Company:
                 self.recipients[message["Message-ID"]] += batch["recipients"]
         return 200
 
-    def start(self):
+    def start(self, **settings):
         """Serves the directory and the mailboxes in the background, and writes config.json."""
         company = self
 
@@ -97,7 +98,7 @@ class Company:
         url = f"http://127.0.0.1:{server.server_port}"
         servers = {name: f"{url}/{name}" for name in SERVERS}
         with open("config.json", "w") as file:
-            json.dump({"directory": url, "servers": servers, "moderator": "pat@example.com"}, file)
+            json.dump({"directory": url, "servers": servers, "moderator": MODERATOR, **settings}, file)
 
 
 def post(name, sender, fields, text):

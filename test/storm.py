@@ -7,7 +7,7 @@ import time
 
 sys.dont_write_bytecode = True
 sys.path.insert(0, os.path.join(os.path.dirname(os.path.realpath(__file__)), "..", "demo"))
-from company import Company, person, post, post_storm, reply
+from company import MODERATOR, Company, person, post, post_storm, reply
 
 PEOPLE = 100_000
 REPLIES = 300
@@ -33,7 +33,7 @@ def wait_until(what, condition):
 
 
 def is_idle():
-    return not any(os.listdir(f"mail/{name}") for name in ["inbox", "queue", "releases", "outbox"])
+    return not any(os.listdir(f"mail/{name}") for name in ["inbox", "queue", "releases", "alerts", "outbox"])
 
 
 def with_subject(start):
@@ -62,6 +62,8 @@ try:
     assert sorted(company.recipients[passed]) == EVERYONE
     told = [to for name in with_subject("Held") for to in company.recipients[name]]
     assert len(told) == len(set(told)) == REPLIES - 1
+    [alert] = with_subject("Thread held: Re: Whose mug is this?")
+    assert company.recipients[alert] == [MODERATOR]
 
     thread = brake("held").split()[1].rstrip(":")
     assert brake("release", thread, "--all", "--combine") == f"released {REPLIES - 1} replies\n"
