@@ -39,7 +39,7 @@ Holding
 - Small replies count toward a thread's growth. Released ones, explanations and alerts don't.
 - There's one explanation for each sender in each thread. A sender isn't told again after a thread is reopened. One who isn't a person in the directory isn't told at all.
 - A reply that's to be held waits for its sender's lookup, unless it reaches the sender. No other message does.
-- An alert goes to whoever the moderator's address leads to when it's sent, even if the thread has been reopened by then. One that reaches nobody is logged, and isn't tried again.
+- An alert goes to whoever the moderator's address leads to when it's sent, even if the thread has been reopened by then. One that reaches nobody isn't tried again.
 - The first word of an Auto-Submitted field ends at a space, a semicolon or a parenthesis. An empty field makes a reply automatic, and so does any one of several that isn't `no`.
 - Releasing or discarding replies doesn't lift the hold, and reopening a thread doesn't release them.
 - A released reply goes to the people who are on its lists when it's sent, or to rejected/ if there's nobody.
