@@ -1,5 +1,4 @@
 // Finds a reply's own words: its plain text, without what it quotes or its signature, on one line.
-import charset
 import extra/mime
 import ./messages { Content }
 import ./parts { Part }
@@ -53,8 +52,21 @@ fn decode(part: Part) -> Text? {
   decoder.end_strict(edit decoded) catch _ { return none }
   name = part.headers.param_lossy("content-type", "charset") else ""
   if name.lower_ascii() is "iso-8859-1" | "windows-1252" {
-    charset.table_for(:windows_1252).decode_lossy(decoded)
+    from_windows_1252(decoded)
   } else {
     decoded.utf8_lossy()
   }
+}
+
+// Windows-1252 differs from ISO-8859-1 only in the 32 bytes from 0x80 on, of which five are unused.
+const windows_chars: List<Char> =
+  "€\u{fffd}‚ƒ„…†‡ˆ‰Š‹Œ\u{fffd}Ž\u{fffd}\u{fffd}‘’“”•–—˜™š›œ\u{fffd}žŸ".char_list()
+
+fn from_windows_1252(bytes: [u8]) -> Text {
+  var text = ""
+  for byte in bytes {
+    text.push_char(if byte is 0x80..=0x9f { windows_chars[byte - 0x80] } else { Char(byte) })
+  }
+
+  text
 }

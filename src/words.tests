@@ -66,6 +66,8 @@ test "two charsets are read as Windows-1252, and all others as UTF-8" {
   expect words_of("Content-Type: text/plain{other}\n", body) == "Ren\u{fffd}e\u{fffd}s ë"
 }
 
+expect from_windows_1252([0x7e, 0x80, 0x81, 0x8e, 0x9f, 0xa0, 0xff]) == "~€\u{fffd}ŽŸ\u{a0}ÿ"
+
 expect words_of("Content-Type: text/html\n", "<p>Remove me</p>") == ""
 
 expect words_of(
