@@ -4,10 +4,10 @@
 None.
 
 ## Rules that must always hold
-1. I get one copy of a message, however many lists lead to me, and however long they took, even if a relay retries or my batch is refused.
+1. I get one copy of a message, however many lists lead to me, and however long they took, even if a relay retries, my batch is refused, or I got it by name before it was released.
 2. Nobody learns who got a hidden copy, and a combined message shows me only the replies that were sent to me. A relay's delivery fields never tell me who got a hidden copy.
 3. A small reply is never held, whatever has happened in its thread.
-4. Once a thread has run away, no broad reply goes out until a moderator says so or the hold lapses, and a released reply goes out once.
+4. Once a thread has run away, no broad reply goes out until a moderator says so or the hold lapses, except to the people that it names (rule 14), and a released reply goes out once.
 5. If replies that I wrote are held, I'm told once for that thread. An automatic reply gets no explanation, and doesn't use mine up.
 6. A message that the worker has taken is never lost, even if the power fails or a server is down.
 7. A storm, a slow list or a dead mailbox server doesn't stop other mail.
@@ -17,6 +17,8 @@ None.
 11. As moderator I get one alert for each hold, even if the worker is killed.
 12. A filter releases or discards just the waiting replies that `held` would list with it, and never one that only quotes the text.
 13. Mail keeps moving while a moderator's command reads replies, however large they are.
+14. If a held reply names me and only a few others, and isn't automatic, I get it without a moderator, even if the worker is killed.
+15. A held reply that doesn't name me doesn't reach me unless a moderator releases it.
 
 Rules 7 to 9 have two limits. The inbox is taken in order, so a burst delays what's behind it. And at most 128 questions are open, so mail that needs a new one may wait for a place.
 
@@ -35,14 +37,16 @@ Messages
 
 Holding
 - The reply that takes a thread past its limit still goes out. So one reply to everyone always gets through, however large the list.
-- Only the number of people makes a reply broad, whether they're named, hidden or on a list. A broad reply is held whole, even from the people that it names.
-- Small replies count toward a thread's growth. Released ones, explanations and alerts don't.
+- Only the number of people makes a reply broad, whether they're named, hidden or on a list.
+- Whom a held reply is let through to is settled when it's first held. A later change in the directory or the config, or a discard, neither adds anyone nor takes anyone away.
+- A person is known by their main address. So one who got a reply by name, and whose main address changes before it's released, gets it again.
+- Small replies count toward a thread's growth. Released ones, the copies that named people get of held ones, explanations and alerts don't.
 - There's one explanation for each sender in each thread. A sender isn't told again after a thread is reopened. One who isn't a person in the directory isn't told at all.
 - A reply that's to be held waits for its sender's lookup, unless it reaches the sender. No other message does.
 - An alert goes to whoever the moderator's address leads to when it's sent, even if the thread has been reopened by then. One that reaches nobody isn't tried again.
 - The first word of an Auto-Submitted field ends at a space, a semicolon or a parenthesis. An empty field makes a reply automatic, and so does any one of several that isn't `no`.
 - Releasing or discarding replies doesn't lift the hold, and reopening a thread doesn't release them.
-- A released reply goes to the people who are on its lists when it's sent, or to rejected/ if there's nobody.
+- A released reply goes to the people who are on its lists when it's sent, or to rejected/ if there's nobody. It leaves out those that it was let through to, even if their server has yet to take that copy, or refused it. If that leaves no one, nothing is sent or rejected.
 - A combined message has its replies in the order that they arrived. Someone who was sent only one of them gets it as it was written.
 - No combined message has more than `max_combined_bytes` as it's delivered, before base64. A larger release makes several, and a reply that's too large to join another goes as it was written.
 - A message is forgotten a week after it was passed or held, unless it's still waiting, or it began a hold whose alert is. A thread, with its hold and its explanations, is forgotten along with its last message. Until then, a reply to any of its messages still joins it.
