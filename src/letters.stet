@@ -13,7 +13,7 @@ const part_overhead = "--\r\n\r\n\r\n".size + boundary_size
 // Who a letter is from, and when. `id` is that of the job that sends it.
 pub data Letterhead { moderator: Address, id: Text, date: Moment }
 
-// Tells a sender why their reply hasn't gone out.
+// Tells a sender why their reply is held. It reads the same whether or not named people got it.
 pub fn explanation(head: Letterhead, sender: Address, reply_id: Str, reply: Content) -> Content {
   fields = head.fields("auto-replied") + [
     field("To", sender),
@@ -22,7 +22,8 @@ pub fn explanation(head: Letterhead, sender: Address, reply_id: Str, reply: Cont
     field("Content-Type", "text/plain; charset=utf-8"),
   ]
   body = """
-    Your reply hasn't been delivered yet. Replies in this thread are reaching
+    Your reply hasn't gone out to its full audience, though people whom you
+    named in To or Cc may get it anyway. Replies in this thread are reaching
     too many mailboxes, so those with a wide audience are being held until a
     moderator releases or discards them.
 

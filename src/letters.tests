@@ -21,6 +21,24 @@ test "an explanation answers the reply that was held" {
     """
 }
 
+test "an explanation is true whether or not named people got the reply, and gives no recipients" {
+  letter = explanation(head, "bo@co", "2@co", reply("Re: Mug"))
+  (_, body) = letter.bytes().utf8_lossy().replace("\r\n", "\n").cut_text("\n\n")
+  expect body == """
+    Your reply hasn't gone out to its full audience, though people whom you
+    named in To or Cc may get it anyway. Replies in this thread are reaching
+    too many mailboxes, so those with a wide audience are being held until a
+    moderator releases or discards them.
+
+    Please don't send it again. Any other wide reply that you send in this
+    thread may be held too, and you won't get another notice.
+
+    A reply to just a few people by name still goes out at once.
+    To reach the moderator, write to postmaster@co.
+
+    """
+}
+
 test "an alert gives the thread and how to list it, and no recipient or count" {
   letter = alert(head, "abc", reply("Re: a long\n subject"))
   expect letter.bytes().utf8_lossy().replace("\r\n", "\n") == """
