@@ -1,7 +1,7 @@
 // Collects the directory's answers for one job, which may stop and go on as they come. They're
 // shared with the cache, so a job that waits costs little, however many people are on its lists.
 import ./addresses { Address }
-import ./expansion { Audience, Entry, names_list, names_person }
+import ./expansion { Audience, Entry, Person, names_list, names_person }
 
 pub data Answer { address: Address, entry: Frozen<Entry> }
 
@@ -86,6 +86,33 @@ pub fn Search.learn(edit self, answer: Answer) {
   if answer.entry.value is :list(members) { @add(members.lists) }
   @answers[answer.address] = answer.entry
   @pending.swap_remove(answer.address)
+}
+
+// Whether the directory says that this address is the person's own, as their main one or an alias.
+pub spec fn Search.belongs_to(self, address: Address, person: Address) -> Bool {
+  @answers.get(address) is some(entry) and entry.value is :person(owner) and owner.address == person
+}
+
+// Returns the people whose own addresses these are. A list or an unknown address adds nobody.
+pub fn Search.owners_of(self, addresses: [Address]) -> Audience {
+  require addresses.all(address => @answers.has(address))
+
+  claim every person: Address {
+    result.has(person) == any address in addresses { @belongs_to(address, person) }
+  }
+
+  claim every person, server in result {
+    any address in addresses {
+      @answers[address].value == :person(Person { address: person, server })
+    }
+  }
+
+  var owners: Audience = Map()
+  for address in addresses {
+    if @answers[address].value is :person(owner) { owners[owner.address] = owner.server }
+  }
+
+  owners
 }
 
 spec fn Search.has_found(self, person: Address) -> Bool {
