@@ -1,6 +1,7 @@
 // The brake. A thread records its messages, and decides which of them wait for a moderator.
 import bytes { Bytes }
 import ./addresses { Address }
+import ./expansion { Audience }
 import ./spool { JobId }
 
 pub data Policy {
@@ -47,6 +48,8 @@ pub type Thread {
   pub readonly explained: Map<Address, JobId> = Map(),
   // A thread that an earlier version saved has the fingerprints of whole files.
   pub readonly needs_new_fingerprints: Bool = true,
+  // The people who get a held reply without a moderator. One that's held whole isn't here.
+  pub readonly let_through: Map<JobId, Audience> = Map(),
 }
 
 pub Thread is Bytes { is_saved = true }
@@ -91,7 +94,14 @@ spec fn has_seen(thread: Thread, post: Post) -> Bool {
 }
 
 // Decides what happens to a message. A job that starts again after a crash gets the same verdict.
-pub fn Thread.admit(edit self, post: Post, policy: Policy, is_automatic: Bool = false) -> Verdict {
+// `named` has the people whose own addresses are in its To or Cc.
+pub fn Thread.admit(
+  edit self,
+  post: Post,
+  policy: Policy,
+  is_automatic: Bool = false,
+  named: Audience = Map(),
+) -> Verdict {
   spec is_new = not has_seen(old self, post)
   spec is_broad_reply = post.is_reply and post.reach > policy.small_audience
 
@@ -134,6 +144,27 @@ pub fn Thread.admit(edit self, post: Post, policy: Policy, is_automatic: Bool = 
   // An automatic reply is never chosen for that, so its sender's next reply still can be.
   claim if is_automatic { identical(@explained, old @explained) }
 
+  // A new reply that's held is let through to all whom it names, unless they're too many or it's
+  // automatic.
+  spec is_personal = not is_automatic and 0 < named.size <= policy.small_audience
+  claim if is_new and result is not :deliver and is_personal {
+    identical(@let_through.get(post.job), some(named))
+  } else {
+    identical(@let_through, old @let_through)
+  }
+
+  // It's no way around the brake: no reply gains a reader that it doesn't name, or more than a few.
+  claim every job, people in @let_through {
+    identical((old @let_through).get(job), some(people))
+      or (job == post.job
+        and people.size <= policy.small_audience
+        and every person, _ in people { named.has(person) })
+  }
+
+  claim every job, people in old @let_through {
+    job == post.job or identical(@let_through.get(job), some(people))
+  }
+
   if @records.first_where(record => record.post.fingerprint == post.fingerprint) is some(earlier) {
     if earlier.post.job != post.job { return :repeat }
     return if earlier.status is :passed { :deliver } else { @held_verdict(post) }
@@ -152,6 +183,7 @@ pub fn Thread.admit(edit self, post: Post, policy: Policy, is_automatic: Bool = 
   @is_held = true
   @records.push(Record { post, status: :held })
   if not is_automatic and not @explained.has(post.sender) { @explained[post.sender] = post.job }
+  if not is_automatic and 0 < named.size <= policy.small_audience { @let_through[post.job] = named }
   @held_verdict(post)
 }
 
@@ -199,6 +231,22 @@ pub fn Thread.released_by(self, job: JobId) -> List<JobId> {
 
   released = @records.filter(record => record.status == :decided(:release(job)))
   released.map(record => record.post.job).sorted()
+}
+
+// Returns the people who get a held reply from its own job, whatever the moderator decides.
+pub fn Thread.let_through_to(self, reply: JobId) -> Audience { @let_through.get(reply) else Map() }
+
+// Returns the part of a reply's audience that its release has to send it to.
+pub fn Thread.still_owed(self, reply: JobId, audience: Audience) -> Audience {
+  // Nobody gets a second copy, and nobody else is left out.
+  claim every person: Address {
+    has_it = @let_through.get(reply) is some(people) and people.has(person)
+    result.get(person) == if has_it { none } else { audience.get(person) }
+  }
+
+  var owed = copy audience
+  for person, _ in @let_through_to(reply) { _ = owed.swap_remove(person) }
+  owed
 }
 
 pub data NotWaiting { reply: JobId }
@@ -272,7 +320,13 @@ pub fn Thread.forget(edit self, cutoff: Moment, unfinished: Set<JobId>) {
 
   claim every record: Record { @records.count_of(record) <= (old @records).count_of(record) }
   claim every record in @records { (old @records).has(record) }
-  claim identical(self, Thread { ..old self, records: @records })
+  claim identical(self, Thread { ..old self, records: @records, let_through: @let_through })
+
+  // Whom a reply was let through to is kept for just as long as its record is.
+  claim every job: JobId {
+    is_kept = @records.any(record => record.post.job == job)
+    identical(@let_through.get(job), if is_kept { (old @let_through).get(job) } else { none })
+  }
 
   @records.retain(record => {
     record.post.at >= cutoff or unfinished.has(record.post.job) or match record.status {
@@ -281,4 +335,7 @@ pub fn Thread.forget(edit self, cutoff: Moment, unfinished: Set<JobId>) {
       :passed | :decided(:discard) => false
     }
   })
+
+  kept = Set.of(@records.map(record => record.post.job))
+  @let_through.retain((job, _) => kept.has(job))
 }

@@ -109,3 +109,48 @@ test "an automatic reply is passed, counted and held like any other, but never e
     expect thread.records == by_hand.records and thread.is_held == by_hand.is_held
   }
 }
+
+fn people(first: Int, count: Size) -> Audience {
+  Map.of_pairs(List.filled_by(count, n => (Address("p{first + n}@co"), Text("east"))))
+}
+
+test "a held reply is let through to the people that it names, if they're few and it's by hand" {
+  (count, is_automatic, expected) =
+    each((0, false, 0), (1, false, 1), (5, false, 5), (6, false, 0), (1, true, 0))
+  var thread = runaway()
+  expect thread.admit(reply(5, 100), policy, is_automatic, people(0, count)) is :hold
+  expect thread.let_through_to("5") == people(0, expected)
+  expect thread.still_owed("5", people(0, 100)) == people(expected, 100 - expected)
+  expect thread.still_owed("4", people(0, 100)) == people(0, 100)
+}
+
+test "a job that starts again is let through to the same people, and a second copy to nobody" {
+  (first, second) = (people(0, each(0, 2, 6)), people(1, each(0, 2, 6)))
+  var thread = runaway()
+  _ = thread.admit(reply(5, 100), policy, false, first)
+  before = copy thread
+  expect thread.admit(reply(5, 100), policy, false, second) is :hold
+  expect thread.admit(Post { ..reply(5, 100), job: "f" }, policy, false, second) is :repeat
+  expect thread == before
+}
+
+test "the copies that are let through don't count toward a thread's limit" {
+  var thread = runaway()
+  _ = thread.admit(reply(5, 100), policy, false, people(0, 5))
+  expect thread.growth(Moment.epoch(), 1h) == 100
+}
+
+test "whom a reply was let through to is forgotten along with it" {
+  var thread = runaway()
+  for number in 5..=7 {
+    _ = thread.admit(reply(number, 100), policy, false, people(number, 1))
+  }
+
+  thread.decide(["5"], :release("a"))
+  thread.decide(["6"], :discard)
+  later = Moment.epoch() + 1h
+  thread.forget(later, Set.of(["a"]))
+  expect thread.let_through.keys() == ["5", "7"]
+  thread.forget(later, Set())
+  expect thread.let_through.keys() == ["7"]
+}
