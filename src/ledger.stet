@@ -8,6 +8,7 @@ import semaphore
 import sha256
 import tasks
 import ./addresses { Address }
+import ./expansion { Audience }
 import ./messages { Content, Envelope }
 import ./spool { Id, JobId, Place, Spool, ThreadId }
 import ./threads { Post, Policy, Thread, Verdict }
@@ -88,8 +89,11 @@ fn read_link(mail: Spool, name: Str) -> ThreadId? {
   ThreadId.of(text) else fail io.error(file, :invalid)
 }
 
-// `alert` is a new job, if the message has just begun a hold.
-pub data Admission { verdict: Verdict, alert: Alert? }
+pub data Admission {
+  verdict: Verdict,
+  alert: Alert?,          // It's a new job, if the message has just begun a hold.
+  let_through: Audience,  // These people get the message even though it's held.
+}
 
 // Records a message in its thread, and keeps a copy of it if it's held. Only then does it call
 // `find_sender`, for the sender's main address. Nothing is saved if that fails.
@@ -100,12 +104,17 @@ pub fn admit<E>(
   raw: [u8],
   policy: Policy,
   is_automatic: Bool,
+  named: Audience,
   find_sender: fn() -> Address fails E,
 ) -> Admission {
   // The verdict is the thread's, and the thread is saved as that left it before anyone acts on it.
   claim if succeeds {
-    any Thread.admit(admitted, _, _, automatic) returned verdict {
-      automatic == is_automatic and verdict == result.verdict and save(_, id, admitted) returned _
+    any Thread.admit(admitted, _, _, automatic, people) returned verdict {
+      automatic == is_automatic
+        and identical(people, named)
+        and verdict == result.verdict
+        and identical(result.let_through, admitted.let_through_to((old post).job))
+        and save(_, id, admitted) returned _
     }
   }
 
@@ -154,7 +163,7 @@ pub fn admit<E>(
 
     if thread.would_hold(post, policy) { post.sender = find_sender() }
     was_held = thread.is_held
-    verdict = thread.admit(post, policy, is_automatic)
+    verdict = thread.admit(post, policy, is_automatic, named)
     if verdict is :hold | :hold_and_explain {
       io.make_folders(held_folder(mail, id))
       io.save(held_file(mail, id, post.job), raw)
@@ -163,7 +172,7 @@ pub fn admit<E>(
     var alert: Alert? = none
     if thread.is_held and not was_held { alert = queue_alert(mail, id, post.job) }
     save(mail, id, thread)
-    Admission { verdict, alert }
+    Admission { verdict, alert, let_through: thread.let_through_to(post.job) }
   })
 }
 

@@ -36,7 +36,7 @@ fn arrive(mail: Spool, id: Int, references: [Int], reach: Size) -> Verdict {
     at: Clock.now(),
   }
 
-  admit(mail, place(mail, id, references), post, raw, policy, false, () => "ann@co").verdict
+  admit(mail, place(mail, id, references), post, raw, policy, false, Map(), () => "ann@co").verdict
 }
 
 // A message answers an earlier one, or else starts a thread. It names `depth` more above its
@@ -164,7 +164,7 @@ fn admit_leaving_alert(mail: Spool, job: JobId) -> Admission {
     at: Clock.now(),
   }
 
-  admit(mail, "a", post, "reply {job}", policy, false, () => "ann@co")
+  admit(mail, "a", post, "reply {job}", policy, false, Map(), () => "ann@co")
 }
 
 // The same, and any alert is sent.
@@ -280,7 +280,7 @@ fn broad_reply(job: JobId, raw: Str) -> Post {
 }
 
 fn admit_file(mail: Spool, job: JobId, raw: Str) -> Verdict {
-  admit(mail, "a", broad_reply(job, raw), raw, policy, false, () => "ann@co").verdict
+  admit(mail, "a", broad_reply(job, raw), raw, policy, false, Map(), () => "ann@co").verdict
 }
 
 // A thread as it was saved while a fingerprint was that of the whole file.

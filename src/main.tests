@@ -247,7 +247,8 @@ test "a runaway thread holds broad replies, and lets all other mail through" {
     post("small", "cy", "To: ann@co, bo@co\nCc: di@co\nReferences: <oops@co>")
     post("other", "cy", "To: all@co\nReferences: <news@co>")
     expect arrives("small", "ann bo di") and arrives("other", everyone)
-    expect ["broad", "hidden", "named"].all(id => readers(id) == "") and files_in("queue") == 0
+    expect ["broad", "named"].all(id => readers(id) == "") and files_in("queue") == 0
+    expect readers("hidden") == "ann"
   })
 }
 
@@ -419,7 +420,8 @@ test "whatever fails, a held reply isn't delivered and its sender is told once" 
 
 fn brake(arguments: Str) -> CommandResult { run_command("--spool mail {arguments}") }
 
-// Holds a reply from cy and then one from di. Returns the ids of the thread and of the replies.
+// Holds a reply from cy and then one from di, which is let through to hal. Returns the ids of the
+// thread and of the replies.
 fn hold_two() -> (Text, Text, Text) {
   start_storm()
   post("third", "cy", "To: all@co\nBcc: gus@co\nReferences: <oops@co>")
@@ -447,7 +449,7 @@ test "a moderator reads, releases and discards replies, and then reopens the thr
 
     expect brake("reopen {thread}").exit_code == 0 and brake("held").stdout == ""
     reply_all("fifth", "cy")
-    expect arrives("fifth", everyone) and readers("fourth") == ""
+    expect arrives("fifth", everyone) and readers("fourth") == "hal"
   })
 }
 
@@ -460,7 +462,7 @@ test "replies that still wait in a reopened thread are listed, and go singly unl
     before = Peers.letters.size
     expect brake("release {thread} --all").exit_code == 0
     expect arrives("third", "{everyone} gus") and arrives("fourth", "cy di ed flo hal")
-    expect Peers.letters.size == before + 7 + 5
+    expect Peers.letters.size == before + 7 + 4
   })
 }
 
@@ -613,7 +615,7 @@ test "a combined message shows each person only the replies that were sent to th
     expect arrives("third", "{everyone} gus") and arrives("fourth", "cy di ed flo hal")
 
     sent = Peers.letters[before..]
-    expect company.readers(sent, "") == "{everyone} gus hal"
+    expect company.readers(sent, "") == "{everyone} gus"
     expect company.readers(sent, "Subject: 2 replies: Lunch") == "cy di ed flo"
     expect sent.all(letter => not letter.text.contains("gus"))
   })

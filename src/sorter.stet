@@ -53,7 +53,7 @@ pub fn Sorter.expand(self, arrival: Arrival, edit findings: Findings) {
 // Finishes a message's job, now that its audience is known.
 fn Sorter.sort(self, arrival: Arrival, found: Expansion, edit search: Search) {
   // The brake is told the message's whole reach, and whether it's a reply.
-  claim before ledger.admit(_, thread, post, _, policy, _, _) {
+  claim before ledger.admit(_, thread, post, _, policy, _, _, _) {
     thread == arrival.thread
       and post.job == arrival.job
       and post.reach == found.audience.size
@@ -61,11 +61,23 @@ fn Sorter.sort(self, arrival: Arrival, found: Expansion, edit search: Search) {
       and policy == @config.policy()
   }
 
-  // The message goes only if the brake lets it, and then to its whole audience. Otherwise all that
-  // can go is an explanation, to one person.
+  // It's told just the people whose own addresses are in To or Cc.
+  claim before ledger.admit(_, _, _, _, _, _, named, _) {
+    every person: Address {
+      named.has(person)
+        == any address in arrival.envelope.named { (old search).belongs_to(address, person) }
+    }
+  }
+
+  // The message goes to its whole audience only if the brake lets it. Otherwise it goes just to
+  // those whom the brake lets it through to, and all else that can go is an explanation, to one
+  // person.
   claim before Sorter.add_letter(_, _, letter, audience) {
     (ledger.admit returned Admission { verdict: :deliver, .. }
         and identical(audience, found.audience))
+      or (any ledger.admit returned admitted {
+        admitted.verdict is :hold | :hold_and_explain and identical(audience, admitted.let_through)
+      })
       or (ledger.admit returned Admission { verdict: :hold_and_explain, .. }
         and audience.size == 1
         and any letters.explanation(_, _, _, _) returned told { told == letter })
@@ -74,6 +86,16 @@ fn Sorter.sort(self, arrival: Arrival, found: Expansion, edit search: Search) {
   claim if succeeds {
     after ledger.admit(_, _, _, _, _, _) returned Admission { verdict: :deliver, .. } {
       Sorter.add_letter returned _ and Sorter.dispatch returned _
+    }
+  }
+
+  claim if succeeds {
+    after ledger.admit(_, _, _, _, _, _) returned admitted {
+      if admitted.verdict is :hold | :hold_and_explain and not admitted.let_through.is_empty() {
+        (any Sorter.add_letter(_, _, _, audience) returned _ {
+          identical(audience, admitted.let_through)
+        }) and Sorter.dispatch returned _
+      }
     }
   }
 
@@ -109,7 +131,9 @@ fn Sorter.sort(self, arrival: Arrival, found: Expansion, edit search: Search) {
   // A sender with several addresses is still one person.
   var sender: Person? = none
   is_automatic = content.is_automatic()
-  admitted = ledger.admit(@spool, arrival.thread, post, raw, @config.policy(), is_automatic, () => {
+  named = search.owners_of(arrival.envelope.named)
+  policy = @config.policy()
+  admitted = ledger.admit(@spool, arrival.thread, post, raw, policy, is_automatic, named, () => {
     sender = find_person(post.sender, found.audience, edit search)
     sender?.address else post.sender
   })
@@ -120,10 +144,14 @@ fn Sorter.sort(self, arrival: Arrival, found: Expansion, edit search: Search) {
       @add_letter(edit draft, content, found.audience)
       Log.line("job {post.job}: sending to {post.reach}")
     }
-    :hold => Log.line("job {post.job}: held in thread {arrival.thread}")
-    :hold_and_explain => {
+    :hold | :hold_and_explain => {
       Log.line("job {post.job}: held in thread {arrival.thread}")
-      @explain(edit draft, arrival, content, sender)
+      if not admitted.let_through.is_empty() {
+        @add_letter(edit draft, content, admitted.let_through)
+        Log.line("job {post.job}: sending to the {admitted.let_through.size} that it names")
+      }
+
+      if admitted.verdict is :hold_and_explain { @explain(edit draft, arrival, content, sender) }
     }
     :repeat => Log.line("job {post.job}: dropped, because the same message has already arrived")
   }
@@ -176,13 +204,24 @@ pub fn Sorter.alert(self, alert: Alert, edit search: Search) {
   @dispatch(draft)
 }
 
-// Sends released replies to the people who are on their lists now.
+// Sends released replies to the people who are on their lists now, apart from those whom they
+// were let through to.
 pub fn Sorter.release(self, job: JobId, release: Release, edit search: Search) {
+  // Each reply is for the part of its audience that its thread says is still owed it.
+  claim before Readers.add(_, _, audience) {
+    last ledger.read_held(_, _, reply) returned _
+      and last directory.expand returned found
+      and last ledger.load(_, id) returned thread
+      and id == release.thread
+      and audience == thread.still_owed(reply, found.audience)
+  }
+
   if search.size() == 0 { @add_recipients(edit search, job, release) }
   directory.gather(edit search)
 
   var draft = Draft.new(@spool, job)
   replies = ledger.released_replies(@spool, release.thread, job)
+  thread = ledger.load(@spool, release.thread)
   var together = List<Message>(), readers = Readers.new(), bulk = Bulk.new()
   var seen = Set<Text>()
   for reply in replies {
@@ -209,7 +248,7 @@ pub fn Sorter.release(self, job: JobId, release: Release, edit search: Search) {
       (together, readers, bulk) = ([], Readers.new(), Bulk.new())
     }
 
-    readers.add(together.size, found.audience)
+    readers.add(together.size, thread.still_owed(reply, found.audience))
     together.push(message)
     bulk = bulk.plus(own_bulk)
   }

@@ -58,7 +58,7 @@ try:
     wait_until("the storm", is_idle)
     assert len(company.recipients["<review>"]) == 551 and "Bcc" not in company.messages["<review>"]
     assert sorted(company.recipients["<mug>"]) == EVERYONE
-    [passed] = [name for name in company.recipients if name.startswith("<reply")]
+    [passed] = [name for name, to in company.recipients.items() if name.startswith("<reply") and len(to) > 1]
     assert sorted(company.recipients[passed]) == EVERYONE
     told = [to for name in with_subject("Held") for to in company.recipients[name]]
     assert len(told) == len(set(told)) == REPLIES - 1
@@ -66,13 +66,23 @@ try:
     assert company.recipients[alert] == [MODERATOR]
 
     thread = brake("held").split()[1].rstrip(":")
+    for number in range(1, REPLIES + 1):
+        if f"<reply{number}>" != passed:
+            assert company.recipients[f"<reply{number}>"] == [person(number - 1)["address"]]
+
     assert brake("release", thread, "--all", "--combine") == f"released {REPLIES - 1} replies\n"
     wait_until("the release", is_idle)
-    [combined] = with_subject(f"{REPLIES - 1} replies")
-    assert sorted(company.recipients[combined]) == EVERYONE
-    parts = [part.get_payload(0) for part in company.messages[combined].get_payload()]
-    expected = [f"<reply{number}>" for number in range(1, REPLIES + 1)]
-    assert sorted([part["Message-ID"] for part in parts] + [passed]) == sorted(expected)
+    # Each person gets one combined message, with every held reply that they haven't had by name.
+    held = {f"<reply{number}>" for number in range(1, REPLIES + 1)} - {passed}
+    had = {company.recipients[name][0]: name for name in held}
+    combined = with_subject(f"{REPLIES - 1} replies") + with_subject(f"{REPLIES - 2} replies")
+    assert len(combined) == 1 + len(had)
+    assert sorted(to for name in combined for to in company.recipients[name]) == EVERYONE
+    for name in combined:
+        [left_out] = {had.get(to) for to in company.recipients[name]}
+        parts = [part.get_payload(0) for part in company.messages[name].get_payload()]
+        assert sorted(part["Message-ID"] for part in parts) == sorted(held - {left_out})
+    assert all(len(company.recipients[name]) == 1 for name in held)
 
     worker.terminate()
     assert worker.wait(30) == 0

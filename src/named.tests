@@ -1,0 +1,135 @@
+// These tests run the real main on held replies that name people. all@co has 100 people, every
+// broad reply is held, and Bo writes each one. The moderator is Ivy, and annie@co is Ann's alias.
+import server/scenarios { Peers, becomes_true, main_host, run_command, wait }
+import ./company { Company }
+import ./ledger
+import ./main
+
+with scenarios, Peers = Company {}
+
+fn staff() -> List<Text> {
+  List.filled_by(95, n => "p{n}") + ["ann", "bo", "cy", "di", "gus"]
+}
+
+fn everyone() -> Text { staff().sorted().join(" ") }
+
+fn alias_of(name: Str, server: Str) -> Text {
+  "\{\"type\":\"person\",\"address\":\"{name}@co\",\"server\":\"{server}\"\}"
+}
+
+fn config() -> Text {
+  company.config_text().replace(`"max_deliveries": 10`, `"max_deliveries": 0`)
+}
+
+fn with_worker(scene: fn()) {
+  scenarios.run(main.main, autostart: false, files: [("config.json", config())], () => {
+    Peers.lists["all@co"] = staff().map(name => "{name}@co")
+    Peers.lists["pair@co"] = ["cy@co", "di@co"]
+    Peers.answers["annie@co"] = alias_of("ann", "east")
+    Peers.answers["postmaster@co"] = alias_of("ivy", "west")
+    main_host().start_service("--spool mail run config.json")
+    wait(1s)
+    scene()
+  })
+}
+
+const to_ann = "To: ann@co\nCc: all@co"
+
+fn post(id: Str, fields: Str) { company.post(id, "bo", "{fields}\nReferences: <oops@co>") }
+
+// Posts a reply, and lets the worker sort it.
+fn reply(id: Str, fields: Str) {
+  post(id, fields)
+  wait(2s)
+}
+
+fn readers(id: Str) -> Text { company.readers(Peers.letters, "[{id}]") }
+
+fn told() -> Text {
+  company.readers(Peers.letters, "Subject: Held for a moderator")
+}
+
+fn alerted() -> Text { company.readers(Peers.letters, "Subject: Thread held") }
+fn thread() -> Text { ledger.fingerprint("oops@co") }
+
+// Returns what `held` says of each waiting reply, after its id and time.
+fn listed() -> List<Text> {
+  listing = run_command("--spool mail held").stdout
+  listing.lines()[1..].map(line => line.words().list()[2..].join(" "))
+}
+
+// Decides every waiting reply, and lets the worker send them.
+fn moderate(command: Str) {
+  expect run_command("--spool mail {command} {thread()} --all").exit_code == 0
+  wait(10s)
+}
+
+test "the person whom a held reply names gets it, and after a discard nobody else has it" {
+  with_worker(() => {
+    reply("mug", to_ann)
+    expect readers("mug") == "ann" and told() == "bo" and alerted() == "ivy"
+    expect listed() == ["bo@co to 100 Lunch"]
+    moderate("discard")
+    expect readers("mug") == "ann" and listed().is_empty()
+  })
+}
+
+test "an alias names its person once, and an unknown address names nobody" {
+  with_worker(() => {
+    reply("mug", "To: ANN@co, annie@co, typo@co\nCc: cy@co, di@co, all@co")
+    expect readers("mug") == "ann cy di"
+    expect company.readers(Peers.letters, "\nTo: ANN@co, annie@co, typo@co\r\n") == "ann cy di"
+    expect company.readers(Peers.letters, "\nCc: cy@co, di@co, all@co\r\n") == "ann cy di"
+    moderate("release")
+    expect readers("mug") == everyone()
+  })
+}
+
+test "a reply that names too many people, counting its sender, is held whole" {
+  with_worker(() => {
+    reply("mug", "To: ann@co, bo@co, cy@co\nCc: di@co, all@co")
+    expect readers("mug") == ""
+    moderate("release")
+    expect readers("mug") == everyone()
+  })
+}
+
+test "being on a small list or in Bcc names nobody, and a named person's copy doesn't reveal Bcc" {
+  with_worker(() => {
+    reply("mug", "To: pair@co, ann@co\nCc: all@co\nBcc: gus@co\nDelivered-To: gus@co")
+    expect readers("mug") == "ann" and company.readers(Peers.letters, "gus@co") == ""
+  })
+}
+
+test "an automatic reply is held whole" {
+  with_worker(() => {
+    reply("mug", "{to_ann}\nAuto-Submitted: auto-replied")
+    expect readers("mug") == "" and listed() == ["bo@co to 100 Lunch"]
+  })
+}
+
+test "a combined message leaves out the replies that its reader got by name" {
+  with_worker(() => {
+    reply("one", "To: annie@co, cy@co, di@co\nCc: all@co")
+    reply("two", "To: ann@co, cy@co\nCc: all@co")
+    reply("three", to_ann)
+    before = Peers.letters.size
+    moderate("release --combine")
+    expect ["one", "two", "three"].all(id => readers(id) == everyone())
+
+    sent = Peers.letters[before..]
+    expect company.readers(sent, "") == everyone().trim_prefix("ann ")
+    expect company.readers(sent, "Subject: 2 replies") == "di"
+    expect sent.count(letter => letter.text.contains("Subject: 3 replies")) == 97
+  })
+}
+
+test "a relay's retry gives a named person no second copy, before or after a release" {
+  with_worker(() => {
+    for relay in ["a", "b"] { reply("mug", "Received: from {relay}\n{to_ann}") }
+    expect readers("mug") == "ann" and listed().size == 1
+    moderate("release")
+    reply("mug", "Received: from c\n{to_ann}")
+    expect readers("mug") == everyone()
+  })
+}
