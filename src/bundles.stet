@@ -3,10 +3,29 @@
 import ./addresses { Address }
 import ./expansion { Audience }
 
-// Most people get the same replies, so they share one selection, and don't each have a list.
-pub type Readers { selections: List<List<Int>> = [[]], people: Map<Address, Reader> = Map() }
+// Most people get the same replies, so they share one selection, and don't each have a list. But
+// each held reply may have been let through to someone different, and then there are about as many
+// selections as pairs of replies. So a selection is kept as one step from an earlier one.
+pub type Readers {
+  steps: List<Step?> = [none],  // The first selection is empty.
+  selections: ProofOnly<List<List<Int>>> = proof_only([[]]),
+  people: Map<Address, Reader> = Map(),
+}
   claim @selections.size > 0 and @selections[0].is_empty()
+  claim spells_out(@steps, @selections)
   claim every _, reader in @people { reader.selection < @selections.size }
+
+data Step { earlier: Size, reply: Int }
+
+spec fn spells_out(steps: [Step?], selections: [List<Int>]) -> Bool {
+  steps.size == selections.size and every at, last in steps {
+    if last is some(step) {
+      step.earlier < at and selections[at] == selections[step.earlier] + [step.reply]
+    } else {
+      selections[at].is_empty()
+    }
+  }
+}
 
 data Reader { server: Text, selection: Size }
 
@@ -40,6 +59,7 @@ pub fn Readers.add(edit self, reply: Int, audience: Audience) {
   // For each selection that has been met, the one that has this reply as well.
   var extended = Map<Size, Size>()
   for address, server in audience {
+    invariant spells_out(@steps, @selections)
     invariant @selections.size >= (old @selections).size
     invariant every at, replies in old @selections { @selections[at] == replies }
     invariant every from, to in extended {
@@ -60,8 +80,9 @@ pub fn Readers.add(edit self, reply: Int, audience: Audience) {
 
     earlier: Size = @people.get(address)?.selection else 0
     if not extended.has(earlier) {
-      extended[earlier] = @selections.size
-      @selections.push(@selections[earlier] + [reply])
+      extended[earlier] = @steps.size
+      @steps.push(Step { earlier, reply })
+      @selections = proof_only(@selections + [@selections[earlier] + [reply]])
     }
 
     @people[address] = Reader { server, selection: extended[earlier] }
@@ -71,7 +92,23 @@ pub fn Readers.add(edit self, reply: Int, audience: Audience) {
 // Some replies, and the people who get just those.
 pub data Bundle { replies: List<Int>, audience: Audience }
 
-// Some of the bundles may have nobody in them.
+fn Readers.replies_in(self, selection: Size) -> List<Int> {
+  require selection < @steps.size
+
+  claim result == @selections[selection]
+
+  var latest_first = List<Int>(), at = selection
+  while @steps[at] is some(step) {
+    invariant at < @steps.size
+    invariant @selections[at] + latest_first.reversed() == @selections[selection]
+
+    latest_first.push(step.reply)
+    at = step.earlier
+  }
+
+  latest_first.reversed()
+}
+
 pub fn Readers.bundles(self) -> List<Bundle> {
   // A person's bundle has all of the replies that were sent to them, and no others.
   claim every bundle in result {
@@ -90,13 +127,17 @@ pub fn Readers.bundles(self) -> List<Bundle> {
     }
   }
 
-  var bundles = @selections.map(replies => Bundle { replies, audience: Map() })
+  var bundles = List<Bundle>(), places = Map<Size, Size>()
   for address, reader in @people {
-    invariant bundles.size == @selections.size
-    invariant every at, bundle in bundles { bundle.replies == @selections[at] }
-    invariant every at, bundle in bundles {
+    invariant every selection, at in places {
+      selection < @selections.size
+        and at < bundles.size
+        and bundles[at].replies == @selections[selection]
+    }
+
+    invariant every bundle in bundles {
       every other, server in bundle.audience {
-        not _rest.has(other) and @people.get(other)?.selection == at and @is_on(other, server)
+        not _rest.has(other) and bundle.replies == @replies_for(other) and @is_on(other, server)
       }
     }
 
@@ -105,7 +146,12 @@ pub fn Readers.bundles(self) -> List<Bundle> {
       bundles.count(bundle => bundle.audience.has(other)) == if is_placed { 1 } else { 0 }
     }
 
-    bundles[reader.selection].audience[address] = reader.server
+    if not places.has(reader.selection) {
+      places[reader.selection] = bundles.size
+      bundles.push(Bundle { replies: @replies_in(reader.selection), audience: Map() })
+    }
+
+    bundles[places[reader.selection]].audience[address] = reader.server
   }
 
   bundles
@@ -115,9 +161,26 @@ test "people who were sent the same replies share a bundle" {
   var readers = Readers.new()
   readers.add(0, Map.of_pairs([("a@co", "east"), ("b@co", "west"), ("c@co", "east")]))
   readers.add(1, Map.of_pairs([("c@co", "east"), ("d@co", "west"), ("a@co", "east")]))
-  expect readers.bundles().filter(bundle => not bundle.audience.is_empty()) == [
+  expect readers.bundles().sorted_by(bundle => bundle.replies[..]) == [
     Bundle { replies: [0], audience: Map.of_pairs([("b@co", "west")]) },
     Bundle { replies: [0, 1], audience: Map.of_pairs([("a@co", "east"), ("c@co", "east")]) },
     Bundle { replies: [1], audience: Map.of_pairs([("d@co", "west")]) },
   ]
+}
+
+test "each person is in one bundle, with their own replies in order" (sent_to: List<List<u8>>) {
+  audiences = sent_to.map(people => people.map(n => Address("p{n % 8}@co")))
+  var readers = Readers.new(), expected = Map<Address, List<Int>>()
+  for reply, people in audiences {
+    readers.add(reply, Map.of(people, address => (copy address, Text("east"))))
+    for address in Set.of(people) { expected.get_or_insert(address, []).push(reply) }
+  }
+
+  var found = Map<Address, List<Int>>()
+  for bundle in readers.bundles() {
+    expect not bundle.audience.is_empty()
+    for address, _ in bundle.audience { expect found.put(address, bundle.replies) is none }
+  }
+
+  expect found == expected
 }

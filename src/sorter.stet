@@ -277,7 +277,6 @@ fn Sorter.add_bundles(
   readers: Readers,
 ) {
   for bundle in readers.bundles() {
-    if bundle.audience.is_empty() { continue }
     theirs = bundle.replies.map(number => replies[number])
     if theirs is [only] {
       @add_letter(edit draft, only.content, bundle.audience)
