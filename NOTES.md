@@ -31,7 +31,7 @@ Messages
 - An explanation, an alert or a combined message is part of its thread, so a reply to one joins that thread.
 - Mail that has waited over two seconds gets every other turn, and new mail gets the rest, so a backlog doesn't keep new mail waiting.
 - Addresses are compared without regard to ASCII case. A sender who's on a list gets their own message.
-- A message goes to rejected/ if it's malformed, lacks a required field, has Resent- fields or reaches nobody. An unknown address in any other message is logged and skipped, and the log names it only if it's in To or Cc.
+- A message goes to rejected/ if it's malformed, lacks a required field, has Resent- fields or reaches nobody, unless it was let through to someone before a restart. An unknown address in any other message is logged and skipped, and the log names it only if it's in To or Cc.
 - There are no bounces, so a sender doesn't hear of a mistyped address.
 - Mail may be delivered in another order than it arrived. Of broad replies that are waiting for the directory together, any may be the ones that get through.
 

@@ -1,6 +1,8 @@
 // These tests run the real main on held replies that name people. all@co has 100 people, every
 // broad reply is held, and Bo writes each one. The moderator is Ivy, and annie@co is Ann's alias.
-import server/scenarios { Peers, becomes_true, main_host, run_command, wait }
+import server/scenarios {
+  Peers, becomes_true, checkpoint, main_host, read_file, run_command, set_peer, wait, write_file,
+}
 import ./company { Company }
 import ./ledger
 import ./main
@@ -130,6 +132,121 @@ test "a relay's retry gives a named person no second copy, before or after a rel
     expect readers("mug") == "ann" and listed().size == 1
     moderate("release")
     reply("mug", "Received: from c\n{to_ann}")
+    expect readers("mug") == everyone()
+  })
+}
+
+test "a named person whose server is down gets the reply later, even if the worker is killed" {
+  with_worker(() => {
+    set_peer("east", :down)
+    reply("mug", to_ann)
+    wait(28s)
+    main_host().kill()
+    main_host().start()
+    wait(30s)
+    expect listed() == ["bo@co to 100 Lunch"] and readers("mug") == ""
+
+    set_peer("east", :ok)
+    expect becomes_true(5m, () => readers("mug") == "ann" and told() == "bo")
+  })
+}
+
+test "a named person's copy that's still on its way is neither repeated nor dropped by a decision" {
+  with_worker(() => {
+    (command, reached) = each(("release", everyone()), ("discard", "ann"))
+    set_peer("east", :down)
+    reply("mug", to_ann)
+    moderate(command)
+    set_peer("east", :ok)
+    wait(5m)
+    expect readers("mug") == reached
+  })
+}
+
+// The worker forgets what it has looked up.
+fn restart() {
+  main_host().kill()
+  main_host().start()
+}
+
+test "a release leaves out those who got the reply, and not those whom it names by then" {
+  with_worker(() => {
+    reply("mug", "To: annie@co, typo@co\nCc: all@co")
+    Peers.answers["annie@co"] = alias_of("cy", "east")
+    Peers.answers["typo@co"] = alias_of("di", "west")
+    small = `"small_audience": `
+    write_file("config.json", config().replace("{small}3", "{small}{each(0, 3)}"))
+    restart()
+    wait(10s)
+    expect readers("mug") == "ann"
+    moderate("release")
+    expect readers("mug") == everyone()
+  })
+}
+
+test "a release that has nobody left to reach sends nothing, and isn't rejected" {
+  with_worker(() => {
+    reply("mug", to_ann)
+    Peers.lists["all@co"] = []
+    restart()
+    since = checkpoint()
+    moderate(each("release", "release --combine"))
+    expect readers("mug") == "ann" and since.was_logged("releasing 1")
+    expect not since.was_logged("rejected")
+  })
+}
+
+test "whatever fails, a named person gets one copy, and nobody else any without a release" {
+  set_time_limit(120s)
+  with_worker(() => {
+    Peers.lists["all@co"] = ["ann@co", "bo@co", "cy@co", "di@co"]
+    post("mug", "To: annie@co\nCc: all@co")
+    simulate(() => wait(1s))
+    if each(true, false) { main_host().kill() } else { main_host().power_loss() }
+    main_host().start()
+    expect becomes_true(6m, () => readers("mug") == "ann" and told() == "bo")
+    moderate("release")
+    expect readers("mug") == "ann bo cy di"
+  })
+}
+
+// Leaves the spool as it is if the worker is killed just after it has recorded a reply as held.
+fn stop_after_holding(fields: Str) {
+  set_peer("east", :down)
+  reply("mug", fields)
+  main_host().kill()
+  set_peer("east", :ok)
+  listing = run_command("--spool mail held").stdout
+  job = listing.lines()[1].words().list()[0]
+  write_file("mail/queue/{job}", read_file("mail/held/{thread()}/{job}") else panic("it's held"))
+}
+
+test "a job that starts again reaches the same people, whatever has been changed or decided since" {
+  with_worker(() => {
+    stop_after_holding("To: annie@co\nCc: all@co")
+    Peers.answers["annie@co"] = each(alias_of("cy", "east"), `{"type":"unknown"}`)
+    is_emptied = each(true, false)
+    if is_emptied { Peers.lists["all@co"] = [] }
+    is_discarded = each(true, false)
+    if is_discarded { moderate("discard") }
+    main_host().start()
+    wait(10s)
+    expect readers("mug") == "ann" and told() == "bo"
+
+    Peers.lists["all@co"] = staff().map(name => "{name}@co")
+    restart()
+    moderate("release")
+    expect readers("mug") == if is_discarded { "ann" } else { everyone() }
+  })
+}
+
+test "a reply that's released before its own job has finished reaches each person once" {
+  with_worker(() => {
+    stop_after_holding(to_ann)
+    moderate("release")
+    main_host().start()
+    simulate(only: [], () => wait(10s))
+    wait(1m)
     expect readers("mug") == everyone()
   })
 }

@@ -99,6 +99,14 @@ fn Sorter.sort(self, arrival: Arrival, found: Expansion, edit search: Search) {
     }
   }
 
+  // A release leaves out the people that a reply was let through to. So a job that starts again
+  // still has to send them their copy, even if its addresses lead to nobody by now.
+  claim before Spool.reject_message(_, _) {
+    last ledger.load(_, id) returned thread
+      and id == arrival.thread
+      and not thread.let_through.has(arrival.job)
+  }
+
   // The alert of a hold that it begins is put in line, and no other is.
   claim after ledger.admit(_, _, _, _, _, _) returned Admission { alert: some(alert), .. } {
     Board.add(:alert(alert)) called
@@ -111,7 +119,8 @@ fn Sorter.sort(self, arrival: Arrival, found: Expansion, edit search: Search) {
   }
 
   var draft = Draft.new(@spool, arrival.job)
-  if found.audience.is_empty() {
+  if found.audience.is_empty()
+      and not ledger.load(@spool, arrival.thread).let_through.has(arrival.job) {
     Log.line("job {arrival.job}: rejected, because it reaches nobody")
     return @spool.reject_message(arrival.job)
   }
