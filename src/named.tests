@@ -1,11 +1,15 @@
 // These tests run the real main on held replies that name people. all@co has 100 people, every
 // broad reply is held, and Bo writes each one. The moderator is Ivy, and annie@co is Ann's alias.
+import bytes { Bytes }
 import server/scenarios {
   Peers, becomes_true, checkpoint, main_host, read_file, run_command, set_peer, wait, write_file,
 }
+import ./addresses { Address }
 import ./company { Company }
 import ./ledger
 import ./main
+import ./spool { JobId }
+import ./threads { Post, Record }
 
 with scenarios, Peers = Company {}
 
@@ -248,5 +252,84 @@ test "a reply that's released before its own job has finished reaches each perso
     simulate(only: [], () => wait(10s))
     wait(1m)
     expect readers("mug") == everyone()
+  })
+}
+
+// A thread as it was saved while every reply was held whole.
+data EarlierThread is Bytes {
+  records: List<Record>,
+  is_held: Bool,
+  explained: Map<Address, JobId>,
+  needs_new_fingerprints: Bool,
+}
+
+test "a reply that an earlier version held stays held whole, even if its job hadn't finished" {
+  with_worker(() => {
+    main_host().kill()
+    raw = "From: bo@co\n{to_ann}\nMessage-ID: <mug@co>\nReferences: <oops@co>\n\n[mug]\n"
+    held = Post {
+      job: "1",
+      fingerprint: ledger.message_fingerprint(raw),
+      sender: "bo@co",
+      subject: "",
+      is_reply: true,
+      reach: 100,
+      at: Clock.now(),
+    }
+
+    earlier = EarlierThread {
+      records: [Record { post: held, status: :held }],
+      is_held: true,
+      explained: Map.of_pairs([(held.sender, held.job)]),
+      needs_new_fingerprints: false,
+    }
+
+    write_file("mail/threads/{thread()}", bytes.encode(earlier))
+    write_file("mail/held/{thread()}/1", raw)
+    if each(true, false) { write_file("mail/queue/1", raw) }
+    main_host().start()
+    wait(10s)
+    expect readers("mug") == "" and listed() == ["bo@co to 100"]
+
+    reply("later", to_ann)
+    expect readers("later") == "ann" and readers("mug") == ""
+    moderate("release")
+    expect readers("mug") == everyone() and readers("later") == everyone()
+  })
+}
+
+// Returns what `show` prints for a held reply with this file.
+fn shown(file: Str, options: Str = "") -> Text {
+  write_file("mail/held/abc/def", file)
+  printed = run_command("--spool mail show abc def {options}")
+  expect printed.exit_code == 0
+  printed.stdout
+}
+
+test "a held reply that names people is shown with its To and Cc as they were written" {
+  rest = "Subject: Re: Mug\nMessage-ID: <r5@co>\nReferences: <oops@co>\n\n"
+  body = "It's on the second floor.\n\nAnn <ann@co> wrote:\n> Where's my mug?\n"
+  scenarios.run(main.main, autostart: false, () => {
+    plain = "From: bo@co\nTo: Ann <ANN@co>, typo@co\nCc: all@co\n{rest}{body}"
+    expect shown(plain) == plain
+
+    for_gus = "Received: from a by b for <gus@co>; Sat, 9 Jan 2027 09:00:00 +0000\n"
+    for_ann = "Received: from c by a for <ann@co>; Sat, 9 Jan 2027 08:59:59 +0000\n"
+    seen = "{for_ann}From: bo@co\nTo: pair@co, ann@co\nCc: all@co\n"
+    expect shown("Delivered-To: gus@co\n{for_gus}{seen}Bcc: gus@co\n{rest}Mine.\n")
+      == "{seen}{rest}Mine.\n"
+
+    group = "From: bo@co\nTo: Kitchen: ann@co,\n cy@co;\nCc: all@co\n{rest}{body}"
+    expect shown(group, "--words") == "It's on the second floor.\n"
+  })
+}
+
+test "a negative small_audience is refused with 2" {
+  settings = `{"directory": "https://directory.example.com", `
+    + `"servers": {"east": "https://east.example.com"}, "moderator": "mod@co", "small_audience": -1}`
+  scenarios.run(main.main, autostart: false, files: [("config.json", settings)], () => {
+    refused = run_command("--spool mail run config.json")
+    expect refused.exit_code == 2 and refused.stdout == ""
+    expect refused.stderr.contains("small_audience")
   })
 }
