@@ -20,6 +20,8 @@ None.
 14. If a held reply names me and only a few others, and isn't automatic, I get it without a moderator, even if the worker is killed.
 15. A held reply that doesn't name me doesn't reach me unless a moderator releases it.
 
+Rule 1 knows me by my main address, so a reply that I got by name comes again if that changes before its release.
+
 Rules 7 to 9 have two limits. The inbox is taken in order, so a burst delays what's behind it. And at most 128 questions are open, so mail that needs a new one may wait for a place.
 
 ## Other rules
@@ -39,7 +41,6 @@ Holding
 - The reply that takes a thread past its limit still goes out. So one reply to everyone always gets through, however large the list.
 - Only the number of people makes a reply broad, whether they're named, hidden or on a list.
 - Whom a held reply is let through to is settled when it's first held. A later change in the directory or the config, or a discard, neither adds anyone nor takes anyone away.
-- A person is known by their main address. So one who got a reply by name, and whose main address changes before it's released, gets it again.
 - Small replies count toward a thread's growth. Released ones, the copies that named people get of held ones, explanations and alerts don't.
 - There's one explanation for each sender in each thread. A sender isn't told again after a thread is reopened. One who isn't a person in the directory isn't told at all.
 - A reply that's to be held waits for its sender's lookup, unless it reaches the sender. No other message does.
