@@ -99,7 +99,6 @@ fn Readers.replies_in(self, selection: Size) -> List<Int> {
 
   var latest_first = List<Int>(), at = selection
   while @steps[at] is some(step) {
-    invariant at < @steps.size
     invariant @selections[at] + latest_first.reversed() == @selections[selection]
 
     latest_first.push(step.reply)
