@@ -47,3 +47,43 @@ In a scratch copy I made these nine slips together, and all 196 claims were stil
 - Every reply in a release is grouped as if it were the first.
 - `discard` drops every waiting reply, whichever were chosen.
 - The sweep deletes the copies of the replies that it should keep.
+
+## 2027-01-09, at 2b70fb3
+A second review of the same code, which looked where the first didn't: a directory that's unreliable or slow for every address, reused ids, the week-old sweep, and trouble with the spool. I ran the built program against a pretend directory and mailbox servers, and found three more bugs.
+
+### Bugs
+**4. A message to a large list never arrives if the directory fails now and then.**
+- *Input.* The config has its defaults. all@co has 1,000 teams of ten people. The directory takes 50 ms, and answers 500 to one lookup in a hundred, at random. No address is at fault, and one that failed can be asked again at once. Send one message to all@co.
+- *Right answer.* It arrives within a few minutes at most. It takes 7 s with no errors, and 8 s if one lookup in fifty gets a 503. NOTES.md says that a failed lookup is tried for as long as it takes.
+- *What it did.* **Nobody had it after 30 minutes,** and it was getting no closer. It had been answered for 864 of its 1,001 addresses after five minutes, and from then on only asked those again. The log said only "will try the directory again". These were stuck in the same way:
+  - 200 teams, as in test/storm.py, with a 500 for one lookup in twenty. It never got beyond 116 addresses.
+  - 1,000 teams, and a directory that allows five lookups a second, and answers the rest with 429 and no Retry-After. That's 200 s of lookups, and it never got beyond 80 addresses.
+  - `release THREAD --all` after a restart, of 300 replies that each name a different person and one flat list, with a 500 for one lookup in twenty. It printed `released 300 replies`, and nothing had gone after 25 minutes. `held` said `0 waiting`.
+
+**5. In an ordinary storm, named people and the moderator wait ten minutes for what takes seconds.**
+- *Input.* The config has its defaults. all@co is a flat list of 2,000 people, and the directory takes 2 s for every lookup. Once a first message to all@co has gone, 300 replies arrive together. Reply n has `To: p(n-1)@co`, `Cc: all@co` and `References: <root>`, as Reply All writes it. After 20 s, release the first held reply.
+- *Right answer.* Each named person has their copy within seconds: README.md says "right then", and SPEC.md says that the directory is slow. Without References, the same 300 messages need the same lookups, and all had reached all 2,000 people in **6 s**.
+- *What it did.* The last named person waited **603 s**, and the release took **585 s**. After 20 s, `held` listed 6 of the 297 replies that it would hold. The directory was asked only one or two questions at a time, of the 128 that are allowed. README.md says that a broad reply waits its turn in its thread, and the first review saw 19 s behind one slow list. But here no list is slower than any other address, and this is the storm that the program is for.
+
+**6. A reply that reuses a first message's id draws that message's thread into another thread's hold.** This needs a sender or a mail program that repeats an id.
+- *Input.* `small_audience` is 3, `max_deliveries` is 150, and all@co has 100 people. Three replies to `<mug>` go to all@co, so the third, from p3, is held. An unrelated message `<fire>` goes to all@co. Then p11 sends one person a note with `Message-ID: <fire>` and `References: <mug>`. Last, p3 sends all@co the first reply to `<fire>`, with `References: <fire>`.
+- *Right answer.* All 100 get that reply, as they do without p11's note. NOTES.md says of a reused id that "Replies to that id follow the earlier one", and that one reply to everyone always gets through.
+- *What it did.* Nobody got it. `held` listed it in the mug thread, where `discard --all` would drop it. p3 wasn't told, having been told about the mug. So anyone who has seen a first message can stop the broad replies to it while any other thread is held.
+
+### For the owner to decide
+I saw each of these, and README.md or NOTES.md allows it.
+- **A hold can lapse minutes after a release.** Three replies had waited eight days, which I set up by backdating the spool. I released them to everyone, and the sweep ten minutes later forgot the thread. The next six replies to everyone all went out. NOTES.md allows that, but README.md's "a quiet week with nothing waiting" reads as if it couldn't happen.
+- **One job that can't be saved stops all mail, at every restart.** With files limited to 1 MB, in place of a full disk, a 3 MB message made the worker exit four times in four, and no small note got out. A thread's file that I cut short did the same once a reply to it arrived, and plain `held` then listed no thread. In the first case, everything arrived once the limit was lifted.
+- **One troubled mailbox holds up other people.** Four notes to a mailbox on which the server hangs delayed a note to someone else by 59 s. A 507 for one full mailbox kept a message from the other 499 in its batch, since only a 422 splits one.
+- **One member's name in Latin-1 stops a whole list,** even in a field that the worker doesn't use, since the answer isn't then JSON.
+- **A stale entry can override a good one.** A list had one person twice, the second time with a server that isn't in the config. Their copy waited for that server.
+- **Many servers can use up the open files.** With 300 servers that take 2 s, five messages to everyone and a hard limit of 1,024 files, the worker exited. With 100 servers it didn't.
+
+### What held up
+- Small mail took under a second during a release of 300 replies to 100,000 people, during a combined release of 1,000, and while a dead server had 10 MB batches waiting.
+- 20,000 out-of-office replies in one thread were all delivered, in 99 s.
+- 600 messages from Python's mail library, with odd display names, groups, Bcc and attachments, half of them held and combined. Each reached just its people once, with its parts unchanged and no Bcc.
+- The sweep kept a thread with replies waiting, and its hold, and they could still be released.
+- About 20 other odd answers from the directory, a 413 sent before the request was read, 13 odd configs, and a spool reached through a link. An inbox/ that links outside the spool stops the worker with an error.
+
+I didn't try power cuts, a disk that's really full, or https.
