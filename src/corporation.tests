@@ -16,6 +16,7 @@ Listing is Json { tag = :member("type") }
 pub shared type Corporation {
   pub lists: Map<Text, List<Text>> = Map.of_pairs([("all@co", teams(0, 40))]),
   pub troubles: Map<Text, Trouble> = Map(),
+  pub lookup_time: Duration = 0s,  // for an address that has no trouble
   pub lookups: List<Lookup> = [],
   // Who has had each message, by its id. An explanation's id is "held " and then its reply's.
   pub readers: Map<Text, Set<Text>> = Map(),
@@ -66,7 +67,8 @@ pub Corporation is Peers {
       delay = match trouble {
         some(:slow(time)) => time
         some(:silent) => 1h
-        some(:failing) | none => 0s
+        some(:failing) => 0s
+        none => @lookup_time
       }
 
       // The worker hangs up after a minute.

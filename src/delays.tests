@@ -7,7 +7,7 @@ import ./main
 
 with scenarios, Peers = Corporation {}
 
-fn with_worker(settings: Str = "", scene: fn()) {
+pub fn with_worker(settings: Str = "", scene: fn()) {
   scenarios.run(
     main.main,
     autostart: false,
@@ -20,22 +20,26 @@ fn with_worker(settings: Str = "", scene: fn()) {
   )
 }
 
-fn send(id: Str, to: [Text]) { post(id, "p1", "To: {to.join(", ")}") }
+pub fn send(id: Str, to: [Text]) { post(id, "p1", "To: {to.join(", ")}") }
 
-fn reply(id: Str, thread: Str, to: [Text], from: Str = "p1") {
+pub fn reply(id: Str, thread: Str, to: [Text], from: Str = "p1") {
   post(id, from, "To: {to.join(", ")}\nReferences: <{thread}@co>")
 }
 
-fn reach(id: Str) -> Int { Peers.readers.get(id)?.size else 0 }
-fn arrives_at_once(id: Str, count: Int) -> Bool { becomes_true(2s, () => reach(id) == count) }
-fn times_asked(address: Str) -> Int { Peers.lookups.count(lookup => lookup.address == address) }
+pub fn reach(id: Str) -> Int { Peers.readers.get(id)?.size else 0 }
+pub fn arrives_at_once(id: Str, count: Int) -> Bool { becomes_true(2s, () => reach(id) == count) }
+pub fn times_asked(address: Str) -> Int { Peers.lookups.count(lookup => lookup.address == address) }
 
 // Whether the messages from `{prefix}0` on have each reached this many people.
-fn have_reached(prefix: Str, messages: Size, count: Int) -> Bool {
-  List.filled_by(messages, n => reach("{prefix}{n}")).all(each => each == count)
+pub fn have_reached(prefix: Str, messages: Size, count: Int) -> Bool {
+  for n in reverse 0..messages {
+    if reach("{prefix}{n}") != count { return false }
+  }
+
+  true
 }
 
-fn trouble(addresses: [Text], kind: Trouble) {
+pub fn trouble(addresses: [Text], kind: Trouble) {
   for address in addresses { Peers.troubles[address] = kind }
 }
 
@@ -134,7 +138,7 @@ test "a thread's first message doesn't wait for replies that overtook it" {
   })
 }
 
-fn most_open_at_once() -> Int? {
+pub fn most_open_at_once() -> Int? {
   lookups = Peers.lookups
   lookups.map(one => lookups.count(other => other.at <= one.at < other.ended)).max()
 }
@@ -219,7 +223,7 @@ fn hold(threads: [(Text, Text)]) {
   expect becomes_true(5s, () => threads.all(((thread, _)) => reach("held {thread}") == 1))
 }
 
-fn release(thread: Str) {
+pub fn release(thread: Str) {
   id = ledger.fingerprint("of-{thread}@co")
   expect run_command("--spool mail release {id} --all").exit_code == 0
 }
