@@ -171,9 +171,8 @@ fn Lanes.finish(edit self, take turn: Turn<Work>, outcome: Outcome, now: Monoton
     }
   }
 
-  // Unless it's parked, its line goes on to the next task.
-  claim outcome is :needs(_)
-    or not @rotas[(old turn).task.task.place().0].is_running((old turn).line)
+  // Its line goes on to the next task, so none waits for a lookup or a server that it doesn't need.
+  claim not @rotas[(old turn).task.task.place().0].is_running((old turn).line)
 
   lane = turn.task.lane()
   edit rota = @rotas[lane]

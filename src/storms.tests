@@ -1,7 +1,8 @@
 // These tests run the real main through a storm, and see what waits for the rest of it.
-import server/scenarios { Peers, becomes_true, run_command, wait }
-import ./corporation { Corporation, people }
-import ./delays { most_open_at_once, reach, reply, send, with_worker }
+import server/scenarios { Peers, becomes_true, main_host, run_command, wait }
+import ./company { post }
+import ./corporation { Corporation, Trouble, people }
+import ./delays { most_open_at_once, reach, reply, send, trouble, with_worker }
 import ./ledger
 
 with scenarios, Peers = Corporation {}
@@ -39,5 +40,71 @@ test "a storm's named people and its moderator don't wait for each reply's looku
     (job, sender) = waiting()[0]
     _ = brake("release {storm()} {job}")
     expect becomes_true(5s, () => reach("r{sender.trim_prefix("p").trim_suffix("@co")}") == 2000)
+  })
+}
+
+// What another job of the thread is waiting for.
+type Need = list | named_person | hidden_person | sender | release
+type Ailment = slow | failing | silent
+type Others = List<(Need, Ailment)> where 1 <= it.size <= 5
+
+table Ailment.trouble(self) -> Trouble {
+  :slow    => :slow(20s)
+  :failing => :failing
+  :silent  => :silent
+}
+
+fn release_from(sender: Str) {
+  (job, _) = waiting().first_where(((_, from)) => from == sender) else panic("it's held")
+  _ = brake("release {storm()} {job}")
+}
+
+test "whatever the rest of its thread is waiting for, a broad reply or a release goes at once" (
+  others: Others,
+) {
+  set_time_limit(120s)
+  with_worker(`"max_deliveries": 0,`, () => {
+    reply("mine", "of-storm", ["t1@co"], from: "p100")
+    for n, (need, _) in others {
+      if need is :release {
+        reply("other{n}", "of-storm", ["t{10 + n}@co"], from: "p{n}")
+      }
+    }
+
+    wait(2s)
+    main_host().kill()  // It forgets what it has looked up.
+    main_host().start()
+    send("earlier", ["t2@co"])  // So a reply to this team is known at once to be broad.
+    wait(1s)
+    for n, (need, ailment) in others {
+      address = if need is :list | :release { "t{10 + n}@co" } else { "a{n}@co" }
+      trouble([address], ailment.trouble())
+      match need {
+        :list | :named_person => reply("other{n}", "of-storm", ["t2@co", address], from: "p{n}")
+        :hidden_person =>
+          post("other{n}", "p{n}", "To: t2@co\nBcc: {address}\nReferences: <of-storm@co>")
+        :sender => reply("other{n}", "of-storm", ["t2@co"], from: "a{n}")
+        :release => release_from("p{n}@co")
+      }
+    }
+
+    wait(1s)
+    release_from("p100@co")
+    reply("named", "of-storm", ["p50@co", "t3@co"], from: "p51")
+    expect becomes_true(2s, () => {
+      ["mine", "named", "held named"].map(id => reach(id)) == [100, 1, 1]
+    })
+
+    Peers.troubles.clear()
+    for n, (need, _) in others {
+      expect becomes_true(2m, () => {
+        reach("held other{n}") == 1
+          and reach("other{n}") == match need {
+            :release => 100
+            :named_person => 1
+            :list | :hidden_person | :sender => 0
+          }
+      })
+    }
   })
 }
