@@ -29,6 +29,7 @@ class Company:
         self.size = size
         self.lookup_seconds = lookup_seconds
         self.slow = {}  # the seconds that some addresses take instead
+        self.flat = False  # whether all@ has its people itself
         self.closed = set()  # the mailboxes that get a batch refused
         self.lookups = []
         self.lock = threading.Lock()
@@ -40,6 +41,8 @@ class Company:
         self.lookups.append(address)
         time.sleep(self.slow.get(address, self.lookup_seconds))
         name = address.removesuffix("@example.com")
+        if name == "all" and self.flat:
+            return {"type": "list", "people": [person(n) for n in range(self.size)]}
         if name == "all":
             teams = [f"team{team}@example.com" for team in range(self.size // TEAM_SIZE)]
             return {"type": "list", "lists": teams + ["staff@example.com"]}

@@ -1,13 +1,12 @@
 // The work that's waiting. Each lane has workers of its own, so one that's stuck or swamped holds
 // up no other. None of this is saved, since it's rebuilt from the spool at each start.
 //
-// A task that needs the directory is parked. It gives up its worker, but keeps its place in its
-// line.
+// A task that needs the directory is parked. It gives up its worker and its place in line, and
+// joins the back of that line once it can go on.
 import backoff
 import tasks
 import ./addresses { Address }
 import ./directory { Answers }
-import ./expansion { Expansion }
 import ./ledger { Alert, Release }
 import ./messages { Envelope }
 import ./outbox { Delivery }
@@ -37,8 +36,9 @@ pub type Task =
   | alert(Alert)
   | deliver(Delivery)
 
-// What a task has found out so far. It's kept while the task is parked.
-pub data Findings { search: Search = Search.new(), expansion: Expansion? = none }
+// What a task has found out so far, about its recipients and its sender. It's kept while the task
+// is parked. A whole storm may be parked at once, so nothing here may grow with an audience.
+pub data Findings { search: Search = Search.new(), sender: Search = Search.new() }
 
 data Work { task: Task, findings: Findings = Findings {} }
 
@@ -175,21 +175,23 @@ fn Lanes.finish(edit self, take turn: Turn<Work>, outcome: Outcome, now: Monoton
   claim not @rotas[(old turn).task.task.place().0].is_running((old turn).line)
 
   lane = turn.task.lane()
-  edit rota = @rotas[lane]
+  @rotas[lane].finish(turn.line)
   match outcome {
-    :done => rota.finish(turn.line)
+    :done => {}
     :needs(addresses) => @parked.park(turn.task.job(), turn, addresses)
-    :failed => {
-      rota.finish(turn.line)
-      turn.task.findings = Findings {}  // Its lists may change before it gets through.
-      turn.failures += 1
-      turn.is_late = true
-      until = now + backoff.delay_after(turn.failures, first_retry_delay, longest_retry_delay)
-      rota.rest(turn, until)
-    }
+    :failed => @rest(turn, now)
   }
 
   lane.has_work().wake_all()
+}
+
+fn Lanes.rest(edit self, take turn: Turn<Work>, now: MonotonicTime) {
+  turn.task.findings = Findings {}  // Its lists may change before it gets through.
+  turn.failures += 1
+  turn.is_late = true
+  until = now + backoff.delay_after(turn.failures, first_retry_delay, longest_retry_delay)
+  lane = turn.task.lane()
+  @rotas[lane].rest(turn, until)
 }
 
 // Hands an answer to the tasks that are parked for it, since the cache may not keep it.
@@ -228,10 +230,11 @@ fn Lanes.put_back(edit self, take turn: Turn<Work>, answer: Answer) {
   claim @is_back(old turn, answer) and identical(@parked, old @parked)
 
   turn.task.findings.search.learn(answer)
+  turn.task.findings.sender.learn(answer)
   turn.is_late = turn.task.is_late()
   lane = turn.task.lane()
   spec woken = turn
-  @rotas[lane].resume(turn)
+  @rotas[lane].add(turn)
   prove @has_waiting(lane, woken)
   lane.has_work().wake_all()
 }
@@ -252,7 +255,7 @@ fn Lanes.postpone(edit self, address: Address, now: MonotonicTime) -> List<JobId
   for at, turn in take turns {
     invariant every earlier in unparked[..at] { @rests_with(earlier.task.task, now) }
 
-    @finish(turn, :failed, now)
+    @rest(turn, now)
   }
 
   jobs

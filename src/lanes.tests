@@ -42,25 +42,23 @@ fn start_job(job: JobId) -> Turn<Work> {
   turn
 }
 
-test "a parked task keeps its place and its findings, until a lookup fails" {
-  for (job, thread) in [("1", "a"), ("2", "a"), ("3", "b")] {
-    Board.add(release(JobId(job), ThreadId(thread)))
-  }
+test "a parked task lets its line go on, and keeps its findings until a lookup fails" {
+  for job in ["1", "2", "3"] { Board.add(release(JobId(job), "a")) }
 
   now = Clock.monotonic()
   var turn = start_job("1")
   turn.task.findings.search.add(["x@co", "y@co"])
-  Board.finish(turn, :needs(["x@co", "y@co"]), now)
-  Board.finish(start_job("3"), :done, now)
   expect Board.start(:expansion) is none
+  Board.finish(turn, :needs(["x@co", "y@co"]), now)
+  Board.finish(start_job("2"), :done, now)
 
   Board.resume(Answer { address: "x@co", entry: Frozen.of(:unknown) })
+  Board.finish(start_job("3"), :done, now)
   turn = start_job("1")
   expect turn.task.findings.search.pending.keys() == ["y@co"]
   Board.finish(turn, :needs(["y@co"]), now)
 
   expect Board.postpone("y@co", now) == ["1"]
-  Board.finish(start_job("2"), :done, now)
   Board.wake(now + 1s)
   expect start_job("1").task.findings.search.size() == 0
 }

@@ -55,7 +55,7 @@ pub fn Rota.add(edit self, take turn: Turn<T>) {
   line.waiting.push_back(turn)
 }
 
-// Takes the next task. Its line gets no other turn until `finish` or `resume` is called.
+// Takes the next task. Its line gets no other turn until `finish` is called.
 pub fn Rota.start(edit self) -> Turn<T>? {
   // It finds none only if every task that's waiting is behind one that's running.
   claim if result is none {
@@ -91,20 +91,6 @@ pub fn Rota.finish(edit self, name: Str) {
   } else {
     _ = @lines.swap_remove(name)
   }
-}
-
-// Puts a task that was started, and not finished, back at the head of its line.
-pub fn Rota.resume(edit self, take turn: Turn<T>) {
-  require @is_running(turn.line)
-
-  spec name = (old turn).line
-  claim identical(@waiting_in(name), [old turn] + (old self).waiting_in(name))
-  claim not @is_running(name) and @differs_only_in(name, old self)
-
-  @ready.push(turn.line, turn.is_late)
-  edit line = @lines[copy turn.line]
-  line.is_running = false
-  line.waiting.push_front(turn)
 }
 
 // Keeps a task out of its line for a while, so that one that can't be done yet holds nothing up.

@@ -35,7 +35,7 @@ test "a resting task holds nothing up, and comes back on time" {
 }
 
 type LineName = a | b | c
-type Step = add(LineName, is_late: Bool) | start | finish(LineName) | resume(LineName)
+type Step = add(LineName, is_late: Bool) | start | finish(LineName)
 
 test "each task runs once, and a line runs its tasks one at a time, in order" (steps: List<Step>) {
   var rota = Rota<Int> {}, waiting = List<Turn<Int>>(), running = Map<Text, Turn<Int>>()
@@ -53,10 +53,6 @@ test "each task runs once, and a line runs its tasks one at a time, in order" (s
         expect waiting.all(each => running.has(each.line))
       }
       :finish(line) => if running.swap_remove(line.name) is not none { rota.finish(line.name) }
-      :resume(line) => if running.swap_remove(line.name) is some(turn) {
-        rota.resume(turn)
-        waiting.insert(0, turn)
-      }
     }
   }
 

@@ -119,6 +119,17 @@ spec fn Search.has_found(self, person: Address) -> Bool {
   any _, entry in @answers { names_person(entry.value, person) }
 }
 
+// Whether the answers so far name this person.
+pub fn Search.reaches(self, person: Address) -> Bool {
+  claim result == @has_found(person)
+
+  @answers.any((_, entry) => match entry.value {
+    :person(found) => found.address == person
+    :list(members) => members.people.any(found => found.address == person)
+    :unknown => false
+  })
+}
+
 // Whether the answers so far name more than `limit` different people. It stops once they do.
 pub fn Search.reaches_more_than(self, limit: Size) -> Bool {
   claim every audience: Audience {

@@ -39,19 +39,49 @@ fn Sorter.is_broad(self, search: Search) -> Bool {
 }
 
 pub fn Sorter.expand(self, arrival: Arrival, edit findings: Findings) {
-  if findings.expansion is none {
-    directory.gather(edit findings.search)  // Most turns end here, without copying the recipients.
-    expansion = directory.expand(edit findings.search, arrival.envelope.recipients())
-    log_unknown(arrival.job, arrival.envelope.named, expansion)
-    findings.expansion = expansion
+  directory.gather(edit findings.search)  // Most turns end here, without copying the recipients.
+
+  // An audience is too large to keep while the job is parked, and too slow to build at each turn.
+  if @needs_sender(arrival, findings.search) {
+    _ = directory.look_up(edit findings.sender, arrival.envelope.sender)
   }
 
-  found = findings.expansion else panic("it has been expanded")
-  @sort(arrival, found, edit findings.search)
+  found = directory.expand(edit findings.search, arrival.envelope.recipients())
+  log_unknown(arrival.job, arrival.envelope.named, found)
+  @sort(arrival, found, findings.search, edit findings.sender)
+}
+
+// Whether a message doesn't reach its sender, and would be held if it were sorted now.
+fn Sorter.needs_sender(self, arrival: Arrival, search: Search) -> Bool {
+  if not arrival.envelope.is_reply() or not @is_broad(search) { return false }
+  if search.reaches(arrival.envelope.sender) { return false }
+
+  raw = @spool.read_message(arrival.job)
+  least_reach = @config.small_audience + 1
+  post = new_post(arrival, raw, messages.parse(raw).content, least_reach)
+  ledger.load(@spool, arrival.thread).would_hold(post, @config.policy())
+}
+
+fn new_post(arrival: Arrival, raw: [u8], content: Content, reach: Size) -> Post {
+  Post {
+    job: arrival.job,
+    fingerprint: ledger.message_fingerprint(raw),
+    sender: arrival.envelope.sender,
+    subject: content.subject(),
+    is_reply: arrival.envelope.is_reply(),
+    reach,
+    at: Clock.now(),
+  }
 }
 
 // Finishes a message's job, now that its audience is known.
-fn Sorter.sort(self, arrival: Arrival, found: Expansion, edit search: Search) {
+fn Sorter.sort(
+  self,
+  arrival: Arrival,
+  found: Expansion,
+  search: Search,
+  edit sender_search: Search,
+) {
   // The brake is told the message's whole reach, and whether it's a reply.
   claim before ledger.admit(_, thread, post, _, policy, _, _, _) {
     thread == arrival.thread
@@ -65,7 +95,7 @@ fn Sorter.sort(self, arrival: Arrival, found: Expansion, edit search: Search) {
   claim before ledger.admit(_, _, _, _, _, _, named, _) {
     every person: Address {
       named.has(person)
-        == any address in arrival.envelope.named { (old search).belongs_to(address, person) }
+        == any address in arrival.envelope.named { search.belongs_to(address, person) }
     }
   }
 
@@ -127,15 +157,7 @@ fn Sorter.sort(self, arrival: Arrival, found: Expansion, edit search: Search) {
 
   raw = @spool.read_message(arrival.job)
   content = messages.parse(raw).content
-  post = Post {
-    job: arrival.job,
-    fingerprint: ledger.message_fingerprint(raw),
-    sender: arrival.envelope.sender,
-    subject: content.subject(),
-    is_reply: arrival.envelope.is_reply(),
-    reach: found.audience.size,
-    at: Clock.now(),
-  }
+  post = new_post(arrival, raw, content, found.audience.size)
 
   // A sender with several addresses is still one person.
   var sender: Person? = none
@@ -143,7 +165,7 @@ fn Sorter.sort(self, arrival: Arrival, found: Expansion, edit search: Search) {
   named = search.owners_of(arrival.envelope.named)
   policy = @config.policy()
   admitted = ledger.admit(@spool, arrival.thread, post, raw, policy, is_automatic, named, () => {
-    sender = find_person(post.sender, found.audience, edit search)
+    sender = find_person(post.sender, found.audience, edit sender_search)
     sender?.address else post.sender
   })
 
