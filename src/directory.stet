@@ -12,7 +12,7 @@ import tasks
 import web
 import ./addresses { Address }
 import ./expansion { Entry, Expansion, Members, Person, names_list, names_mailbox, names_person }
-import ./questions { Questions }
+import ./questions { Questions, Rank }
 import ./search { Answer, Search }
 
 const lookup_timeout = 1m
@@ -203,12 +203,12 @@ fn Cache.plan(edit self, pending: Set<Address>, now: MonotonicTime) -> Plan {
   :ask(if joined.is_empty() { fresh } else { joined })
 }
 
-fn Cache.ask(edit self, addresses: [Address], job_size: Int) {
+fn Cache.ask(edit self, addresses: [Address], rank: Rank) {
   claim every address in addresses { @being_asked.has(address) }
   claim every address in old @being_asked.waiting { @being_asked.waiting.has(address) }
 
   for address in addresses {
-    if @being_asked.add(address, job_size) { question_added.wake_one() }
+    if @being_asked.add(address, rank) { question_added.wake_one() }
   }
 }
 

@@ -132,14 +132,14 @@ test "however a person's own answer is damaged, they're unknown" {
 test "a task doesn't repeat a question that another is asking" {
   var cache = Cache.new()
   now = Clock.monotonic()
-  for _ in 0..2 { cache.ask(["all@co"], 1) }
+  for _ in 0..2 { cache.ask(["all@co"], Rank { size: 1 }) }
   expect cache.next_question() == "all@co"
-  cache.ask(["all@co"], 1)
+  cache.ask(["all@co"], Rank { size: 1 })
   expect cache.next_question() is none
   expect cache.plan(Set.of(["bo@co", "all@co"]), now) == :ask(["all@co"])
   expect cache.plan(Set.of(["bo@co"]), now) == :ask(["bo@co"])
   cache.give_up("all@co")
-  cache.ask(["all@co"], 1)
+  cache.ask(["all@co"], Rank { size: 1 })
   expect cache.next_question() == "all@co"
 }
 

@@ -11,6 +11,7 @@ import ./ledger { Alert, Release }
 import ./messages { Envelope }
 import ./outbox { Delivery }
 import ./parking { Parking }
+import ./questions { Rank }
 import ./rota { Rota, Turn }
 import ./search { Answer, Search }
 import ./spool { JobId, ThreadId }
@@ -74,6 +75,11 @@ fn Task.place(self) -> (Lane, Text) {
 fn Work.lane(self) -> Lane { @task.place().0 }
 fn Work.job(self) -> JobId { @task.job() }
 fn Work.is_late(self) -> Bool { spool.is_from_before(@job(), Clock.now() - prompt_time) }
+
+// Only the jobs that a storm is made of are in a thread's line.
+fn Work.rank(self) -> Rank {
+  Rank { size: @findings.search.size(), may_be_storm: @task.place().1 != @job() }
+}
 
 fn Task.job(self) -> JobId {
   match self {
@@ -302,7 +308,7 @@ fn take_turn<E>(take turn: Turn<Work>, perform: fn(Task, edit Findings) -> Outco
 
   edit work = turn.task
   outcome = perform(work.task, edit work.findings)
-  job_size = work.findings.search.size()
+  rank = work.rank()
   Board.finish(turn, outcome, Clock.monotonic())
-  if outcome is :needs(addresses) { Answers.ask(addresses, job_size) }
+  if outcome is :needs(addresses) { Answers.ask(addresses, rank) }
 }

@@ -1,13 +1,18 @@
 // The questions for the directory that are open, or waiting to be.
 import ./addresses { Address }
 
-// `job_size` is how many addresses the job that's asking has met.
-data Queued { address: Address, job_size: Int, number: Int }
+// What decides a question's place, about the job that's asking it.
+pub data Rank {
+  size: Int,                   // how many addresses it has met
+  may_be_storm: Bool = false,  // whether it's a broad reply or a release
+}
+
+data Queued { address: Address, rank: Rank, number: Int }
 
 pub type Questions {
   pub readonly open: Set<Address> = Set(),
   pub readonly waiting: Set<Address> = Set(),
-  // An address is here once for each job that asked, so the smallest of those decides its place.
+  // An address is here once for each job that asked, so the best rank decides its place.
   queue: Heap<Queued> = Heap(),
   count: Int = 0,
 }
@@ -22,11 +27,14 @@ pub fn Questions.new() -> Questions { Questions {} }
 
 pub fn Questions.has(self, address: Address) -> Bool { @open.has(address) or @waiting.has(address) }
 
-// Small jobs go first, so that a storm of replies that each name a crowd can't keep them waiting.
-fn comes_before(a: Queued, b: Queued) -> Bool { (a.job_size, a.number) < (b.job_size, b.number) }
+// A storm's jobs go last, and otherwise small ones go first. So a storm can't keep other mail
+// waiting, whether each of its replies names one person or a crowd.
+fn comes_before(a: Queued, b: Queued) -> Bool {
+  (a.rank.may_be_storm, a.rank.size, a.number) < (b.rank.may_be_storm, b.rank.size, b.number)
+}
 
 // Returns true if it's a new question.
-pub fn Questions.add(edit self, address: Address, job_size: Int) -> Bool {
+pub fn Questions.add(edit self, address: Address, rank: Rank) -> Bool {
   claim @has(address) and @open == old @open
   claim result == not (old self).has(address)
   claim every other: Address {
@@ -35,7 +43,7 @@ pub fn Questions.add(edit self, address: Address, job_size: Int) -> Bool {
 
   if @open.has(address) { return false }
   @count += 1
-  @queue.push(Queued { address, job_size, number: @count }, comes_before)
+  @queue.push(Queued { address, rank, number: @count }, comes_before)
   @waiting.add(address)
 }
 
@@ -85,7 +93,10 @@ pub fn Questions.finish(edit self, address: Address) {
 
 test "the smallest job's question goes first, even if a larger one asked it earlier" {
   var questions = Questions.new()
-  for address in [Address("a@co"), "b@co", "c@co"] { expect questions.add(address, 30) }
-  expect not questions.add("c@co", 1)
+  for address in [Address("a@co"), "b@co", "c@co"] {
+    expect questions.add(address, Rank { size: 30 })
+  }
+
+  expect not questions.add("c@co", Rank { size: 1 })
   expect List.filled_by(4, _ => questions.start()) == ["c@co", "a@co", "b@co", none]
 }

@@ -1,7 +1,7 @@
 // These tests run the real main through a storm, and see what waits for the rest of it.
 import server/scenarios { Peers, becomes_true, main_host, run_command, wait }
 import ./company { post }
-import ./corporation { Corporation, Trouble, people }
+import ./corporation { Corporation, Trouble, people, teams }
 import ./delays { most_open_at_once, reach, reply, send, trouble, with_worker }
 import ./ledger
 
@@ -119,5 +119,24 @@ test "a reply that's waiting for its sender's lookup goes without it once it's n
     wait(5s)
     _ = brake("reopen {storm()}")
     expect reach("late") == 0 and becomes_true(10s, () => reach("late") == 100)
+  })
+}
+
+test "a storm whose replies each name one person doesn't get its questions in ahead of other mail" {
+  set_time_limit(120s)
+  with_worker(() => {
+    send("earlier", ["t1@co"])
+    wait(1s)
+    trouble(people(1000, 400), :slow(10s))
+    for n in 0..400 {
+      reply("r{n}", "of-storm", ["p{1000 + n}@co", "t1@co"], from: "p100")
+    }
+
+    wait(8s)
+    reply("small", "of-storm", people(0, 3))
+    send("news", teams(2, 3))
+
+    // Every place is taken, so they have to wait for one question to end.
+    expect becomes_true(10s, () => reach("small") == 3 and reach("news") == 300)
   })
 }
