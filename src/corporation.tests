@@ -1,10 +1,15 @@
 // A company of 4,000 people, for tests of the whole program with its default settings. Team N is
 // tN@co, and has the hundred people from pN00@co on. all@co has the first 40 teams.
 import json { Json }
+import random
 import server/scenarios { FakeResponse, PeerRequest, Peers, peer_address }
 
-// What can be wrong with the directory's answer for one address.
-pub type Trouble = slow(Duration) | failing | silent
+// What can be wrong with the directory's answer for one address. It's 503 if it's failing, which is
+// tried four times in a row, and 500 if it's broken, which isn't.
+pub type Trouble = slow(Duration) | failing | broken | silent
+
+// The directory answers this many lookups in any such time, and the rest with 429.
+pub data Ration { lookups: Size, time: Duration }
 
 pub data Lookup { address: Text, at: Moment, ended: Moment }
 data Posted is Json { recipients: List<Text>, message: List<u8> }
@@ -17,6 +22,10 @@ pub shared type Corporation {
   pub lists: Map<Text, List<Text>> = Map.of_pairs([("all@co", teams(0, 40))]),
   pub troubles: Map<Text, Trouble> = Map(),
   pub lookup_time: Duration = 0s,  // for an address that has no trouble
+  pub error_rate: F64 = 0.0,       // The share of all lookups that get a 500, at random.
+  pub luck: random.Rng = random.new(2),
+  pub ration: Ration? = none,
+  pub answered: List<Moment> = [],
   pub lookups: List<Lookup> = [],
   // Who has had each message, by its id. An explanation's id is "held " and then its reply's.
   pub readers: Map<Text, Set<Text>> = Map(),
@@ -59,6 +68,11 @@ fn Corporation.listing(self, address: Str) -> Listing {
   :list(Members { people: people(team * 100, 100).map(member => listed(member)), lists: [] })
 }
 
+fn Corporation.is_over_ration(self, now: Moment) -> Bool {
+  ration = @ration else return false
+  @answered.last_items(ration.lookups).count(at => now - at < ration.time) == ration.lookups
+}
+
 pub Corporation is Peers {
   fn respond(edit self, request: PeerRequest) -> FakeResponse {
     if request.peer == "directory" {
@@ -67,13 +81,19 @@ pub Corporation is Peers {
       delay = match trouble {
         some(:slow(time)) => time
         some(:silent) => 1h
-        some(:failing) => 0s
+        some(:failing | :broken) => 0s
         none => @lookup_time
       }
 
       // The worker hangs up after a minute.
       @lookups.push(Lookup { address, at: request.at, ended: request.at + min(delay, 59s) })
       if trouble is some(:failing) { return FakeResponse { status: 503 } }
+      if trouble is some(:broken) or @luck.chance(@error_rate) {
+        return FakeResponse { status: 500 }
+      }
+
+      if @is_over_ration(request.at) { return FakeResponse { status: 429 } }
+      @answered.push(request.at)
       return FakeResponse { body: json.encode(@listing(address)), delay_ms: delay.ms() }
     }
 
