@@ -23,6 +23,7 @@ pub shared type Corporation {
   pub troubles: Map<Text, Trouble> = Map(),
   pub lookup_time: Duration = 0s,  // for an address that has no trouble
   pub error_rate: F64 = 0.0,       // The share of all lookups that get a 500, at random.
+  pub mishaps: Map<Text, Size> = Map(),  // How many more lookups of each address get a 500.
   pub luck: random.Rng = random.new(2),
   pub ration: Ration? = none,
   pub answered: List<Moment> = [],
@@ -68,6 +69,13 @@ fn Corporation.listing(self, address: Str) -> Listing {
   :list(Members { people: people(team * 100, 100).map(member => listed(member)), lists: [] })
 }
 
+fn Corporation.has_mishap(edit self, address: Str) -> Bool {
+  edit left = @mishaps.get(address) else return false
+  if left == 0 { return false }
+  left -= 1
+  true
+}
+
 fn Corporation.is_over_ration(self, now: Moment) -> Bool {
   ration = @ration else return false
   @answered.last_items(ration.lookups).count(at => now - at < ration.time) == ration.lookups
@@ -88,7 +96,7 @@ pub Corporation is Peers {
       // The worker hangs up after a minute.
       @lookups.push(Lookup { address, at: request.at, ended: request.at + min(delay, 59s) })
       if trouble is some(:failing) { return FakeResponse { status: 503 } }
-      if trouble is some(:broken) or @luck.chance(@error_rate) {
+      if trouble is some(:broken) or @has_mishap(address) or @luck.chance(@error_rate) {
         return FakeResponse { status: 500 }
       }
 

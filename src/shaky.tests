@@ -1,7 +1,8 @@
 // These tests run the real main against a directory that fails now and then, or rations lookups.
-import server/scenarios { Peers, becomes_true, main_host, wait }
+import server/scenarios { Peers, becomes_true, main_host, run_command, wait }
 import ./corporation { Corporation, Ration, people }
-import ./delays { have_reached, reach, release, reply, send, with_worker }
+import ./ledger
+import ./delays { have_reached, reach, release, reply, send, trouble, with_worker }
 
 with scenarios, Peers = Corporation {}
 
@@ -50,5 +51,103 @@ test "a large release arrives, though some lookups fail at random" {
     Peers.error_rate = 0.05
     release("storm")
     expect becomes_true(2m, () => have_reached("r", 300, 2000))
+  })
+}
+
+// The ways in which mail can need one address for each of its people.
+type Shape = nested_lists | chain_of_lists | many_names | many_messages | many_replies | combined
+
+// Sends mail of this shape that needs these lists. Returns each message's id, with its reach.
+fn send_shape(shape: Shape, lists: [Text]) -> List<(Text, Int)> {
+  match shape {
+    :nested_lists => {
+      Peers.lists["all@co"] = lists
+      send("m0", ["all@co"])
+    }
+    :chain_of_lists => {
+      for n in 1..lists.size { Peers.lists[lists[n - 1]].push(lists[n]) }
+      send("m0", lists[..1])
+    }
+    :many_names => send("m0", lists)
+    :many_messages => for n, list in lists { send("m{n}", [list]) }
+    :many_replies | :combined => {
+      options = if shape is :combined { "--all --combine" } else { "--all" }
+      thread = ledger.fingerprint("of-storm@co")
+      expect run_command("--spool mail release {thread} {options}").exit_code == 0
+    }
+  }
+
+  if shape is :nested_lists | :chain_of_lists | :many_names { return [("m0", lists.size * 2)] }
+  List.filled_by(lists.size, n => ("m{n}", 2))
+}
+
+// Runs a scene with this many lists of two, and with a held reply to each if the shape needs those.
+fn with_lists(shape: Shape, count: Size, scene: fn([Text])) {
+  with_worker(`"max_deliveries": 0, "small_audience": 1,`, () => {
+    lists = List.filled_by(count, n => "two{n}@co")
+    for n, list in lists { Peers.lists[list] = people(n * 2, 2) }
+    if shape is :many_replies | :combined {
+      for n, list in lists { reply("m{n}", "of-storm", [list]) }
+      wait(2s + 200ms * count)
+      main_host().kill()
+      main_host().start()
+      Peers.lookups.clear()
+    }
+
+    Peers.lookup_time = 1ms
+    scene(lists)
+  })
+}
+
+fn have_arrived(mail: [(Text, Int)]) -> Bool { mail.all(((id, count)) => reach(id) == count) }
+
+type Mishaps = List<u8> where 1 <= it.size <= 5
+
+test "however failures are scattered, and whatever needs the answers, each costs seconds" (
+  shape: Shape,
+  mishaps: Mishaps,
+) {
+  set_time_limit(120s)
+  with_lists(shape, 20, lists => {
+    for n, list in lists { Peers.mishaps[list] = mishaps[n % mishaps.size] % 4 }
+    failures = Peers.mishaps.values().sum()
+    mail = send_shape(shape, lists)
+    expect becomes_true(5s + 3s * failures, () => have_arrived(mail))
+
+    // No answer was lost, and had to be asked for again.
+    expect Peers.lookups.count(lookup => lookup.address.starts_with("two")) == 20 + failures
+  })
+}
+
+test "however lookups are rationed, mail arrives within a few times what the ration needs" {
+  set_time_limit(120s)
+  shape = each(Shape.all)
+  ration = each(Ration { lookups: 5, time: 1s }, Ration { lookups: 1, time: 200ms })
+  with_lists(shape, 100, lists => {
+    Peers.ration = ration
+    mail = send_shape(shape, lists)
+    expect becomes_true(2m, () => have_arrived(mail))
+  })
+}
+
+test "whatever needs an address that keeps failing, it's asked less and less often, but is asked" {
+  set_time_limit(120s)
+  shape = each(Shape.nested_lists, :many_messages, :many_replies)
+  with_lists(shape, 40, lists => {
+    // Every list leads to the broken address, and they go on being answered for minutes.
+    for list in lists { Peers.lists[list].push("bad@co") }
+    Peers.lists["bad@co"] = []
+    trouble(["bad@co"], :broken)
+    for n, list in lists { trouble([list], :slow(1s * n)) }
+    mail = send_shape(shape, lists)
+    for _ in 0..2 { wait(10m) }
+
+    asked = Peers.lookups.filter(lookup => lookup.address == "bad@co").map(lookup => lookup.at)
+    gaps = List.filled_by(asked.size - 1, n => (asked[n + 1] - asked[n]).seconds())
+    expect 10 <= gaps.size <= 13 and gaps.is_sorted() and gaps.last() == 300
+    expect mail.all(((id, _)) => reach(id) == 0)
+
+    Peers.troubles.clear()
+    expect becomes_true(305s, () => have_arrived(mail))
   })
 }
