@@ -19,6 +19,7 @@ None.
 13. Mail keeps moving while a moderator's command reads replies, however large they are.
 14. If a held reply names me and only a few others, and isn't automatic, I get it without a moderator, even if the worker is killed.
 15. A held reply that doesn't name me doesn't reach me unless a moderator releases it.
+16. If the directory answers each of my addresses sooner or later, my mail arrives, once.
 
 Rule 1 knows me by my main address, so a reply that I got by name comes again if that changes before its release.
 
@@ -47,7 +48,7 @@ Holding
 - An alert goes to whoever the moderator's address leads to when it's sent, even if the thread has been reopened by then. One that reaches nobody isn't tried again.
 - The first word of an Auto-Submitted field ends at a space, a semicolon or a parenthesis. An empty field makes a reply automatic, and so does any one of several that isn't `no`.
 - Releasing or discarding replies doesn't lift the hold, and reopening a thread doesn't release them.
-- A released reply goes to the people who are on its lists when it's sent, or to rejected/ if there's nobody. It leaves out those that it was let through to, even if their server has yet to take that copy, or refused it. If that leaves no one, nothing is sent or rejected.
+- A released reply goes to the people who are on its lists once it has been released, or to rejected/ if there's nobody. It leaves out those that it was let through to, even if their server has yet to take that copy, or refused it. If that leaves no one, nothing is sent or rejected.
 - A combined message has its replies in the order that they arrived. Someone who was sent only one of them gets it as it was written.
 - No combined message has more than `max_combined_bytes` as it's delivered, before base64. A larger release makes several, and a reply that's too large to join another goes as it was written.
 - A message is forgotten a week after it was passed or held, unless it's still waiting, or it began a hold whose alert is. A thread, with its hold and its explanations, is forgotten along with its last message. Until then, a reply to any of its messages still joins it.
@@ -65,7 +66,8 @@ Words and filters
 Other servers
 - Messages arrive as files, and the directory and the mailbox servers are called over HTTP, so that a batch can carry a key that lets a server drop a repeat.
 - The directory's answers may be up to 256 MB, and are used for five minutes.
-- A message keeps the answers that it has while it waits for the rest, however long that takes. After a failed lookup it starts afresh.
+- A message or a release keeps the answers that it has while it waits for the rest, however long that takes, and whatever fails. So it can go to someone who has left a list meanwhile. After a restart it starts afresh.
 - A failed lookup or batch is tried for as long as it takes, at most five minutes apart. Each try may take a minute.
+- The log has one line for each failed lookup, which names the oldest job that's waiting for it.
 - Nothing empties refused/ or rejected/.
 - A batch for a server that isn't in the config waits until the worker is started with one that has it.

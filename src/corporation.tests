@@ -21,8 +21,8 @@ Listing is Json { tag = :member("type") }
 pub shared type Corporation {
   pub lists: Map<Text, List<Text>> = Map.of_pairs([("all@co", teams(0, 40))]),
   pub troubles: Map<Text, Trouble> = Map(),
-  pub lookup_time: Duration = 0s,  // for an address that has no trouble
-  pub error_rate: F64 = 0.0,       // The share of all lookups that get a 500, at random.
+  pub lookup_time: Duration = 0s,        // for an address that has no trouble
+  pub error_rate: F64 = 0.0,             // The share of all lookups that get a 500, at random.
   pub mishaps: Map<Text, Size> = Map(),  // How many more lookups of each address get a 500.
   pub luck: random.Rng = random.new(2),
   pub ration: Ration? = none,

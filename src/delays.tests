@@ -194,7 +194,7 @@ test "a message reaches each person once, even if its lists take longer than the
   })
 }
 
-test "a message that has waited out a failure goes to who is on its other lists by then" {
+test "a message that has waited out a failure goes to who was on its other lists when they answered" {
   with_worker(() => {
     Peers.lists["club@co"] = ["p1@co", "p2@co"]
     trouble(["p3@co"], each(:failing, :silent))
@@ -208,7 +208,7 @@ test "a message that has waited out a failure goes to who is on its other lists 
     wait(1m)
     send("note", ["p3@co"])
     expect arrives_at_once("note", 1)
-    expect becomes_true(5m, () => Peers.readers.get("news") == Set<Text>.of(["p2@co", "p3@co"]))
+    expect becomes_true(5m, () => Peers.readers.get("news") == Set.of(people(1, 3)))
   })
 }
 

@@ -14,11 +14,13 @@ import ./addresses { Address }
 import ./expansion { Entry, Expansion, Members, Person, names_list, names_mailbox, names_person }
 import ./questions { Questions, Rank }
 import ./search { Answer, Search }
+import ./setbacks { Percent, Setbacks }
 
 const lookup_timeout = 1m
 const max_answer_bytes = 256 << 20  // enough for a flat list of a few million people
 const lookups_at_once = 8           // for each job
 const max_open_questions = 128      // for the whole worker
+const rest_poll_interval = 100ms
 
 // A change in the directory may take this long to be noticed.
 const answer_lifetime = 5m
@@ -129,16 +131,25 @@ fn let_others_run() {
   if not tasks.yield_now() { fail error.other("the expansion was canceled") }
 }
 
-pub type Lookup = answered(Answer) | failed(Address, error.Error)
+pub type Lookup =
+  | answered(Answer)
+  | failed(Address, error.Error)
+  | rested(Address)  // It failed a while ago, and may now be asked again.
 
 // Puts the jobs' questions to the directory, and reports how each ends, until this task is
 // canceled.
 pub fn Directory.serve(self, report: concurrent fn(Lookup)) {
-  tasks.each_index(max_open_questions, _ => {
-    while question_added.wait_for_item(() => Answers.next_question()) is :ok(address) {
-      report(@answer(address))
-    }
-  })
+  _ = tasks.all(
+    () => tasks.each_index(max_open_questions, _ => {
+      while question_added.wait_for_item(() => Answers.next_question()) is :ok(address) {
+        report(@answer(address))
+      }
+    }),
+    () => while rest_began.wait_until(() => Answers.has_rests()) {
+      if tasks.sleep(rest_poll_interval) is not :woke { break }
+      for address in Answers.wake(Clock.monotonic()) { report(:rested(address)) }
+    },
+  )
 }
 
 fn Directory.answer(self, address: Address) -> Lookup {
@@ -146,11 +157,12 @@ fn Directory.answer(self, address: Address) -> Lookup {
   claim match result {
     :answered(answer) => answer.address == address
       and any Answers.remember(kept, _) returned _ { kept.address == address }
-    :failed(asked, _) => asked == address and Answers.give_up(address) called
+    :failed(asked, _) => asked == address and Answers.postpone(address, _, _) called
+    :rested(_) => false
   }
 
   entry = @request(address) catch e {
-    Answers.give_up(address)
+    Answers.postpone(address, Clock.monotonic(), setbacks.draw_percent())
     return :failed(address, e)
   }
 
@@ -162,12 +174,14 @@ fn Directory.answer(self, address: Address) -> Lookup {
 type Plan = use(List<Answer>) | ask(List<Address>)
 
 const question_added = tasks.Notify.new()
+const rest_began = tasks.Notify.new()
 
-pub shared port Answers = Cache { plan, ask, next_question, remember, give_up }
+pub shared port Answers = Cache { plan, ask, next_question, remember, postpone, has_rests, wake }
 
 pub type Cache {
   entries: Lru<Address, Frozen<Entry>> = Lru.new(max_cached_addresses, max_cached_addresses),
   being_asked: Questions = Questions.new(),
+  setbacks: Setbacks = Setbacks.new(),
 }
 
 pub fn Cache.new() -> Cache { Cache {} }
@@ -200,35 +214,46 @@ fn Cache.plan(edit self, pending: Set<Address>, now: MonotonicTime) -> Plan {
   }
 
   if not cached.is_empty() { return :use(cached) }
-  :ask(if joined.is_empty() { fresh } else { joined })
+  if joined.is_empty() { return :ask(fresh) }
+
+  // An address is only asked again for a job that's waiting for it when its rest ends.
+  :ask(joined + fresh.filter(address => @setbacks.has(address)))
 }
 
-fn Cache.ask(edit self, addresses: [Address], rank: Rank) {
-  claim every address in addresses { @being_asked.has(address) }
+fn Cache.ask(edit self, addresses: [Address], rank: Rank, job_began: MonotonicTime) {
+  claim every address in addresses { @being_asked.has(address) or @setbacks.resting.has(address) }
   claim every address in old @being_asked.waiting { @being_asked.waiting.has(address) }
 
   for address in addresses {
+    @setbacks.hurry(address, job_began)
+    if @setbacks.resting.has(address) { continue }
     if @being_asked.add(address, rank) { question_added.wake_one() }
   }
 }
 
-// The caller has to end the question with `remember` or `give_up`.
+// The caller has to end the question with `remember` or `postpone`.
 fn Cache.next_question(edit self) -> Address? { @being_asked.start() }
 
 fn Cache.remember(edit self, answer: Answer, now: MonotonicTime) {
   claim not @being_asked.open.has(answer.address)
 
   @being_asked.finish(answer.address)
+  @setbacks.forget(answer.address)
 
   // A list that's too large to keep is asked for each time.
   _ = @entries.put(answer.address, answer.entry, answer.address_count(), now + answer_lifetime)
 }
 
-fn Cache.give_up(edit self, address: Address) {
+fn Cache.postpone(edit self, address: Address, now: MonotonicTime, percent: Percent) {
   claim not @being_asked.open.has(address)
 
   @being_asked.finish(address)
+  @setbacks.add(address, now, percent)
+  rest_began.wake_all()
 }
+
+fn Cache.has_rests(self) -> Bool { not @setbacks.resting.is_empty() }
+fn Cache.wake(edit self, now: MonotonicTime) -> List<Address> { @setbacks.wake(now) }
 
 // An unknown address has an answer of its own. If a 404 meant that, a wrong URL would drop all
 // mail.

@@ -14,6 +14,7 @@ fn with_answers(job: fn(edit Search) fails Unanswered | error.Error) {
         match directory().answer(address) {
           :answered(answer) => search.learn(answer)
           :failed(_, e) => fail e
+          :rested(_) => panic("only a rest ends that way")
         }
       }
 
@@ -132,14 +133,16 @@ test "however a person's own answer is damaged, they're unknown" {
 test "a task doesn't repeat a question that another is asking" {
   var cache = Cache.new()
   now = Clock.monotonic()
-  for _ in 0..2 { cache.ask(["all@co"], Rank { size: 1 }) }
+  for _ in 0..2 { cache.ask(["all@co"], Rank { size: 1 }, now) }
   expect cache.next_question() == "all@co"
-  cache.ask(["all@co"], Rank { size: 1 })
+  cache.ask(["all@co"], Rank { size: 1 }, now)
   expect cache.next_question() is none
   expect cache.plan(Set.of(["bo@co", "all@co"]), now) == :ask(["all@co"])
   expect cache.plan(Set.of(["bo@co"]), now) == :ask(["bo@co"])
-  cache.give_up("all@co")
-  cache.ask(["all@co"], Rank { size: 1 })
+  cache.postpone("all@co", now, 100)
+  cache.ask(["all@co"], Rank { size: 1 }, now)
+  expect cache.next_question() is none and cache.wake(now + 1s) == ["all@co"]
+  cache.ask(["all@co"], Rank { size: 1 }, now)
   expect cache.next_question() == "all@co"
 }
 

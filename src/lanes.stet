@@ -28,7 +28,7 @@ pub table workers_for(lane: Lane) -> Int {
   :small_mail(_) or :broad_mail(_) => 4
 }
 
-pub data Arrival { job: JobId, thread: ThreadId, envelope: Envelope }
+pub data Arrival { job: JobId, thread: ThreadId, envelope: Envelope, began: MonotonicTime }
 
 pub type Task =
   | triage(Arrival)
@@ -41,12 +41,12 @@ pub type Task =
 // is parked. A whole storm may be parked at once, so nothing here may grow with an audience.
 pub data Findings { search: Search = Search.new(), sender: Search = Search.new() }
 
-data Work { task: Task, findings: Findings = Findings {} }
+data Work { task: Task, began: MonotonicTime, findings: Findings = Findings {} }
 
 pub type Outcome =
   | done
   | needs(List<Address>)  // It can go on once one of these has been looked up.
-  | failed                // Another server let it down.
+  | failed                // A mailbox server let it down.
 
 // A job that's older than this is late. So those that a slow list has kept can't all go ahead of
 // new mail once it answers.
@@ -90,7 +90,7 @@ fn Task.job(self) -> JobId {
   }
 }
 
-pub shared port Board = Lanes { add, start, finish, resume, postpone, wake }
+pub shared port Board = Lanes { add, start, finish, resume, recheck, wake }
 
 pub type Lanes { rotas: Map<Lane, Rota<Work>> = Map(), parked: Parking<Turn<Work>> = Parking.new() }
   // No task leaves the lanes, except by being started.
@@ -127,7 +127,13 @@ fn Lanes.add(edit self, take task: Task) {
   claim identical(@parked, old @parked)
 
   (lane, line) = task.place()
-  work = Work { task }
+  began = if task is :triage(arrival) | :expand(arrival) {
+    arrival.began
+  } else {
+    Clock.monotonic()
+  }
+
+  work = Work { task, began }
   @rotas.get_or_insert(lane, Rota.new()).add(Turn { line, is_late: work.is_late(), task: work })
   lane.has_work().wake_all()
 }
@@ -181,23 +187,20 @@ fn Lanes.finish(edit self, take turn: Turn<Work>, outcome: Outcome, now: Monoton
   claim not @rotas[(old turn).task.task.place().0].is_running((old turn).line)
 
   lane = turn.task.lane()
-  @rotas[lane].finish(turn.line)
+  edit rota = @rotas[lane]
+  rota.finish(turn.line)
   match outcome {
     :done => {}
     :needs(addresses) => @parked.park(turn.task.job(), turn, addresses)
-    :failed => @rest(turn, now)
+    :failed => {
+      turn.failures += 1
+      turn.is_late = true
+      until = now + backoff.delay_after(turn.failures, first_retry_delay, longest_retry_delay)
+      rota.rest(turn, until)
+    }
   }
 
   lane.has_work().wake_all()
-}
-
-fn Lanes.rest(edit self, take turn: Turn<Work>, now: MonotonicTime) {
-  turn.task.findings = Findings {}  // Its lists may change before it gets through.
-  turn.failures += 1
-  turn.is_late = true
-  until = now + backoff.delay_after(turn.failures, first_retry_delay, longest_retry_delay)
-  lane = turn.task.lane()
-  @rotas[lane].rest(turn, until)
 }
 
 // Hands an answer to the tasks that are parked for it, since the cache may not keep it.
@@ -220,23 +223,27 @@ fn Lanes.resume(edit self, answer: Answer) {
   }
 }
 
-// Whether a task that was parked is waiting in its line again, with the answer if it lacked it.
-spec fn Lanes.is_back(self, parked: Turn<Work>, answer: Answer) -> Bool {
+// Whether a task that was parked is waiting in its line again, with all that it had, and with any
+// new answer that it lacked.
+spec fn Lanes.is_back(self, parked: Turn<Work>, answer: Answer?) -> Bool {
   any turn: Turn<Work> {
     search = turn.task.findings.search
     @has_waiting(parked.task.task.place().0, turn)
       and turn.line == parked.line
       and turn.task.task == parked.task.task
       and search.has_grown_from(parked.task.findings.search)
-      and not search.pending.has(answer.address)
+      and if answer is some(given) { not search.pending.has(given.address) }
   }
 }
 
-fn Lanes.put_back(edit self, take turn: Turn<Work>, answer: Answer) {
+fn Lanes.put_back(edit self, take turn: Turn<Work>, answer: Answer?) {
   claim @is_back(old turn, answer) and identical(@parked, old @parked)
 
-  turn.task.findings.search.learn(answer)
-  turn.task.findings.sender.learn(answer)
+  if answer is some(given) {
+    turn.task.findings.search.learn(given)
+    turn.task.findings.sender.learn(given)
+  }
+
   turn.is_late = turn.task.is_late()
   lane = turn.task.lane()
   spec woken = turn
@@ -245,11 +252,12 @@ fn Lanes.put_back(edit self, take turn: Turn<Work>, answer: Answer) {
   lane.has_work().wake_all()
 }
 
-// Rests the tasks that are parked for a lookup that has failed, and returns their jobs.
-fn Lanes.postpone(edit self, address: Address, now: MonotonicTime) -> List<JobId> {
+// Brings back the tasks that are parked for an address that has failed, or has ended its rest, so
+// that they can ask for what they still need. Returns their jobs.
+fn Lanes.recheck(edit self, address: Address) -> List<JobId> {
   claim every job, turn in old @parked.tasks {
     if (old @parked).is_waiting(job, address) {
-      not @parked.tasks.has(job) and @rests_with(turn.task.task, now)
+      not @parked.tasks.has(job) and @is_back(turn, none)
     } else {
       @parked.keeps(job, old @parked)
     }
@@ -259,9 +267,9 @@ fn Lanes.postpone(edit self, address: Address, now: MonotonicTime) -> List<JobId
   jobs = turns.map(turn => turn.task.job())
   spec unparked = turns
   for at, turn in take turns {
-    invariant every earlier in unparked[..at] { @rests_with(earlier.task.task, now) }
+    invariant every earlier in unparked[..at] { @is_back(earlier, none) }
 
-    @rest(turn, now)
+    @put_back(turn, none)
   }
 
   jobs
@@ -299,16 +307,16 @@ fn take_turn<E>(take turn: Turn<Work>, perform: fn(Task, edit Findings) -> Outco
     any Board.finish(ended, outcome, _) returned _ {
       ended.task.task == (old turn).task.task
         and ended.line == (old turn).line
-        and if outcome is :needs(addresses) { Answers.ask(addresses, _) called }
+        and if outcome is :needs(addresses) { Answers.ask(addresses, _, _) called }
     }
   }
 
   // It's parked first, so that it can't miss the answer.
-  claim before Answers.ask(_, _) { Board.finish called }
+  claim before Answers.ask(_, _, _) { Board.finish called }
 
   edit work = turn.task
   outcome = perform(work.task, edit work.findings)
-  rank = work.rank()
+  (rank, began) = (work.rank(), work.began)
   Board.finish(turn, outcome, Clock.monotonic())
-  if outcome is :needs(addresses) { Answers.ask(addresses, rank) }
+  if outcome is :needs(addresses) { Answers.ask(addresses, rank, began) }
 }

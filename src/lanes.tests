@@ -42,7 +42,7 @@ fn start_job(job: JobId) -> Turn<Work> {
   turn
 }
 
-test "a parked task lets its line go on, and keeps its findings until a lookup fails" {
+test "a parked task lets its line go on, and keeps its findings even if a lookup fails" {
   for job in ["1", "2", "3"] { Board.add(release(JobId(job), "a")) }
 
   now = Clock.monotonic()
@@ -58,7 +58,6 @@ test "a parked task lets its line go on, and keeps its findings until a lookup f
   expect turn.task.findings.search.pending.keys() == ["y@co"]
   Board.finish(turn, :needs(["y@co"]), now)
 
-  expect Board.postpone("y@co", now) == ["1"]
-  Board.wake(now + 1s)
-  expect start_job("1").task.findings.search.size() == 0
+  expect Board.recheck("y@co") == ["1"]
+  expect start_job("1").task.findings.search.answers.keys() == ["x@co"]
 }

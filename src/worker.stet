@@ -90,7 +90,7 @@ fn start_job(mail: Spool, job: JobId, policy: Policy) {
 
   message = messages.parse(raw) catch problem { return reject(mail, job, problem.message) }
   thread = ledger.thread_of(mail, raw, message.envelope, policy)
-  Board.add(:triage(Arrival { job, thread, envelope: message.envelope }))
+  Board.add(:triage(Arrival { job, thread, envelope: message.envelope, began: Clock.monotonic() }))
 }
 
 fn reject(mail: Spool, job: JobId, reason: LogLine) {
@@ -119,16 +119,18 @@ fn Worker.perform(self, task: Task, edit findings: Findings) -> Outcome {
   :done
 }
 
-// Tells the jobs that are parked for a lookup how it ended.
+// Tells the jobs that are parked for a lookup what has become of it.
 fn pass_on(lookup: Lookup) {
   claim match lookup {
     :answered(answer) => Board.resume(answer) called
-    :failed(address, _) => Board.postpone(address, _) called
+    :failed(address, _) | :rested(address) => Board.recheck(address) called
   }
 
   match lookup {
     :answered(answer) => Board.resume(answer)
-    :failed(address, cause) => for job in Board.postpone(address, Clock.monotonic()) {
+    :rested(address) => _ = Board.recheck(address)
+    // A whole storm may be waiting for the address, so the log names only its oldest job.
+    :failed(address, cause) => if Board.recheck(address).min() is some(job) {
       Log.line("job {job}: will try the directory again: {cause}")
     }
   }
