@@ -29,6 +29,7 @@ class Company:
         self.size = size
         self.lookup_seconds = lookup_seconds
         self.slow = {}  # the seconds that some addresses take instead
+        self.delivery_seconds = 0
         self.flat = False  # whether all@ has its people itself
         self.closed = set()  # the mailboxes that get a batch refused
         self.lookups = []
@@ -58,6 +59,7 @@ class Company:
 
     def deliver(self, key, batch):
         """Returns the answer's status."""
+        time.sleep(self.delivery_seconds)
         if not self.closed.isdisjoint(batch["recipients"]):
             return 422
         message = email.message_from_bytes(base64.b64decode(batch["message"]))

@@ -1,8 +1,8 @@
 // These tests run the real main through a storm, and see what waits for the rest of it.
-import server/scenarios { Peers, becomes_true, main_host, run_command, wait }
+import server/scenarios { Peers, becomes_true, main_host, run_command, set_peer, wait }
 import ./company { post }
 import ./corporation { Corporation, Trouble, people, teams }
-import ./delays { most_open_at_once, reach, reply, send, trouble, with_worker }
+import ./delays { have_reached, most_open_at_once, reach, reply, send, trouble, with_worker }
 import ./ledger
 
 with scenarios, Peers = Corporation {}
@@ -138,5 +138,29 @@ test "a storm whose replies each name one person doesn't get its questions in ah
 
     // Every place is taken, so they have to wait for one question to end.
     expect becomes_true(10s, () => reach("small") == 3 and reach("news") == 300)
+  })
+}
+
+test "small mail doesn't wait for a held storm's letters, which still arrive" {
+  set_time_limit(120s)
+  with_worker(() => {
+    count: Size = each(300, 600)
+    Peers.lists["all@co"] = people(0, 2000)
+    set_peer("east", :slow(1s))
+
+    // The simulated disk can't sort them any faster. In test/busy_server.py they arrive together.
+    for n in 0..count {
+      reply("r{n}", "of-storm", ["p0@co", "all@co"], from: "p{n + 1}")
+      wait(100ms)
+    }
+
+    wait(6s)
+    reply("small", "of-storm", ["p999@co"])
+    send("note", ["p997@co"])
+    expect becomes_true(5s, () => reach("small") == 1 and reach("note") == 1)
+
+    wait(500ms * count)
+    expect List.filled_by(count, n => Peers.readers["r{n}"].has("p0@co")).all(has_it => has_it)
+    expect List.filled_by(count, n => reach("held r{n}")).sum() == count - 3
   })
 }
