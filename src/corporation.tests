@@ -36,6 +36,8 @@ pub shared type Corporation {
   pub jammed: Set<Text> = Set(),  // Otherwise it answers 503 to one that has any of these.
   pub refused_alone: Set<Text> = Set(),
   pub bodies: Map<Text, Text> = Map(),  // Each request for a delivery, by its key.
+  pub delivery_time: Duration = 0s,
+  pub accepted_at: List<Moment> = [],
   pub requests: Int = 0,                // for deliveries
 }
 
@@ -122,12 +124,13 @@ pub Corporation is Peers {
     if posted.recipients.any(to => @jammed.has(to)) { return FakeResponse { status: 503 } }
 
     @keys.add(key)
+    @accepted_at.push(request.at)
     for id in ids_in(posted.message.utf8_lossy()) {
       edit readers = @readers.get_or_insert(id, Set())
       for to in posted.recipients { expect readers.add(to) }  // Nobody gets a second copy.
     }
 
-    FakeResponse {}
+    FakeResponse { delay_ms: @delivery_time.ms() }
   }
 }
 

@@ -164,3 +164,78 @@ test "small mail doesn't wait for a held storm's letters, which still arrive" {
     expect List.filled_by(count, n => reach("held r{n}")).sum() == count - 3
   })
 }
+
+// What a held reply has the worker send.
+type Letters = explanation | named_copy | both | both_in_halves
+type Storm = List<Letters> where 1 <= it.size <= 4
+
+// Holds this many replies, which are from p100 on, in each of these threads by turns.
+fn hold_storm(storm: Storm, count: Size, threads: Int) {
+  for n in 0..count {
+    letters = storm[n % storm.size]
+    named = match letters {
+      :explanation => people(0, 0)
+      :named_copy | :both => people(0, 1)
+      :both_in_halves => people(0, 4)
+    }
+
+    sender = if letters is :named_copy { "outsider" } else { "p{100 + n}" }
+    reply("r{n}", "of-{n % threads}", named + ["t1@co"], from: sender)
+    wait(100ms)
+  }
+}
+
+fn has_storm_arrived(storm: Storm, count: Size) -> Bool {
+  List
+    .filled_by(
+      count,
+      n => (reach("r{n}"), reach("held r{n}")) == match storm[n % storm.size] {
+        :explanation => (0, 1)
+        :named_copy => (1, 0)
+        :both => (1, 1)
+        :both_in_halves => (3, 1)
+      },
+    )
+    .all(has => has)
+}
+
+test "whatever letters storms have waiting, mail that isn't held takes just its own request" (
+  storm: Storm,
+  is_one_thread: Bool,
+  is_restarted: Bool,
+) {
+  set_time_limit(120s)
+  with_worker(`"max_deliveries": 0,`, () => {
+    Peers.closed.add("p3@co")
+    Peers.delivery_time = 10s
+    hold_storm(storm, 12, if is_one_thread { 1 } else { 12 })
+    if is_restarted {
+      main_host().kill()
+      main_host().start()
+    }
+
+    wait(1s)
+    reply("small", "of-0", ["p999@co"])
+    send("note", ["p997@co"])
+    send("team", ["t2@co"])
+    expect becomes_true(2s, () => ["small", "note", "team"].map(id => reach(id)) == [1, 1, 100])
+    expect becomes_true(5m, () => has_storm_arrived(storm, 12))
+  })
+}
+
+test "a storm's letters arrive behind any amount of other mail, with 12 requests open at most" {
+  set_time_limit(120s)
+  with_worker(`"max_deliveries": 0,`, () => {
+    Peers.delivery_time = 10s
+    for n in 0..100 {
+      send("note{n}", ["p997@co"])
+      send("team{n}", ["t2@co"])
+    }
+
+    wait(10s)
+    hold_storm([:both], 8, 1)
+    expect becomes_true(45s, () => has_storm_arrived([:both], 8))
+    began = Peers.accepted_at
+    expect began.all(one => began.count(other => other <= one < other + 10s) <= 12)
+  })
+}
