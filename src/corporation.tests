@@ -38,7 +38,7 @@ pub shared type Corporation {
   pub bodies: Map<Text, Text> = Map(),  // Each request for a delivery, by its key.
   pub delivery_time: Duration = 0s,
   pub accepted_at: List<Moment> = [],
-  pub requests: Int = 0,                // for deliveries
+  pub requests: Int = 0,  // for deliveries
 }
 
 pub fn teams(first: Int, count: Size) -> List<Text> {

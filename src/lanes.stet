@@ -21,11 +21,12 @@ pub type Lane =
   | expansion                 // sorts broad messages, releases and alerts
   | small_mail(server: Text)  // delivers to one server
   | broad_mail(server: Text)
+  | hold_mail(server: Text)  // delivers explanations, and named people's copies
 
 pub table workers_for(lane: Lane) -> Int {
-  :triage                          => 8
-  :expansion                       => 4
-  :small_mail(_) or :broad_mail(_) => 4
+  :triage    => 8
+  :expansion => 4
+  :small_mail(_) or :broad_mail(_) or :hold_mail(_) => 4
 }
 
 pub data Arrival { job: JobId, thread: ThreadId, envelope: Envelope, began: MonotonicTime }
@@ -61,12 +62,16 @@ fn Task.place(self) -> (Lane, Text) {
     or self is :release(_, _)
     or (self is :expand(arrival) and arrival.envelope.is_reply())
 
+  // What a hold sends shares a lane with nothing else, so neither can keep the other waiting.
+  claim (result.0 is :hold_mail(_)) == (self is :deliver(delivery) and delivery.is_for_hold)
+
   match self {
     :triage(arrival) => (:triage, arrival.job)
     :expand(arrival) if not arrival.envelope.is_reply() => (:expansion, arrival.job)
     :expand(arrival) => (:expansion, arrival.thread)  // A storm gets one worker at most.
     :release(_, release) => (:expansion, release.thread)
     :alert(alert) => (:expansion, alert.job())
+    :deliver(delivery) if delivery.is_for_hold => (:hold_mail(delivery.server), delivery.job)
     :deliver(delivery) if delivery.is_small => (:small_mail(delivery.server), delivery.job)
     :deliver(delivery) => (:broad_mail(delivery.server), delivery.job)
   }

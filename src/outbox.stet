@@ -19,6 +19,8 @@ pub data Delivery {
   server: Text,
   is_small: Bool,
   halves: Text = "",  // Which half it was at each split, so "ab" is the second of the first.
+  // Whether it's a held reply's explanation, or its copy for named people.
+  is_for_hold: Bool = false,
 }
 
 // This is the same at every try, so that a server can drop a repeat.
@@ -37,6 +39,7 @@ SavedBatch is Bytes { is_saved = true }
 pub type Draft {
   spool: Spool,
   job: JobId,
+  pub is_for_hold: Bool = false,
   letter_count: Int = 0,
   deliveries: List<Delivery> = [],
   unsynced: List<Path> = [],
@@ -54,7 +57,14 @@ pub fn Draft.add(edit self, content: Content, batches: [Batch], is_small: Bool) 
   @save(letter_file(@spool, @job, @letter_count), content.bytes())
 
   for batch in batches {
-    delivery = Delivery { job: @job, number: @deliveries.size + 1, server: batch.server, is_small }
+    delivery = Delivery {
+      job: @job,
+      number: @deliveries.size + 1,
+      server: batch.server,
+      is_small,
+      is_for_hold: @is_for_hold,
+    }
+
     saved = SavedBatch { delivery, letter: @letter_count, recipients: batch.recipients }
     @save(batch_file(@spool, delivery), bytes.encode(saved))
     @deliveries.push(delivery)

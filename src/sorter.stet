@@ -177,6 +177,7 @@ fn Sorter.sort(
     }
     :hold | :hold_and_explain => {
       Log.line("job {post.job}: held in thread {arrival.thread}")
+      draft.is_for_hold = true
       if not admitted.let_through.is_empty() {
         @add_letter(edit draft, content, admitted.let_through)
         Log.line("job {post.job}: sending to the {admitted.let_through.size} that it names")

@@ -1,9 +1,11 @@
 // These tests run the real main through a storm, and see what waits for the rest of it.
-import server/scenarios { Peers, becomes_true, main_host, run_command, set_peer, wait }
+import bytes { Bytes }
+import server/scenarios { Peers, becomes_true, main_host, run_command, set_peer, wait, write_file }
 import ./company { post }
 import ./corporation { Corporation, Trouble, people, teams }
 import ./delays { have_reached, most_open_at_once, reach, reply, send, trouble, with_worker }
 import ./ledger
+import ./spool
 
 with scenarios, Peers = Corporation {}
 
@@ -237,5 +239,31 @@ test "a storm's letters arrive behind any amount of other mail, with 12 requests
     expect becomes_true(45s, () => has_storm_arrived([:both], 8))
     began = Peers.accepted_at
     expect began.all(one => began.count(other => other <= one < other + 10s) <= 12)
+  })
+}
+
+// A batch as it was saved before a hold's letters had a lane of their own.
+data EarlierBatch is Bytes { delivery: EarlierDelivery, letter: Int, recipients: List<Text> }
+data EarlierDelivery { job: Text, number: Int, server: Text, is_small: Bool, halves: Text }
+
+test "small mail doesn't wait for the named copies that an earlier version left, which arrive" {
+  with_worker(() => {
+    main_host().kill()
+    for n in 0..12 {
+      job = spool.new_job_id(Clock.now())
+      delivery = EarlierDelivery { job, number: 1, server: "east", is_small: true, halves: "" }
+      batch = EarlierBatch { delivery, letter: 1, recipients: ["p0@co"] }
+      write_file("mail/outbox/{job}/batches/1", bytes.encode(batch))
+      for file in ["outbox/{job}/letter-1", "held/{storm()}/{job}"] {
+        write_file("mail/{file}", "\r\n[r{n}]\r\n")
+      }
+    }
+
+    Peers.delivery_time = 10s
+    main_host().start()
+    wait(1s)
+    send("note", ["p997@co"])
+    expect becomes_true(2s, () => reach("note") == 1)
+    expect becomes_true(1m, () => have_reached("r", 12, 1))
   })
 }

@@ -13,7 +13,7 @@ import ./directory { Answers, Cache, Directory, Lookup, Unanswered }
 import ./lanes { Arrival, Board, Findings, Lane, Lanes, Outcome, Task }
 import ./ledger
 import ./messages
-import ./outbox
+import ./outbox { Delivery }
 import ./sorter { Sorter }
 import ./spool { JobId, Spool }
 import ./threads { Policy }
@@ -27,7 +27,9 @@ type Worker { sorter: Sorter, servers: Map<Text, web.Site> }
 
 pub fn run(mail: Spool, settings: Config, sites: Sites) {
   var all_lanes: List<Lane> = [:triage, :expansion]
-  for name, _ in sites.servers { all_lanes.append([:small_mail(name), :broad_mail(name)]) }
+  for name, _ in sites.servers {
+    all_lanes.append([:small_mail(name), :broad_mail(name), :hold_mail(name)])
+  }
 
   company = Directory.new(sites.directory)
   worker = Worker { sorter: Sorter { spool: mail, config: settings }, servers: sites.servers }
@@ -37,7 +39,7 @@ pub fn run(mail: Spool, settings: Config, sites: Sites) {
   }
 
   with Board = Lanes.new(), Answers = Cache.new() {
-    for delivery in outbox.recover(mail) { worker.sorter.send(delivery) }
+    for delivery in recover_batches(mail) { worker.sorter.send(delivery) }
     for alert in ledger.recover_alerts(mail) { Board.add(:alert(alert)) }
     for job in mail.ids(:queue) { start_job(mail, job, settings.policy()) }
     _ = tasks.all(
@@ -50,6 +52,14 @@ pub fn run(mail: Spool, settings: Config, sites: Sites) {
       ),
     )
   }
+}
+
+// An earlier version didn't mark the batches of a held reply's job.
+fn recover_batches(mail: Spool) -> List<Delivery> {
+  held = ledger.held_replies(mail)
+  outbox.recover(mail).map(delivery => {
+    Delivery { ..delivery, is_for_hold: delivery.is_for_hold or held.has(delivery.job) }
+  })
 }
 
 fn watch(mail: Spool, policy: Policy) {
