@@ -1,6 +1,6 @@
 // These tests run the real main on releases of several replies. Every broad reply is held.
 import server/scenarios { Peers, becomes_true, main_host, run_command, wait }
-import ./corporation { Corporation, people }
+import ./corporation { Corporation, Trouble, people }
 import ./delays { reach, reply, trouble, with_worker }
 import ./ledger
 
@@ -47,5 +47,82 @@ test "one reply's failing list keeps only that reply of its release" {
     Peers.troubles.clear()
     wait(1m)
     expect reaches(5) == [100, 100, 100, 100, 100]
+  })
+}
+
+// How the directory treats the lists that only one reply is to. A crowd is ten slow ones.
+type Lists = sound | slow | failing | broken | silent | crowd
+type Replies = List<Lists> where 1 <= it.size <= 6
+
+table Lists.trouble(self) -> Trouble {
+  :sound          => :slow(0s)
+  :slow or :crowd => :slow(20s)
+  :failing        => :failing
+  :broken         => :broken
+  :silent         => :silent
+}
+
+// Holds these replies, and then gives their lists trouble. Each reaches 100 people.
+fn hold_with_own_lists(replies: Replies) {
+  var troubles = Map<Text, Trouble>()
+  for n, lists in replies {
+    own = List.filled_by(if lists is :crowd { 10 } else { 1 }, at => "own{n}.{at}@co")
+    for list in own {
+      Peers.lists[list] = people(n, 1)
+      troubles[list] = lists.trouble()
+    }
+
+    reply("r{n}", "of-storm", own + ["all@co"])
+  }
+
+  wait(2s)
+  restart()
+  Peers.troubles = troubles
+}
+
+test "whatever the other replies' lists do, each released reply waits only for its own" (
+  replies: Replies,
+  is_restarted: Bool,
+) {
+  set_time_limit(120s)
+  with_holds(() => {
+    hold_with_own_lists(replies)
+    release_all()
+    expected = replies.map(lists => if lists is :sound { 100 } else { 0 })
+    expect becomes_true(2s, () => reaches(replies.size) == expected)
+
+    if is_restarted { restart() }
+    Peers.troubles.clear()
+    wait(90s)
+    expect reaches(replies.size).all(count => count == 100)
+  })
+}
+
+test "whatever fails, the replies whose lists answer go out once, and the other goes once it can" {
+  set_time_limit(120s)
+  with_holds(() => {
+    hold_with_own_lists([:sound, :broken, :sound])
+    release_all()
+    simulate(() => wait(1s))
+    main_host().power_loss()
+    main_host().start()
+    expect becomes_true(6m, () => reaches(3) == [100, 0, 100])
+    Peers.troubles.clear()
+    restart()
+    wait(10s)
+    expect reaches(3) == [100, 100, 100]
+  })
+}
+
+test "a released reply that's waiting for its list outlasts a sweep" {
+  with_holds(() => {
+    hold_with_own_lists([:sound, :broken])
+    release_all()
+    wait(2s)
+    main_host().move_clock(24h * 8)
+    wait(11m, jumps: 10)
+    expect reaches(2) == [100, 0]
+    Peers.troubles.clear()
+    expect becomes_true(6m, () => reaches(2) == [100, 100])
   })
 }
