@@ -11,7 +11,7 @@ None.
 5. If replies that I wrote are held, I'm told once for that thread. An automatic reply gets no explanation, and doesn't use mine up.
 6. A message that the worker has taken is never lost, even if the power fails or a server is down.
 7. A storm, a slow list or a dead mailbox server doesn't stop other mail.
-8. Somebody else's slow list doesn't delay my mail, even in my own thread.
+8. Somebody else's slow list doesn't delay my mail, even in my own thread or my own release, unless our replies are combined.
 9. My small reply doesn't wait for its thread's storm, and my small mail doesn't wait for any storm's explanations and named copies. Those arrive, however much other mail there is.
 10. Somebody else's closed mailbox or damaged entry doesn't cost me my mail.
 11. As moderator I get one alert for each hold, even if the worker is killed.

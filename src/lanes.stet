@@ -57,10 +57,12 @@ const longest_retry_delay = 5m
 
 // Returns a task's lane, and the line that it joins there.
 fn Task.place(self) -> (Lane, Text) {
-  // Only a broad reply or a release can be in line behind another job.
+  // Only a broad reply or a release can be in line behind another job, or a batch behind those of
+  // the same release.
   claim result.1 == @job()
     or self is :release(_, _)
     or (self is :expand(arrival) and arrival.envelope.is_reply())
+    or (self is :deliver(_) and result.1 == spool.original_job_id(@job()))
 
   // What a hold sends shares a lane with nothing else, so neither can keep the other waiting.
   claim (result.0 is :hold_mail(_)) == (self is :deliver(delivery) and delivery.is_for_hold)
@@ -71,10 +73,14 @@ fn Task.place(self) -> (Lane, Text) {
     :expand(arrival) => (:expansion, arrival.thread)  // A storm gets one worker at most.
     :release(_, release) => (:expansion, release.thread)
     :alert(alert) => (:expansion, alert.job())
-    :deliver(delivery) if delivery.is_for_hold => (:hold_mail(delivery.server), delivery.job)
-    :deliver(delivery) if delivery.is_small => (:small_mail(delivery.server), delivery.job)
-    :deliver(delivery) => (:broad_mail(delivery.server), delivery.job)
+    // A release's parts share a line, so that a large one takes no more turns than any other job.
+    :deliver(delivery) => (lane_for(delivery), spool.original_job_id(delivery.job))
   }
+}
+
+fn lane_for(delivery: Delivery) -> Lane {
+  if delivery.is_for_hold { return :hold_mail(delivery.server) }
+  if delivery.is_small { :small_mail(delivery.server) } else { :broad_mail(delivery.server) }
 }
 
 fn Work.lane(self) -> Lane { @task.place().0 }

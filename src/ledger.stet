@@ -234,12 +234,46 @@ pub fn moderate<E>(mail: Spool, id: ThreadId, change: fn(edit Thread) -> Text fa
 }
 
 // A job for the worker, to send the replies that its thread says were released by it.
-pub data Release { thread: ThreadId, is_combined: Bool }
+pub data Release {
+  thread: ThreadId,
+  is_combined: Bool,
+  only_reply: JobId? = none,  // If it's a part of a release, this is the reply that it sends.
+}
+
 Release is Bytes { is_saved = true }
 
 // Call this inside `moderate`. If the thread isn't saved afterward, the job finds nothing to send.
 pub fn queue_release(mail: Spool, job: JobId, release: Release) {
   io.save(mail.job_file(:releases, job), bytes.encode(release))
+}
+
+// Replaces a release with a job for each of these replies. They're drafts until its own file is
+// removed, so after a crash either it's divided again or they're sent, but never both.
+pub fn divide_release(mail: Spool, job: JobId, thread: ThreadId, replies: [JobId]) {
+  // It's only finished once every part is safe from a power failure.
+  claim before Spool.finish_job(_, _) {
+    any io.sync_all(synced) returned _ {
+      every reply in replies {
+        synced.has(mail.job_file(:releases, spool.part_job_id(job, reply)))
+      }
+    }
+  }
+
+  files = replies.map(reply => mail.job_file(:releases, spool.part_job_id(job, reply)))
+  for at, reply in replies {
+    part = Release { thread, is_combined: false, only_reply: reply }
+    io.save(files[at], bytes.encode(part), durable: false)
+    _ = tasks.yield_now()
+  }
+
+  io.sync_all(files + [mail.folder(:releases)])
+  with_lock(mail, () => mail.finish_job(job))  // So a sweep sees either this job or its parts.
+}
+
+// Returns the releases that are to be sent, which leaves out any parts that are still drafts.
+pub fn releases(mail: Spool) -> Set<JobId> {
+  all = Set.of(mail.ids(:releases))
+  all.filter(job => job == spool.original_job_id(job) or not all.has(spool.original_job_id(job)))
 }
 
 pub fn read_release(mail: Spool, job: JobId) -> Release {
@@ -309,7 +343,7 @@ fn sweep_thread(mail: Spool, id: ThreadId, cutoff: Moment) {
   var thread = load(mail, id)
   if thread.records.all(record => record.post.at >= cutoff) { return }
 
-  var unfinished = Set.of(mail.ids(:releases))
+  var unfinished = Set.of(mail.ids(:releases).map(job => spool.original_job_id(job)))
   alerts = Set.of(mail.ids(:alerts))
   for record in thread.records {
     job = record.post.job

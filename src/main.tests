@@ -487,6 +487,9 @@ test "a reply that was held once for each of a relay's tries goes out once when 
     (thread, third, fourth) = hold_two()
     raw = read_file("mail/held/{thread}/{third}") else panic("it's held")
     write_file("mail/held/{thread}/{fourth}", "Received: from a\n{raw}")
+
+    // It then has to wait for lookups.
+    if each(true, false) { restart_with(company.config_text()) }
     expect brake("release {thread} {each("--all", "--all --combine")}").exit_code == 0
     expect becomes_true(5s, () => files_in("releases") + files_in("outbox") == 0)
     expect readers("third") == "{everyone} gus"

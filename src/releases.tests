@@ -1,8 +1,10 @@
 // These tests run the real main on releases of several replies. Every broad reply is held.
-import server/scenarios { Peers, becomes_true, main_host, run_command, wait }
+import bytes { Bytes }
+import server/scenarios { Peers, becomes_true, main_host, run_command, wait, write_file }
 import ./corporation { Corporation, Trouble, people }
-import ./delays { reach, reply, trouble, with_worker }
+import ./delays { reach, reply, send, trouble, with_worker }
 import ./ledger
+import ./spool { Spool }
 
 with scenarios, Peers = Corporation {}
 
@@ -124,5 +126,36 @@ test "a released reply that's waiting for its list outlasts a sweep" {
     expect reaches(2) == [100, 0]
     Peers.troubles.clear()
     expect becomes_true(6m, () => reaches(2) == [100, 100])
+  })
+}
+
+test "a large release takes no more of a server's turns than one message does" {
+  with_holds(() => {
+    for n in 0..20 { reply("r{n}", "of-storm", ["all@co"]) }
+    wait(3s)
+    if each(true, false) { restart() }
+    Peers.delivery_time = 10s
+    release_all()
+    wait(3s)
+    send("news", ["t1@co"])
+    expect becomes_true(2s, () => reach("news") == 100) and reaches(20).sum() == 100
+  })
+}
+
+// A release as it was saved before one could be divided.
+data EarlierRelease is Bytes { thread: Text, is_combined: Bool }
+
+test "a release that an earlier version left waiting for one reply's list sends the others" {
+  with_holds(() => {
+    hold_with_own_lists([:broken, :sound])
+    main_host().kill()
+    release_all()
+    [job] = main_host()
+        .run_function(() => Spool.new("mail").ids(:releases) catch e { panic("{e}") })
+      else panic("there's one release")
+    earlier = EarlierRelease { thread: ledger.fingerprint("of-storm@co"), is_combined: false }
+    write_file("mail/releases/{job}", bytes.encode(earlier))
+    main_host().start()
+    expect becomes_true(2s, () => reaches(2) == [0, 100])
   })
 }

@@ -6,7 +6,7 @@ import ./addresses { Address }
 import ./batches
 import ./bundles { Readers }
 import ./config { Config }
-import ./directory
+import ./directory { Unanswered }
 import ./expansion { Audience, Expansion, Person }
 import ./lanes { Arrival, Board, Findings }
 import ./ledger { Admission, Alert, Release }
@@ -248,22 +248,28 @@ pub fn Sorter.release(self, job: JobId, release: Release, edit search: Search) {
       and audience == thread.still_owed(reply, found.audience)
   }
 
-  if search.size() == 0 { @add_recipients(edit search, job, release) }
+  if search.size() == 0 {
+    replies = @replies_of(job, release)
+    @add_recipients(edit search, release.thread, replies)
+
+    // One parcel is quicker than many, so it's only divided if it would have to wait.
+    if replies.size > 1 and not release.is_combined {
+      directory.gather(edit search) catch Unanswered(_) {
+        return @divide(job, release.thread, replies)
+      }
+    }
+  }
+
   directory.gather(edit search)
 
   var draft = Draft.new(@spool, job)
-  replies = ledger.released_replies(@spool, release.thread, job)
+  replies = @replies_of(job, release)
   thread = ledger.load(@spool, release.thread)
   var together = List<Message>(), readers = Readers.new(), bulk = Bulk.new()
   var seen = Set<Text>()
   for reply in replies {
     raw = ledger.read_held(@spool, release.thread, reply)
-
-    // An earlier version may have held each of a relay's tries.
-    if not seen.add(ledger.message_fingerprint(raw)) {
-      Log.line("job {reply}: dropped, because the same message is being released")
-      continue
-    }
+    if is_repeat(reply, raw, edit seen) { continue }
 
     message = messages.parse(raw)
     found = directory.expand(edit search, message.envelope.recipients())
@@ -290,10 +296,34 @@ pub fn Sorter.release(self, job: JobId, release: Release, edit search: Search) {
   @dispatch(draft)
 }
 
+fn Sorter.replies_of(self, job: JobId, release: Release) -> List<JobId> {
+  if release.only_reply is some(reply) { return [reply] }
+  ledger.released_replies(@spool, release.thread, job)
+}
+
+// An earlier version may have held each of a relay's tries.
+fn is_repeat(reply: JobId, raw: [u8], edit seen: Set<Text>) -> Bool {
+  if seen.add(ledger.message_fingerprint(raw)) { return false }
+  Log.line("job {reply}: dropped, because the same message is being released")
+  true
+}
+
+// Gives each reply a job of its own, so that it waits only for its own lists.
+fn Sorter.divide(self, job: JobId, thread: ThreadId, replies: [JobId]) {
+  var different = List<JobId>(), seen = Set<Text>()
+  for reply in replies {
+    raw = ledger.read_held(@spool, thread, reply)
+    if not is_repeat(reply, raw, edit seen) { different.push(reply) }
+    _ = tasks.yield_now()
+  }
+
+  ledger.divide_release(@spool, job, thread, different)
+}
+
 // A release has all its answers before it begins its parcel, so that it only has to begin once.
-fn Sorter.add_recipients(self, edit search: Search, job: JobId, release: Release) {
-  for reply in ledger.released_replies(@spool, release.thread, job) {
-    raw = ledger.read_held(@spool, release.thread, reply)
+fn Sorter.add_recipients(self, edit search: Search, thread: ThreadId, replies: [JobId]) {
+  for reply in replies {
+    raw = ledger.read_held(@spool, thread, reply)
     search.add(messages.parse(raw).envelope.recipients())
     _ = tasks.yield_now()
   }

@@ -2,7 +2,7 @@
 //
 //   inbox/      messages that have arrived
 //   queue/      a job for each message that the worker has taken
-//   releases/   a job for each release by a moderator
+//   releases/   a job for each release by a moderator, or for each reply of one that's been divided
 //   alerts/     a job for each hold that the moderator has yet to be told of
 //   threads/    the record of each thread
 //   links/      the thread of each reply, and of each letter that the worker wrote
@@ -20,11 +20,19 @@ pub type Id = Text where not it.is_empty() and it.bytes.all(byte => byte is '0'.
 pub type JobId = Id
 pub type ThreadId = Id
 
+const new_id_size = 13 + 4 * 2
+
 // These ids sort by when they were made.
 pub fn new_job_id(now: Moment) -> JobId { "{now.micros().hex(13)}{codec.hex(Random.bytes(4))}" }
 
 // The alert of the hold that a reply began is a job of its own, and needs a parcel of its own.
 pub fn alert_job_id(reply: JobId) -> JobId { "{reply}a" }
+
+// So is each reply of a release that has been divided.
+pub fn part_job_id(release: JobId, reply: JobId) -> JobId { "{release}{reply}" }
+
+// Returns the job that this one came from, or else this one.
+pub fn original_job_id(job: JobId) -> JobId { job.first_bytes(new_id_size) }
 
 pub fn is_from_before(job: JobId, time: Moment) -> Bool { job < time.micros().hex(13) }
 

@@ -65,12 +65,12 @@ fn recover_batches(mail: Spool) -> List<Delivery> {
 fn watch(mail: Spool, policy: Policy) {
   var started_releases = Set<JobId>()
   loop {
-    releases = mail.ids(:releases)
-    for job in releases.filter(each => not started_releases.has(each)) {
+    releases = ledger.releases(mail)
+    for job in releases.difference(started_releases) {
       Board.add(:release(job, ledger.read_release(mail, job)))
     }
 
-    started_releases = Set.of(releases)
+    started_releases = releases
     for name in mail.arrivals() {
       job = spool.new_job_id(Clock.now())
       if not mail.accept(name, job) { continue }
