@@ -159,3 +159,69 @@ test "a release that an earlier version left waiting for one reply's list sends 
     expect becomes_true(2s, () => reaches(2) == [0, 100])
   })
 }
+
+fn spool_bytes() -> Int {
+  main_host().edit_disk((edit disk) => disk.files.map((_, contents) => contents.size).sum())
+}
+
+// Which part of a reply is large.
+type Bulk = body | subject | reference
+
+// Why some people get other replies than the rest do.
+type Difference = named | hidden | own_list
+type Combinable = List<(Bulk, Difference)> where 1 <= it.size <= 4
+
+const large = "x".repeat(2000)
+
+// Holds a reply of about 2 KB to 100 people, which one person does or doesn't get on their own.
+fn hold_large(n: Int, bulk: Bulk, difference: Difference) {
+  Peers.lists["own{n}@co"] = people(200 + n, 1)
+  fields = match difference {
+    :named => "To: p{n}@co\nCc: all@co"
+    :hidden => "To: all@co\nBcc: p{200 + n}@co"
+    :own_list => "To: all@co, own{n}@co"
+  }
+
+  write_file(
+    "mail/inbox/r{n}",
+    """
+      From: p1@co
+      {fields}
+      Message-ID: <r{n}@co>
+      Subject: {if bulk is :subject { large } else { "Mug" }}
+      References: {if bulk is :reference { "<{large}{n}@co>" } else { "" }} <of-storm@co>
+
+      [r{n}]{if bulk is :body { large } else { "" }}
+      """,
+  )
+}
+
+test "however people's replies differ, a release saves each reply a few times, and not for each" (
+  replies: Combinable,
+) {
+  set_time_limit(120s)
+  with_holds(() => {
+    reply("small", "of-storm", ["p1@co"])  // So the thread is known, whatever else a reply names.
+    wait(1s)
+    for n in 0..20 {
+      (bulk, difference) = replies[n % replies.size]
+      hold_large(n, bulk, difference)
+    }
+
+    wait(4s)
+    before = spool_bytes()
+    Peers.jammed = Set.of(people(0, 300))
+    release_all("--combine")
+    wait(2s)
+    expect spool_bytes() - before <= 4 * 20 * 2200 + 200 * 120
+
+    // The server checks that each batch comes again with the same message.
+    write_file("config.json", corporation.config_text("").replace("postmaster", "another"))
+    restart()
+    Peers.jammed.clear()
+    wait(5s)
+    for n in 0..20 {
+      expect reach("r{n}") == if replies[n % replies.size].1 is :named { 100 } else { 101 }
+    }
+  })
+}
