@@ -1,7 +1,7 @@
 # Notes
 
 ## Open questions
-None.
+- Should refused/ keep a combined message whole? It does, as it does any other, since that's the form that README.md promises. So a server that refuses all of a combined release still costs a copy of the replies for each different message, which is an exception to rule 17.
 
 ## Rules that must always hold
 1. I get one copy of a message, however many lists lead to me, and however long they took, even if a relay retries, my batch is refused, or I got it by name before it was released.
@@ -20,6 +20,7 @@ None.
 14. If a held reply names me and only a few others, and isn't automatic, I get it without a moderator, even if the worker is killed.
 15. A held reply that doesn't name me doesn't reach me unless a moderator releases it.
 16. If the directory answers each of my addresses sooner or later, my mail arrives, once.
+17. A combined release doesn't need a copy of the replies on disk for each person, and a batch that's tried again has the same message under its key.
 
 Rule 1 knows me by my main address, so a reply that I got by name comes again if that changes before its release.
 

@@ -76,7 +76,11 @@ class Company:
 
         class Handler(BaseHTTPRequestHandler):
             def do_POST(self):
-                request = json.loads(self.rfile.read(int(self.headers["Content-Length"])))
+                size = int(self.headers["Content-Length"])
+                sent = self.rfile.read(size)
+                if len(sent) < size:
+                    raise ConnectionError("the request was cut short")
+                request = json.loads(sent)
                 if self.path == "/lookup":
                     status, answer = 200, company.look_up(request["address"])
                 else:

@@ -78,7 +78,11 @@ fn choose_thread(mail: Spool, above: [ThreadId], policy: Policy) -> ThreadId {
 
 // Puts one of the worker's own letters in a thread, so that a reply to it is too.
 pub fn link_letter(mail: Spool, letter: Content, thread: ThreadId) {
-  if letter.message_id() is some(id) { io.save(link_file(mail, fingerprint(id)), thread) }
+  if letter.message_id() is some(id) { link_id(mail, id, thread) }
+}
+
+pub fn link_id(mail: Spool, message_id: Str, thread: ThreadId) {
+  io.save(link_file(mail, fingerprint(message_id)), thread)
 }
 
 // A link is named by the fingerprint of its message's id, as a thread is, or of the message

@@ -55,26 +55,67 @@ pub fn alert(head: Letterhead, thread: ThreadId, reply: Content) -> Content {
   Content.new(fields, body.bytes)
 }
 
+// All that a combined message takes from one reply.
+pub data Enclosure {
+  subject: List<u8>,
+  thread_start: Text,
+  text: List<u8>,  // It's the whole reply as it's delivered, but with LF at the end of each line.
+  hash: Hash,
+}
+
+pub type Hash = [u8; 32]
+
+pub fn Enclosure.of(reply: Message) -> Enclosure {
+  text = reply.content.bytes().replace("\r\n", "\n")
+  Enclosure {
+    subject: reply.content.folded_subject(),
+    thread_start: reply.envelope.follows.first() else reply.envelope.message_id,
+    hash: sha256.sha256(text),
+    text,
+  }
+}
+
 // Joins replies into a digest (RFC 2046, section 5.1.5), which keeps each one whole, with its own
 // sender and attachments. It names no recipients, so a reply to all can't start the storm again.
-pub fn combined(head: Letterhead, replies: [Message]) -> Content {
+//
+// This is called at each try of a batch. So to change what it writes, keep this version for the
+// batches that are already in a spool, or their keys would come again with another message.
+pub fn combined(head: Letterhead, replies: [Enclosure]) -> Content {
   require not replies.is_empty()
 
-  parts = replies.map(reply => reply.content.bytes().replace("\r\n", "\n"))
-
-  // No reply can hold a hash of itself, so none can end its part early.
-  boundary = codec.hex(sha256.sha256(parts.join([0]))[..boundary_size / 2])
+  boundary = boundary_for(replies.map(reply => reply.hash))
   first = replies[0]
-  thread_start = first.envelope.follows.first() else first.envelope.message_id
-  fields = Letterhead { ..head, id: "{head.id}.{boundary}" }.fields("auto-generated") + [
+  fields = head.with_boundary(boundary).fields("auto-generated") + [
     field("To", "undisclosed-recipients:;"),
-    field("Subject", concat(["{replies.size} replies: ", first.content.folded_subject()])),
-    field("References", "<{thread_start}>"),
+    field("Subject", concat(["{replies.size} replies: ", first.subject])),
+    field("References", "<{first.thread_start}>"),
     field("Content-Type", "multipart/digest; boundary={boundary}"),
     field("Content-Transfer-Encoding", "8bit"),
   ]
-  body = parts.flat_map(part => concat(["--{boundary}\n\n", part, "\n"]))
-  Content.new(fields, concat([body, "--{boundary}--\n"]))
+
+  var body = List<u8>()
+  for reply in replies {
+    body.extend("--{boundary}\n\n")
+    body.extend(reply.text)
+    body.push('\n')
+  }
+
+  body.extend("--{boundary}--\n")
+  Content.new(fields, body)
+}
+
+// Returns the id of the message that combines the replies with these hashes.
+pub fn combined_id(head: Letterhead, hashes: [Hash]) -> Text {
+  head.with_boundary(boundary_for(hashes)).message_id()
+}
+
+// No reply can hold a hash of itself, so none can end its part early.
+fn boundary_for(hashes: [Hash]) -> Text {
+  codec.hex(sha256.sha256(hashes.flat_map(hash => copy hash[..]))[..boundary_size / 2])
+}
+
+fn Letterhead.with_boundary(self, boundary: Str) -> Letterhead {
+  Letterhead { ..self, id: "{@id}.{boundary}" }
 }
 
 // The size of a combined message, which is worked out one reply at a time. Any reply may come first
@@ -85,7 +126,11 @@ pub fn Bulk.new() -> Bulk { Bulk {} }
 
 pub fn Bulk.of(head: Letterhead, reply: Message) -> Bulk {
   part = reply.content.bytes().size + part_overhead
-  Bulk { replies: 1, parts: part, largest_frame: combined(head, [reply]).bytes().size - part }
+  Bulk {
+    replies: 1,
+    parts: part,
+    largest_frame: combined(head, [Enclosure.of(reply)]).bytes().size - part,
+  }
 }
 
 pub fn Bulk.plus(self, other: Bulk) -> Bulk {
@@ -104,14 +149,18 @@ pub fn Bulk.max_bytes(self) -> Int {
 
 // Auto-Submitted asks out-of-office programs not to answer (RFC 3834).
 fn Letterhead.fields(self, auto_submitted: Str) -> List<Field> {
-  (_, domain) = @moderator.cut_last('@')
   [
     field("From", "Reply All Brake <{@moderator}>"),
     field("Date", time.format_http(@date).replace("GMT", "+0000")),
-    field("Message-ID", "<{@id}@{domain else panic("an address has a domain")}>"),
+    field("Message-ID", "<{@message_id()}>"),
     field("Auto-Submitted", auto_submitted),
     field("MIME-Version", "1.0"),
   ]
+}
+
+fn Letterhead.message_id(self) -> Text {
+  (_, domain) = @moderator.cut_last('@')
+  "{@id}@{domain else panic("an address has a domain")}"
 }
 
 fn field(name: Str, value: [u8]) -> Field { Field.new(name, concat([" ", value])) }

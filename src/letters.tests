@@ -61,6 +61,13 @@ test "an alert gives the thread and how to list it, and no recipient or count" {
     """
 }
 
+fn combine(replies: [Message]) -> Content {
+  enclosures = replies.map(each => Enclosure.of(each))
+  letter = combined(head, enclosures)
+  expect letter.message_id() == combined_id(head, enclosures.map(each => each.hash))
+  letter
+}
+
 test "a combined message holds each reply whole" {
   replies = ["One", "Two"].map(text => {
     messages.parse(
@@ -68,7 +75,7 @@ test "a combined message holds each reply whole" {
     )
   })
 
-  letter = combined(head, replies).bytes().utf8_lossy().replace("\r\n", "\n")
+  letter = combine(replies).bytes().utf8_lossy().replace("\r\n", "\n")
   (_, some(rest)) = letter.cut_text("boundary=") else panic("it has a boundary")
   expect letter.replace(rest[..32], "B") == """
     From: Reply All Brake <postmaster@co>
@@ -105,7 +112,7 @@ test "a combined message holds each reply whole" {
 
 test "a held message that has been edited to follow nothing can still be combined" {
   edited = messages.parse("From:c@o\nMessage-ID:<c>\nTo:all@co")
-  expect combined(head, [edited, edited]).bytes().contains("References: <c>\r\n")
+  expect combine([edited, edited]).bytes().contains("References: <c>\r\n")
 }
 
 type Bodies = List<List<u8>> where 1 <= it.size <= 12
@@ -115,7 +122,7 @@ test "the size of a combined message is known exactly before it's written" (bodi
   replies = bodies.map(body => messages.parse(concat([start, body])))
   var bulk = Bulk.new()
   for each in replies { bulk = bulk.plus(Bulk.of(head, each)) }
-  expect bulk.max_bytes() == combined(head, replies).bytes().size
+  expect bulk.max_bytes() == combine(replies).bytes().size
 }
 
 table Piece    | text: Str {
@@ -140,7 +147,7 @@ test "however a reply's subject and id are folded, no letter about it names a hi
   )
 
   told = explanation(head, "bo@co", held.envelope.message_id, held.content)
-  for letter in [told, alert(head, "abc", held.content), combined(head, [held, held])] {
+  for letter in [told, alert(head, "abc", held.content), combine([held, held])] {
     text = letter.bytes().utf8_lossy().lower_ascii()
     expect not text.contains("secret") and not text.contains("\nbcc")
   }

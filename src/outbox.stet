@@ -3,13 +3,18 @@
 //
 // A batch may be split into halves, which are batches too. They're drafts until its own file is
 // removed, so after a crash either it's sent again or they are, but never both.
+//
+// Each person may need a different combined message, so those aren't saved. Their replies are, in
+// one letter's file, and a batch's message is made from that each time that it's sent.
 import bytes { Bytes }
 import file_changes
 import io
 import json { Json }
 import ./addresses { Address }
 import ./batches { Batch }
+import ./letters { Enclosure, Letterhead }
 import ./messages { Content }
+import ./runs { Run }
 import ./spool { JobId, Spool }
 
 // One batch in a parcel, without its recipients, which stay on the disk until they're needed.
@@ -33,8 +38,20 @@ fn Delivery.parent(self) -> Delivery? {
   parent
 }
 
-data SavedBatch { delivery: Delivery, letter: Int, recipients: List<Address> }
+data SavedBatch {
+  delivery: Delivery,
+  letter: Int,
+  recipients: List<Address>,
+  combination: Combination? = none,  // If it has one, its letter's file holds Enclosures.
+}
+
 SavedBatch is Bytes { is_saved = true }
+
+// A combined message, as the positions of its replies.
+pub data Combination { head: Letterhead, replies: List<Run> }
+
+data Enclosures { replies: List<Enclosure> }
+Enclosures is Bytes { is_saved = true }
 
 pub type Draft {
   spool: Spool,
@@ -52,10 +69,29 @@ pub fn Draft.new(spool: Spool, job: JobId) -> Draft {
 }
 
 pub fn Draft.add(edit self, content: Content, batches: [Batch], is_small: Bool) {
+  letter = @save_letter(content.bytes())
+  @add_batches(letter, none, batches, is_small)
+}
+
+// Saves the replies for some combined messages, and returns the number of their letter.
+pub fn Draft.enclose(edit self, replies: [Enclosure]) -> Int {
+  @save_letter(bytes.encode(Enclosures { replies }))
+}
+
+fn Draft.save_letter(edit self, contents: [u8]) -> Int {
   if @letter_count == 0 { io.make_folders(batch_folder(@spool, @job)) }
   @letter_count += 1
-  @save(letter_file(@spool, @job, @letter_count), content.bytes())
+  @save(letter_file(@spool, @job, @letter_count), contents)
+  @letter_count
+}
 
+pub fn Draft.add_batches(
+  edit self,
+  letter: Int,
+  combination: Combination?,
+  batches: [Batch],
+  is_small: Bool,
+) {
   for batch in batches {
     delivery = Delivery {
       job: @job,
@@ -65,7 +101,13 @@ pub fn Draft.add(edit self, content: Content, batches: [Batch], is_small: Bool) 
       is_for_hold: @is_for_hold,
     }
 
-    saved = SavedBatch { delivery, letter: @letter_count, recipients: batch.recipients }
+    saved = SavedBatch {
+      delivery,
+      letter,
+      recipients: batch.recipients,
+      combination: copy combination,
+    }
+
     @save(batch_file(@spool, delivery), bytes.encode(saved))
     @deliveries.push(delivery)
   }
@@ -133,8 +175,19 @@ pub Shipment is Json { is_saved = true }
 
 pub fn load(from: Spool, delivery: Delivery) -> Shipment {
   batch = read_batch(batch_file(from, delivery))
-  message = io.read(letter_file(from, delivery.job, batch.letter))
+  file = letter_file(from, delivery.job, batch.letter)
+  message = if batch.combination is some(combination) {
+    letters.combined(combination.head, read_enclosures(file, combination.replies)).bytes()
+  } else {
+    io.read(file)
+  }
+
   Shipment { recipients: batch.recipients, message }
+}
+
+fn read_enclosures(file: Path, chosen: [Run]) -> List<Enclosure> {
+  saved = bytes.try_decode<Enclosures>(io.read(file)) else fail io.error(file, :invalid)
+  runs.numbers_in(chosen).map(number => saved.replies[number])
 }
 
 // Saves the halves of a batch. They may be sent once it has been removed.
@@ -163,6 +216,7 @@ fn SavedBatch.halves(self) -> List<SavedBatch> {
     and first.delivery != second.delivery
   claim every half in result {
     half.letter == @letter
+      and half.combination == @combination
       and half.delivery == Delivery { ..@delivery, halves: half.delivery.halves }
       and half.delivery != @delivery
   }
@@ -173,7 +227,7 @@ fn SavedBatch.halves(self) -> List<SavedBatch> {
 
 fn SavedBatch.half(self, which: Str, recipients: [Address]) -> SavedBatch {
   delivery = Delivery { ..@delivery, halves: @delivery.halves + which }
-  SavedBatch { delivery, letter: @letter, recipients }
+  SavedBatch { ..self, delivery, recipients }
 }
 
 // Keeps a shipment in refused/. All the parts of a batch share one file there, with one copy of the

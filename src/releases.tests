@@ -1,10 +1,13 @@
 // These tests run the real main on releases of several replies. Every broad reply is held.
 import bytes { Bytes }
-import server/scenarios { Peers, becomes_true, main_host, run_command, wait, write_file }
+import io
+import json
+import server/scenarios { Peers, becomes_true, main_host, read_file, run_command, wait, write_file }
 import ./corporation { Corporation, Trouble, people }
 import ./delays { reach, reply, send, trouble, with_worker }
 import ./ledger
-import ./spool { Spool }
+import ./outbox { Shipment }
+import ./spool { Place }
 
 with scenarios, Peers = Corporation {}
 
@@ -24,6 +27,10 @@ fn restart() {
 fn release_all(options: Str = "") {
   thread = ledger.fingerprint("of-storm@co")
   expect run_command("--spool mail release {thread} --all {options}").exit_code == 0
+}
+
+fn names_in(place: Place) -> List<Text> {
+  main_host().run_function(() => io.list_names("mail/{place.name}") catch e { panic("{e}") })
 }
 
 fn reaches(count: Size) -> List<Int> { List.filled_by(count, n => reach("r{n}")) }
@@ -150,9 +157,7 @@ test "a release that an earlier version left waiting for one reply's list sends 
     hold_with_own_lists([:broken, :sound])
     main_host().kill()
     release_all()
-    [job] = main_host()
-        .run_function(() => Spool.new("mail").ids(:releases) catch e { panic("{e}") })
-      else panic("there's one release")
+    [job] = names_in(:releases) else panic("there's one release")
     earlier = EarlierRelease { thread: ledger.fingerprint("of-storm@co"), is_combined: false }
     write_file("mail/releases/{job}", bytes.encode(earlier))
     main_host().start()
@@ -223,5 +228,22 @@ test "however people's replies differ, a release saves each reply a few times, a
     for n in 0..20 {
       expect reach("r{n}") == if replies[n % replies.size].1 is :named { 100 } else { 101 }
     }
+  })
+}
+
+test "a combined message goes whole to each half of a refused batch, and to refused/" {
+  with_holds(() => {
+    for n in 0..3 { hold_large(n, :body, :named) }
+    wait(2s)
+    Peers.closed.add("p50@co")
+    release_all("--combine")
+    wait(5s)
+    expect reaches(3) == [99, 99, 99]
+
+    [batch] = names_in(:refused) else panic("one batch was refused")
+    kept = json.try_decode<Shipment>(read_file("mail/refused/{batch}") else "")
+      else panic("a refused copy is malformed")
+    expect kept.recipients == ["p50@co"]
+    expect [0, 1, 2].all(n => kept.message.contains("[r{n}]{large}"))
   })
 }

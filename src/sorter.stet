@@ -4,15 +4,16 @@
 import tasks
 import ./addresses { Address }
 import ./batches
-import ./bundles { Readers }
+import ./bundles { Bundle, Readers }
 import ./config { Config }
 import ./directory { Unanswered }
 import ./expansion { Audience, Expansion, Person }
 import ./lanes { Arrival, Board, Findings }
 import ./ledger { Admission, Alert, Release }
-import ./letters { Bulk, Letterhead }
+import ./letters { Bulk, Enclosure, Letterhead }
 import ./messages { Content, Message }
-import ./outbox { Delivery, Draft }
+import ./outbox { Combination, Delivery, Draft }
+import ./runs
 import ./search { Search }
 import ./spool { JobId, Spool, ThreadId }
 import ./threads { Post }
@@ -338,15 +339,25 @@ fn Sorter.add_bundles(
   replies: [Message],
   readers: Readers,
 ) {
-  for bundle in readers.bundles() {
-    theirs = bundle.replies.map(number => replies[number])
-    if theirs is [only] {
-      @add_letter(edit draft, only.content, bundle.audience)
+  var combined = List<Bundle>()
+  for bundle in take readers.bundles() {
+    if bundle.replies is [only] {
+      @add_letter(edit draft, replies[only].content, bundle.audience)
     } else {
-      letter = letters.combined(@letterhead(job), theirs)
-      ledger.link_letter(@spool, letter, thread)
-      @add_letter(edit draft, letter, bundle.audience)
+      combined.push(bundle)
     }
+  }
+
+  if combined.is_empty() { return }
+  enclosures = replies.map(reply => Enclosure.of(reply))
+  letter = draft.enclose(enclosures)
+  head = @letterhead(job)
+  for bundle in combined {
+    id = letters.combined_id(head, bundle.replies.map(number => enclosures[number].hash))
+    ledger.link_id(@spool, id, thread)
+    combination = Combination { head, replies: runs.of(bundle.replies) }
+    divided = batches.divide(bundle.audience, @config.batch_size)
+    draft.add_batches(letter, combination, divided, @is_small(bundle.audience))
   }
 }
 
@@ -355,9 +366,10 @@ fn Sorter.letterhead(self, job: JobId) -> Letterhead {
 }
 
 fn Sorter.add_letter(self, edit draft: Draft, content: Content, audience: Audience) {
-  is_small = audience.size <= @config.small_audience
-  draft.add(content, batches.divide(audience, @config.batch_size), is_small)
+  draft.add(content, batches.divide(audience, @config.batch_size), @is_small(audience))
 }
+
+fn Sorter.is_small(self, audience: Audience) -> Bool { audience.size <= @config.small_audience }
 
 fn Sorter.dispatch(self, take draft: Draft) {
   for delivery in draft.commit() { @send(delivery) }
