@@ -84,8 +84,11 @@ pub fn Search.learn(edit self, answer: Answer) {
 
   if not @pending.has(answer.address) { return }
   if answer.entry.value is :list(members) { @add(members.lists) }
-  @answers[answer.address] = answer.entry
+
+  // In this order, the new key takes the old one's memory. In the other, the jobs of a storm trade
+  // their blocks, and the scattered heap makes them much slower to sort.
   @pending.swap_remove(answer.address)
+  @answers[answer.address] = answer.entry
 }
 
 // Whether the directory says that this address is the person's own, as their main one or an alias.
