@@ -1,6 +1,5 @@
 // The addresses whose last lookup failed. Each rests before it's asked again, for longer each time.
 // That goes by its own failures, however many jobs need it, and whatever becomes of their others.
-import backoff
 import ./addresses { Address }
 
 const first_rest = 1s
@@ -9,11 +8,11 @@ const longest_rest = 5m
 // How much of its full rest an address takes. This is drawn, since those that a rationed directory
 // has refused together would otherwise all come back together, and be refused again.
 pub type Percent = Int where least_percent <= it <= 100
-const least_percent = 67
+const least_percent = 75
 
 pub fn draw_percent() -> Percent { least_percent + Random.below(101 - least_percent) }
 
-data Setback { failures: Size, at: MonotonicTime }
+data Setback { full_rest: Duration, at: MonotonicTime }
 
 pub type Setbacks {
   latest: Map<Address, Setback> = Map(),
@@ -23,8 +22,10 @@ pub type Setbacks {
 pub fn Setbacks.new() -> Setbacks { Setbacks {} }
 pub fn Setbacks.has(self, address: Address) -> Bool { @latest.has(address) }
 
-fn rest_after(failures: Size, percent: Percent) -> Duration {
-  min(backoff.delay_after(failures, first_rest, longest_rest * 2) * percent / 100, longest_rest)
+// A ration can refuse an address many times running. If its rests doubled, that bad luck would cost
+// its mail minutes.
+fn next_full_rest(previous: Duration) -> Duration {
+  max(first_rest, min(previous * 3 / 2, longest_rest * 2))
 }
 
 pub fn Setbacks.add(edit self, address: Address, now: MonotonicTime, percent: Percent) {
@@ -33,9 +34,9 @@ pub fn Setbacks.add(edit self, address: Address, now: MonotonicTime, percent: Pe
     other == address or @resting.get(other) == (old @resting).get(other)
   }
 
-  failures = (@latest.get(address)?.failures else 0) + 1
-  @latest[address] = Setback { failures, at: now }
-  @resting[address] = now + rest_after(failures, percent)
+  full_rest = next_full_rest(@latest.get(address)?.full_rest else 0s)
+  @latest[address] = Setback { full_rest, at: now }
+  @resting[address] = now + min(full_rest * percent / 100, longest_rest)
 }
 
 // Call this once an address has been answered.
@@ -50,7 +51,7 @@ pub fn Setbacks.hurry(edit self, address: Address, job_began: MonotonicTime) {
 
   edit setback = @latest.get(address) else return
   if job_began <= setback.at { return }
-  setback.failures = 0
+  setback.full_rest = 0s
   if edit @resting.get(address) is some(until) { until = min(until, setback.at + first_rest) }
 }
 
@@ -71,9 +72,15 @@ pub fn Setbacks.wake(edit self, now: MonotonicTime) -> List<Address> {
 }
 
 test "however they're drawn, an address's rests grow from a second to five minutes" {
-  (failures, percent) = (each(1..20), each(Percent(67), 100))
-  expect rest_after(1, percent) <= 1s and rest_after(10, percent) == 5m
-  expect rest_after(failures + 1, percent) >= min(rest_after(failures, 100) * 4 / 3, 5m)
+  var setbacks = Setbacks.new(), rests = List<Duration>()
+  now = Clock.monotonic()
+  percents = each([Percent(75), 100], [100, 75])
+  for n in 0..20 {
+    setbacks.add("a@co", now, percents[n % 2])
+    rests.push(setbacks.resting["a@co"] - now)
+  }
+
+  expect rests[0] <= 1s and rests.is_sorted() and rests[15] == 5m and rests[19] == 5m
 }
 
 test "only a job that's newer than the last failure shortens a rest" {
@@ -81,7 +88,7 @@ test "only a job that's newer than the last failure shortens a rest" {
   now = Clock.monotonic()
   for _ in 0..5 { setbacks.add("a@co", now, 100) }
   setbacks.hurry("a@co", now)
-  expect setbacks.wake(now + 15s).is_empty()
+  expect setbacks.wake(now + 5s).is_empty()
 
   setbacks.hurry("a@co", now + 1ms)
   expect setbacks.wake(now + 999ms).is_empty() and setbacks.wake(now + 1s) == ["a@co"]

@@ -144,7 +144,7 @@ test "whatever needs an address that keeps failing, it's asked less and less oft
 
     asked = Peers.lookups.filter(lookup => lookup.address == "bad@co").map(lookup => lookup.at)
     gaps = List.filled_by(asked.size - 1, n => (asked[n + 1] - asked[n]).seconds())
-    expect 10 <= gaps.size <= 13 and gaps.is_sorted() and gaps.last() == 300
+    expect 16 <= gaps.size <= 18 and gaps.is_sorted() and gaps.last() == 300
     expect mail.all(((id, _)) => reach(id) == 0)
 
     Peers.troubles.clear()
