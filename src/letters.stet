@@ -11,7 +11,7 @@ const boundary_size = 32
 const part_overhead = "--\r\n\r\n\r\n".size + boundary_size
 
 // Who a letter is from, and when. `id` is that of the job that sends it.
-pub data Letterhead { moderator: Address, id: Text, date: Moment }
+pub data Letterhead { moderator: Address, id: Text, date: Moment } where messages.is_one_value(id)
 
 // Tells a sender why their reply is held. It reads the same whether or not named people got it.
 pub fn explanation(head: Letterhead, sender: Address, reply_id: Str, reply: Content) -> Content {
@@ -61,7 +61,7 @@ pub data Enclosure {
   thread_start: Text,
   text: List<u8>,  // It's the whole reply as it's delivered, but with LF at the end of each line.
   hash: Hash,
-}
+} where messages.is_one_value(subject), messages.is_one_value(thread_start)
 
 pub type Hash = [u8; 32]
 

@@ -32,7 +32,7 @@ fn is_name(name: Str) -> Bool {
 }
 
 // Whether each line after the first is indented.
-fn is_one_value(value: [u8]) -> Bool {
+pub fn is_one_value(value: [u8]) -> Bool {
   every at in 0..value.size {
     value[at] is not '\r' | '\n' or (at + 1 < value.size and value[at + 1] is '\n' | ' ' | '\t')
   }

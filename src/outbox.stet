@@ -187,6 +187,8 @@ pub fn load(from: Spool, delivery: Delivery) -> Shipment {
 
 fn read_enclosures(file: Path, chosen: [Run]) -> List<Enclosure> {
   saved = bytes.try_decode<Enclosures>(io.read(file)) else fail io.error(file, :invalid)
+  is_sound = chosen.all(run => 0 <= run.first < run.end <= saved.replies.size)
+  if chosen.is_empty() or not is_sound { fail io.error(file, :invalid) }
   runs.numbers_in(chosen).map(number => saved.replies[number])
 }
 

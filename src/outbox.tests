@@ -79,3 +79,15 @@ test "a batch doesn't come back once its halves may have been sent" (lost: u8) {
   Disk.restart(Int(lost))
   expect recover(mail) == halves
 }
+
+test "a batch that asks for no reply, or for one that its letter lacks, is a damaged spool" {
+  mail = spool_with_job()
+  var started = Draft.new(mail, "a1")
+  letter = started.enclose([Enclosure.of(messages.parse(raw))])
+  head = Letterhead { moderator: "postmaster@co", id: "a1", date: Moment.epoch() }
+  (first, end) = each((0, 0), (1, 0), (-1, 1), (0, 2), (0, Int.max_value()))
+  replies: List<Run> = if each(true, false) { [] } else { [Run { first, end }] }
+  batches = [Batch { server: "east", recipients: ["bo@co"] }]
+  started.add_batches(letter, Combination { head, replies }, batches, true)
+  expect load(mail, started.commit()[0]) fails io.Error { reason: :invalid, .. }
+}
