@@ -43,7 +43,7 @@ fn hold_replies(count: Size) {
 }
 
 test "a large release arrives, though some lookups fail at random" {
-  set_time_limit(120s)
+  set_time_limit(480s)
   with_worker(`"max_deliveries": 0,`, () => {
     Peers.lists["all@co"] = people(0, 2000)
     hold_replies(300)

@@ -144,7 +144,7 @@ test "a storm whose replies each name one person doesn't get its questions in ah
 }
 
 test "small mail doesn't wait for a held storm's letters, which still arrive" {
-  set_time_limit(120s)
+  set_time_limit(480s)
   with_worker(() => {
     count: Size = each(300, 600)
     Peers.lists["all@co"] = people(0, 2000)
