@@ -11,7 +11,7 @@ import ./spool { Place }
 
 with scenarios, Peers = Corporation {}
 
-fn with_holds(scene: fn()) {
+pub fn with_holds(scene: fn()) {
   with_worker(`"max_deliveries": 0, "small_audience": 3,`, () => {
     Peers.lists["all@co"] = people(0, 100)
     scene()
@@ -19,21 +19,21 @@ fn with_holds(scene: fn()) {
 }
 
 // The worker forgets what it has looked up.
-fn restart() {
+pub fn restart() {
   main_host().kill()
   main_host().start()
 }
 
-fn release_all(options: Str = "") {
+pub fn release_all(options: Str = "") {
   thread = ledger.fingerprint("of-storm@co")
   expect run_command("--spool mail release {thread} --all {options}").exit_code == 0
 }
 
-fn names_in(place: Place) -> List<Text> {
+pub fn names_in(place: Place) -> List<Text> {
   main_host().run_function(() => io.list_names("mail/{place.name}") catch e { panic("{e}") })
 }
 
-fn reaches(count: Size) -> List<Int> { List.filled_by(count, n => reach("r{n}")) }
+pub fn reaches(count: Size) -> List<Int> { List.filled_by(count, n => reach("r{n}")) }
 
 test "one reply's failing list keeps only that reply of its release" {
   with_holds(() => {
