@@ -2,17 +2,33 @@
 import bytes { Bytes }
 import io
 import server/scenarios { Peers, becomes_true, main_host, wait, write_file }
-import ./corporation { Corporation }
-import ./delays { reach, reply, send }
+import ./corporation { Corporation, people }
+import ./delays { reach, reply, send, trouble }
 import ./ledger
-import ./releases { names_in, reaches, release_all, with_holds }
+import ./releases { names_in, reaches, release_all, restart, with_holds }
+import ./spool { Place }
 
 with scenarios, Peers = Corporation {}
 
 const thread = ledger.fingerprint("of-storm@co")
 
-// A release waits for the threads' lock, so the directory answers any other mail first.
-fn start_with_release_delayed() {
+// A job that a save was cut short for leaves a hidden file, which isn't one.
+fn is_idle() -> Bool {
+  [Place.inbox, :queue, :releases, :outbox].all(place => {
+    names_in(place).all(name => name.starts_with("."))
+  })
+}
+
+// Other mail to all@co may arrive while the worker is down. The directory answers it before or
+// after the release is taken up.
+type OtherMail = absent | answered_first | answered_later
+
+fn start_with(other_mail: OtherMail, id: Str = "news") {
+  if other_mail is not :absent { send(id, ["all@co"] + people(0, 5)) }
+  Peers.lookup_time = if other_mail is :answered_later { 200ms } else { 0s }
+  if other_mail is not :answered_first { return main_host().start() }
+
+  // A release waits for this lock, and a lookup doesn't.
   main_host().run_function(() => {
     _lock = io.lock("mail/threads/") catch e { panic("{e}") }
     main_host().start()
@@ -20,9 +36,160 @@ fn start_with_release_delayed() {
   })
 }
 
-// A job that a save was cut short for leaves a hidden file, which isn't one.
-fn is_idle() -> Bool {
-  names_in(:releases).all(name => name.starts_with(".")) and names_in(:outbox).is_empty()
+type Stop = kill | sigterm | power_cut | failing_disk
+
+// Calls `begin`, and stops the worker once it has made this many changes to the disk. A signal
+// comes after about as long.
+fn stop_after(changes: Int, stop: Stop, begin: fn()) {
+  // The disk goes dead at that point. For a kill, it's then put back just as it was.
+  main_host().edit_disk((edit disk) => {
+    if stop is :kill { disk.snapshot_at = changes }
+    if stop is :kill | :power_cut { disk.power_loss_after = changes }
+    if stop is :failing_disk { disk.failing_changes = [changes] }
+  })
+
+  begin()
+  wait(if stop is :sigterm { 4ms * changes } else { 1s })
+  if stop is :sigterm { main_host().send_sigterm() } else { main_host().kill() }
+
+  // Any later code is from a restart on the dead disk, where even the config can't be read.
+  if main_host().take_service_exit_codes().first() is some(code) {
+    expect code == if stop is :sigterm { 0 } else { 1 }
+  }
+
+  main_host().edit_disk((edit disk) => {
+    if stop is :kill { disk = disk.at_snapshot() }
+    if stop is :power_cut { disk.restart(changes) }  // That seed chooses what's lost.
+    (disk.snapshot_at, disk.power_loss_after, disk.failing_changes) = (-1, -1, [])
+  })
+}
+
+// What a held reply is to, besides all@co. A person who's named gets it when it's held. bad@co gets
+// a 500 from the release on.
+type AlsoTo = nobody | person | bad_list
+
+// Leaves the worker running, with nothing in its cache.
+fn hold(replies: [AlsoTo]) {
+  Peers.lists["bad@co"] = people(0, 5)
+  for n, also_to in replies {
+    reply("r{n}", "of-storm", match also_to {
+      :nobody => ["all@co"]
+      :person => ["all@co", "p{n}@co"]
+      :bad_list => ["all@co", "bad@co"]
+    })
+  }
+
+  wait(1s)
+  restart()
+  trouble(["bad@co"], :broken)
+}
+
+fn release(is_combined: Bool) {
+  release_all(if is_combined { "--combine" } else { "" })
+}
+
+// The server fails the test if anyone gets a second copy.
+fn expect_each_once(replies: [AlsoTo], is_combined: Bool = false) {
+  if replies.has(:bad_list) {
+    early = replies.map(also_to => match also_to {
+      :person if is_combined => 1
+      :nobody | :person if not is_combined => 100
+      else => 0
+    })
+
+    expect becomes_true(4s, () => reaches(replies.size) == early)
+    Peers.troubles.clear()
+  }
+
+  expect becomes_true(10s, () => is_idle())
+  expect reaches(replies.size).all(count => count == 100)
+}
+
+// When and how the worker is stopped, and what it finds when it starts again.
+data Interruption { changes: Changes, stop: Stop, other_mail: OtherMail }
+type Changes = Int where 1 <= it <= 210  // enough for five replies and other mail
+
+fn release_through(interruptions: [Interruption], replies: [AlsoTo], is_combined: Bool = false) {
+  with_holds(() => {
+    hold(replies)
+    release(is_combined)
+    for n, next in interruptions {
+      stop_after(next.changes, next.stop, () => {
+        if n > 0 { start_with(interruptions[n - 1].other_mail, "news{n - 1}") }
+      })
+    }
+
+    last = interruptions.size - 1
+    start_with(interruptions[last].other_mail, "news{last}")
+    expect_each_once(replies, is_combined)
+    for n, past in interruptions {
+      expect reach("news{n}") == if past.other_mail is :absent { 0 } else { 100 }
+    }
+  })
+}
+
+const five_plain: List<AlsoTo> = List.filled(5, :nobody)
+const five_naming: List<AlsoTo> = List.filled(5, :person)
+
+// Returns how many changes to the disk it takes to release and deliver these.
+fn changes_for(replies: [AlsoTo], is_combined: Bool) -> Changes {
+  if not is_combined { 165 } else if replies.has(:person) { 105 } else { 50 }
+}
+
+test "the tests below leave out no point of a release" {
+  with_holds(() => {
+    (replies, is_combined) = (each(five_plain, five_naming), each(false, true))
+    hold(replies)
+    release(is_combined)
+    stop_after(changes_for(replies, is_combined), :kill, () => {})
+    expect is_idle()
+  })
+}
+
+fn try_every_stop(replies: [AlsoTo], is_combined: Bool = false) {
+  interruption = Interruption {
+    changes: each(1..=changes_for(replies, is_combined)),
+    stop: each(Stop.kill, :power_cut),
+    other_mail: each(OtherMail.all),
+  }
+
+  release_through([interruption], replies, is_combined)
+}
+
+test "wherever a release is stopped, everyone gets each reply once" {
+  try_every_stop(five_plain, each(false, true))
+}
+
+test "wherever a release is stopped, only the reply whose list fails waits for it" {
+  try_every_stop([:nobody, :nobody, :nobody, :nobody, :bad_list])
+}
+
+test "wherever a release is stopped, someone who got a reply by name doesn't get it again" {
+  try_every_stop(five_naming, each(false, true))
+}
+
+test "wherever a release is stopped a second time, everyone gets each reply once" {
+  // The first stop is partway through dividing it, or through its parcel if it's combined.
+  first = Interruption { changes: 26, stop: :kill, other_mail: each(:answered_first, :absent) }
+  is_combined = each(false, true)
+  second = Interruption {
+    changes: each(1..=changes_for(five_plain, is_combined) + 45),
+    stop: each(Stop.kill, :power_cut),
+    other_mail: :answered_first,
+  }
+
+  release_through([first, second], five_plain, is_combined)
+}
+
+type Interruptions = List<Interruption> where 1 <= it.size <= 4
+type Replies = List<AlsoTo> where 1 <= it.size <= 5
+
+test "however and however often a release is stopped, each reply arrives once, when its lists let it" (
+  interruptions: Interruptions,
+  replies: Replies,
+  is_combined: Bool,
+) {
+  release_through(interruptions, replies, is_combined)
 }
 
 // Leaves the worker stopped, with a release of five replies that it has yet to take up. Returns
@@ -49,8 +216,7 @@ fn write_part(name: Str) {
 test "a release that an earlier version had begun to divide goes out once, after other mail" {
   with_holds(() => {
     for part in queue_release_of_five().first_items(each(2, 5)) { write_part(part) }
-    send("news", ["all@co"])
-    start_with_release_delayed()
+    start_with(:answered_first)
     expect becomes_true(5s, () => is_idle())
     expect reaches(5) == [100, 100, 100, 100, 100] and reach("news") == 100
   })
