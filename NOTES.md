@@ -22,6 +22,8 @@
 15. A held reply that doesn't name me doesn't reach me unless a moderator releases it.
 16. If the directory answers each of my addresses sooner or later, my mail arrives, once.
 17. A combined release doesn't need a copy of the replies on disk for each person, and a batch that's tried again has the same message under its key.
+18. A released reply reaches me once, whenever the worker is stopped, and whatever it finds when it starts again.
+19. A stop never loses a released reply, or makes it wait for another's list unless they're combined.
 
 Rule 1 knows me by my main address, so a reply that I got by name comes again if that changes before its release.
 

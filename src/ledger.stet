@@ -252,7 +252,7 @@ pub fn queue_release(mail: Spool, job: JobId, release: Release) {
 }
 
 // Replaces a release with a job for each of these replies. They're drafts until its own file is
-// removed, so after a crash either it's divided again or they're sent, but never both.
+// removed, so after a crash either it starts again or they're sent, but never both.
 pub fn divide_release(mail: Spool, job: JobId, thread: ThreadId, replies: [JobId]) {
   // It's only finished once every part is safe from a power failure.
   claim before Spool.finish_job(_, _) {
@@ -274,10 +274,51 @@ pub fn divide_release(mail: Spool, job: JobId, thread: ThreadId, replies: [JobId
   with_lock(mail, () => mail.finish_job(job))  // So a sweep sees either this job or its parts.
 }
 
+// Whether this job is a part of one of these releases.
+fn is_part_of(job: JobId, wholes: Set<JobId>) -> Bool {
+  job != spool.original_job_id(job) and wholes.has(spool.original_job_id(job))
+}
+
 // Returns the releases that are to be sent, which leaves out any parts that are still drafts.
 pub fn releases(mail: Spool) -> Set<JobId> {
   all = Set.of(mail.ids(:releases))
-  all.filter(job => job == spool.original_job_id(job) or not all.has(spool.original_job_id(job)))
+  all.filter(job => not is_part_of(job, all))
+}
+
+// Removes the drafts of a division that was cut short. Their release may go out whole this time,
+// and they'd be sent as well once its file was removed. Call it before any job starts.
+pub fn recover_releases(mail: Spool) {
+  // No draft is left, and no power failure can bring one back.
+  claim if succeeds {
+    any Spool.ids(_, place) returned jobs {
+      place is :releases and every job in jobs {
+        if is_part_of(job, Set.of(jobs)) { io.remove(mail.job_file(:releases, job), _) returned _ }
+      }
+    }
+  }
+
+  claim if succeeds {
+    after io.remove(_, _) returned _ { io.sync(mail.folder(:releases)) returned _ }
+  }
+
+  // Only a part is ever removed, and never a release that a moderator made.
+  claim before io.remove(removed, _) {
+    any job: JobId {
+      removed == mail.job_file(:releases, job) and job != spool.original_job_id(job)
+    }
+  }
+
+  jobs = mail.ids(:releases)
+  all = Set.of(jobs)
+  for at, job in jobs {
+    invariant every earlier in jobs[..at] {
+      if is_part_of(earlier, all) { io.remove(mail.job_file(:releases, earlier), _) returned _ }
+    }
+
+    if is_part_of(job, all) { io.remove(mail.job_file(:releases, job), durable: false) }
+  }
+
+  io.sync(mail.folder(:releases))
 }
 
 pub fn read_release(mail: Spool, job: JobId) -> Release {

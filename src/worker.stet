@@ -26,6 +26,9 @@ const retention = 24h * 7
 type Worker { sorter: Sorter, servers: Map<Text, web.Site> }
 
 pub fn run(mail: Spool, settings: Config, sites: Sites) {
+  // No release is taken up while a draft of one of its parts may be left.
+  claim before watch(_, _) { ledger.recover_releases returned _ }
+
   var all_lanes: List<Lane> = [:triage, :expansion]
   for name, _ in sites.servers {
     all_lanes.append([:small_mail(name), :broad_mail(name), :hold_mail(name)])
@@ -40,6 +43,7 @@ pub fn run(mail: Spool, settings: Config, sites: Sites) {
 
   with Board = Lanes.new(), Answers = Cache.new() {
     for delivery in recover_batches(mail) { worker.sorter.send(delivery) }
+    ledger.recover_releases(mail)
     for alert in ledger.recover_alerts(mail) { Board.add(:alert(alert)) }
     for job in mail.ids(:queue) { start_job(mail, job, settings.policy()) }
     _ = tasks.all(
