@@ -221,3 +221,35 @@ test "a release that an earlier version had begun to divide goes out once, after
     expect reaches(5) == [100, 100, 100, 100, 100] and reach("news") == 100
   })
 }
+
+// Has the worker send the release as one parcel, and then stops it. An earlier version did that
+// without removing the parts. The server either takes the parcel, or leaves it in the outbox.
+fn send_whole(is_delivered: Bool) {
+  if not is_delivered { Peers.jammed.add("p0@co") }
+  start_with(:answered_first)
+  wait(1s)
+  main_host().kill()
+  Peers.jammed.clear()
+  expect names_in(:releases).is_empty() and names_in(:outbox).is_empty() == is_delivered
+}
+
+test "a part that a power cut left empty doesn't stop the worker, once its release has gone" {
+  with_holds(() => {
+    parts = queue_release_of_five()
+    send_whole(is_delivered: true)
+    write_file("mail/releases/{parts[0]}", "")
+    start_with(:answered_later, "more")
+    expect_each_once(five_plain)
+    expect reach("more") == 100
+  })
+}
+
+test "an earlier version's parts aren't sent as well as their release's parcel" {
+  with_holds(() => {
+    parts = queue_release_of_five()
+    send_whole(is_delivered: false)
+    for part in parts[..2] { write_part(part) }
+    main_host().start()
+    expect_each_once(five_plain)
+  })
+}
