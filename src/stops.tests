@@ -253,3 +253,43 @@ test "an earlier version's parts aren't sent as well as their release's parcel" 
     expect_each_once(five_plain)
   })
 }
+
+// What an earlier version left of one part. A power cut may empty it or leave zeros, and a kill may
+// leave the draft of its parcel too.
+type LeftPart = missing | empty | zeros | whole | begun
+
+// How far the release itself had got.
+type Progress = not_sent | in_outbox | delivered
+
+test "whatever parts an earlier version left, everyone gets each reply once" (
+  left: [LeftPart; 5],
+  progress: Progress,
+  other_mail: OtherMail,
+  interruption: (Changes, Stop)?,
+) {
+  with_holds(() => {
+    parts = queue_release_of_five()
+    if progress is not :not_sent { send_whole(progress is :delivered) }
+    for at, part in parts {
+      match left[at] {
+        :missing => {}
+        :empty => write_file("mail/releases/{part}", "")
+        :zeros => write_file("mail/releases/{part}", List.filled(56, u8(0)))
+        // With its release gone, it looks like any other job. That's a copy that was queued twice.
+        :whole | :begun if progress is :delivered => {}
+        :whole | :begun => write_part(part)
+      }
+
+      if left[at] is :begun and progress is :in_outbox {
+        write_file("mail/outbox/{part}/batches/1", "")
+      }
+    }
+
+    if interruption is some((changes, stop)) {
+      stop_after(changes, stop, () => start_with(:absent))
+    }
+
+    start_with(other_mail, "more")
+    expect_each_once(five_plain)
+  })
+}
