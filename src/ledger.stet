@@ -310,15 +310,27 @@ pub fn recover_releases(mail: Spool) {
 
   jobs = mail.ids(:releases)
   all = Set.of(jobs)
+  parcels = Set.of(mail.ids(:outbox))
   for at, job in jobs {
     invariant every earlier in jobs[..at] {
       if is_part_of(earlier, all) { io.remove(mail.job_file(:releases, earlier), _) returned _ }
     }
 
-    if is_part_of(job, all) { io.remove(mail.job_file(:releases, job), durable: false) }
+    // An earlier version left the drafts even if it did send their release whole.
+    if is_part_of(job, all) or is_part_of(job, parcels) or is_torn_part(mail, job) {
+      io.remove(mail.job_file(:releases, job), durable: false)
+    }
   }
 
   io.sync(mail.folder(:releases))
+}
+
+// Only a draft can be torn by a power failure, since parts are synced before they become jobs.
+fn is_torn_part(mail: Spool, job: JobId) -> Bool {
+  if job == spool.original_job_id(job) { return false }
+  if bytes.try_decode<Release>(io.read(mail.job_file(:releases, job))) is not none { return false }
+  Log.line("job {job}: dropped, because it's a damaged draft of a release that has gone out")
+  true
 }
 
 pub fn read_release(mail: Spool, job: JobId) -> Release {

@@ -29,6 +29,9 @@ pub fn run(mail: Spool, settings: Config, sites: Sites) {
   // No release is taken up while a draft of one of its parts may be left.
   claim before watch(_, _) { ledger.recover_releases returned _ }
 
+  // Removing a part would make any draft of its parcel look finished, so those go first.
+  claim before ledger.recover_releases(_) { outbox.recover returned _ }
+
   var all_lanes: List<Lane> = [:triage, :expansion]
   for name, _ in sites.servers {
     all_lanes.append([:small_mail(name), :broad_mail(name), :hold_mail(name)])
