@@ -1,8 +1,7 @@
 # Notes
 
 ## Open questions
-- Should refused/ keep a combined message whole? It does, as it does any other, since that's the form that README.md promises. So a server that refuses all of a combined release still costs a copy of the replies for each different message, which is an exception to rule 17.
-- Is a storm sorted fast enough when all of its replies wait for the same many lists? Rule 8 has each keep its own answers. With 1,000 teams that aren't in the cache and nobody named, 300 replies take 10 s where waiting in turn took 9, and 3,000 take 47 s where it took 30. Other storms that were measured take as long or less.
+None.
 
 ## Rules that must always hold
 1. I get one copy of a message, however many lists lead to me, and however long they took, even if a relay retries, my batch is refused, or I got it by name before it was released.
@@ -26,6 +25,8 @@
 19. A stop never loses a released reply, or makes it wait for another's list unless they're combined.
 
 Rule 1 knows me by my main address, so a reply that I got by name comes again if that changes before its release.
+
+Rule 17 has one exception: refused/ keeps a combined message whole.
 
 Rules 7 to 9 have two limits. The inbox is taken in order, so a burst delays what's behind it. And at most 128 questions are open, so mail that needs a new one may wait for a place.
 
