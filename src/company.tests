@@ -1,6 +1,6 @@
 // A small company for the tests of the whole program: its directory and its two mailbox servers.
 import json { Json }
-import server/scenarios { FakeResponse, PeerRequest, Peers, peer_address, write_file }
+import server/scenarios { FakeResponse, PeerRequest, Peers, peer_address }
 
 pub data Letter { to: Text, text: Text }
 data Posted is Json { recipients: List<Text>, message: List<u8> }
@@ -88,16 +88,11 @@ pub fn readers(letters: [Letter], text: Str) -> Text {
 
 pub const max_combined_bytes = 1000
 
-pub fn config_text() -> Text {
+pub fn config(max_deliveries: Int = 10) -> Text {
   """
     \{"directory": "{peer_address("directory")}", "batch_size": 2, "small_audience": 3,
-    "max_deliveries": 10, "moderator": "postmaster@co", "max_combined_bytes": {max_combined_bytes},
+    "max_deliveries": {max_deliveries}, "max_combined_bytes": {max_combined_bytes},
+    "moderator": "postmaster@co",
     "servers": \{"east": "{peer_address("east")}", "west": "{peer_address("west")}"\}\}
     """
-}
-
-// Puts a message in the inbox. Its text is its id in square brackets.
-pub fn post(id: Str, from: Str, fields: Str) {
-  message = "From: {from}@co\nMessage-ID: <{id}@co>\nSubject: Lunch\n{fields}\n\n[{id}]\n"
-  write_file("mail/inbox/{id}", message)
 }

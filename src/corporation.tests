@@ -140,7 +140,7 @@ fn ids_in(letter: Str) -> List<Text> {
 }
 
 // `more` has any other settings, each followed by a comma.
-pub fn config_text(more: Str) -> Text {
+pub fn config(more: Str = "") -> Text {
   """
     \{"directory": "{peer_address("directory")}", "moderator": "postmaster@co",
     {more} "servers": \{"east": "{peer_address("east")}"\}\}

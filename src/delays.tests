@@ -1,24 +1,9 @@
 // These tests run the real main while parts of the directory are unwell, and see whose mail waits.
-import server/scenarios { Peers, becomes_true, main_host, run_command, set_peer, wait }
-import ./company { post }
-import ./corporation { Corporation, Trouble, people, teams }
-import ./ledger
-import ./main
+import server/scenarios { Peers, becomes_true, set_peer, wait }
+import ./corporation { Corporation, Trouble, config, people, teams }
+import ./test_helpers/machine { brake, post, restart, thread_of, with_worker }
 
 with scenarios, Peers = Corporation {}
-
-pub fn with_worker(settings: Str = "", scene: fn()) {
-  scenarios.run(
-    main.main,
-    autostart: false,
-    files: [("config.json", corporation.config_text(settings))],
-    () => {
-      main_host().start_service("--spool mail run config.json")
-      wait(1s)
-      scene()
-    },
-  )
-}
 
 pub fn send(id: Str, to: [Text]) { post(id, "p1", "To: {to.join(", ")}") }
 
@@ -44,7 +29,7 @@ pub fn trouble(addresses: [Text], kind: Trouble) {
 }
 
 test "a message to a known team doesn't wait for four that need a slow one" {
-  with_worker(() => {
+  with_worker(config(), () => {
     trouble(["t0@co"], :slow(each(20s, 90s)))
     send("earlier", ["t39@co"])
     for n in 0..4 { send("news{n}", ["all@co"]) }
@@ -59,7 +44,7 @@ test "a message to a known team doesn't wait for four that need a slow one" {
 }
 
 test "a note to one person doesn't wait for messages to slow teams" {
-  with_worker(() => {
+  with_worker(config(), () => {
     count: Size = each(8, 16)
     trouble(teams(0, 40), :slow(20s))
     for n, team in teams(0, count) { send("news{n}", [team]) }
@@ -72,7 +57,7 @@ test "a note to one person doesn't wait for messages to slow teams" {
 
 test "quick mail doesn't wait for 200 messages that need 50 slow lists" {
   set_time_limit(120s)
-  with_worker(() => {
+  with_worker(config(), () => {
     slow = teams(0, 50)
     trouble(slow, :slow(20s))
     for n in 0..200 { send("news{n}", [slow[n % 50]]) }
@@ -88,7 +73,7 @@ test "quick mail doesn't wait for 200 messages that need 50 slow lists" {
 
 test "quick mail doesn't wait for the rush when a slow address answers at last" {
   set_time_limit(120s)
-  with_worker(() => {
+  with_worker(config(), () => {
     (to, count) = each((teams(0, 1), 100), (people(0, 1), 1), (teams(0, 2).reversed(), 200))
     send("earlier", ["t1@co"])
     trouble(["t0@co", "p0@co"], :slow(20s))
@@ -104,7 +89,7 @@ test "quick mail doesn't wait for the rush when a slow address answers at last" 
 }
 
 test "a note doesn't wait for broad mail that's keeping its server busy" {
-  with_worker(() => {
+  with_worker(config(), () => {
     set_peer("east", :slow(10s))
     for n, team in teams(0, 12) { send("news{n}", [team]) }
     wait(1s)
@@ -115,7 +100,7 @@ test "a note doesn't wait for broad mail that's keeping its server busy" {
 }
 
 test "a reply to 25 people and a mistyped address doesn't wait for its thread's storm" {
-  with_worker(() => {
+  with_worker(config(), () => {
     trouble(["t0@co"], :slow(20s))
     for n in 0..5 { reply("storm{n}", "oops", ["all@co"]) }
     wait(2s)
@@ -129,7 +114,7 @@ test "a reply to 25 people and a mistyped address doesn't wait for its thread's 
 }
 
 test "a thread's first message doesn't wait for replies that overtook it" {
-  with_worker(() => {
+  with_worker(config(), () => {
     trouble(["t0@co"], :slow(20s))
     reply("early", "first", ["all@co"])
     wait(1s)
@@ -145,7 +130,7 @@ pub fn most_open_at_once() -> Int? {
 
 test "at most 128 questions are open, and beyond that only mail with a new question waits" {
   set_time_limit(120s)
-  with_worker(() => {
+  with_worker(config(), () => {
     send("earlier", ["t1@co"])
     trouble(people(0, 200), :slow(20s))
     for n in 0..25 { send("news{n}", people(n * 8, 8)) }
@@ -160,7 +145,7 @@ test "at most 128 questions are open, and beyond that only mail with a new quest
 
 test "a storm that names many people doesn't get its questions in ahead of a small reply's" {
   set_time_limit(120s)
-  with_worker(() => {
+  with_worker(config(), () => {
     trouble(people(100, 3000), :slow(1s))
     for n in 0..100 { reply("storm{n}", "oops", people(100 + n * 30, 30)) }
     wait(5s)
@@ -170,7 +155,7 @@ test "a storm that names many people doesn't get its questions in ahead of a sma
 }
 
 test "a storm's replies share their questions until they're known to be broad" {
-  with_worker(() => {
+  with_worker(config(), () => {
     trouble(["all@co"] + teams(0, 40), :slow(5s))
     for n in 0..20 {
       reply("storm{n}", "oops", people(n * 10, 10).reversed() + ["all@co"])
@@ -182,7 +167,7 @@ test "a storm's replies share their questions until they're known to be broad" {
 }
 
 test "a message reaches each person once, even if its lists take longer than the cache keeps them" {
-  with_worker(() => {
+  with_worker(config(), () => {
     for n in 0..8 {
       Peers.lists["level{n}@co"] = people(n, 2) + ["level{(n + 1) % 8}@co"]
       trouble(["level{n}@co"], :slow(50s))
@@ -195,7 +180,7 @@ test "a message reaches each person once, even if its lists take longer than the
 }
 
 test "a message that has waited out a failure goes to who was on its other lists when they answered" {
-  with_worker(() => {
+  with_worker(config(), () => {
     Peers.lists["club@co"] = ["p1@co", "p2@co"]
     trouble(["p3@co"], each(:failing, :silent))
     send("news", ["club@co", "p3@co"])
@@ -224,12 +209,12 @@ fn hold(threads: [(Text, Text)]) {
 }
 
 pub fn release(thread: Str) {
-  id = ledger.fingerprint("of-{thread}@co")
-  expect run_command("--spool mail release {id} --all").exit_code == 0
+  id = thread_of("of-{thread}")
+  expect brake("release {id} --all").exit_code == 0
 }
 
 test "a broad reply waits for its sender's lookup only if it's held" {
-  with_worker(hair_trigger, () => {
+  with_worker(config(hair_trigger), () => {
     trouble(["a7@co"], each(:slow(20s), :failing, :silent))
     reply("passed", "oops", ["t1@co"], from: "a7")
     expect arrives_at_once("passed", 100)
@@ -259,7 +244,7 @@ test "whatever 50 other jobs are waiting for, quick mail arrives at once, and th
   ailments: Ailments,
 ) {
   set_time_limit(120s)
-  with_worker(hair_trigger, () => {
+  with_worker(config(hair_trigger), () => {
     jobs = List.filled_by(50, n => needs[n % needs.size])
     var threads: List<(Text, Text)> = [("mine", "t1@co")]
     for n, need in jobs {
@@ -268,8 +253,7 @@ test "whatever 50 other jobs are waiting for, quick mail arrives at once, and th
     }
 
     hold(threads)
-    main_host().kill()  // It forgets what it has looked up.
-    main_host().start()
+    restart()
     for n, need in jobs {
       address = need.address(n)
       Peers.lists["outer{n}@co"] = [address, "t{100 + n}@co"]
@@ -318,7 +302,7 @@ test "a reply to few people doesn't wait for its thread's storm, however it's ad
   extras: List<Extra>,
   is_held: Bool,
 ) {
-  with_worker(hair_trigger, () => {
+  with_worker(config(hair_trigger), () => {
     if is_held { hold([("storm", "t1@co")]) }
     trouble(["t0@co"], :slow(20s))
     for n in 0..3 { reply("storm{n}", "of-storm", ["all@co"]) }

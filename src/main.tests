@@ -1,39 +1,23 @@
 // These tests run the real main on a simulated machine, against the company in company.tests.
-import io
 import tasks
 import server/scenarios {
-  CommandResult, Peers, becomes_true, checkpoint, kill, main_host, read_file, run_command, set_peer,
-  start, wait, write_file,
+  CommandResult, Peers, becomes_true, checkpoint, main_host, read_file, run_command, set_peer, wait,
+  write_file,
 }
-import ./company { Company, Letter, post }
-import ./ledger
+import ./company { Company, Letter, config, max_combined_bytes }
+import ./test_helpers/machine {
+  brake, files_in, is_idle, names_in, post, restart, shown, thread_of, with_worker, without_worker,
+}
 
 with scenarios, Peers = Company {}
 
 const everyone = "ann bo cy di ed flo"
 
-fn with_worker(scene: fn()) {
-  scenarios.run(main, autostart: false, files: [("config.json", company.config_text())], () => {
-    main_host().start_service("--spool mail run config.json")
-    wait(1s)
-    scene()
-  })
-}
-
 fn readers(id: Str) -> Text { company.readers(Peers.letters, "[{id}]") }
 fn arrives(id: Str, names: Str) -> Bool { becomes_true(5s, () => readers(id) == names) }
 
-// A save that's killed may leave a hidden temporary file, which doesn't count.
-fn names_in(folder: Str) -> List<Text> {
-  names = main_host()
-    .run_function(() => io.Folder.open_to_read("mail").list_names(folder) catch e { panic("{e}") })
-  names.filter(name => not name.ends_with(".saving~"))
-}
-
-fn files_in(folder: Str) -> Int { names_in(folder).size }
-
 test "each person gets one copy, however many lists lead to them" {
-  with_worker(() => {
+  with_worker(config(), () => {
     post("news", "ann", "To: All <ALL@co>, eng@co\nCc: boss@co, cy@co, typo@co")
     expect arrives("news", everyone)
     expect Peers.lookups.sorted() == ["all@co", "boss@co", "cy@co", "eng@co", "sales@co", "typo@co"]
@@ -41,7 +25,7 @@ test "each person gets one copy, however many lists lead to them" {
 }
 
 test "a hidden recipient gets the message, and is named only to their own server" {
-  with_worker(() => {
+  with_worker(config(), () => {
     since = checkpoint()
     post("news", "ann", "To: bo@co, typo@co\nBcc: gus@co, secret@co")
     expect arrives("news", "bo gus")
@@ -60,14 +44,14 @@ fn is_named_in_a_letter(name: Str) -> Bool {
 }
 
 test "a relay's fields don't reveal a hidden recipient" {
-  with_worker(() => {
+  with_worker(config(), () => {
     post("news", "ann", "{for_gus}\nTo: bo@co\nBcc: gus@co")
     expect arrives("news", "bo gus") and not is_named_in_a_letter("gus")
   })
 }
 
 test "a server's complaint about a hidden recipient doesn't put their address in the log" {
-  with_worker(() => {
+  with_worker(config(), () => {
     post("earlier", "ann", "To: gus@co")
     expect arrives("earlier", "gus")
     since = checkpoint()
@@ -82,7 +66,7 @@ test "a server's complaint about a hidden recipient doesn't put their address in
 }
 
 test "a message that's malformed or for nobody is set aside" {
-  with_worker(() => {
+  with_worker(config(), () => {
     post("bad", "ann", "To: bo")
     post("lost", "ann", "To: typo@co")
     post("fine", "ann", "To: bo@co")
@@ -92,7 +76,7 @@ test "a message that's malformed or for nobody is set aside" {
 }
 
 test "a server that's down gets its mail later, and doesn't delay the other" {
-  with_worker(() => {
+  with_worker(config(), () => {
     set_peer("west", each(:down, :stall, :status(404), :status(500)))
     for id in 0..6 { post("n{id}", "ann", "To: all@co") }
     expect becomes_true(5s, () => Peers.letters.size == 18) and readers("n5") == "ann bo cy"
@@ -102,7 +86,7 @@ test "a server that's down gets its mail later, and doesn't delay the other" {
 }
 
 test "a batch that its server refuses is kept, and isn't sent again" {
-  with_worker(() => {
+  with_worker(config(), () => {
     set_peer("west", :status(each(400, 413, 422)))
     post("news", "ann", "To: bo@co, di@co")
     expect becomes_true(5s, () => files_in("refused") == 1 and files_in("outbox") == 0)
@@ -111,7 +95,7 @@ test "a batch that its server refuses is kept, and isn't sent again" {
 }
 
 test "mail waits for a directory that's down" {
-  with_worker(() => {
+  with_worker(config(), () => {
     set_peer("directory", each(:down, :status(404)))
     post("news", "ann", "To: all@co")
     wait(20s)
@@ -121,7 +105,7 @@ test "mail waits for a directory that's down" {
 }
 
 test "a list's damaged entries cost nobody else their mail, and aren't named in the log" {
-  with_worker(() => {
+  with_worker(config(), () => {
     Peers.lists["team@co"] = ["cy@co", "di@co", "ed@co"]
     Peers.answers["starters@co"] = `{"type":"list","lists":[null,"team@co"],"people":[`
       + `{"address":"ann@co","server":"east"},{"address":"bo@co"},`
@@ -138,7 +122,7 @@ test "a list's damaged entries cost nobody else their mail, and aren't named in 
 }
 
 test "a person whose own entry is damaged counts as unknown" {
-  with_worker(() => {
+  with_worker(config(), () => {
     Peers.answers["bo@co"] = `{"type":"person","address":"bo@co"}`
     Peers.answers["gus@co"] = `{"type":"person","address":"gus@co","server":null}`
     since = checkpoint()
@@ -149,25 +133,26 @@ test "a person whose own entry is damaged counts as unknown" {
 }
 
 test "a second worker, or one with a bad config, doesn't start" {
-  with_worker(() => {
-    second = run_command("--spool mail run config.json")
+  with_worker(config(), () => {
+    second = brake("run config.json")
     expect second.exit_code == 1 and second.stderr.contains("another worker")
-    write_file("bad.json", company.config_text().replace(`"batch_size": 2`, `"batch_size": 0`))
+    write_file("bad.json", config().replace(`"batch_size": 2`, `"batch_size": 0`))
     expect run_command("--spool other run bad.json").exit_code == 2
   })
 }
 
 test "a config whose URL has no scheme is refused with 2" {
-  config = `{"directory": "directory.example.com", "servers": {}, "moderator": "postmaster@co"}`
-  scenarios.run(main, autostart: false, files: [("config.json", config)], () => {
-    expect run_command("--spool mail run config.json")
+  settings = `{"directory": "directory.example.com", "servers": {}, "moderator": "postmaster@co"}`
+  without_worker(() => {
+    write_file("config.json", settings)
+    expect brake("run config.json")
       == CommandResult { exit_code: 2, stderr: "brake: the URL for directory isn't valid\n" }
   })
 }
 
 test "whichever setting is wrong, the worker names it and exits with 2" {
-  scenarios.run(main, autostart: false, () => {
-    config = company.config_text().replace("\"batch_size", `"window_minutes": 60, "batch_size`)
+  without_worker(() => {
+    settings = config().replace("\"batch_size", `"window_minutes": 60, "batch_size`)
     numbers = [
       "window_minutes", "batch_size", "small_audience", "max_deliveries", "max_combined_bytes",
     ]
@@ -178,14 +163,14 @@ test "whichever setting is wrong, the worker names it and exits with 2" {
     }
 
     setting = "\"{name}\": {start}"
-    write_file("config.json", config.replace(setting, setting + damage))
-    refused = run_command("--spool mail run config.json")
+    write_file("config.json", settings.replace(setting, setting + damage))
+    refused = brake("run config.json")
     expect refused.exit_code == 2 and refused.stderr.contains(name)
   })
 }
 
 test "whatever fails, each person gets one copy, even if a list changes meanwhile" {
-  with_worker(() => {
+  with_worker(config(), () => {
     post("news", "ann", "To: eng@co, legal@co")
     simulate(() => wait(1s))
     Peers.lists["eng@co"].reverse()
@@ -196,7 +181,7 @@ test "whatever fails, each person gets one copy, even if a list changes meanwhil
 }
 
 test "a message that arrives twice is delivered once" {
-  with_worker(() => {
+  with_worker(config(), () => {
     for _ in 0..2 {
       post("news", "ann", "To: all@co")
       wait(2s)
@@ -207,7 +192,7 @@ test "a message that arrives twice is delivered once" {
 }
 
 test "a message that a relay brings twice is delivered once" {
-  with_worker(() => {
+  with_worker(config(), () => {
     for relay in ["a", "b"] {
       post("news", "ann", "Received: from {relay}\nTo: all@co")
       wait(2s)
@@ -218,7 +203,7 @@ test "a message that a relay brings twice is delivered once" {
 }
 
 test "two files that differ only in Bcc are two messages" {
-  with_worker(() => {
+  with_worker(config(), () => {
     for name in ["gus", "hal"] {
       post("news", "ann", "Bcc: {name}@co")
       wait(2s)
@@ -238,7 +223,7 @@ fn start_storm() {
 }
 
 test "a runaway thread holds broad replies, and lets all other mail through" {
-  with_worker(() => {
+  with_worker(config(), () => {
     start_storm()
     reply_all("broad", "cy")
     post("hidden", "cy", "To: ann@co\nBcc: all@co\nReferences: <oops@co>")
@@ -253,7 +238,7 @@ test "a runaway thread holds broad replies, and lets all other mail through" {
 }
 
 test "a hold outlasts a restart and the window, and covers replies that name only their parent" {
-  with_worker(() => {
+  with_worker(config(), () => {
     start_storm()
     post("child", "cy", "To: all@co\nIn-Reply-To: <second@co>")
     wait(2s)
@@ -273,7 +258,7 @@ fn answer(id: Str, parent: Str, to: Str) {
 }
 
 test "a hold covers the replies below one that arrived before its parent" {
-  with_worker(() => {
+  with_worker(config(), () => {
     start_storm()
     answer("child", "parent", "ann")
     answer("parent", "oops", "ann")
@@ -283,7 +268,7 @@ test "a hold covers the replies below one that arrived before its parent" {
 }
 
 test "a storm below a message that's late isn't let loose when that arrives" {
-  with_worker(() => {
+  with_worker(config(), () => {
     for n in 0..each(2, 3) { answer("storm{n}", "late", "all") }
     answer("late", "oops", "ann")
     answer("next", each("late", "storm0"), "all")
@@ -292,7 +277,7 @@ test "a storm below a message that's late isn't let loose when that arrives" {
 }
 
 test "once a late message joins two runaway threads, new replies are held in the upper one" {
-  with_worker(() => {
+  with_worker(config(), () => {
     start_storm()
     for n in 0..2 { answer("storm{n}", "late", "all") }
     answer("above", "oops", "all")
@@ -304,7 +289,7 @@ test "once a late message joins two runaway threads, new replies are held in the
 }
 
 test "replies count toward their thread's limit for an hour" {
-  with_worker(() => {
+  with_worker(config(), () => {
     (pause, reached) = each((59m, ""), (61m, everyone))
     start_storm()
     main_host().move_clock(pause)
@@ -314,7 +299,7 @@ test "replies count toward their thread's limit for an hour" {
 }
 
 test "a hold covers a reply whose references begin with a message that never came here" {
-  with_worker(() => {
+  with_worker(config(), () => {
     start_storm()
     post("cut", "cy", "To: all@co\nReferences: <private@co> <second@co>")
     wait(2s)
@@ -323,7 +308,7 @@ test "a hold covers a reply whose references begin with a message that never cam
 }
 
 test "a thread runs away even if each reply's references begin with an unknown message" {
-  with_worker(() => {
+  with_worker(config(), () => {
     post("oops", "ann", "To: all@co")
     wait(2s)
     for n in 0..3 {
@@ -336,7 +321,7 @@ test "a thread runs away even if each reply's references begin with an unknown m
 }
 
 test "a hold covers a reply that names its thread between two unknown messages" {
-  with_worker(() => {
+  with_worker(config(), () => {
     start_storm()
     post("between", "cy", "To: all@co\nReferences: <private@co> <second@co> <aside@co>")
     wait(2s)
@@ -345,7 +330,7 @@ test "a hold covers a reply that names its thread between two unknown messages" 
 }
 
 test "a hold covers a reply whose mail program wrote the id carelessly" {
-  with_worker(() => {
+  with_worker(config(), () => {
     start_storm()
     post("careless", "cy", "To: all@co\nIn-Reply-To: {each("oops@co", "<oops@\n co>")}")
     wait(2s)
@@ -354,7 +339,7 @@ test "a hold covers a reply whose mail program wrote the id carelessly" {
 }
 
 test "a hold covers a reply whose id was used before, in another thread" {
-  with_worker(() => {
+  with_worker(config(), () => {
     start_storm()
     answer("same", "news", "ann")
     answer("same", "oops", "all")
@@ -363,7 +348,7 @@ test "a hold covers a reply whose id was used before, in another thread" {
 }
 
 test "a reply that names only unknown messages, or a message that names none, passes a hold" {
-  with_worker(() => {
+  with_worker(config(), () => {
     _ = hold_two()
     answer("stray", "private", "all")
     post("oops", "cy", "To: all@co")
@@ -373,7 +358,7 @@ test "a reply that names only unknown messages, or a message that names none, pa
 }
 
 test "a storm that's waiting for a slow list delays no other mail" {
-  with_worker(() => {
+  with_worker(config(), () => {
     Peers.slow_address = each("all@co", "sales@co")
     for id in 0..20 { reply_all("storm{id}", "bo") }
     wait(1s)
@@ -395,7 +380,7 @@ fn told() -> Text {
 }
 
 test "each sender is told once, by whichever address they write from" {
-  with_worker(() => {
+  with_worker(config(), () => {
     start_storm()
     for id, sender in ["ann", "boss", "cy", "cy", "gus", "all", "stranger"] {
       reply_all("r{id}", sender)
@@ -407,7 +392,7 @@ test "each sender is told once, by whichever address they write from" {
 }
 
 test "whatever fails, a held reply isn't delivered and its sender is told once" {
-  with_worker(() => {
+  with_worker(config(), () => {
     start_storm()
     for id in ["third", "fourth"] { reply_all(id, "cy") }
     simulate(() => wait(1s))
@@ -417,8 +402,6 @@ test "whatever fails, a held reply isn't delivered and its sender is told once" 
     expect told() == "cy" and Peers.letters.size == 18 + 1
   })
 }
-
-fn brake(arguments: Str) -> CommandResult { run_command("--spool mail {arguments}") }
 
 // Holds a reply from cy and then one from di, which is let through to hal. Returns the ids of the
 // thread and of the replies.
@@ -436,7 +419,7 @@ fn hold_two() -> (Text, Text, Text) {
 }
 
 test "a moderator reads, releases and discards replies, and then reopens the thread" {
-  with_worker(() => {
+  with_worker(config(), () => {
     (thread, third, fourth) = hold_two()
     shown = brake("show {thread} {third}").stdout
     expect shown.contains("[third]") and not shown.contains("gus")
@@ -454,7 +437,7 @@ test "a moderator reads, releases and discards replies, and then reopens the thr
 }
 
 test "replies that still wait in a reopened thread are listed, and go singly unless they're combined" {
-  with_worker(() => {
+  with_worker(config(), () => {
     (thread, _, _) = hold_two()
     expect brake("reopen {thread}").stdout == "reopened, with 2 still waiting\n"
     expect brake("held").stdout.starts_with("thread {thread}: open, 2 waiting\n")
@@ -467,14 +450,14 @@ test "replies that still wait in a reopened thread are listed, and go singly unl
 }
 
 test "a held reply that a relay brings again is listed once, and released once" {
-  with_worker(() => {
+  with_worker(config(), () => {
     start_storm()
     for trace in ["Received: from a", "Received: from b\nDelivered-To: all@co"] {
       post("third", "cy", "{trace}\nTo: all@co\nReferences: <oops@co>")
       wait(2s)
     }
 
-    thread = ledger.fingerprint("oops@co")
+    thread = thread_of("oops")
     expect brake("held").stdout.starts_with("thread {thread}: held, 1 waiting\n")
     expect brake("release {thread} --all").stdout == "released 1 reply\n"
     wait(2s)
@@ -483,13 +466,13 @@ test "a held reply that a relay brings again is listed once, and released once" 
 }
 
 test "a reply that was held once for each of a relay's tries goes out once when they're released" {
-  with_worker(() => {
+  with_worker(config(), () => {
     (thread, third, fourth) = hold_two()
     raw = read_file("mail/held/{thread}/{third}") else panic("it's held")
     write_file("mail/held/{thread}/{fourth}", "Received: from a\n{raw}")
 
     // It then has to wait for lookups.
-    if each(true, false) { restart_with(company.config_text()) }
+    if each(true, false) { restart_with(config()) }
     expect brake("release {thread} {each("--all", "--all --combine")}").exit_code == 0
     expect becomes_true(5s, () => files_in("releases") + files_in("outbox") == 0)
     expect readers("third") == "{everyone} gus"
@@ -498,7 +481,7 @@ test "a reply that was held once for each of a relay's tries goes out once when 
 }
 
 test "a reply that a relay brings twice counts once toward its thread's limit" {
-  with_worker(() => {
+  with_worker(config(), () => {
     for relay in ["a", "b"] {
       post("first", "bo", "Received: from {relay}\nTo: all@co\nReferences: <oops@co>")
       wait(2s)
@@ -549,7 +532,7 @@ fn Relayed.file(self) -> Text {
 
 test "files are one message just when they differ only in a relay's fields" (files: Relayings) {
   set_time_limit(120s)
-  with_worker(() => {
+  with_worker(config(), () => {
     (thread, _, _) = hold_two()  // It has another reply with this id.
     for n, relayed in files {
       write_file("mail/inbox/relayed{n}", relayed.file())
@@ -564,7 +547,7 @@ test "files are one message just when they differ only in a relay's fields" (fil
 }
 
 test "a moderator's mistakes change nothing" {
-  with_worker(() => {
+  with_worker(config(), () => {
     (thread, third, _) = hold_two()
     expect brake("release {thread}").exit_code == 2
     expect brake("discard {thread} {third} --all").exit_code == 2
@@ -579,7 +562,7 @@ test "a moderator's mistakes change nothing" {
 }
 
 test "of several moderators at once, one decides a reply, and a new reply isn't lost" {
-  with_worker(() => {
+  with_worker(config(), () => {
     (thread, third, _) = hold_two()
     reply_all("fifth", "ed")
     commands = ["release", "discard", "release"]
@@ -587,15 +570,14 @@ test "of several moderators at once, one decides a reply, and a new reply isn't 
       only: [],
       () => tasks.map(commands, command => brake("{command} {thread} {third}").exit_code),
     )
-    busy_folders = ["inbox", "queue", "releases", "outbox"]
-    expect becomes_true(1m, () => busy_folders.all(folder => files_in(folder) == 0))
+    expect becomes_true(1m, () => is_idle())
     expect codes.sorted() == [0, 1, 1] and brake("held").stdout.contains("2 waiting")
     expect readers("third") == if codes[1] == 0 { "" } else { "{everyone} gus" }
   })
 }
 
 test "whatever fails, a released reply goes out once" {
-  with_worker(() => {
+  with_worker(config(), () => {
     (thread, _, _) = hold_two()
     simulate(() => {
       _ = brake("release {thread} {each("--all", "--all --combine")}")
@@ -611,7 +593,7 @@ test "whatever fails, a released reply goes out once" {
 }
 
 test "a combined message shows each person only the replies that were sent to them" {
-  with_worker(() => {
+  with_worker(config(), () => {
     (thread, _, _) = hold_two()
     before = Peers.letters.size
     expect brake("release {thread} --all --combine").stdout == "released 2 replies\n"
@@ -632,7 +614,7 @@ fn message_ids(letters: [Letter]) -> List<Text> {
 }
 
 test "a hold covers a reply that names only the combined message" {
-  with_worker(() => {
+  with_worker(config(), () => {
     (thread, _, _) = hold_two()
     expect brake("release {thread} --all --combine").exit_code == 0
     expect arrives("fourth", "cy di ed flo hal")
@@ -643,7 +625,7 @@ test "a hold covers a reply that names only the combined message" {
 }
 
 test "whichever letter of a held thread a broad reply answers, it's held in that thread" {
-  with_worker(() => {
+  with_worker(config(), () => {
     (thread, _, _) = hold_two()
     expect brake("release {thread} {each("--all", "--all --combine")}").exit_code == 0
     expect arrives("fourth", "cy di ed flo hal")
@@ -658,7 +640,7 @@ test "whichever letter of a held thread a broad reply answers, it's held in that
 }
 
 test "a release names no hidden recipient in the log, or to anyone but their own server" {
-  with_worker(() => {
+  with_worker(config(), () => {
     (thread, _, _) = hold_two()
     post("fifth", "ed", "To: all@co\nBcc: ivy@co, secret@co\nReferences: <oops@co>")
     wait(1s)
@@ -674,7 +656,7 @@ test "a release names no hidden recipient in the log, or to anyone but their own
 }
 
 test "a relay's fields don't reveal a hidden recipient of released replies" {
-  with_worker(() => {
+  with_worker(config(), () => {
     start_storm()
     for id in ["third", "fourth"] {
       post(id, "cy", "{for_gus}\nTo: all@co\nBcc: gus@co\nReferences: <oops@co>")
@@ -682,7 +664,7 @@ test "a relay's fields don't reveal a hidden recipient of released replies" {
 
     wait(2s)
     (options, in_one_message) = each(("--all", ""), ("--all --combine", "{everyone} gus"))
-    expect brake("release {ledger.fingerprint("oops@co")} {options}").exit_code == 0
+    expect brake("release {thread_of("oops")} {options}").exit_code == 0
     expect arrives("third", "{everyone} gus") and arrives("fourth", "{everyone} gus")
     expect company.readers(Peers.letters, "Subject: 2 replies") == in_one_message
     expect not is_named_in_a_letter("gus")
@@ -690,26 +672,24 @@ test "a relay's fields don't reveal a hidden recipient of released replies" {
 }
 
 test "a released reply whose list has been emptied is set aside" {
-  with_worker(() => {
+  with_worker(config(), () => {
     start_storm()
     answer("third", "oops", "legal")
     Peers.lists["legal@co"] = []
-    main_host().kill()  // It forgets what it has looked up.
-    main_host().start()
-    expect brake("release {ledger.fingerprint("oops@co")} --all").exit_code == 0
+    restart()
+    expect brake("release {thread_of("oops")} --all").exit_code == 0
     expect becomes_true(5s, () => files_in("releases") == 0) and files_in("rejected") == 1
   })
 }
 
 test "whatever becomes of a list, each released reply is either delivered or kept" {
-  with_worker(() => {
+  with_worker(config(), () => {
     (thread, _, _) = hold_two()
     answer("fifth", "oops", "legal")
     answer("sixth", "oops", "all")
     list = each("legal@co", "all@co", "eng@co")
     if each(true, false) { Peers.lists[list] = [] } else { _ = Peers.lists.swap_remove(list) }
-    main_host().kill()
-    main_host().start()
+    restart()
     expect brake("release {thread} {each("--all", "--all --combine")}").exit_code == 0
     expect becomes_true(5s, () => files_in("releases") + files_in("outbox") == 0)
 
@@ -721,7 +701,7 @@ test "whatever becomes of a list, each released reply is either delivered or kep
 }
 
 test "a release that's too large for one message makes several" {
-  with_worker(() => {
+  with_worker(config(), () => {
     (thread, _, _) = hold_two()
     for id in ["fifth", "sixth"] {
       post(id, "ed", "To: all@co\nReferences: <oops@co>\nX-Padding: {"x".repeat(100)}")
@@ -736,7 +716,7 @@ test "a release that's too large for one message makes several" {
 }
 
 test "each part of a large release is filled before the next is begun" {
-  with_worker(() => {
+  with_worker(config(), () => {
     (thread, _, _) = hold_two()
     expect brake("discard {thread} --all").exit_code == 0
     for n in 0..6 {
@@ -756,7 +736,7 @@ fn combined_letters_fit() -> Bool {
 }
 
 test "a combined message is within its size limit as it's delivered" {
-  with_worker(() => {
+  with_worker(config(), () => {
     (thread, _, _) = hold_two()
     for n in 0..8 { reply_all("more{n}", "ed") }
     wait(2s)
@@ -772,7 +752,7 @@ test "whatever the replies are like, each is released once, and no combined mess
   shapes: Shapes,
 ) {
   set_time_limit(120s)
-  with_worker(() => {
+  with_worker(config(), () => {
     (thread, _, _) = hold_two()
     for n, shape in shapes {
       write_file(
@@ -800,7 +780,7 @@ test "whatever the replies are like, each is released once, and no combined mess
 }
 
 test "a thread is forgotten after a week, unless a reply is still waiting" {
-  with_worker(() => {
+  with_worker(config(), () => {
     (thread, third, fourth) = hold_two()
     post("news", "ann", "To: bo@co")
     expect arrives("news", "bo") and brake("discard {thread} {third}").exit_code == 0
@@ -819,7 +799,7 @@ test "a thread is forgotten after a week, unless a reply is still waiting" {
 }
 
 test "a hold lapses after a quiet week with nothing waiting" {
-  with_worker(() => {
+  with_worker(config(), () => {
     (days, reached) = each((6, ""), (8, everyone))
     (thread, _, _) = hold_two()
     expect brake("discard {thread} --all").exit_code == 0
@@ -831,7 +811,7 @@ test "a hold lapses after a quiet week with nothing waiting" {
 }
 
 test "a hold that's over a week old still covers a reply that names only its parent" {
-  with_worker(() => {
+  with_worker(config(), () => {
     (thread, third, _) = hold_two()
     main_host().move_clock(24h * 8)
     wait(11m, jumps: 10)
@@ -842,7 +822,7 @@ test "a hold that's over a week old still covers a reply that names only its par
 }
 
 test "a hold that's over a week old still covers the replies below one that came before its parent" {
-  with_worker(() => {
+  with_worker(config(), () => {
     _ = hold_two()
     answer("child", "parent", "ann")
     answer("parent", "oops", "ann")
@@ -854,24 +834,23 @@ test "a hold that's over a week old still covers the replies below one that came
 }
 
 test "mail for a server that isn't in the config waits until it is" {
-  with_worker(() => {
-    config = read_file("config.json") else panic("the worker has a config")
-    restart_with(config.replace(`"west":`, `"north":`))
+  with_worker(config(), () => {
+    restart_with(config().replace(`"west":`, `"north":`))
     post("news", "ann", "To: bo@co, di@co")
     expect arrives("news", "bo")
-    restart_with(config)
+    restart_with(config())
     expect arrives("news", "bo di")
   })
 }
 
-fn restart_with(config: Str) {
+fn restart_with(settings: Str) {
   main_host().send_sigterm()
-  write_file("config.json", config)
+  write_file("config.json", settings)
   main_host().start()
 }
 
 test "in any order, and whatever fails, messages that share questions each arrive once" {
-  with_worker(() => {
+  with_worker(config(), () => {
     Peers.slow_address = "sales@co"
     for id, list in ["all", "sales", "eng", "all"] { post("n{id}", "ann", "To: {list}@co") }
     simulate(() => wait(1s))
@@ -885,7 +864,7 @@ test "in any order, and whatever fails, messages that share questions each arriv
 test "the commands answer as they should when no worker has run" {
   news = "From: ann@co\nTo: all@co\nMessage-ID: <news@co>\n\nHello.\n"
   rest = "Subject: Re: Lunch\nMessage-ID: <r4@co>\nReferences: <oops@co>\n\nPlease remove me.\n"
-  scenarios.run(main, autostart: false, () => {
+  without_worker(() => {
     write_file("mail/held/.keep", "")
     write_file("mail/inbox/news", news)
     expect brake("held") == CommandResult {}
@@ -906,19 +885,11 @@ test "the commands answer as they should when no worker has run" {
   })
 }
 
-// Returns what `show` prints for a held reply with this file.
-fn shown(file: Str) -> Text {
-  write_file("mail/held/abc/def", file)
-  printed = brake("show abc def")
-  expect printed.exit_code == 0
-  printed.stdout
-}
-
 test "a held reply is shown without the fields that could name a hidden recipient" {
   from = "From: cy@co\nTo: all@co\n"
   rest = "Subject: Re: Lunch\nMessage-ID: <r4@co>\nReferences: <oops@co>\n\nPlease remove me.\n"
   date = "Sat, 9 Jan 2027 09:00:00 +0000\n"
-  scenarios.run(main, autostart: false, () => {
+  without_worker(() => {
     above = "Delivered-To: gus@co\nX-Original-To: gus@co\n"
     below = "Envelope-To: gus@co\nApparently-To: gus@co\n"
     expect shown("{above}{from}Bcc: gus@co\n{below}{rest}") == from + rest
@@ -949,14 +920,11 @@ test "a held reply is shown without the fields that could name a hidden recipien
 fn shown_words(rest: Str, line_end: Str = "\n") -> Text {
   start =
     "From: cy@co\nTo: all@co\nSubject: Re: Lunch\nMessage-ID: <r4@co>\nReferences: <oops@co>\n"
-  write_file("mail/held/abc/def", "{start}{rest}".replace("\n", line_end))
-  printed = brake("show abc def --words")
-  expect printed.exit_code == 0
-  printed.stdout
+  shown("{start}{rest}".replace("\n", line_end), "--words")
 }
 
 test "a held reply's own words are shown as one line that's safe for a terminal" {
-  scenarios.run(main, autostart: false, () => {
+  without_worker(() => {
     body = "  Please remove\nme.\u{1b}[31m\n--\nThanks\n\n-----Original Message-----\nWhose mug?\n"
     expect shown_words("Bcc: gus@co\n\n{body}") == "Please remove me.\u{fffd}[31m -- Thanks\n"
 
@@ -975,7 +943,7 @@ test "a held reply's own words are shown as one line that's safe for a terminal"
 }
 
 test "a reply's words come from its first plain part that isn't attached or enclosed" {
-  scenarios.run(main, autostart: false, () => {
+  without_worker(() => {
     nested = """
       MIME-Version: 1.0
       Content-Type: multipart/mixed;

@@ -4,17 +4,21 @@ import bytes
 import io
 import tasks
 import server/scenarios {
-  CommandResult, Peers, becomes_true, checkpoint, main_host, run_command, set_disk_fault,
-  start_command, wait, write_file,
+  CommandResult, Peers, becomes_true, checkpoint, main_host, set_disk_fault, start_command, wait,
+  write_file,
 }
 import ./addresses { Address }
-import ./company { Company }
+import ./company { Company, config }
 import ./ledger
-import ./main
 import ./spool { JobId }
+import ./test_helpers/machine {
+  brake, output_of, post, restart, thread_of, with_worker, without_worker,
+}
 import ./threads { Policy, Post, Thread }
 
 with scenarios, Peers = Company {}
+
+const thread = thread_of("oops")
 
 fn names(prefix: Str, count: Size) -> List<Text> { List.filled_by(count, n => "{prefix}{n}") }
 
@@ -22,13 +26,10 @@ fn people(prefix: Str, count: Size) -> List<Text> { names(prefix, count).map(nam
 
 const ivy = `{"type":"person","address":"ivy@co","server":"west"}`
 
-fn with_worker(scene: fn()) {
-  config = company.config_text().replace(`"max_deliveries": 10`, `"max_deliveries": 0`)
-  scenarios.run(main.main, autostart: false, files: [("config.json", config)], () => {
+fn with_moderator(scene: fn()) {
+  with_worker(config(max_deliveries: 0), () => {
     Peers.lists["all@co"] = people("p", 100)
     Peers.answers["postmaster@co"] = ivy
-    main_host().start_service("--spool mail run config.json")
-    wait(1s)
     scene()
   })
 }
@@ -51,7 +52,7 @@ fn told() -> Text { readers("Subject: Held for a moderator") }
 fn alerted(subject: Str = "Re: Lunch") -> Text { readers("Subject: Thread held: {subject}\r\n") }
 
 test "an automatic reply gets no explanation, and doesn't use up its sender's one" {
-  with_worker(() => {
+  with_moderator(() => {
     reply("away", "ann", automatic)
     expect told() == "" and readers("Hello") == "" and alerted() == "ivy"
 
@@ -61,16 +62,8 @@ test "an automatic reply gets no explanation, and doesn't use up its sender's on
   })
 }
 
-fn brake(arguments: Str) -> CommandResult { run_command("--spool mail {arguments}") }
-
 // Runs a command on the storm's thread, and returns what it prints.
-fn moderate(command: Str, options: Str = "") -> Text {
-  done = brake("{command} {thread()} {options}")
-  expect done.exit_code == 0 and done.stderr == ""
-  done.stdout
-}
-
-fn thread() -> Text { ledger.fingerprint("oops@co") }
+fn moderate(command: Str, options: Str = "") -> Text { output_of("{command} {thread} {options}") }
 
 // Returns each listed reply's sender, followed by the line under it.
 fn listed(options: Str = "") -> List<Text> {
@@ -87,7 +80,7 @@ fn hold_five() {
 }
 
 test "one thread's listing is its lines from held, with each reply's words under it" {
-  with_worker(() => {
+  with_moderator(() => {
     hold_five()
     plain = brake("held").stdout
     write_file("mail/inbox/other", reply_file("o", "flo", lunch, "Hi").replace("oops", "other"))
@@ -104,12 +97,12 @@ test "one thread's listing is its lines from held, with each reply's words under
 
     _ = moderate("discard", "--all")
     _ = moderate("reopen")
-    expect moderate("held") == "thread {thread()}: open, 0 waiting\n"
+    expect moderate("held") == "thread {thread}: open, 0 waiting\n"
   })
 }
 
 test "a listing has the first 72 characters of the words, made safe for a terminal" {
-  with_worker(() => {
+  with_moderator(() => {
     reply("long", "ann", lunch, "{"é".repeat(80)} mug")
     reply("red", "bo", automatic, "\u{1b}[31m{"x".repeat(80)}")
     reply("html", "cy", "Content-Type: text/html")
@@ -119,19 +112,19 @@ test "a listing has the first 72 characters of the words, made safe for a termin
 }
 
 test "a filtered listing has just the replies that it chooses, but counts all that are waiting" {
-  with_worker(() => {
+  with_moderator(() => {
     hold_five()
     pleas = `--saying "remove  me" --saying unsubscribe`
-    expect moderate("held", pleas).starts_with("thread {thread()}: held, 5 waiting\n")
+    expect moderate("held", pleas).starts_with("thread {thread}: held, 5 waiting\n")
     expect listed(pleas) == ["bo@co    Please REMOVE me", "cy@co    Unsubscribe"]
     expect listed("--automatic") == ["ann@co    [auto] Away until Monday"]
     expect listed("--from CY@co {pleas}") == ["cy@co    Unsubscribe"]
-    expect moderate("held", "--saying gus@co") == "thread {thread()}: held, 5 waiting\n"
+    expect moderate("held", "--saying gus@co") == "thread {thread}: held, 5 waiting\n"
   })
 }
 
 test "a filter goes by the sender that's listed, and by all of the words" {
-  with_worker(() => {
+  with_moderator(() => {
     reply("long", "boss", lunch, "{"é".repeat(80)} mug -x")
     for options in ["--saying mug", "--saying -x", "--from ann@co"] {
       expect listed(options) == ["ann@co    {"é".repeat(72)}"]
@@ -147,7 +140,7 @@ fn reach(text: Str) -> Int { Peers.letters.count(letter => letter.text.contains(
 fn everyone() -> Text { names("p", 100).sorted().join(" ") }
 
 test "a moderator clears a storm with filters" {
-  with_worker(() => {
+  with_moderator(() => {
     hold_five()
     expect moderate("discard", "--automatic --from bo@co") == "discarded 0 replies\n"
     expect moderate("discard", "--saying gus@co") == "discarded 0 replies\n"
@@ -162,7 +155,7 @@ test "a moderator clears a storm with filters" {
 }
 
 test "the replies that a filter releases can be combined" {
-  with_worker(() => {
+  with_moderator(() => {
     hold_five()
     expect moderate("release", "--saying mine --saying floor --combine") == "released 2 replies\n"
     wait(10s)
@@ -173,14 +166,14 @@ test "the replies that a filter releases can be combined" {
 }
 
 test "a filter that's mixed with another way of choosing changes nothing" {
-  with_worker(() => {
+  with_moderator(() => {
     hold_five()
     before = moderate("held")
     named = before.lines()[1].words().list()[0]
     for command in ["release", "discard"] {
       for filter in ["--automatic", "--from ann@co", "--saying away"] {
         for other in ["--all", named, "--saying ''"] {
-          expect brake("{command} {thread()} {filter} {other}").exit_code == 2
+          expect brake("{command} {thread} {filter} {other}").exit_code == 2
         }
       }
     }
@@ -212,7 +205,7 @@ test "a filter decides just the replies that it lists, and none that only quotes
   is_release: Bool,
 ) {
   set_time_limit(120s)
-  with_worker(() => {
+  with_moderator(() => {
     Peers.lists["all@co"] = people("p", 4)
     for n, drawn in storm {
       mark = "Auto-Submitted: {if drawn.is_automatic { "auto-replied" } else { "no" }}"
@@ -247,7 +240,7 @@ fn listed_ids(options: Str) -> List<Text> {
 }
 
 test "of several moderators who filter at once, one decides each reply" {
-  with_worker(() => {
+  with_moderator(() => {
     Peers.lists["all@co"] = people("p", 4)
     hold_five()
     commands = ["release", "discard", "release"]
@@ -261,14 +254,14 @@ test "of several moderators who filter at once, one decides each reply" {
 }
 
 test "mail keeps moving while a command reads a reply" {
-  with_worker(() => {
+  with_moderator(() => {
     hold_five()
-    set_disk_fault(:stalled("mail/held/{thread()}/{listed_ids("")[4]}"))
+    set_disk_fault(:stalled("mail/held/{thread}/{listed_ids("")[4]}"))
     command = each("held", "release", "discard")
-    reading = start_command("--spool mail {command} {thread()} --saying 'remove me' --saying mine")
+    reading = start_command("--spool mail {command} {thread} --saying 'remove me' --saying mine")
     wait(1s)
 
-    company.post("small", "cy", "To: bo@co\nReferences: <oops@co>")
+    post("small", "cy", "To: bo@co\nReferences: <oops@co>")
     reply("late", "flo", lunch, "Remove me")
     expect becomes_true(2s, () => readers("[small]") == "bo" and told().contains("flo"))
     expect moderate("discard", listed_plainly("bo@co")) == "discarded 1 reply\n"
@@ -289,7 +282,7 @@ fn listed_plainly(sender: Str) -> Text {
 }
 
 fn with_empty_spool(scene: fn()) {
-  scenarios.run(main.main, autostart: false, () => {
+  without_worker(() => {
     for folder in ["threads", "held"] { write_file("mail/{folder}/.keep", "") }
     scene()
   })
@@ -320,9 +313,9 @@ test "a filter that has no thread, has a blank text or comes with --all exits wi
 }
 
 test "the moderator gets one alert for each hold" {
-  with_worker(() => {
+  with_moderator(() => {
     for name in ["ann", "bo", "cy"] { reply(name, name) }
-    expect alerted() == "ivy" and readers("held {thread()}") == "ivy"
+    expect alerted() == "ivy" and readers("held {thread}") == "ivy"
 
     _ = moderate("reopen")
     reply("fourth", "di")
@@ -332,7 +325,7 @@ test "the moderator gets one alert for each hold" {
 }
 
 test "a moderator's lookup that's slow or failing delays only the alert" {
-  with_worker(() => {
+  with_moderator(() => {
     if each(true, false) {
       Peers.answers["postmaster@co"] = "Try again later"
     } else {
@@ -340,7 +333,7 @@ test "a moderator's lookup that's slow or failing delays only the alert" {
     }
 
     for name in ["ann", "bo"] { reply(name, name) }
-    company.post("small", "cy", "To: di@co\nReferences: <oops@co>")
+    post("small", "cy", "To: di@co\nReferences: <oops@co>")
     _ = moderate("release", "--from bo@co")
     wait(5s)
     expect listed() == ["ann@co    Hello"] and told() == "ann bo" and readers("[small]") == "di"
@@ -354,12 +347,11 @@ test "a moderator's lookup that's slow or failing delays only the alert" {
 }
 
 test "an alert that reaches nobody is logged" {
-  with_worker(() => {
+  with_moderator(() => {
     Peers.answers["postmaster@co"] = each(`{"type":"unknown"}`, `{"type":"list"}`)
     since = checkpoint()
     reply("first", "ann")
-    main_host().kill()
-    main_host().start()
+    restart()
     wait(10m)
     expect since.log_lines().count(line => line.contains("reaches nobody")) == 1
     expect alerted() == "" and told() == "ann"
@@ -368,7 +360,7 @@ test "an alert that reaches nobody is logged" {
 
 test "whatever fails, each of 30 moderators gets one alert, and a reply to it joins the thread" {
   set_time_limit(120s)
-  with_worker(() => {
+  with_moderator(() => {
     _ = Peers.answers.swap_remove("postmaster@co")
     Peers.lists["postmaster@co"] = people("m", 20) + ["deputies@co"]
     Peers.lists["deputies@co"] = people("m", 30)[19..].map(address => copy address)
@@ -391,7 +383,7 @@ test "whatever fails, each of 30 moderators gets one alert, and a reply to it jo
 
 test "whatever fails, a hold has one alert, even if its first reply then reaches nobody" {
   set_time_limit(120s)
-  with_worker(() => {
+  with_moderator(() => {
     Peers.lists["some@co"] = people("p", 4)
     write_file("mail/inbox/a", reply_file("a", "p0", "Subject: One", "Hi").replace("all@", "some@"))
     write_file("mail/inbox/b", reply_file("b", "p1", "Subject: Two", "Hi"))
@@ -406,7 +398,7 @@ test "whatever fails, a hold has one alert, even if its first reply then reaches
 }
 
 test "a thread that an earlier version held can be filtered, and causes no alert" {
-  with_worker(() => {
+  with_moderator(() => {
     main_host().kill()
     main_host().run_function(() => io.remove("mail/alerts") catch e { panic("{e}") })
 
@@ -425,10 +417,10 @@ test "a thread that an earlier version held can be filtered, and causes no alert
       }
 
       _ = earlier.admit(post, Policy { small_audience: 3, max_deliveries: 0, window: 1h })
-      write_file("mail/held/{thread()}/{job}", raw)
+      write_file("mail/held/{thread}/{job}", raw)
     }
 
-    write_file("mail/threads/{thread()}", bytes.encode(earlier))
+    write_file("mail/threads/{thread}", bytes.encode(earlier))
     expect listed("--automatic") == ["ann@co    [auto] Away"]
 
     main_host().start()

@@ -2,16 +2,20 @@
 // broad reply is held, and Bo writes each one. The moderator is Ivy, and annie@co is Ann's alias.
 import bytes { Bytes }
 import server/scenarios {
-  Peers, becomes_true, checkpoint, main_host, read_file, run_command, set_peer, wait, write_file,
+  Peers, becomes_true, checkpoint, main_host, read_file, set_peer, wait, write_file,
 }
 import ./addresses { Address }
-import ./company { Company }
+import ./company { Company, config }
 import ./ledger
-import ./main
 import ./spool { JobId }
-import ./threads { Post, Record }
+import ./test_helpers/machine {
+  brake, post, restart, shown, thread_of, with_worker, without_worker,
+}
+import ./threads { Post, Record, Thread }
 
 with scenarios, Peers = Company {}
+
+const thread = thread_of("oops")
 
 fn staff() -> List<Text> {
   List.filled_by(95, n => "p{n}") + ["ann", "bo", "cy", "di", "gus"]
@@ -23,29 +27,23 @@ fn alias_of(name: Str, server: Str) -> Text {
   "\{\"type\":\"person\",\"address\":\"{name}@co\",\"server\":\"{server}\"\}"
 }
 
-fn config() -> Text {
-  company.config_text().replace(`"max_deliveries": 10`, `"max_deliveries": 0`)
-}
-
-fn with_worker(scene: fn()) {
-  scenarios.run(main.main, autostart: false, files: [("config.json", config())], () => {
+fn with_staff(scene: fn()) {
+  with_worker(config(max_deliveries: 0), () => {
     Peers.lists["all@co"] = staff().map(name => "{name}@co")
     Peers.lists["pair@co"] = ["cy@co", "di@co"]
     Peers.answers["annie@co"] = alias_of("ann", "east")
     Peers.answers["postmaster@co"] = alias_of("ivy", "west")
-    main_host().start_service("--spool mail run config.json")
-    wait(1s)
     scene()
   })
 }
 
 const to_ann = "To: ann@co\nCc: all@co"
 
-fn post(id: Str, fields: Str) { company.post(id, "bo", "{fields}\nReferences: <oops@co>") }
+fn post_reply(id: Str, fields: Str) { post(id, "bo", "{fields}\nReferences: <oops@co>") }
 
 // Posts a reply, and lets the worker sort it.
 fn reply(id: Str, fields: Str) {
-  post(id, fields)
+  post_reply(id, fields)
   wait(2s)
 }
 
@@ -56,22 +54,21 @@ fn told() -> Text {
 }
 
 fn alerted() -> Text { company.readers(Peers.letters, "Subject: Thread held") }
-fn thread() -> Text { ledger.fingerprint("oops@co") }
 
 // Returns what `held` says of each waiting reply, after its id and time.
 fn listed() -> List<Text> {
-  listing = run_command("--spool mail held").stdout
+  listing = brake("held").stdout
   listing.lines()[1..].map(line => line.words().list()[2..].join(" "))
 }
 
 // Decides every waiting reply, and lets the worker send them.
 fn moderate(command: Str) {
-  expect run_command("--spool mail {command} {thread()} --all").exit_code == 0
+  expect brake("{command} {thread} --all").exit_code == 0
   wait(10s)
 }
 
 test "the person whom a held reply names gets it, and after a discard nobody else has it" {
-  with_worker(() => {
+  with_staff(() => {
     reply("mug", to_ann)
     expect readers("mug") == "ann" and told() == "bo" and alerted() == "ivy"
     expect listed() == ["bo@co to 100 Lunch"]
@@ -81,7 +78,7 @@ test "the person whom a held reply names gets it, and after a discard nobody els
 }
 
 test "an alias names its person once, and an unknown address names nobody" {
-  with_worker(() => {
+  with_staff(() => {
     reply("mug", "To: ANN@co, annie@co, typo@co\nCc: cy@co, di@co, all@co")
     expect readers("mug") == "ann cy di"
     expect company.readers(Peers.letters, "\nTo: ANN@co, annie@co, typo@co\r\n") == "ann cy di"
@@ -92,7 +89,7 @@ test "an alias names its person once, and an unknown address names nobody" {
 }
 
 test "a reply that names too many people, counting its sender, is held whole" {
-  with_worker(() => {
+  with_staff(() => {
     reply("mug", "To: ann@co, bo@co, cy@co\nCc: di@co, all@co")
     expect readers("mug") == ""
     moderate("release")
@@ -101,21 +98,21 @@ test "a reply that names too many people, counting its sender, is held whole" {
 }
 
 test "being on a small list or in Bcc names nobody, and a named person's copy doesn't reveal Bcc" {
-  with_worker(() => {
+  with_staff(() => {
     reply("mug", "To: pair@co, ann@co\nCc: all@co\nBcc: gus@co\nDelivered-To: gus@co")
     expect readers("mug") == "ann" and company.readers(Peers.letters, "gus@co") == ""
   })
 }
 
 test "an automatic reply is held whole" {
-  with_worker(() => {
+  with_staff(() => {
     reply("mug", "{to_ann}\nAuto-Submitted: auto-replied")
     expect readers("mug") == "" and listed() == ["bo@co to 100 Lunch"]
   })
 }
 
 test "a combined message leaves out the replies that its reader got by name" {
-  with_worker(() => {
+  with_staff(() => {
     reply("one", "To: annie@co, cy@co, di@co\nCc: all@co")
     reply("two", "To: ann@co, cy@co\nCc: all@co")
     reply("three", to_ann)
@@ -131,7 +128,7 @@ test "a combined message leaves out the replies that its reader got by name" {
 }
 
 test "a relay's retry gives a named person no second copy, before or after a release" {
-  with_worker(() => {
+  with_staff(() => {
     for relay in ["a", "b"] { reply("mug", "Received: from {relay}\n{to_ann}") }
     expect readers("mug") == "ann" and listed().size == 1
     moderate("release")
@@ -141,12 +138,11 @@ test "a relay's retry gives a named person no second copy, before or after a rel
 }
 
 test "a named person whose server is down gets the reply later, even if the worker is killed" {
-  with_worker(() => {
+  with_staff(() => {
     set_peer("east", :down)
     reply("mug", to_ann)
     wait(28s)
-    main_host().kill()
-    main_host().start()
+    restart()
     wait(30s)
     expect listed() == ["bo@co to 100 Lunch"] and readers("mug") == ""
 
@@ -156,7 +152,7 @@ test "a named person whose server is down gets the reply later, even if the work
 }
 
 test "a named person's copy that's still on its way is neither repeated nor dropped by a decision" {
-  with_worker(() => {
+  with_staff(() => {
     (command, reached) = each(("release", everyone()), ("discard", "ann"))
     set_peer("east", :down)
     reply("mug", to_ann)
@@ -167,19 +163,13 @@ test "a named person's copy that's still on its way is neither repeated nor drop
   })
 }
 
-// The worker forgets what it has looked up.
-fn restart() {
-  main_host().kill()
-  main_host().start()
-}
-
 test "a release leaves out those who got the reply, and not those whom it names by then" {
-  with_worker(() => {
+  with_staff(() => {
     reply("mug", "To: annie@co, typo@co\nCc: all@co")
     Peers.answers["annie@co"] = alias_of("cy", "east")
     Peers.answers["typo@co"] = alias_of("di", "west")
     small = `"small_audience": `
-    write_file("config.json", config().replace("{small}3", "{small}{each(0, 3)}"))
+    write_file("config.json", config(max_deliveries: 0).replace("{small}3", "{small}{each(0, 3)}"))
     restart()
     wait(10s)
     expect readers("mug") == "ann"
@@ -189,7 +179,7 @@ test "a release leaves out those who got the reply, and not those whom it names 
 }
 
 test "a release that has nobody left to reach sends nothing, and isn't rejected" {
-  with_worker(() => {
+  with_staff(() => {
     reply("mug", to_ann)
     Peers.lists["all@co"] = []
     restart()
@@ -202,9 +192,9 @@ test "a release that has nobody left to reach sends nothing, and isn't rejected"
 
 test "whatever fails, a named person gets one copy, and nobody else any without a release" {
   set_time_limit(120s)
-  with_worker(() => {
+  with_staff(() => {
     Peers.lists["all@co"] = ["ann@co", "bo@co", "cy@co", "di@co"]
-    post("mug", "To: annie@co\nCc: all@co")
+    post_reply("mug", "To: annie@co\nCc: all@co")
     simulate(() => wait(1s))
     if each(true, false) { main_host().kill() } else { main_host().power_loss() }
     main_host().start()
@@ -220,13 +210,13 @@ fn stop_after_holding(fields: Str) {
   reply("mug", fields)
   main_host().kill()
   set_peer("east", :ok)
-  listing = run_command("--spool mail held").stdout
+  listing = brake("held").stdout
   job = listing.lines()[1].words().list()[0]
-  write_file("mail/queue/{job}", read_file("mail/held/{thread()}/{job}") else panic("it's held"))
+  write_file("mail/queue/{job}", read_file("mail/held/{thread}/{job}") else panic("it's held"))
 }
 
 test "a job that starts again reaches the same people, whatever has been changed or decided since" {
-  with_worker(() => {
+  with_staff(() => {
     stop_after_holding("To: annie@co\nCc: all@co")
     Peers.answers["annie@co"] = each(alias_of("cy", "east"), `{"type":"unknown"}`)
     is_emptied = each(true, false)
@@ -245,7 +235,7 @@ test "a job that starts again reaches the same people, whatever has been changed
 }
 
 test "a reply that's released before its own job has finished reaches each person once" {
-  with_worker(() => {
+  with_staff(() => {
     stop_after_holding(to_ann)
     moderate("release")
     main_host().start()
@@ -264,7 +254,7 @@ data EarlierThread is Bytes {
 }
 
 test "a reply that an earlier version held stays held whole, even if its job hadn't finished" {
-  with_worker(() => {
+  with_staff(() => {
     main_host().kill()
     raw = "From: bo@co\n{to_ann}\nMessage-ID: <mug@co>\nReferences: <oops@co>\n\n[mug]\n"
     held = Post {
@@ -284,8 +274,8 @@ test "a reply that an earlier version held stays held whole, even if its job had
       needs_new_fingerprints: false,
     }
 
-    write_file("mail/threads/{thread()}", bytes.encode(earlier))
-    write_file("mail/held/{thread()}/1", raw)
+    write_file("mail/threads/{thread}", bytes.encode(earlier))
+    write_file("mail/held/{thread}/1", raw)
     if each(true, false) { write_file("mail/queue/1", raw) }
     main_host().start()
     wait(10s)
@@ -298,18 +288,10 @@ test "a reply that an earlier version held stays held whole, even if its job had
   })
 }
 
-// Returns what `show` prints for a held reply with this file.
-fn shown(file: Str, options: Str = "") -> Text {
-  write_file("mail/held/abc/def", file)
-  printed = run_command("--spool mail show abc def {options}")
-  expect printed.exit_code == 0
-  printed.stdout
-}
-
 test "a held reply that names people is shown with its To and Cc as they were written" {
   rest = "Subject: Re: Mug\nMessage-ID: <r5@co>\nReferences: <oops@co>\n\n"
   body = "It's on the second floor.\n\nAnn <ann@co> wrote:\n> Where's my mug?\n"
-  scenarios.run(main.main, autostart: false, () => {
+  without_worker(() => {
     plain = "From: bo@co\nTo: Ann <ANN@co>, typo@co\nCc: all@co\n{rest}{body}"
     expect shown(plain) == plain
 
@@ -327,8 +309,9 @@ test "a held reply that names people is shown with its To and Cc as they were wr
 test "a negative small_audience is refused with 2" {
   settings = `{"directory": "https://directory.example.com", `
     + `"servers": {"east": "https://east.example.com"}, "moderator": "mod@co", "small_audience": -1}`
-  scenarios.run(main.main, autostart: false, files: [("config.json", settings)], () => {
-    refused = run_command("--spool mail run config.json")
+  without_worker(() => {
+    write_file("config.json", settings)
+    refused = brake("run config.json")
     expect refused.exit_code == 2 and refused.stdout == ""
     expect refused.stderr.contains("small_audience")
   })

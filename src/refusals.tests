@@ -1,35 +1,15 @@
 // These tests run the real main against a server that refuses some people's mail.
-import io
 import json
 import server/scenarios {
   Peers, becomes_true, checkpoint, main_host, read_file, set_peer, set_peer_deadline, wait,
 }
-import ./company { post }
-import ./corporation { Corporation, people, teams }
-import ./main
+import ./corporation { Corporation, config, people, teams }
 import ./outbox { Shipment }
+import ./test_helpers/machine { is_idle, names_in, post, with_worker }
 
 with scenarios, Peers = Corporation {}
 
-fn with_worker(scene: fn()) {
-  files: [(Str, [u8])] = [("config.json", corporation.config_text(""))]
-  scenarios.run(main.main, autostart: false, files: files, () => {
-    main_host().start_service("--spool mail run config.json")
-    wait(1s)
-    scene()
-  })
-}
-
-// A save that's killed may leave a hidden temporary file, which doesn't count.
-fn names_in(folder: Str) -> List<Text> {
-  names = main_host()
-    .run_function(() => io.Folder.open_to_read("mail").list_names(folder) catch e { panic("{e}") })
-  names.filter(name => not name.ends_with(".saving~"))
-}
-
-fn settles() -> Bool {
-  becomes_true(10m, () => ["inbox", "queue", "outbox"].all(folder => names_in(folder).is_empty()))
-}
+fn settles() -> Bool { becomes_true(10m, () => is_idle()) }
 
 // Sends the message "news" to a list of these people.
 fn send_news(to: [Text]) {
@@ -57,7 +37,7 @@ fn given_up() -> List<Text> {
 }
 
 test "one closed mailbox costs nobody else their mail, and its batch at most 30 requests" {
-  with_worker(() => {
+  with_worker(config(), () => {
     closed = each("p0@co", "p1999@co")
     Peers.closed.add(closed)
     send_news(teams(0, 20))
@@ -70,7 +50,7 @@ const ten = people(0, 10)
 const closed_two: List<Text> = ["p2@co", "p9@co"]
 
 test "of ten people, the eight whom the server accepts get the message" {
-  with_worker(() => {
+  with_worker(config(), () => {
     Peers.closed = Set.of(closed_two)
     send_news(ten)
     expect settles() and readers("news") == without(ten, closed_two)
@@ -79,7 +59,7 @@ test "of ten people, the eight whom the server accepts get the message" {
 }
 
 test "a worker that's killed partway through a refused batch sends nobody a second copy" {
-  with_worker(() => {
+  with_worker(config(), () => {
     Peers.closed = Set.of(closed_two)
     set_peer("east", :slow(1s))
     send_news(ten)
@@ -94,7 +74,7 @@ test "a worker that's killed partway through a refused batch sends nobody a seco
 }
 
 test "if everyone is refused, refused/ shows them all with one copy of the message" {
-  with_worker(() => {
+  with_worker(config(), () => {
     Peers.closed = Set.of(ten)
     send_news(ten)
     expect settles() and given_up() == ten and names_in("refused").size == 1
@@ -107,7 +87,7 @@ test "whichever mailboxes are closed, the rest get the message, and refused/ sho
   is_closed: Mailboxes,
 ) {
   set_time_limit(120s)
-  with_worker(() => {
+  with_worker(config(), () => {
     everyone = people(0, is_closed.size)
     for at, address in everyone {
       if is_closed[at] { Peers.closed.add(address) }
@@ -124,7 +104,7 @@ test "whichever mailboxes are closed, the rest get the message, and refused/ sho
 
 test "whatever fails, each person has one copy, or else was refused alone and is in refused/" {
   set_time_limit(120s)
-  with_worker(() => {
+  with_worker(config(), () => {
     four = people(0, 4)
     Peers.closed = Set.of(["p0@co", "p1@co"])
     send_news(four)
@@ -139,7 +119,7 @@ test "whatever fails, each person has one copy, or else was refused alone and is
 // A server that keeps refusing would hide a batch that's sent again when it shouldn't be.
 test "wherever the worker is stopped, it sends nothing twice to a server that relents" {
   set_time_limit(120s)
-  with_worker(() => {
+  with_worker(config(), () => {
     three = people(0, 3)
     Peers.closed.add("p1@co")
     Peers.relents = true
@@ -154,7 +134,7 @@ test "wherever the worker is stopped, it sends nothing twice to a server that re
 }
 
 test "a part of a refused batch that keeps failing holds up none of the others" {
-  with_worker(() => {
+  with_worker(config(), () => {
     Peers.closed.add("p0@co")
     Peers.jammed.add("p1@co")
     send_news(ten)
@@ -165,7 +145,7 @@ test "a part of a refused batch that keeps failing holds up none of the others" 
 }
 
 test "other mail keeps moving while a batch is taken apart" {
-  with_worker(() => {
+  with_worker(config(), () => {
     Peers.closed = Set.of(people(0, 100))
     set_peer("east", :slow(200ms))
     send_news(teams(0, 1))
@@ -178,7 +158,7 @@ test "other mail keeps moving while a batch is taken apart" {
 }
 
 test "400 and 413 refuse a whole request, even a part of a batch" {
-  with_worker(() => {
+  with_worker(config(), () => {
     Peers.closed.add("p0@co")
     Peers.jammed.add("p9@co")
     send_news(ten)

@@ -1,36 +1,24 @@
 // These tests run the real main on releases of several replies. Every broad reply is held.
 import bytes { Bytes }
-import io
 import json
-import server/scenarios { Peers, becomes_true, main_host, read_file, run_command, wait, write_file }
-import ./corporation { Corporation, Trouble, people }
-import ./delays { reach, reply, send, trouble, with_worker }
-import ./ledger
+import server/scenarios { Peers, becomes_true, main_host, read_file, wait, write_file }
+import ./corporation { Corporation, Trouble, config, people }
+import ./delays { reach, reply, send, trouble }
 import ./outbox { Shipment }
-import ./spool { Place }
+import ./test_helpers/machine { brake, names_in, restart, thread_of, with_worker }
 
 with scenarios, Peers = Corporation {}
 
 pub fn with_holds(scene: fn()) {
-  with_worker(`"max_deliveries": 0, "small_audience": 3,`, () => {
+  with_worker(config(`"max_deliveries": 0, "small_audience": 3,`), () => {
     Peers.lists["all@co"] = people(0, 100)
     scene()
   })
 }
 
-// The worker forgets what it has looked up.
-pub fn restart() {
-  main_host().kill()
-  main_host().start()
-}
-
 pub fn release_all(options: Str = "") {
-  thread = ledger.fingerprint("of-storm@co")
-  expect run_command("--spool mail release {thread} --all {options}").exit_code == 0
-}
-
-pub fn names_in(place: Place) -> List<Text> {
-  main_host().run_function(() => io.list_names("mail/{place.name}") catch e { panic("{e}") })
+  thread = thread_of("of-storm")
+  expect brake("release {thread} --all {options}").exit_code == 0
 }
 
 pub fn reaches(count: Size) -> List<Int> { List.filled_by(count, n => reach("r{n}")) }
@@ -157,8 +145,8 @@ test "a release that an earlier version left waiting for one reply's list sends 
     hold_with_own_lists([:broken, :sound])
     main_host().kill()
     release_all()
-    [job] = names_in(:releases) else panic("there's one release")
-    earlier = EarlierRelease { thread: ledger.fingerprint("of-storm@co"), is_combined: false }
+    [job] = names_in("releases") else panic("there's one release")
+    earlier = EarlierRelease { thread: thread_of("of-storm"), is_combined: false }
     write_file("mail/releases/{job}", bytes.encode(earlier))
     main_host().start()
     expect becomes_true(2s, () => reaches(2) == [0, 100])
@@ -221,7 +209,7 @@ test "however people's replies differ, a release saves each reply a few times, a
     expect spool_bytes() - before <= 4 * 20 * 2200 + 200 * 120
 
     // The server checks that each batch comes again with the same message.
-    write_file("config.json", corporation.config_text("").replace("postmaster", "another"))
+    write_file("config.json", config().replace("postmaster", "another"))
     restart()
     Peers.jammed.clear()
     wait(5s)
@@ -240,7 +228,7 @@ test "a combined message goes whole to each half of a refused batch, and to refu
     wait(5s)
     expect reaches(3) == [99, 99, 99]
 
-    [batch] = names_in(:refused) else panic("one batch was refused")
+    [batch] = names_in("refused") else panic("one batch was refused")
     kept = json.try_decode<Shipment>(read_file("mail/refused/{batch}") else "")
       else panic("a refused copy is malformed")
     expect kept.recipients == ["p50@co"]

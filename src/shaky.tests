@@ -1,8 +1,8 @@
 // These tests run the real main against a directory that fails now and then, or rations lookups.
-import server/scenarios { Peers, becomes_true, main_host, run_command, wait }
-import ./corporation { Corporation, Ration, people }
-import ./ledger
-import ./delays { have_reached, reach, release, reply, send, trouble, with_worker }
+import server/scenarios { Peers, becomes_true, wait }
+import ./corporation { Corporation, Ration, config, people }
+import ./delays { have_reached, reach, release, reply, send, trouble }
+import ./test_helpers/machine { brake, restart, thread_of, with_worker }
 
 with scenarios, Peers = Corporation {}
 
@@ -14,7 +14,7 @@ fn set_teams(count: Size) {
 
 test "a message to a large list arrives, though some lookups fail at random" {
   set_time_limit(120s)
-  with_worker(() => {
+  with_worker(config(), () => {
     (teams, error_rate) = each((1000, 0.01), (200, 0.05))
     set_teams(teams)
     Peers.lookup_time = 50ms
@@ -26,7 +26,7 @@ test "a message to a large list arrives, though some lookups fail at random" {
 
 test "a message to a large list arrives, though the directory answers five lookups a second" {
   set_time_limit(120s)
-  with_worker(() => {
+  with_worker(config(), () => {
     set_teams(1000)
     Peers.ration = Ration { lookups: 5, time: 1s }
     send("news", ["all@co"])
@@ -38,13 +38,12 @@ test "a message to a large list arrives, though the directory answers five looku
 fn hold_replies(count: Size) {
   for n in 0..count { reply("r{n}", "of-storm", ["p{n}@co", "all@co"]) }
   expect becomes_true(2m, () => have_reached("r", count, 1))
-  main_host().kill()
-  main_host().start()
+  restart()
 }
 
 test "a large release arrives, though some lookups fail at random" {
   set_time_limit(480s)
-  with_worker(`"max_deliveries": 0,`, () => {
+  with_worker(config(`"max_deliveries": 0,`), () => {
     Peers.lists["all@co"] = people(0, 2000)
     hold_replies(300)
     Peers.lookup_time = 1ms  // If all ended together, a job would miss most of the failures.
@@ -72,8 +71,8 @@ fn send_shape(shape: Shape, lists: [Text]) -> List<(Text, Int)> {
     :many_messages => for n, list in lists { send("m{n}", [list]) }
     :many_replies | :combined => {
       options = if shape is :combined { "--all --combine" } else { "--all" }
-      thread = ledger.fingerprint("of-storm@co")
-      expect run_command("--spool mail release {thread} {options}").exit_code == 0
+      thread = thread_of("of-storm")
+      expect brake("release {thread} {options}").exit_code == 0
     }
   }
 
@@ -83,14 +82,13 @@ fn send_shape(shape: Shape, lists: [Text]) -> List<(Text, Int)> {
 
 // Runs a scene with this many lists of two, and with a held reply to each if the shape needs those.
 fn with_lists(shape: Shape, count: Size, scene: fn([Text])) {
-  with_worker(`"max_deliveries": 0, "small_audience": 1,`, () => {
+  with_worker(config(`"max_deliveries": 0, "small_audience": 1,`), () => {
     lists = List.filled_by(count, n => "two{n}@co")
     for n, list in lists { Peers.lists[list] = people(n * 2, 2) }
     if shape is :many_replies | :combined {
       for n, list in lists { reply("m{n}", "of-storm", [list]) }
       wait(2s + 200ms * count)
-      main_host().kill()
-      main_host().start()
+      restart()
       Peers.lookups.clear()
     }
 

@@ -4,20 +4,12 @@ import io
 import server/scenarios { Peers, becomes_true, main_host, wait, write_file }
 import ./corporation { Corporation, people }
 import ./delays { reach, reply, send, trouble }
-import ./ledger
-import ./releases { names_in, reaches, release_all, restart, with_holds }
-import ./spool { Place }
+import ./releases { reaches, release_all, with_holds }
+import ./test_helpers/machine { is_idle, names_in, restart, thread_of }
 
 with scenarios, Peers = Corporation {}
 
-const thread = ledger.fingerprint("of-storm@co")
-
-// A job that a save was cut short for leaves a hidden file, which isn't one.
-fn is_idle() -> Bool {
-  [Place.inbox, :queue, :releases, :outbox].all(place => {
-    names_in(place).all(name => name.starts_with("."))
-  })
-}
+const thread = thread_of("of-storm")
 
 // Other mail to all@co may arrive while the worker is down. The directory answers it before or
 // after the release is taken up.
@@ -199,10 +191,8 @@ fn queue_release_of_five() -> List<Text> {
   wait(1s)
   main_host().kill()
   release_all()
-  [job] = names_in(:releases) else panic("there's one release")
-  replies =
-    main_host().run_function(() => io.list_names("mail/held/{thread}") catch e { panic("{e}") })
-  replies.map(each => "{job}{each}")
+  [job] = names_in("releases") else panic("there's one release")
+  names_in("held/{thread}").map(each => "{job}{each}")
 }
 
 // A part as it was saved by the first version that divided a release.
@@ -230,7 +220,7 @@ fn send_whole(is_delivered: Bool) {
   wait(1s)
   main_host().kill()
   Peers.jammed.clear()
-  expect names_in(:releases).is_empty() and names_in(:outbox).is_empty() == is_delivered
+  expect names_in("releases").is_empty() and names_in("outbox").is_empty() == is_delivered
 }
 
 test "a part that a power cut left empty doesn't stop the worker, once its release has gone" {

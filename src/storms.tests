@@ -1,25 +1,18 @@
 // These tests run the real main through a storm, and see what waits for the rest of it.
 import bytes { Bytes }
-import server/scenarios { Peers, becomes_true, main_host, run_command, set_peer, wait, write_file }
-import ./company { post }
-import ./corporation { Corporation, Trouble, people, teams }
-import ./delays { have_reached, most_open_at_once, reach, reply, send, trouble, with_worker }
-import ./ledger
+import server/scenarios { Peers, becomes_true, main_host, set_peer, wait, write_file }
+import ./corporation { Corporation, Trouble, config, people, teams }
+import ./delays { have_reached, most_open_at_once, reach, reply, send, trouble }
 import ./spool
+import ./test_helpers/machine { output_of, post, restart, thread_of, with_worker }
 
 with scenarios, Peers = Corporation {}
 
-fn brake(arguments: Str) -> Text {
-  done = run_command("--spool mail {arguments}")
-  expect done.exit_code == 0
-  done.stdout
-}
-
-fn storm() -> Text { ledger.fingerprint("of-storm@co") }
+const thread = thread_of("of-storm")
 
 // Returns each waiting reply's id and sender.
 fn waiting() -> List<(Text, Text)> {
-  brake("held").lines()[1..].map(line => {
+  output_of("held").lines()[1..].map(line => {
     words = line.words().list()
     (copy words[0], copy words[2])
   })
@@ -27,7 +20,7 @@ fn waiting() -> List<(Text, Text)> {
 
 test "a storm's named people and its moderator don't wait for each reply's lookup in turn" {
   set_time_limit(120s)
-  with_worker(() => {
+  with_worker(config(), () => {
     Peers.lists["all@co"] = people(0, 2000)
     Peers.lookup_time = 2s
     for n in 1..=300 {
@@ -41,7 +34,7 @@ test "a storm's named people and its moderator don't wait for each reply's looku
     expect waiting().size == 297 and most_open_at_once() is some(..=128)
 
     (job, sender) = waiting()[0]
-    _ = brake("release {storm()} {job}")
+    _ = output_of("release {thread} {job}")
     expect becomes_true(5s, () => reach("r{sender.trim_prefix("p").trim_suffix("@co")}") == 2000)
   })
 }
@@ -59,14 +52,14 @@ table Ailment.trouble(self) -> Trouble {
 
 fn release_from(sender: Str) {
   (job, _) = waiting().first_where(((_, from)) => from == sender) else panic("it's held")
-  _ = brake("release {storm()} {job}")
+  _ = output_of("release {thread} {job}")
 }
 
 test "whatever the rest of its thread is waiting for, a broad reply or a release goes at once" (
   others: Others,
 ) {
   set_time_limit(120s)
-  with_worker(`"max_deliveries": 0,`, () => {
+  with_worker(config(`"max_deliveries": 0,`), () => {
     reply("mine", "of-storm", ["t1@co"], from: "p100")
     for n, (need, _) in others {
       if need is :release {
@@ -75,8 +68,7 @@ test "whatever the rest of its thread is waiting for, a broad reply or a release
     }
 
     wait(2s)
-    main_host().kill()  // It forgets what it has looked up.
-    main_host().start()
+    restart()
     send("earlier", ["t2@co"])  // So a reply to this team is known at once to be broad.
     wait(1s)
     for n, (need, ailment) in others {
@@ -113,20 +105,20 @@ test "whatever the rest of its thread is waiting for, a broad reply or a release
 }
 
 test "a reply that's waiting for its sender's lookup goes without it once it's not to be held" {
-  with_worker(`"max_deliveries": 1,`, () => {
+  with_worker(config(`"max_deliveries": 1,`), () => {
     for id in ["passed", "held"] { reply(id, "of-storm", ["t1@co"], from: "p100") }
     wait(1s)
     trouble(["a7@co"], :failing)
     reply("late", "of-storm", ["t1@co"], from: "a7")
     wait(5s)
-    _ = brake("reopen {storm()}")
+    _ = output_of("reopen {thread}")
     expect reach("late") == 0 and becomes_true(10s, () => reach("late") == 100)
   })
 }
 
 test "a storm whose replies each name one person doesn't get its questions in ahead of other mail" {
   set_time_limit(120s)
-  with_worker(() => {
+  with_worker(config(), () => {
     send("earlier", ["t1@co"])
     wait(1s)
     trouble(people(1000, 400), :slow(10s))
@@ -145,7 +137,7 @@ test "a storm whose replies each name one person doesn't get its questions in ah
 
 test "small mail doesn't wait for a held storm's letters, which still arrive" {
   set_time_limit(480s)
-  with_worker(() => {
+  with_worker(config(), () => {
     count: Size = each(300, 600)
     Peers.lists["all@co"] = people(0, 2000)
     set_peer("east", :slow(1s))
@@ -207,14 +199,11 @@ test "whatever letters storms have waiting, mail that isn't held takes just its 
   is_restarted: Bool,
 ) {
   set_time_limit(120s)
-  with_worker(`"max_deliveries": 0,`, () => {
+  with_worker(config(`"max_deliveries": 0,`), () => {
     Peers.closed.add("p3@co")
     Peers.delivery_time = 10s
     hold_storm(storm, 12, if is_one_thread { 1 } else { 12 })
-    if is_restarted {
-      main_host().kill()
-      main_host().start()
-    }
+    if is_restarted { restart() }
 
     wait(1s)
     reply("small", "of-0", ["p999@co"])
@@ -227,7 +216,7 @@ test "whatever letters storms have waiting, mail that isn't held takes just its 
 
 test "a storm's letters arrive behind any amount of other mail, with 12 requests open at most" {
   set_time_limit(120s)
-  with_worker(`"max_deliveries": 0,`, () => {
+  with_worker(config(`"max_deliveries": 0,`), () => {
     Peers.delivery_time = 10s
     for n in 0..100 {
       send("note{n}", ["p997@co"])
@@ -247,14 +236,14 @@ data EarlierBatch is Bytes { delivery: EarlierDelivery, letter: Int, recipients:
 data EarlierDelivery { job: Text, number: Int, server: Text, is_small: Bool, halves: Text }
 
 test "small mail doesn't wait for the named copies that an earlier version left, which arrive" {
-  with_worker(() => {
+  with_worker(config(), () => {
     main_host().kill()
     for n in 0..12 {
       job = spool.new_job_id(Clock.now())
       delivery = EarlierDelivery { job, number: 1, server: "east", is_small: true, halves: "" }
       batch = EarlierBatch { delivery, letter: 1, recipients: ["p0@co"] }
       write_file("mail/outbox/{job}/batches/1", bytes.encode(batch))
-      for file in ["outbox/{job}/letter-1", "held/{storm()}/{job}"] {
+      for file in ["outbox/{job}/letter-1", "held/{thread}/{job}"] {
         write_file("mail/{file}", "\r\n[r{n}]\r\n")
       }
     }
