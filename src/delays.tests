@@ -1,32 +1,14 @@
 // These tests run the real main while parts of the directory are unwell, and see whose mail waits.
 import server/scenarios { Peers, becomes_true, set_peer, wait }
-import ./corporation { Corporation, Trouble, config, people, teams }
-import ./test_helpers/machine { brake, post, restart, thread_of, with_worker }
-
-with scenarios, Peers = Corporation {}
-
-pub fn send(id: Str, to: [Text]) { post(id, "p1", "To: {to.join(", ")}") }
-
-pub fn reply(id: Str, thread: Str, to: [Text], from: Str = "p1") {
-  post(id, from, "To: {to.join(", ")}\nReferences: <{thread}@co>")
+import ./test_helpers/faulty_company {
+  Ailment, FaultyCompany, arrives_at_once, config, have_reached, most_open_at_once, people, reach,
+  release_all, reply, send, teams, trouble,
 }
+import ./test_helpers/machine { post, restart, with_worker }
 
-pub fn reach(id: Str) -> Int { Peers.readers.get(id)?.size else 0 }
-pub fn arrives_at_once(id: Str, count: Int) -> Bool { becomes_true(2s, () => reach(id) == count) }
-pub fn times_asked(address: Str) -> Int { Peers.lookups.count(lookup => lookup.address == address) }
+with scenarios, Peers = FaultyCompany {}
 
-// Whether the messages from `{prefix}0` on have each reached this many people.
-pub fn have_reached(prefix: Str, messages: Size, count: Int) -> Bool {
-  for n in reverse 0..messages {
-    if reach("{prefix}{n}") != count { return false }
-  }
-
-  true
-}
-
-pub fn trouble(addresses: [Text], kind: Trouble) {
-  for address in addresses { Peers.troubles[address] = kind }
-}
+fn times_asked(address: Str) -> Int { Peers.lookups.count(lookup => lookup.address == address) }
 
 test "a message to a known team doesn't wait for four that need a slow one" {
   with_worker(config(), () => {
@@ -123,11 +105,6 @@ test "a thread's first message doesn't wait for replies that overtook it" {
   })
 }
 
-pub fn most_open_at_once() -> Int? {
-  lookups = Peers.lookups
-  lookups.map(one => lookups.count(other => other.at <= one.at < other.ended)).max()
-}
-
 test "at most 128 questions are open, and beyond that only mail with a new question waits" {
   set_time_limit(120s)
   with_worker(config(), () => {
@@ -208,11 +185,6 @@ fn hold(threads: [(Text, Text)]) {
   expect becomes_true(5s, () => threads.all(((thread, _)) => reach("held {thread}") == 1))
 }
 
-pub fn release(thread: Str) {
-  id = thread_of("of-{thread}")
-  expect brake("release {id} --all").exit_code == 0
-}
-
 test "a broad reply waits for its sender's lookup only if it's held" {
   with_worker(config(hair_trigger), () => {
     trouble(["a7@co"], each(:slow(20s), :failing, :silent))
@@ -231,7 +203,6 @@ test "a broad reply waits for its sender's lookup only if it's held" {
 
 // The ways in which a job can come to need an address.
 type Need = list | nested_list | hidden_person | reply | sender | release
-type Ailment = slow | failing | silent
 type Needs = List<Need> where 1 <= it.size <= 4
 type Ailments = List<Ailment> where 1 <= it.size <= 3
 
@@ -257,11 +228,7 @@ test "whatever 50 other jobs are waiting for, quick mail arrives at once, and th
     for n, need in jobs {
       address = need.address(n)
       Peers.lists["outer{n}@co"] = [address, "t{100 + n}@co"]
-      trouble([address], match ailments[n % ailments.size] {
-        :slow => :slow(20s)
-        :failing => :failing
-        :silent => :silent
-      })
+      trouble([address], ailments[n % ailments.size].trouble())
 
       match need {
         :list => send("job{n}", [address])
@@ -269,12 +236,12 @@ test "whatever 50 other jobs are waiting for, quick mail arrives at once, and th
         :hidden_person => post("job{n}", "p1", "To: t2@co\nBcc: {address}")
         :reply => reply("job{n}", "open{n}", [address, "t2@co"])
         :sender => reply("late{n}", "of-job{n}", ["t2@co"], from: address.trim_suffix("@co"))
-        :release => release("job{n}")
+        :release => release_all("of-job{n}")
       }
     }
 
     wait(3s)
-    release("mine")
+    release_all("of-mine")
     send("note", ["p2@co"])
     send("team", ["t3@co"])
     reply("answer", "elsewhere", ["t4@co"])

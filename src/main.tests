@@ -1,20 +1,20 @@
-// These tests run the real main on a simulated machine, against the company in company.tests.
+// These tests run the real main on a simulated machine.
 import tasks
 import server/scenarios {
   CommandResult, Peers, becomes_true, checkpoint, main_host, read_file, run_command, set_peer, wait,
   write_file,
 }
-import ./company { Company, Letter, config, max_combined_bytes }
 import ./test_helpers/machine {
   brake, files_in, is_idle, names_in, post, restart, shown, thread_of, with_worker, without_worker,
 }
+import ./test_helpers/recording_company {
+  Letter, RecordingCompany, arrives, config, max_combined_bytes, readers, readers_in, readers_of,
+  told,
+}
 
-with scenarios, Peers = Company {}
+with scenarios, Peers = RecordingCompany {}
 
 const everyone = "ann bo cy di ed flo"
-
-fn readers(id: Str) -> Text { company.readers(Peers.letters, "[{id}]") }
-fn arrives(id: Str, names: Str) -> Bool { becomes_true(5s, () => readers(id) == names) }
 
 test "each person gets one copy, however many lists lead to them" {
   with_worker(config(), () => {
@@ -263,7 +263,7 @@ test "a hold covers the replies below one that arrived before its parent" {
     answer("child", "parent", "ann")
     answer("parent", "oops", "ann")
     answer("grandchild", "child", "all")
-    expect readers("child") == "ann" and readers("grandchild") == "" and told() == "cy"
+    expect readers("child") == "ann" and readers("grandchild") == "" and told("Lunch") == "cy"
   })
 }
 
@@ -272,7 +272,7 @@ test "a storm below a message that's late isn't let loose when that arrives" {
     for n in 0..each(2, 3) { answer("storm{n}", "late", "all") }
     answer("late", "oops", "ann")
     answer("next", each("late", "storm0"), "all")
-    expect readers("storm1") == everyone and readers("next") == "" and told() == "cy"
+    expect readers("storm1") == everyone and readers("next") == "" and told("Lunch") == "cy"
   })
 }
 
@@ -284,7 +284,9 @@ test "once a late message joins two runaway threads, new replies are held in the
     answer("late", "oops", "ann")
     answer("below", "late", "all")
     listing = brake("held").stdout
-    expect listing.lines().size == 3 and listing.contains("held, 2 waiting") and told() == "cy"
+    expect listing.lines().size == 3
+      and listing.contains("held, 2 waiting")
+      and told("Lunch") == "cy"
   })
 }
 
@@ -303,7 +305,7 @@ test "a hold covers a reply whose references begin with a message that never cam
     start_storm()
     post("cut", "cy", "To: all@co\nReferences: <private@co> <second@co>")
     wait(2s)
-    expect readers("cut") == "" and told() == "cy"
+    expect readers("cut") == "" and told("Lunch") == "cy"
   })
 }
 
@@ -325,7 +327,7 @@ test "a hold covers a reply that names its thread between two unknown messages" 
     start_storm()
     post("between", "cy", "To: all@co\nReferences: <private@co> <second@co> <aside@co>")
     wait(2s)
-    expect readers("between") == "" and told() == "cy"
+    expect readers("between") == "" and told("Lunch") == "cy"
   })
 }
 
@@ -334,7 +336,7 @@ test "a hold covers a reply whose mail program wrote the id carelessly" {
     start_storm()
     post("careless", "cy", "To: all@co\nIn-Reply-To: {each("oops@co", "<oops@\n co>")}")
     wait(2s)
-    expect readers("careless") == "" and told() == "cy"
+    expect readers("careless") == "" and told("Lunch") == "cy"
   })
 }
 
@@ -343,7 +345,7 @@ test "a hold covers a reply whose id was used before, in another thread" {
     start_storm()
     answer("same", "news", "ann")
     answer("same", "oops", "all")
-    expect readers("same") == "ann" and told() == "cy"
+    expect readers("same") == "ann" and told("Lunch") == "cy"
   })
 }
 
@@ -375,10 +377,6 @@ test "a storm that's waiting for a slow list delays no other mail" {
   })
 }
 
-fn told() -> Text {
-  company.readers(Peers.letters, "Subject: Held for a moderator: Lunch")
-}
-
 test "each sender is told once, by whichever address they write from" {
   with_worker(config(), () => {
     start_storm()
@@ -387,7 +385,7 @@ test "each sender is told once, by whichever address they write from" {
     }
 
     wait(5s)
-    expect told() == "ann cy gus" and Peers.letters.size == 18 + 3 and files_in("queue") == 0
+    expect told("Lunch") == "ann cy gus" and Peers.letters.size == 18 + 3 and files_in("queue") == 0
   })
 }
 
@@ -399,7 +397,7 @@ test "whatever fails, a held reply isn't delivered and its sender is told once" 
     main_host().power_loss()
     main_host().start()
     expect becomes_true(6m, () => files_in("inbox") + files_in("queue") + files_in("outbox") == 0)
-    expect told() == "cy" and Peers.letters.size == 18 + 1
+    expect told("Lunch") == "cy" and Peers.letters.size == 18 + 1
   })
 }
 
@@ -461,7 +459,7 @@ test "a held reply that a relay brings again is listed once, and released once" 
     expect brake("held").stdout.starts_with("thread {thread}: held, 1 waiting\n")
     expect brake("release {thread} --all").stdout == "released 1 reply\n"
     wait(2s)
-    expect readers("third") == everyone and told() == "cy"
+    expect readers("third") == everyone and told("Lunch") == "cy"
   })
 }
 
@@ -475,8 +473,7 @@ test "a reply that was held once for each of a relay's tries goes out once when 
     if each(true, false) { restart_with(config()) }
     expect brake("release {thread} {each("--all", "--all --combine")}").exit_code == 0
     expect becomes_true(5s, () => files_in("releases") + files_in("outbox") == 0)
-    expect readers("third") == "{everyone} gus"
-      and company.readers(Peers.letters, "2 replies") == ""
+    expect readers("third") == "{everyone} gus" and readers_of("2 replies") == ""
   })
 }
 
@@ -600,8 +597,8 @@ test "a combined message shows each person only the replies that were sent to th
     expect arrives("third", "{everyone} gus") and arrives("fourth", "cy di ed flo hal")
 
     sent = Peers.letters[before..]
-    expect company.readers(sent, "") == "{everyone} gus"
-    expect company.readers(sent, "Subject: 2 replies: Lunch") == "cy di ed flo"
+    expect readers_in(sent, "") == "{everyone} gus"
+    expect readers_in(sent, "Subject: 2 replies: Lunch") == "cy di ed flo"
     expect sent.all(letter => not letter.text.contains("gus"))
   })
 }
@@ -634,7 +631,7 @@ test "whichever letter of a held thread a broad reply answers, it's held in that
 
     ids = message_ids(Peers.letters)
     for n, id in ids { answer("again{n}", id, "all") }
-    expect company.readers(Peers.letters, "[again") == ""
+    expect readers_of("[again") == ""
     expect brake("held").stdout.starts_with("thread {thread}: held, {ids.size} waiting\n")
   })
 }
@@ -666,7 +663,7 @@ test "a relay's fields don't reveal a hidden recipient of released replies" {
     (options, in_one_message) = each(("--all", ""), ("--all --combine", "{everyone} gus"))
     expect brake("release {thread_of("oops")} {options}").exit_code == 0
     expect arrives("third", "{everyone} gus") and arrives("fourth", "{everyone} gus")
-    expect company.readers(Peers.letters, "Subject: 2 replies") == in_one_message
+    expect readers_of("Subject: 2 replies") == in_one_message
     expect not is_named_in_a_letter("gus")
   })
 }
@@ -710,8 +707,8 @@ test "a release that's too large for one message makes several" {
 
     expect brake("release {thread} --all --combine").exit_code == 0
     expect arrives("fifth", everyone) and arrives("sixth", everyone)
-    expect company.readers(Peers.letters, "Subject: 3 replies") == "cy di ed flo"
-    expect company.readers(Peers.letters, "Subject: 2 replies") == "ann bo"
+    expect readers_of("Subject: 3 replies") == "cy di ed flo"
+    expect readers_of("Subject: 2 replies") == "ann bo"
   })
 }
 
@@ -732,7 +729,7 @@ test "each part of a large release is filled before the next is begun" {
 
 fn combined_letters_fit() -> Bool {
   combined = Peers.letters.filter(letter => letter.text.contains("multipart/digest"))
-  combined.all(letter => letter.text.size <= company.max_combined_bytes)
+  combined.all(letter => letter.text.size <= max_combined_bytes)
 }
 
 test "a combined message is within its size limit as it's delivered" {

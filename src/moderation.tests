@@ -8,15 +8,15 @@ import server/scenarios {
   write_file,
 }
 import ./addresses { Address }
-import ./company { Company, config }
 import ./ledger
 import ./spool { JobId }
 import ./test_helpers/machine {
   brake, output_of, post, restart, thread_of, with_worker, without_worker,
 }
+import ./test_helpers/recording_company { RecordingCompany, config, readers_of, told }
 import ./threads { Policy, Post, Thread }
 
-with scenarios, Peers = Company {}
+with scenarios, Peers = RecordingCompany {}
 
 const thread = thread_of("oops")
 
@@ -47,18 +47,16 @@ fn reply(id: Str, from: Str, fields: Str = lunch, body: Str = "Hello") {
   wait(1s)
 }
 
-fn readers(text: Str) -> Text { company.readers(Peers.letters, text) }
-fn told() -> Text { readers("Subject: Held for a moderator") }
-fn alerted(subject: Str = "Re: Lunch") -> Text { readers("Subject: Thread held: {subject}\r\n") }
+fn alerted(subject: Str = "Re: Lunch") -> Text { readers_of("Subject: Thread held: {subject}\r\n") }
 
 test "an automatic reply gets no explanation, and doesn't use up its sender's one" {
   with_moderator(() => {
     reply("away", "ann", automatic)
-    expect told() == "" and readers("Hello") == "" and alerted() == "ivy"
+    expect told() == "" and readers_of("Hello") == "" and alerted() == "ivy"
 
     reply("mine", "ann", "{lunch}\nAuto-Submitted: No (written by hand)")
     reply("again", "ann")
-    expect told() == "ann" and readers("In-Reply-To: <mine@co>") == "ann"
+    expect told() == "ann" and readers_of("In-Reply-To: <mine@co>") == "ann"
   })
 }
 
@@ -149,7 +147,7 @@ test "a moderator clears a storm with filters" {
     expect moderate("release", "--from DI@CO") == "released 1 reply\n"
     expect moderate("release", "--from DI@CO") == "released 0 replies\n"
     wait(10s)
-    expect readers("It's mine") == everyone() and reach("To: all@co") == 100
+    expect readers_of("It's mine") == everyone() and reach("To: all@co") == 100
     expect listed() == ["ann@co    [auto] Away until Monday", "ed@co    Second floor"]
   })
 }
@@ -159,9 +157,10 @@ test "the replies that a filter releases can be combined" {
     hold_five()
     expect moderate("release", "--saying mine --saying floor --combine") == "released 2 replies\n"
     wait(10s)
-    expect readers("Subject: 2 replies") == everyone()
-      and readers("To: all@co") == "gus {everyone()}"
-    expect readers("It's mine") == everyone() and readers("Second floor") == "gus {everyone()}"
+    expect readers_of("Subject: 2 replies") == everyone()
+      and readers_of("To: all@co") == "gus {everyone()}"
+    expect readers_of("It's mine") == everyone()
+      and readers_of("Second floor") == "gus {everyone()}"
   })
 }
 
@@ -263,7 +262,7 @@ test "mail keeps moving while a command reads a reply" {
 
     post("small", "cy", "To: bo@co\nReferences: <oops@co>")
     reply("late", "flo", lunch, "Remove me")
-    expect becomes_true(2s, () => readers("[small]") == "bo" and told().contains("flo"))
+    expect becomes_true(2s, () => readers_of("[small]") == "bo" and told().contains("flo"))
     expect moderate("discard", listed_plainly("bo@co")) == "discarded 1 reply\n"
     expect reading.exit_code() is none
 
@@ -315,12 +314,12 @@ test "a filter that has no thread, has a blank text or comes with --all exits wi
 test "the moderator gets one alert for each hold" {
   with_moderator(() => {
     for name in ["ann", "bo", "cy"] { reply(name, name) }
-    expect alerted() == "ivy" and readers("held {thread}") == "ivy"
+    expect alerted() == "ivy" and readers_of("held {thread}") == "ivy"
 
     _ = moderate("reopen")
     reply("fourth", "di")
     reply("fifth", "ed", "Subject: Stop")
-    expect alerted() == "ivy ivy" and readers("Thread held") == "ivy ivy"
+    expect alerted() == "ivy ivy" and readers_of("Thread held") == "ivy ivy"
   })
 }
 
@@ -336,8 +335,8 @@ test "a moderator's lookup that's slow or failing delays only the alert" {
     post("small", "cy", "To: di@co\nReferences: <oops@co>")
     _ = moderate("release", "--from bo@co")
     wait(5s)
-    expect listed() == ["ann@co    Hello"] and told() == "ann bo" and readers("[small]") == "di"
-    expect readers("Hello") == everyone() and alerted() == ""
+    expect listed() == ["ann@co    Hello"] and told() == "ann bo" and readers_of("[small]") == "di"
+    expect readers_of("Hello") == everyone() and alerted() == ""
 
     wait(1m)
     Peers.answers["postmaster@co"] = ivy
@@ -377,7 +376,8 @@ test "whatever fails, each of 30 moderators gets one alert, and a reply to it jo
       reply_file("answer", "bo", lunch, "Seen").replace("oops@co", id),
     )
     wait(10s)
-    expect listed() == ["ann@co    Hello", "bo@co    Seen"] and readers("Thread held") == moderators
+    expect listed() == ["ann@co    Hello", "bo@co    Seen"]
+      and readers_of("Thread held") == moderators
   })
 }
 
@@ -393,7 +393,7 @@ test "whatever fails, a hold has one alert, even if its first reply then reaches
     main_host().start()
     expect becomes_true(6m, () => told() == "p1" or told() == "p0 p1")
     wait(10s)
-    expect readers("Thread held") == "ivy"
+    expect readers_of("Thread held") == "ivy"
   })
 }
 
@@ -427,6 +427,6 @@ test "a thread that an earlier version held can be filtered, and causes no alert
     reply("further", "cy")
     expect moderate("discard", "--automatic") == "discarded 1 reply\n"
     expect listed().sorted() == ["bo@co    Away", "cy@co    Hello"]
-    expect told() == "cy" and readers("Thread held") == ""
+    expect told() == "cy" and readers_of("Thread held") == ""
   })
 }

@@ -5,15 +5,17 @@ import server/scenarios {
   Peers, becomes_true, checkpoint, main_host, read_file, set_peer, wait, write_file,
 }
 import ./addresses { Address }
-import ./company { Company, config }
 import ./ledger
 import ./spool { JobId }
 import ./test_helpers/machine {
   brake, post, restart, shown, thread_of, with_worker, without_worker,
 }
+import ./test_helpers/recording_company {
+  RecordingCompany, config, readers, readers_in, readers_of, told,
+}
 import ./threads { Post, Record, Thread }
 
-with scenarios, Peers = Company {}
+with scenarios, Peers = RecordingCompany {}
 
 const thread = thread_of("oops")
 
@@ -47,14 +49,6 @@ fn reply(id: Str, fields: Str) {
   wait(2s)
 }
 
-fn readers(id: Str) -> Text { company.readers(Peers.letters, "[{id}]") }
-
-fn told() -> Text {
-  company.readers(Peers.letters, "Subject: Held for a moderator")
-}
-
-fn alerted() -> Text { company.readers(Peers.letters, "Subject: Thread held") }
-
 // Returns what `held` says of each waiting reply, after its id and time.
 fn listed() -> List<Text> {
   listing = brake("held").stdout
@@ -70,7 +64,9 @@ fn moderate(command: Str) {
 test "the person whom a held reply names gets it, and after a discard nobody else has it" {
   with_staff(() => {
     reply("mug", to_ann)
-    expect readers("mug") == "ann" and told() == "bo" and alerted() == "ivy"
+    expect readers("mug") == "ann"
+      and told() == "bo"
+      and readers_of("Subject: Thread held") == "ivy"
     expect listed() == ["bo@co to 100 Lunch"]
     moderate("discard")
     expect readers("mug") == "ann" and listed().is_empty()
@@ -81,8 +77,8 @@ test "an alias names its person once, and an unknown address names nobody" {
   with_staff(() => {
     reply("mug", "To: ANN@co, annie@co, typo@co\nCc: cy@co, di@co, all@co")
     expect readers("mug") == "ann cy di"
-    expect company.readers(Peers.letters, "\nTo: ANN@co, annie@co, typo@co\r\n") == "ann cy di"
-    expect company.readers(Peers.letters, "\nCc: cy@co, di@co, all@co\r\n") == "ann cy di"
+    expect readers_of("\nTo: ANN@co, annie@co, typo@co\r\n") == "ann cy di"
+    expect readers_of("\nCc: cy@co, di@co, all@co\r\n") == "ann cy di"
     moderate("release")
     expect readers("mug") == everyone()
   })
@@ -100,7 +96,7 @@ test "a reply that names too many people, counting its sender, is held whole" {
 test "being on a small list or in Bcc names nobody, and a named person's copy doesn't reveal Bcc" {
   with_staff(() => {
     reply("mug", "To: pair@co, ann@co\nCc: all@co\nBcc: gus@co\nDelivered-To: gus@co")
-    expect readers("mug") == "ann" and company.readers(Peers.letters, "gus@co") == ""
+    expect readers("mug") == "ann" and readers_of("gus@co") == ""
   })
 }
 
@@ -121,8 +117,8 @@ test "a combined message leaves out the replies that its reader got by name" {
     expect ["one", "two", "three"].all(id => readers(id) == everyone())
 
     sent = Peers.letters[before..]
-    expect company.readers(sent, "") == everyone().trim_prefix("ann ")
-    expect company.readers(sent, "Subject: 2 replies") == "di"
+    expect readers_in(sent, "") == everyone().trim_prefix("ann ")
+    expect readers_in(sent, "Subject: 2 replies") == "di"
     expect sent.count(letter => letter.text.contains("Subject: 3 replies")) == 97
   })
 }

@@ -3,11 +3,11 @@ import json
 import server/scenarios {
   Peers, becomes_true, checkpoint, main_host, read_file, set_peer, set_peer_deadline, wait,
 }
-import ./corporation { Corporation, config, people, teams }
 import ./outbox { Shipment }
+import ./test_helpers/faulty_company { FaultyCompany, config, people, teams }
 import ./test_helpers/machine { is_idle, names_in, post, with_worker }
 
-with scenarios, Peers = Corporation {}
+with scenarios, Peers = FaultyCompany {}
 
 fn settles() -> Bool { becomes_true(10m, () => is_idle()) }
 

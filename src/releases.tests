@@ -2,26 +2,14 @@
 import bytes { Bytes }
 import json
 import server/scenarios { Peers, becomes_true, main_host, read_file, wait, write_file }
-import ./corporation { Corporation, Trouble, config, people }
-import ./delays { reach, reply, send, trouble }
 import ./outbox { Shipment }
-import ./test_helpers/machine { brake, names_in, restart, thread_of, with_worker }
-
-with scenarios, Peers = Corporation {}
-
-pub fn with_holds(scene: fn()) {
-  with_worker(config(`"max_deliveries": 0, "small_audience": 3,`), () => {
-    Peers.lists["all@co"] = people(0, 100)
-    scene()
-  })
+import ./test_helpers/faulty_company {
+  FaultyCompany, Trouble, config, people, reach, reaches, release_all, reply, send, trouble,
+  with_holds,
 }
+import ./test_helpers/machine { names_in, restart, thread_of }
 
-pub fn release_all(options: Str = "") {
-  thread = thread_of("of-storm")
-  expect brake("release {thread} --all {options}").exit_code == 0
-}
-
-pub fn reaches(count: Size) -> List<Int> { List.filled_by(count, n => reach("r{n}")) }
+with scenarios, Peers = FaultyCompany {}
 
 test "one reply's failing list keeps only that reply of its release" {
   with_holds(() => {
@@ -34,7 +22,7 @@ test "one reply's failing list keeps only that reply of its release" {
     wait(2s)
     restart()
     trouble(["bad@co"], :broken)
-    release_all()
+    release_all("of-storm")
     expected = List.filled_by(5, n => if n == odd_one { 0 } else { 100 })
     expect becomes_true(5s, () => reaches(5) == expected)
 
@@ -84,7 +72,7 @@ test "whatever the other replies' lists do, each released reply waits only for i
   set_time_limit(120s)
   with_holds(() => {
     hold_with_own_lists(replies)
-    release_all()
+    release_all("of-storm")
     expected = replies.map(lists => if lists is :sound { 100 } else { 0 })
     expect becomes_true(2s, () => reaches(replies.size) == expected)
 
@@ -99,7 +87,7 @@ test "whatever fails, the replies whose lists answer go out once, and the other 
   set_time_limit(120s)
   with_holds(() => {
     hold_with_own_lists([:sound, :broken, :sound])
-    release_all()
+    release_all("of-storm")
     simulate(() => wait(1s))
     main_host().power_loss()
     main_host().start()
@@ -114,7 +102,7 @@ test "whatever fails, the replies whose lists answer go out once, and the other 
 test "a released reply that's waiting for its list outlasts a sweep" {
   with_holds(() => {
     hold_with_own_lists([:sound, :broken])
-    release_all()
+    release_all("of-storm")
     wait(2s)
     main_host().move_clock(24h * 8)
     wait(11m, jumps: 10)
@@ -130,7 +118,7 @@ test "a large release takes no more of a server's turns than one message does" {
     wait(3s)
     if each(true, false) { restart() }
     Peers.delivery_time = 10s
-    release_all()
+    release_all("of-storm")
     wait(3s)
     send("news", ["t1@co"])
     expect becomes_true(2s, () => reach("news") == 100) and reaches(20).sum() == 100
@@ -144,7 +132,7 @@ test "a release that an earlier version left waiting for one reply's list sends 
   with_holds(() => {
     hold_with_own_lists([:broken, :sound])
     main_host().kill()
-    release_all()
+    release_all("of-storm")
     [job] = names_in("releases") else panic("there's one release")
     earlier = EarlierRelease { thread: thread_of("of-storm"), is_combined: false }
     write_file("mail/releases/{job}", bytes.encode(earlier))
@@ -204,7 +192,7 @@ test "however people's replies differ, a release saves each reply a few times, a
     wait(4s)
     before = spool_bytes()
     Peers.jammed = Set.of(people(0, 300))
-    release_all("--combine")
+    release_all("of-storm", "--combine")
     wait(2s)
     expect spool_bytes() - before <= 4 * 20 * 2200 + 200 * 120
 
@@ -224,7 +212,7 @@ test "a combined message goes whole to each half of a refused batch, and to refu
     for n in 0..3 { hold_large(n, :body, :named) }
     wait(2s)
     Peers.closed.add("p50@co")
-    release_all("--combine")
+    release_all("of-storm", "--combine")
     wait(5s)
     expect reaches(3) == [99, 99, 99]
 

@@ -1,10 +1,11 @@
 // These tests run the real main against a directory that fails now and then, or rations lookups.
 import server/scenarios { Peers, becomes_true, wait }
-import ./corporation { Corporation, Ration, config, people }
-import ./delays { have_reached, reach, release, reply, send, trouble }
-import ./test_helpers/machine { brake, restart, thread_of, with_worker }
+import ./test_helpers/faulty_company {
+  FaultyCompany, Ration, config, have_reached, people, reach, release_all, reply, send, trouble,
+}
+import ./test_helpers/machine { restart, with_worker }
 
-with scenarios, Peers = Corporation {}
+with scenarios, Peers = FaultyCompany {}
 
 // Makes all@co a list of this many teams of ten.
 fn set_teams(count: Size) {
@@ -48,7 +49,7 @@ test "a large release arrives, though some lookups fail at random" {
     hold_replies(300)
     Peers.lookup_time = 1ms  // If all ended together, a job would miss most of the failures.
     Peers.error_rate = 0.05
-    release("storm")
+    release_all("of-storm")
     expect becomes_true(2m, () => have_reached("r", 300, 2000))
   })
 }
@@ -69,11 +70,8 @@ fn send_shape(shape: Shape, lists: [Text]) -> List<(Text, Int)> {
     }
     :many_names => send("m0", lists)
     :many_messages => for n, list in lists { send("m{n}", [list]) }
-    :many_replies | :combined => {
-      options = if shape is :combined { "--all --combine" } else { "--all" }
-      thread = thread_of("of-storm")
-      expect brake("release {thread} {options}").exit_code == 0
-    }
+    :many_replies => release_all("of-storm")
+    :combined => release_all("of-storm", "--combine")
   }
 
   if shape is :nested_lists | :chain_of_lists | :many_names { return [("m0", lists.size * 2)] }

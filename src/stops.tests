@@ -2,12 +2,12 @@
 import bytes { Bytes }
 import io
 import server/scenarios { Peers, becomes_true, main_host, wait, write_file }
-import ./corporation { Corporation, people }
-import ./delays { reach, reply, send, trouble }
-import ./releases { reaches, release_all, with_holds }
+import ./test_helpers/faulty_company {
+  FaultyCompany, people, reach, reaches, release_all, reply, send, trouble, with_holds,
+}
 import ./test_helpers/machine { is_idle, names_in, restart, thread_of }
 
-with scenarios, Peers = Corporation {}
+with scenarios, Peers = FaultyCompany {}
 
 const thread = thread_of("of-storm")
 
@@ -77,7 +77,7 @@ fn hold(replies: [AlsoTo]) {
 }
 
 fn release(is_combined: Bool) {
-  release_all(if is_combined { "--combine" } else { "" })
+  release_all("of-storm", if is_combined { "--combine" } else { "" })
 }
 
 // The server fails the test if anyone gets a second copy.
@@ -190,7 +190,7 @@ fn queue_release_of_five() -> List<Text> {
   for n in 0..5 { reply("r{n}", "of-storm", ["all@co"]) }
   wait(1s)
   main_host().kill()
-  release_all()
+  release_all("of-storm")
   [job] = names_in("releases") else panic("there's one release")
   names_in("held/{thread}").map(each => "{job}{each}")
 }

@@ -1,12 +1,14 @@
 // These tests run the real main through a storm, and see what waits for the rest of it.
 import bytes { Bytes }
 import server/scenarios { Peers, becomes_true, main_host, set_peer, wait, write_file }
-import ./corporation { Corporation, Trouble, config, people, teams }
-import ./delays { have_reached, most_open_at_once, reach, reply, send, trouble }
 import ./spool
+import ./test_helpers/faulty_company {
+  Ailment, FaultyCompany, config, have_reached, most_open_at_once, people, reach, reply, send,
+  teams, trouble,
+}
 import ./test_helpers/machine { output_of, post, restart, thread_of, with_worker }
 
-with scenarios, Peers = Corporation {}
+with scenarios, Peers = FaultyCompany {}
 
 const thread = thread_of("of-storm")
 
@@ -41,14 +43,7 @@ test "a storm's named people and its moderator don't wait for each reply's looku
 
 // What another job of the thread is waiting for.
 type Need = list | named_person | hidden_person | sender | release
-type Ailment = slow | failing | silent
 type Others = List<(Need, Ailment)> where 1 <= it.size <= 5
-
-table Ailment.trouble(self) -> Trouble {
-  :slow    => :slow(20s)
-  :failing => :failing
-  :silent  => :silent
-}
 
 fn release_from(sender: Str) {
   (job, _) = waiting().first_where(((_, from)) => from == sender) else panic("it's held")

@@ -1,12 +1,28 @@
-// A company of 4,000 people, for tests of the whole program with its default settings. Team N is
-// tN@co, and has the hundred people from pN00@co on. all@co has the first 40 teams.
+// A directory and a mailbox server that can be slow, fail or refuse people, for tests of how long
+// mail waits and whether it arrives. They keep only who has had each message. To read the letters,
+// use recording_company.tests.
+//
+// There are 4,000 people, and the config has the default limits. Team N is tN@co, and has the
+// hundred people from pN00@co on. all@co has the first 40 teams.
 import json { Json }
 import random
-import server/scenarios { FakeResponse, PeerRequest, Peers, peer_address }
+import server/scenarios { FakeResponse, PeerRequest, Peers, becomes_true, peer_address }
+import ./machine { brake, post, thread_of, with_worker }
+
+with scenarios, Peers = FaultyCompany {}
 
 // What can be wrong with the directory's answer for one address. It's 503 if it's failing, which is
 // tried four times in a row, and 500 if it's broken, which isn't.
 pub type Trouble = slow(Duration) | failing | broken | silent
+
+// The troubles that a generated test draws from.
+pub type Ailment = slow | failing | silent
+
+pub table Ailment.trouble(self) -> Trouble {
+  :slow    => :slow(20s)
+  :failing => :failing
+  :silent  => :silent
+}
 
 // The directory answers this many lookups in any such time, and the rest with 429.
 pub data Ration { lookups: Size, time: Duration }
@@ -18,7 +34,7 @@ type Listing = person(Listed) | list(Members) | unknown
 data Members { people: List<Listed>, lists: List<Text> }
 Listing is Json { tag = :member("type") }
 
-pub shared type Corporation {
+pub shared type FaultyCompany {
   pub lists: Map<Text, List<Text>> = Map.of_pairs([("all@co", teams(0, 40))]),
   pub troubles: Map<Text, Trouble> = Map(),
   pub lookup_time: Duration = 0s,        // for an address that has no trouble
@@ -56,7 +72,7 @@ fn number(address: Str, prefix: Str) -> Int? {
 fn listed(address: Str) -> Listed { Listed { address, server: "east" } }
 
 // aN@co is another address of pN@co.
-fn Corporation.listing(self, address: Str) -> Listing {
+fn FaultyCompany.listing(self, address: Str) -> Listing {
   if @lists.get(address) is some(members) {
     named = members.filter(member => number(member, "p") is not none)
     nested = members.filter(member => number(member, "p") is none)
@@ -71,19 +87,19 @@ fn Corporation.listing(self, address: Str) -> Listing {
   :list(Members { people: people(team * 100, 100).map(member => listed(member)), lists: [] })
 }
 
-fn Corporation.has_mishap(edit self, address: Str) -> Bool {
+fn FaultyCompany.has_mishap(edit self, address: Str) -> Bool {
   edit left = @mishaps.get(address) else return false
   if left == 0 { return false }
   left -= 1
   true
 }
 
-fn Corporation.is_over_ration(self, now: Moment) -> Bool {
+fn FaultyCompany.is_over_ration(self, now: Moment) -> Bool {
   ration = @ration else return false
   @answered.last_items(ration.lookups).count(at => now - at < ration.time) == ration.lookups
 }
 
-pub Corporation is Peers {
+pub FaultyCompany is Peers {
   fn respond(edit self, request: PeerRequest) -> FakeResponse {
     if request.peer == "directory" {
       address = request.text_at("address")
@@ -145,4 +161,48 @@ pub fn config(more: Str = "") -> Text {
     \{"directory": "{peer_address("directory")}", "moderator": "postmaster@co",
     {more} "servers": \{"east": "{peer_address("east")}"\}\}
     """
+}
+
+// Runs a scene in which all@co has 100 people, and every reply to more than three is held.
+pub fn with_holds(scene: fn()) {
+  with_worker(config(`"max_deliveries": 0, "small_audience": 3,`), () => {
+    Peers.lists["all@co"] = people(0, 100)
+    scene()
+  })
+}
+
+pub fn trouble(addresses: [Text], kind: Trouble) {
+  for address in addresses { Peers.troubles[address] = kind }
+}
+
+pub fn send(id: Str, to: [Text]) { post(id, "p1", "To: {to.join(", ")}") }
+
+pub fn reply(id: Str, thread: Str, to: [Text], from: Str = "p1") {
+  post(id, from, "To: {to.join(", ")}\nReferences: <{thread}@co>")
+}
+
+// Releases every waiting reply in the thread that begins with this message.
+pub fn release_all(first: Str, options: Str = "") {
+  expect brake("release {thread_of(first)} --all {options}").exit_code == 0
+}
+
+pub fn reach(id: Str) -> Int { Peers.readers.get(id)?.size else 0 }
+
+pub fn arrives_at_once(id: Str, count: Int) -> Bool { becomes_true(2s, () => reach(id) == count) }
+
+// Whether the messages from `{prefix}0` on have each reached this many people.
+pub fn have_reached(prefix: Str, messages: Size, count: Int) -> Bool {
+  for n in reverse 0..messages {
+    if reach("{prefix}{n}") != count { return false }
+  }
+
+  true
+}
+
+// Returns the reach of each message from r0 on.
+pub fn reaches(count: Size) -> List<Int> { List.filled_by(count, n => reach("r{n}")) }
+
+pub fn most_open_at_once() -> Int? {
+  lookups = Peers.lookups
+  lookups.map(one => lookups.count(other => other.at <= one.at < other.ended)).max()
 }

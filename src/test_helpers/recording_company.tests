@@ -1,11 +1,15 @@
-// A small company for the tests of the whole program: its directory and its two mailbox servers.
+// A directory and two mailbox servers that keep every letter whole, for tests of who gets what, and
+// of what it says. There are nine people, and the config's limits are tiny. To test how long mail
+// waits, or a large company, use faulty_company.tests.
 import json { Json }
-import server/scenarios { FakeResponse, PeerRequest, Peers, peer_address }
+import server/scenarios { FakeResponse, PeerRequest, Peers, becomes_true, peer_address }
+
+with scenarios, Peers = RecordingCompany {}
 
 pub data Letter { to: Text, text: Text }
 data Posted is Json { recipients: List<Text>, message: List<u8> }
 
-pub shared type Company {
+pub shared type RecordingCompany {
   pub lists: Map<Text, List<Text>> = Map.of_pairs([
     ("all@co", ["sales@co", "eng@co", "ann@co"]),
     ("sales@co", ["ann@co", "bo@co", "cy@co", "all@co"]),
@@ -31,7 +35,7 @@ fn person(address: Str) -> Text {
   `"address":"` + address + `","server":"` + server_of(address) + `"`
 }
 
-fn Company.listing(self, address: Str) -> Text {
+fn RecordingCompany.listing(self, address: Str) -> Text {
   if @answers.get(address) is some(answer) { return answer }
   if address == "boss@co" { return "\{\"type\":\"person\",{person("ann@co")}\}" }
   if people.has(address.trim_suffix("@co")) { return "\{\"type\":\"person\",{person(address)}\}" }
@@ -41,7 +45,7 @@ fn Company.listing(self, address: Str) -> Text {
   "\{\"type\":\"list\",\"lists\":{nested},\"people\":[{listed.join(",")}]\}"
 }
 
-pub Company is Peers {
+pub RecordingCompany is Peers {
   fn respond(edit self, request: PeerRequest) -> FakeResponse {
     if @complaint is some(status) {
       quoted = json.encode("can't handle {request.body}")
@@ -81,10 +85,20 @@ pub Company is Peers {
 }
 
 // Returns the names of the people who got this text, once for each letter that has it.
-pub fn readers(letters: [Letter], text: Str) -> Text {
+pub fn readers_in(letters: [Letter], text: Str) -> Text {
   found = letters.filter(letter => letter.text.contains(text))
   found.map(letter => copy letter.to.trim_suffix("@co")).sorted().join(" ")
 }
+
+pub fn readers_of(text: Str) -> Text { readers_in(Peers.letters, text) }
+
+// Returns the readers of the message that was posted with this id.
+pub fn readers(id: Str) -> Text { readers_of("[{id}]") }
+
+pub fn arrives(id: Str, names: Str) -> Bool { becomes_true(5s, () => readers(id) == names) }
+
+// Returns the people who got an explanation, for a reply whose subject begins like this.
+pub fn told(subject: Str = "") -> Text { readers_of("Subject: Held for a moderator: {subject}") }
 
 pub const max_combined_bytes = 1000
 
