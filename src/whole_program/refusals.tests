@@ -3,9 +3,9 @@ import json
 import server/scenarios {
   Peers, becomes_true, checkpoint, main_host, read_file, set_peer, set_peer_deadline, wait,
 }
-import ./outbox { Shipment }
-import ./test_helpers/faulty_company { FaultyCompany, config, people, teams }
-import ./test_helpers/machine { is_idle, names_in, post, with_worker }
+import ../outbox { Shipment }
+import ../test_helpers/faulty_company { FaultyCompany, config, people, teams }
+import ../test_helpers/machine { is_idle, names_in, post, with_worker }
 
 with scenarios, Peers = FaultyCompany {}
 

@@ -7,14 +7,14 @@ import server/scenarios {
   CommandResult, Peers, becomes_true, checkpoint, main_host, set_disk_fault, start_command, wait,
   write_file,
 }
-import ./addresses { Address }
-import ./ledger
-import ./spool { JobId }
-import ./test_helpers/machine {
+import ../addresses { Address }
+import ../ledger
+import ../spool { JobId }
+import ../test_helpers/machine {
   brake, output_of, post, restart, thread_of, with_worker, without_worker,
 }
-import ./test_helpers/recording_company { RecordingCompany, config, readers_of, told }
-import ./threads { Policy, Post, Thread }
+import ../test_helpers/recording_company { RecordingCompany, config, readers_of, told }
+import ../threads { Policy, Post, Thread }
 
 with scenarios, Peers = RecordingCompany {}
 

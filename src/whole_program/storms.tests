@@ -1,12 +1,12 @@
 // These tests run the real main through a storm, and see what waits for the rest of it.
 import bytes { Bytes }
 import server/scenarios { Peers, becomes_true, main_host, set_peer, wait, write_file }
-import ./spool
-import ./test_helpers/faulty_company {
+import ../spool
+import ../test_helpers/faulty_company {
   Ailment, FaultyCompany, config, have_reached, most_open_at_once, people, reach, reply, send,
   teams, trouble,
 }
-import ./test_helpers/machine { output_of, post, restart, thread_of, with_worker }
+import ../test_helpers/machine { output_of, post, restart, thread_of, with_worker }
 
 with scenarios, Peers = FaultyCompany {}
 

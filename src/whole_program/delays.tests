@@ -1,10 +1,10 @@
 // These tests run the real main while parts of the directory are unwell, and see whose mail waits.
 import server/scenarios { Peers, becomes_true, set_peer, wait }
-import ./test_helpers/faulty_company {
+import ../test_helpers/faulty_company {
   Ailment, FaultyCompany, arrives_at_once, config, have_reached, most_open_at_once, people, reach,
   release_all, reply, send, teams, trouble,
 }
-import ./test_helpers/machine { post, restart, with_worker }
+import ../test_helpers/machine { post, restart, with_worker }
 
 with scenarios, Peers = FaultyCompany {}
 

@@ -4,16 +4,16 @@ import bytes { Bytes }
 import server/scenarios {
   Peers, becomes_true, checkpoint, main_host, read_file, set_peer, wait, write_file,
 }
-import ./addresses { Address }
-import ./ledger
-import ./spool { JobId }
-import ./test_helpers/machine {
+import ../addresses { Address }
+import ../ledger
+import ../spool { JobId }
+import ../test_helpers/machine {
   brake, post, restart, shown, thread_of, with_worker, without_worker,
 }
-import ./test_helpers/recording_company {
+import ../test_helpers/recording_company {
   RecordingCompany, config, readers, readers_in, readers_of, told,
 }
-import ./threads { Post, Record, Thread }
+import ../threads { Post, Record, Thread }
 
 with scenarios, Peers = RecordingCompany {}
 

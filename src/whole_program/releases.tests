@@ -2,12 +2,12 @@
 import bytes { Bytes }
 import json
 import server/scenarios { Peers, becomes_true, main_host, read_file, wait, write_file }
-import ./outbox { Shipment }
-import ./test_helpers/faulty_company {
+import ../outbox { Shipment }
+import ../test_helpers/faulty_company {
   FaultyCompany, Trouble, config, people, reach, reaches, release_all, reply, send, trouble,
   with_holds,
 }
-import ./test_helpers/machine { names_in, restart, thread_of }
+import ../test_helpers/machine { names_in, restart, thread_of }
 
 with scenarios, Peers = FaultyCompany {}
 

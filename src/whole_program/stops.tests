@@ -2,10 +2,10 @@
 import bytes { Bytes }
 import io
 import server/scenarios { Peers, becomes_true, main_host, wait, write_file }
-import ./test_helpers/faulty_company {
+import ../test_helpers/faulty_company {
   FaultyCompany, people, reach, reaches, release_all, reply, send, trouble, with_holds,
 }
-import ./test_helpers/machine { is_idle, names_in, restart, thread_of }
+import ../test_helpers/machine { is_idle, names_in, restart, thread_of }
 
 with scenarios, Peers = FaultyCompany {}
 

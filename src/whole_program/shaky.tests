@@ -1,9 +1,9 @@
 // These tests run the real main against a directory that fails now and then, or rations lookups.
 import server/scenarios { Peers, becomes_true, wait }
-import ./test_helpers/faulty_company {
+import ../test_helpers/faulty_company {
   FaultyCompany, Ration, config, have_reached, people, reach, release_all, reply, send, trouble,
 }
-import ./test_helpers/machine { restart, with_worker }
+import ../test_helpers/machine { restart, with_worker }
 
 with scenarios, Peers = FaultyCompany {}
 
