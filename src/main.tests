@@ -1,8 +1,7 @@
 // These tests run the real main on a simulated machine.
 import tasks
 import server/scenarios {
-  CommandResult, Peers, becomes_true, checkpoint, main_host, read_file, run_command, set_peer, wait,
-  write_file,
+  CommandResult, Peers, becomes_true, main_host, read_file, run_command, wait, write_file,
 }
 import ./test_helpers/machine {
   brake, files_in, is_idle, names_in, post, restart, shown, thread_of, with_worker, without_worker,
@@ -11,126 +10,9 @@ import ./test_helpers/recording_company {
   Letter, RecordingCompany, arrives, config, max_combined_bytes, readers, readers_in, readers_of,
   told,
 }
+import ./test_helpers/small_storm { answer, everyone, hold_two, reply_all, start_storm }
 
 with scenarios, Peers = RecordingCompany {}
-
-const everyone = "ann bo cy di ed flo"
-
-test "each person gets one copy, however many lists lead to them" {
-  with_worker(config(), () => {
-    post("news", "ann", "To: All <ALL@co>, eng@co\nCc: boss@co, cy@co, typo@co")
-    expect arrives("news", everyone)
-    expect Peers.lookups.sorted() == ["all@co", "boss@co", "cy@co", "eng@co", "sales@co", "typo@co"]
-  })
-}
-
-test "a hidden recipient gets the message, and is named only to their own server" {
-  with_worker(config(), () => {
-    since = checkpoint()
-    post("news", "ann", "To: bo@co, typo@co\nBcc: gus@co, secret@co")
-    expect arrives("news", "bo gus")
-    expect since.places_reached("gus@co") == [:peer("directory"), :peer("west")]
-    expect since.places_reached("secret@co") == [:peer("directory")]
-    expect since.was_logged("typo@co")
-      and Peers.letters.all(letter => not letter.text.contains("gus"))
-  })
-}
-
-// What a relay adds to a message that it's taking to gus.
-const for_gus = "Delivered-To: gus@co\nReceived: from a by b\n for <Gus@CO>; Sat, 9 Jan 2027"
-
-fn is_named_in_a_letter(name: Str) -> Bool {
-  Peers.letters.any(letter => letter.text.lower_ascii().contains(name))
-}
-
-test "a relay's fields don't reveal a hidden recipient" {
-  with_worker(config(), () => {
-    post("news", "ann", "{for_gus}\nTo: bo@co\nBcc: gus@co")
-    expect arrives("news", "bo gus") and not is_named_in_a_letter("gus")
-  })
-}
-
-test "a server's complaint about a hidden recipient doesn't put their address in the log" {
-  with_worker(config(), () => {
-    post("earlier", "ann", "To: gus@co")
-    expect arrives("earlier", "gus")
-    since = checkpoint()
-    Peers.complaint = each(200, 400, 404, 503)
-    post("cached", "ann", "Bcc: gus@co")
-    post("fresh", "ann", "Bcc: hal@co")
-    wait(1m)
-    expect since.was_logged("will try the directory again")
-    expect since.places_reached("gus@co") == [:peer("west")]
-    expect since.places_reached("hal@co") == [:peer("directory")]
-  })
-}
-
-test "a message that's malformed or for nobody is set aside" {
-  with_worker(config(), () => {
-    post("bad", "ann", "To: bo")
-    post("lost", "ann", "To: typo@co")
-    post("fine", "ann", "To: bo@co")
-    expect arrives("fine", "bo")
-    expect files_in("rejected") == 2 and files_in("inbox") == 0 and files_in("queue") == 0
-  })
-}
-
-test "a server that's down gets its mail later, and doesn't delay the other" {
-  with_worker(config(), () => {
-    set_peer("west", each(:down, :stall, :status(404), :status(500)))
-    for id in 0..6 { post("n{id}", "ann", "To: all@co") }
-    expect becomes_true(5s, () => Peers.letters.size == 18) and readers("n5") == "ann bo cy"
-    set_peer("west", :ok)
-    expect becomes_true(2m, () => Peers.letters.size == 36 and files_in("outbox") == 0)
-  })
-}
-
-test "a batch that its server refuses is kept, and isn't sent again" {
-  with_worker(config(), () => {
-    set_peer("west", :status(each(400, 413, 422)))
-    post("news", "ann", "To: bo@co, di@co")
-    expect becomes_true(5s, () => files_in("refused") == 1 and files_in("outbox") == 0)
-    expect arrives("news", "bo")
-  })
-}
-
-test "mail waits for a directory that's down" {
-  with_worker(config(), () => {
-    set_peer("directory", each(:down, :status(404)))
-    post("news", "ann", "To: all@co")
-    wait(20s)
-    set_peer("directory", :ok)
-    expect becomes_true(1m, () => readers("news") == everyone)
-  })
-}
-
-test "a list's damaged entries cost nobody else their mail, and aren't named in the log" {
-  with_worker(config(), () => {
-    Peers.lists["team@co"] = ["cy@co", "di@co", "ed@co"]
-    Peers.answers["starters@co"] = `{"type":"list","lists":[null,"team@co"],"people":[`
-      + `{"address":"ann@co","server":"east"},{"address":"bo@co"},`
-      + `{"address":null,"server":"east"},null]}`
-    since = checkpoint()
-    post("news", "ann", "{each("To", "Bcc")}: starters@co")
-    expect arrives("news", "ann cy di ed")
-    wait(10m)
-    expect readers("news") == "ann cy di ed" and files_in("queue") == 0
-    expect Peers.lookups == ["starters@co", "team@co"]
-    expect since.log_lines().count(line => line.contains("left out")) == 4
-    expect not since.was_logged("@co")
-  })
-}
-
-test "a person whose own entry is damaged counts as unknown" {
-  with_worker(config(), () => {
-    Peers.answers["bo@co"] = `{"type":"person","address":"bo@co"}`
-    Peers.answers["gus@co"] = `{"type":"person","address":"gus@co","server":null}`
-    since = checkpoint()
-    post("news", "ann", "To: ann@co, bo@co\nBcc: gus@co")
-    expect arrives("news", "ann")
-    expect since.was_logged(`doesn't know "bo@co"`) and not since.was_logged("gus")
-  })
-}
 
 test "a second worker, or one with a bad config, doesn't start" {
   with_worker(config(), () => {
@@ -169,59 +51,6 @@ test "whichever setting is wrong, the worker names it and exits with 2" {
   })
 }
 
-test "whatever fails, each person gets one copy, even if a list changes meanwhile" {
-  with_worker(config(), () => {
-    post("news", "ann", "To: eng@co, legal@co")
-    simulate(() => wait(1s))
-    Peers.lists["eng@co"].reverse()
-    main_host().power_loss()
-    main_host().start()
-    expect becomes_true(6m, () => readers("news") == "cy di ed flo gus hal ivy")
-  })
-}
-
-test "a message that arrives twice is delivered once" {
-  with_worker(config(), () => {
-    for _ in 0..2 {
-      post("news", "ann", "To: all@co")
-      wait(2s)
-    }
-
-    expect readers("news") == everyone and files_in("inbox") + files_in("queue") == 0
-  })
-}
-
-test "a message that a relay brings twice is delivered once" {
-  with_worker(config(), () => {
-    for relay in ["a", "b"] {
-      post("news", "ann", "Received: from {relay}\nTo: all@co")
-      wait(2s)
-    }
-
-    expect readers("news") == everyone and files_in("inbox") + files_in("queue") == 0
-  })
-}
-
-test "two files that differ only in Bcc are two messages" {
-  with_worker(config(), () => {
-    for name in ["gus", "hal"] {
-      post("news", "ann", "Bcc: {name}@co")
-      wait(2s)
-    }
-
-    expect readers("news") == "gus hal"
-  })
-}
-
-fn reply_all(id: Str, from: Str) { post(id, from, "To: all@co\nReferences: <oops@co>") }
-
-// After this, the thread's replies have caused 12 deliveries, and its limit is 10.
-fn start_storm() {
-  post("oops", "ann", "To: all@co")
-  for id in ["first", "second"] { reply_all(id, "bo") }
-  expect becomes_true(5s, () => Peers.letters.size == 18)
-}
-
 test "a runaway thread holds broad replies, and lets all other mail through" {
   with_worker(config(), () => {
     start_storm()
@@ -249,12 +78,6 @@ test "a hold outlasts a restart and the window, and covers replies that name onl
     wait(2s)
     expect readers("child") == "" and readers("grandchild") == "" and files_in("queue") == 0
   })
-}
-
-// Posts a reply that names only the message that it answers, and lets the worker sort it.
-fn answer(id: Str, parent: Str, to: Str) {
-  post(id, "cy", "To: {to}@co\nIn-Reply-To: <{parent}@co>")
-  wait(2s)
 }
 
 test "a hold covers the replies below one that arrived before its parent" {
@@ -401,21 +224,6 @@ test "whatever fails, a held reply isn't delivered and its sender is told once" 
   })
 }
 
-// Holds a reply from cy and then one from di, which is let through to hal. Returns the ids of the
-// thread and of the replies.
-fn hold_two() -> (Text, Text, Text) {
-  start_storm()
-  post("third", "cy", "To: all@co\nBcc: gus@co\nReferences: <oops@co>")
-  wait(1s)
-  post("fourth", "di", "To: eng@co\nCc: hal@co\nReferences: <oops@co>")
-  wait(1s)
-  listing = brake("held").stdout
-  [heading, third, fourth] =
-    listing.lines().map(line => line.words().list()) else panic("two are held")
-  expect heading[2..] == ["held,", "2", "waiting"] and third[2..] == ["cy@co", "to", "7", "Lunch"]
-  (heading[1].trim_suffix(":"), third[0], fourth[0])
-}
-
 test "a moderator reads, releases and discards replies, and then reopens the thread" {
   with_worker(config(), () => {
     (thread, third, fourth) = hold_two()
@@ -444,102 +252,6 @@ test "replies that still wait in a reopened thread are listed, and go singly unl
     expect brake("release {thread} --all").exit_code == 0
     expect arrives("third", "{everyone} gus") and arrives("fourth", "cy di ed flo hal")
     expect Peers.letters.size == before + 7 + 4
-  })
-}
-
-test "a held reply that a relay brings again is listed once, and released once" {
-  with_worker(config(), () => {
-    start_storm()
-    for trace in ["Received: from a", "Received: from b\nDelivered-To: all@co"] {
-      post("third", "cy", "{trace}\nTo: all@co\nReferences: <oops@co>")
-      wait(2s)
-    }
-
-    thread = thread_of("oops")
-    expect brake("held").stdout.starts_with("thread {thread}: held, 1 waiting\n")
-    expect brake("release {thread} --all").stdout == "released 1 reply\n"
-    wait(2s)
-    expect readers("third") == everyone and told("Lunch") == "cy"
-  })
-}
-
-test "a reply that was held once for each of a relay's tries goes out once when they're released" {
-  with_worker(config(), () => {
-    (thread, third, fourth) = hold_two()
-    raw = read_file("mail/held/{thread}/{third}") else panic("it's held")
-    write_file("mail/held/{thread}/{fourth}", "Received: from a\n{raw}")
-
-    // It then has to wait for lookups.
-    if each(true, false) { restart_with(config()) }
-    expect brake("release {thread} {each("--all", "--all --combine")}").exit_code == 0
-    expect becomes_true(5s, () => files_in("releases") + files_in("outbox") == 0)
-    expect readers("third") == "{everyone} gus" and readers_of("2 replies") == ""
-  })
-}
-
-test "a reply that a relay brings twice counts once toward its thread's limit" {
-  with_worker(config(), () => {
-    for relay in ["a", "b"] {
-      post("first", "bo", "Received: from {relay}\nTo: all@co\nReferences: <oops@co>")
-      wait(2s)
-    }
-
-    reply_all("second", "cy")
-    expect arrives("second", everyone) and readers("first") == everyone
-  })
-}
-
-// The small ways in which two files with one id can be different messages.
-table Version   | field: Str                        | body: Str          | line_end: Str {
-  plain         | "Subject: Hi"                     | ""                 | "\n"
-  spaced        | "Subject : Hi"                    | ""                 | "\n"
-  cr_lf         | "Subject: Hi"                     | ""                 | "\r\n"
-  hidden        | "Subject: Hi\nBcc: gus@co"        | ""                 | "\n"
-  other_hidden  | "Subject: Hi\nBcc: hal@co"        | ""                 | "\n"
-  checked       | "Subject: Hi\nReceived-SPF: pass" | ""                 | "\n"
-  folded        | "Subject: Hi\n Received: from a"  | ""                 | "\n"
-  quoting       | "Subject: Hi"                     | "Received: from a" | "\n"
-  quoting_cr_lf | "Subject: Hi"                     | "Received: from a" | "\r\n"
-}
-
-table Trace | field: Str {
-  received  | "Received: from a"
-  folded    | "RECEIVED : from b\n\tfor <gus@co>;\n today"
-  delivered | "Delivered-To: all@co"
-  original  | "x-original-to: all@co,\n gus@co"
-  envelope  | "Envelope-To:"
-  apparent  | "Apparently-To: hal@co"
-}
-
-// A version of the reply, and the fields that relays have put in it, each with its position.
-data Relayed { version: Version, traces: List<(Trace, u8)> }
-type Relayings = List<Relayed> where it.size <= 6
-
-fn Relayed.file(self) -> Text {
-  var fields: List<Text> = [
-    "From: cy@co",
-    "To: all@co",
-    "Message-ID: <third@co>",
-    "References: <oops@co>",
-    @version.field,
-  ]
-  for (added, at) in @traces { fields.insert(Int(at) % (fields.size + 1), added.field) }
-  "{fields.join("\n")}\n\n{@version.body}".replace("\n", @version.line_end)
-}
-
-test "files are one message just when they differ only in a relay's fields" (files: Relayings) {
-  set_time_limit(120s)
-  with_worker(config(), () => {
-    (thread, _, _) = hold_two()  // It has another reply with this id.
-    for n, relayed in files {
-      write_file("mail/inbox/relayed{n}", relayed.file())
-      write_file("mail/inbox/direct{n}", Relayed { ..relayed, traces: [] }.file())
-    }
-
-    wait(3s)
-    versions = Set.of(files.map(relayed => relayed.version))
-    expect brake("held").stdout.starts_with("thread {thread}: held, {2 + versions.size} waiting\n")
-    expect files_in("inbox") + files_in("queue") + files_in("rejected") == 0
   })
 }
 
@@ -633,38 +345,6 @@ test "whichever letter of a held thread a broad reply answers, it's held in that
     for n, id in ids { answer("again{n}", id, "all") }
     expect readers_of("[again") == ""
     expect brake("held").stdout.starts_with("thread {thread}: held, {ids.size} waiting\n")
-  })
-}
-
-test "a release names no hidden recipient in the log, or to anyone but their own server" {
-  with_worker(config(), () => {
-    (thread, _, _) = hold_two()
-    post("fifth", "ed", "To: all@co\nBcc: ivy@co, secret@co\nReferences: <oops@co>")
-    wait(1s)
-    since = checkpoint()
-    expect brake("release {thread} {each("--all", "--all --combine")}").exit_code == 0
-    expect arrives("fifth", "{everyone} ivy")
-    expect since.places_reached("ivy@co") == [:peer("west")]
-      and since.places_reached("secret@co").is_empty()
-    expect Peers.letters.all(
-      letter => not letter.text.contains("ivy") and not letter.text.contains("secret")
-    )
-  })
-}
-
-test "a relay's fields don't reveal a hidden recipient of released replies" {
-  with_worker(config(), () => {
-    start_storm()
-    for id in ["third", "fourth"] {
-      post(id, "cy", "{for_gus}\nTo: all@co\nBcc: gus@co\nReferences: <oops@co>")
-    }
-
-    wait(2s)
-    (options, in_one_message) = each(("--all", ""), ("--all --combine", "{everyone} gus"))
-    expect brake("release {thread_of("oops")} {options}").exit_code == 0
-    expect arrives("third", "{everyone} gus") and arrives("fourth", "{everyone} gus")
-    expect readers_of("Subject: 2 replies") == in_one_message
-    expect not is_named_in_a_letter("gus")
   })
 }
 
@@ -827,34 +507,6 @@ test "a hold that's over a week old still covers the replies below one that came
     wait(11m, jumps: 10)
     answer("late", "child", "all")
     expect readers("late") == "" and brake("held").stdout.contains("3 waiting")
-  })
-}
-
-test "mail for a server that isn't in the config waits until it is" {
-  with_worker(config(), () => {
-    restart_with(config().replace(`"west":`, `"north":`))
-    post("news", "ann", "To: bo@co, di@co")
-    expect arrives("news", "bo")
-    restart_with(config())
-    expect arrives("news", "bo di")
-  })
-}
-
-fn restart_with(settings: Str) {
-  main_host().send_sigterm()
-  write_file("config.json", settings)
-  main_host().start()
-}
-
-test "in any order, and whatever fails, messages that share questions each arrive once" {
-  with_worker(config(), () => {
-    Peers.slow_address = "sales@co"
-    for id, list in ["all", "sales", "eng", "all"] { post("n{id}", "ann", "To: {list}@co") }
-    simulate(() => wait(1s))
-    main_host().power_loss()
-    main_host().start()
-    expect becomes_true(10m, () => Peers.letters.size == 6 + 6 + 4 + 6)
-    expect ["n0", "n1", "n3"].all(id => readers(id) == everyone) and readers("n2") == "cy di ed flo"
   })
 }
 

@@ -24,6 +24,13 @@ pub fn restart() {
   main_host().start()
 }
 
+// Stops the worker by a signal, and starts another with this config.
+pub fn restart_with(config: Str) {
+  main_host().send_sigterm()
+  write_file("config.json", config)
+  main_host().start()
+}
+
 pub fn brake(arguments: Str) -> CommandResult { run_command("--spool mail {arguments}") }
 
 // Runs a command that has to succeed, and returns what it prints.
