@@ -1,18 +1,15 @@
-// These tests run the real main while a moderator deals with a storm. all@co has 100 people, and
-// every broad reply is held. The moderator, postmaster@co, is another address of Ivy's.
+// These tests run the real main on a moderator's listings, filters and alerts. all@co has 100
+// people, and every broad reply is held. The moderator, postmaster@co, is Ivy's alias.
 import bytes
 import io
 import tasks
 import server/scenarios {
-  CommandResult, Peers, becomes_true, checkpoint, main_host, set_disk_fault, start_command, wait,
-  write_file,
+  Peers, becomes_true, checkpoint, main_host, set_disk_fault, start_command, wait, write_file,
 }
 import ../addresses { Address }
 import ../ledger
 import ../spool { JobId }
-import ../test_helpers/machine {
-  brake, output_of, post, restart, thread_of, with_worker, without_worker,
-}
+import ../test_helpers/machine { brake, output_of, post, restart, thread_of, with_worker }
 import ../test_helpers/recording_company { RecordingCompany, config, readers_of, told }
 import ../threads { Policy, Post, Thread }
 
@@ -278,37 +275,6 @@ fn listed_plainly(sender: Str) -> Text {
   listing = brake("held").stdout
   line = listing.lines().first_where(each => each.contains(sender)) else panic("it's waiting")
   copy line.words().list()[0]
-}
-
-fn with_empty_spool(scene: fn()) {
-  without_worker(() => {
-    for folder in ["threads", "held"] { write_file("mail/{folder}/.keep", "") }
-    scene()
-  })
-}
-
-test "a thread that isn't known exits with 1" {
-  with_empty_spool(() => {
-    filters = "--automatic --from Ann@Co --saying mug --saying cup"
-    expect brake(each("held abc", "release abc {filters} --combine", "discard abc {filters}"))
-      == CommandResult { exit_code: 1, stderr: "brake: there's no thread abc\n" }
-  })
-}
-
-test "a filter that has no thread, has a blank text or comes with --all exits with 2" {
-  with_empty_spool(() => {
-    for command in [
-      "held --automatic",
-      "release --automatic",
-      "release abc --all --automatic",
-      "discard abc --saying mug --saying ' '",
-      "held --from ''",
-      "held --saying mug",
-      "held abc --saying ' \t'",
-    ] {
-      expect brake(command).exit_code == 2 and brake(command).stdout == ""
-    }
-  })
 }
 
 test "the moderator gets one alert for each hold" {

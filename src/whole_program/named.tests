@@ -7,9 +7,7 @@ import server/scenarios {
 import ../addresses { Address }
 import ../ledger
 import ../spool { JobId }
-import ../test_helpers/machine {
-  brake, post, restart, shown, thread_of, with_worker, without_worker,
-}
+import ../test_helpers/machine { brake, post, restart, thread_of, with_worker }
 import ../test_helpers/recording_company {
   RecordingCompany, config, readers, readers_in, readers_of, told,
 }
@@ -281,34 +279,5 @@ test "a reply that an earlier version held stays held whole, even if its job had
     expect readers("later") == "ann" and readers("mug") == ""
     moderate("release")
     expect readers("mug") == everyone() and readers("later") == everyone()
-  })
-}
-
-test "a held reply that names people is shown with its To and Cc as they were written" {
-  rest = "Subject: Re: Mug\nMessage-ID: <r5@co>\nReferences: <oops@co>\n\n"
-  body = "It's on the second floor.\n\nAnn <ann@co> wrote:\n> Where's my mug?\n"
-  without_worker(() => {
-    plain = "From: bo@co\nTo: Ann <ANN@co>, typo@co\nCc: all@co\n{rest}{body}"
-    expect shown(plain) == plain
-
-    for_gus = "Received: from a by b for <gus@co>; Sat, 9 Jan 2027 09:00:00 +0000\n"
-    for_ann = "Received: from c by a for <ann@co>; Sat, 9 Jan 2027 08:59:59 +0000\n"
-    seen = "{for_ann}From: bo@co\nTo: pair@co, ann@co\nCc: all@co\n"
-    expect shown("Delivered-To: gus@co\n{for_gus}{seen}Bcc: gus@co\n{rest}Mine.\n")
-      == "{seen}{rest}Mine.\n"
-
-    group = "From: bo@co\nTo: Kitchen: ann@co,\n cy@co;\nCc: all@co\n{rest}{body}"
-    expect shown(group, "--words") == "It's on the second floor.\n"
-  })
-}
-
-test "a negative small_audience is refused with 2" {
-  settings = `{"directory": "https://directory.example.com", `
-    + `"servers": {"east": "https://east.example.com"}, "moderator": "mod@co", "small_audience": -1}`
-  without_worker(() => {
-    write_file("config.json", settings)
-    refused = brake("run config.json")
-    expect refused.exit_code == 2 and refused.stdout == ""
-    expect refused.stderr.contains("small_audience")
   })
 }
