@@ -42,6 +42,30 @@ test "whichever setting is wrong, the worker names it and exits with 2" {
   })
 }
 
+// Expects that the worker won't start with these settings, and names the one that's wrong.
+fn expect_refused(settings: Str, name: Str) {
+  start = `{"directory": "https://directory.example.com", "moderator": "mod@co", `
+  without_worker(() => {
+    write_file("config.json", "{start}{settings}\}")
+    refused = brake("run config.json")
+    expect refused.exit_code == 2 and refused.stdout == "" and refused.stderr.contains(name)
+  })
+}
+
+const one_server = `"servers": {"east": "https://east.example.com"}`
+
+test "a negative small_audience is refused with 2" {
+  expect_refused(one_server + `, "small_audience": -1`, "small_audience")
+}
+
+test "a window of more than a day is refused with 2" {
+  expect_refused(one_server + `, "window_minutes": 1441`, "window_minutes")
+}
+
+test "a server whose URL has no scheme is refused with 2" {
+  expect_refused(`"servers": {"east": "east.example.com"}`, "east")
+}
+
 test "the commands answer as they should when no worker has run" {
   news = "From: ann@co\nTo: all@co\nMessage-ID: <news@co>\n\nHello.\n"
   rest = "Subject: Re: Lunch\nMessage-ID: <r4@co>\nReferences: <oops@co>\n\nPlease remove me.\n"
@@ -63,17 +87,6 @@ test "the commands answer as they should when no worker has run" {
     )
     started = brake("run config.json")
     expect started.exit_code == 2 and started.stdout == "" and started.stderr.contains("moderator")
-  })
-}
-
-test "a negative small_audience is refused with 2" {
-  settings = `{"directory": "https://directory.example.com", `
-    + `"servers": {"east": "https://east.example.com"}, "moderator": "mod@co", "small_audience": -1}`
-  without_worker(() => {
-    write_file("config.json", settings)
-    refused = brake("run config.json")
-    expect refused.exit_code == 2 and refused.stdout == ""
-    expect refused.stderr.contains("small_audience")
   })
 }
 
@@ -105,5 +118,20 @@ test "a filter that has no thread, has a blank text or comes with --all exits wi
     ] {
       expect brake(command).exit_code == 2 and brake(command).stdout == ""
     }
+  })
+}
+
+test "a filter that has no thread says so" {
+  with_empty_spool(() => {
+    refused = brake("held --automatic")
+    expect refused.exit_code == 2 and refused.stdout == "" and refused.stderr.contains("thread")
+  })
+}
+
+test "a thread's id can't lead to a message that isn't held" {
+  with_empty_spool(() => {
+    write_file("mail/queue/def", "From: cy@co\nTo: all@co\nMessage-ID: <r4@co>\n\nNot held.\n")
+    refused = brake("show ../queue def")
+    expect refused.exit_code == 2 and refused.stdout == ""
   })
 }

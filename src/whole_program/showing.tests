@@ -4,6 +4,14 @@ import ../test_helpers/machine { brake, shown, without_worker }
 
 with scenarios
 
+const header =
+  "From: cy@co\nTo: all@co\nSubject: Re: Lunch\nMessage-ID: <r4@co>\nReferences: <oops@co>\n"
+
+// Returns what `show --words` prints for a held reply whose file ends like this.
+fn shown_words(rest: Str, line_end: Str = "\n") -> Text {
+  shown("{header}{rest}".replace("\n", line_end), "--words")
+}
+
 test "a held reply is shown without the fields that could name a hidden recipient" {
   from = "From: cy@co\nTo: all@co\n"
   rest = "Subject: Re: Lunch\nMessage-ID: <r4@co>\nReferences: <oops@co>\n\nPlease remove me.\n"
@@ -33,13 +41,6 @@ test "a held reply is shown without the fields that could name a hidden recipien
     for_all = "Received: from a by b for <all@co>; {date}"
     expect shown("{for_all}{from}Bcc:\n{rest}") == for_all + from + rest
   })
-}
-
-// Returns what `show --words` prints for a held reply whose file ends like this.
-fn shown_words(rest: Str, line_end: Str = "\n") -> Text {
-  start =
-    "From: cy@co\nTo: all@co\nSubject: Re: Lunch\nMessage-ID: <r4@co>\nReferences: <oops@co>\n"
-  shown("{start}{rest}".replace("\n", line_end), "--words")
 }
 
 test "a held reply's own words are shown as one line that's safe for a terminal" {
@@ -138,5 +139,39 @@ test "a held reply that names people is shown with its To and Cc as they were wr
 
     group = "From: bo@co\nTo: Kitchen: ann@co,\n cy@co;\nCc: all@co\n{rest}{body}"
     expect shown(group, "--words") == "It's on the second floor.\n"
+  })
+}
+
+test "a held reply is shown with spaces for tabs, no control characters and a last line end" {
+  without_worker(() => {
+    expect shown("{header}\nMine\tnow.\u{1b}[2J\nReally.\u{7}")
+      == "{header}\nMine    now.\u{fffd}[2J\nReally.\u{fffd}\n"
+  })
+}
+
+test "a digest's part has words only if it says that it's plain text" {
+  without_worker(() => {
+    digest = "Content-Type: multipart/digest; boundary=b\n\n"
+      + "--b\n\nFrom: bo@co\n\nPlease remove me.\n"
+      + "--b\nContent-Type: text/plain\n\nSee the one above.\n--b--\n"
+    expect shown_words(digest) == "See the one above.\n"
+  })
+}
+
+test "a reply whose first plain part can't be decoded has no words, even if a later one can" {
+  without_worker(() => {
+    mixed = "Content-Type: multipart/mixed; boundary=b\n\n"
+      + "--b\nContent-Type: text/plain\nContent-Transfer-Encoding: x-unknown\n\nFirst\n"
+      + "--b\nContent-Type: text/plain\n\nSecond\n--b--\n"
+    expect shown_words(mixed) == "\n"
+  })
+}
+
+test "latin1 is read as UTF-8, without its byte order mark, and five underscores end the words" {
+  without_worker(() => {
+    encoded = "Content-Type: text/plain; charset=latin1\n"
+      + "Content-Transfer-Encoding: quoted-printable\n\n"
+      + "=EF=BB=BFZo=C3=AB has it.\n____\nAsk her.\n_____\nWhose mug?\n"
+    expect shown_words(encoded) == "Zoë has it. ____ Ask her.\n"
   })
 }
