@@ -1,21 +1,16 @@
-#!/usr/bin/env python3
+#!/usr/bin/env -S python3 -B
 """Combines 300 replies of 20 KB that each named someone, while every server is down."""
 import base64
 import collections
 import hashlib
 import os
 import re
-import subprocess
-import sys
-import time
 
-sys.dont_write_bytecode = True
-sys.path.insert(0, os.path.join(os.path.dirname(os.path.realpath(__file__)), "..", "demo"))
+from harness import Worker, brake, is_empty, is_idle
 from company import Company, person, reply
 
 PEOPLE = 2000
 REPLIES = 300
-BRAKE = [os.environ["PROGRAM"], "--spool", "mail"]
 
 
 class Counter(Company):
@@ -41,23 +36,6 @@ class Counter(Company):
         return 200
 
 
-def start_worker():
-    return subprocess.Popen(BRAKE + ["run", "config.json"], stderr=open("log", "a"))
-
-
-def wait_until(what, condition):
-    began = time.monotonic()
-    while not condition():
-        assert worker.poll() is None, open("log").read()[-2000:]
-        assert time.monotonic() - began < 240, f"gave up waiting for {what}"
-        time.sleep(0.02)
-    print(f"{what}: {time.monotonic() - began:.1f} s", flush=True)
-
-
-def is_idle():
-    return not any(os.listdir(f"mail/{name}") for name in ["inbox", "queue", "releases", "outbox"])
-
-
 def spool_bytes():
     paths = [os.path.join(top, name) for top, folders, files in os.walk("mail") for name in folders + files]
     return sum(os.stat(path).st_blocks * 512 for path in paths)
@@ -69,27 +47,22 @@ company.start(max_deliveries=0)
 for n in range(REPLIES):
     reply(f"reply{n}", n + 1, f"p{n}@example.com, all@example.com", f"{'x' * 79}\n" * 250)
 
-worker = start_worker()
-try:
-    wait_until("the storm", lambda: len(company.keys) > 2 * REPLIES and is_idle())
+with Worker() as worker:
+    worker.wait_until("the storm", lambda: len(company.keys) > 2 * REPLIES and is_idle())
     before, keys_before = spool_bytes(), len(company.keys)
     company.is_down = True
     [thread] = os.listdir("mail/held")
-    subprocess.run(BRAKE + ["release", thread, "--all", "--combine"], check=True)
-    wait_until("the release", lambda: not os.listdir("mail/releases"))
+    brake("release", thread, "--all", "--combine")
+    worker.wait_until("the release", lambda: is_empty("releases"))
     growth = spool_bytes() - before
     print(f"the spool grew by {growth / 1e6:.1f} MB", flush=True)
     assert growth < 50e6
 
-    wait_until("some failures", lambda: len(company.hashes) > keys_before + 20)
+    worker.wait_until("some failures", lambda: len(company.hashes) > keys_before + 20)
     company.is_down = False
-    wait_until("half of it", lambda: len(company.keys) > keys_before + REPLIES / 2)
-    worker.kill()
-    worker.wait()
-    worker = start_worker()
-    wait_until("the rest", is_idle)
+    worker.wait_until("half of it", lambda: len(company.keys) > keys_before + REPLIES / 2)
+    worker.restart()
+    worker.wait_until("the rest", is_idle)
     assert not company.changed
     for n in range(PEOPLE):
         assert sorted(company.had[person(n)["address"]]) == list(range(REPLIES))
-finally:
-    worker.kill()

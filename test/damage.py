@@ -1,13 +1,9 @@
-#!/usr/bin/env python3
+#!/usr/bin/env -S python3 -B
 """Runs the built program through closed mailboxes, a damaged list and a relay's huge header."""
 import json
 import os
-import subprocess
-import sys
-import time
 
-sys.dont_write_bytecode = True
-sys.path.insert(0, os.path.join(os.path.dirname(os.path.realpath(__file__)), "..", "demo"))
+from harness import Worker, brake, is_idle
 from company import Company, person, post
 
 PEOPLE = 100_000
@@ -16,19 +12,6 @@ HOPS = 50_000
 
 def address(number):
     return person(number)["address"]
-
-
-def wait_until(what, condition):
-    began = time.monotonic()
-    while not condition():
-        assert worker.poll() is None, open("log").read()[-2000:]
-        assert time.monotonic() - began < 240, f"gave up waiting for {what}"
-        time.sleep(0.02)
-    print(f"{what}: {time.monotonic() - began:.1f} s", flush=True)
-
-
-def is_idle():
-    return not any(os.listdir(f"mail/{name}") for name in ["inbox", "queue", "outbox"])
 
 
 class DamagedCompany(Company):
@@ -46,17 +29,13 @@ for relay in ["a", "b"]:
     post("news", 1, f"Received: from {relay}\nTo: all@example.com", "Hello.")
     os.rename("mail/inbox/news", f"mail/inbox/news-{relay}")
 
-command = [os.environ["PROGRAM"], "--spool", "mail", "run", "config.json"]
-worker = subprocess.Popen(command, stderr=open("log", "a"))
-try:
-    wait_until("the news", lambda: "<news>" in company.recipients and is_idle())
+with Worker() as worker:
+    worker.wait_until("the news", lambda: "<news>" in company.recipients and is_idle())
     everyone = {address(n) for n in range(PEOPLE)}
     assert sorted(company.recipients["<news>"]) == sorted(everyone - company.closed)
     kept = [json.load(open(f"mail/refused/{name}")) for name in os.listdir("mail/refused")]
     assert sorted(to for batch in kept for to in batch["recipients"]) == sorted(company.closed)
     assert "@" not in open("log").read()
-finally:
-    worker.kill()
 
 # Half of these Received fields are for a hidden address. Comparing each pair would take minutes.
 traces = "".join(f"Received: from a by b for <{address(n)}>\n" for n in range(2 * HOPS))
@@ -64,6 +43,5 @@ hidden = ",\n ".join(address(n) for n in range(HOPS))
 os.makedirs("mail/held/abc")
 with open("mail/held/abc/def", "w") as file:
     file.write(f"{traces}From: cy@co\nBcc: {hidden}\nMessage-ID: <r@co>\n\nHello.\n")
-show = [os.environ["PROGRAM"], "--spool", "mail", "show", "abc", "def"]
-shown = subprocess.run(show, check=True, capture_output=True, text=True, timeout=30).stdout
+shown = brake("show", "abc", "def", seconds=30)
 assert shown.splitlines()[:-4] == traces.splitlines()[HOPS:]

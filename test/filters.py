@@ -1,41 +1,23 @@
-#!/usr/bin/env python3
+#!/usr/bin/env -S python3 -B
 """Runs the moderator's commands on 1,000 waiting replies of 5 KB, and on some hostile ones."""
 import os
-import subprocess
-import sys
 import time
 from email.message import EmailMessage
 
-sys.dont_write_bytecode = True
-sys.path.insert(0, os.path.join(os.path.dirname(os.path.realpath(__file__)), "..", "demo"))
+from harness import Worker, brake, is_idle
 from company import MODERATOR, Company, post
 
 REPLIES = 1000
-BRAKE = [os.environ["PROGRAM"], "--spool", "mail"]
 SAYINGS = ["Away until Monday", "Please remove me", "It’s Renée’s", "Stop"]
 
 
-def brake(*arguments, limit=2):
+def timed(*arguments, limit=2):
     began = time.monotonic()
-    done = subprocess.run(BRAKE + list(arguments), check=True, capture_output=True, encoding="utf-8")
+    printed = brake(*arguments)
     took = time.monotonic() - began
     print(f"{' '.join(arguments)}: {took:.2f} s", flush=True)
     assert took < limit
-    return done.stdout
-
-
-def wait_until(what, condition):
-    began = time.monotonic()
-    while not condition():
-        assert worker.poll() is None, open("log").read()[-2000:]
-        assert time.monotonic() - began < 240, f"gave up waiting for {what}"
-        time.sleep(0.02)
-    print(f"{what}: {time.monotonic() - began:.1f} s", flush=True)
-
-
-def is_idle():
-    folders = ["inbox", "queue", "releases", "alerts", "outbox"]
-    return not any(os.listdir(f"mail/{name}") for name in folders)
+    return printed
 
 
 def readers(start):
@@ -65,27 +47,24 @@ company.start(max_deliveries=0)
 for n in range(REPLIES):
     post_reply(n)
 
-worker = subprocess.Popen(BRAKE + ["run", "config.json"], stderr=open("log", "a"))
-try:
-    wait_until("the storm", lambda: company.messages and is_idle())
+with Worker() as worker:
+    worker.wait_until("the storm", lambda: company.messages and is_idle())
     assert readers("Thread held: Re: Lunch") == [MODERATOR]
     assert len(readers("Held")) == REPLIES * 3 // 4
 
     [thread] = os.listdir("mail/held")
-    lines = brake("held", thread).splitlines()
+    lines = timed("held", thread).splitlines()
     said = {line.split()[2]: under for line, under in zip(lines[1::2], lines[2::2])}
     marks = ["[auto] ", "", "", ""]
     assert said == {f"p{n}@example.com": f"    {marks[n % 4]}{SAYINGS[n % 4]}" for n in range(REPLIES)}
 
-    assert len(brake("held", thread, "--saying", "remove me").splitlines()) == 1 + 2 * 250
-    assert brake("release", thread, "--saying", "renée", "--combine") == "released 250 replies\n"
-    assert brake("discard", thread, "--saying", "remove me") == "discarded 250 replies\n"
-    assert brake("discard", thread, "--automatic") == "discarded 250 replies\n"
-    assert brake("discard", thread, "--from", "P3@example.com") == "discarded 1 reply\n"
-    wait_until("the release", is_idle)
+    assert len(timed("held", thread, "--saying", "remove me").splitlines()) == 1 + 2 * 250
+    assert timed("release", thread, "--saying", "renée", "--combine") == "released 250 replies\n"
+    assert timed("discard", thread, "--saying", "remove me") == "discarded 250 replies\n"
+    assert timed("discard", thread, "--automatic") == "discarded 250 replies\n"
+    assert timed("discard", thread, "--from", "P3@example.com") == "discarded 1 reply\n"
+    worker.wait_until("the release", is_idle)
     assert len(readers("250 replies")) == 550
-finally:
-    worker.kill()
 
 # Each of these would take minutes, or the whole stack, if it weren't read in one pass.
 level = "Content-Type: multipart/mixed; boundary={0}\n\n--{0}\n"
@@ -99,4 +78,4 @@ os.makedirs("mail/held/abc")
 for name, rest in hostile.items():
     with open(f"mail/held/abc/{name}", "w") as file:
         file.write(f"From: cy@co\nTo: all@co\nMessage-ID: <r@co>\n{rest}\n")
-    assert brake("show", "abc", name, "--words", limit=30).endswith("Mine\n")
+    assert timed("show", "abc", name, "--words", limit=30).endswith("Mine\n")

@@ -1,39 +1,14 @@
-#!/usr/bin/env python3
+#!/usr/bin/env -S python3 -B
 """Runs the built program through a storm of 300 replies to 100,000 people, with a kill in it."""
 import os
-import subprocess
-import sys
-import time
+import signal
 
-sys.dont_write_bytecode = True
-sys.path.insert(0, os.path.join(os.path.dirname(os.path.realpath(__file__)), "..", "demo"))
+from harness import Worker, brake, is_idle
 from company import MODERATOR, Company, person, post, post_storm, reply
 
 PEOPLE = 100_000
 REPLIES = 300
-BRAKE = [os.environ["PROGRAM"], "--spool", "mail"]
 EVERYONE = sorted(person(number)["address"] for number in range(PEOPLE))
-
-
-def start_worker():
-    return subprocess.Popen(BRAKE + ["run", "config.json"], stderr=open("log", "a"))
-
-
-def brake(*arguments):
-    return subprocess.run(BRAKE + list(arguments), check=True, capture_output=True, text=True).stdout
-
-
-def wait_until(what, condition):
-    began = time.monotonic()
-    while not condition():
-        assert worker.poll() is None, open("log").read()[-2000:]
-        assert time.monotonic() - began < 240, f"gave up waiting for {what}"
-        time.sleep(0.02)
-    print(f"{what}: {time.monotonic() - began:.1f} s", flush=True)
-
-
-def is_idle():
-    return not any(os.listdir(f"mail/{name}") for name in ["inbox", "queue", "releases", "alerts", "outbox"])
 
 
 def with_subject(start):
@@ -43,19 +18,16 @@ def with_subject(start):
 company = Company(PEOPLE, lookup_seconds=0.05)
 company.start()
 post_storm(REPLIES)
-worker = start_worker()
-try:
-    wait_until("the first batch", lambda: "<mug>" in company.recipients)
-    worker.kill()
-    worker.wait()
-    worker = start_worker()
+with Worker() as worker:
+    worker.wait_until("the first batch", lambda: "<mug>" in company.recipients)
+    worker.restart()
 
     reply("mine", 7, "p0@example.com", "It's mine, sorry.")
     post("review", 8, "To: team3@example.com\nBcc: p9@example.com\nSubject: Review", "At ten.")
-    wait_until("other mail", lambda: {"<mine>", "<review>"} <= set(company.recipients))
+    worker.wait_until("other mail", lambda: {"<mine>", "<review>"} <= set(company.recipients))
     assert len(os.listdir("mail/queue")) > REPLIES / 2, "other mail waited for the storm"
 
-    wait_until("the storm", is_idle)
+    worker.wait_until("the storm", is_idle)
     assert len(company.recipients["<review>"]) == 551 and "Bcc" not in company.messages["<review>"]
     assert sorted(company.recipients["<mug>"]) == EVERYONE
     [passed] = [name for name, to in company.recipients.items() if name.startswith("<reply") and len(to) > 1]
@@ -71,7 +43,7 @@ try:
             assert company.recipients[f"<reply{number}>"] == [person(number - 1)["address"]]
 
     assert brake("release", thread, "--all", "--combine") == f"released {REPLIES - 1} replies\n"
-    wait_until("the release", is_idle)
+    worker.wait_until("the release", is_idle)
     # Each person gets one combined message, with every held reply that they haven't had by name.
     held = {f"<reply{number}>" for number in range(1, REPLIES + 1)} - {passed}
     had = {company.recipients[name][0]: name for name in held}
@@ -84,7 +56,4 @@ try:
         assert sorted(part["Message-ID"] for part in parts) == sorted(held - {left_out})
     assert all(len(company.recipients[name]) == 1 for name in held)
 
-    worker.terminate()
-    assert worker.wait(30) == 0
-finally:
-    worker.kill()
+    assert worker.stop(signal.SIGTERM) == 0
