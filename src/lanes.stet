@@ -7,7 +7,7 @@ import backoff
 import tasks
 import ./addresses { Address }
 import ./directory { Answers }
-import ./ledger { Alert, Release }
+import ./ledger/ledger { Alert, Release }
 import ./messages { Envelope }
 import ./outbox { Delivery }
 import ./parking { Parking }

@@ -7,7 +7,7 @@ import sockets
 import tasks
 import ./config { Config }
 import ./filters { Filter }
-import ./ledger { LockQueue, Release }
+import ./ledger/ledger { LockQueue, Release }
 import ./moderator { Choice }
 import ./spool { JobId, Spool, ThreadId }
 import ./words

@@ -4,7 +4,7 @@ import io
 import printf
 import time
 import ./filters { Filter, Gist }
-import ./ledger { Release }
+import ./ledger/ledger { Release }
 import ./messages { Content }
 import ./spool { JobId, Spool, ThreadId }
 import ./threads { Post, Thread }

@@ -8,8 +8,10 @@ import ./bundles { Bundle, Readers }
 import ./config { Config }
 import ./directory { Unanswered }
 import ./expansion { Audience, Expansion, Person }
+import ./fingerprints
 import ./lanes { Arrival, Board, Findings }
-import ./ledger { Admission, Alert, Release }
+import ./ledger/ledger { Admission, Alert, Release }
+import ./ledger/links
 import ./letters { Bulk, Enclosure, Letterhead }
 import ./messages { Content, Message }
 import ./outbox { Combination, Delivery, Draft }
@@ -66,7 +68,7 @@ fn Sorter.needs_sender(self, arrival: Arrival, search: Search) -> Bool {
 fn new_post(arrival: Arrival, raw: [u8], content: Content, reach: Size) -> Post {
   Post {
     job: arrival.job,
-    fingerprint: ledger.message_fingerprint(raw),
+    fingerprint: fingerprints.of_message(raw),
     sender: arrival.envelope.sender,
     subject: content.subject(),
     is_reply: arrival.envelope.is_reply(),
@@ -198,7 +200,7 @@ fn Sorter.explain(self, edit draft: Draft, arrival: Arrival, reply: Content, mai
 
   head = @letterhead(arrival.job)
   letter = letters.explanation(head, sender.address, arrival.envelope.message_id, reply)
-  ledger.link_letter(@spool, letter, arrival.thread)
+  links.link_letter(@spool, letter, arrival.thread)
   @add_letter(edit draft, letter, Map.of_pairs([(sender.address, sender.server)]))
 }
 
@@ -229,7 +231,7 @@ pub fn Sorter.alert(self, alert: Alert, edit search: Search) {
   } else {
     reply = messages.parse(ledger.read_held(@spool, alert.thread, alert.reply)).content
     letter = letters.alert(@letterhead(job), alert.thread, reply)
-    ledger.link_letter(@spool, letter, alert.thread)
+    links.link_letter(@spool, letter, alert.thread)
     @add_letter(edit draft, letter, moderators.audience)
     Log.line("job {job}: alerting the moderator to thread {alert.thread}")
   }
@@ -304,7 +306,7 @@ fn Sorter.replies_of(self, job: JobId, release: Release) -> List<JobId> {
 
 // An earlier version may have held each of a relay's tries.
 fn is_repeat(reply: JobId, raw: [u8], edit seen: Set<Text>) -> Bool {
-  if seen.add(ledger.message_fingerprint(raw)) { return false }
+  if seen.add(fingerprints.of_message(raw)) { return false }
   Log.line("job {reply}: dropped, because the same message is being released")
   true
 }
@@ -354,7 +356,7 @@ fn Sorter.add_bundles(
   head = @letterhead(job)
   for bundle in combined {
     id = letters.combined_id(head, bundle.replies.map(number => enclosures[number].hash))
-    ledger.link_id(@spool, id, thread)
+    links.link_id(@spool, id, thread)
     combination = Combination { head, replies: runs.of(bundle.replies) }
     divided = batches.divide(bundle.audience, @config.batch_size)
     draft.add_batches(letter, combination, divided, @is_small(bundle.audience))

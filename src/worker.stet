@@ -11,7 +11,8 @@ import ./config { Config, Sites }
 import ./courier
 import ./directory { Answers, Cache, Directory, Lookup, Unanswered }
 import ./lanes { Arrival, Board, Findings, Lane, Lanes, Outcome, Task }
-import ./ledger
+import ./ledger/ledger
+import ./ledger/links
 import ./messages
 import ./outbox { Delivery }
 import ./sorter { Sorter }
@@ -106,7 +107,7 @@ fn start_job(mail: Spool, job: JobId, policy: Policy) {
   }
 
   message = messages.parse(raw) catch problem { return reject(mail, job, problem.message) }
-  thread = ledger.thread_of(mail, raw, message.envelope, policy)
+  thread = links.thread_of(mail, raw, message.envelope, policy)
   Board.add(:triage(Arrival { job, thread, envelope: message.envelope, began: Clock.monotonic() }))
 }
 

@@ -2,7 +2,7 @@
 // either company.
 import io
 import server/scenarios { CommandResult, main_host, run_command, wait, write_file }
-import ../ledger
+import ../fingerprints
 import ../main
 
 with scenarios
@@ -53,7 +53,7 @@ pub fn post(id: Str, from: Str, fields: Str) {
 }
 
 // Returns the id of the thread that begins with this message.
-pub fn thread_of(first: Str) -> Text { ledger.fingerprint("{first}@co") }
+pub fn thread_of(first: Str) -> Text { fingerprints.of("{first}@co") }
 
 // A save that's killed may leave a hidden temporary file, which doesn't count.
 pub fn names_in(folder: Str) -> List<Text> {

@@ -7,7 +7,7 @@ import server/scenarios {
   Peers, becomes_true, checkpoint, main_host, set_disk_fault, start_command, wait, write_file,
 }
 import ../addresses { Address }
-import ../ledger
+import ../fingerprints
 import ../spool { JobId }
 import ../test_helpers/machine { brake, output_of, post, restart, thread_of, with_worker }
 import ../test_helpers/recording_company { RecordingCompany, config, readers_of, told }
@@ -374,7 +374,7 @@ test "a thread that an earlier version held can be filtered, and causes no alert
       raw = reply_file(job, from, fields, "Away")
       post = Post {
         job: JobId(job),
-        fingerprint: ledger.message_fingerprint(raw),
+        fingerprint: fingerprints.of_message(raw),
         sender: Address("{from}@co"),
         subject: "Re: Lunch",
         is_reply: true,

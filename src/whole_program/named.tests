@@ -5,7 +5,7 @@ import server/scenarios {
   Peers, becomes_true, checkpoint, main_host, read_file, set_peer, wait, write_file,
 }
 import ../addresses { Address }
-import ../ledger
+import ../fingerprints
 import ../spool { JobId }
 import ../test_helpers/machine { brake, post, restart, thread_of, with_worker }
 import ../test_helpers/recording_company {
@@ -253,7 +253,7 @@ test "a reply that an earlier version held stays held whole, even if its job had
     raw = "From: bo@co\n{to_ann}\nMessage-ID: <mug@co>\nReferences: <oops@co>\n\n[mug]\n"
     held = Post {
       job: "1",
-      fingerprint: ledger.message_fingerprint(raw),
+      fingerprint: fingerprints.of_message(raw),
       sender: "bo@co",
       subject: "",
       is_reply: true,

@@ -1,97 +1,16 @@
 // Keeps each thread in a file of its own, and its held replies in a folder.
 import bytes { Bytes }
-import codec
 import error
 import file_changes
 import io
 import semaphore
-import sha256
 import tasks
-import ./addresses { Address }
-import ./expansion { Audience }
-import ./messages { Content, Envelope }
-import ./spool { Id, JobId, Place, Spool, ThreadId }
-import ./threads { Post, Policy, Thread, Verdict }
-
-pub fn fingerprint(contents: [u8]) -> Id { codec.hex(sha256.sha256(contents)[..12]) }
-
-// This is the same for each copy of a message, however a relay has marked it. A spool from an
-// earlier version has the fingerprint of the whole file in its place.
-pub fn message_fingerprint(raw: [u8]) -> Id { fingerprint(messages.without_relay_fields(raw)) }
-
-// Returns the thread that a message belongs to, which is named after its first message. Some mail
-// programs name only the message that's being answered, so each reply leaves a link to its thread.
-pub fn thread_of(mail: Spool, raw: [u8], envelope: Envelope, policy: Policy) -> ThreadId {
-  own_name = fingerprint(envelope.message_id)
-  if not envelope.is_reply() { return own_name }
-
-  // A job that starts again, or a second copy, has to find the same thread, even if more is known
-  // by now.
-  spare_name = message_fingerprint(raw)
-  for name in Set.of([spare_name, fingerprint(raw)]) {
-    if read_link(mail, name) is some(known) { return known }
-  }
-
-  above = threads_above(mail, envelope.follows)
-  linked = read_link(mail, own_name)
-  if linked is some(known) and above.has(known) { return known }
-
-  // Any other link was left by a reply in another thread, which had the same id.
-  thread = choose_thread(mail, above, policy)
-  io.save(link_file(mail, if linked is none { own_name } else { spare_name }), thread)
-  thread
-}
-
-// Returns the threads that a reply to these messages could join, topmost first. Those of messages
-// that nothing is known of come last, so that they don't draw a reply away from its thread.
-fn threads_above(mail: Spool, message_ids: [Text]) -> List<ThreadId> {
-  var known = Set<ThreadId>(), unknown = List<ThreadId>()
-  for message_id in message_ids {
-    trail = trail_from(mail, fingerprint(message_id))
-    if trail is [only] and not has_thread(mail, only) {
-      unknown.push(only)
-    } else {
-      known.extend(trail.reversed())
-    }
-  }
-
-  known.extend(unknown)
-  known.keys()
-}
-
-// Returns this name, and then each thread that the links from it lead to.
-// There's more than one link if a reply arrived before its parent, and they may go in a circle.
-fn trail_from(mail: Spool, name: ThreadId) -> List<ThreadId> {
-  var trail = Set<ThreadId>(), next = name
-  while trail.add(next) { next = read_link(mail, next) else break }
-  trail.keys()
-}
-
-// A reply joins the topmost thread above it. But replies that arrived before their parent have made
-// a thread of their own, and if only that has run away, the parent's arrival mustn't let it loose.
-fn choose_thread(mail: Spool, above: [ThreadId], policy: Policy) -> ThreadId {
-  now = Clock.now()
-  top = above[0]
-  runaway = above[1..].first_where(id => load(mail, id).is_braking(now, policy)) else return top
-  if load(mail, top).is_braking(now, policy) { top } else { runaway }
-}
-
-// Puts one of the worker's own letters in a thread, so that a reply to it is too.
-pub fn link_letter(mail: Spool, letter: Content, thread: ThreadId) {
-  if letter.message_id() is some(id) { link_id(mail, id, thread) }
-}
-
-pub fn link_id(mail: Spool, message_id: Str, thread: ThreadId) {
-  io.save(link_file(mail, fingerprint(message_id)), thread)
-}
-
-// A link is named by the fingerprint of its message's id, as a thread is, or of the message
-// itself if that name is taken.
-fn read_link(mail: Spool, name: Str) -> ThreadId? {
-  file = link_file(mail, name)
-  text = io.read_text(file) catch io.Error { reason: :missing, .. } { return none }
-  ThreadId.of(text) else fail io.error(file, :invalid)
-}
+import ../addresses { Address }
+import ../expansion { Audience }
+import ../fingerprints
+import ../spool { JobId, Place, Spool, ThreadId }
+import ../threads { Policy, Post, Thread, Verdict }
+import ./links
 
 pub data Admission {
   verdict: Verdict,
@@ -153,7 +72,7 @@ pub fn admit<E>(
       }
   }
 
-  whole_file = fingerprint(raw)
+  whole_file = fingerprints.of(raw)
   with_lock(mail, () => {
     var thread = load(mail, id)
     if thread.needs_new_fingerprints {
@@ -221,7 +140,7 @@ fn fingerprints_in(mail: Spool, id: ThreadId, thread: Thread) -> Map<JobId, Text
     }
 
     raw = io.read(file) catch io.Error { reason: :missing, .. } { continue }
-    found[job] = message_fingerprint(raw)
+    found[job] = fingerprints.of_message(raw)
   }
 
   found
@@ -389,10 +308,10 @@ pub fn sweep(mail: Spool, cutoff: Moment) {
 // A link lasts as long as any thread that it leads to, or a reply that names only its parent could
 // pass an old hold.
 fn sweep_link(mail: Spool, name: ThreadId, cutoff: Moment) {
-  file = link_file(mail, name)
+  file = links.link_file(mail, name)
   link = io.stat(file) else return
   if link.modified.moment() >= cutoff { return }
-  if trail_from(mail, name).any(id => has_thread(mail, id)) { return }
+  if links.trail_from(mail, name).any(id => has_thread(mail, id)) { return }
   io.remove(file, durable: false)
 }
 
@@ -419,7 +338,7 @@ fn sweep_thread(mail: Spool, id: ThreadId, cutoff: Moment) {
   if kept.size < before.size { save(mail, id, thread) }
 }
 
-fn has_thread(mail: Spool, id: ThreadId) -> Bool { io.exists(thread_file(mail, id)) }
+internal fn has_thread(mail: Spool, id: ThreadId) -> Bool { io.exists(thread_file(mail, id)) }
 
 pub fn load(mail: Spool, id: ThreadId) -> Thread {
   file = thread_file(mail, id)
@@ -455,4 +374,3 @@ pub shared port LockQueue = semaphore.Semaphore
 fn thread_file(mail: Spool, id: ThreadId) -> Path { "{mail.folder(:threads)}/{id}" }
 fn held_folder(mail: Spool, id: ThreadId) -> Path { "{mail.folder(:held)}/{id}" }
 fn held_file(mail: Spool, id: ThreadId, job: JobId) -> Path { "{held_folder(mail, id)}/{job}" }
-fn link_file(mail: Spool, name: Str) -> Path { "{mail.folder(:links)}/{name}" }

@@ -1,0 +1,78 @@
+// A spool on a fake disk with no worker, for the tests of the modules in ledger/.
+import semaphore { Semaphore }
+import system { FakeDisk }
+import ../fingerprints
+import ../ledger/ledger { LockQueue }
+import ../ledger/links
+import ../messages
+import ../spool { Spool, ThreadId }
+import ../threads { Policy, Post, Verdict }
+
+with Fs, Disk, FileInfo, FileControl = FakeDisk.new(), LockQueue = Semaphore.new(1)
+
+pub const policy = Policy { small_audience: 3, max_deliveries: 10, window: 1h }
+
+pub fn new_spool() -> Spool {
+  mail = Spool.new("mail")
+  _lock = mail.take_over()
+  mail
+}
+
+// Returns the file of a message that follows these others, of which the last is its parent.
+pub fn written(id: Int, references: [Int]) -> Text {
+  named = references.map(each => " <{each}>").join("")
+  "From: ann@co\nTo: all@co\nMessage-ID: <{id}>\nReferences:{named}\n"
+}
+
+pub fn place(mail: Spool, id: Int, references: [Int], relay_fields: Str = "") -> ThreadId {
+  raw = relay_fields + written(id, references)
+  links.thread_of(mail, raw, messages.parse(raw).envelope, policy)
+}
+
+// Takes a message in, as the worker does.
+pub fn arrive(mail: Spool, id: Int, references: [Int], reach: Size) -> Verdict {
+  raw = written(id, references)
+  post = Post {
+    job: fingerprints.of(raw),
+    fingerprint: fingerprints.of_message(raw),
+    sender: "ann@co",
+    subject: "",
+    is_reply: not references.is_empty(),
+    reach,
+    at: Clock.now(),
+  }
+
+  ledger.admit(
+    mail,
+    place(mail, id, references),
+    post,
+    raw,
+    policy,
+    false,
+    Map(),
+    () => "ann@co",
+  ).verdict
+}
+
+// A message answers an earlier one, or else starts a thread. It names `depth` more above its
+// parent.
+pub data Drawn { parent: u8?, depth: u8, arrival: u8 }
+pub type Conversation = List<Drawn> where it.size <= 12
+
+// Returns each message's ancestors, from its thread's first message down to itself.
+pub fn paths_in(conversation: Conversation) -> List<List<Int>> {
+  var paths = List<List<Int>>()
+  for id, drawn in conversation {
+    paths.push(if drawn.parent is some(n) and id > 0 { paths[Int(n) % id] + [id] } else { [id] })
+  }
+
+  paths
+}
+
+pub fn arrival_order(conversation: Conversation) -> List<Int> {
+  List.filled_by(conversation.size, id => id).sorted_by(id => conversation[id].arrival)
+}
+
+pub fn Drawn.references(self, path: [Int]) -> List<Int> {
+  copy path[..path.size - 1].last_items(1 + @depth % 3)
+}
