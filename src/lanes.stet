@@ -7,7 +7,8 @@ import backoff
 import tasks
 import ./addresses { Address }
 import ./directory { Answers }
-import ./ledger/ledger { Alert, Release }
+import ./ledger/alerts { Alert }
+import ./ledger/releases { Release }
 import ./messages { Envelope }
 import ./outbox { Delivery }
 import ./parking { Parking }

@@ -7,7 +7,8 @@ import sockets
 import tasks
 import ./config { Config }
 import ./filters { Filter }
-import ./ledger/ledger { LockQueue, Release }
+import ./ledger/ledger { LockQueue }
+import ./ledger/releases { Release }
 import ./moderator { Choice }
 import ./spool { JobId, Spool, ThreadId }
 import ./words

@@ -4,7 +4,8 @@ import io
 import printf
 import time
 import ./filters { Filter, Gist }
-import ./ledger/ledger { Release }
+import ./ledger/ledger
+import ./ledger/releases { Release }
 import ./messages { Content }
 import ./spool { JobId, Spool, ThreadId }
 import ./threads { Post, Thread }
@@ -132,7 +133,7 @@ pub fn release(mail: Spool, order: Release, choice: Choice) -> Text {
   ledger.moderate(mail, order.thread, (edit thread) => {
     replies = choice.among(thread)
     thread.decide(replies, :release(job))
-    ledger.queue_release(mail, job, order)
+    releases.queue(mail, job, order)
     "released {replies.size.with_noun("reply", "replies")}\n"
   })
 }

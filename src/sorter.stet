@@ -10,8 +10,11 @@ import ./directory { Unanswered }
 import ./expansion { Audience, Expansion, Person }
 import ./fingerprints
 import ./lanes { Arrival, Board, Findings }
-import ./ledger/ledger { Admission, Alert, Release }
+import ./ledger/admission { Admission }
+import ./ledger/alerts { Alert }
+import ./ledger/ledger
 import ./ledger/links
+import ./ledger/releases { Release }
 import ./letters { Bulk, Enclosure, Letterhead }
 import ./messages { Content, Message }
 import ./outbox { Combination, Delivery, Draft }
@@ -86,7 +89,7 @@ fn Sorter.sort(
   edit sender_search: Search,
 ) {
   // The brake is told the message's whole reach, and whether it's a reply.
-  claim before ledger.admit(_, thread, post, _, policy, _, _, _) {
+  claim before admission.admit(_, thread, post, _, policy, _, _, _) {
     thread == arrival.thread
       and post.job == arrival.job
       and post.reach == found.audience.size
@@ -95,7 +98,7 @@ fn Sorter.sort(
   }
 
   // It's told just the people whose own addresses are in To or Cc.
-  claim before ledger.admit(_, _, _, _, _, _, named, _) {
+  claim before admission.admit(_, _, _, _, _, _, named, _) {
     every person: Address {
       named.has(person)
         == any address in arrival.envelope.named { search.belongs_to(address, person) }
@@ -106,24 +109,24 @@ fn Sorter.sort(
   // those whom the brake lets it through to, and all else that can go is an explanation, to one
   // person.
   claim before Sorter.add_letter(_, _, letter, audience) {
-    (ledger.admit returned Admission { verdict: :deliver, .. }
+    (admission.admit returned Admission { verdict: :deliver, .. }
         and identical(audience, found.audience))
-      or (any ledger.admit returned admitted {
+      or (any admission.admit returned admitted {
         admitted.verdict is :hold | :hold_and_explain and identical(audience, admitted.let_through)
       })
-      or (ledger.admit returned Admission { verdict: :hold_and_explain, .. }
+      or (admission.admit returned Admission { verdict: :hold_and_explain, .. }
         and audience.size == 1
         and any letters.explanation(_, _, _, _) returned told { told == letter })
   }
 
   claim if succeeds {
-    after ledger.admit(_, _, _, _, _, _) returned Admission { verdict: :deliver, .. } {
+    after admission.admit(_, _, _, _, _, _) returned Admission { verdict: :deliver, .. } {
       Sorter.add_letter returned _ and Sorter.dispatch returned _
     }
   }
 
   claim if succeeds {
-    after ledger.admit(_, _, _, _, _, _) returned admitted {
+    after admission.admit(_, _, _, _, _, _) returned admitted {
       if admitted.verdict is :hold | :hold_and_explain and not admitted.let_through.is_empty() {
         (any Sorter.add_letter(_, _, _, audience) returned _ {
           identical(audience, admitted.let_through)
@@ -141,13 +144,13 @@ fn Sorter.sort(
   }
 
   // The alert of a hold that it begins is put in line, and no other is.
-  claim after ledger.admit(_, _, _, _, _, _) returned Admission { alert: some(alert), .. } {
+  claim after admission.admit(_, _, _, _, _, _) returned Admission { alert: some(alert), .. } {
     Board.add(:alert(alert)) called
   }
 
   claim before Board.add(task) {
     if task is :alert(alert) {
-      any ledger.admit returned admitted { admitted.alert == alert }
+      any admission.admit returned admitted { admitted.alert == alert }
     }
   }
 
@@ -167,7 +170,7 @@ fn Sorter.sort(
   is_automatic = content.is_automatic()
   named = search.owners_of(arrival.envelope.named)
   policy = @config.policy()
-  admitted = ledger.admit(@spool, arrival.thread, post, raw, policy, is_automatic, named, () => {
+  admitted = admission.admit(@spool, arrival.thread, post, raw, policy, is_automatic, named, () => {
     sender = find_person(post.sender, found.audience, edit sender_search)
     sender?.address else post.sender
   })
@@ -213,7 +216,7 @@ fn find_person(address: Address, audience: Audience, edit search: Search) -> Per
 // Tells whoever the moderator's address leads to that a thread has become held.
 pub fn Sorter.alert(self, alert: Alert, edit search: Search) {
   // It's never held or counted, and it goes to the moderator's people and nobody else.
-  claim ledger.admit never called
+  claim admission.admit never called
   claim Sorter.add_letter.calls.size <= 1
   claim before Sorter.add_letter(_, _, _, audience) {
     any directory.expand(_, recipients) returned found {
@@ -301,7 +304,7 @@ pub fn Sorter.release(self, job: JobId, release: Release, edit search: Search) {
 
 fn Sorter.replies_of(self, job: JobId, release: Release) -> List<JobId> {
   if release.only_reply is some(reply) { return [reply] }
-  ledger.released_replies(@spool, release.thread, job)
+  releases.replies_of(@spool, release.thread, job)
 }
 
 // An earlier version may have held each of a relay's tries.
@@ -320,7 +323,7 @@ fn Sorter.divide(self, job: JobId, thread: ThreadId, replies: [JobId]) {
     _ = tasks.yield_now()
   }
 
-  ledger.divide_release(@spool, job, thread, different)
+  releases.divide(@spool, job, thread, different)
 }
 
 // A release has all its answers before it begins its parcel, so that it only has to begin once.

@@ -11,8 +11,11 @@ import ./config { Config, Sites }
 import ./courier
 import ./directory { Answers, Cache, Directory, Lookup, Unanswered }
 import ./lanes { Arrival, Board, Findings, Lane, Lanes, Outcome, Task }
+import ./ledger/alerts
 import ./ledger/ledger
 import ./ledger/links
+import ./ledger/releases
+import ./ledger/sweep
 import ./messages
 import ./outbox { Delivery }
 import ./sorter { Sorter }
@@ -28,10 +31,10 @@ type Worker { sorter: Sorter, servers: Map<Text, web.Site> }
 
 pub fn run(mail: Spool, settings: Config, sites: Sites) {
   // No release is taken up while a draft of one of its parts may be left.
-  claim before watch(_, _) { ledger.recover_releases returned _ }
+  claim before watch(_, _) { releases.recover returned _ }
 
   // Removing a part would make any draft of its parcel look finished, so those go first.
-  claim before ledger.recover_releases(_) { outbox.recover returned _ }
+  claim before releases.recover(_) { outbox.recover returned _ }
 
   var all_lanes: List<Lane> = [:triage, :expansion]
   for name, _ in sites.servers {
@@ -47,8 +50,8 @@ pub fn run(mail: Spool, settings: Config, sites: Sites) {
 
   with Board = Lanes.new(), Answers = Cache.new() {
     for delivery in recover_batches(mail) { worker.sorter.send(delivery) }
-    ledger.recover_releases(mail)
-    for alert in ledger.recover_alerts(mail) { Board.add(:alert(alert)) }
+    releases.recover(mail)
+    for alert in alerts.recover(mail) { Board.add(:alert(alert)) }
     for job in mail.ids(:queue) { start_job(mail, job, settings.policy()) }
     _ = tasks.all(
       () => watch(mail, settings.policy()),
@@ -73,12 +76,12 @@ fn recover_batches(mail: Spool) -> List<Delivery> {
 fn watch(mail: Spool, policy: Policy) {
   var started_releases = Set<JobId>()
   loop {
-    releases = ledger.releases(mail)
-    for job in releases.difference(started_releases) {
-      Board.add(:release(job, ledger.read_release(mail, job)))
+    waiting = releases.to_send(mail)
+    for job in waiting.difference(started_releases) {
+      Board.add(:release(job, releases.read_job(mail, job)))
     }
 
-    started_releases = releases
+    started_releases = waiting
     for name in mail.arrivals() {
       job = spool.new_job_id(Clock.now())
       if not mail.accept(name, job) { continue }
@@ -96,7 +99,7 @@ fn watch(mail: Spool, policy: Policy) {
 fn sweep_regularly(mail: Spool) {
   var delay = first_sweep_delay
   while tasks.sleep(delay) is :woke {
-    ledger.sweep(mail, Clock.now() - retention)
+    sweep.remove_older_than(mail, Clock.now() - retention)
     delay = sweep_interval
   }
 }

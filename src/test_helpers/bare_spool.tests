@@ -2,10 +2,12 @@
 import semaphore { Semaphore }
 import system { FakeDisk }
 import ../fingerprints
+import ../ledger/admission { Admission }
 import ../ledger/ledger { LockQueue }
 import ../ledger/links
+import ../ledger/sweep
 import ../messages
-import ../spool { Spool, ThreadId }
+import ../spool { JobId, Spool, ThreadId }
 import ../threads { Policy, Post, Verdict }
 
 with Fs, Disk, FileInfo, FileControl = FakeDisk.new(), LockQueue = Semaphore.new(1)
@@ -42,7 +44,7 @@ pub fn arrive(mail: Spool, id: Int, references: [Int], reach: Size) -> Verdict {
     at: Clock.now(),
   }
 
-  ledger.admit(
+  admission.admit(
     mail,
     place(mail, id, references),
     post,
@@ -76,3 +78,27 @@ pub fn arrival_order(conversation: Conversation) -> List<Int> {
 pub fn Drawn.references(self, path: [Int]) -> List<Int> {
   copy path[..path.size - 1].last_items(1 + @depth % 3)
 }
+
+// Admits a reply to a hundred people in thread a. The first runs it away.
+pub fn admit_leaving_alert(mail: Spool, job: JobId) -> Admission {
+  post = Post {
+    job,
+    fingerprint: job,
+    sender: "ann@co",
+    subject: "",
+    is_reply: true,
+    reach: 100,
+    at: Clock.now(),
+  }
+
+  admission.admit(mail, "a", post, "reply {job}", policy, false, Map(), () => "ann@co")
+}
+
+// The same, and any alert is sent.
+pub fn admit_reply(mail: Spool, job: JobId) -> Verdict {
+  admitted = admit_leaving_alert(mail, job)
+  if admitted.alert is some(alert) { mail.finish_job(alert.job()) }
+  admitted.verdict
+}
+
+pub fn sweep_all(mail: Spool) { sweep.remove_older_than(mail, Clock.now() + 1h) }

@@ -1,0 +1,115 @@
+// Puts a message to its thread's brake, and saves the verdict before anyone acts on it.
+import bytes
+import io
+import ../addresses { Address }
+import ../expansion { Audience }
+import ../fingerprints
+import ../spool { JobId, Spool, ThreadId }
+import ../threads { Policy, Post, Thread, Verdict }
+import ./alerts { Alert }
+import ./ledger
+
+pub data Admission {
+  verdict: Verdict,
+  alert: Alert?,          // It's a new job, if the message has just begun a hold.
+  let_through: Audience,  // These people get the message even though it's held.
+}
+
+// Records a message in its thread, and keeps a copy of it if it's held. Only then does it call
+// `find_sender`, for the sender's main address. Nothing is saved if that fails.
+pub fn admit<E>(
+  mail: Spool,
+  id: ThreadId,
+  take post: Post,
+  raw: [u8],
+  policy: Policy,
+  is_automatic: Bool,
+  named: Audience,
+  find_sender: fn() -> Address fails E,
+) -> Admission {
+  // The verdict is the thread's, and the thread is saved as that left it before anyone acts on it.
+  claim if succeeds {
+    any Thread.admit(admitted, _, _, automatic, people) returned verdict {
+      automatic == is_automatic
+        and identical(people, named)
+        and verdict == result.verdict
+        and identical(result.let_through, admitted.let_through_to((old post).job))
+        and ledger.save(_, id, admitted) returned _
+    }
+  }
+
+  claim Thread.admit.calls.size <= 1
+
+  // A reply is only recorded as held once there's a copy for the moderator to release.
+  claim before ledger.save(_, _, _) {
+    last Thread.admit returned verdict
+      and (verdict is :deliver | :repeat
+        or io.save(ledger.held_file(mail, id, (old post).job), raw, true) returned _)
+  }
+
+  // There's an alert just when a thread that wasn't held is saved as held, and its job is saved
+  // first.
+  spec own_alert = Alert { thread: id, reply: (old post).job }
+  claim if succeeds {
+    any ledger.load(_, loaded_id) returned loaded {
+      any ledger.save(_, _, saved) returned _ {
+        loaded_id == id
+          and result.alert
+            == if saved.is_held and not loaded.is_held { some(own_alert) } else { none }
+      }
+    }
+  }
+
+  claim before ledger.save(_, _, saved) {
+    last ledger.load returned loaded
+      and if saved.is_held and not loaded.is_held {
+        io.save(mail.job_file(:alerts, own_alert.job()), bytes.encode(own_alert), true) returned _
+      } else {
+        alerts.queue never called
+      }
+  }
+
+  whole_file = fingerprints.of(raw)
+  ledger.with_lock(mail, () => {
+    var thread = ledger.load(mail, id)
+    if thread.needs_new_fingerprints {
+      thread.renew_fingerprints(fingerprints_in(mail, id, thread))
+    }
+
+    // An earlier version may have recorded this very file, and kept no copy to renew that from.
+    if thread.records.any(record => record.post.fingerprint == whole_file) {
+      post.fingerprint = whole_file
+    }
+
+    if thread.would_hold(post, policy) { post.sender = find_sender() }
+    was_held = thread.is_held
+    verdict = thread.admit(post, policy, is_automatic, named)
+    if verdict is :hold | :hold_and_explain {
+      io.make_folders(ledger.held_folder(mail, id))
+      io.save(ledger.held_file(mail, id, post.job), raw)
+    }
+
+    var alert: Alert? = none
+    if thread.is_held and not was_held { alert = alerts.queue(mail, id, post.job) }
+    ledger.save(mail, id, thread)
+    Admission { verdict, alert, let_through: thread.let_through_to(post.job) }
+  })
+}
+
+// Returns the fingerprints of those of a thread's messages that are still in the spool.
+fn fingerprints_in(mail: Spool, id: ThreadId, thread: Thread) -> Map<JobId, Text> {
+  var found = Map<JobId, Text>()
+  for record in thread.records {
+    job = record.post.job
+    file = if record.status is :passed {
+      mail.job_file(:queue, job)
+    } else {
+      ledger.held_file(mail, id, job)
+    }
+
+    raw = io.read(file) catch io.Error { reason: :missing, .. } { continue }
+    found[job] = fingerprints.of_message(raw)
+  }
+
+  found
+}
