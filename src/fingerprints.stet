@@ -6,6 +6,5 @@ import ./spool { Id }
 
 pub fn of(contents: [u8]) -> Id { codec.hex(sha256.sha256(contents)[..12]) }
 
-// This is the same for each copy of a message, however a relay has marked it. A spool from an
-// earlier version has the fingerprint of the whole file in its place.
+// This is the same for each copy of a message, however a relay has marked it.
 pub fn of_message(raw: [u8]) -> Id { of(messages.without_relay_fields(raw)) }

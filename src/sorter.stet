@@ -12,6 +12,7 @@ import ./fingerprints
 import ./lanes { Arrival, Board, Findings }
 import ./ledger/admission { Admission }
 import ./ledger/alerts { Alert }
+import ./ledger/earlier_spools { Repeats }
 import ./ledger/ledger
 import ./ledger/links
 import ./ledger/releases { Release }
@@ -272,10 +273,10 @@ pub fn Sorter.release(self, job: JobId, release: Release, edit search: Search) {
   replies = @replies_of(job, release)
   thread = ledger.load(@spool, release.thread)
   var together = List<Message>(), readers = Readers.new(), bulk = Bulk.new()
-  var seen = Set<Text>()
+  var repeats = Repeats.new()
   for reply in replies {
     raw = ledger.read_held(@spool, release.thread, reply)
-    if is_repeat(reply, raw, edit seen) { continue }
+    if repeats.drop_if_seen(reply, raw) { continue }
 
     message = messages.parse(raw)
     found = directory.expand(edit search, message.envelope.recipients())
@@ -307,19 +308,12 @@ fn Sorter.replies_of(self, job: JobId, release: Release) -> List<JobId> {
   releases.replies_of(@spool, release.thread, job)
 }
 
-// An earlier version may have held each of a relay's tries.
-fn is_repeat(reply: JobId, raw: [u8], edit seen: Set<Text>) -> Bool {
-  if seen.add(fingerprints.of_message(raw)) { return false }
-  Log.line("job {reply}: dropped, because the same message is being released")
-  true
-}
-
 // Gives each reply a job of its own, so that it waits only for its own lists.
 fn Sorter.divide(self, job: JobId, thread: ThreadId, replies: [JobId]) {
-  var different = List<JobId>(), seen = Set<Text>()
+  var different = List<JobId>(), repeats = Repeats.new()
   for reply in replies {
     raw = ledger.read_held(@spool, thread, reply)
-    if not is_repeat(reply, raw, edit seen) { different.push(reply) }
+    if not repeats.drop_if_seen(reply, raw) { different.push(reply) }
     _ = tasks.yield_now()
   }
 

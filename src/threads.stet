@@ -46,7 +46,7 @@ pub type Thread {
   pub readonly is_held: Bool = false,
   // The senders who have been told of the hold, each with the reply that the explanation answers.
   pub readonly explained: Map<Address, JobId> = Map(),
-  // A thread that an earlier version saved has the fingerprints of whole files.
+  // It's true of a thread that an earlier version saved. See ledger/earlier_spools.stet.
   pub readonly needs_new_fingerprints: Bool = true,
   // The people who get a held reply without a moderator. One that's held whole isn't here.
   pub readonly let_through: Map<JobId, Audience> = Map(),

@@ -12,12 +12,12 @@ import ./courier
 import ./directory { Answers, Cache, Directory, Lookup, Unanswered }
 import ./lanes { Arrival, Board, Findings, Lane, Lanes, Outcome, Task }
 import ./ledger/alerts
-import ./ledger/ledger
+import ./ledger/earlier_spools
 import ./ledger/links
 import ./ledger/releases
 import ./ledger/sweep
 import ./messages
-import ./outbox { Delivery }
+import ./outbox
 import ./sorter { Sorter }
 import ./spool { JobId, Spool }
 import ./threads { Policy }
@@ -49,7 +49,8 @@ pub fn run(mail: Spool, settings: Config, sites: Sites) {
   }
 
   with Board = Lanes.new(), Answers = Cache.new() {
-    for delivery in recover_batches(mail) { worker.sorter.send(delivery) }
+    unsent = earlier_spools.mark_hold_batches(mail, outbox.recover(mail))
+    for delivery in unsent { worker.sorter.send(delivery) }
     releases.recover(mail)
     for alert in alerts.recover(mail) { Board.add(:alert(alert)) }
     for job in mail.ids(:queue) { start_job(mail, job, settings.policy()) }
@@ -63,14 +64,6 @@ pub fn run(mail: Spool, settings: Config, sites: Sites) {
       ),
     )
   }
-}
-
-// An earlier version didn't mark the batches of a held reply's job.
-fn recover_batches(mail: Spool) -> List<Delivery> {
-  held = ledger.held_replies(mail)
-  outbox.recover(mail).map(delivery => {
-    Delivery { ..delivery, is_for_hold: delivery.is_for_hold or held.has(delivery.job) }
-  })
 }
 
 fn watch(mail: Spool, policy: Policy) {

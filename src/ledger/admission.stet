@@ -3,10 +3,10 @@ import bytes
 import io
 import ../addresses { Address }
 import ../expansion { Audience }
-import ../fingerprints
-import ../spool { JobId, Spool, ThreadId }
+import ../spool { Spool, ThreadId }
 import ../threads { Policy, Post, Thread, Verdict }
 import ./alerts { Alert }
+import ./earlier_spools
 import ./ledger
 
 pub data Admission {
@@ -69,18 +69,10 @@ pub fn admit<E>(
       }
   }
 
-  whole_file = fingerprints.of(raw)
+  whole_file = earlier_spools.fingerprint_of(raw)
   ledger.with_lock(mail, () => {
     var thread = ledger.load(mail, id)
-    if thread.needs_new_fingerprints {
-      thread.renew_fingerprints(fingerprints_in(mail, id, thread))
-    }
-
-    // An earlier version may have recorded this very file, and kept no copy to renew that from.
-    if thread.records.any(record => record.post.fingerprint == whole_file) {
-      post.fingerprint = whole_file
-    }
-
+    earlier_spools.match_fingerprints(mail, id, edit thread, edit post, whole_file)
     if thread.would_hold(post, policy) { post.sender = find_sender() }
     was_held = thread.is_held
     verdict = thread.admit(post, policy, is_automatic, named)
@@ -94,22 +86,4 @@ pub fn admit<E>(
     ledger.save(mail, id, thread)
     Admission { verdict, alert, let_through: thread.let_through_to(post.job) }
   })
-}
-
-// Returns the fingerprints of those of a thread's messages that are still in the spool.
-fn fingerprints_in(mail: Spool, id: ThreadId, thread: Thread) -> Map<JobId, Text> {
-  var found = Map<JobId, Text>()
-  for record in thread.records {
-    job = record.post.job
-    file = if record.status is :passed {
-      mail.job_file(:queue, job)
-    } else {
-      ledger.held_file(mail, id, job)
-    }
-
-    raw = io.read(file) catch io.Error { reason: :missing, .. } { continue }
-    found[job] = fingerprints.of_message(raw)
-  }
-
-  found
 }

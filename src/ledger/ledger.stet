@@ -16,11 +16,6 @@ pub fn moderate<E>(mail: Spool, id: ThreadId, change: fn(edit Thread) -> Text fa
   })
 }
 
-// Returns the replies that have been held, in any thread, and aren't yet forgotten.
-pub fn held_replies(mail: Spool) -> Set<JobId> {
-  Set.of(mail.ids(:held).flat_map(id => spool.ids_in(held_folder(mail, id))))
-}
-
 pub fn read_held(mail: Spool, id: ThreadId, reply: JobId) -> List<u8> {
   io.read(held_file(mail, id, reply))
 }

@@ -5,6 +5,7 @@ import ../fingerprints
 import ../messages { Content, Envelope }
 import ../spool { Spool, ThreadId }
 import ../threads { Policy }
+import ./earlier_spools
 import ./ledger
 
 // Returns the thread that a message belongs to, which is named after its first message.
@@ -15,9 +16,8 @@ pub fn thread_of(mail: Spool, raw: [u8], envelope: Envelope, policy: Policy) -> 
   // A job that starts again, or a second copy, has to find the same thread, even if more is known
   // by now.
   spare_name = fingerprints.of_message(raw)
-  for name in Set.of([spare_name, fingerprints.of(raw)]) {
-    if read_link(mail, name) is some(known) { return known }
-  }
+  if read_link(mail, spare_name) is some(known) { return known }
+  if earlier_spools.linked_thread(mail, raw, spare_name) is some(known) { return known }
 
   above = threads_above(mail, envelope.follows)
   linked = read_link(mail, own_name)
@@ -75,7 +75,7 @@ pub fn link_id(mail: Spool, message_id: Str, thread: ThreadId) {
 
 // A link is named by the fingerprint of its message's id, as a thread is, or of the message
 // itself if that name is taken.
-fn read_link(mail: Spool, name: Str) -> ThreadId? {
+internal fn read_link(mail: Spool, name: Str) -> ThreadId? {
   file = link_file(mail, name)
   text = io.read_text(file) catch io.Error { reason: :missing, .. } { return none }
   ThreadId.of(text) else fail io.error(file, :invalid)

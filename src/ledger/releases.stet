@@ -3,6 +3,7 @@ import bytes { Bytes }
 import io
 import tasks
 import ../spool { JobId, Spool, ThreadId }
+import ./earlier_spools
 import ./ledger
 
 // It sends the replies that its thread says were released by this job.
@@ -46,7 +47,7 @@ pub fn divide(mail: Spool, job: JobId, thread: ThreadId, replies: [JobId]) {
 }
 
 // Whether this job is a part of one of these releases.
-fn is_part_of(job: JobId, wholes: Set<JobId>) -> Bool {
+internal fn is_part_of(job: JobId, wholes: Set<JobId>) -> Bool {
   job != spool.original_job_id(job) and wholes.has(spool.original_job_id(job))
 }
 
@@ -81,27 +82,16 @@ pub fn recover(mail: Spool) {
 
   jobs = mail.ids(:releases)
   all = Set.of(jobs)
-  parcels = Set.of(mail.ids(:outbox))
   for at, job in jobs {
     invariant every earlier in jobs[..at] {
       if is_part_of(earlier, all) { io.remove(mail.job_file(:releases, earlier), _) returned _ }
     }
 
-    // An earlier version left the drafts even if it did send their release whole.
-    if is_part_of(job, all) or is_part_of(job, parcels) or is_torn_part(mail, job) {
-      io.remove(mail.job_file(:releases, job), durable: false)
-    }
+    if is_part_of(job, all) { io.remove(mail.job_file(:releases, job), durable: false) }
   }
 
+  earlier_spools.remove_left_drafts(mail, jobs.filter(job => not is_part_of(job, all)))
   io.sync(mail.folder(:releases))
-}
-
-// Only a draft can be torn by a power failure, since parts are synced before they become jobs.
-fn is_torn_part(mail: Spool, job: JobId) -> Bool {
-  if job == spool.original_job_id(job) { return false }
-  if bytes.try_decode<Release>(io.read(mail.job_file(:releases, job))) is not none { return false }
-  Log.line("job {job}: dropped, because it's a damaged draft of a release that has gone out")
-  true
 }
 
 pub fn read_job(mail: Spool, job: JobId) -> Release {

@@ -1,9 +1,11 @@
 import bytes { Bytes }
 import semaphore { Semaphore }
 import system { FakeDisk }
+import ../addresses { Address }
 import ../test_helpers/bare_spool { new_spool, place, policy, written }
+import ../threads { Verdict }
+import ./admission
 import ./ledger { LockQueue }
-import ./links
 
 with Fs, Disk, FileInfo, FileControl = FakeDisk.new(), LockQueue = Semaphore.new(1)
 
@@ -23,7 +25,16 @@ fn broad_reply(job: JobId, raw: Str) -> Post {
 }
 
 fn admit_file(mail: Spool, job: JobId, raw: Str) -> Verdict {
-  admit(mail, "a", broad_reply(job, raw), raw, policy, false, Map(), () => "ann@co").verdict
+  admission.admit(
+    mail,
+    "a",
+    broad_reply(job, raw),
+    raw,
+    policy,
+    false,
+    Map(),
+    () => "ann@co",
+  ).verdict
 }
 
 // A thread as it was saved while a fingerprint was that of the whole file.
