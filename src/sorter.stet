@@ -10,7 +10,7 @@ import ./directory { Unanswered }
 import ./expansion { Audience, Expansion, Person }
 import ./fingerprints
 import ./lanes { Arrival, Board, Findings }
-import ./ledger/admission { Admission }
+import ./ledger/admission { Admission, Candidate }
 import ./ledger/alerts { Alert }
 import ./ledger/earlier_spools { Repeats }
 import ./ledger/ledger
@@ -90,18 +90,18 @@ fn Sorter.sort(
   edit sender_search: Search,
 ) {
   // The brake is told the message's whole reach, and whether it's a reply.
-  claim before admission.admit(_, thread, post, _, policy, _, _, _) {
-    thread == arrival.thread
-      and post.job == arrival.job
-      and post.reach == found.audience.size
-      and post.is_reply == arrival.envelope.is_reply()
+  claim before admission.admit(_, candidate, policy, _) {
+    candidate.thread == arrival.thread
+      and candidate.post.job == arrival.job
+      and candidate.post.reach == found.audience.size
+      and candidate.post.is_reply == arrival.envelope.is_reply()
       and policy == @config.policy()
   }
 
   // It's told just the people whose own addresses are in To or Cc.
-  claim before admission.admit(_, _, _, _, _, _, named, _) {
+  claim before admission.admit(_, candidate, _, _) {
     every person: Address {
-      named.has(person)
+      candidate.named.has(person)
         == any address in arrival.envelope.named { search.belongs_to(address, person) }
     }
   }
@@ -121,13 +121,13 @@ fn Sorter.sort(
   }
 
   claim if succeeds {
-    after admission.admit(_, _, _, _, _, _) returned Admission { verdict: :deliver, .. } {
+    after admission.admit(_, _, _, _) returned Admission { verdict: :deliver, .. } {
       Sorter.add_letter returned _ and Sorter.dispatch returned _
     }
   }
 
   claim if succeeds {
-    after admission.admit(_, _, _, _, _, _) returned admitted {
+    after admission.admit(_, _, _, _) returned admitted {
       if admitted.verdict is :hold | :hold_and_explain and not admitted.let_through.is_empty() {
         (any Sorter.add_letter(_, _, _, audience) returned _ {
           identical(audience, admitted.let_through)
@@ -145,7 +145,7 @@ fn Sorter.sort(
   }
 
   // The alert of a hold that it begins is put in line, and no other is.
-  claim after admission.admit(_, _, _, _, _, _) returned Admission { alert: some(alert), .. } {
+  claim after admission.admit(_, _, _, _) returned Admission { alert: some(alert), .. } {
     Board.add(:alert(alert)) called
   }
 
@@ -165,13 +165,17 @@ fn Sorter.sort(
   raw = @spool.read_message(arrival.job)
   content = messages.parse(raw).content
   post = new_post(arrival, raw, content, found.audience.size)
+  candidate = Candidate {
+    thread: arrival.thread,
+    post,
+    raw,
+    is_automatic: content.is_automatic(),
+    named: search.owners_of(arrival.envelope.named),
+  }
 
   // A sender with several addresses is still one person.
   var sender: Person? = none
-  is_automatic = content.is_automatic()
-  named = search.owners_of(arrival.envelope.named)
-  policy = @config.policy()
-  admitted = admission.admit(@spool, arrival.thread, post, raw, policy, is_automatic, named, () => {
+  admitted = admission.admit(@spool, candidate, @config.policy(), () => {
     sender = find_person(post.sender, found.audience, edit sender_search)
     sender?.address else post.sender
   })

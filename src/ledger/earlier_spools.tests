@@ -2,9 +2,8 @@ import bytes { Bytes }
 import semaphore { Semaphore }
 import system { FakeDisk }
 import ../addresses { Address }
-import ../test_helpers/bare_spool { new_spool, place, policy, written }
+import ../test_helpers/bare_spool { admit_post, broad_reply, new_spool, place, policy, written }
 import ../threads { Verdict }
-import ./admission
 import ./ledger { LockQueue }
 
 with Fs, Disk, FileInfo, FileControl = FakeDisk.new(), LockQueue = Semaphore.new(1)
@@ -12,29 +11,8 @@ with Fs, Disk, FileInfo, FileControl = FakeDisk.new(), LockQueue = Semaphore.new
 // A reply to message 0, as this relay brought it.
 fn relayed(id: Int, relay: Str) -> Text { "Received: from {relay}\n{written(id, [0])}" }
 
-fn broad_reply(job: JobId, raw: Str) -> Post {
-  Post {
-    job,
-    fingerprint: fingerprints.of_message(raw),
-    sender: "ann@co",
-    subject: "",
-    is_reply: true,
-    reach: 100,
-    at: Clock.now(),
-  }
-}
-
 fn admit_file(mail: Spool, job: JobId, raw: Str) -> Verdict {
-  admission.admit(
-    mail,
-    "a",
-    broad_reply(job, raw),
-    raw,
-    policy,
-    false,
-    Map(),
-    () => "ann@co",
-  ).verdict
+  admit_post(mail, "a", broad_reply(job, raw), raw).verdict
 }
 
 // A thread as it was saved while a fingerprint was that of the whole file.

@@ -2,7 +2,7 @@
 import semaphore { Semaphore }
 import system { FakeDisk }
 import ../fingerprints
-import ../ledger/admission { Admission }
+import ../ledger/admission { Admission, Candidate }
 import ../ledger/ledger { LockQueue }
 import ../ledger/links
 import ../ledger/sweep
@@ -31,29 +31,29 @@ pub fn place(mail: Spool, id: Int, references: [Int], relay_fields: Str = "") ->
   links.thread_of(mail, raw, messages.parse(raw).envelope, policy)
 }
 
-// Takes a message in, as the worker does.
-pub fn arrive(mail: Spool, id: Int, references: [Int], reach: Size) -> Verdict {
-  raw = written(id, references)
-  post = Post {
-    job: fingerprints.of(raw),
+// A reply to a hundred people, with this file.
+pub fn broad_reply(job: JobId, raw: Str) -> Post {
+  Post {
+    job,
     fingerprint: fingerprints.of_message(raw),
     sender: "ann@co",
     subject: "",
-    is_reply: not references.is_empty(),
-    reach,
+    is_reply: true,
+    reach: 100,
     at: Clock.now(),
   }
+}
 
-  admission.admit(
-    mail,
-    place(mail, id, references),
-    post,
-    raw,
-    policy,
-    false,
-    Map(),
-    () => "ann@co",
-  ).verdict
+pub fn admit_post(mail: Spool, thread: ThreadId, post: Post, raw: Str) -> Admission {
+  admission.admit(mail, Candidate { thread, post, raw: raw.bytes }, policy, () => "ann@co")
+}
+
+// Takes a message in, as the worker does.
+pub fn arrive(mail: Spool, id: Int, references: [Int], reach: Size) -> Verdict {
+  raw = written(id, references)
+  is_reply = not references.is_empty()
+  post = Post { ..broad_reply(fingerprints.of(raw), raw), is_reply, reach }
+  admit_post(mail, place(mail, id, references), post, raw).verdict
 }
 
 // A message answers an earlier one, or else starts a thread. It names `depth` more above its
@@ -81,17 +81,8 @@ pub fn Drawn.references(self, path: [Int]) -> List<Int> {
 
 // Admits a reply to a hundred people in thread a. The first runs it away.
 pub fn admit_leaving_alert(mail: Spool, job: JobId) -> Admission {
-  post = Post {
-    job,
-    fingerprint: job,
-    sender: "ann@co",
-    subject: "",
-    is_reply: true,
-    reach: 100,
-    at: Clock.now(),
-  }
-
-  admission.admit(mail, "a", post, "reply {job}", policy, false, Map(), () => "ann@co")
+  raw = "reply {job}"
+  admit_post(mail, "a", broad_reply(job, raw), raw)
 }
 
 // The same, and any alert is sent.
