@@ -43,6 +43,10 @@ pub type Task =
 // is parked. A whole storm may be parked at once, so nothing here may grow with an audience.
 pub data Findings { search: Search = Search.new(), sender: Search = Search.new() }
 
+// A task only gets another turn with its findings after it was parked, and by then its search has
+// met some address.
+pub fn Findings.is_first_turn(self) -> Bool { @search.size() == 0 }
+
 data Work { task: Task, began: MonotonicTime, findings: Findings = Findings {} }
 
 pub type Outcome =

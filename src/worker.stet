@@ -120,7 +120,7 @@ fn Worker.perform(self, task: Task, edit findings: Findings) -> Outcome {
     match task {
       :triage(arrival) => @sorter.triage(arrival, edit findings)
       :expand(arrival) => @sorter.expand(arrival, edit findings)
-      :release(job, release) => @sorter.release(job, release, edit findings.search)
+      :release(job, release) => @sorter.release(job, release, edit findings)
       :alert(alert) => @sorter.alert(alert, edit findings.search)
       :deliver(delivery) => {
         return courier.deliver(@sorter.spool, delivery, @servers[delivery.server])

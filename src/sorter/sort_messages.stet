@@ -10,8 +10,8 @@ pub fn Sorter.triage(self, arrival: Arrival, edit findings: Findings) {
       or (last Search.reaches_more_than(_, limit) returned true and limit == @config.small_audience)
   }
 
+  if findings.is_first_turn() { findings.search.add(arrival.envelope.recipients()) }
   edit search = findings.search
-  if search.size() == 0 { search.add(arrival.envelope.recipients()) }
   directory.gather_until(edit search, so_far => @is_broad(so_far))
   if @is_broad(search) { Board.add(:expand(arrival)) } else { @expand(arrival, edit findings) }
 }

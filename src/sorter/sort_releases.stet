@@ -3,7 +3,7 @@ part of sorter
 
 // Sends released replies to the people who are on their lists now, apart from those whom they
 // were let through to.
-pub fn Sorter.release(self, job: JobId, release: Release, edit search: Search) {
+pub fn Sorter.release(self, job: JobId, release: Release, edit findings: Findings) {
   // Each reply is for the part of its audience that its thread says is still owed it.
   claim before Readers.add(_, _, audience) {
     last ledger.read_held(_, _, reply) returned _
@@ -13,57 +13,39 @@ pub fn Sorter.release(self, job: JobId, release: Release, edit search: Search) {
       and audience == thread.still_owed(reply, found.audience)
   }
 
-  if search.size() == 0 {
+  if findings.is_first_turn() {
     replies = @replies_of(job, release)
-    @add_recipients(edit search, release.thread, replies)
+    @add_recipients(edit findings.search, release.thread, replies)
 
     // One parcel is quicker than many, so it's only divided if it would have to wait.
-    if replies.size > 1 and not release.is_combined {
-      directory.gather(edit search) catch Unanswered(_) {
-        return @divide(job, release.thread, replies)
-      }
+    can_be_divided = replies.size > 1 and not release.is_combined
+    if can_be_divided and not gather_without_waiting(edit findings.search) {
+      return @divide(job, release.thread, replies)
     }
   }
 
-  directory.gather(edit search)
-
-  var draft = Draft.new(@spool, job)
-  replies = @replies_of(job, release)
-  thread = ledger.load(@spool, release.thread)
-  var together = List<Message>(), readers = Readers.new(), bulk = Bulk.new()
-  var repeats = Repeats.new()
-  for reply in replies {
-    raw = ledger.read_held(@spool, release.thread, reply)
-    if repeats.drop_if_seen(reply, raw) { continue }
-
-    message = messages.parse(raw)
-    found = directory.expand(edit search, message.envelope.recipients())
-    log_unknown(reply, message.envelope.named, found)
-    if found.audience.is_empty() {
-      @spool.reject_copy(reply, raw)
-      Log.line("job {reply}: rejected, because it reaches nobody")
-      continue
-    }
-
-    own_bulk = Bulk.of(@letterhead(job), message)
-    if not release.is_combined or bulk.plus(own_bulk).max_bytes() > @config.max_combined_bytes {
-      @add_bundles(edit draft, job, release.thread, together, readers)
-      (together, readers, bulk) = ([], Readers.new(), Bulk.new())
-    }
-
-    readers.add(together.size, thread.still_owed(reply, found.audience))
-    together.push(message)
-    bulk = bulk.plus(own_bulk)
-  }
-
-  @add_bundles(edit draft, job, release.thread, together, readers)
-  Log.line("job {job}: releasing {replies.size} from thread {release.thread}")
-  @dispatch(draft)
+  // It has all its answers before it begins its parcel, so that it only has to begin once.
+  directory.gather(edit findings.search)
+  @pack(job, release, edit findings.search)
 }
 
 fn Sorter.replies_of(self, job: JobId, release: Release) -> List<JobId> {
   if release.only_reply is some(reply) { return [reply] }
   releases.replies_of(@spool, release.thread, job)
+}
+
+fn Sorter.add_recipients(self, edit search: Search, thread: ThreadId, replies: [JobId]) {
+  for reply in replies {
+    raw = ledger.read_held(@spool, thread, reply)
+    search.add(messages.parse(raw).envelope.recipients())
+    _ = tasks.yield_now()
+  }
+}
+
+// Returns false if the cache doesn't have every answer that the search needs.
+fn gather_without_waiting(edit search: Search) -> Bool {
+  directory.gather(edit search) catch Unanswered(_) { return false }
+  true
 }
 
 // Gives each reply a job of its own, so that it waits only for its own lists.
@@ -78,35 +60,69 @@ fn Sorter.divide(self, job: JobId, thread: ThreadId, replies: [JobId]) {
   releases.divide(@spool, job, thread, different)
 }
 
-// A release has all its answers before it begins its parcel, so that it only has to begin once.
-fn Sorter.add_recipients(self, edit search: Search, thread: ThreadId, replies: [JobId]) {
-  for reply in replies {
-    raw = ledger.read_held(@spool, thread, reply)
-    search.add(messages.parse(raw).envelope.recipients())
-    _ = tasks.yield_now()
-  }
+// Replies that go out together, and who gets which. Unless a release is combined, each is alone.
+type Group {
+  replies: List<Message> = [],
+  readers: Readers = Readers.new(),
+  bulk: Bulk = Bulk.new(),
 }
 
-// Gives each person one letter, which has those of these replies that were sent to them.
-fn Sorter.add_bundles(
-  self,
-  edit draft: Draft,
-  job: JobId,
-  thread: ThreadId,
-  replies: [Message],
-  readers: Readers,
-) {
+fn Group.add(edit self, take reply: Message, bulk: Bulk, audience: Audience) {
+  @readers.add(@replies.size, audience)
+  @replies.push(reply)
+  @bulk = @bulk.plus(bulk)
+}
+
+fn Group.has_room_for(self, bulk: Bulk, max_bytes: Size) -> Bool {
+  @bulk.plus(bulk).max_bytes() <= max_bytes
+}
+
+// Makes a release's parcel, and sends it.
+fn Sorter.pack(self, job: JobId, release: Release, edit search: Search) {
+  var draft = Draft.new(@spool, job)
+  replies = @replies_of(job, release)
+  thread = ledger.load(@spool, release.thread)
+  var group = Group {}, repeats = Repeats.new()
+  for reply in replies {
+    raw = ledger.read_held(@spool, release.thread, reply)
+    if repeats.drop_if_seen(reply, raw) { continue }
+
+    message = messages.parse(raw)
+    found = directory.expand(edit search, message.envelope.recipients())
+    log_unknown(reply, message.envelope.named, found)
+    if found.audience.is_empty() {
+      @spool.reject_copy(reply, raw)
+      Log.line("job {reply}: rejected, because it reaches nobody")
+      continue
+    }
+
+    bulk = Bulk.of(@letterhead(job), message)
+    if not release.is_combined or not group.has_room_for(bulk, @config.max_combined_bytes) {
+      @add_group(edit draft, job, release.thread, group)
+      group = Group {}
+    }
+
+    group.add(message, bulk, thread.still_owed(reply, found.audience))
+  }
+
+  @add_group(edit draft, job, release.thread, group)
+  Log.line("job {job}: releasing {replies.size} from thread {release.thread}")
+  @dispatch(draft)
+}
+
+// Gives each person one letter, which has those of the group's replies that were sent to them.
+fn Sorter.add_group(self, edit draft: Draft, job: JobId, thread: ThreadId, group: Group) {
   var combined = List<Bundle>()
-  for bundle in take readers.bundles() {
+  for bundle in take group.readers.bundles() {
     if bundle.replies is [only] {
-      @add_letter(edit draft, replies[only].content, bundle.audience)
+      @add_letter(edit draft, group.replies[only].content, bundle.audience)
     } else {
       combined.push(bundle)
     }
   }
 
   if combined.is_empty() { return }
-  enclosures = replies.map(reply => Enclosure.of(reply))
+  enclosures = group.replies.map(reply => Enclosure.of(reply))
   letter = draft.enclose(enclosures)
   head = @letterhead(job)
   for bundle in combined {
