@@ -37,6 +37,9 @@ pub data Record {
   growth: Size = 0,  // How many of its deliveries count toward the thread's limit.
 }
 
+// Whether this job brought the message and it was held, whatever has been decided since.
+fn Record.was_held_for(self, job: JobId) -> Bool { @post.job == job and @status is not :passed }
+
 spec fn Record.is_released_by(self, job: JobId) -> Bool {
   @status is :decided(:release(releaser)) and releaser == job
 }
@@ -192,7 +195,29 @@ pub fn Thread.would_hold(self, post: Post, policy: Policy) -> Bool {
   earlier = @records.first_where(record => record.post.fingerprint == post.fingerprint)
     else return @must_hold(post, policy)
 
-  earlier.post.job == post.job and earlier.status is not :passed
+  earlier.was_held_for(post.job)
+}
+
+// Whether `admit` would hold this job's broad reply. How broad it is makes no difference, so this
+// can be asked before its audience has been built.
+pub fn Thread.would_hold_broad_reply(
+  self,
+  job: JobId,
+  fingerprint: Str,
+  now: Moment,
+  policy: Policy,
+) -> Bool {
+  claim every post: Post {
+    is_broad_reply = post.is_reply and post.reach > policy.small_audience
+    if is_broad_reply and post.job == job and post.fingerprint == fingerprint and post.at == now {
+      result == @would_hold(post, policy)
+    }
+  }
+
+  earlier = @records.first_where(record => record.post.fingerprint == fingerprint)
+    else return @is_braking(now, policy)
+
+  earlier.was_held_for(job)
 }
 
 fn Thread.must_hold(self, post: Post, policy: Policy) -> Bool {

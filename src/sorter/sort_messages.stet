@@ -38,10 +38,9 @@ fn Sorter.needs_sender(self, arrival: Arrival, search: Search) -> Bool {
   if not arrival.envelope.is_reply() or not @is_broad(search) { return false }
   if search.reaches(arrival.envelope.sender) { return false }
 
-  raw = @spool.read_message(arrival.job)
-  least_reach = @config.small_audience + 1
-  post = new_post(arrival, raw, messages.parse(raw).content, least_reach)
-  ledger.load(@spool, arrival.thread).would_hold(post, @config.policy())
+  fingerprint = fingerprints.of_message(@spool.read_message(arrival.job))
+  thread = ledger.load(@spool, arrival.thread)
+  thread.would_hold_broad_reply(arrival.job, fingerprint, Clock.now(), @config.policy())
 }
 
 fn new_post(arrival: Arrival, raw: [u8], content: Content, reach: Size) -> Post {
