@@ -74,12 +74,19 @@ fn Task.place(self) -> (Lane, Text) {
 
   match self {
     :triage(arrival) => (:triage, arrival.job)
-    :expand(arrival) if not arrival.envelope.is_reply() => (:expansion, arrival.job)
-    :expand(arrival) => (:expansion, arrival.thread)  // A storm gets one worker at most.
-    :release(_, release) => (:expansion, release.thread)
-    :alert(alert) => (:expansion, alert.job())
+    // A storm's jobs share their thread's line, so it gets one worker at most.
+    :expand(_) | :release(_, _) | :alert(_) => (:expansion, @storm_thread() else @job())
     // A release's parts share a line, so that a large one takes no more turns than any other job.
     :deliver(delivery) => (lane_for(delivery), spool.original_job_id(delivery.job))
+  }
+}
+
+// A storm is made of broad replies and releases. Returns the thread of such a task.
+fn Task.storm_thread(self) -> ThreadId? {
+  match self {
+    :expand(arrival) if arrival.envelope.is_reply() => arrival.thread
+    :release(_, release) => release.thread
+    :triage(_) | :expand(_) | :alert(_) | :deliver(_) => none
   }
 }
 
@@ -92,9 +99,8 @@ fn Work.lane(self) -> Lane { @task.place().0 }
 fn Work.job(self) -> JobId { @task.job() }
 fn Work.is_late(self) -> Bool { spool.is_from_before(@job(), Clock.now() - prompt_time) }
 
-// Only the jobs that a storm is made of are in a thread's line.
 fn Work.rank(self) -> Rank {
-  Rank { size: @findings.search.size(), may_be_storm: @task.place().1 != @job() }
+  Rank { size: @findings.search.size(), may_be_storm: @task.storm_thread() is not none }
 }
 
 fn Task.job(self) -> JobId {

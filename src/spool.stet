@@ -31,6 +31,20 @@ pub fn alert_job_id(reply: JobId) -> JobId { "{reply}a" }
 // So is each reply of a release that has been divided.
 pub fn part_job_id(release: JobId, reply: JobId) -> JobId { "{release}{reply}" }
 
+pub type JobKind =
+  | original  // a message that arrived, or a release that a moderator made
+  | alert_of(reply: JobId)
+  | part_of(release: JobId)
+
+// A job's kind is saved only in the shape of its id, which nothing else should take apart.
+pub fn kind_of(job: JobId) -> JobKind {
+  claim (result is :original) == (job.size <= new_id_size)
+
+  if job.size <= new_id_size { return :original }
+  from = original_job_id(job)
+  if job == alert_job_id(from) { :alert_of(from) } else { :part_of(from) }
+}
+
 // Returns the job that this one came from, or else this one.
 pub fn original_job_id(job: JobId) -> JobId { job.first_bytes(new_id_size) }
 
@@ -118,3 +132,10 @@ pub fn Spool.ids(self, place: Place) -> List<Id> { ids_in(@folder(place)) }
 
 // This leaves out the temporary file of a save that was interrupted.
 pub fn ids_in(folder: Path) -> List<Id> { io.list_names(folder).filter_map(name => Id.of(name)) }
+
+test "an id gives back the kind of job that it was made for" {
+  (release, reply) = (new_job_id(Clock.now()), new_job_id(Clock.now()))
+  expect kind_of(release) is :original
+  expect kind_of(alert_job_id(reply)) == :alert_of(reply)
+  expect kind_of(part_job_id(release, reply)) == :part_of(release)
+}

@@ -82,7 +82,7 @@ internal fn remove_left_drafts(mail: Spool, jobs: [JobId]) {
 
 // Only a draft can be torn by a power failure, since parts are synced before they become jobs.
 fn is_torn_part(mail: Spool, job: JobId) -> Bool {
-  job != spool.original_job_id(job)
+  spool.kind_of(job) is :part_of(_)
     and bytes.try_decode<Release>(io.read(mail.job_file(:releases, job))) is none
 }
 

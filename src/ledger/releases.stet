@@ -48,7 +48,7 @@ pub fn divide(mail: Spool, job: JobId, thread: ThreadId, replies: [JobId]) {
 
 // Whether this job is a part of one of these releases.
 internal fn is_part_of(job: JobId, wholes: Set<JobId>) -> Bool {
-  job != spool.original_job_id(job) and wholes.has(spool.original_job_id(job))
+  spool.kind_of(job) is :part_of(release) and wholes.has(release)
 }
 
 // Returns the releases that are to be sent, which leaves out any parts that are still drafts.
@@ -76,7 +76,7 @@ pub fn recover(mail: Spool) {
   // Only a part is ever removed, and never a release that a moderator made.
   claim before io.remove(removed, _) {
     any job: JobId {
-      removed == mail.job_file(:releases, job) and job != spool.original_job_id(job)
+      removed == mail.job_file(:releases, job) and spool.kind_of(job) is :part_of(_)
     }
   }
 
