@@ -10,7 +10,7 @@ import ./directory { Answers }
 import ./ledger/alerts { Alert }
 import ./ledger/releases { Release }
 import ./messages { Envelope }
-import ./outbox { Delivery }
+import ./outbox { Delivery, MailKind }
 import ./parking { Parking }
 import ./questions { Rank }
 import ./rota { Rota, Turn }
@@ -18,16 +18,14 @@ import ./search { Answer, Search }
 import ./spool { JobId, ThreadId }
 
 pub type Lane =
-  | triage                    // sorts small messages, and passes the rest on
-  | expansion                 // sorts broad messages, releases and alerts
-  | small_mail(server: Text)  // delivers to one server
-  | broad_mail(server: Text)
-  | hold_mail(server: Text)  // delivers explanations, and named people's copies
+  | triage                              // sorts small messages, and passes the rest on
+  | expansion                           // sorts broad messages, releases and alerts
+  | mail(server: Text, kind: MailKind)  // delivers one kind of mail to one server
 
 pub table workers_for(lane: Lane) -> Int {
-  :triage    => 8
-  :expansion => 4
-  :small_mail(_) or :broad_mail(_) or :hold_mail(_) => 4
+  :triage     => 8
+  :expansion  => 4
+  :mail(_, _) => 4
 }
 
 pub data Arrival { job: JobId, thread: ThreadId, envelope: Envelope, began: MonotonicTime }
@@ -70,14 +68,15 @@ fn Task.place(self) -> (Lane, Text) {
     or (self is :deliver(_) and result.1 == spool.original_job_id(@job()))
 
   // What a hold sends shares a lane with nothing else, so neither can keep the other waiting.
-  claim (result.0 is :hold_mail(_)) == (self is :deliver(delivery) and delivery.is_for_hold)
+  claim (result.0 is :mail(_, :hold)) == (self is :deliver(delivery) and delivery.kind is :hold)
 
   match self {
     :triage(arrival) => (:triage, arrival.job)
     // A storm's jobs share their thread's line, so it gets one worker at most.
     :expand(_) | :release(_, _) | :alert(_) => (:expansion, @storm_thread() else @job())
     // A release's parts share a line, so that a large one takes no more turns than any other job.
-    :deliver(delivery) => (lane_for(delivery), spool.original_job_id(delivery.job))
+    :deliver(delivery) =>
+      (:mail(delivery.server, delivery.kind), spool.original_job_id(delivery.job))
   }
 }
 
@@ -88,11 +87,6 @@ fn Task.storm_thread(self) -> ThreadId? {
     :release(_, release) => release.thread
     :triage(_) | :expand(_) | :alert(_) | :deliver(_) => none
   }
-}
-
-fn lane_for(delivery: Delivery) -> Lane {
-  if delivery.is_for_hold { return :hold_mail(delivery.server) }
-  if delivery.is_small { :small_mail(delivery.server) } else { :broad_mail(delivery.server) }
 }
 
 fn Work.lane(self) -> Lane { @task.place().0 }

@@ -2,16 +2,16 @@ import sim
 
 with Board = Lanes.new(), Answers = directory.Cache.new()
 
-fn batch(job: JobId, number: Int, is_small: Bool = false) -> Task {
-  :deliver(Delivery { job, number, server: "east", is_small })
+fn batch(job: JobId, number: Int, kind: MailKind = :broad) -> Task {
+  :deliver(Delivery { job, number, server: "east", kind })
 }
 
 test "a small message doesn't share a lane with a broad one" {
   Board.add(batch("a", 1))
-  Board.add(batch("b", 1, is_small: true))
-  expect Board.start(:small_mail("west")) is none
-  expect Board.start(:small_mail("east"))?.task.task == batch("b", 1, is_small: true)
-  expect Board.start(:small_mail("east")) is none
+  Board.add(batch("b", 1, :small))
+  expect Board.start(:mail("west", :small)) is none
+  expect Board.start(:mail("east", :small))?.task.task == batch("b", 1, :small)
+  expect Board.start(:mail("east", :small)) is none
 }
 
 test "a task that keeps failing is tried less often, but at least every five minutes" {
@@ -20,7 +20,7 @@ test "a task that keeps failing is tried less often, but at least every five min
   start = Clock.monotonic()
   var tries = List<Int>()
   tasks.cancel_when(
-    () => serve(:broad_mail("east"), (_, _) => {
+    () => serve(:mail("east", :broad), (_, _) => {
       tries.push((Clock.monotonic() - start).seconds())
       :failed
     }),

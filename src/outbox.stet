@@ -17,15 +17,19 @@ import ./messages { Content }
 import ./runs { Run }
 import ./spool { JobId, Spool }
 
+// Each kind has a lane of its own at each server.
+pub type MailKind =
+  | small
+  | broad
+  | hold  // a held reply's explanation, or its copy for named people
+
 // One batch in a parcel, without its recipients, which stay on the disk until they're needed.
 pub data Delivery {
   job: JobId,
   number: Int,
   server: Text,
-  is_small: Bool,
+  kind: MailKind,
   halves: Text = "",  // Which half it was at each split, so "ab" is the second of the first.
-  // Whether it's a held reply's explanation, or its copy for named people.
-  is_for_hold: Bool = false,
 }
 
 // This is the same at every try, so that a server can drop a repeat.
@@ -38,14 +42,36 @@ fn Delivery.parent(self) -> Delivery? {
   parent
 }
 
+// A Delivery as a batch's file has it. Spools already have its kind as these two flags.
+data Label {
+  job: JobId,
+  number: Int,
+  server: Text,
+  is_small: Bool,
+  halves: Text = "",
+  is_for_hold: Bool = false,
+}
+
+fn Label.kind(self) -> MailKind {
+  if @is_for_hold { :hold } else if @is_small { :small } else { :broad }
+}
+
 data SavedBatch {
-  delivery: Delivery,
+  label: Label,
   letter: Int,
   recipients: List<Address>,
   combination: Combination? = none,  // If it has one, its letter's file holds Enclosures.
 }
 
-SavedBatch is Bytes { is_saved = true }
+SavedBatch is Bytes {
+  is_saved = true
+  label as "delivery"
+}
+
+fn SavedBatch.delivery(self) -> Delivery {
+  Label { job, number, server, halves, .. } = @label
+  Delivery { job, number, server, kind: @label.kind(), halves }
+}
 
 // A combined message, as the positions of its replies.
 pub data Combination { head: Letterhead, replies: List<Run> }
@@ -93,7 +119,7 @@ pub fn Draft.add_batches(
   is_small: Bool,
 ) {
   for batch in batches {
-    delivery = Delivery {
+    label = Label {
       job: @job,
       number: @deliveries.size + 1,
       server: batch.server,
@@ -102,12 +128,13 @@ pub fn Draft.add_batches(
     }
 
     saved = SavedBatch {
-      delivery,
+      label,
       letter,
       recipients: batch.recipients,
       combination: copy combination,
     }
 
+    delivery = saved.delivery()
     @save(batch_file(@spool, delivery), bytes.encode(saved))
     @deliveries.push(delivery)
   }
@@ -154,9 +181,9 @@ pub fn recover(from: Spool) -> List<Delivery> {
     for name in io.list_names(folder) {
       batch = read_batch("{folder}/{name}")
       if is_left_over(from, batch) {
-        remove(from, batch.delivery)
+        remove(from, batch.delivery())
       } else {
-        deliveries.push(batch.delivery)
+        deliveries.push(batch.delivery())
       }
     }
   }
@@ -166,8 +193,9 @@ pub fn recover(from: Spool) -> List<Delivery> {
 
 // Whether a batch is a half that's still a draft, or has already been given up.
 fn is_left_over(from: Spool, batch: SavedBatch) -> Bool {
-  (batch.delivery.parent() is some(parent) and io.exists(batch_file(from, parent)))
-    or Set.of(given_up(from, batch.delivery)).has_any(Set.of(batch.recipients))
+  delivery = batch.delivery()
+  (delivery.parent() is some(parent) and io.exists(batch_file(from, parent)))
+    or Set.of(given_up(from, delivery)).has_any(Set.of(batch.recipients))
 }
 
 pub data Shipment { recipients: List<Address>, message: List<u8> }
@@ -198,16 +226,19 @@ pub fn split(from: Spool, delivery: Delivery) -> List<Delivery> {
   claim if succeeds {
     any read_batch(file) returned batch {
       file == batch_file(from, delivery)
-        and result == batch.halves().map(half => half.delivery)
+        and result == batch.halves().map(half => half.delivery())
         and every half in batch.halves() {
-          io.save(batch_file(from, half.delivery), bytes.encode(half), true) returned _
+          io.save(batch_file(from, half.delivery()), bytes.encode(half), true) returned _
         }
     }
   }
 
   halves = read_batch(batch_file(from, delivery)).halves()
-  for half in halves { io.save(batch_file(from, half.delivery), bytes.encode(half)) }
-  halves.map(half => half.delivery)
+  for half in halves {
+    io.save(batch_file(from, half.delivery()), bytes.encode(half))
+  }
+
+  halves.map(half => half.delivery())
 }
 
 fn SavedBatch.halves(self) -> List<SavedBatch> {
@@ -215,12 +246,12 @@ fn SavedBatch.halves(self) -> List<SavedBatch> {
   claim result is [first, second]
     and first.recipients + second.recipients == @recipients
     and 0 <= second.recipients.size - first.recipients.size <= 1
-    and first.delivery != second.delivery
+    and first.delivery() != second.delivery()
   claim every half in result {
     half.letter == @letter
       and half.combination == @combination
-      and half.delivery == Delivery { ..@delivery, halves: half.delivery.halves }
-      and half.delivery != @delivery
+      and half.label == Label { ..@label, halves: half.label.halves }
+      and half.delivery() != @delivery()
   }
 
   middle = @recipients.size / 2
@@ -228,8 +259,7 @@ fn SavedBatch.halves(self) -> List<SavedBatch> {
 }
 
 fn SavedBatch.half(self, which: Str, recipients: [Address]) -> SavedBatch {
-  delivery = Delivery { ..@delivery, halves: @delivery.halves + which }
-  SavedBatch { ..self, delivery, recipients }
+  SavedBatch { ..self, label: Label { ..@label, halves: @label.halves + which }, recipients }
 }
 
 // Keeps a shipment in refused/. All the parts of a batch share one file there, with one copy of the

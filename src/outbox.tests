@@ -53,6 +53,24 @@ test "a committed parcel outlasts a power failure, and goes with its last batch"
   expect io.list_names("mail/outbox").is_empty()
 }
 
+test "a hold's batch is of that kind whatever its size, and each keeps its kind after a restart" {
+  (is_for_hold, is_small, kind) = each(
+    (false, true, MailKind.small),
+    (false, false, MailKind.broad),
+    (true, each(true, false), MailKind.hold),
+  )
+  mail = spool_with_job()
+  var started = Draft.new(mail, "a1")
+  started.is_for_hold = is_for_hold
+  started.add(
+    messages.parse(raw).content,
+    [Batch { server: "east", recipients: ["bo@co"] }],
+    is_small,
+  )
+  deliveries = started.commit()
+  expect deliveries[0].kind == kind and recover(mail) == deliveries
+}
+
 fn spool_with_pair() -> (Spool, Delivery) {
   mail = spool_with_job()
   var started = Draft.new(mail, "a1")

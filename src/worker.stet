@@ -17,7 +17,7 @@ import ./ledger/links
 import ./ledger/releases
 import ./ledger/sweep
 import ./messages
-import ./outbox
+import ./outbox { MailKind }
 import ./sorter { Sorter }
 import ./spool { JobId, Spool }
 import ./threads { Policy }
@@ -38,7 +38,7 @@ pub fn run(mail: Spool, settings: Config, sites: Sites) {
 
   var all_lanes: List<Lane> = [:triage, :expansion]
   for name, _ in sites.servers {
-    all_lanes.append([:small_mail(name), :broad_mail(name), :hold_mail(name)])
+    for kind in MailKind.all { all_lanes.push(:mail(name, kind)) }
   }
 
   company = Directory.new(sites.directory)

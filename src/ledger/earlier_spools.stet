@@ -90,7 +90,7 @@ fn is_torn_part(mail: Spool, job: JobId) -> Bool {
 pub fn mark_hold_batches(mail: Spool, deliveries: [Delivery]) -> List<Delivery> {
   held = held_replies(mail)
   deliveries.map(delivery => {
-    Delivery { ..delivery, is_for_hold: delivery.is_for_hold or held.has(delivery.job) }
+    Delivery { ..delivery, kind: if held.has(delivery.job) { :hold } else { delivery.kind } }
   })
 }
 
