@@ -131,25 +131,24 @@ fn let_others_run() {
   if not tasks.yield_now() { fail error.other("the expansion was canceled") }
 }
 
-pub type Lookup =
-  | answered(Answer)
-  | failed(Address, error.Error)
-  | rested(Address)  // It failed a while ago, and may now be asked again.
+pub type Lookup = answered(Answer) | failed(Address, error.Error)
 
 // Puts the jobs' questions to the directory, and reports how each ends, until this task is
 // canceled.
 pub fn Directory.serve(self, report: concurrent fn(Lookup)) {
-  _ = tasks.all(
-    () => tasks.each_index(max_open_questions, _ => {
-      while question_added.wait_for_item(() => Answers.next_question()) is :ok(address) {
-        report(@answer(address))
-      }
-    }),
-    () => while rest_began.wait_until(() => Answers.has_rests()) {
-      if tasks.sleep(rest_poll_interval) is not :woke { break }
-      for address in Answers.wake(Clock.monotonic()) { report(:rested(address)) }
-    },
-  )
+  tasks.each_index(max_open_questions, _ => {
+    while question_added.wait_for_item(() => Answers.next_question()) is :ok(address) {
+      report(@answer(address))
+    }
+  })
+}
+
+// Reports each failed address once it may be asked again, until this task is canceled.
+pub fn watch_rests(report: fn(Address)) {
+  while rest_began.wait_until(() => Answers.has_rests()) {
+    if tasks.sleep(rest_poll_interval) is not :woke { break }
+    for address in Answers.wake(Clock.monotonic()) { report(address) }
+  }
 }
 
 fn Directory.answer(self, address: Address) -> Lookup {
@@ -158,7 +157,6 @@ fn Directory.answer(self, address: Address) -> Lookup {
     :answered(answer) => answer.address == address
       and any Answers.remember(kept, _) returned _ { kept.address == address }
     :failed(asked, _) => asked == address and Answers.postpone(address, _, _) called
-    :rested(_) => false
   }
 
   entry = @request(address) catch e {

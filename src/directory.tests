@@ -14,7 +14,6 @@ fn with_answers(job: fn(edit Search) fails Unanswered | error.Error) {
         match directory().answer(address) {
           :answered(answer) => search.learn(answer)
           :failed(_, e) => fail e
-          :rested(_) => panic("only a rest ends that way")
         }
       }
 

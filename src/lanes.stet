@@ -106,7 +106,7 @@ fn Task.job(self) -> JobId {
   }
 }
 
-pub shared port Board = Lanes { add, start, finish, resume, recheck, wake }
+pub shared port Board = Lanes { add, start, finish, resume, oldest_parked_for, wake }
 
 pub type Lanes { rotas: Map<Lane, Rota<Work>> = Map(), parked: Parking<Turn<Work>> = Parking.new() }
   // No task leaves the lanes, except by being started.
@@ -219,18 +219,19 @@ fn Lanes.finish(edit self, take turn: Turn<Work>, outcome: Outcome, now: Monoton
   lane.has_work().wake_all()
 }
 
-// Hands an answer to the tasks that are parked for it, since the cache may not keep it.
-fn Lanes.resume(edit self, answer: Answer) {
+// Brings back the tasks that are parked for an address. If it has been answered, they're handed the
+// answer, since the cache may not keep it. Otherwise they ask for what they still need.
+fn Lanes.resume(edit self, address: Address, answer: Answer?) {
   // Each job that was parked for it is back in its line, and the others stay parked.
   claim every job, turn in old @parked.tasks {
-    if (old @parked).is_waiting(job, answer.address) {
+    if (old @parked).is_waiting(job, address) {
       not @parked.tasks.has(job) and @is_back(turn, answer)
     } else {
       @parked.keeps(job, old @parked)
     }
   }
 
-  turns = @parked.unpark(answer.address)
+  turns = @parked.unpark(address)
   spec unparked = turns
   for at, turn in take turns {
     invariant every earlier in unparked[..at] { @is_back(earlier, answer) }
@@ -268,28 +269,7 @@ fn Lanes.put_back(edit self, take turn: Turn<Work>, answer: Answer?) {
   lane.has_work().wake_all()
 }
 
-// Brings back the tasks that are parked for an address that has failed, or has ended its rest, so
-// that they can ask for what they still need. Returns their jobs.
-fn Lanes.recheck(edit self, address: Address) -> List<JobId> {
-  claim every job, turn in old @parked.tasks {
-    if (old @parked).is_waiting(job, address) {
-      not @parked.tasks.has(job) and @is_back(turn, none)
-    } else {
-      @parked.keeps(job, old @parked)
-    }
-  }
-
-  turns = @parked.unpark(address)
-  jobs = turns.map(turn => turn.task.job())
-  spec unparked = turns
-  for at, turn in take turns {
-    invariant every earlier in unparked[..at] { @is_back(earlier, none) }
-
-    @put_back(turn, none)
-  }
-
-  jobs
-}
+fn Lanes.oldest_parked_for(self, address: Address) -> JobId? { @parked.oldest_waiting_for(address) }
 
 // Brings back the tasks that have rested. Call it regularly.
 fn Lanes.wake(edit self, now: MonotonicTime) {

@@ -52,12 +52,13 @@ test "a parked task lets its line go on, and keeps its findings even if a lookup
   Board.finish(turn, :needs(["x@co", "y@co"]), now)
   Board.finish(start_job("2"), :done, now)
 
-  Board.resume(Answer { address: "x@co", entry: Frozen.of(:unknown) })
+  Board.resume("x@co", Answer { address: "x@co", entry: Frozen.of(:unknown) })
   Board.finish(start_job("3"), :done, now)
   turn = start_job("1")
   expect turn.task.findings.search.pending.keys() == ["y@co"]
   Board.finish(turn, :needs(["y@co"]), now)
 
-  expect Board.recheck("y@co") == ["1"]
+  expect Board.oldest_parked_for("y@co") == "1"
+  Board.resume("y@co", none)
   expect start_job("1").task.findings.search.answers.keys() == ["x@co"]
 }

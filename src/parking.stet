@@ -53,6 +53,10 @@ pub fn Parking.park(edit self, job: JobId, take task: T, addresses: [Address]) {
   @tasks[job] = task
 }
 
+pub fn Parking.oldest_waiting_for(self, address: Address) -> JobId? {
+  (try @waiters.get(address)).keys().filter(job => @tasks.has(job)).min()
+}
+
 // Returns the tasks that were waiting for this address.
 pub fn Parking.unpark(edit self, address: Address) -> List<T> {
   claim every job: JobId {
@@ -101,4 +105,13 @@ test "a job comes back with the first of its answers, and only once" {
   expect parking.unpark("z@co").is_empty()
   expect parking.unpark("x@co") == [1] and parking.unpark("y@co") == [2]
   expect parking.tasks.is_empty()
+}
+
+test "a job that has gone on isn't the oldest that's waiting" {
+  var parking = Parking<Int>.new()
+  for job in [JobId("3"), "2"] { parking.park(job, 0, ["y@co"]) }
+  parking.park("1", 0, ["x@co", "y@co"])
+  expect parking.oldest_waiting_for("y@co") == "1"
+  _ = parking.unpark("x@co")
+  expect parking.oldest_waiting_for("y@co") == "2" and parking.oldest_waiting_for("x@co") is none
 }

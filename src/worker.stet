@@ -7,6 +7,7 @@ import error
 import io
 import tasks
 import web
+import ./addresses { Address }
 import ./config { Config, Sites }
 import ./courier
 import ./directory { Answers, Cache, Directory, Lookup, Unanswered }
@@ -58,6 +59,7 @@ pub fn run(mail: Spool, settings: Config, sites: Sites) {
       () => watch(mail, settings.policy()),
       () => sweep_regularly(mail),
       () => company.serve(lookup => pass_on(lookup)),
+      () => directory.watch_rests(address => allow_retry(address)),
       () => tasks.each_index(
         seats.size,
         at => lanes.serve(seats[at], (task, edit findings) => worker.perform(task, edit findings)),
@@ -133,19 +135,27 @@ fn Worker.perform(self, task: Task, edit findings: Findings) -> Outcome {
   :done
 }
 
-// Tells the jobs that are parked for a lookup what has become of it.
+// Tells the jobs that are parked for a lookup how it has ended.
 fn pass_on(lookup: Lookup) {
   claim match lookup {
-    :answered(answer) => Board.resume(answer) called
-    :failed(address, _) | :rested(address) => Board.recheck(address) called
+    :answered(answer) => Board.resume(answer.address, some(answer)) called
+    :failed(address, _) => Board.resume(address, none) called
   }
 
   match lookup {
-    :answered(answer) => Board.resume(answer)
-    :rested(address) => _ = Board.recheck(address)
-    // A whole storm may be waiting for the address, so the log names only its oldest job.
-    :failed(address, cause) => if Board.recheck(address).min() is some(job) {
-      Log.line("job {job}: will try the directory again: {cause}")
+    :answered(answer) => Board.resume(answer.address, answer)
+    :failed(address, cause) => {
+      // A whole storm may be waiting for the address, so the log names only its oldest job.
+      oldest = Board.oldest_parked_for(address)
+      Board.resume(address, none)
+      if oldest is some(job) { Log.line("job {job}: will try the directory again: {cause}") }
     }
   }
+}
+
+// Lets the jobs that are parked for an address ask for it again.
+fn allow_retry(address: Address) {
+  claim Board.resume(address, none) called
+
+  Board.resume(address, none)
 }
