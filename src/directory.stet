@@ -1,30 +1,25 @@
-// Asks the company's directory about addresses. It's slow, so its answers are kept for a while, and
-// jobs that need the same address share one question.
+// Asks the company's directory about addresses. It's slow, so a job never makes the call itself:
 //
-// A job never makes the call itself. It fails with `Unanswered`, and goes on once an answer has
-// come.
+//   1. `gather` gives the job the answers that are cached, or else fails with `Unanswered`.
+//   2. lanes.stet parks the job, and queues its questions in lookups.stet.
+//   3. `Directory.serve` asks them. Each answer or failure resumes the jobs that are parked for it.
+//   4. A failed address isn't asked again for a while. `watch_rests` then resumes its jobs.
 part proofs/directory
 
 import error
 import json { Json }
-import lru { Lru }
 import tasks
 import web
 import ./addresses { Address }
 import ./expansion { Entry, Expansion, Members, Person, names_list, names_mailbox, names_person }
-import ./questions { Questions, Rank }
+import ./lookups { SharedLookups }
 import ./search { Answer, Search }
-import ./setbacks { Percent, Setbacks }
+import ./setbacks
 
 const lookup_timeout = 1m
 const max_answer_bytes = 256 << 20  // enough for a flat list of a few million people
-const lookups_at_once = 8           // for each job
 const max_open_questions = 128      // for the whole worker
 const rest_poll_interval = 100ms
-
-// A change in the directory may take this long to be noticed.
-const answer_lifetime = 5m
-const max_cached_addresses = 2_000_000
 
 pub type Directory { api: web.Client }
 
@@ -42,7 +37,7 @@ pub fn gather_until(edit search: Search, is_enough: fn(Search) -> Bool) {
   while not search.pending.is_empty() and not is_enough(search) {
     invariant search.has_grown_from(old search)
 
-    match Answers.plan(search.pending, Clock.monotonic()) {
+    match SharedLookups.plan(search.pending, Clock.monotonic()) {
       :use(cached) => for answer in cached { search.learn(answer) }
       :ask(addresses) => fail Unanswered { addresses }
     }
@@ -131,127 +126,41 @@ fn let_others_run() {
   if not tasks.yield_now() { fail error.other("the expansion was canceled") }
 }
 
-pub type Lookup = answered(Answer) | failed(Address, error.Error)
+pub type LookupResult = answered(Answer) | failed(Address, error.Error)
 
 // Puts the jobs' questions to the directory, and reports how each ends, until this task is
 // canceled.
-pub fn Directory.serve(self, report: concurrent fn(Lookup)) {
+pub fn Directory.serve(self, report: concurrent fn(LookupResult)) {
   tasks.each_index(max_open_questions, _ => {
-    while question_added.wait_for_item(() => Answers.next_question()) is :ok(address) {
-      report(@answer(address))
-    }
+    while lookups.wait_for_question() is some(address) { report(@answer(address)) }
   })
 }
 
 // Reports each failed address once it may be asked again, until this task is canceled.
 pub fn watch_rests(report: fn(Address)) {
-  while rest_began.wait_until(() => Answers.has_rests()) {
+  while lookups.wait_until_any_rests() {
     if tasks.sleep(rest_poll_interval) is not :woke { break }
-    for address in Answers.wake(Clock.monotonic()) { report(address) }
+    for address in SharedLookups.wake(Clock.monotonic()) { report(address) }
   }
 }
 
-fn Directory.answer(self, address: Address) -> Lookup {
+fn Directory.answer(self, address: Address) -> LookupResult {
   // However it ends, the question is closed, so that it can be asked again.
   claim match result {
     :answered(answer) => answer.address == address
-      and any Answers.remember(kept, _) returned _ { kept.address == address }
-    :failed(asked, _) => asked == address and Answers.postpone(address, _, _) called
+      and any SharedLookups.remember(kept, _) returned _ { kept.address == address }
+    :failed(asked, _) => asked == address and SharedLookups.postpone(address, _, _) called
   }
 
   entry = @request(address) catch e {
-    Answers.postpone(address, Clock.monotonic(), setbacks.draw_percent())
+    SharedLookups.postpone(address, Clock.monotonic(), setbacks.draw_percent())
     return :failed(address, e)
   }
 
   answer = Answer { address, entry: Frozen.of(entry) }
-  Answers.remember(answer, Clock.monotonic())
+  SharedLookups.remember(answer, Clock.monotonic())
   :answered(answer)
 }
-
-type Plan = use(List<Answer>) | ask(List<Address>)
-
-const question_added = tasks.Notify.new()
-const rest_began = tasks.Notify.new()
-
-pub shared port Answers = Cache { plan, ask, next_question, remember, postpone, has_rests, wake }
-
-pub type Cache {
-  entries: Lru<Address, Frozen<Entry>> = Lru.new(max_cached_addresses, max_cached_addresses),
-  being_asked: Questions = Questions.new(),
-  setbacks: Setbacks = Setbacks.new(),
-}
-
-pub fn Cache.new() -> Cache { Cache {} }
-
-// Cached answers come first, and then those that are being asked for. Either may show that a reply
-// is broad before it costs a lookup, so a storm asks little more than one of its replies would.
-fn Cache.plan(edit self, pending: Set<Address>, now: MonotonicTime) -> Plan {
-  // A job waits only for addresses that it needs, and always for at least one.
-  claim if result is :ask(addresses) {
-    (pending.is_empty() or not addresses.is_empty())
-      and every address in addresses { pending.has(address) }
-  }
-
-  claim if result is :use(answers) {
-    not answers.is_empty() and every answer in answers { pending.has(answer.address) }
-  }
-
-  var cached = List<Answer>(), joined = List<Address>(), fresh = List<Address>()
-  for address in pending {
-    if @entries.get(address, now) is some(entry) {
-      cached.push(Answer { address, entry })
-    } else if @being_asked.has(address) {
-      joined.push(address)
-    } else if fresh.size < lookups_at_once {
-      fresh.push(address)
-    }
-
-    if cached.size == lookups_at_once { break }
-    if not joined.is_empty() and joined.size + fresh.size >= lookups_at_once { break }
-  }
-
-  if not cached.is_empty() { return :use(cached) }
-  if joined.is_empty() { return :ask(fresh) }
-
-  // An address is only asked again for a job that's waiting for it when its rest ends.
-  :ask(joined + fresh.filter(address => @setbacks.has(address)))
-}
-
-fn Cache.ask(edit self, addresses: [Address], rank: Rank, job_began: MonotonicTime) {
-  claim every address in addresses { @being_asked.has(address) or @setbacks.resting.has(address) }
-  claim every address in old @being_asked.waiting { @being_asked.waiting.has(address) }
-
-  for address in addresses {
-    @setbacks.hurry(address, job_began)
-    if @setbacks.resting.has(address) { continue }
-    if @being_asked.add(address, rank) { question_added.wake_one() }
-  }
-}
-
-// The caller has to end the question with `remember` or `postpone`.
-fn Cache.next_question(edit self) -> Address? { @being_asked.start() }
-
-fn Cache.remember(edit self, answer: Answer, now: MonotonicTime) {
-  claim not @being_asked.open.has(answer.address)
-
-  @being_asked.finish(answer.address)
-  @setbacks.forget(answer.address)
-
-  // A list that's too large to keep is asked for each time.
-  _ = @entries.put(answer.address, answer.entry, answer.address_count(), now + answer_lifetime)
-}
-
-fn Cache.postpone(edit self, address: Address, now: MonotonicTime, percent: Percent) {
-  claim not @being_asked.open.has(address)
-
-  @being_asked.finish(address)
-  @setbacks.add(address, now, percent)
-  rest_began.wake_all()
-}
-
-fn Cache.has_rests(self) -> Bool { not @setbacks.resting.is_empty() }
-fn Cache.wake(edit self, now: MonotonicTime) -> List<Address> { @setbacks.wake(now) }
 
 // An unknown address has an answer of its own. If a 404 meant that, a wrong URL would drop all
 // mail.

@@ -1,7 +1,9 @@
+import ./lookups { Lookups }
+
 const everyone =
   `{"type":"list","lists":["All@Co"],"people":[{"address":"Ann@Co","server":"east"}]}`
 
-with Answers = Cache.new()
+with SharedLookups = Lookups.new()
 
 fn directory() -> Directory { Directory.new(web.site("https://directory.example")) }
 
@@ -127,22 +129,6 @@ test "however a person's own answer is damaged, they're unknown" {
   is_sound = address is :sound and server is :sound
   expect entry_for("\{{fields.join(",")}\}")
     == if is_sound { :person(Person { address: "ann@co", server: "east" }) } else { :unknown }
-}
-
-test "a task doesn't repeat a question that another is asking" {
-  var cache = Cache.new()
-  now = Clock.monotonic()
-  for _ in 0..2 { cache.ask(["all@co"], Rank { size: 1 }, now) }
-  expect cache.next_question() == "all@co"
-  cache.ask(["all@co"], Rank { size: 1 }, now)
-  expect cache.next_question() is none
-  expect cache.plan(Set.of(["bo@co", "all@co"]), now) == :ask(["all@co"])
-  expect cache.plan(Set.of(["bo@co"]), now) == :ask(["bo@co"])
-  cache.postpone("all@co", now, 100)
-  cache.ask(["all@co"], Rank { size: 1 }, now)
-  expect cache.next_question() is none and cache.wake(now + 1s) == ["all@co"]
-  cache.ask(["all@co"], Rank { size: 1 }, now)
-  expect cache.next_question() == "all@co"
 }
 
 test "a search that has found enough asks nothing more" {

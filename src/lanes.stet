@@ -6,9 +6,9 @@
 import backoff
 import tasks
 import ./addresses { Address }
-import ./directory { Answers }
 import ./ledger/alerts { Alert }
 import ./ledger/releases { Release }
+import ./lookups { SharedLookups }
 import ./messages { Envelope }
 import ./outbox { Delivery, MailKind }
 import ./parking { Parking }
@@ -303,16 +303,16 @@ fn take_turn<E>(take turn: Turn<Work>, perform: fn(Task, edit Findings) -> Outco
     any Board.finish(ended, outcome, _) returned _ {
       ended.task.task == (old turn).task.task
         and ended.line == (old turn).line
-        and if outcome is :needs(addresses) { Answers.ask(addresses, _, _) called }
+        and if outcome is :needs(addresses) { SharedLookups.ask(addresses, _, _) called }
     }
   }
 
   // It's parked first, so that it can't miss the answer.
-  claim before Answers.ask(_, _, _) { Board.finish called }
+  claim before SharedLookups.ask(_, _, _) { Board.finish called }
 
   edit work = turn.task
   outcome = perform(work.task, edit work.findings)
   (rank, began) = (work.rank(), work.began)
   Board.finish(turn, outcome, Clock.monotonic())
-  if outcome is :needs(addresses) { Answers.ask(addresses, rank, began) }
+  if outcome is :needs(addresses) { SharedLookups.ask(addresses, rank, began) }
 }

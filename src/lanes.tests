@@ -1,6 +1,7 @@
 import sim
+import ./lookups { Lookups }
 
-with Board = Lanes.new(), Answers = directory.Cache.new()
+with Board = Lanes.new(), SharedLookups = Lookups.new()
 
 fn batch(job: JobId, number: Int, kind: MailKind = :broad) -> Task {
   :deliver(Delivery { job, number, server: "east", kind })

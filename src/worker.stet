@@ -10,13 +10,14 @@ import web
 import ./addresses { Address }
 import ./config { Config, Sites }
 import ./courier
-import ./directory { Answers, Cache, Directory, Lookup, Unanswered }
+import ./directory { Directory, LookupResult, Unanswered }
 import ./lanes { Arrival, Board, Findings, Lane, Lanes, Outcome, Task }
 import ./ledger/alerts
 import ./ledger/earlier_spools
 import ./ledger/links
 import ./ledger/releases
 import ./ledger/sweep
+import ./lookups { Lookups, SharedLookups }
 import ./messages
 import ./outbox { MailKind }
 import ./sorter { Sorter }
@@ -49,7 +50,7 @@ pub fn run(mail: Spool, settings: Config, sites: Sites) {
     fail error.other("another worker is using this spool")
   }
 
-  with Board = Lanes.new(), Answers = Cache.new() {
+  with Board = Lanes.new(), SharedLookups = Lookups.new() {
     unsent = earlier_spools.mark_hold_batches(mail, outbox.recover(mail))
     for delivery in unsent { worker.sorter.send(delivery) }
     releases.recover(mail)
@@ -58,7 +59,7 @@ pub fn run(mail: Spool, settings: Config, sites: Sites) {
     _ = tasks.all(
       () => watch(mail, settings.policy()),
       () => sweep_regularly(mail),
-      () => company.serve(lookup => pass_on(lookup)),
+      () => company.serve(ended => pass_on(ended)),
       () => directory.watch_rests(address => allow_retry(address)),
       () => tasks.each_index(
         seats.size,
@@ -136,13 +137,13 @@ fn Worker.perform(self, task: Task, edit findings: Findings) -> Outcome {
 }
 
 // Tells the jobs that are parked for a lookup how it has ended.
-fn pass_on(lookup: Lookup) {
-  claim match lookup {
+fn pass_on(ended: LookupResult) {
+  claim match ended {
     :answered(answer) => Board.resume(answer.address, some(answer)) called
     :failed(address, _) => Board.resume(address, none) called
   }
 
-  match lookup {
+  match ended {
     :answered(answer) => Board.resume(answer.address, answer)
     :failed(address, cause) => {
       // A whole storm may be waiting for the address, so the log names only its oldest job.
