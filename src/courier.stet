@@ -1,7 +1,7 @@
 // Takes batches from the outbox to their mailbox servers.
 import json
 import web
-import ./lanes { Board, Outcome }
+import ./lanes { Outcome, SharedLanes }
 import ./outbox { Delivery }
 import ./spool { Spool }
 
@@ -29,10 +29,10 @@ pub fn deliver(from: Spool, delivery: Delivery, server: web.Site) -> Outcome {
   }
 
   // Its halves are sent, but only once it can't be.
-  claim before Board.add(_) { outbox.remove(_, delivery) returned _ }
+  claim before SharedLanes.add(_) { outbox.remove(_, delivery) returned _ }
   claim if succeeds {
     after outbox.split(_, _) returned saved {
-      every half in saved { Board.add(:deliver(half)) called }
+      every half in saved { SharedLanes.add(:deliver(half)) called }
     }
   }
 
@@ -67,6 +67,6 @@ pub fn deliver(from: Spool, delivery: Delivery, server: web.Site) -> Outcome {
   }
 
   outbox.remove(from, delivery)
-  for half in halves { Board.add(:deliver(half)) }
+  for half in halves { SharedLanes.add(:deliver(half)) }
   :done
 }

@@ -106,7 +106,7 @@ fn Task.job(self) -> JobId {
   }
 }
 
-pub shared port Board = Lanes { add, start, finish, resume, oldest_parked_for, wake }
+pub shared port SharedLanes = Lanes { add, start, finish, resume, oldest_parked_for, wake }
 
 pub type Lanes { rotas: Map<Lane, Rota<Work>> = Map(), parked: Parking<Turn<Work>> = Parking.new() }
   // No task leaves the lanes, except by being started.
@@ -291,7 +291,7 @@ fn Lane.has_work(self) -> tasks.Notify { work_added.derive_from_text("{self}") }
 // Works on a lane's tasks, one at a time, until `perform` fails or this task is canceled.
 pub fn serve<E>(lane: Lane, perform: fn(Task, edit Findings) -> Outcome fails E) {
   loop {
-    :ok(turn) = lane.has_work().wait_for_item(() => Board.start(lane)) else return
+    :ok(turn) = lane.has_work().wait_for_item(() => SharedLanes.start(lane)) else return
     take_turn(turn, perform)
     _ = tasks.yield_now()
   }
@@ -300,7 +300,7 @@ pub fn serve<E>(lane: Lane, perform: fn(Task, edit Findings) -> Outcome fails E)
 fn take_turn<E>(take turn: Turn<Work>, perform: fn(Task, edit Findings) -> Outcome fails E) {
   // The task is handed back, and if it's parked then its questions are put.
   claim if succeeds {
-    any Board.finish(ended, outcome, _) returned _ {
+    any SharedLanes.finish(ended, outcome, _) returned _ {
       ended.task.task == (old turn).task.task
         and ended.line == (old turn).line
         and if outcome is :needs(addresses) { SharedLookups.ask(addresses, _, _) called }
@@ -308,11 +308,11 @@ fn take_turn<E>(take turn: Turn<Work>, perform: fn(Task, edit Findings) -> Outco
   }
 
   // It's parked first, so that it can't miss the answer.
-  claim before SharedLookups.ask(_, _, _) { Board.finish called }
+  claim before SharedLookups.ask(_, _, _) { SharedLanes.finish called }
 
   edit work = turn.task
   outcome = perform(work.task, edit work.findings)
   (rank, began) = (work.rank(), work.began)
-  Board.finish(turn, outcome, Clock.monotonic())
+  SharedLanes.finish(turn, outcome, Clock.monotonic())
   if outcome is :needs(addresses) { SharedLookups.ask(addresses, rank, began) }
 }

@@ -1,23 +1,23 @@
 import sim
 import ./lookups { Lookups }
 
-with Board = Lanes.new(), SharedLookups = Lookups.new()
+with SharedLanes = Lanes.new(), SharedLookups = Lookups.new()
 
 fn batch(job: JobId, number: Int, kind: MailKind = :broad) -> Task {
   :deliver(Delivery { job, number, server: "east", kind })
 }
 
 test "a small message doesn't share a lane with a broad one" {
-  Board.add(batch("a", 1))
-  Board.add(batch("b", 1, :small))
-  expect Board.start(:mail("west", :small)) is none
-  expect Board.start(:mail("east", :small))?.task.task == batch("b", 1, :small)
-  expect Board.start(:mail("east", :small)) is none
+  SharedLanes.add(batch("a", 1))
+  SharedLanes.add(batch("b", 1, :small))
+  expect SharedLanes.start(:mail("west", :small)) is none
+  expect SharedLanes.start(:mail("east", :small))?.task.task == batch("b", 1, :small)
+  expect SharedLanes.start(:mail("east", :small)) is none
 }
 
 test "a task that keeps failing is tried less often, but at least every five minutes" {
   sim.set_max_delay(0ms)
-  Board.add(batch("a", 1))
+  SharedLanes.add(batch("a", 1))
   start = Clock.monotonic()
   var tries = List<Int>()
   tasks.cancel_when(
@@ -27,7 +27,7 @@ test "a task that keeps failing is tried less often, but at least every five min
     }),
     () => for _ in 0..1200 {
       _ = tasks.sleep(1s)
-      Board.wake(Clock.monotonic())
+      SharedLanes.wake(Clock.monotonic())
     },
   )
   expect tries == [0, 1, 3, 7, 15, 31, 63, 127, 255, 511, 811, 1111]
@@ -38,28 +38,28 @@ fn release(job: JobId, thread: ThreadId) -> Task {
 }
 
 fn start_job(job: JobId) -> Turn<Work> {
-  turn = Board.start(:expansion) else panic("job {job} should be ready")
+  turn = SharedLanes.start(:expansion) else panic("job {job} should be ready")
   expect turn.task.job() == job
   turn
 }
 
 test "a parked task lets its line go on, and keeps its findings even if a lookup fails" {
-  for job in ["1", "2", "3"] { Board.add(release(JobId(job), "a")) }
+  for job in ["1", "2", "3"] { SharedLanes.add(release(JobId(job), "a")) }
 
   now = Clock.monotonic()
   var turn = start_job("1")
   turn.task.findings.search.add(["x@co", "y@co"])
-  expect Board.start(:expansion) is none
-  Board.finish(turn, :needs(["x@co", "y@co"]), now)
-  Board.finish(start_job("2"), :done, now)
+  expect SharedLanes.start(:expansion) is none
+  SharedLanes.finish(turn, :needs(["x@co", "y@co"]), now)
+  SharedLanes.finish(start_job("2"), :done, now)
 
-  Board.resume("x@co", Answer { address: "x@co", entry: Frozen.of(:unknown) })
-  Board.finish(start_job("3"), :done, now)
+  SharedLanes.resume("x@co", Answer { address: "x@co", entry: Frozen.of(:unknown) })
+  SharedLanes.finish(start_job("3"), :done, now)
   turn = start_job("1")
   expect turn.task.findings.search.pending.keys() == ["y@co"]
-  Board.finish(turn, :needs(["y@co"]), now)
+  SharedLanes.finish(turn, :needs(["y@co"]), now)
 
-  expect Board.oldest_parked_for("y@co") == "1"
-  Board.resume("y@co", none)
+  expect SharedLanes.oldest_parked_for("y@co") == "1"
+  SharedLanes.resume("y@co", none)
   expect start_job("1").task.findings.search.answers.keys() == ["x@co"]
 }

@@ -12,7 +12,7 @@ import ./config { Config }
 import ./directory { Unanswered }
 import ./expansion { Audience, Expansion, Person }
 import ./fingerprints
-import ./lanes { Arrival, Board, Findings }
+import ./lanes { Arrival, Findings, SharedLanes }
 import ./ledger/admission { Admission, Candidate }
 import ./ledger/alerts { Alert }
 import ./ledger/earlier_spools { Repeats }
@@ -45,7 +45,7 @@ fn Sorter.dispatch(self, take draft: Draft) {
 
 pub fn Sorter.send(self, delivery: Delivery) {
   if @config.servers.has(delivery.server) {
-    Board.add(:deliver(delivery))
+    SharedLanes.add(:deliver(delivery))
   } else {
     Log.line(
       "batch {delivery.key()}: waiting until the config has a server named {delivery.server}"

@@ -11,7 +11,7 @@ import ./addresses { Address }
 import ./config { Config, Sites }
 import ./courier
 import ./directory { Directory, LookupResult, Unanswered }
-import ./lanes { Arrival, Board, Findings, Lane, Lanes, Outcome, Task }
+import ./lanes { Arrival, Findings, Lane, Lanes, Outcome, SharedLanes, Task }
 import ./ledger/alerts
 import ./ledger/earlier_spools
 import ./ledger/links
@@ -50,11 +50,11 @@ pub fn run(mail: Spool, settings: Config, sites: Sites) {
     fail error.other("another worker is using this spool")
   }
 
-  with Board = Lanes.new(), SharedLookups = Lookups.new() {
+  with SharedLanes = Lanes.new(), SharedLookups = Lookups.new() {
     unsent = earlier_spools.mark_hold_batches(mail, outbox.recover(mail))
     for delivery in unsent { worker.sorter.send(delivery) }
     releases.recover(mail)
-    for alert in alerts.recover(mail) { Board.add(:alert(alert)) }
+    for alert in alerts.recover(mail) { SharedLanes.add(:alert(alert)) }
     for job in mail.ids(:queue) { start_job(mail, job, settings.policy()) }
     _ = tasks.all(
       () => watch(mail, settings.policy()),
@@ -74,7 +74,7 @@ fn watch(mail: Spool, policy: Policy) {
   loop {
     waiting = releases.to_send(mail)
     for job in waiting.difference(started_releases) {
-      Board.add(:release(job, releases.read_job(mail, job)))
+      SharedLanes.add(:release(job, releases.read_job(mail, job)))
     }
 
     started_releases = waiting
@@ -83,11 +83,11 @@ fn watch(mail: Spool, policy: Policy) {
       if not mail.accept(name, job) { continue }
       Log.line("job {job}: arrived as {name}")
       start_job(mail, job, policy)
-      Board.wake(Clock.monotonic())
+      SharedLanes.wake(Clock.monotonic())
       if not tasks.yield_now() { return }
     }
 
-    Board.wake(Clock.monotonic())
+    SharedLanes.wake(Clock.monotonic())
     if tasks.sleep(poll_interval) is not :woke { return }
   }
 }
@@ -107,7 +107,12 @@ fn start_job(mail: Spool, job: JobId, policy: Policy) {
 
   message = messages.parse(raw) catch problem { return reject(mail, job, problem.message) }
   thread = links.thread_of(mail, raw, message.envelope, policy)
-  Board.add(:triage(Arrival { job, thread, envelope: message.envelope, began: Clock.monotonic() }))
+  SharedLanes.add(:triage(Arrival {
+    job,
+    thread,
+    envelope: message.envelope,
+    began: Clock.monotonic(),
+  }))
 }
 
 fn reject(mail: Spool, job: JobId, reason: LogLine) {
@@ -139,16 +144,16 @@ fn Worker.perform(self, task: Task, edit findings: Findings) -> Outcome {
 // Tells the jobs that are parked for a lookup how it has ended.
 fn pass_on(ended: LookupResult) {
   claim match ended {
-    :answered(answer) => Board.resume(answer.address, some(answer)) called
-    :failed(address, _) => Board.resume(address, none) called
+    :answered(answer) => SharedLanes.resume(answer.address, some(answer)) called
+    :failed(address, _) => SharedLanes.resume(address, none) called
   }
 
   match ended {
-    :answered(answer) => Board.resume(answer.address, answer)
+    :answered(answer) => SharedLanes.resume(answer.address, answer)
     :failed(address, cause) => {
       // A whole storm may be waiting for the address, so the log names only its oldest job.
-      oldest = Board.oldest_parked_for(address)
-      Board.resume(address, none)
+      oldest = SharedLanes.oldest_parked_for(address)
+      SharedLanes.resume(address, none)
       if oldest is some(job) { Log.line("job {job}: will try the directory again: {cause}") }
     }
   }
@@ -156,7 +161,7 @@ fn pass_on(ended: LookupResult) {
 
 // Lets the jobs that are parked for an address ask for it again.
 fn allow_retry(address: Address) {
-  claim Board.resume(address, none) called
+  claim SharedLanes.resume(address, none) called
 
-  Board.resume(address, none)
+  SharedLanes.resume(address, none)
 }

@@ -5,7 +5,7 @@ part of sorter
 // as it's known to be broad.
 pub fn Sorter.triage(self, arrival: Arrival, edit findings: Findings) {
   // It's only passed on once more people have been found than a small message has.
-  claim before Board.add(task) {
+  claim before SharedLanes.add(task) {
     task is :deliver(_) | :alert(_)
       or (last Search.reaches_more_than(_, limit) returned true and limit == @config.small_audience)
   }
@@ -13,7 +13,11 @@ pub fn Sorter.triage(self, arrival: Arrival, edit findings: Findings) {
   if findings.is_first_turn() { findings.search.add(arrival.envelope.recipients()) }
   edit search = findings.search
   directory.gather_until(edit search, so_far => @is_broad(so_far))
-  if @is_broad(search) { Board.add(:expand(arrival)) } else { @expand(arrival, edit findings) }
+  if @is_broad(search) {
+    SharedLanes.add(:expand(arrival))
+  } else {
+    @expand(arrival, edit findings)
+  }
 }
 
 fn Sorter.is_broad(self, search: Search) -> Bool {
@@ -120,10 +124,10 @@ fn Sorter.sort(
 
   // The alert of a hold that it begins is put in line, and no other is.
   claim after admission.admit(_, _, _, _) returned Admission { alert: some(alert), .. } {
-    Board.add(:alert(alert)) called
+    SharedLanes.add(:alert(alert)) called
   }
 
-  claim before Board.add(task) {
+  claim before SharedLanes.add(task) {
     if task is :alert(alert) {
       any admission.admit returned admitted { admitted.alert == alert }
     }
@@ -154,7 +158,7 @@ fn Sorter.sort(
     sender?.address else post.sender
   })
 
-  if admitted.alert is some(alert) { Board.add(:alert(alert)) }
+  if admitted.alert is some(alert) { SharedLanes.add(:alert(alert)) }
   match admitted.verdict {
     :deliver => {
       @add_letter(edit draft, content, found.audience)
