@@ -3,7 +3,7 @@
 //   1. `gather` gives the job the answers that are cached, or else fails with `Unanswered`.
 //   2. lanes.stet parks the job, and queues its questions in lookups.stet.
 //   3. `Directory.serve` asks them. Each answer or failure resumes the jobs that are parked for it.
-//   4. A failed address isn't asked again for a while. `watch_rests` then resumes its jobs.
+//   4. A failed address has a cooldown. At its end, `watch_cooldowns` resumes its jobs to ask again.
 part proofs/directory
 
 import error
@@ -19,7 +19,7 @@ import ./setbacks
 const lookup_timeout = 1m
 const max_answer_bytes = 256 << 20  // enough for a flat list of a few million people
 const max_open_questions = 128      // for the whole worker
-const rest_poll_interval = 100ms
+const cooldown_poll_interval = 100ms
 
 pub type Directory { api: web.Client }
 
@@ -137,10 +137,10 @@ pub fn Directory.serve(self, report: concurrent fn(LookupResult)) {
 }
 
 // Reports each failed address once it may be asked again, until this task is canceled.
-pub fn watch_rests(report: fn(Address)) {
-  while lookups.wait_until_any_rests() {
-    if tasks.sleep(rest_poll_interval) is not :woke { break }
-    for address in SharedLookups.wake(Clock.monotonic()) { report(address) }
+pub fn watch_cooldowns(report: fn(Address)) {
+  while lookups.wait_for_cooldown() {
+    if tasks.sleep(cooldown_poll_interval) is not :woke { break }
+    for address in SharedLookups.end_cooldowns(Clock.monotonic()) { report(address) }
   }
 }
 

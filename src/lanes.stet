@@ -2,7 +2,7 @@
 // up no other. None of this is saved, since it's rebuilt from the spool at each start.
 //
 // A task that needs the directory is parked. It gives up its worker and its place in line, and
-// joins the back of that line once it can go on.
+// joins the back of that line once it can go on. A batch that has failed rests for a while instead.
 import backoff
 import tasks
 import ./addresses { Address }

@@ -22,8 +22,8 @@ pub shared port SharedLookups = Lookups {
   next_question,
   remember,
   postpone,
-  has_rests,
-  wake,
+  has_cooldowns,
+  end_cooldowns,
 }
 
 pub type Lookups {
@@ -64,17 +64,17 @@ fn Lookups.plan(edit self, pending: Set<Address>, now: MonotonicTime) -> Plan {
   if not cached.is_empty() { return :use(cached) }
   if joined.is_empty() { return :ask(fresh) }
 
-  // An address is only asked again for a job that's waiting for it when its rest ends.
+  // An address is only asked again for a job that's waiting for it when its cooldown ends.
   :ask(joined + fresh.filter(address => @setbacks.has(address)))
 }
 
 fn Lookups.ask(edit self, addresses: [Address], rank: Rank, job_began: MonotonicTime) {
-  claim every address in addresses { @questions.has(address) or @setbacks.resting.has(address) }
+  claim every address in addresses { @questions.has(address) or @setbacks.cooldowns.has(address) }
   claim every address in old @questions.waiting { @questions.waiting.has(address) }
 
   for address in addresses {
     @setbacks.hurry(address, job_began)
-    if @setbacks.resting.has(address) { continue }
+    if @setbacks.cooldowns.has(address) { continue }
     if @questions.add(address, rank) { question_added.wake_one() }
   }
 }
@@ -97,14 +97,17 @@ fn Lookups.postpone(edit self, address: Address, now: MonotonicTime, percent: Pe
 
   @questions.finish(address)
   @setbacks.add(address, now, percent)
-  rest_began.wake_all()
+  cooldown_began.wake_all()
 }
 
-fn Lookups.has_rests(self) -> Bool { not @setbacks.resting.is_empty() }
-fn Lookups.wake(edit self, now: MonotonicTime) -> List<Address> { @setbacks.wake(now) }
+fn Lookups.has_cooldowns(self) -> Bool { not @setbacks.cooldowns.is_empty() }
+
+fn Lookups.end_cooldowns(edit self, now: MonotonicTime) -> List<Address> {
+  @setbacks.end_cooldowns(now)
+}
 
 const question_added = tasks.Notify.new()
-const rest_began = tasks.Notify.new()
+const cooldown_began = tasks.Notify.new()
 
 // Opens the next question, as `next_question` does. Returns none if this task is canceled first.
 pub fn wait_for_question() -> Address? {
@@ -112,5 +115,7 @@ pub fn wait_for_question() -> Address? {
   address
 }
 
-// Returns false if this task is canceled first.
-pub fn wait_until_any_rests() -> Bool { rest_began.wait_until(() => SharedLookups.has_rests()) }
+// Waits until some address has a cooldown. Returns false if this task is canceled first.
+pub fn wait_for_cooldown() -> Bool {
+  cooldown_began.wait_until(() => SharedLookups.has_cooldowns())
+}

@@ -9,7 +9,7 @@ test "a task doesn't repeat a question that another is asking" {
   expect lookups.plan(Set.of(["bo@co"]), now) == :ask(["bo@co"])
   lookups.postpone("all@co", now, 100)
   lookups.ask(["all@co"], Rank { size: 1 }, now)
-  expect lookups.next_question() is none and lookups.wake(now + 1s) == ["all@co"]
+  expect lookups.next_question() is none and lookups.end_cooldowns(now + 1s) == ["all@co"]
   lookups.ask(["all@co"], Rank { size: 1 }, now)
   expect lookups.next_question() == "all@co"
 }

@@ -60,7 +60,7 @@ pub fn run(mail: Spool, settings: Config, sites: Sites) {
       () => watch(mail, settings.policy()),
       () => sweep_regularly(mail),
       () => company.serve(ended => pass_on(ended)),
-      () => directory.watch_rests(address => allow_retry(address)),
+      () => directory.watch_cooldowns(address => allow_retry(address)),
       () => tasks.each_index(
         seats.size,
         at => lanes.serve(seats[at], (task, edit findings) => worker.perform(task, edit findings)),
