@@ -3,7 +3,7 @@
 //   1. `gather` gives the job the answers that are cached, or else fails with `Unanswered`.
 //   2. lanes.stet parks the job, and queues its questions in lookups.stet.
 //   3. `Directory.serve` asks them. Each answer or failure resumes the jobs that are parked for it.
-//   4. A failed address has a cooldown. At its end, `watch_cooldowns` resumes its jobs to ask again.
+//   4. A failed address has a cooldown. When that ends, `watch_cooldowns` resumes its jobs.
 part proofs/directory
 
 import error

@@ -40,6 +40,9 @@ pub type JobKind =
 pub fn kind_of(job: JobId) -> JobKind {
   claim (result is :original) == (job.size <= new_id_size)
 
+  // An alert's id is only one character longer than that, so no part is taken for one.
+  claim if job.size > new_id_size + 1 { result == :part_of(original_job_id(job)) }
+
   if job.size <= new_id_size { return :original }
   from = original_job_id(job)
   if job == alert_job_id(from) { :alert_of(from) } else { :part_of(from) }

@@ -66,8 +66,8 @@ pub fn Repeats.drop_if_seen(edit self, reply: JobId, raw: [u8]) -> Bool {
   true
 }
 
-// Earlier versions left a release's drafts even if they then sent it whole. This removes any of
-// these jobs that can be told for such a draft. The caller syncs the folder.
+// Earlier versions left a release's drafts even if they then sent it whole. This removes those of
+// these jobs that are known to be such drafts. The caller syncs the folder.
 internal fn remove_left_drafts(mail: Spool, jobs: [JobId]) {
   parcels = Set.of(mail.ids(:outbox))
   for job in jobs {
