@@ -4,7 +4,7 @@
 None.
 
 ## Rules that must always hold
-Where the program falls short of one of these, README.md says so under "Known faults and limits".
+README.md gives the known faults and limits, where the program falls short of one of these.
 
 1. **One copy.** If the directory answers each of my addresses sooner or later, I get a message or a released reply once. That holds however many lists lead to me and however long they took, if a relay retries, if my batch is sent again or in halves, if I got it by name before its release, and whenever the worker is stopped, whatever it then finds.
 2. **Hidden recipients.** Bcc and a relay's delivery fields never tell me who got a hidden copy, and nor does a Received field that spells out a Bcc address. One that names someone who's hidden by a list or an alias can. A combined message shows me only the replies that were sent to me.
